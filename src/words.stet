@@ -1,0 +1,115 @@
+// Splits a chapter's text into the words that are counted and compared. A Chinese character is one
+// word, and so is a run of letters in a language that's written with spaces.
+import unicode
+
+// A Chinese character's code point, or a hash of a spaced word's letters with the top bit set.
+pub type Word = u32
+
+// A chapter's words. `follows_pause` says of each whether punctuation or a line break comes before
+// it, since that's where a passage is likely to begin.
+pub data Prose { words: List<Word> = [], follows_pause: List<Bool> = [] }
+  where words.size == follows_pause.size
+
+pub fn Prose.size(self) -> Size { @words.size }
+
+// Returns whether the gap before this position is a pause. The end of the text is one too.
+pub fn Prose.has_pause_at(self, at: Size) -> Bool { at == @words.size or @follows_pause[at] }
+
+type Kind = ideograph | letter | digit | mark | space | invisible | punctuation
+
+fn kind_of(c: Char) -> Kind {
+  if c is '\u{4e00}'..='\u{9fff}' { return :ideograph }
+  if c is 'a'..='z' | 'A'..='Z' { return :letter }
+  if c.is_space() { return :space }
+  if unicode.is_default_ignorable(c) { return :invisible }
+  if unicode.script(c) is :han | :hiragana | :katakana | :bopomofo or c == 'ー' {
+    return :ideograph
+  }
+
+  if unicode.is_letter(c) { return :letter }
+
+  match unicode.category(c) {
+    :decimal_number | :letter_number => :digit
+    :nonspacing_mark | :spacing_mark | :enclosing_mark => :mark
+    else => :punctuation
+  }
+}
+
+// Returns whether the punctuation at this position is inside a word, as in "don't" or "3.14".
+fn joins(line: [Char], at: Size) -> Bool {
+  if at == 0 or at + 1 >= line.size { return false }
+  (left, right) = (kind_of(line[at - 1]), kind_of(line[at + 1]))
+  match line[at] {
+    '\'' | '’' | '-' | '‐' | '‑' => right is :letter | :digit
+    '.' | ',' | ':' => left is :digit and right is :digit
+    else => false
+  }
+}
+
+// Reads the spaced word that begins at `at`, and moves `at` past it. The hash is FNV-1a, and leaves
+// out case and punctuation, which often change when a sentence is moved.
+fn read_spaced_word(line: [Char], edit at: Int) -> Word {
+  var hash: u32 = 0x811c_9dc5
+  while at < line.size {
+    match kind_of(line[at]) {
+      :letter | :digit | :mark =>
+        hash = (hash ^ u32(Int(unicode.fold_char(line[at])))) *% 0x0100_0193
+      :invisible => {}
+      :punctuation if joins(line, at) => {}
+      :punctuation | :ideograph | :space => break
+    }
+
+    at += 1
+  }
+
+  hash | 0x8000_0000
+}
+
+const longest_heading = 60  // In characters. A longer line is prose, however it begins.
+const numerals = "0123456789０１２３４５６７８９〇零一二两兩三四五六七八九十百千万萬 "
+
+// Returns whether the line begins like 第十二章 or 第3回, but not like 第一回合.
+fn has_chinese_number(line: [Char]) -> Bool {
+  if line.first() != '第' { return false }
+  digits = line[1..].find_where(c => not numerals.chars.has(c)) else return false
+  rest = line[1 + digits..]
+  digits > 0 and match rest {
+    ['章', ..] | ['回' | '节' | '節' | '卷'] => true
+    ['回' | '节' | '節' | '卷', next, ..] => next.is_space() or next is '：' | ':' | '、'
+    else => false
+  }
+}
+
+// Headings aren't counted, since splitting or renumbering chapters changes them.
+fn is_heading(text: Str) -> Bool {
+  line = unicode.trim(text)
+  if line.starts_with("#") { return line.trim_chars("#").starts_with(" ") }
+  if line.char_count() > longest_heading or line.ends_with(".") or line.contains("。") {
+    return false
+  }
+
+  line.lower_ascii().starts_with("chapter ") or has_chinese_number(line.char_list())
+}
+
+pub fn read(text: Str) -> Prose {
+  var words = List<Word>(), follows_pause = List<Bool>()
+  for text_line in text.trim_prefix("\u{feff}").lines() {
+    if is_heading(text_line) { continue }
+    line = text_line.char_list()
+    var at = 0, is_paused = true
+    while at < line.size {
+      kind = kind_of(line[at])
+      if kind is :letter | :digit {
+        words.push(read_spaced_word(line, edit at))
+      } else {
+        if kind is :ideograph { words.push(u32(Int(line[at]))) }
+        at += 1
+      }
+
+      if words.size > follows_pause.size { follows_pause.push(replace(edit is_paused, false)) }
+      if kind is :punctuation { is_paused = true }
+    }
+  }
+
+  Prose { words, follows_pause }
+}

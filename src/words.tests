@@ -1,0 +1,54 @@
+fn count(text: Str) -> Int { read(text).size() }
+
+test "each Chinese character is a word, and punctuation isn't" {
+  expect count("\u{3000}　“你来了？”她说。\n") == 5
+  expect count("𠮷野家、二〇二七年") == 8
+  expect count("ラーメンを食べた") == 8
+  expect count("……——＊＊＊ 🙂 ❤️") == 0
+}
+
+test "spaced languages are counted by words" {
+  expect count("Don't go — it’s a well-known trap.") == 6
+  expect count("wait--no, *really*...yes") == 4
+  expect count("1,000 men at 10:30, 3.5 miles") == 6
+  expect count("cafe\u{301} soft\u{ad}ware 안녕 하세요 привет") == 5
+}
+
+test "the two can be mixed without spaces" { expect count("他买了3部iPhone手机") == 8 }
+
+test "case, punctuation and line endings don't change the words" {
+  expect read("\u{feff}It's late,\r\n走吧。").words == read("it’s LATE; 走吧！").words
+  expect read("cat").words != read("act").words
+}
+
+test "headings aren't counted" {
+  heading = each(
+    "# 夜雨",
+    "## The Door ##",
+    "第十二章 夜雨",
+    "　第 12 章：夜雨！",
+    "第一章夜雨",
+    "第三回",
+    "第三回 夜雨",
+    "Chapter Twelve",
+    "CHAPTER 3: The Door",
+    "\u{feff}# 夜雨",
+  )
+  expect count("{heading}\n雨停了") == 3
+}
+
+test "prose that only looks like a heading is counted" {
+  expect count("第一回合他就输了") == 8
+  expect count("第三章写完了。") == 6
+  expect count("第二天") == 3
+  expect count("#1 fan") == 2
+  expect count("Chapter and verse were quoted.") == 5
+}
+
+test "a pause is noted after punctuation and at the start of a line" {
+  expect read("来了，走 now\nthen").follows_pause == [true, false, true, false, true]
+}
+
+test "two texts on separate lines have the words of both" (first: Text, second: Text) {
+  expect read("\n{first}\n{second}").words == read("\n{first}").words + read("\n{second}").words
+}
