@@ -1,0 +1,145 @@
+// Finds the places where two versions of one chapter differ.
+import diff
+import ./windows { WindowSize, passage_size }
+import ./words { Prose, Word }
+
+pub data Span { start: Size, end: Size } where start <= end
+
+pub fn Span.size(self) -> Size { @end - @start }
+pub fn Span.of(self, text: [Word]) -> [Word] { text[@start..@end] }
+fn Span.shifted(self, by: Int) -> Span { Span { start: @start + by, end: @end + by } }
+
+// One place where the words at `removed` in the old version gave way to those at `added` in the
+// new.
+pub data Hunk { removed: Span, added: Span }
+
+fn Hunk.size(self) -> Size { max(@removed.size(), @added.size()) }
+
+fn Hunk.shifted(self, by: Int) -> Hunk {
+  Hunk { removed: @removed.shifted(by), added: @added.shifted(by) }
+}
+
+// Returns the hunks in order. All the words between them are the same in both versions.
+pub fn hunks(before: Prose, after: Prose) -> List<Hunk> {
+  versions = Versions { before, after }
+  whole = Hunk {
+    removed: Span { start: 0, end: before.size() },
+    added: Span { start: 0, end: after.size() },
+  }
+
+  // Single Chinese characters repeat too often to anchor a long comparison, so whole windows are
+  // lined up first.
+  rough = versions.split(versions.trimmed(whole), passage_size)
+  exact = rough.flat_map(hunk => versions.split(hunk, 1))
+  var found = versions.without_chance_matches(exact)
+  for at in 0..found.size {
+    earliest = if at == 0 { 0 } else { found[at - 1].added.end }
+    latest = if at + 1 == found.size { after.size() } else { found[at + 1].added.start }
+    found[at] = versions.slid_to_pauses(found[at], earliest, latest)
+  }
+
+  found
+}
+
+type Versions { before: read Prose, after: read Prose }
+
+// Leaves out the words that both sides begin or end with.
+fn Versions.trimmed(self, hunk: Hunk) -> Hunk {
+  (removed, added) = (hunk.removed.of(@before.words), hunk.added.of(@after.words))
+  shorter = min(removed.size, added.size)
+  var head = 0, tail = 0
+  while head < shorter and removed[head] == added[head] { head += 1 }
+  while head + tail < shorter and removed[removed.size - 1 - tail] == added[added.size - 1 - tail] {
+    tail += 1
+  }
+
+  Hunk {
+    removed: Span { start: hunk.removed.start + head, end: hunk.removed.end - tail },
+    added: Span { start: hunk.added.start + head, end: hunk.added.end - tail },
+  }
+}
+
+// Splits a hunk at the windows that its two sides share.
+fn Versions.split(self, hunk: Hunk, size: WindowSize) -> List<Hunk> {
+  var pieces = List<Hunk>(), old_at = hunk.removed.start, new_at = hunk.added.start
+  if hunk.removed.size() >= size and hunk.added.size() >= size {
+    old_windows = windows.hashes(hunk.removed.of(@before.words), size)
+    new_windows = windows.hashes(hunk.added.of(@after.words), size)
+    for change in diff.items(old_windows, new_windows) {
+      :same(i, j) = change else continue
+      removed = Span { start: old_at, end: hunk.removed.start + i }
+      added = Span { start: new_at, end: hunk.added.start + j }
+      @push_trimmed(edit pieces, Hunk { removed, added })
+      (old_at, new_at) = (removed.end + 1, added.end + 1)
+    }
+  }
+
+  removed = Span { start: old_at, end: hunk.removed.end }
+  @push_trimmed(edit pieces, Hunk { removed, added: Span { start: new_at, end: hunk.added.end } })
+  pieces
+}
+
+fn Versions.push_trimmed(self, edit list: List<Hunk>, hunk: Hunk) {
+  rest = @trimmed(hunk)
+  if rest.size() > 0 { list.push(rest) }
+}
+
+// Unrelated passages share a 的 here and a "the" there. Joins the hunks that only those keep apart.
+fn Versions.without_chance_matches(self, exact: [Hunk]) -> List<Hunk> {
+  var joined = List<Hunk>()
+  for next in exact {
+    var hunk = next
+    while joined.last() is some(last) and @match_by_chance(last, hunk) {
+      hunk = Hunk {
+        removed: Span { start: last.removed.start, end: hunk.removed.end },
+        added: Span { start: last.added.start, end: hunk.added.end },
+      }
+
+      _ = joined.pop()
+    }
+
+    joined.push(hunk)
+  }
+
+  var found = List<Hunk>()
+  for hunk in joined { @push_trimmed(edit found, hunk) }
+  found
+}
+
+fn Versions.match_by_chance(self, first: Hunk, second: Hunk) -> Bool {
+  gap = second.added.start - first.added.end
+  is_whole_clause = gap > 0
+    and @before.has_pause_at(first.removed.end)
+    and @before.has_pause_at(second.removed.start)
+    and @after.has_pause_at(first.added.end)
+    and @after.has_pause_at(second.added.start)
+  gap < passage_size and gap <= min(first.size(), second.size()) and not is_whole_clause
+}
+
+// Deleting the first sentence of 他笑了。他走了。 looks just like deleting 笑了。他, which wouldn't
+// be recognized when the sentence is pasted. So slide such a hunk to where it begins and ends at a
+// pause. In the new version it has to stay between `earliest` and `latest`.
+fn Versions.slid_to_pauses(self, hunk: Hunk, earliest: Size, latest: Size) -> Hunk {
+  room = (hunk.added.start - earliest, latest - hunk.added.end)
+  if hunk.added.size() == 0 { return hunk.shifted(best_slide(@before, hunk.removed, room)) }
+  if hunk.removed.size() == 0 { return hunk.shifted(best_slide(@after, hunk.added, room)) }
+  hunk
+}
+
+fn best_slide(prose: Prose, span: Span, room: (Int, Int)) -> Int {
+  text = prose.words
+  var left = 0, right = 0, best = 0
+  while left < room.0 and text[span.start - left - 1] == text[span.end - left - 1] { left += 1 }
+  while right < room.1 and text[span.start + right] == text[span.end + right] { right += 1 }
+  for slide in reverse -left..right + 1 {
+    if pauses_at_ends(prose, span.shifted(slide)) > pauses_at_ends(prose, span.shifted(best)) {
+      best = slide
+    }
+  }
+
+  best
+}
+
+fn pauses_at_ends(prose: Prose, span: Span) -> Int {
+  Int(prose.has_pause_at(span.start)) + Int(prose.has_pause_at(span.end))
+}
