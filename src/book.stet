@@ -1,0 +1,73 @@
+// All that's known about a manuscript: its words, the text that has left it, and the daily figures.
+import time
+import ./compare { Change, Chapters, Outcome }
+import ./excerpts { Cutting, Finding }
+import ./ledger { Ledger }
+
+// `counted_at` is when the last save was noticed.
+pub type Book {
+  pub readonly chapters: Chapters,
+  pub readonly cuttings: List<Cutting>,
+  pub readonly ledger: Ledger,
+  pub readonly counted_at: Moment,
+}
+  // The length that the days add up to is the real length of the chapters.
+  claim @ledger.length == @chapters.values().sum(prose => prose.words.size)
+
+// One save, with what was made of it. `at` is when it was noticed, and `date` the day it counts
+// for.
+pub data Entry { at: Moment, date: time.Date, changes: List<Change>, outcome: Outcome }
+
+// What's already written when counting begins belongs to no day.
+pub fn Book.new(take chapters: Chapters, now: Moment) -> Book {
+  ledger = Ledger(length_of(chapters))
+  Book { chapters, cuttings: [], ledger, counted_at: now }
+}
+
+fn length_of(chapters: Chapters) -> Size {
+  claim result == chapters.values().sum(prose => prose.words.size)
+
+  var length = 0
+  for _, prose in chapters { length += prose.words.size }
+  length
+}
+
+pub fn Book.entry_for(self, take changes: List<Change>, date: time.Date, now: Moment) -> Entry {
+  outcome = compare.compare(@chapters, @cuttings, changes, now)
+  Entry { at: now, date, changes, outcome }
+}
+
+// Panics if the entry's figures don't match the change in the chapters, so call this before the
+// entry is saved.
+pub fn Book.apply(edit self, entry: Entry) {
+  for change in entry.changes {
+    if change.prose is some(prose) {
+      @chapters[change.name] = prose
+    } else {
+      _ = @chapters.swap_remove(change.name)
+    }
+  }
+
+  @ledger.record(entry.date, entry.outcome.tally, length_of(@chapters)) catch _ {
+    panic("a save's figures don't add up to its change in length")
+  }
+
+  day = @ledger.days.size - 1
+  for cutting in entry.outcome.cuttings { @cuttings.push(Cutting { ..cutting, day }) }
+  for finding in entry.outcome.findings { @account_for(finding) }
+  @counted_at = entry.at
+}
+
+fn Book.account_for(edit self, finding: Finding) {
+  edit cutting = @cuttings[finding.cutting]
+  cutting.missing -= finding.count
+  (moved, replaced) = match finding.fate {
+    :moved => (finding.count, 0)
+    :replaced => (0, finding.count)
+    :restored => (0, 0)  // It really was cut, for a while.
+  }
+
+  @ledger.withdraw_cut(cutting.day, moved, replaced) catch _ {
+    panic("more words came back than were cut")
+  }
+}

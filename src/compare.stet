@@ -1,0 +1,108 @@
+// Compares a save with the manuscript as it was.
+import ./align
+import ./excerpts { Addition, Cutting, Excerpt, Finding }
+import ./ledger { Tally }
+import ./words { Prose, Word }
+
+pub type Chapters = Map<Text, Prose>
+
+// A chapter's new version, or none if its file is gone.
+pub data Change { name: Text, prose: Prose? }
+
+// What a save did. `tally` counts all that it removed as cut, and `findings` then says which of
+// those words, or of those cut earlier, were really something else.
+pub data Outcome { tally: Tally, cuttings: List<Cutting>, findings: List<Finding> }
+
+// `earlier` is all the cuttings so far. No two changes may have the same name.
+pub fn compare(chapters: Chapters, earlier: [Cutting], changes: [Change], now: Moment) -> Outcome {
+  // A save that leaves the manuscript with the same words, in whatever files and order, is never
+  // fresh writing or a cut.
+  claim if is_permutation(old_words(chapters, changes), new_words(changes)) {
+    result.tally.fresh == 0 and result.tally.revised == 0
+  }
+
+  edits = find_edits(chapters, earlier.size, changes, now)
+  if have_same_words(old_words(chapters, changes), new_words(changes)) {
+    return all_moved(edits, earlier.size)
+  }
+
+  tally = Tally { fresh: edits.added(), cut: edits.removed() }
+  Outcome { tally, cuttings: edits.cuttings, findings: [] }
+}
+
+fn old_words(chapters: Chapters, changes: [Change]) -> List<Word> {
+  changes.flat_map(change => chapters.get(change.name)?.words else [])
+}
+
+fn new_words(changes: [Change]) -> List<Word> {
+  changes.flat_map(change => change.prose?.words else [])
+}
+
+fn have_same_words(before: [Word], after: [Word]) -> Bool {
+  claim result == is_permutation(before, after)
+
+  before.size == after.size and before.sorted() == after.sorted()
+}
+
+type Edits { additions: List<Addition> = [], cuttings: List<Cutting> = [] }
+
+fn Edits.added(self) -> Int { @additions.sum(addition => addition.excerpt.core.size()) }
+fn Edits.removed(self) -> Int { @cuttings.sum(cutting => cutting.missing) }
+
+const nothing = Prose {}
+
+// `first_id` is the position that the first new cutting will have in the book.
+fn find_edits(chapters: Chapters, first_id: Size, changes: [Change], now: Moment) -> Edits {
+  renames = find_renames(chapters, changes)
+  var edits = Edits {}
+  for at, change in changes {
+    before = if renames.sources.has(at) { nothing } else { chapters.get(change.name) else nothing }
+    after = if renames.targets.has(at) { nothing } else { change.prose else nothing }
+    for hunk in align.hunks(before, after) {
+      if hunk.added.size() > 0 {
+        excerpt = Excerpt(change.name, after.words, hunk.added)
+        edits.additions.push(Addition { excerpt, replaces: first_id + edits.cuttings.size })
+      }
+
+      excerpt = Excerpt(change.name, before.words, hunk.removed)
+      edits.cuttings.push(Cutting { excerpt, at: now, missing: hunk.removed.size() })
+    }
+  }
+
+  edits
+}
+
+// The positions of the changes whose old version went whole to another name, and of those whose new
+// version came that way. A change can be both, as when chapters are renumbered.
+type Renames { sources: Set<Int> = Set(), targets: Set<Int> = Set() }
+
+fn find_renames(chapters: Chapters, changes: [Change]) -> Renames {
+  var old_versions = Map<List<Word>, List<Int>>(), renames = Renames {}
+  for at, change in changes {
+    if chapters.get(change.name) is some(prose) {
+      old_versions.get_or_insert(prose.words, []).push(at)
+    }
+  }
+
+  for at, change in changes {
+    prose = change.prose else continue
+    edit candidates = old_versions.get(prose.words) else continue
+    source = candidates.pop() else continue
+    renames.sources.add(source)
+    renames.targets.add(at)
+  }
+
+  renames
+}
+
+fn all_moved(take edits: Edits, first_id: Size) -> Outcome {
+  claim result.tally.fresh == 0 and result.tally.revised == 0
+
+  var findings = List<Finding>()
+  for at, cutting in edits.cuttings {
+    findings.push(Finding { cutting: first_id + at, count: cutting.missing, fate: :moved })
+  }
+
+  tally = Tally { moved_in: edits.added(), cut: edits.removed() }
+  Outcome { tally, cuttings: take edits.cuttings, findings }
+}

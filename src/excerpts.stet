@@ -1,0 +1,32 @@
+// The pieces of text that a save adds or removes.
+import ./align { Span }
+import ./windows { passage_size }
+import ./words { Word }
+
+// The words at `core` are the ones that came or went. The others are the text on either side, just
+// enough to complete every window that the change made or broke.
+pub data Excerpt { chapter: Text, words: List<Word>, core: Span } where core.end <= words.size
+
+pub fn Excerpt.new(chapter: Str, text: [Word], span: Span) -> Excerpt {
+  start = max(span.start - (passage_size - 1), 0)
+  end = min(span.end + (passage_size - 1), text.size)
+  core = Span { start: span.start - start, end: span.end - start }
+  Excerpt { chapter, words: text[start..end], core }
+}
+
+pub fn Excerpt.core_words(self) -> [Word] { @core.of(@words) }
+
+// Text that left a chapter. Cuttings are kept for good, so every window that was ever saved is
+// either in the manuscript or in one of them. That's why an insertion leaves one too, with an empty
+// core. `missing` is how many of its words the ledger's row `day` counts as cut and haven't come
+// back.
+pub data Cutting { excerpt: Excerpt, at: Moment, day: Size = 0, missing: Size }
+
+// What became of words that were cut.
+pub type Fate = moved | replaced | restored
+
+// Some of a cutting's missing words have been accounted for. `cutting` is its position in the book.
+pub data Finding { cutting: Size, count: Size, fate: Fate }
+
+// Text that arrived in a chapter. `replaces` is the cutting that the same hunk left.
+pub data Addition { excerpt: Excerpt, replaces: Size }
