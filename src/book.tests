@@ -31,3 +31,79 @@ test "splitting a chapter anywhere is a move" {
   desk.save([("1", text[..at]), ("2", "第二章 夜雨\n{text[at..]}")])
   expect desk.today() == Tally { moved_in: 30 - at / 3, moved_out: 30 - at / 3 }
 }
+
+test "a scene that's pasted minutes after it was cut is a move, and no longer a cut" {
+  var desk = Desk([("1", a + b), ("2", c)])
+  desk.save([("1", a)])
+  expect desk.today() == Tally { cut: 100 }
+  desk.now += 20m
+  desk.save([("2", passage(4, 30) + b + c + passage(5, 40))])
+  expect desk.today() == Tally { fresh: 70, moved_in: 100, moved_out: 100 }
+}
+
+test "a scene that's pasted before it's deleted is a move too" {
+  var desk = Desk([("1", a + b), ("2", c)])
+  desk.save([("2", c + b)])
+  desk.save([("1", a)])
+  expect desk.today() == Tally { moved_in: 100, moved_out: 100 }
+}
+
+test "a move across midnight leaves no cut on either day" {
+  var desk = Desk([("1", a + b)])
+  desk.now += 11h + 58m
+  desk.save([("1", a)])
+  desk.save([("2", b)])
+  expect desk.book.ledger.days.map(day => day.tally)
+    == [Tally { moved_out: 100 }, Tally { moved_in: 100 }]
+}
+
+test "what isn't pasted of a cut stays cut" {
+  var desk = Desk([("1", a + b + c)])
+  desk.save([("1", a)])
+  desk.save([("2", c)])
+  expect desk.today() == Tally { cut: 100, moved_in: 50, moved_out: 50 }
+}
+
+test "a sentence that begins like its neighbors is moved exactly" {
+  var desk = Desk([("1", "{a}林晚{b}林晚{c}"), ("2", "林晚走了。")])
+  desk.save([("1", "{a}林晚{c}")])
+  desk.save([("2", "林晚{b}{passage(4, 30)}林晚走了。")])
+  expect desk.today() == Tally { fresh: 30, moved_in: 102, moved_out: 102 }
+}
+
+test "undoing a deletion of any size restores it" {
+  size = each(1, 3, 9, 10, 300)
+  var desk = Desk([("1", a + passage(4, size) + b)])
+  desk.save([("1", a + b)])
+  desk.save([("1", a + passage(4, size) + b)])
+  expect desk.today() == Tally { cut: size, restored: size }
+}
+
+test "a scene that was deleted a year ago is restored, wherever it's put" {
+  var desk = Desk([("1", a + b)])
+  desk.save([("1", a)])
+  desk.now += 24h * 365
+  desk.save([("2", c + b)])
+  expect desk.book.ledger.days.map(day => day.tally)
+    == [Tally { cut: 100 }, Tally { fresh: 50, restored: 100 }]
+}
+
+test "a new chapter that's saved under two names is fresh once" {
+  var desk = Desk([])
+  desk.save([("1", a), ("copy of 1", a)])
+  expect desk.today() == Tally { fresh: 200, moved_in: 200 }
+}
+
+test "a stock phrase is fresh each time it's written, and cut when it's deleted" {
+  phrase = "嘴角微微上扬，露出一丝笑容。"
+  var desk = Desk([("1", a + phrase)])
+  desk.save([("2", b + phrase + c)])
+  desk.save([("2", "")])
+  expect desk.today() == Tally { fresh: 162, cut: 162 }
+}
+
+test "a new sentence that begins like the next one is all fresh" {
+  var desk = Desk([("1", "{a}林晚{b}")])
+  desk.save([("1", "{a}林晚{c}林晚{b}")])
+  expect desk.today() == Tally { fresh: 52 }
+}

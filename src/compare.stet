@@ -2,6 +2,7 @@
 import ./align
 import ./excerpts { Addition, Cutting, Excerpt, Finding }
 import ./ledger { Tally }
+import ./tracer { Tracer }
 import ./words { Prose, Word }
 
 pub type Chapters = Map<Text, Prose>
@@ -26,8 +27,27 @@ pub fn compare(chapters: Chapters, earlier: [Cutting], changes: [Change], now: M
     return all_moved(edits, earlier.size)
   }
 
-  tally = Tally { fresh: edits.added(), cut: edits.removed() }
-  Outcome { tally, cuttings: edits.cuttings, findings: [] }
+  var tracer = Tracer(earlier, edits.cuttings, edits.additions, now)
+  tracer.find_passages(chapters)
+  tracer.find_survivors(texts_after(chapters, changes))
+  tally = Tally { ..tracer.tally, fresh: tracer.untraced_count(), cut: edits.removed() }
+  findings = copy tracer.findings
+  Outcome { tally, cuttings: take edits.cuttings, findings }
+}
+
+// Returns the words of every chapter, as they are after the changes.
+fn texts_after(chapters: Chapters, changes: [Change]) -> List<[Word]> {
+  changed = Set.of(changes.map(change => change.name))
+  var texts = List<[Word]>()
+  for name, prose in chapters {
+    if not changed.has(name) { texts.push(prose.words) }
+  }
+
+  for change in changes {
+    if change.prose is some(prose) { texts.push(prose.words) }
+  }
+
+  texts
 }
 
 fn old_words(chapters: Chapters, changes: [Change]) -> List<Word> {

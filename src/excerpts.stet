@@ -15,12 +15,21 @@ pub fn Excerpt.new(chapter: Str, text: [Word], span: Span) -> Excerpt {
 }
 
 pub fn Excerpt.core_words(self) -> [Word] { @core.of(@words) }
+pub fn Excerpt.lead(self) -> [Word] { @words[..@core.start] }
+fn Excerpt.trail(self) -> [Word] { @words[@core.end..] }
+
+pub fn Excerpt.is_in_place_of(self, other: Excerpt) -> Bool {
+  @chapter == other.chapter and (@lead() == other.lead() or @trail() == other.trail())
+}
 
 // Text that left a chapter. Cuttings are kept for good, so every window that was ever saved is
 // either in the manuscript or in one of them. That's why an insertion leaves one too, with an empty
 // core. `missing` is how many of its words the ledger's row `day` counts as cut and haven't come
 // back.
 pub data Cutting { excerpt: Excerpt, at: Moment, day: Size = 0, missing: Size }
+
+// Returns whether the text was cut so lately that it may still be on the writer's clipboard.
+pub fn Cutting.is_recent(self, now: Moment) -> Bool { now - 1h <= @at <= now + 1h }
 
 // What became of words that were cut.
 pub type Fate = moved | replaced | restored

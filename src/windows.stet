@@ -24,3 +24,70 @@ pub fn hashes(text: [Word], size: WindowSize) -> List<u64> {
   each_hash(text, size, hash => all.push(hash))
   all
 }
+
+// Looks for the windows of a few texts in many others. Only the few are indexed, so a save costs
+// one pass over the manuscript and nothing has to be kept up to date between saves.
+pub type Search {
+  size: WindowSize,
+  // Each distinct window has a slot, which holds the first source that it was seen in.
+  slots: Map<u64, Size>,
+  seen_in: List<Size?>,
+  // A bit for each window, which rules out most others far faster than `slots` can.
+  filter: List<u64>,
+  texts: List<Indexed>,
+}
+
+type Indexed { size: Size, slots: List<Size> }
+
+const filter_bits = 20
+
+fn filter_bit(hash: u64) -> (Size, u64) {
+  bit = hash >> (64 - filter_bits)
+  (Int(bit / 64), u64(1) << (bit % 64))
+}
+
+pub fn Search.new(size: WindowSize) -> Search {
+  filter = List.filled((1 << filter_bits) / 64, u64(0))
+  Search { size, slots: Map(), seen_in: [], filter, texts: [] }
+}
+
+// Adds a text to look for. The texts are numbered from 0.
+pub fn Search.add(edit self, text: [Word]) {
+  var slots = List<Size>()
+  for hash in hashes(text, @size) {
+    (index, mask) = filter_bit(hash)
+    @filter[index] |= mask
+    unused = @seen_in.size
+    slot = copy @slots.get_or_insert(hash, unused)
+    if slot == unused { @seen_in.push(none) }
+    slots.push(slot)
+  }
+
+  @texts.push(Indexed { size: text.size, slots })
+}
+
+// Look in the sources in order of preference, and number them upward.
+pub fn Search.look_in(edit self, text: [Word], source: Size) {
+  if @slots.is_empty() { return }
+  each_hash(text, @size, hash => {
+    (index, mask) = filter_bit(hash)
+    if (@filter[index] & mask) != 0 and @slots.get(hash) is some(slot) and @seen_in[slot] is none {
+      @seen_in[slot] = source
+    }
+  })
+}
+
+// Returns, for each word of a text, the first source that has one of the windows that it's in.
+pub fn Search.sources(self, text_number: Size) -> List<Size?> {
+  text = @texts[text_number]
+  var sources = List<Size?>.filled(text.size, none)
+  for start, slot in text.slots {
+    source = @seen_in[slot] else continue
+    for edit best in sources[start..start + @size] { best = min(best else source, source) }
+  }
+
+  sources
+}
+
+// Forgets what has been seen, to look for the same texts in other sources.
+pub fn Search.start_over(edit self) { @seen_in.fill(none) }

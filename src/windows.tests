@@ -13,3 +13,27 @@ test "two windows have the same hash just when they have the same words" (
     }
   }
 }
+
+test "a search finds what comparing every pair of windows does" (
+  small_text: List<Small>,
+  small_sources: List<List<Small>>,
+) {
+  size = each(1, 3)
+  text = small_text.map(word => u32(word))
+  sources = small_sources.map(source => source.map(word => u32(word)))
+  var search = Search(size)
+  search.add([7, 7, 7])
+  search.add(text)
+  for number, source in sources { search.look_in(source, number) }
+
+  expected: List<Size?> = List.filled_by(text.size, at => sources.find_where(source => {
+    any i in max(at - size + 1, 0)..min(at, text.size - size) + 1 {
+      any j in 0..source.size - size + 1 { text[i..i + size] == source[j..j + size] }
+    }
+  }))
+
+  expect search.sources(1) == expected
+
+  search.start_over()
+  expect search.sources(1).all(source => source is none)
+}

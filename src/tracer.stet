@@ -1,0 +1,194 @@
+// Works out where a save's added words came from, and where its removed words went. Each step
+// explains some of them, and what's left at the end is fresh writing and cuts.
+import ./align { Span }
+import ./excerpts { Addition, Cutting, Excerpt, Fate, Finding }
+import ./ledger { Tally }
+import ./windows { Search, passage_size }
+import ./words { Prose, Word }
+
+// Where a word was found. A `junction` is a cutting with an empty core, and a `copy_of` is numbered
+// only to tell one source from another.
+type Origin = unknown | cutting(Size) | junction | copy_of(Size)
+
+pub type Tracer {
+  now: Moment,
+  earlier: [Cutting],
+  latest: [Cutting],  // This save's own, which are numbered after the earlier ones.
+  additions: [Addition],
+  missing: List<Size>,          // For each cutting, how many of its words are still unexplained.
+  origins: List<List<Origin>>,  // For each word of each addition's excerpt.
+  pub readonly tally: Tally = Tally {},
+  pub readonly findings: List<Finding> = [],
+}
+
+pub fn Tracer.new(
+  earlier: [Cutting],
+  latest: [Cutting],
+  additions: [Addition],
+  now: Moment,
+) -> Tracer {
+  missing = earlier.map(cutting => cutting.missing) + latest.map(cutting => cutting.missing)
+  origins = additions.map(addition => List.filled(addition.excerpt.words.size, Origin.unknown))
+  Tracer { now, earlier, latest, additions, missing, origins }
+}
+
+fn Tracer.cutting(self, id: Size) -> read Cutting {
+  if id < @earlier.size { @earlier[id] } else { @latest[id - @earlier.size] }
+}
+
+// Returns the runs of positions in `span` that pass the test.
+fn runs(span: Span, passes: fn(Size) -> Bool) -> List<Span> {
+  var found = List<Span>(), start = span.start
+  for at in span.start..=span.end {
+    if at < span.end and passes(at) { continue }
+    if start < at { found.push(Span { start, end: at }) }
+    start = at + 1
+  }
+
+  found
+}
+
+// Returns the stretches of an addition that nothing has explained yet.
+fn Tracer.untraced(self, number: Size) -> List<Span> {
+  runs(@additions[number].excerpt.core, at => @origins[number][at] is :unknown)
+}
+
+pub fn Tracer.untraced_count(self) -> Int {
+  var count = 0
+  for number in 0..@additions.size { count += @untraced(number).sum(span => span.size()) }
+  count
+}
+
+// Explains up to `most` of a cutting's missing words, and returns how many that was.
+fn Tracer.account_for(edit self, id: Size, most: Size, fate: Fate) -> Size {
+  count = min(most, @missing[id])
+  if count > 0 { @findings.push(Finding { cutting: id, count, fate }) }
+  @missing[id] -= count
+  count
+}
+
+// Text that comes back is a move if it's pasted somewhere else soon, and is otherwise restored.
+fn Tracer.is_move(self, id: Size, addition: Excerpt) -> Bool {
+  cutting = @cutting(id)
+  id >= @earlier.size or (cutting.is_recent(@now) and not addition.is_in_place_of(cutting.excerpt))
+}
+
+fn Tracer.count_arrival(edit self, count: Size, is_move: Bool) {
+  if is_move { @tally.moved_in += count } else { @tally.restored += count }
+}
+
+// Counts up to `most` words of an addition as the cutting's, and returns how many that was.
+fn Tracer.bring_back(edit self, id: Size, most: Size, number: Size) -> Size {
+  is_move = @is_move(id, @additions[number].excerpt)
+  count = @account_for(id, most, if is_move { :moved } else { :restored })
+  @count_arrival(count, is_move)
+  count
+}
+
+// Finds the added passages that were ever cut, or that are already in the manuscript.
+pub fn Tracer.find_passages(edit self, chapters: Map<Text, Prose>) {
+  var search = Search(passage_size)
+  for addition in @additions { search.add(addition.excerpt.words) }
+  ids = @likeliest_cuttings()
+  for rank, id in ids { search.look_in(@cutting(id).excerpt.words, rank) }
+  cut_ranks = List.filled_by(@additions.size, number => search.sources(number))
+
+  // The additions are sources too, so that a passage that's saved twice at once is new only once.
+  search.start_over()
+  var source = 0
+  for _, prose in chapters {
+    search.look_in(prose.words, source)
+    source += 1
+  }
+
+  for number, addition in @additions {
+    search.look_in(addition.excerpt.core_words(), chapters.size + number)
+  }
+
+  for number, ranks in cut_ranks {
+    copies = search.sources(number).map(found => copy_origin(found, chapters.size + number))
+    for at, rank in ranks {
+      @origins[number][at] = if rank is some(known) { @origin_in(ids[known]) } else { copies[at] }
+    }
+
+    core = @additions[number].excerpt.core
+    forget_coincidences(edit @origins[number], core)
+    for span in runs(core, at => @origins[number][at] is not :unknown) {
+      @count_passage(number, span, copies)
+    }
+  }
+}
+
+// Returns the cuttings that still have missing words, and then the others, each with the newest
+// first. This save's own junctions are left out, since they're still in the manuscript.
+fn Tracer.likeliest_cuttings(self) -> List<Size> {
+  var wanted = List<Size>(), spent = List<Size>()
+  for id, count in reverse @missing {
+    if count > 0 { wanted.push(id) } else if id < @earlier.size { spent.push(id) }
+  }
+
+  wanted + spent
+}
+
+fn Tracer.origin_in(self, id: Size) -> Origin {
+  if @cutting(id).excerpt.core.size() > 0 { :cutting(id) } else { :junction }
+}
+
+fn copy_origin(source: Size?, own_source: Size) -> Origin {
+  if source is some(found) and found < own_source { :copy_of(found) } else { :unknown }
+}
+
+// A long serial is full of stock phrases, and writing one again is still writing. So a short match
+// only counts if it was really cut, or if it's all that changed there.
+fn forget_coincidences(edit origins: List<Origin>, core: Span) {
+  for run in runs(Span { start: 0, end: origins.size }, at => origins[at] is not :unknown) {
+    found = origins[run.start..run.end]
+    is_whole_change = run.start <= core.start
+      and core.end <= run.end
+      and (core.size() >= passage_size or found.has(:junction))
+    was_cut = found.any(origin => origin is :cutting(_))
+    if run.size() < 2 * passage_size and not is_whole_change and not was_cut {
+      origins[run.start..run.end].fill(:unknown)
+    }
+  }
+}
+
+// Counts a stretch of an addition whose words have all been seen before.
+fn Tracer.count_passage(edit self, number: Size, span: Span, copies: [Origin]) {
+  var shares = Map<Size, Int>(), left = span.size()
+  for origin in @origins[number][span.start..span.end] {
+    if origin is :cutting(id) { shares.increment(id) }
+  }
+
+  for id, share in shares { left -= @bring_back(id, share, number) }
+
+  // A few words at the edge of a pasted passage can be taken for its neighbor's.
+  for id, _ in shares {
+    if @missing[id] < passage_size { left -= @bring_back(id, left, number) }
+  }
+
+  // The rest answers to no cut. It's a copy, or it's wording that a revision once replaced.
+  copied = copies[span.start..span.end].count(origin => origin is :copy_of(_))
+  has_move = shares.any((id, _) => @is_move(id, @additions[number].excerpt))
+  @count_arrival(left, has_move or 2 * copied >= span.size())
+}
+
+// Finds the removed passages that are still in the manuscript, as when a scene was pasted into one
+// chapter before it was deleted from another.
+pub fn Tracer.find_survivors(edit self, texts: [[Word]]) {
+  var search = Search(passage_size), ids = List<Size>()
+  for id in @earlier.size..@missing.size {
+    if @missing[id] == 0 { continue }
+    search.add(@cutting(id).excerpt.words)
+    ids.push(id)
+  }
+
+  for text in texts { search.look_in(text, 0) }
+  for number, id in ids {
+    core = @cutting(id).excerpt.core
+    var origins = search.sources(number).map(found => copy_origin(found, 1))
+    forget_coincidences(edit origins, core)
+    gone = origins[core.start..core.end].count(origin => origin is :unknown)
+    if @missing[id] > gone { _ = @account_for(id, @missing[id] - gone, :moved) }
+  }
+}
