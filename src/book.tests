@@ -107,3 +107,49 @@ test "a new sentence that begins like the next one is all fresh" {
   desk.save([("1", "{a}林晚{c}林晚{b}")])
   expect desk.today() == Tally { fresh: 52 }
 }
+
+test "a line of any length that's cut and pasted is a move" {
+  size = each(1..12)
+  line = passage(4, size)
+  var desk = Desk([("1", a + line + b), ("2", c)])
+  desk.save([("1", a + b)])
+  desk.save([("2", line + c)])
+  expect desk.today() == Tally { moved_in: size, moved_out: size }
+}
+
+test "a phrase from the middle of a sentence is moved exactly" {
+  var desk = Desk([("1", "{a}他手中的剑的光芒"), ("2", "一把出鞘")])
+  desk.save([("1", "{a}他手中的光芒")])
+  desk.save([("2", "一把的剑出鞘")])
+  expect desk.today() == Tally { moved_in: 2, moved_out: 2 }
+}
+
+test "short lines that are pasted apart, among new writing, are moves" {
+  var desk = Desk([("1", "{a}“你来了吗？”“我早就来了。”{b}")])
+  desk.save([("1", a + b)])
+  desk.save([("2", "“我早就来了。”{c}“你来了吗？”{passage(4, 20)}")])
+  expect desk.today() == Tally { fresh: 70, moved_in: 9, moved_out: 9 }
+}
+
+test "one line that's saved from a deleted scene is a move" {
+  var desk = Desk([("1", "{a}She never came back. {b}"), ("2", c)])
+  desk.save([("1", "")])
+  desk.save([("2", "{c}She never came back.")])
+  expect desk.today() == Tally { cut: 300, moved_in: 4, moved_out: 4 }
+}
+
+test "a short line is restored weeks later, but a common word is fresh" {
+  var desk = Desk([("1", "{a}雨停了很久。{b}好。"), ("2", c)])
+  desk.save([("1", a + b)])
+  desk.now += 24h * 30
+  desk.save([("2", "好。{c}雨停了很久。")])
+  expect desk.today() == Tally { fresh: 1, restored: 5 }
+}
+
+test "a chapter of two words is restored" {
+  var desk = Desk([("1", "The end")])
+  desk.save([("1", "")])
+  desk.now += 24h
+  desk.save([("1", "The end")])
+  expect desk.today() == Tally { restored: 2 }
+}

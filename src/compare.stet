@@ -30,6 +30,8 @@ pub fn compare(chapters: Chapters, earlier: [Cutting], changes: [Change], now: M
   var tracer = Tracer(earlier, edits.cuttings, edits.additions, now)
   tracer.find_passages(chapters)
   tracer.find_survivors(texts_after(chapters, changes))
+  tracer.find_whole_scraps()
+  tracer.find_lines()
   tally = Tally { ..tracer.tally, fresh: tracer.untraced_count(), cut: edits.removed() }
   findings = copy tracer.findings
   Outcome { tally, cuttings: take edits.cuttings, findings }

@@ -192,3 +192,72 @@ pub fn Tracer.find_survivors(edit self, texts: [[Word]]) {
     if @missing[id] > gone { _ = @account_for(id, @missing[id] - gone, :moved) }
   }
 }
+
+// Text that's too short for a window is compared with the cuttings alone, since the manuscript
+// would match it by chance. Even there, fewer words than this need more evidence.
+const line_size = 4
+
+// Finds the short additions that are exactly what some cutting lost. Their order is ignored, since
+// a hunk that doesn't end at a pause may have been rotated.
+pub fn Tracer.find_whole_scraps(edit self) {
+  var scraps = Map<u64, List<Size>>()
+  for id, count in @missing {
+    excerpt = @cutting(id).excerpt
+    if 0 < count < 2 * passage_size and count == excerpt.core.size() {
+      scraps.get_or_insert(windows.unordered_hash(excerpt.core_words()), []).push(id)
+    }
+  }
+
+  for number in 0..@additions.size {
+    excerpt = @additions[number].excerpt
+    for span in @untraced(number) {
+      edit ids = scraps.get(windows.unordered_hash(span.of(excerpt.words))) else continue
+      position = ids.find_last_where(id => {
+        cutting = @cutting(id)
+        span.size() >= line_size
+          or cutting.is_recent(@now)
+          or excerpt.is_in_place_of(cutting.excerpt)
+      }) else continue
+
+      @bring_back_span(ids.remove(position), number, span)
+    }
+  }
+}
+
+// Finds the short lines that were cut lately, and pasted apart or in the midst of new writing.
+pub fn Tracer.find_lines(edit self) {
+  var ids = List<Size>()
+  for id, count in @missing {
+    if count >= line_size and @cutting(id).is_recent(@now) { ids.push(id) }
+  }
+
+  if ids.is_empty() { return }
+  ids.sort_by(id => @missing[id])
+
+  var search = Search(line_size), stretches = List<(Size, Span)>()
+  for number, addition in @additions {
+    for span in @untraced(number) {
+      search.add(span.of(addition.excerpt.words))
+      stretches.push((number, span))
+    }
+  }
+
+  for rank, id in ids { search.look_in(@cutting(id).excerpt.core_words(), rank) }
+  for text_number, (number, stretch) in stretches {
+    var start = stretch.start
+    for line in search.sources(text_number).chunks_by(rank => rank) {
+      span = Span { start, end: start + line.size }
+      start = span.end
+      id = ids[line[0] else continue]
+
+      // Any new writing shares a few words with a large cutting, or with the text that it rewords.
+      is_likely = span == stretch or @missing[id] < 2 * passage_size
+      if is_likely and id != @additions[number].replaces { @bring_back_span(id, number, span) }
+    }
+  }
+}
+
+fn Tracer.bring_back_span(edit self, id: Size, number: Size, span: Span) {
+  count = @bring_back(id, span.size(), number)
+  @origins[number][span.start..span.start + count].fill(:cutting(id))
+}

@@ -1,4 +1,5 @@
 // Recognizes text by its windows, which are all its runs of a fixed number of words.
+import xxh
 import ./words { Word }
 
 // Text that shares this many words in a row with other text is taken to be the same passage.
@@ -91,3 +92,10 @@ pub fn Search.sources(self, text_number: Size) -> List<Size?> {
 
 // Forgets what has been seen, to look for the same texts in other sources.
 pub fn Search.start_over(edit self) { @seen_in.fill(none) }
+
+// Returns a hash of the words that doesn't depend on their order.
+pub fn unordered_hash(text: [Word]) -> u64 {
+  var sum: u64 = 0
+  for word in text { sum = sum +% xxh.xxh64(word.le_bytes()) }
+  sum
+}
