@@ -153,3 +153,70 @@ test "a chapter of two words is restored" {
   desk.save([("1", "The end")])
   expect desk.today() == Tally { restored: 2 }
 }
+
+test "rewording is revision, and words beyond those replaced are fresh" {
+  var desk = Desk([("1", "She opened the red door and went in. It was cold inside the house.")])
+  desk.save([("1", "She opened the heavy oak door and went in. It was dark inside the house.")])
+  expect desk.today() == Tally { fresh: 1, revised: 2, replaced: 2 }
+}
+
+test "a word that's deleted in one save and replaced in the next is revised" {
+  var desk = Desk([("1", "{a}红色的门{b}")])
+  desk.save([("1", "{a}的门{b}")])
+  desk.save([("1", "{a}漆黑的门{b}")])
+  expect desk.today() == Tally { revised: 2, replaced: 2 }
+}
+
+test "renaming a character everywhere is revision" {
+  var desk = Desk([("1", "{a}林晚{b}林晚"), ("2", "林晚{c}")])
+  desk.save([("1", "{a}苏晴{b}苏晴"), ("2", "苏晴{c}")])
+  expect desk.today() == Tally { revised: 6, replaced: 6 }
+}
+
+const draft =
+  "天快黑的时候，林晚才走到渡口，船夫已经收了桨，蹲在岸边抽烟，说今晚风大，无论给多少钱都不过河。"
+
+const rewrite =
+  "等林晚赶到渡口，天色早暗了，老船夫蹲在岸边吸着旱烟，只说今晚风急浪高，给多少钱也不肯开船了。"
+
+test "a paragraph that's rewritten is revision" {
+  var desk = Desk([("1", a + draft + b)])
+  desk.save([("1", a + rewrite + b)])
+
+  // Each spot is counted alone. One grows by two characters, and another shrinks by two.
+  expect desk.today() == Tally { revised: 31, replaced: 31, fresh: 2, cut: 2 }
+}
+
+test "so is one in a chapter that's renamed in the same save" {
+  var desk = Desk([("1", a + draft + b)])
+  desk.save([("1", ""), ("2", a + rewrite + b)])
+  expect desk.today() == Tally { revised: 41, replaced: 41, moved_in: 300, moved_out: 300 }
+}
+
+test "a scene that gives way to an unrelated one is a cut and fresh writing" {
+  var desk = Desk([("1", a + b)])
+  desk.save([("1", a + c)])
+  expect desk.today() == Tally { fresh: 50, cut: 100 }
+}
+
+test "changes to a scene as it's moved are revision" {
+  var desk = Desk([("1", "{a}他说{b}红色{c}")])
+  desk.save([("1", a)])
+  desk.save([("2", "她问{b}漆黑{c}")])
+  expect desk.today() == Tally { revised: 4, replaced: 4, moved_in: 150, moved_out: 150 }
+}
+
+test "a copy that's touched up before its original is deleted isn't fresh" {
+  var desk = Desk([("1", "{a}{b}红色{c}")])
+  desk.save([("2", "{b}漆黑{c}")])
+  desk.save([("1", a)])
+  expect desk.today() == Tally { revised: 2, cut: 2, moved_in: 150, moved_out: 150 }
+}
+
+test "wording that a revision replaced can be restored" {
+  var desk = Desk([("1", "{a}红色{b}")])
+  desk.save([("1", "{a}漆黑{b}")])
+  desk.now += 24h
+  desk.save([("1", "{a}红色{b}")])
+  expect desk.today() == Tally { restored: 2, cut: 2 }
+}

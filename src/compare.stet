@@ -32,6 +32,7 @@ pub fn compare(chapters: Chapters, earlier: [Cutting], changes: [Change], now: M
   tracer.find_survivors(texts_after(chapters, changes))
   tracer.find_whole_scraps()
   tracer.find_lines()
+  tracer.find_revisions()
   tally = Tally { ..tracer.tally, fresh: tracer.untraced_count(), cut: edits.removed() }
   findings = copy tracer.findings
   Outcome { tally, cuttings: take edits.cuttings, findings }
