@@ -220,3 +220,26 @@ test "wording that a revision replaced can be restored" {
   desk.save([("1", "{a}红色{b}")])
   expect desk.today() == Tally { restored: 2, cut: 2 }
 }
+
+test "a new sentence is all fresh where one that began the same way was once cut" {
+  var desk = Desk([("1", "{a}林晚说道{b}")])
+  desk.save([("1", a)])
+  desk.now += 24h
+  desk.save([("1", "{a}林晚说道{c}")])
+  expect desk.today() == Tally { fresh: 54 }
+}
+
+test "a short line that's restored in its place isn't fresh when more is written after it" {
+  var desk = Desk([("1", "{a}雨停了很久。")])
+  desk.save([("1", a)])
+  desk.now += 24h
+  desk.save([("1", "{a}雨停了很久。{c}")])
+  expect desk.today() == Tally { fresh: 50, restored: 5 }
+}
+
+test "a word that's cut from a run of the same word is moved" {
+  var desk = Desk([("1", "{a}林晚！林晚！林晚！{b}")])
+  desk.save([("1", "{a}林晚！林晚！{b}")])
+  desk.save([("2", "林晚！")])
+  expect desk.today() == Tally { moved_in: 2, moved_out: 2 }
+}

@@ -28,9 +28,10 @@ pub fn compare(chapters: Chapters, earlier: [Cutting], changes: [Change], now: M
   }
 
   var tracer = Tracer(earlier, edits.cuttings, edits.additions, now)
+  tracer.find_whole_scraps()
   tracer.find_passages(chapters)
   tracer.find_survivors(texts_after(chapters, changes))
-  tracer.find_whole_scraps()
+  tracer.find_whole_scraps()  // Again, for those that were pasted beside a passage.
   tracer.find_lines()
   tracer.find_revisions()
   tally = Tally { ..tracer.tally, fresh: tracer.untraced_count(), cut: edits.removed() }
@@ -83,8 +84,9 @@ fn find_edits(chapters: Chapters, first_id: Size, changes: [Change], now: Moment
     after = if renames.targets.has(at) { nothing } else { change.prose else nothing }
     for hunk in align.hunks(before, after) {
       if hunk.added.size() > 0 {
-        excerpt = Excerpt(change.name, after.words, hunk.added)
-        edits.additions.push(Addition { excerpt, replaces: first_id + edits.cuttings.size })
+        edits.additions.push(
+          Addition(change.name, after, hunk.added, first_id + edits.cuttings.size)
+        )
       }
 
       excerpt = Excerpt(change.name, before.words, hunk.removed)

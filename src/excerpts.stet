@@ -1,7 +1,7 @@
 // The pieces of text that a save adds or removes.
 import ./align { Span }
 import ./windows { passage_size }
-import ./words { Word }
+import ./words { Prose, Word }
 
 // The words at `core` are the ones that came or went. The others are the text on either side, just
 // enough to complete every window that the change made or broke.
@@ -37,5 +37,24 @@ pub type Fate = moved | replaced | restored
 // Some of a cutting's missing words have been accounted for. `cutting` is its position in the book.
 pub data Finding { cutting: Size, count: Size, fate: Fate }
 
-// Text that arrived in a chapter. `replaces` is the cutting that the same hunk left.
-pub data Addition { excerpt: Excerpt, replaces: Size }
+// Text that arrived in a chapter. `replaces` is the cutting that the same hunk left, and `pauses`
+// has the positions in the core at which a clause begins or ends, in order.
+pub data Addition { excerpt: Excerpt, replaces: Size, pauses: List<Int> }
+
+pub fn Addition.new(chapter: Str, prose: Prose, span: Span, replaces: Size) -> Addition {
+  excerpt = Excerpt(chapter, prose.words, span)
+  var pauses = List<Int>()
+  for at in span.start..=span.end {
+    if prose.has_pause_at(at) { pauses.push(at - span.start + excerpt.core.start) }
+  }
+
+  Addition { excerpt, replaces, pauses }
+}
+
+// Returns the part of a span that's made of whole clauses, which may be empty.
+pub fn Addition.whole_clauses(self, span: Span) -> Span {
+  first = @pauses.partition_point(at => at < span.start)
+  after = @pauses.partition_point(at => at <= span.end)
+  if first >= after { return Span { start: span.start, end: span.start } }
+  Span { start: @pauses[first], end: @pauses[after - 1] }
+}

@@ -107,13 +107,18 @@ pub fn Tracer.find_passages(edit self, chapters: Map<Text, Prose>) {
   }
 
   for number, ranks in cut_ranks {
+    if @untraced(number).is_empty() { continue }  // It was a whole scrap.
     copies = search.sources(number).map(found => copy_origin(found, chapters.size + number))
     for at, rank in ranks {
       @origins[number][at] = if rank is some(known) { @origin_in(ids[known]) } else { copies[at] }
     }
 
-    core = @additions[number].excerpt.core
-    forget_coincidences(edit @origins[number], core)
+    addition = @additions[number]
+    core = addition.excerpt.core
+    forget_coincidences(edit @origins[number], core, span => {
+      addition.whole_clauses(span).size() >= line_size
+    })
+
     for span in runs(core, at => @origins[number][at] is not :unknown) {
       @count_passage(number, span, copies)
     }
@@ -140,14 +145,16 @@ fn copy_origin(source: Size?, own_source: Size) -> Origin {
 }
 
 // A long serial is full of stock phrases, and writing one again is still writing. So a short match
-// only counts if it was really cut, or if it's all that changed there.
-fn forget_coincidences(edit origins: List<Origin>, core: Span) {
+// only counts if it's all that changed there, or if it was really cut. That takes a window's worth
+// of words or a whole clause, since fewer may only show that another sentence once began there with
+// the same name.
+fn forget_coincidences(edit origins: List<Origin>, core: Span, has_clause: fn(Span) -> Bool) {
   for run in runs(Span { start: 0, end: origins.size }, at => origins[at] is not :unknown) {
-    found = origins[run.start..run.end]
-    is_whole_change = run.start <= core.start
-      and core.end <= run.end
-      and (core.size() >= passage_size or found.has(:junction))
-    was_cut = found.any(origin => origin is :cutting(_))
+    span = Span { start: max(run.start, core.start), end: min(run.end, core.end) }
+    is_copy = origins[span.start..span.end].all(origin => origin is :copy_of(_))
+    has_cutting = origins[span.start..span.end].any(origin => origin is :cutting(_))
+    is_whole_change = span == core and (core.size() >= passage_size or not is_copy)
+    was_cut = has_cutting and (span.size() >= passage_size or has_clause(span))
     if run.size() < 2 * passage_size and not is_whole_change and not was_cut {
       origins[run.start..run.end].fill(:unknown)
     }
@@ -180,7 +187,8 @@ fn Tracer.count_passage(edit self, number: Size, span: Span, copies: [Origin]) {
 pub fn Tracer.find_survivors(edit self, texts: [[Word]]) {
   var touched = Set.of(@findings.map(finding => finding.cutting))
   for id in @earlier.size..@missing.size { touched.add(id) }
-  ids = touched.keys().filter(id => @missing[id] > 0)
+  ids = touched.keys()
+    .filter(id => @missing[id] > 0 and @cutting(id).excerpt.core.size() >= passage_size)
 
   var search = Search(passage_size)
   for id in ids { search.add(@cutting(id).excerpt.words) }
@@ -188,7 +196,7 @@ pub fn Tracer.find_survivors(edit self, texts: [[Word]]) {
   for number, id in ids {
     excerpt = @cutting(id).excerpt
     var origins = search.sources(number).map(found => copy_origin(found, 1))
-    forget_coincidences(edit origins, excerpt.core)
+    forget_coincidences(edit origins, excerpt.core, _ => false)
     gone = runs(excerpt.core, at => origins[at] is :unknown)
       .flat_map(span => copy span.of(excerpt.words))
     if id >= @earlier.size and @missing[id] > gone.size {
@@ -256,9 +264,14 @@ pub fn Tracer.find_lines(edit self) {
       start = span.end
       id = ids[line[0] else continue]
 
-      // Any new writing shares a few words with a large cutting, or with the text that it rewords.
-      is_likely = span == stretch or @missing[id] < 2 * passage_size
-      if is_likely and id != @additions[number].replaces { @bring_back_span(id, number, span) }
+      // Any new writing shares a few words with the text that it rewords, or with a large cutting.
+      if id == @additions[number].replaces { continue }
+      clauses = @additions[number].whole_clauses(span)
+      if span == stretch or span.size() >= @cutting(id).excerpt.core.size() {
+        @bring_back_span(id, number, span)
+      } else if @missing[id] < 2 * passage_size and clauses.size() >= line_size {
+        @bring_back_span(id, number, clauses)
+      }
     }
   }
 }

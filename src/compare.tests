@@ -1,0 +1,144 @@
+// A writer does random things to a manuscript, and knows what was really written. The lines are
+// kept as text, so the expected figures owe nothing to the code that's tested.
+import random
+import ./desk { Desk }
+
+type Line { text: Text, size: Int }
+type Files = List<List<Line>>
+
+const file_count = 4
+
+type Writer {
+  rng: random.Rng,
+  desk: Desk,
+  files: Files,
+  saved: Files,
+  versions: List<Files> = [],
+  deleted: List<List<Line>> = [],
+  written: Int = 0,
+}
+
+fn Writer.new(seed: Int) -> Writer {
+  files = List.filled(file_count, List<Line>())
+  Writer { rng: random.new(seed), desk: Desk([]), files, saved: files }
+}
+
+// As in a real book, some characters are very common, and many lines begin with the same name.
+fn Writer.compose(edit self, shortest: Int) -> Line {
+  size = shortest + @rng.below(30)
+  var text = if @rng.chance(0.4) { "林晚" } else { "" }
+  while text.char_count() < size {
+    code = 0x4e00 + @rng.below(if @rng.chance(0.3) { 10 } else { 3000 })
+    text.push_char(Char.of(u32(code)) else panic("it's a Chinese character"))
+  }
+
+  Line { text: "{text}。\n", size: text.char_count() }
+}
+
+fn Writer.save(edit self) {
+  var changed = List<(Text, Text)>()
+  for at, lines in @files {
+    if lines != @saved[at] {
+      changed.push(("{at}", lines.map(line => line.text).join("")))
+    }
+  }
+
+  @desk.save(changed.map(file => (file.0[..], file.1[..])))
+  @saved = @files
+  @versions.push(@files)
+
+  for day in @desk.book.ledger.days {
+    expect day.tally.additions() - day.tally.removals() == day.closing - day.opening
+  }
+
+  expect @desk.book.ledger.length == @files.sum(lines => lines.sum(line => line.size))
+}
+
+// Removes a few lines in a row from some file.
+fn Writer.cut(edit self) -> List<Line> {
+  edit lines = @files[@rng.below(file_count)]
+  start = @rng.below(lines.size + 1)
+  end = min(start + 1 + @rng.below(4), lines.size)
+  scene = copy lines[start..end]
+  lines.remove_range(start, end)
+  scene
+}
+
+fn Writer.paste(edit self, scene: [Line]) {
+  edit lines = @files[@rng.below(file_count)]
+  at = @rng.below(lines.size + 1)
+  for offset, line in scene { lines.insert(at + offset, line) }
+}
+
+fn Writer.write(edit self, shortest: Int) {
+  scene = List.filled_by(1 + @rng.below(3), _ => @compose(shortest))
+  @written += scene.sum(line => line.size)
+  @paste(scene)
+}
+
+type Step =
+  | write
+  | move_at_once
+  | move_later
+  | split
+  | swap_names
+  | delete
+  | restore
+  | roll_back
+  | sleep
+
+fn Writer.play(edit self, step: Step, shortest: Int) {
+  (first, second) = (@rng.below(file_count), @rng.below(file_count))
+  match step {
+    :write => @write(shortest)
+    :move_at_once => @paste(@cut())
+    :move_later => {
+      scene = @cut()
+      @save()
+      @paste(scene)
+    }
+    :split => {
+      tail = @files[first].split_off(@rng.below(@files[first].size + 1))
+      @files[second].append(tail)
+    }
+    :swap_names => @files.swap(first, second)
+    :delete => @deleted.push(@cut())
+    :restore => if @deleted.pop() is some(scene) { @paste(scene) }
+    :roll_back => if @rng.choice(@versions) is some(version) { @files = version }
+    :sleep => @desk.now += 24h
+  }
+
+  @save()
+}
+
+fn Writer.total(self) -> Tally {
+  var total = Tally {}
+  for day in @desk.book.ledger.days { total = total.plus(day.tally) }
+  total
+}
+
+test "whatever is moved, deleted or restored, the fresh count is what was written" (seed: u32) {
+  var writer = Writer(seed)
+  for _ in 0..60 {
+    step = if writer.rng.chance(0.3) { :write } else { Step.all[writer.rng.below(Step.all.size)] }
+    writer.play(step, shortest: 10)
+
+    // A line that's written just where another was deleted revises it.
+    total = writer.total()
+    expect total.fresh + total.revised == writer.written
+  }
+}
+
+test "moving lines of any length is never fresh writing or a cut" (seed: u32) {
+  var writer = Writer(seed)
+  for _ in 0..12 { writer.play(:write, shortest: 1) }
+  before = writer.total()
+  moves: List<Step> = [:move_at_once, :move_later, :split, :swap_names]
+  for _ in 0..40 {
+    writer.play(moves[writer.rng.below(moves.size)], shortest: 1)
+
+    // A line that's pasted back where it was is restored, and nothing else is cut.
+    total = writer.total()
+    expect total.fresh == before.fresh and total.cut == total.restored - before.restored
+  }
+}
