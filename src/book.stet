@@ -1,8 +1,10 @@
 // All that's known about a manuscript: its words, the text that has left it, and the daily figures.
 import time
+import zone
 import ./compare { Change, Chapters, Outcome }
 import ./excerpts { Cutting, Finding }
 import ./ledger { Ledger }
+import ./plan { Plan }
 
 // `counted_at` is when the last save was noticed.
 pub type Book {
@@ -10,6 +12,7 @@ pub type Book {
   pub readonly cuttings: List<Cutting>,
   pub readonly ledger: Ledger,
   pub readonly counted_at: Moment,
+  pub plan: Plan = Plan {},
 }
   // The length that the days add up to is the real length of the chapters.
   claim @ledger.length == @chapters.values().sum(prose => prose.words.size)
@@ -32,9 +35,35 @@ fn length_of(chapters: Chapters) -> Size {
   length
 }
 
-pub fn Book.entry_for(self, take changes: List<Change>, date: time.Date, now: Moment) -> Entry {
-  outcome = compare.compare(@chapters, @cuttings, changes, now)
-  Entry { at: now, date, changes, outcome }
+// A change, with its file's modification time if it has one.
+pub data Save { change: Change, modified: Moment? = none }
+
+// Counts the saves that have been found, and returns the entries that it applied. Each counts for
+// the day that its file was written, so what was done while nobody was watching isn't all put on
+// today. No two may have the same name.
+pub fn Book.count(edit self, take saves: List<Save>, local: zone.Zone, now: Moment) -> List<Entry> {
+  // A deletion has no time, and a renamed file keeps its old one. Those go with the latest save.
+  times = saves.map(save => {
+    if save.modified is some(at) and @counted_at < at <= now { some(at) } else { none }
+  })
+
+  latest = times.filter_map(at => at).max() else now
+
+  var days = Map<time.Date, List<Change>>()
+  for index, save in take saves {
+    days.get_or_insert(@plan.date_of(times[index] else latest, local), []).push(take save.change)
+  }
+
+  var entries = List<Entry>()
+  for date in days.keys().sorted() {
+    changes = days.swap_remove(date) else panic("it's one of the keys")
+    outcome = compare.compare(@chapters, @cuttings, changes, now)
+    entry = Entry { at: now, date, changes, outcome }
+    @apply(entry)
+    entries.push(entry)
+  }
+
+  entries
 }
 
 // Panics if the entry's figures don't match the change in the chapters, so call this before the

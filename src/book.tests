@@ -1,4 +1,4 @@
-import ./desk { Desk, passage }
+import ./desk { Desk, passage, save_of }
 import ./ledger { Tally }
 
 const a = passage(1, 200)
@@ -242,4 +242,25 @@ test "a word that's cut from a run of the same word is moved" {
   desk.save([("1", "{a}林晚！林晚！{b}")])
   desk.save([("2", "林晚！")])
   expect desk.today() == Tally { moved_in: 2, moved_out: 2 }
+}
+
+test "writing that's found days later counts for the day that its file was saved" {
+  var desk = Desk([("1", a)])
+  start = desk.now
+  saves = [
+    save_of("3", c, start + 48h),
+    save_of("2", b, start + 24h),
+    save_of("1", "", start),
+    save_of("published/1", a, start - 1h),
+  ]
+  _ = desk.book.count(saves, zone.Zone.new_utc(), start + 72h)
+  expect desk.book.ledger.days.map(day => ("{day.date}", day.tally))
+    == [("2027-01-16", Tally { fresh: 100 }), ("2027-01-17", Tally { fresh: 50 })]
+}
+
+test "a file whose time is long ago or in the future counts for today" {
+  var desk = Desk([])
+  saves = [save_of("1", a, desk.now + each(-1000h, 1000h))]
+  _ = desk.book.count(saves, zone.Zone.new_utc(), desk.now)
+  expect desk.today() == Tally { fresh: 200 }
 }

@@ -1,7 +1,8 @@
 // Helpers for tests that play a writer.
 import random
 import time
-import ./book { Book }
+import zone
+import ./book { Book, Save }
 import ./compare { Change }
 import ./ledger { Tally }
 import ./words { Prose }
@@ -30,12 +31,12 @@ pub fn Desk.new(files: [(Str, Str)]) -> Desk {
 // Saves these files together, a minute later, and removes those that are given no text.
 pub fn Desk.save(edit self, files: [(Str, Str)]) {
   @now += 1m
-  changes = files.map(((name, text)) => {
-    Change { name, prose: if text.is_empty() { none } else { words.read(text) } }
-  })
+  _ = @book.count(files.map(((name, text)) => save_of(name, text, @now)), zone.Zone.new_utc(), @now)
+}
 
-  entry = @book.entry_for(changes, time.date(@now), @now)
-  @book.apply(entry)
+pub fn save_of(name: Str, text: Str, modified: Moment) -> Save {
+  if text.is_empty() { return Save { change: Change { name, prose: none } } }
+  Save { change: Change { name, prose: words.read(text) }, modified }
 }
 
 pub fn Desk.today(self) -> Tally { @book.ledger.current_day(time.date(@now)).tally }
