@@ -1,4 +1,5 @@
 // All that's known about a manuscript: its words, the text that has left it, and the daily figures.
+import bytes { Bytes }
 import time
 import zone
 import ./compare { Change, Chapters, Outcome }
@@ -16,6 +17,8 @@ pub type Book {
 }
   // The length that the days add up to is the real length of the chapters.
   claim @ledger.length == @chapters.values().sum(prose => prose.words.size)
+
+pub Book is Bytes { is_saved = true }
 
 // One save, with what was made of it. `at` is when it was noticed, and `date` the day it counts
 // for.

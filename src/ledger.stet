@@ -1,5 +1,6 @@
 // The daily figures. They're kept like accounts: every word that enters or leaves the manuscript
 // is in exactly one column.
+import bytes { Bytes }
 import time
 
 pub data Tally {
@@ -46,6 +47,8 @@ pub type Ledger { pub readonly days: List<Day>, pub readonly length: Size }
   // No word comes or goes between two days, or after the last.
   claim every i in 1..@days.size { @days[i].opening == @days[i - 1].closing }
   claim if @days.size > 0 { @days[@days.size - 1].closing == @length }
+
+pub Ledger is Bytes
 
 // The figures don't add up, which means a bug or a damaged history.
 pub data Unbalanced {}

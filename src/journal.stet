@@ -1,0 +1,87 @@
+// Keeps a Book in one file: a copy of it, and then the updates since. An update is one frame, so it
+// is kept whole or not at all. One that a crash loses is found again by the next look at the
+// manuscript, since the words that it compares with are lost along with their count.
+import bytes { Bytes }
+import crc
+import io
+import ./book { Book, Entry }
+import ./plan { Plan }
+
+pub type Update = saves(List<Entry>) | plan(Plan)
+Update is Bytes { is_saved = true }
+
+// The file is damaged, or was written by a later version.
+pub data Unreadable {}
+
+// A frame is its payload's size, the payload's checksum, a checksum of those two, and the payload.
+const header_size = 16
+
+fn header_for(payload: [u8]) -> List<u8> {
+  var header = List<u8>()
+  header.put_le64(u64(payload.size))
+  header.put_le32(crc.crc32(0, payload))
+  header.put_le32(crc.crc32(0, header))
+  header
+}
+
+fn frame_at(file: [u8], at: Size) -> [u8]? {
+  header = try file.slice(at, at + header_size)
+  if header.le32(12) != crc.crc32(0, header[..12]) { return none }
+  size = try header.le64(0)
+  if size > u64(file.size - at - header_size) { return none }
+  payload = file[at + header_size..][..Int(size)]
+  if header.le32(8) == crc.crc32(0, payload) { payload } else { none }
+}
+
+// `copy_size` is where the copy of the book ends, and `size` where the last whole update does.
+pub type Journal { path: Path, copy_size: Size, size: Size }
+
+// Returns none if there's no journal yet. It's safe to call this while another run is writing.
+pub fn load(path: Path) -> (Journal, Book)? {
+  file = io.read(path) catch io.Error { reason: :missing, .. } { return none }
+  first = frame_at(file, 0) else fail Unreadable {}
+  var loaded = bytes.try_decode<Book>(first) else fail Unreadable {}
+  var size = header_size + first.size
+  while frame_at(file, size) is some(payload) {
+    match bytes.try_decode<Update>(payload) else fail Unreadable {} {
+      :saves(entries) => for entry in entries { loaded.apply(entry) }
+      :plan(changed) => loaded.plan = changed
+    }
+
+    size += header_size + payload.size
+  }
+
+  // A crash can only tear the last frame. Carrying on from an earlier one would lose whole days.
+  for at in size..file.size {
+    if frame_at(file, at) is not none { fail Unreadable {} }
+  }
+
+  (Journal { path, copy_size: header_size + first.size, size }, loaded)
+}
+
+// Replaces any journal at `path` with a copy of the book.
+pub fn create(path: Path, current: Book) -> Journal {
+  payload = bytes.encode(current)
+  io.save_with(path, add => {
+    add(header_for(payload))
+    add(payload)
+  })
+
+  size = header_size + payload.size
+  Journal { path, copy_size: size, size }
+}
+
+// Stores an update that has already been applied to `current`. It writes a new copy instead once
+// the updates outweigh the old one, or if the file was torn or removed.
+pub fn Journal.add(edit self, update: Update, current: Book) {
+  if @size > 2 * @copy_size or io.stat(@path)?.size != @size {
+    self = create(@path, current)
+    return
+  }
+
+  payload = bytes.encode(update)
+  var log = io.open_appender(@path)
+  log.add(header_for(payload) + payload)
+  log.sync()
+  @size = log.size
+}

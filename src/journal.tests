@@ -1,0 +1,67 @@
+import system { FakeDisk }
+import zone
+import ./desk { Desk, passage, save_of }
+
+with Fs, Disk, FileInfo, FileControl = FakeDisk.new()
+
+type Kept { desk: Desk, journal: Journal }
+
+fn Kept.new() -> Kept {
+  desk = Desk([("1", passage(0, 1000))])
+  journal = create("history", desk.book)
+  Kept { desk, journal }
+}
+
+// Replaces chapter 2 with a new passage.
+fn Kept.write(edit self, seed: Int) {
+  saves = [save_of("2", passage(seed, 40), @desk.now)]
+  entries = @desk.book.count(saves, zone.Zone.new_utc(), @desk.now)
+  @journal.add(:saves(entries), @desk.book)
+}
+
+fn loaded() -> Book { (load("history") else panic("there's no journal")).1 }
+
+test "a book reads back after each update, and its file stays small" {
+  expect load("history") is none
+  var kept = Kept()
+  for seed in 1..40 {
+    kept.write(seed)
+    expect loaded() == kept.desk.book
+    expect io.read("history").size < 3 * bytes.encode(kept.desk.book).size
+  }
+
+  kept.desk.book.plan.daily = 6000
+  kept.journal.add(:plan(kept.desk.book.plan), kept.desk.book)
+  expect loaded().plan.daily == 6000
+}
+
+test "a torn update is left out, and later ones are kept" {
+  var kept = Kept()
+  kept.write(1)
+  (before, size) = (copy kept.desk.book, kept.journal.size)
+  kept.write(2)
+  kept_bytes = each(1, 15, 16, 100)
+  Fs.files["history"].truncate(size + kept_bytes)
+  (journal, found) = load("history") else panic("there's no journal")
+  expect found == before
+
+  kept = Kept { desk: Desk { book: found, now: kept.desk.now }, journal }
+  kept.write(3)
+  expect loaded() == kept.desk.book
+}
+
+test "damage anywhere before the last update is reported" (position: u16) {
+  var kept = Kept()
+  kept.write(1)
+  size = kept.journal.size
+  kept.write(2)
+  Fs.files["history"][Int(position) % size] ^= 1
+  expect load("history") fails Unreadable {}
+}
+
+test "a journal that's removed is written again whole" {
+  var kept = Kept()
+  io.remove("history")
+  kept.write(1)
+  expect loaded() == kept.desk.book
+}
