@@ -59,6 +59,15 @@ pub fn load(path: Path) -> (Journal, Book)? {
   (Journal { path, copy_size: header_size + first.size, size }, loaded)
 }
 
+// Loads a journal to add to it. The last run may have ended before what it wrote was on the disk,
+// and nothing should be built on that until it is.
+pub fn open(path: Path) -> (Journal, Book)? {
+  found = try load(path)
+  io.sync(path)
+  io.sync_parent(path)
+  found
+}
+
 // Replaces any journal at `path` with a copy of the book.
 pub fn create(path: Path, current: Book) -> Journal {
   payload = bytes.encode(current)

@@ -1,0 +1,103 @@
+// Joins the manuscript's folder to its saved history. Only one Counter can be open on a folder.
+import io
+import system
+import tasks
+import time
+import zone
+import ./book { Book }
+import ./journal { Journal }
+import ./manuscript { Held, Look, Manuscript }
+import ./plan { Plan }
+import ./words
+
+fn own_folder(top: Path) -> Path { "{top}/.words-today" }
+fn history_path(top: Path) -> Path { "{own_folder(top)}/history" }
+
+pub type Refusal = in_use | not_started | cannot_start(Held)
+
+pub type Counter {
+  top: Path,
+  lock: io.Lock,
+  manuscript: Manuscript,
+  journal: Journal,
+  pub readonly book: Book,
+  pub readonly held: List<Held> = [],
+}
+
+// The first time, this takes the manuscript as it is for the starting point.
+pub fn Counter.open(top: Path) -> Counter {
+  if (io.stat(top) else fail io.error(top, :missing)).kind != :folder {
+    fail io.error(top, :not_folder)
+  }
+
+  // The history has the words of unpublished chapters in it.
+  io.make_private_folders(own_folder(top))
+  lock = io.lock("{own_folder(top)}/lock", 0s) catch io.Error { reason: :busy, .. } {
+    fail Refusal.in_use
+  }
+
+  var reader = Manuscript(top)
+  (kept, loaded) = journal.open(history_path(top)) else begin(top, edit reader)
+  Counter { top, lock, manuscript: reader, journal: kept, book: loaded }
+}
+
+fn begin(top: Path, edit reader: Manuscript) -> (Journal, Book) {
+  loop {
+    now = Clock.now()
+    if reader.look(Map(), now) is some(look) {
+      first = first_book(look, now)
+      io.save("{own_folder(top)}/.gitignore", "*\n")
+      return (journal.create(history_path(top), first), first)
+    }
+
+    _ = tasks.sleep(retry_delay)
+  }
+}
+
+const retry_delay = 200ms
+
+fn first_book(look: Look, now: Moment) -> Book {
+  // A chapter that's left out of the starting point would later be taken for fresh writing.
+  if look.held.first() is some(held) { fail Refusal.cannot_start(held) }
+  var chapters = Map<Text, words.Prose>()
+  for save in look.saves {
+    chapters[save.change.name] = save.change.prose else panic("there was nothing to remove")
+  }
+
+  Book(chapters, now)
+}
+
+pub fn Counter.set_plan(edit self, wanted: Plan) {
+  if wanted == @book.plan { return }
+  @book.plan = wanted
+  @journal.add(:plan(wanted), @book)
+}
+
+// Counts what has been saved since the last time. Returns false, and counts nothing, if a chapter
+// changed meanwhile. After a failure, the Counter is ahead of its history and has to be dropped.
+pub fn Counter.try_count(edit self) -> Bool {
+  local = local_zone()
+  now = Clock.now()
+  Look { saves, held } = @manuscript.look(@book.chapters, now) else return false
+  @held = held
+  if not saves.is_empty() {
+    entries = @book.count(saves, local, now)
+    @journal.add(:saves(entries), @book)
+  }
+
+  true
+}
+
+pub fn Counter.count(edit self) {
+  while not @try_count() { _ = tasks.sleep(retry_delay) }
+}
+
+// Reads the history without counting, which works while a Counter is open elsewhere.
+pub fn read_book(top: Path) -> Book {
+  (journal.load(history_path(top)) else fail Refusal.not_started).1
+}
+
+// This is read each time, since a laptop changes zones.
+fn local_zone() -> zone.Zone { zone.local(system.time_zone()) }
+
+pub fn today(current: Book) -> time.Date { current.plan.date_of(Clock.now(), local_zone()) }

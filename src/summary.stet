@@ -1,0 +1,37 @@
+// A day's figures as plain text.
+import time
+import ./book { Book }
+import ./ledger { Day }
+import ./reserve { Reserve }
+
+pub fn signed(n: Int) -> Text {
+  if n > 0 { "+{n.with_commas()}" } else { n.with_commas() }
+}
+
+pub fn days_left(stock: Reserve) -> Text { stock.days.with_noun("day", "days") }
+
+pub fn installments(stock: Reserve) -> Text {
+  stock.installments.with_noun("finished installment", "finished installments")
+}
+
+// Shows that the day balances.
+pub fn balance(day: Day) -> Text {
+  (added, removed) = (day.tally.additions().with_commas(), day.tally.removals().with_commas())
+  "{day.opening.with_commas()} + {added} added - {removed} removed = {day.closing.with_commas()}"
+}
+
+pub fn text(current: Book, date: time.Date) -> Text {
+  day = current.ledger.current_day(date)
+  tally = day.tally
+  stock = reserve.reserve_of(reserve.survey(current.chapters, current.plan), current.plan.daily)
+  """
+    {day.date}
+    Fresh     {tally.fresh.with_commas()} of {current.plan.daily.with_commas()}
+    Revised   {tally.revised.with_commas()} in place of {tally.replaced.with_commas()}
+    Cut       {tally.cut.with_commas()}
+    Restored  {tally.restored.with_commas()}
+    Moved     {tally.moved_in.with_commas()} in, {tally.moved_out.with_commas()} out
+    Length    {balance(day)}
+    Reserve   {days_left(stock)}, from {installments(stock)} of {stock.length.with_commas()} in all
+    """
+}
