@@ -7,11 +7,13 @@ import zone
 import ./book { Book }
 import ./journal { Journal }
 import ./manuscript { Held, Look, Manuscript }
+import ./page
 import ./plan { Plan }
 import ./words
 
 fn own_folder(top: Path) -> Path { "{top}/.words-today" }
 fn history_path(top: Path) -> Path { "{own_folder(top)}/history" }
+pub fn page_path(top: Path) -> Path { "{own_folder(top)}/today.html" }
 
 pub type Refusal = in_use | not_started | cannot_start(Held)
 
@@ -73,8 +75,9 @@ pub fn Counter.set_plan(edit self, wanted: Plan) {
   @journal.add(:plan(wanted), @book)
 }
 
-// Counts what has been saved since the last time. Returns false, and counts nothing, if a chapter
-// changed meanwhile. After a failure, the Counter is ahead of its history and has to be dropped.
+// Counts what has been saved since the last time, and brings the page up to date. Returns false,
+// and counts nothing, if a chapter changed meanwhile. After a failure, the Counter is ahead of its
+// history and has to be dropped.
 pub fn Counter.try_count(edit self) -> Bool {
   local = local_zone()
   now = Clock.now()
@@ -85,6 +88,9 @@ pub fn Counter.try_count(edit self) -> Bool {
     @journal.add(:saves(entries), @book)
   }
 
+  // This leaves the file alone if it's the same, so that a folder that's synced stays quiet.
+  html = page.render(@book, @held, local, now).text()
+  io.update(page_path(@top), _ => copy html.bytes)
   true
 }
 

@@ -45,6 +45,7 @@ test "a day of writing, moving and publishing" with scenarios {
 
       """
     expect figures("count book") == expected and figures("show book") == expected
+    expect read_file("book/.words-today/today.html")?.contains("Fresh <b>1,200</b>") == true
 
     move_clock(24h)
     expect figures("show book").contains("Length    8,200 + 0 added - 0 removed = 8,200")

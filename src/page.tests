@@ -1,0 +1,38 @@
+import ./desk { Desk, passage }
+
+fn page_of(writer: Desk, held: [Held] = []) -> Text {
+  render(writer.book, held, zone.Zone.new_utc(), writer.now).text()
+}
+
+test "the page has the day's figures and the reserve" {
+  (kept, dropped) = (passage(1, 8000), passage(2, 300))
+  var writer = Desk([("1.md", "{dropped}{kept}红色"), ("published/0.md", passage(3, 9000))])
+  writer.save([("1.md", "{kept}漆黑"), ("2.md", passage(4, 1500))])
+  html = page_of(writer)
+  expect html.contains(
+    each(
+      "Friday 15 January 2027",
+      "Fresh <b>1,500</b> <small>2,500 to go",
+      "Revised <b>2</b>",
+      "Cut <b>300</b>",
+      "Reserve <b>2 days</b> <small>1 finished installment,",
+      "17,302 + 1,502 added - 302 removed = 18,502",
+      "<td>2.md</td><td>1,500</td><td>500 short</td>",
+    )
+  )
+  expect not html.contains("0.md")
+}
+
+test "earlier days are listed, with those on which nothing was saved" {
+  var writer = Desk([])
+  writer.save([("1.md", passage(1, 70))])
+  writer.now += 48h
+  html = page_of(writer)
+  expect html.contains("Fresh <b>0</b>") and html.count("nothing saved") == 2
+  expect html.contains("<td>70</td><td>0</td><td>0</td><td>+70</td><td>70</td>")
+}
+
+test "a file's name can't add markup" {
+  html = page_of(Desk([("<script>.md", "雨")]), [Held { name: "<script>", reason: :not_unicode }])
+  expect html.count("&lt;script&gt;") == 2 and not html.contains("<script>")
+}
