@@ -12,6 +12,7 @@ import ./plan { Plan }
 import ./words
 
 fn own_folder(top: Path) -> Path { "{top}/.words-today" }
+fn lock_path(top: Path) -> Path { "{own_folder(top)}/lock" }
 fn history_path(top: Path) -> Path { "{own_folder(top)}/history" }
 pub fn page_path(top: Path) -> Path { "{own_folder(top)}/today.html" }
 
@@ -20,8 +21,8 @@ pub type Refusal = in_use | not_started | cannot_start(Held)
 pub type Counter {
   top: Path,
   lock: io.Lock,
-  manuscript: Manuscript,
   journal: Journal,
+  pub manuscript: Manuscript,
   pub readonly book: Book,
   pub readonly held: List<Held> = [],
 }
@@ -32,15 +33,18 @@ pub fn Counter.open(top: Path) -> Counter {
     fail io.error(top, :not_folder)
   }
 
-  // The history has the words of unpublished chapters in it.
-  io.make_private_folders(own_folder(top))
-  lock = io.lock("{own_folder(top)}/lock", 0s) catch io.Error { reason: :busy, .. } {
-    fail Refusal.in_use
-  }
-
+  lock = take_own_folder(top)
   var reader = Manuscript(top)
   (kept, loaded) = journal.open(history_path(top)) else begin(top, edit reader)
   Counter { top, lock, manuscript: reader, journal: kept, book: loaded }
+}
+
+fn take_own_folder(top: Path) -> io.Lock {
+  // The history has the words of unpublished chapters in it, so it's private and stays out of git.
+  io.make_private_folders(own_folder(top))
+  lock = io.lock(lock_path(top), 0s) catch io.Error { reason: :busy, .. } { fail Refusal.in_use }
+  io.update("{own_folder(top)}/.gitignore", _ => copy "*\n".bytes)
+  lock
 }
 
 fn begin(top: Path, edit reader: Manuscript) -> (Journal, Book) {
@@ -48,7 +52,6 @@ fn begin(top: Path, edit reader: Manuscript) -> (Journal, Book) {
     now = Clock.now()
     if reader.look(Map(), now) is some(look) {
       first = first_book(look, now)
-      io.save("{own_folder(top)}/.gitignore", "*\n")
       return (journal.create(history_path(top), first), first)
     }
 
@@ -83,6 +86,11 @@ pub fn Counter.try_count(edit self) -> Bool {
   now = Clock.now()
   Look { saves, held } = @manuscript.look(@book.chapters, now) else return false
   @held = held
+
+  // If something like `git clean` has removed the history, the only copy is the one in memory.
+  if not io.exists(lock_path(@top)) { @lock = take_own_folder(@top) }
+  if not io.exists(history_path(@top)) { @journal = journal.create(history_path(@top), @book) }
+
   if not saves.is_empty() {
     entries = @book.count(saves, local, now)
     @journal.add(:saves(entries), @book)

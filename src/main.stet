@@ -1,4 +1,4 @@
-// words-today count|show FOLDER
+// words-today watch|count|show FOLDER
 import cli
 import io
 import system
@@ -8,10 +8,13 @@ import ./counter { Counter, Refusal }
 import ./journal
 import ./plan { Plan, WordCount }
 import ./summary
+import ./watcher
 
 // Counts the words that you really wrote today, apart from those that you moved, revised or
 // restored.
 type Command =
+  // count each save as it settles, and keep the page up to date
+  | watch(folder: cli.File, WatchOptions)
   | count(folder: cli.File, PlanOptions)  // count what has been saved, and print today's figures
   | show(folder: cli.File)                // print today's figures as they were last counted
 
@@ -24,6 +27,13 @@ data PlanOptions {
 }
 
 PlanOptions is cli.Cli { day_starts as "--day-starts HH:MM" }
+
+data WatchOptions {
+  settle: Duration = 2s,  // how long the chapters have to be left alone before a save counts
+  plan: PlanOptions,
+}
+
+WatchOptions is cli.Cli
 
 // An option is remembered until it's given again.
 fn open(top: Path, options: PlanOptions) -> Counter {
@@ -41,6 +51,11 @@ fn open(top: Path, options: PlanOptions) -> Counter {
 // Returns the exit code.
 fn run(command: Command) -> u8 {
   match command {
+    :watch(folder, options) => {
+      var opened = open(folder.path(), options.plan)
+      Console.print("The daily page is {counter.page_path(folder.path()).display()}")
+      watcher.run(folder.path(), edit opened, options.settle)
+    }
     :count(folder, options) => {
       var opened = open(folder.path(), options)
       opened.count()
@@ -74,6 +89,7 @@ fn main() -> u8 {
     message = match e {
       Refusal(refusal) => explain(refusal)
       journal.Unreadable(_) => ".words-today/history is damaged, or is from a later version. Restore it from a backup, or move it away to start again"
+      watcher.FolderGone(_) => "the manuscript's folder was moved or removed"
       io.Error(failure) => failure.unquoted()
       zone.UnknownZone(unknown) => "{unknown}"
     }

@@ -1,7 +1,7 @@
 // These tests run the real main on a simulated machine.
 import server/scenarios {
   CommandResult, check_all_or_nothing, check_concurrent, move_clock, read_file, remove_file,
-  run_command, write_file,
+  run_command, start_command, wait, write_file,
 }
 import ./desk { passage }
 
@@ -112,5 +112,57 @@ test "two commands at once act as if one ran after the other" with scenarios {
     write_after_counting()
     other = each("count book --daily 10", "show book")
     check_concurrent("count book", other, reads: ["show book"], busy: ["already being counted"])
+  })
+}
+
+fn has_printed(process: scenarios.HostProcess, ending: Str) -> Bool {
+  process.stdout().ends_with("{ending}\n")
+}
+
+test "the watcher counts a save once it has settled, and turns the page at midnight"
+    with scenarios {
+  with_book(() => {
+    watch = start_command("watch book")
+    wait(5s)
+    expect run_command("count book").stderr.contains("already being counted")
+
+    // The editor empties the file before it writes it.
+    write_file("book/2.md", "")
+    wait(1s)
+    write_file("book/2.md", second + passage(4, 100))
+    wait(1s)
+    expect has_printed(watch, "fresh 0, revised 0, cut 0, reserve 1 day")
+    wait(2s)
+    expect has_printed(watch, "fresh 100, revised 0, cut 0, reserve 1 day")
+    expect figures("show book").contains("7,000 + 100 added - 0 removed")
+
+    move_clock(24h)
+    wait(61s)
+    expect read_file("book/.words-today/today.html")?.contains("Fresh <b>0</b>") == true
+  })
+}
+
+test "an autosave every second doesn't put off the count for ever" with scenarios {
+  with_book(() => {
+    _watch = start_command("watch book")
+    wait(5s)
+    for size in 1..=70 {
+      write_file("book/3.md", passage(4, size))
+      wait(1s)
+    }
+
+    expect figures("show book").starts_with("Fresh     6")
+  })
+}
+
+test "a cut is still recognized after the watcher is killed or loses power" with scenarios {
+  with_book(() => {
+    _watch = start_command("watch book")
+    wait(5s)
+    write_file("book/1.md", first)
+    wait(5s)
+    if each(false, true) { scenarios.kill() } else { scenarios.power_loss() }
+    write_file("book/2.md", second + scene)
+    expect figures("count book").contains("Moved     1,500 in, 1,500 out")
   })
 }

@@ -20,10 +20,21 @@ pub fn balance(day: Day) -> Text {
   "{day.opening.with_commas()} + {added} added - {removed} removed = {day.closing.with_commas()}"
 }
 
+fn reserve_in(current: Book) -> Reserve {
+  reserve.reserve_of(reserve.survey(current.chapters, current.plan), current.plan.daily)
+}
+
+pub fn line(current: Book, date: time.Date) -> Text {
+  day = current.ledger.current_day(date)
+  (fresh, revised, cut) = (day.tally.fresh, day.tally.revised, day.tally.cut)
+  writing = "fresh {fresh.with_commas()}, revised {revised.with_commas()}, cut {cut.with_commas()}"
+  "{day.date}: {writing}, reserve {days_left(reserve_in(current))}"
+}
+
 pub fn text(current: Book, date: time.Date) -> Text {
   day = current.ledger.current_day(date)
   tally = day.tally
-  stock = reserve.reserve_of(reserve.survey(current.chapters, current.plan), current.plan.daily)
+  stock = reserve_in(current)
   """
     {day.date}
     Fresh     {tally.fresh.with_commas()} of {current.plan.daily.with_commas()}
