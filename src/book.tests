@@ -264,3 +264,9 @@ test "a file whose time is long ago or in the future counts for today" {
   _ = desk.book.count(saves, zone.Zone.new_utc(), desk.now)
   expect desk.today() == Tally { fresh: 200 }
 }
+
+test "new writing beside a moved scene is all fresh, though it begins as the scene's neighbor did" {
+  var desk = Desk([("1", "{a}{b}林晚{c}")])
+  desk.save([("1", "{a}林晚{c}"), ("2", "{b}林晚{passage(4, 30)}")])
+  expect desk.today() == Tally { fresh: 32, moved_in: 100, moved_out: 100 }
+}

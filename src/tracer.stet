@@ -175,6 +175,14 @@ fn Tracer.count_passage(edit self, number: Size, span: Span, copies: [Origin]) {
     if @missing[id] < passage_size { left -= @bring_back(id, left, number) }
   }
 
+  // So can new words, if they happen to be what stood beside the passage before.
+  core = @additions[number].excerpt.core
+  if 0 < left < min(passage_size, span.size()) and span != core {
+    edge = if span.end < core.end { span.end - left } else { span.start }
+    @origins[number][edge..edge + left].fill(:unknown)
+    return
+  }
+
   // The rest answers to no cut. It's a copy, or it's wording that a revision once replaced.
   copied = copies[span.start..span.end].count(origin => origin is :copy_of(_))
   has_move = shares.any((id, _) => @is_move(id, @additions[number].excerpt))

@@ -1,0 +1,75 @@
+#!/usr/bin/env python3
+# Runs the built program, $PROGRAM, on a serial of six million characters. It runs in an empty folder.
+import itertools
+import os
+import random
+import subprocess
+import time
+
+CHAPTERS, PARAGRAPHS, PARAGRAPH_SIZE = 1500, 40, 100
+CHAPTER_SIZE = PARAGRAPHS * PARAGRAPH_SIZE
+
+# It's about noon in this zone, so the day can't change during the test.
+os.environ["TZ"] = f"TEST{time.gmtime().tm_hour - 12}"
+
+# Characters are about as unevenly used as in real prose.
+rng = random.Random(1)
+characters = [chr(0x4E00 + n) for n in range(4000)]
+weights = list(itertools.accumulate(1 / (n + 3) for n in range(4000)))
+
+
+def paragraph():
+    text = "林晚" + "".join(rng.choices(characters, cum_weights=weights, k=PARAGRAPH_SIZE - 2))
+    return "，".join(text[at : at + 10] for at in range(0, PARAGRAPH_SIZE, 10)) + "。\n"
+
+
+def chapter():
+    return [paragraph() for _ in range(PARAGRAPHS)]
+
+
+def save(name, paragraphs):
+    with open(f"book/{name}.txt", "w", encoding="utf-8") as file:
+        file.write("".join(paragraphs))
+
+
+def count(step, *lines):
+    start = time.monotonic()
+    printed = subprocess.check_output([os.environ["PROGRAM"], "count", "book"], text=True)
+    print(f"{step}: {time.monotonic() - start:.1f} s")
+    for line in lines:
+        assert line in printed, f"{step}: expected {line!r} in\n{printed}"
+
+
+os.mkdir("book")
+book = [chapter() for _ in range(CHAPTERS)]
+for number, paragraphs in enumerate(book):
+    save(number, paragraphs)
+count("the first look", "Fresh     0 ", "= 6,000,000", "1,500 finished")
+
+book[-1] += book[3][10:20] + chapter()
+del book[3][10:20]
+save(3, book[3])
+save(CHAPTERS - 1, book[-1])
+fresh = f"Fresh     {CHAPTER_SIZE:,} "
+count("a move and new writing", fresh, "Moved     1,000 in, 1,000 out")
+
+for number in reversed(range(CHAPTERS)):
+    os.rename(f"book/{number}.txt", f"book/{number + 1}.txt")
+count("renumbering every chapter", fresh, "Moved     1,000 in, 1,000 out")
+
+for number, paragraphs in enumerate(book):
+    book[number] = [text.replace("林晚", "苏晴", 1) for text in paragraphs]
+    save(number + 1, book[number])
+count("renaming the heroine", fresh, "Revised   120,080 in place of 120,080", "Cut       0")
+
+for number in range(CHAPTERS):
+    os.remove(f"book/{number + 1}.txt")
+count("deleting everything", fresh, "Cut       6,004,000")
+
+whole = [text for paragraphs in book for text in paragraphs]
+save("whole", whole)
+count("pasting it all into one file", fresh, "Cut       0", "= 6,004,000")
+
+whole = whole[30:-30] + whole[:30] + whole[-30:] + [paragraph()]
+save("whole", whole)
+count("a move within that file", f"Fresh     {CHAPTER_SIZE + PARAGRAPH_SIZE:,} ", "Cut       0")
