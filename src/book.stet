@@ -3,7 +3,7 @@ import bytes { Bytes }
 import time
 import zone
 import ./compare { Change, Chapters, Outcome }
-import ./excerpts { Cutting, Finding }
+import ./excerpts { Cutting, Finding, Retraction, Writing }
 import ./ledger { Ledger }
 import ./plan { Plan }
 
@@ -11,6 +11,7 @@ import ./plan { Plan }
 pub type Book {
   pub readonly chapters: Chapters,
   pub readonly cuttings: List<Cutting>,
+  pub readonly writings: List<Writing> = [],  // Only the recent ones.
   pub readonly ledger: Ledger,
   pub readonly counted_at: Moment,
   pub plan: Plan = Plan {},
@@ -60,7 +61,7 @@ pub fn Book.count(edit self, take saves: List<Save>, local: zone.Zone, now: Mome
   var entries = List<Entry>()
   for date in days.keys().sorted() {
     changes = days.swap_remove(date) else panic("it's one of the keys")
-    outcome = compare.compare(@chapters, @cuttings, changes, now)
+    outcome = compare.compare(@chapters, @cuttings, @writings, changes, now)
     entry = Entry { at: now, date, changes, outcome }
     @apply(entry)
     entries.push(entry)
@@ -87,7 +88,18 @@ pub fn Book.apply(edit self, entry: Entry) {
   day = @ledger.days.size - 1
   for cutting in entry.outcome.cuttings { @cuttings.push(Cutting { ..cutting, day }) }
   for finding in entry.outcome.findings { @account_for(finding) }
+  for retraction in entry.outcome.retractions { @retract(retraction) }
+  @writings.retain(writing => writing.is_recent(entry.at))
+  for writing in entry.outcome.writings { @writings.push(Writing { ..writing, day }) }
   @counted_at = entry.at
+}
+
+fn Book.retract(edit self, retraction: Retraction) {
+  edit writing = @writings[retraction.writing]
+  writing.fresh -= retraction.count
+  @ledger.withdraw_fresh(writing.day, retraction.count) catch _ {
+    panic("more words were retracted than were written")
+  }
 }
 
 fn Book.account_for(edit self, finding: Finding) {

@@ -270,3 +270,46 @@ test "new writing beside a moved scene is all fresh, though it begins as the sce
   desk.save([("1", "{a}林晚{c}"), ("2", "{b}林晚{passage(4, 30)}")])
   expect desk.today() == Tally { fresh: 32, moved_in: 100, moved_out: 100 }
 }
+
+test "a line of four words or more is a move even if its new chapter is saved first" {
+  size = each(4..25)
+  line = passage(4, size)
+  var desk = Desk([("1", a + line + b), ("2", c)])
+  desk.save([("2", line + c)])
+  desk.save([("1", a + b)])
+  expect desk.today() == Tally { moved_in: size, moved_out: size }
+}
+
+test "and even if it's pasted among new writing" {
+  line = passage(4, each(4, 9, 15))
+  var desk = Desk([("1", a + line)])
+  desk.save([("2", b + line + c)])
+  desk.save([("1", a)])
+  expect desk.today().fresh == 150 and desk.today().cut == 0
+}
+
+test "a line that's written and then deleted stays fresh, and is cut" {
+  line = "他点了点头。"
+  var desk = Desk([("1", a + line), ("2", b)])
+  desk.save([("2", b + line)])
+  desk.save([("2", b)])
+  desk.save([("1", a)])
+  expect desk.today() == Tally { fresh: 5, cut: 10 }
+}
+
+test "a line that's written, moved and then deleted stays fresh" {
+  var desk = Desk([("1", "{a}他点了点头。{b}"), ("2", c)])
+  desk.save([("1", "{a}他点了点头。{b}他点了点头。")])
+  desk.save([("1", "{a}他点了点头。{b}"), ("2", "{c}他点了点头。")])
+  desk.save([("2", c)])
+  expect desk.today() == Tally { fresh: 5, cut: 5, moved_in: 5, moved_out: 5 }
+}
+
+test "a new line stays fresh when a copy of it is deleted" {
+  line = passage(4, 15)
+  var desk = Desk([("1", a), ("2", b)])
+  desk.save([("1", a + line)])
+  desk.save([("2", b + line)])
+  desk.save([("2", b)])
+  expect desk.today() == Tally { fresh: 15, moved_in: 15, moved_out: 15 }
+}

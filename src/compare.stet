@@ -1,6 +1,6 @@
 // Compares a save with the manuscript as it was.
 import ./align
-import ./excerpts { Addition, Cutting, Excerpt, Finding }
+import ./excerpts { Addition, Cutting, Excerpt, Finding, Retraction, Writing }
 import ./ledger { Tally }
 import ./tracer { Tracer }
 import ./words { Prose, Word }
@@ -12,10 +12,23 @@ pub data Change { name: Text, prose: Prose? }
 
 // What a save did. `tally` counts all that it removed as cut, and `findings` then says which of
 // those words, or of those cut earlier, were really something else.
-pub data Outcome { tally: Tally, cuttings: List<Cutting>, findings: List<Finding> }
+pub data Outcome {
+  tally: Tally,
+  cuttings: List<Cutting>,
+  findings: List<Finding>,
+  writings: List<Writing> = [],
+  retractions: List<Retraction> = [],
+}
 
-// `earlier` is all the cuttings so far. No two changes may have the same name.
-pub fn compare(chapters: Chapters, earlier: [Cutting], changes: [Change], now: Moment) -> Outcome {
+// `earlier` is all the cuttings so far, and `written` the recent fresh writing. No two changes may
+// have the same name.
+pub fn compare(
+  chapters: Chapters,
+  earlier: [Cutting],
+  written: [Writing],
+  changes: [Change],
+  now: Moment,
+) -> Outcome {
   // A save that leaves the manuscript with the same words, in whatever files and order, is never
   // fresh writing or a cut.
   claim if is_permutation(old_words(chapters, changes), new_words(changes)) {
@@ -30,25 +43,30 @@ pub fn compare(chapters: Chapters, earlier: [Cutting], changes: [Change], now: M
   var tracer = Tracer(earlier, edits.cuttings, edits.additions, now)
   tracer.find_whole_scraps()
   tracer.find_passages(chapters)
-  tracer.find_survivors(texts_after(chapters, changes))
   tracer.find_whole_scraps()  // Again, for those that were pasted beside a passage.
+  after = texts_after(chapters, changes)
+  retractions = tracer.find_originals(written, after)
+  tracer.find_survivors(after)
   tracer.find_lines()
   tracer.find_revisions()
-  tally = Tally { ..tracer.tally, fresh: tracer.untraced_count(), cut: edits.removed() }
+
+  writings = tracer.fresh_writing()
+  fresh = writings.sum(writing => writing.fresh)
+  tally = Tally { ..tracer.tally, fresh, cut: edits.removed() }
   findings = copy tracer.findings
-  Outcome { tally, cuttings: take edits.cuttings, findings }
+  Outcome { tally, cuttings: take edits.cuttings, findings, writings, retractions }
 }
 
 // Returns the words of every chapter, as they are after the changes.
-fn texts_after(chapters: Chapters, changes: [Change]) -> List<[Word]> {
-  changed = Set.of(changes.map(change => change.name))
-  var texts = List<[Word]>()
-  for name, prose in chapters {
-    if not changed.has(name) { texts.push(prose.words) }
-  }
-
+fn texts_after(chapters: Chapters, changes: [Change]) -> Map<Text, [Word]> {
+  var texts = Map<Text, [Word]>()
+  for name, prose in chapters { texts[name] = prose.words }
   for change in changes {
-    if change.prose is some(prose) { texts.push(prose.words) }
+    if change.prose is some(prose) {
+      texts[change.name] = prose.words
+    } else {
+      _ = texts.swap_remove(change.name)
+    }
   }
 
   texts

@@ -28,8 +28,10 @@ pub fn Excerpt.is_in_place_of(self, other: Excerpt) -> Bool {
 // back.
 pub data Cutting { excerpt: Excerpt, at: Moment, day: Size = 0, missing: Size }
 
-// Returns whether the text was cut so lately that it may still be on the writer's clipboard.
-pub fn Cutting.is_recent(self, now: Moment) -> Bool { now - 1h <= @at <= now + 1h }
+// The two halves of a move, the cut and the paste, are saved within an hour of each other.
+fn is_within_reach(at: Moment, now: Moment) -> Bool { now - 1h <= at <= now + 1h }
+
+pub fn Cutting.is_recent(self, now: Moment) -> Bool { is_within_reach(@at, now) }
 
 // What became of words that were cut.
 pub type Fate = moved | replaced | restored
@@ -58,3 +60,13 @@ pub fn Addition.whole_clauses(self, span: Span) -> Span {
   if first >= after { return Span { start: span.start, end: span.start } }
   Span { start: @pauses[first], end: @pauses[after - 1] }
 }
+
+// A stretch of words that the ledger's row `day` counted as fresh, and `fresh` of them still are.
+// A line that's too short to be recognized as a copy is fresh until its original is deleted.
+// `has_echo` is true if it has a window that the manuscript already had.
+pub data Writing { excerpt: Excerpt, has_echo: Bool, at: Moment, day: Size = 0, fresh: Size }
+
+pub fn Writing.is_recent(self, now: Moment) -> Bool { is_within_reach(@at, now) }
+
+// Some of a writing's words were really moved. `writing` is its position in the book.
+pub data Retraction { writing: Size, count: Size }

@@ -92,4 +92,15 @@ pub fn Ledger.withdraw_cut(edit self, day: Size, moved: Size, replaced: Size) {
   tally.replaced += replaced
 }
 
+// Some of the words that a day counted as fresh turn out to have been moved.
+pub fn Ledger.withdraw_fresh(edit self, day: Size, moved: Size) {
+  claim @length == old @length
+  claim if succeeds { total_fresh(@days) == total_fresh(old @days) - moved }
+
+  if day >= @days.size or @days[day].tally.fresh < moved { fail Unbalanced {} }
+  edit tally = @days[day].tally
+  tally.fresh -= moved
+  tally.moved_in += moved
+}
+
 spec fn total_fresh(days: [Day]) -> Int { days.sum(day => day.tally.fresh) }

@@ -1,7 +1,7 @@
 // Works out where a save's added words came from, and where its removed words went. Each step
 // explains some of them, and what's left at the end is fresh writing and cuts.
 import ./align { Span }
-import ./excerpts { Addition, Cutting, Excerpt, Fate, Finding }
+import ./excerpts { Addition, Cutting, Excerpt, Fate, Finding, Retraction, Writing }
 import ./ledger { Tally }
 import ./windows { Search, passage_size }
 import ./words { Prose, Word }
@@ -18,6 +18,7 @@ pub type Tracer {
   missing: List<Size>,  // For each cutting, how many of its words are still unexplained.
   origins: List<List<Origin>>,  // For each word of each addition's excerpt.
   leftovers: Map<Size, List<Word>> = Map(),  // The words of some cuttings that are nowhere now.
+  echoes: Set<Size> = Set(),  // The additions that repeat a window of the manuscript.
   pub readonly tally: Tally = Tally {},
   pub readonly findings: List<Finding> = [],
 }
@@ -54,10 +55,16 @@ fn Tracer.untraced(self, number: Size) -> List<Span> {
   runs(@additions[number].excerpt.core, at => @origins[number][at] is :unknown)
 }
 
-pub fn Tracer.untraced_count(self) -> Int {
-  var count = 0
-  for number in 0..@additions.size { count += @untraced(number).sum(span => span.size()) }
-  count
+pub fn Tracer.fresh_writing(self) -> List<Writing> {
+  var found = List<Writing>()
+  for number, addition in @additions {
+    for span in @untraced(number) {
+      excerpt = Excerpt(addition.excerpt.chapter, addition.excerpt.words, span)
+      found.push(Writing { excerpt, has_echo: @echoes.has(number), at: @now, fresh: span.size() })
+    }
+  }
+
+  found
 }
 
 // Explains up to `most` of a cutting's missing words, and returns how many that was.
@@ -115,6 +122,10 @@ pub fn Tracer.find_passages(edit self, chapters: Map<Text, Prose>) {
 
     addition = @additions[number]
     core = addition.excerpt.core
+    if runs(core, at => copies[at] is :copy_of(_)).any(run => run.size() >= passage_size) {
+      @echoes.add(number)
+    }
+
     forget_coincidences(edit @origins[number], core, span => {
       addition.whole_clauses(span).size() >= line_size
     })
@@ -192,7 +203,7 @@ fn Tracer.count_passage(edit self, number: Size, span: Span, copies: [Origin]) {
 // Finds the removed passages that are still in the manuscript, as when a scene was pasted into one
 // chapter before it was deleted from another. It also notes what's really gone, of this save's
 // cuttings and of those that it has brought back in part.
-pub fn Tracer.find_survivors(edit self, texts: [[Word]]) {
+pub fn Tracer.find_survivors(edit self, texts: Map<Text, [Word]>) {
   var touched = Set.of(@findings.map(finding => finding.cutting))
   for id in @earlier.size..@missing.size { touched.add(id) }
   ids = touched.keys()
@@ -200,7 +211,7 @@ pub fn Tracer.find_survivors(edit self, texts: [[Word]]) {
 
   var search = Search(passage_size)
   for id in ids { search.add(@cutting(id).excerpt.words) }
-  for text in texts { search.look_in(text, 0) }
+  for _, text in texts { search.look_in(text, 0) }
   for number, id in ids {
     excerpt = @cutting(id).excerpt
     var origins = search.sources(number).map(found => copy_origin(found, 1))
@@ -219,14 +230,18 @@ pub fn Tracer.find_survivors(edit self, texts: [[Word]]) {
 // would match it by chance. Even there, fewer words than this need more evidence.
 const line_size = 4
 
+// Returns whether a cutting is short, and none of it has been explained.
+fn Tracer.is_whole_scrap(self, id: Size) -> Bool {
+  0 < @missing[id] < 2 * passage_size and @missing[id] == @cutting(id).excerpt.core.size()
+}
+
 // Finds the short additions that are exactly what some cutting lost. Their order is ignored, since
 // a hunk that doesn't end at a pause may have been rotated.
 pub fn Tracer.find_whole_scraps(edit self) {
   var scraps = Map<u64, List<Size>>()
-  for id, count in @missing {
-    excerpt = @cutting(id).excerpt
-    if 0 < count < 2 * passage_size and count == excerpt.core.size() {
-      scraps.get_or_insert(windows.unordered_hash(excerpt.core_words()), []).push(id)
+  for id in 0..@missing.size {
+    if @is_whole_scrap(id) {
+      scraps.get_or_insert(windows.unordered_hash(@cutting(id).excerpt.core_words()), []).push(id)
     }
   }
 
@@ -287,6 +302,64 @@ pub fn Tracer.find_lines(edit self) {
 fn Tracer.bring_back_span(edit self, id: Size, number: Size, span: Span) {
   count = @bring_back(id, span.size(), number)
   @origins[number][span.start..span.start + count].fill(:cutting(id))
+}
+
+// Finds the short deletions whose words were lately added to another chapter, as when a line is cut
+// in one tab and pasted in another that's saved first.
+pub fn Tracer.find_originals(
+  edit self,
+  written: [Writing],
+  texts: Map<Text, [Word]>,
+) -> List<Retraction> {
+  var search = Search(line_size), ids = List<Size>()
+  for id in @earlier.size..@missing.size {
+    if not @is_whole_scrap(id) { continue }
+    search.add(@cutting(id).excerpt.core_words())
+    ids.push(id)
+  }
+
+  for number, writing in written {
+    if writing.is_recent(@now) { search.look_in(writing.excerpt.core_words(), number) }
+  }
+
+  var retractions = List<Retraction>(), fresh = written.map(writing => writing.fresh)
+  for text_number, id in ids {
+    excerpt = @cutting(id).excerpt
+    scrap = excerpt.core_words()
+    number = search.sources(text_number)[0] else continue
+
+    // If the writing came first, then this was the copy.
+    if scrap.size >= passage_size and not written[number].has_echo { continue }
+    writing = written[number].excerpt
+    if writing.chapter == excerpt.chapter or fresh[number] < scrap.size { continue }
+    text = texts.get(writing.chapter) else continue
+    if not is_where_written(scrap, writing, text) { continue }
+    fresh[number] -= scrap.size
+    retractions.push(Retraction { writing: number, count: @account_for(id, scrap.size, :moved) })
+  }
+
+  retractions
+}
+
+// Returns whether the scrap is part of the writing, and still has a neighbor from then in the
+// chapter's `text`. If it hasn't, the words that were just deleted may be the written ones.
+fn is_where_written(scrap: [Word], writing: Excerpt, text: [Word]) -> Bool {
+  start = writing.core.start + (find(writing.core_words(), scrap) else return false)
+  (from, to) = if start > 0 {
+    (max(start - line_size, 0), start + scrap.size)
+  } else {
+    (0, min(scrap.size + line_size, writing.words.size))
+  }
+
+  find(text, writing.words[from..to]) is not none
+}
+
+fn find(text: [Word], part: [Word]) -> Size? {
+  for at in 0..text.size - part.size + 1 {
+    if text[at..at + part.size] == part { return at }
+  }
+
+  none
 }
 
 // A change of up to this many words, a sentence or so, is a rewording whatever it says.
