@@ -1,0 +1,135 @@
+// Passages, which are long enough to be recognized by their windows wherever and whenever they are.
+part of tracer
+
+// Finds the added passages that were ever cut, or that are already in the manuscript.
+pub fn Tracer.find_passages(edit self, chapters: Map<Text, Prose>) {
+  var search = Search(passage_size)
+  for addition in @additions { search.add(addition.excerpt.words) }
+  ids = @likeliest_cuttings()
+  for rank, id in ids { search.look_in(@cutting(id).excerpt.words, rank) }
+  cut_ranks = List.filled_by(@additions.size, number => search.sources(number))
+
+  // The additions are sources too, so that a passage that's saved twice at once is new only once.
+  search.start_over()
+  var source = 0
+  for _, prose in chapters {
+    search.look_in(prose.words, source)
+    source += 1
+  }
+
+  for number, addition in @additions {
+    search.look_in(addition.excerpt.core_words(), chapters.size + number)
+  }
+
+  for number, ranks in cut_ranks {
+    if @untraced(number).is_empty() { continue }  // It was a whole scrap.
+    copies = search.sources(number).map(found => copy_origin(found, chapters.size + number))
+    for at, rank in ranks {
+      @origins[number][at] = if rank is some(known) { @origin_in(ids[known]) } else { copies[at] }
+    }
+
+    addition = @additions[number]
+    core = addition.excerpt.core
+    if runs(core, at => copies[at] is :copy_of(_)).any(run => run.size() >= passage_size) {
+      @echoes.add(number)
+    }
+
+    forget_coincidences(edit @origins[number], core, span => {
+      addition.whole_clauses(span).size() >= line_size
+    })
+
+    for span in runs(core, at => @origins[number][at] is not :unknown) {
+      @count_passage(number, span, copies)
+    }
+  }
+}
+
+// Returns the cuttings that still have missing words, and then the others, each with the newest
+// first. This save's own junctions are left out, since they're still in the manuscript.
+fn Tracer.likeliest_cuttings(self) -> List<Size> {
+  var wanted = List<Size>(), spent = List<Size>()
+  for id, count in reverse @missing {
+    if count > 0 { wanted.push(id) } else if id < @earlier.size { spent.push(id) }
+  }
+
+  wanted + spent
+}
+
+fn Tracer.origin_in(self, id: Size) -> Origin {
+  if @cutting(id).excerpt.core.size() > 0 { :cutting(id) } else { :junction }
+}
+
+fn copy_origin(source: Size?, own_source: Size) -> Origin {
+  if source is some(found) and found < own_source { :copy_of(found) } else { :unknown }
+}
+
+// A long serial is full of stock phrases, and writing one again is still writing. So a short match
+// only counts if it's all that changed there, or if it was really cut. That takes a window's worth
+// of words or a whole clause, since fewer may only show that another sentence once began there with
+// the same name.
+fn forget_coincidences(edit origins: List<Origin>, core: Span, has_clause: fn(Span) -> Bool) {
+  for run in runs(Span { start: 0, end: origins.size }, at => origins[at] is not :unknown) {
+    span = Span { start: max(run.start, core.start), end: min(run.end, core.end) }
+    is_copy = origins[span.start..span.end].all(origin => origin is :copy_of(_))
+    has_cutting = origins[span.start..span.end].any(origin => origin is :cutting(_))
+    is_whole_change = span == core and (core.size() >= passage_size or not is_copy)
+    was_cut = has_cutting and (span.size() >= passage_size or has_clause(span))
+    if run.size() < 2 * passage_size and not is_whole_change and not was_cut {
+      origins[run.start..run.end].fill(:unknown)
+    }
+  }
+}
+
+// Counts a stretch of an addition whose words have all been seen before.
+fn Tracer.count_passage(edit self, number: Size, span: Span, copies: [Origin]) {
+  var shares = Map<Size, Int>(), left = span.size()
+  for origin in @origins[number][span.start..span.end] {
+    if origin is :cutting(id) { shares.increment(id) }
+  }
+
+  for id, share in shares { left -= @bring_back(id, share, number) }
+
+  // A few words at the edge of a pasted passage can be taken for its neighbor's.
+  for id, _ in shares {
+    if @missing[id] < passage_size { left -= @bring_back(id, left, number) }
+  }
+
+  // So can new words, if they happen to be what stood beside the passage before.
+  core = @additions[number].excerpt.core
+  if 0 < left < min(passage_size, span.size()) and span != core {
+    edge = if span.end < core.end { span.end - left } else { span.start }
+    @origins[number][edge..edge + left].fill(:unknown)
+    return
+  }
+
+  // The rest answers to no cut. It's a copy, or it's wording that a revision once replaced.
+  copied = copies[span.start..span.end].count(origin => origin is :copy_of(_))
+  has_move = shares.any((id, _) => @is_move(id, @additions[number].excerpt))
+  @count_arrival(left, has_move or 2 * copied >= span.size())
+}
+
+// Finds the removed passages that are still in the manuscript, as when a scene was pasted into one
+// chapter before it was deleted from another. It also notes what's really gone, of this save's
+// cuttings and of those that it has brought back in part.
+pub fn Tracer.find_survivors(edit self, texts: Map<Text, [Word]>) {
+  var touched = Set.of(@findings.map(finding => finding.cutting))
+  for id in @earlier.size..@missing.size { touched.add(id) }
+  ids = touched.keys()
+    .filter(id => @missing[id] > 0 and @cutting(id).excerpt.core.size() >= passage_size)
+
+  var search = Search(passage_size)
+  for id in ids { search.add(@cutting(id).excerpt.words) }
+  for _, text in texts { search.look_in(text, 0) }
+  for number, id in ids {
+    excerpt = @cutting(id).excerpt
+    var origins = search.sources(number).map(found => copy_origin(found, 1))
+    forget_coincidences(edit origins, excerpt.core, _ => false)
+    gone = runs(excerpt.core, at => origins[at] is :unknown)
+      .flat_map(span => copy span.of(excerpt.words))
+    if id >= @earlier.size and @missing[id] > gone.size {
+      _ = @account_for(id, @missing[id] - gone.size, :moved)
+    }
+
+    @leftovers[id] = gone
+  }
+}

@@ -1,0 +1,74 @@
+// Revision, which is new wording in the place of old.
+part of tracer
+
+// A change of up to this many words, a sentence or so, is a rewording whatever it says.
+const sentence_size = 30
+
+// Finds the new words that take the place of old ones. Any beyond the number replaced stay fresh.
+pub fn Tracer.find_revisions(edit self) {
+  // With autosave, a word is often deleted in one save and its replacement typed in the next.
+  var gaps = Map<(Text, List<Word>), Size>()
+  for id, cutting in @earlier {
+    if @missing[id] > 0 and cutting.is_recent(@now) { gaps[place_of(cutting.excerpt)] = id }
+  }
+
+  for number in 0..@additions.size {
+    @revise_in_place(number, @additions[number].replaces)
+    if gaps.get(place_of(@additions[number].excerpt)) is some(id) { @revise_in_place(number, id) }
+  }
+
+  for number in 0..@additions.size {
+    for span in @untraced(number) { @revise_in_moved_text(number, span) }
+  }
+}
+
+fn place_of(excerpt: Excerpt) -> (Text, List<Word>) { (excerpt.chapter, excerpt.lead()) }
+
+fn Tracer.revise_in_place(edit self, number: Size, id: Size) {
+  for span in @untraced(number) {
+    if @missing[id] <= sentence_size or @resembles_leftovers(number, span, id) {
+      @count_revision(number, span, @account_for(id, span.size(), :replaced))
+    }
+  }
+}
+
+// A scene is often touched up as it's moved, which leaves new words among those that were traced.
+fn Tracer.revise_in_moved_text(edit self, number: Size, span: Span) {
+  core = @additions[number].excerpt.core
+  left: Origin = if span.start > core.start { @origins[number][span.start - 1] } else { :unknown }
+  right: Origin = if span.end < core.end { @origins[number][span.end] } else { :unknown }
+  is_short = span.size() <= sentence_size
+
+  // The original of a copy hasn't been deleted yet, so there's no cut to pair the change with.
+  if is_short and left == right and left is :copy_of(_) {
+    return @count_revision(number, span, span.size())
+  }
+
+  for neighbor in [left, right] {
+    :cutting(id) = neighbor else continue
+    is_touch_up = is_short and (left == right or @missing[id] <= sentence_size)
+    if @missing[id] > 0 and (is_touch_up or @resembles_leftovers(number, span, id)) {
+      return @count_revision(number, span, @account_for(id, span.size(), :replaced))
+    }
+  }
+}
+
+fn Tracer.count_revision(edit self, number: Size, span: Span, count: Size) {
+  @tally.revised += count
+  @origins[number][span.start..span.start + count].fill(:revision)
+}
+
+fn Tracer.resembles_leftovers(self, number: Size, span: Span, id: Size) -> Bool {
+  text = span.of(@additions[number].excerpt.words)
+  if @leftovers.get(id) is some(gone) { return resemble(text, gone) }
+  resemble(text, @cutting(id).excerpt.core_words())
+}
+
+// Returns whether a third of the shorter text is made of three-word phrases that the other has.
+fn resemble(first: [Word], second: [Word]) -> Bool {
+  if first.size > second.size { return resemble(second, first) }
+  var search = Search(3)
+  search.add(first)
+  search.look_in(second, 0)
+  3 * search.sources(0).count(source => source is not none) >= first.size
+}
