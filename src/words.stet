@@ -88,7 +88,9 @@ fn is_heading(text: Str) -> Bool {
     return false
   }
 
-  line.lower_ascii().starts_with("chapter ") or has_chinese_number(line.char_list())
+  line.starts_with("Chapter ")
+    or line.starts_with("CHAPTER ")
+    or has_chinese_number(line.char_list())
 }
 
 pub fn read(text: Str) -> Prose {

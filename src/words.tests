@@ -42,6 +42,7 @@ test "prose that only looks like a heading is counted" {
   expect count("第三章写完了。") == 6
   expect count("第二天") == 3
   expect count("#1 fan") == 2
+  expect count("it was the last\nchapter of her life, and") == 9
   expect count("Chapter and verse were quoted.") == 5
 }
 
