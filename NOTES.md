@@ -12,3 +12,35 @@
 4. What I really wrote is counted once, even if the watcher was off, was killed or lost power.
 5. The reserve never promises a day that my finished, unpublished chapters can't fill.
 6. The program never changes my manuscript.
+
+## Other rules
+"Words" here includes Chinese characters.
+
+**Counting**
+- Kana and bopomofo count as Chinese characters do. Any other run of letters or digits is one word, as are `don't`, `well-known` and `3.14`, so Thai is undercounted.
+- A change of case, punctuation or line breaks alone counts as nothing.
+- A heading is a Markdown `# ` line, or a line of at most 60 characters that begins like `第十二章` or `Chapter ` and isn't a sentence with a full stop.
+- Deleting what you wrote today is a cut, and doesn't lower the fresh count.
+
+**Moves and restoring**
+- Text that's pasted elsewhere within an hour of being cut is moved, and its cut is withdrawn, even from the day before. Later, or back in the same place, it's restored, and the cut stands.
+- A copy of text that's in the manuscript counts as moved in, and deleting either one as moved out.
+- Ten words in a row are recognized for ever. But amid new writing, fewer than 20 that only repeat the manuscript are a stock phrase, and are fresh.
+- A shorter line is recognized for an hour after its cut, and after that if it's put back in its place or added by itself. If the paste is saved before the cut, it's fresh until the cut is saved, within the hour.
+- Three words or fewer are recognized only by themselves, after their cut is saved, and then within the hour or in their old place.
+
+**Revision**
+- New words in the place of old ones are revision, up to the number replaced at that spot. The rest are fresh, and so is an insertion that replaces nothing. The deletion may be saved up to an hour earlier.
+- Where more than 30 words were removed, a third of the shorter text has to be three-word phrases from the other, or it's a cut and fresh writing.
+
+**Saves**
+- Constant autosaves put off a count by a minute at most. The watcher also looks once a minute unprompted.
+- A save counts for the day of its file's time, so writing done while the watcher was off isn't put on today. Deletions and renames go with the latest such save, or else with today.
+- If the date steps back by one, the later day stays open.
+- A chapter stays as it was last counted while it can't be read, isn't UTF-8, or is open for writing and was written in the last minute. Counting won't begin with such a chapter, which would later look fresh.
+- Symbolic links inside the manuscript aren't followed.
+- A damaged history is refused, and left as it is. One that's deleted while the watcher runs is written again.
+- The watcher ends if the folder is moved or removed, or its history can't be written.
+
+**Reserve**
+- A chapter with just the same words as a published one, or another finished one, isn't counted again.
