@@ -24,8 +24,8 @@ fn Writer.new(seed: Int) -> Writer {
 }
 
 // As in a real book, some characters are very common, and many lines begin with the same name.
-fn Writer.compose(edit self, shortest: Int) -> Line {
-  size = shortest + @rng.below(30)
+fn Writer.compose(edit self, shortest: Int, spread: Int = 30) -> Line {
+  size = shortest + @rng.below(spread)
   var text = if @rng.chance(0.4) { "林晚" } else { "" }
   while text.char_count() < size {
     code = 0x4e00 + @rng.below(if @rng.chance(0.3) { 10 } else { 3000 })
@@ -140,5 +140,52 @@ test "moving lines of any length is never fresh writing or a cut" (seed: u32) {
     // A line that's pasted back where it was is restored, and nothing else is cut.
     total = writer.total()
     expect total.fresh == before.fresh and total.cut == total.restored - before.restored
+  }
+}
+
+// Fills two files with dialogue, in which some lines come twice.
+fn Writer.with_dialogue(seed: Int, shortest: Int) -> Writer {
+  var writer = Writer(seed)
+  for file in 0..2 {
+    for _ in 0..8 {
+      line = writer.compose(shortest, spread: if writer.rng.chance(0.8) { 8 } else { 50 })
+      writer.files[file].push(line)
+      if writer.rng.chance(0.1) { writer.insert(writer.rng.below(2), line) }
+    }
+  }
+
+  writer.save()
+  writer.desk.now += 24h
+  writer
+}
+
+fn Writer.insert(edit self, file: Size, line: Line) {
+  at = @rng.below(@files[file].size + 1)
+  @files[file].insert(at, line)
+}
+
+test "lines that change places add nothing, whatever else is written in the save" (seed: u32) {
+  for round in 0..20 {
+    // The shortest lines stay where they are, and the others move past them.
+    shortest = if round % 2 == 0 { 1 } else { 4 }
+    var writer = Writer.with_dialogue(Int(seed) * 20 + round, shortest)
+    for _ in 0..6 {
+      edit lines = writer.files[writer.rng.below(2)]
+      at = writer.rng.below(lines.size + 1)
+      if at == lines.size or lines[at].size < 4 { continue }
+      line = lines.remove(at)
+      writer.insert(writer.rng.below(2), line)
+    }
+
+    // New lines go among the moved ones, or else in a file of their own.
+    written = List.filled_by(3, _ => writer.compose(1))
+    for line in written {
+      writer.insert(if shortest == 1 { 2 } else { writer.rng.below(3) }, line)
+    }
+
+    writer.save()
+    today = writer.desk.today()
+    fresh = written.sum(line => line.size)
+    expect today == Tally { fresh, moved_in: today.moved_in, moved_out: today.moved_in }
   }
 }
