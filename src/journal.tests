@@ -1,6 +1,7 @@
 import system { FakeDisk }
 import zone
 import ./desk { Desk, passage, save_of }
+import ./ledger { Tally }
 
 with Fs, Disk, FileInfo, FileControl = FakeDisk.new()
 
@@ -64,4 +65,20 @@ test "a journal that's removed is written again whole" {
   io.remove("history")
   kept.write(1)
   expect loaded() == kept.desk.book
+}
+
+// The first release wrote this, as a copy of the book and three updates. A line went from 2.md to
+// 3.md with its paste saved first, and then “那就走吧。” was pasted and not yet deleted.
+const first_history: [u8] = embed "samples/first.history"
+
+fn desk_with_first_history() -> Desk {
+  io.save("history", first_history)
+  found = loaded()
+  Desk { now: found.counted_at, book: found }
+}
+
+test "a history from the first release opens" {
+  desk = desk_with_first_history()
+  expect desk.today() == Tally { fresh: 4, moved_in: 7, moved_out: 7 }
+  expect desk.book.ledger.length == 253
 }

@@ -6,9 +6,13 @@ import unicode
 pub type Word = u32
 
 // A chapter's words. `follows_pause` says of each whether punctuation or a line break comes before
-// it, since that's where a passage is likely to begin.
-pub data Prose { words: List<Word> = [], follows_pause: List<Bool> = [] }
-  where words.size == follows_pause.size
+// it, since that's where a passage is likely to begin. `line_starts` has the position of each
+// line's first word, and is empty in a history from before lines were kept.
+pub data Prose {
+  words: List<Word> = [],
+  follows_pause: List<Bool> = [],
+  line_starts: List<Size> = [],
+} where words.size == follows_pause.size
 
 pub fn Prose.size(self) -> Size { @words.size }
 
@@ -94,10 +98,11 @@ fn is_heading(text: Str) -> Bool {
 }
 
 pub fn read(text: Str) -> Prose {
-  var words = List<Word>(), follows_pause = List<Bool>()
+  var words = List<Word>(), follows_pause = List<Bool>(), line_starts = List<Size>()
   for text_line in text.trim_prefix("\u{feff}").lines() {
     if is_heading(text_line) { continue }
     line = text_line.char_list()
+    start = words.size
     var at = 0, is_paused = true
     while at < line.size {
       kind = kind_of(line[at])
@@ -111,7 +116,9 @@ pub fn read(text: Str) -> Prose {
       if words.size > follows_pause.size { follows_pause.push(replace(edit is_paused, false)) }
       if kind is :punctuation { is_paused = true }
     }
+
+    if words.size > start { line_starts.push(start) }
   }
 
-  Prose { words, follows_pause }
+  Prose { words, follows_pause, line_starts }
 }

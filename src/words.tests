@@ -21,6 +21,10 @@ test "case, punctuation and line endings don't change the words" {
   expect read("cat").words != read("act").words
 }
 
+test "a line with no words in it isn't kept" {
+  expect read("# 夜雨\n\n走吧。好。\r\n……\nIt's late.\n").line_starts == [0, 3]
+}
+
 test "headings aren't counted" {
   heading = each(
     "# 夜雨",
