@@ -1,12 +1,10 @@
 # Notes
 
 ## Open questions about the spec
-- **Does punctuation count?** Here it doesn't, and nor do chapter headings. Many serial sites count both, so their figure will be higher, and the reserve errs on the safe side.
-- **What makes an installment finished, or published?** The spec doesn't say. Here a chapter is published once it's in a folder named `published`, and finished once it's long enough and isn't in `drafts`. Folders survive the renaming and splitting that a list of chapter names wouldn't.
-- **Is a rewritten scene fresh?** Here it's revision if it still resembles the scene that it replaced, and otherwise it's a cut and fresh writing.
+None.
 
 ## Rules that must always hold
-1. Moving, splitting or renaming my chapters adds nothing to my fresh count.
+1. Moving my text, or splitting or renaming my chapters, adds nothing to my fresh count, whichever half of a move is saved first, and whatever else is in the same save.
 2. Putting back text that I deleted adds nothing to my fresh count.
 3. Each day's additions minus its removals are exactly the change in my manuscript's length.
 4. What I really wrote is counted once, even if the watcher was off, was killed or lost power.
@@ -17,6 +15,7 @@
 "Words" here includes Chinese characters.
 
 **Counting**
+- Punctuation and chapter headings aren't counted.
 - Kana and bopomofo count as Chinese characters do. Any other run of letters or digits is one word, as are `don't`, `well-known` and `3.14`, so Thai is undercounted.
 - A change of case, punctuation or line breaks alone counts as nothing.
 - A heading is a Markdown `# ` line, or a line of at most 60 characters that begins like `第十二章` or `Chapter ` and isn't a sentence with a full stop.
@@ -24,10 +23,11 @@
 
 **Moves and restoring**
 - Text that's pasted elsewhere within an hour of being cut is moved, and its cut is withdrawn, even from the day before. Later, or back in the same place, it's restored, and the cut stands.
+- Whole lines of four words or more that only change places add nothing fresh, revised or cut, whatever else is written in that save.
 - A copy of text that's in the manuscript counts as moved in, and deleting either one as moved out.
 - Ten words in a row are recognized for ever. But amid new writing, fewer than 20 that only repeat the manuscript are a stock phrase, and are fresh.
 - A shorter line is recognized for an hour after its cut, and after that if it's put back in its place or added by itself. If the paste is saved before the cut, it's fresh until the cut is saved, within the hour.
-- Three words or fewer are recognized only by themselves, after their cut is saved, and then within the hour or in their old place.
+- Three words or fewer are recognized only by themselves, after their cut is saved, and then within the hour or in their old place. They do move along with a longer neighbor.
 
 **Revision**
 - New words in the place of old ones are revision, up to the number replaced at that spot. The rest are fresh, and so is an insertion that replaces nothing. The deletion may be saved up to an hour earlier.

@@ -6,8 +6,30 @@ import ./words { Prose, Word }
 pub data Span { start: Size, end: Size } where start <= end
 
 pub fn Span.size(self) -> Size { @end - @start }
-pub fn Span.of(self, text: [Word]) -> [Word] { text[@start..@end] }
+pub fn Span.of<T>(self, text: [T]) -> [T] { text[@start..@end] }
 fn Span.shifted(self, by: Int) -> Span { Span { start: @start + by, end: @end + by } }
+
+// Returns the spans from each of these positions to the next.
+pub fn between(positions: [Size]) -> List<Span> {
+  var spans = List<Span>()
+  for at in 1..positions.size {
+    spans.push(Span { start: positions[at - 1], end: positions[at] })
+  }
+
+  spans
+}
+
+// Returns the runs of positions in `span` that pass the test.
+pub fn runs(span: Span, passes: fn(Size) -> Bool) -> List<Span> {
+  var found = List<Span>(), start = span.start
+  for at in span.start..=span.end {
+    if at < span.end and passes(at) { continue }
+    if start < at { found.push(Span { start, end: at }) }
+    start = at + 1
+  }
+
+  found
+}
 
 // One place where the words at `removed` in the old version gave way to those at `added` in the
 // new.
@@ -43,16 +65,21 @@ pub fn hunks(before: Prose, after: Prose) -> List<Hunk> {
 
 type Versions { before: read Prose, after: read Prose }
 
-// Leaves out the words that both sides begin or end with.
-fn Versions.trimmed(self, hunk: Hunk) -> Hunk {
-  (removed, added) = (hunk.removed.of(@before.words), hunk.added.of(@after.words))
-  shorter = min(removed.size, added.size)
+// Returns how many items both lists begin with, and how many of the rest they end with.
+pub fn common_ends<T: Equal>(first: [T], second: [T]) -> (Size, Size) {
+  shorter = min(first.size, second.size)
   var head = 0, tail = 0
-  while head < shorter and removed[head] == added[head] { head += 1 }
-  while head + tail < shorter and removed[removed.size - 1 - tail] == added[added.size - 1 - tail] {
+  while head < shorter and first[head] == second[head] { head += 1 }
+  while head + tail < shorter and first[first.size - 1 - tail] == second[second.size - 1 - tail] {
     tail += 1
   }
 
+  (head, tail)
+}
+
+// Leaves out the words that both sides begin or end with.
+fn Versions.trimmed(self, hunk: Hunk) -> Hunk {
+  (head, tail) = common_ends(hunk.removed.of(@before.words), hunk.added.of(@after.words))
   Hunk {
     removed: Span { start: hunk.removed.start + head, end: hunk.removed.end - tail },
     added: Span { start: hunk.added.start + head, end: hunk.added.end - tail },

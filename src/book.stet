@@ -105,6 +105,7 @@ fn Book.retract(edit self, retraction: Retraction) {
 fn Book.account_for(edit self, finding: Finding) {
   edit cutting = @cuttings[finding.cutting]
   cutting.missing -= finding.count
+  if finding.span is some(span) { cutting.found.push(span) }
   (moved, replaced) = match finding.fate {
     :moved => (finding.count, 0)
     :replaced => (0, finding.count)

@@ -1,7 +1,7 @@
 // Compares a save with the manuscript as it was.
-import ./align
 import ./excerpts { Addition, Cutting, Excerpt, Finding, Retraction, Writing }
 import ./ledger { Tally }
+import ./lines
 import ./tracer { Tracer }
 import ./words { Prose, Word }
 
@@ -41,6 +41,7 @@ pub fn compare(
   }
 
   var tracer = Tracer(earlier, edits.cuttings, edits.additions, now)
+  tracer.find_whole_lines()
   tracer.find_whole_scraps()
   tracer.find_passages(chapters)
   tracer.find_whole_scraps()  // Again, for those that were pasted beside a passage.
@@ -96,18 +97,24 @@ const nothing = Prose {}
 // `first_id` is the position that the first new cutting will have in the book.
 fn find_edits(chapters: Chapters, first_id: Size, changes: [Change], now: Moment) -> Edits {
   renames = find_renames(chapters, changes)
-  var edits = Edits {}
-  for at, change in changes {
+  var versions = List.filled_by(changes.size, at => {
+    change = changes[at]
     before = if renames.sources.has(at) { nothing } else { chapters.get(change.name) else nothing }
     after = if renames.targets.has(at) { nothing } else { change.prose else nothing }
-    for hunk in align.hunks(before, after) {
+    lines.Versions { before, after }
+  })
+
+  lines.guess_old_lines(edit versions)
+  var edits = Edits {}
+  for at, hunks in lines.hunks(versions) {
+    name = changes[at].name
+    for hunk in hunks {
       if hunk.added.size() > 0 {
-        edits.additions.push(
-          Addition(change.name, after, hunk.added, first_id + edits.cuttings.size)
-        )
+        excerpt = Excerpt(name, versions[at].after, hunk.added)
+        edits.additions.push(Addition { excerpt, replaces: first_id + edits.cuttings.size })
       }
 
-      excerpt = Excerpt(change.name, before.words, hunk.removed)
+      excerpt = Excerpt(name, versions[at].before, hunk.removed)
       edits.cuttings.push(Cutting { excerpt, at: now, missing: hunk.removed.size() })
     }
   }

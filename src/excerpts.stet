@@ -4,14 +4,46 @@ import ./windows { passage_size }
 import ./words { Prose, Word }
 
 // The words at `core` are the ones that came or went. The others are the text on either side, just
-// enough to complete every window that the change made or broke.
-pub data Excerpt { chapter: Text, words: List<Word>, core: Span } where core.end <= words.size
+// enough to complete every window that the change made or broke. `pauses` and `breaks` have the
+// positions at which a clause and a line begin or end, in order.
+pub data Excerpt {
+  chapter: Text,
+  words: List<Word>,
+  core: Span,
+  pauses: List<Size> = [],
+  breaks: List<Size> = [],
+} where core.end <= words.size
 
-pub fn Excerpt.new(chapter: Str, text: [Word], span: Span) -> Excerpt {
+pub fn Excerpt.new(chapter: Str, prose: Prose, span: Span) -> Excerpt {
   start = max(span.start - (passage_size - 1), 0)
-  end = min(span.end + (passage_size - 1), text.size)
+  end = min(span.end + (passage_size - 1), prose.size())
   core = Span { start: span.start - start, end: span.end - start }
-  Excerpt { chapter, words: text[start..end], core }
+  var pauses = List<Size>(), breaks = List<Size>()
+  for at in span.start..=span.end {
+    if prose.has_pause_at(at) { pauses.push(at - start) }
+  }
+
+  for at in prose.line_starts[prose.line_starts.partition_point(at => at < start)..] {
+    if at > end { break }
+    breaks.push(at - start)
+  }
+
+  if end == prose.size() { breaks.push(end - start) }
+  Excerpt { chapter, words: prose.words[start..end], core, pauses, breaks }
+}
+
+pub fn Excerpt.lines(self) -> List<Span> { align.between(@breaks) }
+
+pub fn Excerpt.has_pause_at(self, at: Size) -> Bool {
+  @pauses.get(@pauses.partition_point(pause => pause < at)) == at
+}
+
+// Returns the part of a span that's made of whole clauses, which may be empty.
+pub fn Excerpt.whole_clauses(self, span: Span) -> Span {
+  first = @pauses.partition_point(at => at < span.start)
+  after = @pauses.partition_point(at => at <= span.end)
+  if first >= after { return Span { start: span.start, end: span.start } }
+  Span { start: @pauses[first], end: @pauses[after - 1] }
 }
 
 pub fn Excerpt.core_words(self) -> [Word] { @core.of(@words) }
@@ -25,8 +57,14 @@ pub fn Excerpt.is_in_place_of(self, other: Excerpt) -> Bool {
 // Text that left a chapter. Cuttings are kept for good, so every window that was ever saved is
 // either in the manuscript or in one of them. That's why an insertion leaves one too, with an empty
 // core. `missing` is how many of its words the ledger's row `day` counts as cut and haven't come
-// back.
-pub data Cutting { excerpt: Excerpt, at: Moment, day: Size = 0, missing: Size }
+// back. `found` has those that are known to have, where it's known which they were.
+pub data Cutting {
+  excerpt: Excerpt,
+  at: Moment,
+  day: Size = 0,
+  missing: Size,
+  found: List<Span> = [],
+}
 
 // The two halves of a move, the cut and the paste, are saved within an hour of each other.
 fn is_within_reach(at: Moment, now: Moment) -> Bool { now - 1h <= at <= now + 1h }
@@ -37,29 +75,10 @@ pub fn Cutting.is_recent(self, now: Moment) -> Bool { is_within_reach(@at, now) 
 pub type Fate = moved | replaced | restored
 
 // Some of a cutting's missing words have been accounted for. `cutting` is its position in the book.
-pub data Finding { cutting: Size, count: Size, fate: Fate }
+pub data Finding { cutting: Size, count: Size, fate: Fate, span: Span? = none }
 
-// Text that arrived in a chapter. `replaces` is the cutting that the same hunk left, and `pauses`
-// has the positions in the core at which a clause begins or ends, in order.
-pub data Addition { excerpt: Excerpt, replaces: Size, pauses: List<Int> }
-
-pub fn Addition.new(chapter: Str, prose: Prose, span: Span, replaces: Size) -> Addition {
-  excerpt = Excerpt(chapter, prose.words, span)
-  var pauses = List<Int>()
-  for at in span.start..=span.end {
-    if prose.has_pause_at(at) { pauses.push(at - span.start + excerpt.core.start) }
-  }
-
-  Addition { excerpt, replaces, pauses }
-}
-
-// Returns the part of a span that's made of whole clauses, which may be empty.
-pub fn Addition.whole_clauses(self, span: Span) -> Span {
-  first = @pauses.partition_point(at => at < span.start)
-  after = @pauses.partition_point(at => at <= span.end)
-  if first >= after { return Span { start: span.start, end: span.start } }
-  Span { start: @pauses[first], end: @pauses[after - 1] }
-}
+// Text that arrived in a chapter. `replaces` is the cutting that the same hunk left.
+pub data Addition { excerpt: Excerpt, replaces: Size }
 
 // A stretch of words that the ledger's row `day` counted as fresh, and `fresh` of them still are.
 // A line that's too short to be recognized as a copy is fresh until its original is deleted.

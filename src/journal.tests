@@ -82,3 +82,13 @@ test "a history from the first release opens" {
   expect desk.today() == Tally { fresh: 4, moved_in: 7, moved_out: 7 }
   expect desk.book.ledger.length == 253
 }
+
+test "and its lines can be reordered in the very next save" {
+  var desk = desk_with_first_history()
+  b = "她在茶棚里坐了一夜，听着雨点打在油布上，心里把那封信翻来覆去地想了许多遍，始终猜不透师父的意思。"
+  desk.save([
+    ("1.md", "“你来了吗？”\n“为什么不叫我？”\n雨又下起来了。\n{b}"),
+    ("5.md", passage(1, 30)),
+  ])
+  expect desk.today() == Tally { fresh: 34, moved_in: 17, moved_out: 17 }
+}

@@ -1,5 +1,5 @@
 // Moves of whole lines and scenes, whichever half is saved first and whatever else is saved too.
-import ./desk { Desk }
+import ./desk { Desk, passage }
 import ./ledger { Tally }
 
 const b = "她在茶棚里坐了一夜，听着雨点打在油布上，心里把那封信翻来覆去地想了许多遍，始终猜不透师父的意思。\n"
@@ -14,4 +14,41 @@ test "short lines that are reordered beside new writing are only moved" {
   desk.save([("1", q + p + r + b), ("2", d)])
   moved = desk.today().moved_in
   expect desk.today() == Tally { fresh: 34, moved_in: moved, moved_out: moved }
+}
+
+test "a line that was deleted with a scene is moved when it's pasted among new writing" {
+  var desk = Desk([("1", p + b)])
+  desk.save([("1", "")])
+  desk.save([("2", d + p + r)])
+  expect desk.today() == Tally { fresh: 40, cut: 44, moved_in: 6, moved_out: 6 }
+
+  // It was only cut once.
+  desk.save([("3", passage(1, 30) + "\n" + p)])
+  expect desk.today().fresh == 76
+}
+
+test "a line of three words that's moved among new writing is fresh" {
+  var desk = Desk([("1", "你来了。\n{p}{b}")])
+  desk.save([("1", b + p), ("2", "{d}你来了。")])
+  expect desk.today() == Tally { fresh: 37, cut: 3, moved_in: 6, moved_out: 6 }
+}
+
+test "a paragraph that's copied and edited in one save has only its changed words fresh" {
+  var desk = Desk([("1", p + b)])
+  desk.save([("1", p + b.replace("许多", "无数")), ("2", b)])
+  expect desk.today() == Tally { fresh: 2, moved_in: 44, moved_out: 2 }
+}
+
+test "a very short line is moved along with its neighbor" {
+  var desk = Desk([("1", "{b}{p}走吧。")])
+  desk.save([("1", b)])
+  desk.save([("2", "{p}走吧。\n{d}")])
+  expect desk.today() == Tally { fresh: 34, moved_in: 8, moved_out: 8 }
+}
+
+test "a paste isn't split by a line that its new neighbor repeats" {
+  var desk = Desk([("1", "{b}好。\n林晚。"), ("2", "{d}林晚。")])
+  desk.save([("1", b)])
+  desk.save([("2", "{d}好。\n林晚。\n林晚。")])
+  expect desk.today() == Tally { moved_in: 3, moved_out: 3 }
 }

@@ -2,15 +2,16 @@
 // explains some of them, and what's left at the end is fresh writing and cuts.
 part tracer_passages, tracer_lines, tracer_revisions
 
-import ./align { Span }
+import ./align { Span, runs }
 import ./excerpts { Addition, Cutting, Excerpt, Fate, Finding, Retraction, Writing }
 import ./ledger { Tally }
-import ./windows { Search, passage_size }
+import ./matcher { Matcher, Side }
+import ./windows { Search, line_size, passage_size }
 import ./words { Prose, Word }
 
-// Where a word was found. A `junction` is a cutting with an empty core, and a `copy_of` is numbered
-// only to tell one source from another.
-type Origin = unknown | cutting(Size) | junction | copy_of(Size) | revision
+// Where a word was found. A `line` is a whole one from that cutting, a `junction` is a cutting with
+// an empty core, and a `copy_of` is numbered only to tell one source from another.
+type Origin = unknown | line(Size) | cutting(Size) | junction | copy_of(Size) | revision
 
 pub type Tracer {
   now: Moment,
@@ -19,6 +20,7 @@ pub type Tracer {
   additions: [Addition],
   missing: List<Size>,  // For each cutting, how many of its words are still unexplained.
   origins: List<List<Origin>>,  // For each word of each addition's excerpt.
+  matcher: Matcher,  // Pairs the additions with the recent cuttings.
   leftovers: Map<Size, List<Word>> = Map(),  // The words of some cuttings that are nowhere now.
   echoes: Set<Size> = Set(),  // The additions that repeat a window of the manuscript.
   pub readonly tally: Tally = Tally {},
@@ -33,23 +35,18 @@ pub fn Tracer.new(
 ) -> Tracer {
   missing = earlier.map(cutting => cutting.missing) + latest.map(cutting => cutting.missing)
   origins = additions.map(addition => List.filled(addition.excerpt.words.size, Origin.unknown))
-  Tracer { now, earlier, latest, additions, missing, origins }
+  var cut = Map<Size, Side>(), added = Map<Size, Side>()
+  for id, count in reverse missing {
+    cutting = if id < earlier.size { earlier[id] } else { latest[id - earlier.size] }
+    if count > 0 and cutting.is_recent(now) { cut[id] = Side(cutting.excerpt, cutting.found) }
+  }
+
+  for number, addition in additions { added[number] = Side(addition.excerpt) }
+  Tracer { now, earlier, latest, additions, missing, origins, matcher: Matcher(cut, added) }
 }
 
 fn Tracer.cutting(self, id: Size) -> read Cutting {
   if id < @earlier.size { @earlier[id] } else { @latest[id - @earlier.size] }
-}
-
-// Returns the runs of positions in `span` that pass the test.
-fn runs(span: Span, passes: fn(Size) -> Bool) -> List<Span> {
-  var found = List<Span>(), start = span.start
-  for at in span.start..=span.end {
-    if at < span.end and passes(at) { continue }
-    if start < at { found.push(Span { start, end: at }) }
-    start = at + 1
-  }
-
-  found
 }
 
 // Returns the stretches of an addition that nothing has explained yet.
@@ -60,8 +57,10 @@ fn Tracer.untraced(self, number: Size) -> List<Span> {
 pub fn Tracer.fresh_writing(self) -> List<Writing> {
   var found = List<Writing>()
   for number, addition in @additions {
+    text = addition.excerpt.words
+    prose = Prose { words: text, follows_pause: List.filled(text.size, false) }
     for span in @untraced(number) {
-      excerpt = Excerpt(addition.excerpt.chapter, addition.excerpt.words, span)
+      excerpt = Excerpt(addition.excerpt.chapter, prose, span)
       found.push(Writing { excerpt, has_echo: @echoes.has(number), at: @now, fresh: span.size() })
     }
   }
@@ -70,9 +69,9 @@ pub fn Tracer.fresh_writing(self) -> List<Writing> {
 }
 
 // Explains up to `most` of a cutting's missing words, and returns how many that was.
-fn Tracer.account_for(edit self, id: Size, most: Size, fate: Fate) -> Size {
+fn Tracer.account_for(edit self, id: Size, most: Size, fate: Fate, span: Span? = none) -> Size {
   count = min(most, @missing[id])
-  if count > 0 { @findings.push(Finding { cutting: id, count, fate }) }
+  if count > 0 { @findings.push(Finding { cutting: id, count, fate, span }) }
   @missing[id] -= count
   count
 }
@@ -88,9 +87,9 @@ fn Tracer.count_arrival(edit self, count: Size, is_move: Bool) {
 }
 
 // Counts up to `most` words of an addition as the cutting's, and returns how many that was.
-fn Tracer.bring_back(edit self, id: Size, most: Size, number: Size) -> Size {
+fn Tracer.bring_back(edit self, id: Size, most: Size, number: Size, span: Span? = none) -> Size {
   is_move = @is_move(id, @additions[number].excerpt)
-  count = @account_for(id, most, if is_move { :moved } else { :restored })
+  count = @account_for(id, most, if is_move { :moved } else { :restored }, span)
   @count_arrival(count, is_move)
   count
 }

@@ -1,9 +1,18 @@
 // Lines and scraps, which are too short to have a window.
 part of tracer
 
-// Text that's too short for a window is compared with the cuttings alone, since the manuscript
-// would match it by chance. Even there, fewer words than this need more evidence.
-const line_size = 4
+// Finds the whole lines that were cut in this save or lately, whatever they're among.
+pub fn Tracer.find_whole_lines(edit self) {
+  @matcher.link_lines()
+  @matcher.link_passed_lines(@earlier.size)
+  @matcher.link_neighbors()
+  for link in copy @matcher.links {
+    // A long line whose cut has been partly explained is left to be found as a passage.
+    if link.was.size() >= passage_size and @missing[link.cutting] < link.was.size() { continue }
+    count = @bring_back(link.cutting, link.was.size(), link.arrival, link.was)
+    @origins[link.arrival][link.now.start..link.now.start + count].fill(:line(link.cutting))
+  }
+}
 
 // Returns whether a cutting is short, and none of it has been explained.
 fn Tracer.is_whole_scrap(self, id: Size) -> Bool {
@@ -64,7 +73,7 @@ pub fn Tracer.find_lines(edit self) {
 
       // Any new writing shares a few words with the text that it rewords, or with a large cutting.
       if id == @additions[number].replaces { continue }
-      clauses = @additions[number].whole_clauses(span)
+      clauses = @additions[number].excerpt.whole_clauses(span)
       if span == stretch or span.size() >= @cutting(id).excerpt.core.size() {
         @bring_back_span(id, number, span)
       } else if @missing[id] < 2 * passage_size and clauses.size() >= line_size {

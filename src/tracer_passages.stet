@@ -22,11 +22,11 @@ pub fn Tracer.find_passages(edit self, chapters: Map<Text, Prose>) {
   }
 
   for number, ranks in cut_ranks {
-    if @untraced(number).is_empty() { continue }  // It was a whole scrap.
+    if @untraced(number).is_empty() { continue }  // It was a whole scrap, or whole lines.
     copies = search.sources(number).map(found => copy_origin(found, chapters.size + number))
-    for at, rank in ranks {
-      @origins[number][at] = if rank is some(known) { @origin_in(ids[known]) } else { copies[at] }
-    }
+    var origins = List.filled_by(ranks.size, at => {
+      if ranks[at] is some(rank) { @origin_in(ids[rank]) } else { copies[at] }
+    })
 
     addition = @additions[number]
     core = addition.excerpt.core
@@ -34,11 +34,12 @@ pub fn Tracer.find_passages(edit self, chapters: Map<Text, Prose>) {
       @echoes.add(number)
     }
 
-    forget_coincidences(edit @origins[number], core, span => {
-      addition.whole_clauses(span).size() >= line_size
+    forget_coincidences(edit origins, core, span => {
+      addition.excerpt.whole_clauses(span).size() >= line_size
     })
 
-    for span in runs(core, at => @origins[number][at] is not :unknown) {
+    for span in runs(core, at => origins[at] is not :unknown and @origins[number][at] is :unknown) {
+      for at in span.start..span.end { @origins[number][at] = origins[at] }
       @count_passage(number, span, copies)
     }
   }
@@ -94,16 +95,26 @@ fn Tracer.count_passage(edit self, number: Size, span: Span, copies: [Origin]) {
     if @missing[id] < passage_size { left -= @bring_back(id, left, number) }
   }
 
-  // So can new words, if they happen to be what stood beside the passage before.
+  // So can new words, if they happen to be what stood beside the passage or the line before.
   core = @additions[number].excerpt.core
-  if 0 < left < min(passage_size, span.size()) and span != core {
-    edge = if span.end < core.end { span.end - left } else { span.start }
+  origins = @origins[number]
+  copied = copies[span.start..span.end].count(origin => origin is :copy_of(_))
+  new_follows = span.end < core.end and origins[span.end] is :unknown
+  new_precedes = span.start > core.start and origins[span.start - 1] is :unknown
+  is_beside_line = [span.start - 1, span.end].any(at => origins.get(at) is some(:line(_)))
+  is_edge = if is_beside_line {
+    new_follows or new_precedes or (copied == span.size() and copied < passage_size)
+  } else {
+    left < span.size() and (new_follows or new_precedes)
+  }
+
+  if is_edge and 0 < left < passage_size {
+    edge = if new_follows { span.end - left } else { span.start }
     @origins[number][edge..edge + left].fill(:unknown)
     return
   }
 
   // The rest answers to no cut. It's a copy, or it's wording that a revision once replaced.
-  copied = copies[span.start..span.end].count(origin => origin is :copy_of(_))
   has_move = shares.any((id, _) => @is_move(id, @additions[number].excerpt))
   @count_arrival(left, has_move or 2 * copied >= span.size())
 }
@@ -124,7 +135,7 @@ pub fn Tracer.find_survivors(edit self, texts: Map<Text, [Word]>) {
     excerpt = @cutting(id).excerpt
     var origins = search.sources(number).map(found => copy_origin(found, 1))
     forget_coincidences(edit origins, excerpt.core, _ => false)
-    gone = runs(excerpt.core, at => origins[at] is :unknown)
+    gone = runs(excerpt.core, at => origins[at] is :unknown and @matcher.is_unpaired(id, at))
       .flat_map(span => copy span.of(excerpt.words))
     if id >= @earlier.size and @missing[id] > gone.size {
       _ = @account_for(id, @missing[id] - gone.size, :moved)

@@ -45,8 +45,9 @@ fn Tracer.revise_in_moved_text(edit self, number: Size, span: Span) {
   }
 
   for neighbor in [left, right] {
-    :cutting(id) = neighbor else continue
-    is_touch_up = is_short and (left == right or @missing[id] <= sentence_size)
+    :cutting(id) | :line(id) = neighbor else continue
+    is_inside = left == right and neighbor is :cutting(_)
+    is_touch_up = is_short and (is_inside or @missing[id] <= sentence_size)
     if @missing[id] > 0 and (is_touch_up or @resembles_leftovers(number, span, id)) {
       return @count_revision(number, span, @account_for(id, span.size(), :replaced))
     }

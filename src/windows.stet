@@ -5,6 +5,10 @@ import ./words { Word }
 // Text that shares this many words in a row with other text is taken to be the same passage.
 pub const passage_size = 10
 
+// Text that's too short for a window is compared with the cuttings alone, since the manuscript
+// would match it by chance. Even there, fewer words than this need more evidence.
+pub const line_size = 4
+
 pub type WindowSize = Int where 1 <= it <= passage_size
 
 const base: u64 = 0x9e37_79b9_7f4a_7c15
@@ -24,6 +28,12 @@ pub fn hashes(text: [Word], size: WindowSize) -> List<u64> {
   var all = List<u64>()
   each_hash(text, size, hash => all.push(hash))
   all
+}
+
+pub fn ordered_hash(text: [Word]) -> u64 {
+  var sum = u64(text.size)
+  for word in text { sum = (sum +% u64(word)) *% base }
+  sum
 }
 
 // Looks for the windows of a few texts in many others. Only the few are indexed, so a save costs
@@ -88,6 +98,10 @@ pub fn Search.sources(self, text_number: Size) -> List<Size?> {
   }
 
   sources
+}
+
+pub fn Search.shares_window_with(self, text: [Word]) -> Bool {
+  not @slots.is_empty() and hashes(text, @size).any(hash => @slots.has(hash))
 }
 
 // Forgets what has been seen, to look for the same texts in other sources.

@@ -1,0 +1,141 @@
+// Pairs text that left the manuscript with the same text where it arrived, word for word. No word
+// is paired twice.
+import ./align { Span }
+import ./excerpts { Excerpt }
+import ./windows { line_size }
+import ./words { Word }
+
+// An excerpt, and which of its words can still be paired.
+pub type Side { excerpt: read Excerpt, is_free: List<Bool> }
+
+pub fn Side.new(excerpt: Excerpt, taken: [Span] = []) -> Side {
+  from excerpt
+
+  var side = Side { excerpt, is_free: List.filled(excerpt.words.size, false) }
+  side.is_free[excerpt.core.start..excerpt.core.end].fill(true)
+  for span in taken { side.take_out(span) }
+  side
+}
+
+fn Side.take_out(edit self, span: Span) { @is_free[span.start..span.end].fill(false) }
+fn Side.has_free(self, span: Span) -> Bool { not span.of(@is_free).has(false) }
+fn Side.free_runs(self) -> List<Span> { align.runs(@excerpt.core, at => @is_free[at]) }
+fn Side.free_lines(self) -> List<Span> { @excerpt.lines().filter(line => @has_free(line)) }
+fn Side.hash(self, span: Span) -> u64 { windows.ordered_hash(span.of(@excerpt.words)) }
+
+// The words at `was` in a cutting are the ones at `now` in an arrival.
+pub data Link { cutting: Size, was: Span, arrival: Size, now: Span }
+
+// The sides are keyed by the caller's numbers for them, and are in order of preference.
+pub type Matcher {
+  cuttings: Map<Size, Side>,
+  arrivals: Map<Size, Side>,
+  pub readonly links: List<Link> = [],
+}
+
+pub fn Matcher.new(take cuttings: Map<Size, Side>, take arrivals: Map<Size, Side>) -> Matcher {
+  Matcher { cuttings, arrivals }
+}
+
+pub fn Matcher.is_unpaired(self, cutting: Size, at: Size) -> Bool {
+  @cuttings.get(cutting) is none or @cuttings[cutting].is_free[at]
+}
+
+fn Matcher.add(edit self, link: Link) {
+  @cuttings[link.cutting].take_out(link.was)
+  @arrivals[link.arrival].take_out(link.now)
+  @links.push(link)
+}
+
+// Pairs the whole lines of four words or more.
+pub fn Matcher.link_lines(edit self) {
+  var cut = Map<u64, List<(Size, Span)>>()
+  for id, side in @cuttings {
+    for line in side.free_lines() { cut.get_or_insert(side.hash(line), []).push((id, line)) }
+  }
+
+  for _, edit choices in cut { choices.reverse() }  // The best is popped first.
+  for arrival in @arrivals.keys() {
+    for now in @arrivals[arrival].free_lines() {
+      if now.size() < line_size { continue }
+      edit choices = cut.get(@arrivals[arrival].hash(now)) else continue
+      (cutting, was) = choices.pop() else continue
+      @add(Link { cutting, was, arrival, now })
+    }
+  }
+}
+
+// When lines change places, the shorter ones that they pass can look as if they had moved instead.
+// Pairs those within each chapter, unless they're beside new writing. `first` is the first of this
+// save's cuttings.
+pub fn Matcher.link_passed_lines(edit self, first: Size) {
+  var cut = Map<(Text, u64), List<(Size, Span)>>()
+  for id, side in @cuttings {
+    if id < first { continue }
+    for line in side.free_lines() { cut.get_or_insert(side.key(line), []).push((id, line)) }
+  }
+
+  for arrival in @arrivals.keys() {
+    side = @arrivals[arrival]
+    lines = side.free_lines().filter(line => cut.has(side.key(line)))
+    var is_known = List.filled(side.is_free.size, false)
+    for line in lines { is_known[line.start..line.end].fill(true) }
+    for run in side.free_runs() {
+      if run.of(is_known).has(false) { is_known[run.start..run.end].fill(false) }
+    }
+
+    for now in lines.filter(line => is_known[line.start]) {
+      (cutting, was) = cut[@arrivals[arrival].key(now)].pop() else continue
+      @add(Link { cutting, was, arrival, now })
+    }
+  }
+}
+
+fn Side.key(self, line: Span) -> (Text, u64) { (@excerpt.chapter, @hash(line)) }
+
+// The free words that run on from one end of a link, counted away from it.
+type Ray { excerpt: read Excerpt, start: Size, step: Int, size: Size }
+
+// `step` is 1 for the words after the span, and -1 for those before it.
+fn Side.ray(self, span: Span, step: Int) -> Ray {
+  if step > 0 {
+    size = @is_free[span.end..].find(false) else (@is_free.size - span.end)
+    return Ray { excerpt: @excerpt, start: span.end, step, size }
+  }
+
+  taken = @is_free[..span.start].find_last_where(is_free => not is_free) else -1
+  Ray { excerpt: @excerpt, start: span.start, step, size: span.start - taken - 1 }
+}
+
+fn Ray.span(self, near: Size, far: Size) -> Span {
+  if @step > 0 { return Span { start: @start + near, end: @start + far } }
+  Span { start: @start - far, end: @start - near }
+}
+
+fn Ray.word(self, at: Size) -> Word { @excerpt.words[@span(at, at + 1).start] }
+fn Ray.pauses_at(self, at: Size) -> Bool { @excerpt.has_pause_at(@start + @step * at) }
+
+// Returns how many words are the same in the two rays, from these positions on.
+fn same_words(was: Ray, i: Size, now: Ray, j: Size) -> Size {
+  var size = 0
+  while i + size < was.size and j + size < now.size and was.word(i + size) == now.word(j + size) {
+    size += 1
+  }
+
+  size
+}
+
+// Pairs the clauses that came along with a line, however short they are.
+pub fn Matcher.link_neighbors(edit self) {
+  for link in copy @links {
+    for step in [1, -1] {
+      was = @cuttings[link.cutting].ray(link.was, step)
+      now = @arrivals[link.arrival].ray(link.now, step)
+      var size = same_words(was, 0, now, 0)
+      while 0 < size < was.size and not (was.pauses_at(size) and now.pauses_at(size)) { size -= 1 }
+      if size > 0 {
+        @add(Link { ..link, was: was.span(0, size), now: now.span(0, size) })
+      }
+    }
+  }
+}
