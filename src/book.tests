@@ -313,3 +313,9 @@ test "a new line stays fresh when a copy of it is deleted" {
   desk.save([("2", b)])
   expect desk.today() == Tally { fresh: 15, moved_in: 15, moved_out: 15 }
 }
+
+test "a short new line is fresh though it begins as the next one does and ends as the last did" {
+  var desk = Desk([("1", "{a}走了。\n林晚{b}")])
+  desk.save([("1", "{a}走了。\n林晚了。\n林晚{b}")])
+  expect desk.today() == Tally { fresh: 3 }
+}
