@@ -23,13 +23,20 @@ pub fn Tracer.find_passages(edit self, chapters: Map<Text, Prose>) {
 
   for number, ranks in cut_ranks {
     if @untraced(number).is_empty() { continue }  // It was a whole scrap, or whole lines.
-    copies = search.sources(number).map(found => copy_origin(found, chapters.size + number))
+    addition = @additions[number]
+    core = addition.excerpt.core
+    own_source = chapters.size + number
+    var copies = search.sources(number).map(found => copy_origin(found, own_source))
+
+    // A few new words may begin as the text after them does, and end as the text before them does.
+    if core.size() < passage_size and not search.has_seen_over(number, core, own_source) {
+      copies.fill(:unknown)
+    }
+
     var origins = List.filled_by(ranks.size, at => {
       if ranks[at] is some(rank) { @origin_in(ids[rank]) } else { copies[at] }
     })
 
-    addition = @additions[number]
-    core = addition.excerpt.core
     if runs(core, at => copies[at] is :copy_of(_)).any(run => run.size() >= passage_size) {
       @echoes.add(number)
     }

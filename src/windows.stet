@@ -1,5 +1,6 @@
 // Recognizes text by its windows, which are all its runs of a fixed number of words.
 import xxh
+import ./align { Span }
 import ./words { Word }
 
 // Text that shares this many words in a row with other text is taken to be the same passage.
@@ -98,6 +99,16 @@ pub fn Search.sources(self, text_number: Size) -> List<Size?> {
   }
 
   sources
+}
+
+// Returns whether one window that has all these words of a text was seen in a source below `limit`.
+pub fn Search.has_seen_over(self, text_number: Size, span: Span, limit: Size) -> Bool {
+  for start in max(span.end - @size, 0)..span.start + 1 {
+    slot = @texts[text_number].slots.get(start) else break
+    if @seen_in[slot] is some(source) and source < limit { return true }
+  }
+
+  false
 }
 
 pub fn Search.shares_window_with(self, text: [Word]) -> Bool {
