@@ -47,14 +47,20 @@ fn Matcher.add(edit self, link: Link) {
   @links.push(link)
 }
 
-// Pairs the whole lines of four words or more.
-pub fn Matcher.link_lines(edit self) {
-  var cut = Map<u64, List<(Size, Span)>>()
+// Returns the cuttings' free lines by their hashes, each list with its best choice last.
+fn Matcher.cut_lines(self) -> Map<u64, List<(Size, Span)>> {
+  var lines = Map<u64, List<(Size, Span)>>()
   for id, side in @cuttings {
-    for line in side.free_lines() { cut.get_or_insert(side.hash(line), []).push((id, line)) }
+    for line in side.free_lines() { lines.get_or_insert(side.hash(line), []).push((id, line)) }
   }
 
-  for _, edit choices in cut { choices.reverse() }  // The best is popped first.
+  for _, edit choices in lines { choices.reverse() }
+  lines
+}
+
+// Pairs the whole lines of four words or more.
+pub fn Matcher.link_lines(edit self) {
+  var cut = @cut_lines()
   for arrival in @arrivals.keys() {
     for now in @arrivals[arrival].free_lines() {
       if now.size() < line_size { continue }
@@ -65,33 +71,37 @@ pub fn Matcher.link_lines(edit self) {
   }
 }
 
-// When lines change places, the shorter ones that they pass can look as if they had moved instead.
-// Pairs those within each chapter, unless they're beside new writing. `first` is the first of this
-// save's cuttings.
-pub fn Matcher.link_passed_lines(edit self, first: Size) {
-  var cut = Map<(Text, u64), List<(Size, Span)>>()
-  for id, side in @cuttings {
-    if id < first { continue }
-    for line in side.free_lines() { cut.get_or_insert(side.key(line), []).push((id, line)) }
-  }
-
+// Pairs the shorter lines that aren't beside new writing, if they came with a longer one. So too if
+// they stayed in their chapter, since lines that are passed by others can look as if they had moved
+// instead. `first` is the first of this save's cuttings.
+pub fn Matcher.link_short_lines(edit self, first: Size) {
+  var cut = @cut_lines()
+  linked = Set.of(@links.map(link => (link.cutting, link.arrival)))
   for arrival in @arrivals.keys() {
-    side = @arrivals[arrival]
-    lines = side.free_lines().filter(line => cut.has(side.key(line)))
-    var is_known = List.filled(side.is_free.size, false)
-    for line in lines { is_known[line.start..line.end].fill(true) }
-    for run in side.free_runs() {
-      if run.of(is_known).has(false) { is_known[run.start..run.end].fill(false) }
+    side = copy @arrivals[arrival]
+    var twins = List<Link>(), rest = copy side
+    for now in side.free_lines() {
+      edit choices = cut.get(side.hash(now)) else continue
+      stayed = choices.find_last_where(((id, _)) => {
+        id >= first and @cuttings[id].excerpt.chapter == side.excerpt.chapter
+      })
+
+      came_along = choices.find_last_where(((id, _)) => linked.has((id, arrival)))
+      position = (stayed else came_along) else continue
+      (cutting, was) = choices.remove(position)
+      twins.push(Link { cutting, was, arrival, now })
+      rest.take_out(now)
     }
 
-    for now in lines.filter(line => is_known[line.start]) {
-      (cutting, was) = cut[@arrivals[arrival].key(now)].pop() else continue
-      @add(Link { cutting, was, arrival, now })
+    for run in side.free_runs() {
+      if run.of(rest.is_free).has(true) { rest.is_free[run.start..run.end].fill(true) }
+    }
+
+    for twin in twins {
+      if not rest.is_free[twin.now.start] { @add(twin) }
     }
   }
 }
-
-fn Side.key(self, line: Span) -> (Text, u64) { (@excerpt.chapter, @hash(line)) }
 
 // The free words that run on from one end of a link, counted away from it.
 type Ray { excerpt: read Excerpt, start: Size, step: Int, size: Size }

@@ -52,3 +52,17 @@ test "a paste isn't split by a line that its new neighbor repeats" {
   desk.save([("2", "{d}好。\n林晚。\n林晚。")])
   expect desk.today() == Tally { moved_in: 3, moved_out: 3 }
 }
+
+test "lines are restored whole, though the cut kept the name that the first one began with" {
+  var desk = Desk([("1", "{b}林晚{d}{p}")])
+  desk.save([("1", "{b}林晚{passage(1, 50)}")])
+  desk.save([("1", "{b}林晚{d}{p}林晚{passage(1, 50)}")])
+  expect desk.today().fresh == 50
+}
+
+test "lines are moved even if a line that their new neighbor repeats makes them look rotated" {
+  var desk = Desk([("1", "{b}林晚。\n{p}"), ("2", "{d}林晚。\n")])
+  desk.save([("1", b)])
+  desk.save([("2", "{d}林晚。\n{p}林晚。")])
+  expect desk.today() == Tally { moved_in: 8, moved_out: 8 }
+}

@@ -4,7 +4,7 @@ part of tracer
 // Finds the whole lines that were cut in this save or lately, whatever they're among.
 pub fn Tracer.find_whole_lines(edit self) {
   @matcher.link_lines()
-  @matcher.link_passed_lines(@earlier.size)
+  @matcher.link_short_lines(@earlier.size)
   @matcher.link_neighbors()
   for link in copy @matcher.links {
     // A long line whose cut has been partly explained is left to be found as a passage.

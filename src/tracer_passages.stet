@@ -109,8 +109,11 @@ fn Tracer.count_passage(edit self, number: Size, span: Span, copies: [Origin]) {
   new_follows = span.end < core.end and origins[span.end] is :unknown
   new_precedes = span.start > core.start and origins[span.start - 1] is :unknown
   is_beside_line = [span.start - 1, span.end].any(at => origins.get(at) is some(:line(_)))
+  is_short_echo = copied == span.size()
+    and copied < passage_size
+    and @additions[number].excerpt.whole_clauses(span) == span
   is_edge = if is_beside_line {
-    new_follows or new_precedes or (copied == span.size() and copied < passage_size)
+    new_follows or new_precedes or is_short_echo
   } else {
     left < span.size() and (new_follows or new_precedes)
   }
