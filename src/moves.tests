@@ -2,12 +2,18 @@
 import ./desk { Desk, passage }
 import ./ledger { Tally }
 
+const a =
+  "天快黑的时候，林晚才走到渡口。船夫已经收了桨，蹲在岸边抽烟，说今晚风大，无论给多少钱都不过河。\n"
+
 const b = "她在茶棚里坐了一夜，听着雨点打在油布上，心里把那封信翻来覆去地想了许多遍，始终猜不透师父的意思。\n"
 
+const c = "第二天清早，对岸来了一条小船，船头站着个穿灰衣的少年，怀里抱着一柄没有鞘的长剑。\n"
 const d = "城门口贴着新的告示，围观的人挤了三层，卖糖葫芦的老汉踮着脚也看不见半个字。\n"
 const p = "“为什么不叫我？”\n"
 const q = "“你来了吗？”\n"
 const r = "雨又下起来了。\n"
+const s = "“我早就到这里了。”\n"
+const t = "船夫已经收了桨，蹲在岸边抽烟。\n"
 
 test "short lines that are reordered beside new writing are only moved" {
   var desk = Desk([("1", p + q + b + r)])
@@ -65,4 +71,32 @@ test "lines are moved even if a line that their new neighbor repeats makes them 
   desk.save([("1", b)])
   desk.save([("2", "{d}林晚。\n{p}林晚。")])
   expect desk.today() == Tally { moved_in: 8, moved_out: 8 }
+}
+
+test "a line that's pasted in its own chapter and then deleted is moved" {
+  var desk = Desk([("1", a + s + b + c)])
+  desk.save([("1", a + s + b + c + s)])
+  desk.save([("1", a + b + c + s)])
+  expect desk.today() == Tally { moved_in: 7, moved_out: 7 }
+}
+
+test "so is one that's pasted there with new writing" {
+  var desk = Desk([("1", t + b + c)])
+  desk.save([("1", t + b + c + t + d)])
+  desk.save([("1", b + c + t + d)])
+  expect desk.today() == Tally { fresh: 34, moved_in: 13, moved_out: 13 }
+}
+
+test "so is one whose original is deleted with other text" {
+  var desk = Desk([("1", a + s + b), ("2", c)])
+  desk.save([("2", c + s)])
+  desk.save([("1", a)])
+  expect desk.today() == Tally { cut: 44, moved_in: 7, moved_out: 7 }
+}
+
+test "a line stays fresh if it's the added one that goes" {
+  var desk = Desk([("1", a + s + b)])
+  desk.save([("1", a + s + b + s)])
+  desk.save([("1", a + s + b)])
+  expect desk.today() == Tally { fresh: 7, cut: 7 }
 }
