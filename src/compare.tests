@@ -189,3 +189,70 @@ test "lines that change places add nothing, whatever else is written in the save
     expect today == Tally { fresh, moved_in: today.moved_in, moved_out: today.moved_in }
   }
 }
+
+// Fills two files with lines that all differ, and begins a new day.
+fn Writer.with_lines(seed: Int, shortest: Int, spread: Int) -> Writer {
+  var writer = Writer(seed)
+  for file in 0..2 {
+    writer.files[file] = List.filled_by(6, _ => writer.compose(shortest, spread))
+  }
+
+  writer.save()
+  writer.desk.now += 24h
+  writer
+}
+
+fn Writer.position_of(self, line: Line) -> (Size, Size) {
+  for file, lines in @files {
+    if lines.find(line) is some(at) { return (file, at) }
+  }
+
+  panic("the line isn't in the manuscript")
+}
+
+// Moves some lines, which arrive as `pasted`, in two saves. `cut` of the lines that follow them are
+// deleted as well. New lines may be written beside the paste, and the writer may do other things
+// in either save and between them. Returns how many words were written.
+fn Writer.move_in_halves(edit self, count: Size, pasted: [Line], cut: Size) -> Int {
+  // Nothing is written next to the original, where it could be taken for a revision of it.
+  (staying, original) = (copy @files[0][1 + count + cut], copy @files[0][1..1 + count + cut])
+  target = @files[@rng.below(2)][5]
+  var written = List.filled_by(@rng.below(2), _ => @compose(31))
+  scene = if @rng.chance(0.5) { pasted + written } else { written + pasted }
+  is_paste_first = @rng.chance(0.75)
+  for is_paste in [is_paste_first, not is_paste_first] {
+    if is_paste {
+      (file, at) = @position_of(target)
+      for offset, line in scene { @files[file].insert(at + 1 + offset, line) }
+    } else {
+      (file, at) = @position_of(staying)
+      @files[file].remove_range(at - original.size, at)
+    }
+
+    for _ in 0..@rng.below(3) {
+      if @rng.chance(0.5) { @save() }
+      if @rng.chance(0.3) {
+        @save()
+        @files.swap(@rng.below(file_count), @rng.below(file_count))
+      } else {
+        written.push(@compose(5))
+        @files[@rng.below(file_count)].insert(0, written[written.size - 1])
+      }
+    }
+
+    @save()
+  }
+
+  written.sum(line => line.size)
+}
+
+test "a line is moved, whichever half is saved first and whatever else is done" (seed: u32) {
+  for round in 0..10 {
+    var writer = Writer.with_lines(Int(seed) * 10 + round, shortest: 5, spread: 20)
+    (count, extra) = (1 + writer.rng.below(2), writer.rng.below(3))
+    cut = writer.files[0][1 + count..][..extra].sum(line => line.size)
+    fresh = writer.move_in_halves(count, copy writer.files[0][1..1 + count], extra)
+    today = writer.desk.today()
+    expect today == Tally { fresh, cut, moved_in: today.moved_in, moved_out: today.moved_in }
+  }
+}
