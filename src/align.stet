@@ -7,7 +7,11 @@ pub data Span { start: Size, end: Size } where start <= end
 
 pub fn Span.size(self) -> Size { @end - @start }
 pub fn Span.of<T>(self, text: [T]) -> [T] { text[@start..@end] }
-fn Span.shifted(self, by: Int) -> Span { Span { start: @start + by, end: @end + by } }
+pub fn Span.shifted(self, by: Int) -> Span { Span { start: @start + by, end: @end + by } }
+
+pub fn Span.overlap(self, other: Span) -> Size {
+  max(min(@end, other.end) - max(@start, other.start), 0)
+}
 
 // Returns the spans from each of these positions to the next.
 pub fn between(positions: [Size]) -> List<Span> {
@@ -65,16 +69,26 @@ pub fn hunks(before: Prose, after: Prose) -> List<Hunk> {
 
 type Versions { before: read Prose, after: read Prose }
 
-// Returns how many items both lists begin with, and how many of the rest they end with.
-pub fn common_ends<T: Equal>(first: [T], second: [T]) -> (Size, Size) {
+pub fn common_start<T: Equal>(first: [T], second: [T]) -> Size {
+  var size = 0
+  while size < min(first.size, second.size) and first[size] == second[size] { size += 1 }
+  size
+}
+
+pub fn common_end<T: Equal>(first: [T], second: [T]) -> Size {
   shorter = min(first.size, second.size)
-  var head = 0, tail = 0
-  while head < shorter and first[head] == second[head] { head += 1 }
-  while head + tail < shorter and first[first.size - 1 - tail] == second[second.size - 1 - tail] {
-    tail += 1
+  var size = 0
+  while size < shorter and first[first.size - 1 - size] == second[second.size - 1 - size] {
+    size += 1
   }
 
-  (head, tail)
+  size
+}
+
+// Returns how many items both lists begin with, and how many of the rest they end with.
+pub fn common_ends<T: Equal>(first: [T], second: [T]) -> (Size, Size) {
+  head = common_start(first, second)
+  (head, common_end(first[head..], second[head..]))
 }
 
 // Leaves out the words that both sides begin or end with.

@@ -3,9 +3,10 @@ import bytes { Bytes }
 import time
 import zone
 import ./compare { Change, Chapters, Outcome }
-import ./excerpts { Cutting, Finding, Retraction, Writing }
-import ./ledger { Ledger }
+import ./excerpts { Cutting, Finding }
+import ./ledger { Ledger, Tally }
 import ./plan { Plan }
+import ./writings { Recount, Writing }
 
 // `counted_at` is when the last save was noticed.
 pub type Book {
@@ -88,31 +89,31 @@ pub fn Book.apply(edit self, entry: Entry) {
   day = @ledger.days.size - 1
   for cutting in entry.outcome.cuttings { @cuttings.push(Cutting { ..cutting, day }) }
   for finding in entry.outcome.findings { @account_for(finding) }
-  for retraction in entry.outcome.retractions { @retract(retraction) }
+  for recount in entry.outcome.recounts { @recount(recount) }
   @writings.retain(writing => writing.is_recent(entry.at))
   for writing in entry.outcome.writings { @writings.push(Writing { ..writing, day }) }
   @counted_at = entry.at
 }
 
-fn Book.retract(edit self, retraction: Retraction) {
-  edit writing = @writings[retraction.writing]
-  writing.fresh -= retraction.count
-  @ledger.withdraw_fresh(writing.day, retraction.count) catch _ {
-    panic("more words were retracted than were written")
+fn Book.recount(edit self, recount: Recount) {
+  edit writing = @writings[recount.writing]
+  (writing.counts, writing.pieces) = (recount.counts, recount.pieces)
+  @ledger.recount(writing.day, recount.was, recount.now) catch _ {
+    panic("more words were counted again than were added")
   }
 }
 
 fn Book.account_for(edit self, finding: Finding) {
   edit cutting = @cuttings[finding.cutting]
-  cutting.missing -= finding.count
+  count = finding.count
+  cutting.missing += if finding.fate is :cut_after_all { count } else { -count }
   if finding.span is some(span) { cutting.found.push(span) }
-  (moved, replaced) = match finding.fate {
-    :moved => (finding.count, 0)
-    :replaced => (0, finding.count)
-    :restored => (0, 0)  // It really was cut, for a while.
-  }
-
-  @ledger.withdraw_cut(cutting.day, moved, replaced) catch _ {
+  match finding.fate {
+    :moved => @ledger.withdraw_cut(cutting.day, count, 0)
+    :replaced => @ledger.withdraw_cut(cutting.day, 0, count)
+    :restored => {}  // It really was cut, for a while.
+    :cut_after_all => @ledger.recount(cutting.day, Tally { replaced: count }, Tally { cut: count })
+  } catch _ {
     panic("more words came back than were cut")
   }
 }

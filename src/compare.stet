@@ -1,9 +1,13 @@
 // Compares a save with the manuscript as it was.
-import ./excerpts { Addition, Cutting, Excerpt, Finding, Retraction, Writing }
+import bytes { Bytes }
+import ./align { Hunk, Span }
+import ./excerpts { Addition, Cutting, Excerpt, Finding }
 import ./ledger { Tally }
 import ./lines
+import ./recent { Recent }
 import ./tracer { Tracer }
 import ./words { Prose, Word }
+import ./writings { Piece, Place, Recount, Shifts, Writing }
 
 pub type Chapters = Map<Text, Prose>
 
@@ -17,10 +21,12 @@ pub data Outcome {
   cuttings: List<Cutting>,
   findings: List<Finding>,
   writings: List<Writing> = [],
-  retractions: List<Retraction> = [],
+  recounts: List<Recount> = [],
 }
 
-// `earlier` is all the cuttings so far, and `written` the recent fresh writing. No two changes may
+pub Outcome is Bytes { recounts as "retractions" }
+
+// `earlier` is all the cuttings so far, and `written` the recent additions. No two changes may
 // have the same name.
 pub fn compare(
   chapters: Chapters,
@@ -36,26 +42,25 @@ pub fn compare(
   }
 
   edits = find_edits(chapters, earlier.size, changes, now)
+  var tracer = Tracer(earlier, edits.cuttings, edits.additions, now)
+  var recent = Recent(written, chapters, edits.shifts, now)
+  tracer.find_whole_lines()
+  recent.follow(tracer.arrivals())
   if have_same_words(old_words(chapters, changes), new_words(changes)) {
-    return all_moved(edits, earlier.size)
+    return Outcome { ..all_moved(edits, earlier.size), recounts: recent.recounts() }
   }
 
-  var tracer = Tracer(earlier, edits.cuttings, edits.additions, now)
-  tracer.find_whole_lines()
   tracer.find_whole_scraps()
   tracer.find_passages(chapters)
   tracer.find_whole_scraps()  // Again, for those that were pasted beside a passage.
-  after = texts_after(chapters, changes)
-  retractions = tracer.find_originals(written, after)
-  tracer.find_survivors(after)
+  tracer.find_originals(edit recent)
+  tracer.find_survivors(texts_after(chapters, changes))
   tracer.find_lines()
   tracer.find_revisions()
 
-  writings = tracer.fresh_writing()
-  fresh = writings.sum(writing => writing.fresh)
-  tally = Tally { ..tracer.tally, fresh, cut: edits.removed() }
-  findings = copy tracer.findings
-  Outcome { tally, cuttings: take edits.cuttings, findings, writings, retractions }
+  tally = Tally { ..tracer.tally, fresh: tracer.fresh(), cut: edits.removed() }
+  (findings, writings) = (copy tracer.findings, tracer.writings())
+  Outcome { tally, cuttings: take edits.cuttings, findings, writings, recounts: recent.recounts() }
 }
 
 // Returns the words of every chapter, as they are after the changes.
@@ -87,7 +92,7 @@ fn have_same_words(before: [Word], after: [Word]) -> Bool {
   before.size == after.size and before.sorted() == after.sorted()
 }
 
-type Edits { additions: List<Addition> = [], cuttings: List<Cutting> = [] }
+type Edits { additions: List<Addition> = [], cuttings: List<Cutting> = [], shifts: Shifts = Map() }
 
 fn Edits.added(self) -> Int { @additions.sum(addition => addition.excerpt.core.size()) }
 fn Edits.removed(self) -> Int { @cuttings.sum(cutting => cutting.missing) }
@@ -108,10 +113,16 @@ fn find_edits(chapters: Chapters, first_id: Size, changes: [Change], now: Moment
   var edits = Edits {}
   for at, hunks in lines.hunks(versions) {
     name = changes[at].name
+    if not renames.sources.has(at) {
+      size = versions[at].before.size()
+      edits.shifts[:chapter(name)] = shifts_of(name, size, hunks, first_id + edits.cuttings.size)
+    }
+
     for hunk in hunks {
       if hunk.added.size() > 0 {
         excerpt = Excerpt(name, versions[at].after, hunk.added)
-        edits.additions.push(Addition { excerpt, replaces: first_id + edits.cuttings.size })
+        replaces = first_id + edits.cuttings.size
+        edits.additions.push(Addition { excerpt, start: hunk.added.start, replaces })
       }
 
       excerpt = Excerpt(name, versions[at].before, hunk.removed)
@@ -119,12 +130,36 @@ fn find_edits(chapters: Chapters, first_id: Size, changes: [Change], now: Moment
     }
   }
 
+  for source, target in renames.sources {
+    size = changes[target].prose?.size() else panic("it has the source's words")
+    edits.shifts[:chapter(changes[source].name)] = shifts_of(changes[target].name, size, [], 0)
+  }
+
   edits
 }
 
-// The positions of the changes whose old version went whole to another name, and of those whose new
-// version came that way. A change can be both, as when chapters are renumbered.
-type Renames { sources: Set<Int> = Set(), targets: Set<Int> = Set() }
+// Returns where the `size` words of an old version went. The hunks' cuttings begin at `first_id`,
+// and the other words are in the chapter of this name.
+fn shifts_of(name: Str, size: Size, hunks: [Hunk], first_id: Size) -> List<Piece> {
+  var shifts = List<Piece>(), start = 0, place = Place { holder: :chapter(name), at: 0 }
+  for number, hunk in hunks {
+    shifts.push(Piece { span: Span { start, end: hunk.removed.start }, place })
+    at = excerpts.lead_size(hunk.removed)
+    shifts.push(Piece {
+      span: hunk.removed,
+      place: Place { holder: :cutting(first_id + number), at },
+    })
+
+    (start, place.at) = (hunk.removed.end, hunk.added.end)
+  }
+
+  shifts + [Piece { span: Span { start, end: size }, place }]
+}
+
+// The positions of the changes whose old version went whole to another name, each with the position
+// of that one, and of those whose new version came that way. A change can be both, as when chapters
+// are renumbered.
+type Renames { sources: Map<Int, Int> = Map(), targets: Set<Int> = Set() }
 
 fn find_renames(chapters: Chapters, changes: [Change]) -> Renames {
   var old_versions = Map<List<Word>, List<Int>>(), renames = Renames {}
@@ -138,7 +173,7 @@ fn find_renames(chapters: Chapters, changes: [Change]) -> Renames {
     prose = change.prose else continue
     edit candidates = old_versions.get(prose.words) else continue
     source = candidates.pop() else continue
-    renames.sources.add(source)
+    renames.sources[source] = at
     renames.targets.add(at)
   }
 

@@ -16,6 +16,7 @@ type Writer {
   versions: List<Files> = [],
   deleted: List<List<Line>> = [],
   written: Int = 0,
+  first_character: Int = 0x4e00,
 }
 
 fn Writer.new(seed: Int) -> Writer {
@@ -28,7 +29,7 @@ fn Writer.compose(edit self, shortest: Int, spread: Int = 30) -> Line {
   size = shortest + @rng.below(spread)
   var text = if @rng.chance(0.4) { "林晚" } else { "" }
   while text.char_count() < size {
-    code = 0x4e00 + @rng.below(if @rng.chance(0.3) { 10 } else { 3000 })
+    code = @first_character + @rng.below(if @rng.chance(0.3) { 10 } else { 3000 })
     text.push_char(Char.of(u32(code)) else panic("it's a Chinese character"))
   }
 
@@ -195,8 +196,13 @@ fn Writer.with_lines(seed: Int, shortest: Int, spread: Int) -> Writer {
   var writer = Writer(seed)
   for file in 0..2 {
     writer.files[file] = List.filled_by(6, _ => writer.compose(shortest, spread))
+
+    // New lines go above this one. A shorter one wouldn't keep them from revising what's cut below.
+    writer.files[file][0] = writer.compose(10)
   }
 
+  // New lines share only the name with these, since one that resembles a cut line may revise it.
+  writer.first_character += 3000
   writer.save()
   writer.desk.now += 24h
   writer
@@ -214,7 +220,6 @@ fn Writer.position_of(self, line: Line) -> (Size, Size) {
 // deleted as well. New lines may be written beside the paste, and the writer may do other things
 // in either save and between them. Returns how many words were written.
 fn Writer.move_in_halves(edit self, count: Size, pasted: [Line], cut: Size) -> Int {
-  // Nothing is written next to the original, where it could be taken for a revision of it.
   (staying, original) = (copy @files[0][1 + count + cut], copy @files[0][1..1 + count + cut])
   target = @files[@rng.below(2)][5]
   var written = List.filled_by(@rng.below(2), _ => @compose(31))

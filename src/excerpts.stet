@@ -2,6 +2,7 @@
 import ./align { Span }
 import ./windows { passage_size }
 import ./words { Prose, Word }
+import ./writings { Place }
 
 // The words at `core` are the ones that came or went. The others are the text on either side, just
 // enough to complete every window that the change made or broke. `pauses` and `breaks` have the
@@ -14,8 +15,11 @@ pub data Excerpt {
   breaks: List<Size> = [],
 } where core.end <= words.size
 
+// Returns how many words an excerpt of this span has before its core.
+pub fn lead_size(span: Span) -> Size { min(span.start, passage_size - 1) }
+
 pub fn Excerpt.new(chapter: Str, prose: Prose, span: Span) -> Excerpt {
-  start = max(span.start - (passage_size - 1), 0)
+  start = span.start - lead_size(span)
   end = min(span.end + (passage_size - 1), prose.size())
   core = Span { start: span.start - start, end: span.end - start }
   var pauses = List<Size>(), breaks = List<Size>()
@@ -67,25 +71,20 @@ pub data Cutting {
 }
 
 // The two halves of a move, the cut and the paste, are saved within an hour of each other.
-fn is_within_reach(at: Moment, now: Moment) -> Bool { now - 1h <= at <= now + 1h }
+pub fn is_within_reach(at: Moment, now: Moment) -> Bool { now - 1h <= at <= now + 1h }
 
 pub fn Cutting.is_recent(self, now: Moment) -> Bool { is_within_reach(@at, now) }
 
-// What became of words that were cut.
-pub type Fate = moved | replaced | restored
+// What became of words that were cut. `cut_after_all` takes back an earlier `replaced`.
+pub type Fate = moved | replaced | restored | cut_after_all
 
 // Some of a cutting's missing words have been accounted for. `cutting` is its position in the book.
 pub data Finding { cutting: Size, count: Size, fate: Fate, span: Span? = none }
 
-// Text that arrived in a chapter. `replaces` is the cutting that the same hunk left.
-pub data Addition { excerpt: Excerpt, replaces: Size }
+// Text that arrived in a chapter, where its core begins at `start`. `replaces` is the cutting that
+// the same hunk left.
+pub data Addition { excerpt: Excerpt, start: Size, replaces: Size }
 
-// A stretch of words that the ledger's row `day` counted as fresh, and `fresh` of them still are.
-// A line that's too short to be recognized as a copy is fresh until its original is deleted.
-// `has_echo` is true if it has a window that the manuscript already had.
-pub data Writing { excerpt: Excerpt, has_echo: Bool, at: Moment, day: Size = 0, fresh: Size }
-
-pub fn Writing.is_recent(self, now: Moment) -> Bool { is_within_reach(@at, now) }
-
-// Some of a writing's words were really moved. `writing` is its position in the book.
-pub data Retraction { writing: Size, count: Size }
+pub fn Addition.place_of(self, span: Span) -> Place {
+  Place { holder: :chapter(@excerpt.chapter), at: @start + span.start - @excerpt.core.start }
+}

@@ -92,3 +92,11 @@ test "and its lines can be reordered in the very next save" {
   ])
   expect desk.today() == Tally { fresh: 34, moved_in: 17, moved_out: 17 }
 }
+
+test "and a move that it has half of can be finished" {
+  var desk = desk_with_first_history()
+  a =
+    "天快黑的时候，林晚才走到渡口。船夫已经收了桨，蹲在岸边抽烟，说今晚风大，无论给多少钱都不过河。"
+  desk.save([("2.md", a)])
+  expect desk.today() == Tally { cut: 36, moved_in: 11, moved_out: 11 }
+}

@@ -36,6 +36,23 @@ pub fn Tally.plus(self, other: Tally) -> Tally {
   }
 }
 
+// Returns none if a column would go below zero.
+fn Tally.minus(self, other: Tally) -> Tally? {
+  claim if result is some(rest) {
+    growth(rest) == growth(self) - growth(other) and rest.fresh == @fresh - other.fresh
+  }
+
+  Tally {
+    fresh: try Size.of(@fresh - other.fresh),
+    revised: try Size.of(@revised - other.revised),
+    moved_in: try Size.of(@moved_in - other.moved_in),
+    restored: try Size.of(@restored - other.restored),
+    cut: try Size.of(@cut - other.cut),
+    replaced: try Size.of(@replaced - other.replaced),
+    moved_out: try Size.of(@moved_out - other.moved_out),
+  }
+}
+
 // `opening` and `closing` are the manuscript's length when the day began, and after its last save.
 pub data Day { date: time.Date, opening: Size, closing: Size, tally: Tally = Tally {} }
 
@@ -92,15 +109,18 @@ pub fn Ledger.withdraw_cut(edit self, day: Size, moved: Size, replaced: Size) {
   tally.replaced += replaced
 }
 
-// Some of the words that a day counted as fresh turn out to have been moved.
-pub fn Ledger.withdraw_fresh(edit self, day: Size, moved: Size) {
+// Some of a day's words turn out to belong in other columns. It has `now` in place of `was`.
+pub fn Ledger.recount(edit self, day: Size, was: Tally, now: Tally) {
   claim @length == old @length
-  claim if succeeds { total_fresh(@days) == total_fresh(old @days) - moved }
+  claim if succeeds {
+    total_fresh(@days) == total_fresh(old @days) - was.fresh + now.fresh
+  }
 
-  if day >= @days.size or @days[day].tally.fresh < moved { fail Unbalanced {} }
-  edit tally = @days[day].tally
-  tally.fresh -= moved
-  tally.moved_in += moved
+  if day >= @days.size or was.additions() != now.additions() or was.removals() != now.removals() {
+    fail Unbalanced {}
+  }
+
+  @days[day].tally = (@days[day].tally.minus(was) else fail Unbalanced {}).plus(now)
 }
 
 spec fn total_fresh(days: [Day]) -> Int { days.sum(day => day.tally.fresh) }

@@ -27,6 +27,16 @@ test "a cut becomes a move on the day that it was made" {
   expect ledger.withdraw_cut(0, 9, 0) fails Unbalanced {}
 }
 
+test "words change columns on the day that they were added, if the figures allow it" {
+  var ledger = Ledger.new(100)
+  ledger.record(january(1), Tally { fresh: 14 }, 114)
+  ledger.record(january(2), Tally { fresh: 5 }, 119)
+  ledger.recount(0, Tally { fresh: 10 }, Tally { moved_in: 9, revised: 1 })
+  expect ledger.days[0].tally == Tally { fresh: 4, moved_in: 9, revised: 1 }
+  expect ledger.recount(0, Tally { fresh: 5 }, Tally { moved_in: 5 }) fails Unbalanced {}
+  expect ledger.recount(0, Tally { fresh: 4 }, Tally { moved_in: 3 }) fails Unbalanced {}
+}
+
 test "a clock that goes back by a day stays on the later one" {
   var ledger = Ledger.new(0)
   ledger.record(january(2), Tally { fresh: 1 }, 1)

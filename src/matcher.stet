@@ -1,25 +1,35 @@
 // Pairs text that left the manuscript with the same text where it arrived, word for word. No word
 // is paired twice.
+part matcher_pastes
+
 import ./align { Span }
 import ./excerpts { Excerpt }
-import ./windows { line_size }
+import ./windows { WindowSize, line_size, passage_size }
 import ./words { Word }
 
 // An excerpt, and which of its words can still be paired.
 pub type Side { excerpt: read Excerpt, is_free: List<Bool> }
 
+// All of the core is free, but for these spans.
 pub fn Side.new(excerpt: Excerpt, taken: [Span] = []) -> Side {
   from excerpt
 
-  var side = Side { excerpt, is_free: List.filled(excerpt.words.size, false) }
-  side.is_free[excerpt.core.start..excerpt.core.end].fill(true)
+  var side = Side.with_only(excerpt, [excerpt.core])
   for span in taken { side.take_out(span) }
   side
 }
 
+pub fn Side.with_only(excerpt: Excerpt, free: [Span]) -> Side {
+  from excerpt
+
+  var is_free = List.filled(excerpt.words.size, false)
+  for span in free { is_free[span.start..span.end].fill(true) }
+  Side { excerpt, is_free }
+}
+
 fn Side.take_out(edit self, span: Span) { @is_free[span.start..span.end].fill(false) }
 fn Side.has_free(self, span: Span) -> Bool { not span.of(@is_free).has(false) }
-fn Side.free_runs(self) -> List<Span> { align.runs(@excerpt.core, at => @is_free[at]) }
+pub fn Side.free_runs(self) -> List<Span> { align.runs(@excerpt.core, at => @is_free[at]) }
 fn Side.free_lines(self) -> List<Span> { @excerpt.lines().filter(line => @has_free(line)) }
 fn Side.hash(self, span: Span) -> u64 { windows.ordered_hash(span.of(@excerpt.words)) }
 
@@ -40,6 +50,11 @@ pub fn Matcher.new(take cuttings: Map<Size, Side>, take arrivals: Map<Size, Side
 pub fn Matcher.is_unpaired(self, cutting: Size, at: Size) -> Bool {
   @cuttings.get(cutting) is none or @cuttings[cutting].is_free[at]
 }
+
+pub fn Matcher.cutting(self, id: Size) -> read Side { @cuttings[id] }
+
+// Some of a cutting's words have been found somewhere else.
+pub fn Matcher.set_aside(edit self, cutting: Size, span: Span) { @cuttings[cutting].take_out(span) }
 
 fn Matcher.add(edit self, link: Link) {
   @cuttings[link.cutting].take_out(link.was)

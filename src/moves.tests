@@ -100,3 +100,81 @@ test "a line stays fresh if it's the added one that goes" {
   desk.save([("1", a + s + b)])
   expect desk.today() == Tally { fresh: 7, cut: 7 }
 }
+
+fn Desk.days(self) -> List<Tally> { @book.ledger.days.map(day => day.tally) }
+
+test "a paste before midnight is corrected by a cut after it" {
+  var desk = Desk([("1", a + s + b)])
+  desk.now += 11h + 58m
+  desk.save([("2", s + d)])
+  desk.save([("1", a)])
+  expect desk.days() == [Tally { fresh: 34, moved_in: 7 }, Tally { cut: 44, moved_out: 7 }]
+}
+
+test "a line that's deleted over an hour after it was added again is cut" {
+  var desk = Desk([("1", a + s + b)])
+  desk.save([("2", s)])
+  desk.now += 1h
+  desk.save([("1", a + b)])
+  expect desk.today() == Tally { fresh: 7, cut: 7 }
+}
+
+test "a line that's added twice is moved only as often as it stood before" {
+  var desk = Desk([("1", a + s + b), ("2", c)])
+  desk.save([("2", s + c)])
+  desk.save([("2", s + c + s)])
+  desk.save([("1", a + b)])
+  desk.save([("2", if each(false, true) { s + c } else { c + s })])
+  expect desk.today() == Tally { fresh: 7, cut: 7, moved_in: 7, moved_out: 7 }
+}
+
+test "a pasted line that's moved again still stands" {
+  var desk = Desk([("1", a + s + b), ("2", c)])
+  desk.save([("2", c + s)])
+  desk.save([("2", c)])
+  desk.save([("3", s)])
+  desk.save([("1", a + b)])
+  expect desk.today() == Tally { moved_in: 14, moved_out: 14 }
+}
+
+test "a line that's pasted over another revises nothing" {
+  var desk = Desk([("1", a + s + b), ("2", c + r)])
+  desk.save([("2", c + s)])
+  desk.save([("1", a + b)])
+  expect desk.today().fresh + desk.today().revised == 0 and desk.today().cut == 6
+}
+
+test "new writing in the place of a line that was pasted elsewhere is all fresh" {
+  var desk = Desk([("1", a + s + b), ("2", c)])
+  desk.save([("2", c + s)])
+  desk.save([("1", a + d + b)])
+  expect desk.today() == Tally { fresh: 34, moved_in: 7, moved_out: 7 }
+}
+
+test "a sentence that's pasted by itself is moved when its paragraph is deleted" {
+  var desk = Desk([("1", a + b), ("2", c)])
+  desk.save([("2", "{c}蹲在岸边抽烟。")])
+  desk.save([("1", b)])
+  expect desk.today() == Tally { cut: 35, moved_in: 6, moved_out: 6 }
+}
+
+test "a stock phrase in a new paragraph stays fresh when an old one that has it is deleted" {
+  var desk = Desk([("1", a + b)])
+  desk.save([("2", "{passage(1, 20)}{t.trim()}{d}")])
+  desk.save([("1", b)])
+  expect desk.today().fresh == 67
+}
+
+test "a line of three words is fresh if its paste is saved first" {
+  var desk = Desk([("1", "{a}你来了。\n{b}"), ("2", c)])
+  desk.save([("2", "{c}你来了。")])
+  desk.save([("1", a + b)])
+  expect desk.today() == Tally { fresh: 3, cut: 3 }
+}
+
+test "two very short lines stay fresh when a scene that has them is deleted" {
+  var desk = Desk([("1", "{a}走吧。\n好。\n好。\n{b}"), ("2", c)])
+  desk.save([("2", "{c}走吧。\n好。\n好。")])
+  desk.save([("1", "")])
+  expect desk.today() == Tally { fresh: 4, cut: 89 }
+}

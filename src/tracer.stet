@@ -1,13 +1,15 @@
 // Works out where a save's added words came from, and where its removed words went. Each step
 // explains some of them, and what's left at the end is fresh writing and cuts.
-part tracer_passages, tracer_lines, tracer_revisions
+part tracer_passages, tracer_lines, tracer_pastes, tracer_revisions
 
 import ./align { Span, runs }
-import ./excerpts { Addition, Cutting, Excerpt, Fate, Finding, Retraction, Writing }
+import ./excerpts { Addition, Cutting, Excerpt, Fate, Finding }
 import ./ledger { Tally }
-import ./matcher { Matcher, Side }
+import ./matcher { Link, Matcher, Side }
+import ./recent { Recent }
 import ./windows { Search, line_size, passage_size }
 import ./words { Prose, Word }
+import ./writings { Count, Counted, Piece, Shifts, Writing }
 
 // Where a word was found. A `line` is a whole one from that cutting, a `junction` is a cutting with
 // an empty core, and a `copy_of` is numbered only to tell one source from another.
@@ -22,7 +24,7 @@ pub type Tracer {
   origins: List<List<Origin>>,  // For each word of each addition's excerpt.
   matcher: Matcher,  // Pairs the additions with the recent cuttings.
   leftovers: Map<Size, List<Word>> = Map(),  // The words of some cuttings that are nowhere now.
-  echoes: Set<Size> = Set(),  // The additions that repeat a window of the manuscript.
+  counts: List<List<Count>>,  // For each addition, what's neither fresh nor back from a cutting.
   pub readonly tally: Tally = Tally {},
   pub readonly findings: List<Finding> = [],
 }
@@ -42,7 +44,8 @@ pub fn Tracer.new(
   }
 
   for number, addition in additions { added[number] = Side(addition.excerpt) }
-  Tracer { now, earlier, latest, additions, missing, origins, matcher: Matcher(cut, added) }
+  counts = List.filled(additions.size, List<Count>())
+  Tracer { now, earlier, latest, additions, missing, origins, counts, matcher: Matcher(cut, added) }
 }
 
 fn Tracer.cutting(self, id: Size) -> read Cutting {
@@ -54,18 +57,10 @@ fn Tracer.untraced(self, number: Size) -> List<Span> {
   runs(@additions[number].excerpt.core, at => @origins[number][at] is :unknown)
 }
 
-pub fn Tracer.fresh_writing(self) -> List<Writing> {
-  var found = List<Writing>()
-  for number, addition in @additions {
-    text = addition.excerpt.words
-    prose = Prose { words: text, follows_pause: List.filled(text.size, false) }
-    for span in @untraced(number) {
-      excerpt = Excerpt(addition.excerpt.chapter, prose, span)
-      found.push(Writing { excerpt, has_echo: @echoes.has(number), at: @now, fresh: span.size() })
-    }
-  }
-
-  found
+pub fn Tracer.fresh(self) -> Size {
+  var fresh = 0
+  for number in 0..@additions.size { fresh += @untraced(number).sum(span => span.size()) }
+  fresh
 }
 
 // Explains up to `most` of a cutting's missing words, and returns how many that was.

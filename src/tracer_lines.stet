@@ -87,61 +87,3 @@ fn Tracer.bring_back_span(edit self, id: Size, number: Size, span: Span) {
   count = @bring_back(id, span.size(), number)
   @origins[number][span.start..span.start + count].fill(:cutting(id))
 }
-
-// Finds the short deletions whose words were lately added to another chapter, as when a line is cut
-// in one tab and pasted in another that's saved first.
-pub fn Tracer.find_originals(
-  edit self,
-  written: [Writing],
-  texts: Map<Text, [Word]>,
-) -> List<Retraction> {
-  var search = Search(line_size), ids = List<Size>()
-  for id in @earlier.size..@missing.size {
-    if not @is_whole_scrap(id) { continue }
-    search.add(@cutting(id).excerpt.core_words())
-    ids.push(id)
-  }
-
-  for number, writing in written {
-    if writing.is_recent(@now) { search.look_in(writing.excerpt.core_words(), number) }
-  }
-
-  var retractions = List<Retraction>(), fresh = written.map(writing => writing.fresh)
-  for text_number, id in ids {
-    excerpt = @cutting(id).excerpt
-    scrap = excerpt.core_words()
-    number = search.sources(text_number)[0] else continue
-
-    // If the writing came first, then this was the copy.
-    if scrap.size >= passage_size and not written[number].has_echo { continue }
-    writing = written[number].excerpt
-    if writing.chapter == excerpt.chapter or fresh[number] < scrap.size { continue }
-    text = texts.get(writing.chapter) else continue
-    if not is_where_written(scrap, writing, text) { continue }
-    fresh[number] -= scrap.size
-    retractions.push(Retraction { writing: number, count: @account_for(id, scrap.size, :moved) })
-  }
-
-  retractions
-}
-
-// Returns whether the scrap is part of the writing, and still has a neighbor from then in the
-// chapter's `text`. If it hasn't, the words that were just deleted may be the written ones.
-fn is_where_written(scrap: [Word], writing: Excerpt, text: [Word]) -> Bool {
-  start = writing.core.start + (find(writing.core_words(), scrap) else return false)
-  (from, to) = if start > 0 {
-    (max(start - line_size, 0), start + scrap.size)
-  } else {
-    (0, min(scrap.size + line_size, writing.words.size))
-  }
-
-  find(text, writing.words[from..to]) is not none
-}
-
-fn find(text: [Word], part: [Word]) -> Size? {
-  for at in 0..text.size - part.size + 1 {
-    if text[at..at + part.size] == part { return at }
-  }
-
-  none
-}

@@ -37,15 +37,13 @@ pub fn Tracer.find_passages(edit self, chapters: Map<Text, Prose>) {
       if ranks[at] is some(rank) { @origin_in(ids[rank]) } else { copies[at] }
     })
 
-    if runs(core, at => copies[at] is :copy_of(_)).any(run => run.size() >= passage_size) {
-      @echoes.add(number)
-    }
-
     forget_coincidences(edit origins, core, span => {
       addition.excerpt.whole_clauses(span).size() >= line_size
     })
 
-    for span in runs(core, at => origins[at] is not :unknown and @origins[number][at] is :unknown) {
+    seen = runs(core, at => origins[at] is not :unknown and @origins[number][at] is :unknown)
+    for span in seen {
+      if @is_overrun(number, span, origins) { continue }
       for at in span.start..span.end { @origins[number][at] = origins[at] }
       @count_passage(number, span, copies)
     }
@@ -88,6 +86,23 @@ fn forget_coincidences(edit origins: List<Origin>, core: Span, has_clause: fn(Sp
   }
 }
 
+// Returns whether the words just before a span, and just after it, are added and unexplained.
+fn Tracer.new_neighbors(self, number: Size, span: Span) -> (Bool, Bool) {
+  core = @additions[number].excerpt.core
+  precedes = span.start > core.start and @origins[number][span.start - 1] is :unknown
+  (precedes, span.end < core.end and @origins[number][span.end] is :unknown)
+}
+
+// A window can run on from a moved line into new words that begin as its old neighbor did. Those
+// are either part of a clause that's otherwise new, or a short line that wasn't cut.
+fn Tracer.is_overrun(self, number: Size, span: Span, origins: [Origin]) -> Bool {
+  is_beside_line = [span.start - 1, span.end].any(at => @origins[number].get(at) is some(:line(_)))
+  if not is_beside_line or span.size() >= passage_size { return false }
+  is_copy = span.of(origins).all(origin => origin is :copy_of(_))
+  @new_neighbors(number, span) != (false, false)
+    or (is_copy and @additions[number].excerpt.whole_clauses(span) == span)
+}
+
 // Counts a stretch of an addition whose words have all been seen before.
 fn Tracer.count_passage(edit self, number: Size, span: Span, copies: [Origin]) {
   var shares = Map<Size, Int>(), left = span.size()
@@ -102,31 +117,23 @@ fn Tracer.count_passage(edit self, number: Size, span: Span, copies: [Origin]) {
     if @missing[id] < passage_size { left -= @bring_back(id, left, number) }
   }
 
-  // So can new words, if they happen to be what stood beside the passage or the line before.
-  core = @additions[number].excerpt.core
-  origins = @origins[number]
-  copied = copies[span.start..span.end].count(origin => origin is :copy_of(_))
-  new_follows = span.end < core.end and origins[span.end] is :unknown
-  new_precedes = span.start > core.start and origins[span.start - 1] is :unknown
-  is_beside_line = [span.start - 1, span.end].any(at => origins.get(at) is some(:line(_)))
-  is_short_echo = copied == span.size()
-    and copied < passage_size
-    and @additions[number].excerpt.whole_clauses(span) == span
-  is_edge = if is_beside_line {
-    new_follows or new_precedes or is_short_echo
-  } else {
-    left < span.size() and (new_follows or new_precedes)
-  }
-
-  if is_edge and 0 < left < passage_size {
+  // So can new words, if they happen to be what stood beside the passage before.
+  (new_precedes, new_follows) = @new_neighbors(number, span)
+  if 0 < left < min(passage_size, span.size()) and (new_precedes or new_follows) {
     edge = if new_follows { span.end - left } else { span.start }
     @origins[number][edge..edge + left].fill(:unknown)
     return
   }
 
   // The rest answers to no cut. It's a copy, or it's wording that a revision once replaced.
+  copied = copies[span.start..span.end].count(origin => origin is :copy_of(_))
   has_move = shares.any((id, _) => @is_move(id, @additions[number].excerpt))
-  @count_arrival(left, has_move or 2 * copied >= span.size())
+  is_copy = has_move or 2 * copied >= span.size()
+  rest = runs(span, at => left == span.size() or @origins[number][at] is not :cutting(_))
+  @count_arrival(left, is_copy)
+  if rest.sum(run => run.size()) > left { return }
+  counted: Counted = if is_copy { :copied } else { :restored }
+  for run in rest { @counts[number].push(Count { span: run, counted }) }
 }
 
 // Finds the removed passages that are still in the manuscript, as when a scene was pasted into one
@@ -144,6 +151,10 @@ pub fn Tracer.find_survivors(edit self, texts: Map<Text, [Word]>) {
   for number, id in ids {
     excerpt = @cutting(id).excerpt
     var origins = search.sources(number).map(found => copy_origin(found, 1))
+    for span in runs(excerpt.core, at => not @matcher.is_unpaired(id, at)) {
+      origins[span.start..span.end].fill(:unknown)  // They don't vouch for their neighbors.
+    }
+
     forget_coincidences(edit origins, excerpt.core, _ => false)
     gone = runs(excerpt.core, at => origins[at] is :unknown and @matcher.is_unpaired(id, at))
       .flat_map(span => copy span.of(excerpt.words))

@@ -27,7 +27,7 @@ fn place_of(excerpt: Excerpt) -> (Text, List<Word>) { (excerpt.chapter, excerpt.
 fn Tracer.revise_in_place(edit self, number: Size, id: Size) {
   for span in @untraced(number) {
     if @missing[id] <= sentence_size or @resembles_leftovers(number, span, id) {
-      @count_revision(number, span, @account_for(id, span.size(), :replaced))
+      @revise(number, span, id)
     }
   }
 }
@@ -41,7 +41,7 @@ fn Tracer.revise_in_moved_text(edit self, number: Size, span: Span) {
 
   // The original of a copy hasn't been deleted yet, so there's no cut to pair the change with.
   if is_short and left == right and left is :copy_of(_) {
-    return @count_revision(number, span, span.size())
+    return @count_revision(number, span, :touch_up)
   }
 
   for neighbor in [left, right] {
@@ -49,14 +49,21 @@ fn Tracer.revise_in_moved_text(edit self, number: Size, span: Span) {
     is_inside = left == right and neighbor is :cutting(_)
     is_touch_up = is_short and (is_inside or @missing[id] <= sentence_size)
     if @missing[id] > 0 and (is_touch_up or @resembles_leftovers(number, span, id)) {
-      return @count_revision(number, span, @account_for(id, span.size(), :replaced))
+      return @revise(number, span, id)
     }
   }
 }
 
-fn Tracer.count_revision(edit self, number: Size, span: Span, count: Size) {
-  @tally.revised += count
-  @origins[number][span.start..span.start + count].fill(:revision)
+// Counts as many words of the span as the cutting can answer for.
+fn Tracer.revise(edit self, number: Size, span: Span, id: Size) {
+  end = span.start + @account_for(id, span.size(), :replaced)
+  if end > span.start { @count_revision(number, Span { ..span, end }, :revision(id)) }
+}
+
+fn Tracer.count_revision(edit self, number: Size, span: Span, counted: Counted) {
+  @tally.revised += span.size()
+  @origins[number][span.start..span.end].fill(:revision)
+  @counts[number].push(Count { span, counted })
 }
 
 fn Tracer.resembles_leftovers(self, number: Size, span: Span, id: Size) -> Bool {

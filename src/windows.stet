@@ -118,6 +118,37 @@ pub fn Search.shares_window_with(self, text: [Word]) -> Bool {
 // Forgets what has been seen, to look for the same texts in other sources.
 pub fn Search.start_over(edit self) { @seen_in.fill(none) }
 
+// Some words of the text that has this number.
+pub data Run { text: Size, span: Span }
+
+// Returns the runs of at least `size` words that the two sets of texts share. A window that the
+// smaller set has twice is only looked for in its first place.
+pub fn shared_runs(first: [[Word]], second: [[Word]], size: WindowSize) -> List<(Run, Run)> {
+  if first.sum(text => text.size) > second.sum(text => text.size) {
+    return shared_runs(second, first, size).map(pair => (pair.1, pair.0))
+  }
+
+  var places = Map<u64, (Size, Size)>(), found = List<(Run, Run)>()
+  for number, text in first {
+    for at, hash in hashes(text, size) { _ = places.get_or_insert(hash, (number, at)) }
+  }
+
+  if places.is_empty() { return found }
+  for number, text in second {
+    var covered = 0
+    for at, hash in hashes(text, size) {
+      if at + size <= covered { continue }
+      (other, start) = places.get(hash) else continue
+      before = align.common_end(first[other][..start], text[..at])
+      covered = at + align.common_start(first[other][start..], text[at..])
+      span = Span { start: at - before, end: covered }
+      found.push((Run { text: other, span: span.shifted(start - at) }, Run { text: number, span }))
+    }
+  }
+
+  found
+}
+
 // Returns a hash of the words that doesn't depend on their order.
 pub fn unordered_hash(text: [Word]) -> u64 {
   var sum: u64 = 0

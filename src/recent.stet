@@ -1,0 +1,139 @@
+// Follows the recent writings through one save, and counts their words again.
+import ./align { Span }
+import ./compare { Chapters }
+import ./matcher { Link, Side }
+import ./windows { passage_size }
+import ./words { Word }
+import ./writings { Count, Counted, Piece, Place, Recount, Shifts, Writing }
+
+// The maps are keyed by position in `written`. `counted` has each word of the writings that this
+// save has counted again, and `arrived` says which saves put words in its cuttings.
+pub type Recent {
+  written: [Writing],
+  pieces: Map<Size, List<Piece>>,
+  counted: Map<Size, List<Counted?>> = Map(),
+  arrived: Map<Size, List<(Span, Size)>> = Map(),
+}
+
+// `chapters` are as they were before the save, and `shifts` says what it did to them.
+pub fn Recent.new(written: [Writing], chapters: Chapters, shifts: Shifts, now: Moment) -> Recent {
+  from written
+
+  var recent = Recent { written, pieces: Map() }
+  for number, writing in reverse written {
+    if not writing.is_recent(now) { continue }
+    pieces = writings.shifted(placed(writing, chapters), shifts)
+    for piece in pieces {
+      :cutting(id) = piece.place.holder else continue
+      span = Span { start: piece.place.at, end: piece.place.at + piece.span.size() }
+      recent.arrived.get_or_insert(id, []).push((span, writing.save))
+    }
+
+    recent.pieces[number] = pieces
+  }
+
+  recent
+}
+
+// Looks for a writing from an older history, which didn't keep its place.
+fn placed(writing: Writing, chapters: Chapters) -> List<Piece> {
+  excerpt = writing.excerpt
+  if writing.pieces is [piece]
+      and piece.place.holder is :unknown
+      and chapters.get(excerpt.chapter) is some(prose)
+      and find(prose.words, excerpt.words) is some(start) {
+    place = Place { holder: :chapter(excerpt.chapter), at: start + piece.span.start }
+    return [Piece { span: piece.span, place }]
+  }
+
+  writing.pieces
+}
+
+fn find(text: [Word], part: [Word]) -> Size? {
+  for at in 0..text.size - part.size + 1 {
+    if text[at..at + part.size] == part { return at }
+  }
+
+  none
+}
+
+pub fn Recent.follow(edit self, shifts: Shifts) {
+  for _, edit pieces in @pieces { pieces = writings.shifted(pieces, shifts) }
+}
+
+// Returns the writings' words that can be counted again, with the newest writing first.
+pub fn Recent.sides(self) -> Map<Size, Side> {
+  var sides = Map<Size, Side>()
+  for number, _ in @pieces {
+    writing = @written[number]
+    open = writing.counts.filter(count => count.counted is not :moved).map(count => count.span)
+    if not open.is_empty() { sides[number] = Side.with_only(writing.excerpt, open) }
+  }
+
+  sides
+}
+
+// Returns whether a link leads from words that stood before the writing was added, to words of it
+// that for the most part still stand.
+pub fn Recent.is_original(self, link: Link) -> Bool {
+  if @arrived.get(link.cutting) is some(spans) {
+    save = @written[link.arrival].save
+    if spans.any(((span, by)) => by >= save and span.overlap(link.was) > 0) { return false }
+  }
+
+  standing = @pieces[link.arrival].sum(piece => {
+    if piece.place.holder is :chapter(_) { piece.span.overlap(link.now) } else { 0 }
+  })
+
+  2 * standing > link.now.size()
+}
+
+// Returns how each word of a writing's excerpt is counted, for the caller to change.
+pub fn Recent.words_of(edit self, number: Size) -> edit List<Counted?> {
+  writing = @written[number]
+  @counted.get_or_insert_by(number, () => {
+    var words = List<Counted?>.filled(writing.excerpt.words.size, none)
+    for count in writing.counts { words[count.span.start..count.span.end].fill(count.counted) }
+    words
+  })
+}
+
+pub fn Recent.recounts(self) -> List<Recount> {
+  var found = List<Recount>()
+  for number, pieces in @pieces {
+    writing = @written[number]
+    counts = if @counted.get(number) is some(words) { counts_of(words) } else { writing.counts }
+    if pieces == writing.pieces and not @counted.has(number) { continue }
+    (was, now) = (writings.tally_of(writing.counts), writings.tally_of(counts))
+    found.push(Recount { writing: number, was, now, counts, pieces })
+  }
+
+  found
+}
+
+fn counts_of(words: [Counted?]) -> List<Count> {
+  var counts = List<Count>(), start = 0
+  for run in words.chunks_by(counted => counted) {
+    span = Span { start, end: start + run.size }
+    if run[0] is some(counted) { counts.push(Count { span, counted }) }
+    start = span.end
+  }
+
+  counts
+}
+
+// New writing beside a paste can begin as the original's neighbor did, and be taken for more of the
+// copy. Counts such words as fresh.
+pub fn Recent.free_overrun(edit self, link: Link) {
+  excerpt = @written[link.arrival].excerpt
+  edit words = @words_of(link.arrival)
+  for (start, step) in [(link.now.end, 1), (link.now.start - 1, -1)] {
+    var at = start
+    while words.get(at) is some(some(:copied)) { at += step }
+    span = if step > 0 { Span { start, end: at } } else { Span { start: at + 1, end: start + 1 } }
+    is_overrun = span.size() < passage_size and excerpt.whole_clauses(span).size() == 0
+    if is_overrun and words.get(at) is some(some(:fresh)) {
+      words[span.start..span.end].fill(:fresh)
+    }
+  }
+}

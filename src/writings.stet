@@ -1,0 +1,124 @@
+// The last hour's additions. Any of them may be the first half of a move, so it's remembered how
+// their words were counted, and where those words are now.
+import bytes { Bytes }
+import ./align { Span }
+import ./excerpts { Excerpt }
+import ./ledger { Tally }
+
+// How a word was counted. Deleting its original can change that, unless it's `moved`.
+pub type Counted =
+  | fresh
+  | revision(Size)  // In place of one of that cutting's words.
+  | touch_up        // A revision of a copy, in place of nothing.
+  | copied
+  | restored  // Without answering to a cut.
+  | moved
+
+pub data Count { span: Span, counted: Counted }
+
+pub fn tally_of(counts: [Count]) -> Tally {
+  var tally = Tally {}
+  for count in counts {
+    match count.counted {
+      :fresh => tally.fresh += count.span.size()
+      :revision(_) | :touch_up => tally.revised += count.span.size()
+      :copied | :moved => tally.moved_in += count.span.size()
+      :restored => tally.restored += count.span.size()
+    }
+  }
+
+  tally
+}
+
+// Words that have been deleted are held by a cutting.
+pub type Holder = chapter(Text) | cutting(Size) | unknown
+pub data Place { holder: Holder, at: Size }
+
+// Some words in a row, and the place where they now begin.
+pub data Piece { span: Span, place: Place }
+
+// An addition that the ledger's row `day` counted. A later save has a higher `save`. The spans are
+// positions in the excerpt, and leave out what was known from the start to have been moved.
+pub data Writing {
+  excerpt: Excerpt,
+  at: Moment,
+  day: Size = 0,
+  save: Size,
+  counts: List<Count>,
+  pieces: List<Piece>,
+}
+
+pub fn Writing.is_recent(self, now: Moment) -> Bool { excerpts.is_within_reach(@at, now) }
+
+// A writing's new counts and pieces. `writing` is its position in the book, and its day has `now`
+// in place of `was`.
+pub data Recount { writing: Size, was: Tally, now: Tally, counts: List<Count>, pieces: List<Piece> }
+
+// Where the words of each holder have gone, in their old order. Any that are left out haven't.
+pub type Shifts = Map<Holder, List<Piece>>
+
+pub fn shifted(pieces: [Piece], shifts: Shifts) -> List<Piece> {
+  var result = List<Piece>()
+  for piece in pieces {
+    var rest = piece
+    if shifts.get(piece.place.holder) is some(all) {
+      for shift in all[all.partition_point(shift => shift.span.end <= piece.place.at)..] {
+        if shift.span.start >= rest.place.at + rest.span.size() { break }
+        if shift.span.start > rest.place.at { result.push(rest.take_before(shift.span.start)) }
+        at = shift.place.at + rest.place.at - shift.span.start
+        span = rest.take_before(shift.span.end).span
+        if span.size() > 0 {
+          result.push(Piece { span, place: Place { ..shift.place, at } })
+        }
+      }
+    }
+
+    if rest.span.size() > 0 { result.push(rest) }
+  }
+
+  result
+}
+
+// Removes and returns the part that comes before this position in its holder.
+fn Piece.take_before(edit self, position: Size) -> Piece {
+  size = min(position - @place.at, @span.size())
+  front = Piece { span: Span { start: @span.start, end: @span.start + size }, place: @place }
+  @span = Span { start: front.span.end, end: @span.end }
+  @place.at += size
+  front
+}
+
+// The first release kept only the fresh stretches, and not where they were. Each is taken for a
+// line.
+data WritingV1 { excerpt: Excerpt, has_echo: Bool, at: Moment, day: Size = 0, fresh: Size }
+pub WritingV1 is Bytes
+
+pub Writing is Bytes {
+  version = 2
+
+  fn upgrade(take old: WritingV1) -> Writing {
+    span = old.excerpt.core
+    ends: List<Size> = [span.start, span.end]
+    Writing {
+      excerpt: Excerpt { ..old.excerpt, pauses: ends, breaks: ends },
+      at: old.at,
+      day: old.day,
+      save: 0,
+      counts: if old.fresh == span.size() { [Count { span, counted: :fresh }] } else { [] },
+      pieces: [Piece { span, place: Place { holder: :unknown, at: 0 } }],
+    }
+  }
+}
+
+// And it could only say how many fresh words had been moved.
+data RecountV1 { writing: Size, count: Size }
+pub RecountV1 is Bytes
+
+pub Recount is Bytes {
+  version = 2
+
+  fn upgrade(take old: RecountV1) -> Recount {
+    (was, now) = (Tally { fresh: old.count }, Tally { moved_in: old.count })
+    Recount { writing: old.writing, was, now, counts: [], pieces: [] }
+  }
+}
