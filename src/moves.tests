@@ -1,5 +1,6 @@
 // Moves of whole lines and scenes, whichever half is saved first and whatever else is saved too.
-import ./desk { Desk, passage }
+import zone
+import ./desk { Desk, passage, save_of }
 import ./ledger { Tally }
 
 const a =
@@ -8,6 +9,7 @@ const a =
 const b = "她在茶棚里坐了一夜，听着雨点打在油布上，心里把那封信翻来覆去地想了许多遍，始终猜不透师父的意思。\n"
 
 const c = "第二天清早，对岸来了一条小船，船头站着个穿灰衣的少年，怀里抱着一柄没有鞘的长剑。\n"
+const c2 = c.replace("少年", "青年")
 const d = "城门口贴着新的告示，围观的人挤了三层，卖糖葫芦的老汉踮着脚也看不见半个字。\n"
 const p = "“为什么不叫我？”\n"
 const q = "“你来了吗？”\n"
@@ -177,4 +179,25 @@ test "two very short lines stay fresh when a scene that has them is deleted" {
   desk.save([("2", "{c}走吧。\n好。\n好。")])
   desk.save([("1", "")])
   expect desk.today() == Tally { fresh: 4, cut: 89 }
+}
+
+test "a scene that's pasted and touched up is moved and revised, whichever is saved first" {
+  var desk = Desk([("1", a + b + c)])
+  var halves = [("published/1", a + b + c2), ("1", "")]
+  if each(false, true) { halves.reverse() }
+  for (name, text) in halves { desk.save([(name, text)]) }
+  expect desk.today() == Tally { revised: 1, replaced: 1, moved_in: 120, moved_out: 120 }
+}
+
+test "so is a chapter that's renamed and touched up while nothing is counting" {
+  var desk = Desk([("1", a + b + c), ("3", p)])
+  start = desk.now
+  saves = [
+    save_of("1", "", start),
+    save_of("2", a + b + c2, start + 1h),
+    save_of("3", p + d, start + 24h),
+  ]
+  _ = desk.book.count(saves, zone.Zone.new_utc(), start + 25h)
+  expect desk.days()
+    == [Tally { revised: 1, moved_in: 120 }, Tally { fresh: 34, replaced: 1, moved_out: 120 }]
 }
