@@ -261,3 +261,30 @@ test "a line is moved, whichever half is saved first and whatever else is done" 
     expect today == Tally { fresh, cut, moved_in: today.moved_in, moved_out: today.moved_in }
   }
 }
+
+// Changes three characters, anywhere in the lines, to one that no line has.
+fn Writer.touch_up(edit self, lines: [Line]) -> List<Line> {
+  var characters = lines.map(line => line.text.char_list()), changed = 0
+  while changed < 3 {
+    number = @rng.below(lines.size)
+    at = @rng.below(lines[number].size)
+    if replace(edit characters[number][at], '黑') != '黑' { changed += 1 }
+  }
+
+  List.filled_by(lines.size, number => {
+    Line { ..lines[number], text: characters[number].map(c => "{c}").join("") }
+  })
+}
+
+test "a moved scene's changed words are revision, and the rest of it is moved" (seed: u32) {
+  for round in 0..10 {
+    var writer = Writer.with_lines(Int(seed) * 10 + round, shortest: 14, spread: 30)
+    (count, extra) = (2 + writer.rng.below(2), writer.rng.below(2))
+    cut = writer.files[0][1 + count..][..extra].sum(line => line.size)
+    pasted = writer.touch_up(copy writer.files[0][1..1 + count])
+    fresh = writer.move_in_halves(count, pasted, extra)
+    today = writer.desk.today()
+    moved = today.moved_in
+    expect today == Tally { fresh, cut, revised: 3, replaced: 3, moved_in: moved, moved_out: moved }
+  }
+}
