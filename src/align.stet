@@ -9,6 +9,21 @@ pub fn Span.size(self) -> Size { @end - @start }
 pub fn Span.of<T>(self, text: [T]) -> [T] { text[@start..@end] }
 pub fn Span.shifted(self, by: Int) -> Span { Span { start: @start + by, end: @end + by } }
 
+pub fn Span.inset(self, head: Size, tail: Size) -> Span {
+  Span { start: @start + head, end: @end - tail }
+}
+
+// Returns what's left around some parts of it, which are in order.
+pub fn Span.without(self, parts: [Span]) -> List<Span> {
+  var rest = List<Span>(), start = @start
+  for part in parts {
+    rest.push(Span { start, end: part.start })
+    start = part.end
+  }
+
+  (rest + [Span { start, end: @end }]).filter(span => span.size() > 0)
+}
+
 pub fn Span.overlap(self, other: Span) -> Size {
   max(min(@end, other.end) - max(@start, other.start), 0)
 }

@@ -210,7 +210,7 @@ test "a copy that's touched up before its original is deleted isn't fresh" {
   var desk = Desk([("1", "{a}{b}红色{c}")])
   desk.save([("2", "{b}漆黑{c}")])
   desk.save([("1", a)])
-  expect desk.today() == Tally { revised: 2, cut: 2, moved_in: 150, moved_out: 150 }
+  expect desk.today() == Tally { revised: 2, replaced: 2, moved_in: 150, moved_out: 150 }
 }
 
 test "wording that a revision replaced can be restored" {

@@ -44,7 +44,7 @@ pub fn compare(
   edits = find_edits(chapters, earlier.size, changes, now)
   var tracer = Tracer(earlier, edits.cuttings, edits.additions, now)
   var recent = Recent(written, chapters, edits.shifts, now)
-  tracer.find_whole_lines()
+  tracer.find_moves()
   recent.follow(tracer.arrivals())
   if have_same_words(old_words(chapters, changes), new_words(changes)) {
     return Outcome { ..all_moved(edits, earlier.size), recounts: recent.recounts() }
@@ -53,6 +53,7 @@ pub fn compare(
   tracer.find_whole_scraps()
   tracer.find_passages(chapters)
   tracer.find_whole_scraps()  // Again, for those that were pasted beside a passage.
+  tracer.find_touch_ups()
   tracer.find_originals(edit recent)
   tracer.find_survivors(texts_after(chapters, changes))
   tracer.find_lines()

@@ -38,8 +38,21 @@ pub fn Excerpt.new(chapter: Str, prose: Prose, span: Span) -> Excerpt {
 
 pub fn Excerpt.lines(self) -> List<Span> { align.between(@breaks) }
 
+pub fn Excerpt.split_at_breaks(self, span: Span) -> List<Span> {
+  first = @breaks.partition_point(at => at <= span.start)
+  after = @breaks.partition_point(at => at < span.end)
+  var edges: List<Size> = [span.start]
+  edges.extend(@breaks[first..after])
+  align.between(edges + [span.end])
+}
+
 pub fn Excerpt.has_pause_at(self, at: Size) -> Bool {
   @pauses.get(@pauses.partition_point(pause => pause < at)) == at
+}
+
+pub fn Excerpt.prose(self, span: Span) -> Prose {
+  follows_pause = List.filled_by(span.size(), at => @has_pause_at(span.start + at))
+  Prose { words: span.of(@words), follows_pause }
 }
 
 // Returns the part of a span that's made of whole clauses, which may be empty.

@@ -1,10 +1,10 @@
 // Pairs text that left the manuscript with the same text where it arrived, word for word. No word
 // is paired twice.
-part matcher_pastes
+part matcher_pastes, matcher_scenes
 
 import ./align { Span }
 import ./excerpts { Excerpt }
-import ./windows { WindowSize, line_size, passage_size }
+import ./windows { WindowSize, line_size, passage_size, sentence_size }
 import ./words { Word }
 
 // An excerpt, and which of its words can still be paired.
@@ -60,6 +60,46 @@ fn Matcher.add(edit self, link: Link) {
   @cuttings[link.cutting].take_out(link.was)
   @arrivals[link.arrival].take_out(link.now)
   @links.push(link)
+}
+
+fn Matcher.is_free(self, link: Link) -> Bool {
+  @cuttings[link.cutting].has_free(link.was) and @arrivals[link.arrival].has_free(link.now)
+}
+
+// Returns the longest part of a link that's free on both sides.
+fn Matcher.free_part(self, link: Link) -> Link {
+  offset = link.was.start - link.now.start
+  (was, now) = (@cuttings[link.cutting].is_free, @arrivals[link.arrival].is_free)
+  runs = align.runs(link.now, at => now[at] and was[at + offset])
+  part = runs.max_by(run => run.size()) else Span { start: link.now.start, end: link.now.start }
+  Link { ..link, was: part.shifted(offset), now: part }
+}
+
+// Some spans, each with the number of its side.
+type Spans = List<(Size, Span)>
+
+fn free_runs(sides: Map<Size, Side>) -> Spans {
+  var spans: Spans = []
+  for number, side in sides { spans.append(side.free_runs().map(run => (number, run))) }
+  spans
+}
+
+// Returns the runs of at least `size` words that some spans of the cuttings share with some of the
+// arrivals, with the longest first. They may overlap. Each comes with the two spans that it's in.
+fn Matcher.shared(self, cut: Spans, arrived: Spans, size: WindowSize) -> List<(Link, Link)> {
+  old_texts = cut.map(((id, span)) => span.of(@cuttings[id].excerpt.words))
+  new_texts = arrived.map(((number, span)) => span.of(@arrivals[number].excerpt.words))
+  var links = windows.shared_runs(old_texts, new_texts, size).map(((first, second)) => {
+    ((cutting, was), (arrival, now)) = (cut[first.text], arrived[second.text])
+    whole = Link { cutting, was, arrival, now }
+    (
+      Link { ..whole, was: first.span.shifted(was.start), now: second.span.shifted(now.start) },
+      whole,
+    )
+  })
+
+  links.sort_by(((link, _)) => -link.now.size())
+  links
 }
 
 // Returns the cuttings' free lines by their hashes, each list with its best choice last.
@@ -132,13 +172,17 @@ fn Side.ray(self, span: Span, step: Int) -> Ray {
   Ray { excerpt: @excerpt, start: span.start, step, size: span.start - taken - 1 }
 }
 
+fn Matcher.rays(self, link: Link, step: Int) -> (Ray, Ray) {
+  (@cuttings[link.cutting].ray(link.was, step), @arrivals[link.arrival].ray(link.now, step))
+}
+
 fn Ray.span(self, near: Size, far: Size) -> Span {
   if @step > 0 { return Span { start: @start + near, end: @start + far } }
   Span { start: @start - far, end: @start - near }
 }
 
 fn Ray.word(self, at: Size) -> Word { @excerpt.words[@span(at, at + 1).start] }
-fn Ray.pauses_at(self, at: Size) -> Bool { @excerpt.has_pause_at(@start + @step * at) }
+fn Ray.pauses_at(self, at: Int) -> Bool { @excerpt.has_pause_at(@start + @step * at) }
 
 // Returns how many words are the same in the two rays, from these positions on.
 fn same_words(was: Ray, i: Size, now: Ray, j: Size) -> Size {
@@ -154,8 +198,7 @@ fn same_words(was: Ray, i: Size, now: Ray, j: Size) -> Size {
 pub fn Matcher.link_neighbors(edit self) {
   for link in copy @links {
     for step in [1, -1] {
-      was = @cuttings[link.cutting].ray(link.was, step)
-      now = @arrivals[link.arrival].ray(link.now, step)
+      (was, now) = @rays(link, step)
       var size = same_words(was, 0, now, 0)
       while 0 < size < was.size and not (was.pauses_at(size) and now.pauses_at(size)) { size -= 1 }
       if size > 0 {

@@ -2,6 +2,7 @@
 import zone
 import ./desk { Desk, passage, save_of }
 import ./ledger { Tally }
+import ./words
 
 const a =
   "天快黑的时候，林晚才走到渡口。船夫已经收了桨，蹲在岸边抽烟，说今晚风大，无论给多少钱都不过河。\n"
@@ -200,4 +201,73 @@ test "so is a chapter that's renamed and touched up while nothing is counting" {
   _ = desk.book.count(saves, zone.Zone.new_utc(), start + 25h)
   expect desk.days()
     == [Tally { revised: 1, moved_in: 120 }, Tally { fresh: 34, replaced: 1, moved_out: 120 }]
+}
+
+// Saves the paste and the cut in each order, with midnight between them, and returns both days'
+// sum.
+fn moved_as(original: Str, pasted: Str) -> Tally {
+  var desk = Desk([("1", d + original + r), ("2", q)])
+  desk.now += 11h + 58m
+  var halves = [("2", q + pasted), ("1", d + r)]
+  if each(false, true) { halves.reverse() }
+  for (name, text) in halves { desk.save([(name, text)]) }
+  [first, second] = desk.days() else panic("it took two days")
+  first.plus(second)
+}
+
+test "a change is revision wherever in the scene it is" {
+  original = if each(false, true) { a + p + c } else { t }
+  var characters = original.char_list()
+  at = each(0..characters.size)
+  if words.read("{characters[at]}").size() == 0 { return }
+  characters[at] = '墨'
+  moved = words.read(original).size() - 1
+  expect moved_as(original, characters.map(character => "{character}").join(""))
+    == Tally { revised: 1, replaced: 1, moved_in: moved, moved_out: moved }
+}
+
+test "words beyond the number replaced at a spot are fresh, and those short of it are cut" {
+  longer = a.replace("桨", "一双木桨").replace("不过河", "不肯开船") + c.replace("没有鞘的", "旧")
+  expect moved_as(a + c, longer)
+    == Tally { fresh: 4, revised: 3, replaced: 3, cut: 3, moved_in: 71, moved_out: 71 }
+}
+
+test "a paragraph that's written into a moved scene is fresh, and one that's left out is cut" {
+  expect moved_as(a + b + t + c, a + s + b + c)
+    == Tally { fresh: 7, cut: 13, moved_in: 121, moved_out: 121 }
+}
+
+test "a scene's short last line can be changed too" {
+  expect moved_as("{b}好。\n", "{b}行。\n")
+    == Tally { revised: 1, replaced: 1, moved_in: 44, moved_out: 44 }
+}
+
+test "a copy can be touched up in a save of its own" {
+  var desk = Desk([("1", a + b + c)])
+  desk.save([("2", a + b + c)])
+  desk.save([("2", a + b + c2)])
+  desk.save([("1", "")])
+  expect desk.today() == Tally { revised: 1, replaced: 1, moved_in: 121, moved_out: 121 }
+}
+
+test "an original can be deleted a piece at a time, after its copy has been published" {
+  var desk = Desk([("1", a + b + c)])
+  desk.save([("2", a + b + c2)])
+  desk.save([("2", ""), ("published/2", a + b + c2)])
+  desk.save([("1", c)])
+  desk.save([("1", "")])
+  expect desk.today() == Tally { revised: 1, replaced: 1, moved_in: 120, moved_out: 120 }
+}
+
+test "what's written into a copy stays fresh if the copy is deleted" {
+  var desk = Desk([("1", a + b)])
+  desk.save([("2", a + d + b)])
+  desk.save([("2", "")])
+  expect desk.today() == Tally { fresh: 34, cut: 34, moved_in: 85, moved_out: 85 }
+}
+
+test "spaced words are touched up in the same way" {
+  scene = "The ferry had gone, and nobody on the bank could say when it would come back for them.\n"
+  expect moved_as(scene, scene.replace("The ferry", "Their boat").replace("them", "us all"))
+    == Tally { fresh: 1, revised: 3, replaced: 3, moved_in: 15, moved_out: 15 }
 }

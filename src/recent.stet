@@ -7,12 +7,14 @@ import ./words { Word }
 import ./writings { Count, Counted, Piece, Place, Recount, Shifts, Writing }
 
 // The maps are keyed by position in `written`. `counted` has each word of the writings that this
-// save has counted again, and `arrived` says which saves put words in its cuttings.
+// save has counted again, and `arrived` says which saves put words in its cuttings. `displaced`
+// has a writing and a cutting for each word that has stopped being a revision of that cutting.
 pub type Recent {
   written: [Writing],
   pieces: Map<Size, List<Piece>>,
   counted: Map<Size, List<Counted?>> = Map(),
   arrived: Map<Size, List<(Span, Size)>> = Map(),
+  displaced: List<(Size, Size)> = [],
 }
 
 // `chapters` are as they were before the save, and `shifts` says what it did to them.
@@ -89,13 +91,37 @@ pub fn Recent.is_original(self, link: Link) -> Bool {
 }
 
 // Returns how each word of a writing's excerpt is counted, for the caller to change.
-pub fn Recent.words_of(edit self, number: Size) -> edit List<Counted?> {
+fn Recent.words_of(edit self, number: Size) -> edit List<Counted?> {
   writing = @written[number]
   @counted.get_or_insert_by(number, () => {
     var words = List<Counted?>.filled(writing.excerpt.words.size, none)
     for count in writing.counts { words[count.span.start..count.span.end].fill(count.counted) }
     words
   })
+}
+
+pub fn Recent.size_of(self, number: Size) -> Size { @written[number].excerpt.core.size() }
+
+// Returns whether a word is counted as one that the writer typed.
+pub fn Recent.is_new(edit self, number: Size, at: Size) -> Bool {
+  @words_of(number)[at] is some(:fresh | :revision(_) | :touch_up)
+}
+
+pub fn Recent.count_as(edit self, number: Size, at: Size, counted: Counted) {
+  edit words = @words_of(number)
+  if replace(edit words[at], counted) is some(:revision(id)) { @displaced.push((number, id)) }
+}
+
+// What a pasted word seemed to revise was really revised by a fresh word beside it, or else cut.
+// Returns the cutting of each word that was cut.
+pub fn Recent.pass_on_revisions(edit self) -> List<Size> {
+  var cut = List<Size>()
+  for (number, id) in replace(edit @displaced, []) {
+    edit words = @words_of(number)
+    if words.find(:fresh) is some(at) { words[at] = :revision(id) } else { cut.push(id) }
+  }
+
+  cut
 }
 
 pub fn Recent.recounts(self) -> List<Recount> {

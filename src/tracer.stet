@@ -1,19 +1,19 @@
 // Works out where a save's added words came from, and where its removed words went. Each step
 // explains some of them, and what's left at the end is fresh writing and cuts.
-part tracer_passages, tracer_lines, tracer_pastes, tracer_revisions
+part tracer_moves, tracer_passages, tracer_lines, tracer_revisions
 
 import ./align { Span, runs }
 import ./excerpts { Addition, Cutting, Excerpt, Fate, Finding }
 import ./ledger { Tally }
-import ./matcher { Link, Matcher, Side }
+import ./matcher { Link, Matcher, Scene, Side, Spot }
 import ./recent { Recent }
-import ./windows { Search, line_size, passage_size }
+import ./windows { Search, line_size, passage_size, resemble, sentence_size }
 import ./words { Prose, Word }
 import ./writings { Count, Counted, Piece, Shifts, Writing }
 
-// Where a word was found. A `line` is a whole one from that cutting, a `junction` is a cutting with
-// an empty core, and a `copy_of` is numbered only to tell one source from another.
-type Origin = unknown | line(Size) | cutting(Size) | junction | copy_of(Size) | revision
+// Where a word was found. A `link` is from that cutting by the matcher, a `junction` is a cutting
+// with an empty core, and a `copy_of` is numbered only to tell one source from another.
+type Origin = unknown | link(Size) | cutting(Size) | junction | copy_of(Size) | revision
 
 pub type Tracer {
   now: Moment,
@@ -23,6 +23,7 @@ pub type Tracer {
   missing: List<Size>,  // For each cutting, how many of its words are still unexplained.
   origins: List<List<Origin>>,  // For each word of each addition's excerpt.
   matcher: Matcher,  // Pairs the additions with the recent cuttings.
+  scenes: List<Scene> = [],  // Those that the matcher found.
   leftovers: Map<Size, List<Word>> = Map(),  // The words of some cuttings that are nowhere now.
   counts: List<List<Count>>,  // For each addition, what's neither fresh nor back from a cutting.
   pub readonly tally: Tally = Tally {},

@@ -1,19 +1,6 @@
 // Lines and scraps, which are too short to have a window.
 part of tracer
 
-// Finds the whole lines that were cut in this save or lately, whatever they're among.
-pub fn Tracer.find_whole_lines(edit self) {
-  @matcher.link_lines()
-  @matcher.link_short_lines(@earlier.size)
-  @matcher.link_neighbors()
-  for link in copy @matcher.links {
-    // A long line whose cut has been partly explained is left to be found as a passage.
-    if link.was.size() >= passage_size and @missing[link.cutting] < link.was.size() { continue }
-    count = @bring_back(link.cutting, link.was.size(), link.arrival, link.was)
-    @origins[link.arrival][link.now.start..link.now.start + count].fill(:line(link.cutting))
-  }
-}
-
 // Returns whether a cutting is short, and none of it has been explained.
 fn Tracer.is_whole_scrap(self, id: Size) -> Bool {
   0 < @missing[id] < 2 * passage_size and @missing[id] == @cutting(id).excerpt.core.size()

@@ -22,7 +22,7 @@ pub fn Tracer.find_passages(edit self, chapters: Map<Text, Prose>) {
   }
 
   for number, ranks in cut_ranks {
-    if @untraced(number).is_empty() { continue }  // It was a whole scrap, or whole lines.
+    if @untraced(number).is_empty() { continue }  // It was all linked, or a whole scrap.
     addition = @additions[number]
     core = addition.excerpt.core
     own_source = chapters.size + number
@@ -93,11 +93,12 @@ fn Tracer.new_neighbors(self, number: Size, span: Span) -> (Bool, Bool) {
   (precedes, span.end < core.end and @origins[number][span.end] is :unknown)
 }
 
-// A window can run on from a moved line into new words that begin as its old neighbor did. Those
+// A window can run on from moved text into new words that begin as its old neighbor did. Those
 // are either part of a clause that's otherwise new, or a short line that wasn't cut.
 fn Tracer.is_overrun(self, number: Size, span: Span, origins: [Origin]) -> Bool {
-  is_beside_line = [span.start - 1, span.end].any(at => @origins[number].get(at) is some(:line(_)))
-  if not is_beside_line or span.size() >= passage_size { return false }
+  is_beside_link = [span.start - 1, span.end].any(at => @origins[number].get(at) is some(:link(_)))
+  ends_cutting = origins[span.start] is :cutting(id) and @missing[id] == span.size()
+  if not is_beside_link or span.size() >= passage_size or ends_cutting { return false }
   is_copy = span.of(origins).all(origin => origin is :copy_of(_))
   @new_neighbors(number, span) != (false, false)
     or (is_copy and @additions[number].excerpt.whole_clauses(span) == span)

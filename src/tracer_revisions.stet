@@ -1,9 +1,6 @@
 // Revision, which is new wording in the place of old.
 part of tracer
 
-// A change of up to this many words, a sentence or so, is a rewording whatever it says.
-const sentence_size = 30
-
 // Finds the new words that take the place of old ones. Any beyond the number replaced stay fresh.
 pub fn Tracer.find_revisions(edit self) {
   // With autosave, a word is often deleted in one save and its replacement typed in the next.
@@ -17,8 +14,13 @@ pub fn Tracer.find_revisions(edit self) {
     if gaps.get(place_of(@additions[number].excerpt)) is some(id) { @revise_in_place(number, id) }
   }
 
+  // What's left inside a scene is beyond the number replaced there.
+  scenes = @scenes.group_by(scene => scene.arrival)
   for number in 0..@additions.size {
-    for span in @untraced(number) { @revise_in_moved_text(number, span) }
+    for span in @untraced(number) {
+      if scenes.get(number)?.any(scene => scene.now.overlap(span) > 0) == true { continue }
+      @revise_in_moved_text(number, span)
+    }
   }
 }
 
@@ -45,7 +47,7 @@ fn Tracer.revise_in_moved_text(edit self, number: Size, span: Span) {
   }
 
   for neighbor in [left, right] {
-    :cutting(id) | :line(id) = neighbor else continue
+    :cutting(id) | :link(id) = neighbor else continue
     is_inside = left == right and neighbor is :cutting(_)
     is_touch_up = is_short and (is_inside or @missing[id] <= sentence_size)
     if @missing[id] > 0 and (is_touch_up or @resembles_leftovers(number, span, id)) {
@@ -70,13 +72,4 @@ fn Tracer.resembles_leftovers(self, number: Size, span: Span, id: Size) -> Bool 
   text = span.of(@additions[number].excerpt.words)
   if @leftovers.get(id) is some(gone) { return resemble(text, gone) }
   resemble(text, @cutting(id).excerpt.core_words())
-}
-
-// Returns whether a third of the shorter text is made of three-word phrases that the other has.
-fn resemble(first: [Word], second: [Word]) -> Bool {
-  if first.size > second.size { return resemble(second, first) }
-  var search = Search(3)
-  search.add(first)
-  search.look_in(second, 0)
-  3 * search.sources(0).count(source => source is not none) >= first.size
 }

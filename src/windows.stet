@@ -10,6 +10,9 @@ pub const passage_size = 10
 // would match it by chance. Even there, fewer words than this need more evidence.
 pub const line_size = 4
 
+// A change of up to this many words, a sentence or so, is a rewording whatever it says.
+pub const sentence_size = 30
+
 pub type WindowSize = Int where 1 <= it <= passage_size
 
 const base: u64 = 0x9e37_79b9_7f4a_7c15
@@ -154,4 +157,13 @@ pub fn unordered_hash(text: [Word]) -> u64 {
   var sum: u64 = 0
   for word in text { sum = sum +% xxh.xxh64(word.le_bytes()) }
   sum
+}
+
+// Returns whether a third of the shorter text is made of three-word phrases that the other has.
+pub fn resemble(first: [Word], second: [Word]) -> Bool {
+  if first.size > second.size { return resemble(second, first) }
+  var search = Search(3)
+  search.add(first)
+  search.look_in(second, 0)
+  3 * search.sources(0).count(source => source is not none) >= first.size
 }

@@ -1,0 +1,144 @@
+// Moves within the hour, which the matcher pairs word for word. Either half may be saved first.
+part of tracer
+
+// Finds the whole lines and the scenes that were cut in this save or lately, whatever they're
+// among.
+pub fn Tracer.find_moves(edit self) {
+  @matcher.link_lines()
+  @matcher.link_short_lines(@earlier.size)
+  @matcher.link_neighbors()
+  additions = @additions
+  @scenes = @matcher.link_scenes(
+    link => link.cutting != additions[link.arrival].replaces,
+    scene => {
+      scene.unchanged() >= 2 * passage_size or 2 * scene.unchanged() > scene.now.size()
+    },
+  )
+
+  for link in copy @matcher.links {
+    // A long line whose cut has been partly explained is left to be found as a passage.
+    if link.was.size() >= passage_size and @missing[link.cutting] < link.was.size() { continue }
+    count = @bring_back(link.cutting, link.was.size(), link.arrival, link.was)
+    @origins[link.arrival][link.now.start..link.now.start + count].fill(:link(link.cutting))
+  }
+}
+
+// Counts the changed words of those scenes, unless they've turned out to come from somewhere.
+pub fn Tracer.find_touch_ups(edit self) {
+  for scene in copy @scenes {
+    for spot in scene.spots {
+      changed = positions(spot.now).filter(at => @origins[scene.arrival][at] is :unknown)
+      for at in changed.first_items(@replace_in(scene.cutting, spot, changed.size)) {
+        @count_revision(scene.arrival, Span { start: at, end: at + 1 }, :revision(scene.cutting))
+      }
+    }
+  }
+}
+
+fn positions(spans: [Span]) -> List<Size> {
+  spans.flat_map(span => List.filled_by(span.size(), offset => span.start + offset))
+}
+
+// Counts up to `most` of a spot's old words as replaced, and returns how many that was.
+fn Tracer.replace_in(edit self, id: Size, spot: Spot, most: Size) -> Size {
+  var count = 0
+  for span in spot.was {
+    size = min(min(span.size(), most - count), @missing[id])
+    count += @set_aside(id, Span { ..span, end: span.start + size }, :replaced)
+  }
+
+  count
+}
+
+// Explains these words of a cutting, and returns how many of them were still missing.
+fn Tracer.set_aside(edit self, id: Size, span: Span, fate: Fate) -> Size {
+  @matcher.set_aside(id, span)
+  @account_for(id, span.size(), fate, span)
+}
+
+// Finds the removed text that was lately added somewhere else, and counts that addition again.
+pub fn Tracer.find_originals(edit self, edit recent: Recent) {
+  (links, scenes) = @match_originals(recent)
+  for link in links {
+    count = @set_aside(link.cutting, link.was, :moved)
+    for at in link.now.start..link.now.start + count { recent.count_as(link.arrival, at, :moved) }
+  }
+
+  for scene in scenes {
+    for spot in scene.spots {
+      changed = positions(spot.now).filter(at => recent.is_new(scene.arrival, at))
+      count = @replace_in(scene.cutting, spot, changed.size)
+      for rank, at in changed {
+        recent.count_as(
+          scene.arrival,
+          at,
+          if rank < count { :revision(scene.cutting) } else { :fresh },
+        )
+      }
+    }
+  }
+
+  for link in links { recent.free_overrun(link) }
+  for id in recent.pass_on_revisions() {
+    @findings.push(Finding { cutting: id, count: 1, fate: :cut_after_all })
+  }
+}
+
+fn Tracer.match_originals(self, recent: Recent) -> (List<Link>, List<Scene>) {
+  var cut = Map<Size, Side>()
+  for id in @earlier.size..@missing.size {
+    if @missing[id] >= line_size { cut[id] = @matcher.cutting(id) }
+  }
+
+  if cut.is_empty() { return ([], []) }
+  var originals = Matcher(cut, recent.sides())
+  originals.link_pasted_lines(link => recent.is_original(link))
+  originals.link_pasted_scraps(link => recent.is_original(link))
+  originals.link_neighbors()
+
+  // Amid new writing, a shorter scene can't be told from a stock phrase.
+  scenes = originals.link_scenes(
+    link => recent.is_original(link),
+    scene => {
+      scene.unchanged() >= 2 * passage_size
+        or 4 * scene.unchanged() >= 3 * recent.size_of(scene.arrival)
+    },
+  )
+
+  (copy originals.links, scenes)
+}
+
+// Returns where the linked words of the cuttings now are.
+pub fn Tracer.arrivals(self) -> Shifts {
+  var shifts: Shifts = Map()
+  for link in @matcher.links {
+    place = @additions[link.arrival].place_of(link.now)
+    shifts.get_or_insert(:cutting(link.cutting), []).push(Piece { span: link.was, place })
+  }
+
+  for _, edit pieces in shifts { pieces.sort_by(piece => piece.span.start) }
+  shifts
+}
+
+// Returns the additions that a later save may show to have been pasted.
+pub fn Tracer.writings(self) -> List<Writing> {
+  var moved = Map<Size, List<Span>>(), found = List<Writing>()
+  for link in @matcher.links {
+    if @is_move(link.cutting, @additions[link.arrival].excerpt) {
+      moved.get_or_insert(link.arrival, []).push(link.now)
+    }
+  }
+
+  for number, addition in @additions {
+    excerpt = addition.excerpt
+    if excerpt.core.size() < line_size { continue }
+    pieces = Side(excerpt, moved.get(number) else [])
+      .free_runs()
+      .map(span => Piece { span, place: addition.place_of(span) })
+    counts = @counts[number] + @untraced(number).map(span => Count { span, counted: :fresh })
+    if pieces.is_empty() and counts.is_empty() { continue }
+    found.push(Writing { excerpt, at: @now, save: @earlier.size, counts, pieces })
+  }
+
+  found
+}
