@@ -271,3 +271,21 @@ test "spaced words are touched up in the same way" {
   expect moved_as(scene, scene.replace("The ferry", "Their boat").replace("them", "us all"))
     == Tally { fresh: 1, revised: 3, replaced: 3, moved_in: 15, moved_out: 15 }
 }
+
+test "a whole clause of a copy can be deleted or reworded in a save of its own" {
+  wording = each("", "窗外的风声一阵紧似一阵未歇")
+  size = words.read(wording).size()
+  var desk = Desk([("1", a + b)])
+  desk.save([("2", a + b)])
+  desk.save([("2", a + b.replace("心里把那封信翻来覆去地想了许多遍", wording))])
+  desk.save([("1", "")])
+  expect desk.today()
+    == Tally { revised: size, replaced: size, cut: 16 - size, moved_in: 85, moved_out: 85 }
+}
+
+test "a line can pass a short one that's edited in the same save" {
+  var desk = Desk([("1", a + s + q + b)])
+  desk.save([("1", a + q.replace("来", "走") + s + b)])
+  moved = desk.today().moved_in
+  expect desk.today() == Tally { revised: 1, replaced: 1, moved_in: moved, moved_out: moved }
+}
