@@ -55,7 +55,7 @@ pub fn compare(
   tracer.find_whole_scraps()  // Again, for those that were pasted beside a passage.
   tracer.find_touch_ups()
   tracer.find_originals(edit recent)
-  tracer.find_survivors(texts_after(chapters, changes))
+  recent.discard(tracer.find_survivors(texts_after(chapters, changes)))
   tracer.find_lines()
   tracer.find_revisions()
 

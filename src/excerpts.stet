@@ -38,6 +38,11 @@ pub fn Excerpt.new(chapter: Str, prose: Prose, span: Span) -> Excerpt {
 
 pub fn Excerpt.lines(self) -> List<Span> { align.between(@breaks) }
 
+pub fn Excerpt.is_line(self, span: Span) -> Bool {
+  first = @breaks.partition_point(at => at < span.start)
+  @breaks.get(first) == span.start and @breaks.get(first + 1) == span.end
+}
+
 pub fn Excerpt.split_at_breaks(self, span: Span) -> List<Span> {
   first = @breaks.partition_point(at => at <= span.start)
   after = @breaks.partition_point(at => at < span.end)

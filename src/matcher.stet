@@ -36,6 +36,10 @@ fn Side.hash(self, span: Span) -> u64 { windows.ordered_hash(span.of(@excerpt.wo
 // The words at `was` in a cutting are the ones at `now` in an arrival.
 pub data Link { cutting: Size, was: Span, arrival: Size, now: Span }
 
+pub fn Link.inset(self, head: Size, tail: Size) -> Link {
+  Link { ..self, was: @was.inset(head, tail), now: @now.inset(head, tail) }
+}
+
 // The sides are keyed by the caller's numbers for them, and are in order of preference.
 pub type Matcher {
   cuttings: Map<Size, Side>,

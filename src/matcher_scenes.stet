@@ -30,6 +30,40 @@ pub fn Matcher.link_scenes(
   scenes
 }
 
+// When a line passes a short one that's edited in the same save, that can look as if it had been
+// cut and written again. Returns those that are mostly the same. `first` is this save's first
+// cutting.
+pub fn Matcher.link_passed_edits(edit self, first: Size) -> List<Scene> {
+  cut = lone_lines(@cuttings)
+    .filter(((id, _)) => id >= first)
+    .group_by(((id, _)) => copy @cuttings[id].excerpt.chapter)
+  var scenes = List<Scene>()
+  for (arrival, now) in lone_lines(@arrivals) {
+    for (cutting, was) in cut.get(@arrivals[arrival].excerpt.chapter) else continue {
+      whole = Link { cutting, was, arrival, now }
+      (head, tail) = align.common_ends(
+        was.of(@cuttings[cutting].excerpt.words),
+        now.of(@arrivals[arrival].excerpt.words),
+      )
+
+      if 3 * (head + tail) < 2 * max(was.size(), now.size()) or not @is_free(whole) { continue }
+      part = @touched_up(whole)
+      scene = Scene { cutting, arrival, now, links: part.links, spots: part.spots }
+      @add_scene(scene)
+      scenes.push(scene)
+    }
+  }
+
+  scenes
+}
+
+// Returns the short lines that are free, and have nothing free beside them.
+fn lone_lines(sides: Map<Size, Side>) -> Spans {
+  free_runs(sides).filter(((number, run)) => {
+    line_size <= run.size() < passage_size and sides[number].excerpt.is_line(run)
+  })
+}
+
 fn Matcher.add_scene(edit self, scene: Scene) {
   for link in scene.links {
     if @is_free(link) { @add(link) }
@@ -37,9 +71,9 @@ fn Matcher.add_scene(edit self, scene: Scene) {
 }
 
 // A stretch of a scene. The two spans of its `whole` needn't have the same words or size.
-type Part { whole: Link, links: List<Link>, spot: Spot? }
+type Part { whole: Link, links: List<Link>, spots: List<Spot> }
 
-fn Part.same(link: Link) -> Part { Part { whole: link, links: [link], spot: none } }
+fn Part.same(link: Link) -> Part { Part { whole: link, links: [link], spots: [] } }
 
 // The parts so far, and a copy of the matcher in which their words aren't free.
 type Draft { matcher: Matcher, parts: List<Part> }
@@ -64,8 +98,7 @@ fn Draft.add_passages(edit self, may_link: fn(Link) -> Bool) {
       (head, tail) = if head < tail { (head, 0) } else { (0, tail) }
     }
 
-    (was, now) = (link.was.inset(head, tail), link.now.inset(head, tail))
-    @add(Part.same(Link { ..link, was, now }))
+    @add(Part.same(link.inset(head, tail)))
   }
 }
 
@@ -129,7 +162,13 @@ fn Draft.grow(edit self, extent: fn(Ray, Ray, Size) -> (Size, Size), is_rewritte
       if old_size == 0 { continue }
       whole = Link { ..link, was: was.span(0, old_size), now: now.span(0, new_size) }
       spot = Spot { was: [whole.was], now: [whole.now] }
-      @add(if is_rewritten { Part { whole, links: [], spot } } else { @matcher.touched_up(whole) })
+      @add(
+        if is_rewritten {
+          Part { whole, links: [], spots: [spot] }
+        } else {
+          @matcher.touched_up(whole)
+        }
+      )
     }
   }
 }
@@ -226,7 +265,7 @@ fn Matcher.touched_up(self, whole: Link) -> Part {
     now: whole.now.without(kept.map(pair => pair.1)),
   }
 
-  Part { whole, links: kept.map(((was, now)) => Link { ..whole, was, now }), spot }
+  Part { whole, links: kept.map(((was, now)) => Link { ..whole, was, now }), spots: [spot] }
 }
 
 // Joins the parts that came from one cutting and arrived side by side.
@@ -245,7 +284,7 @@ fn Draft.scenes(self) -> List<Scene> {
     edit scene = scenes[scenes.size - 1]
     scene.now = Span { ..scene.now, end: now.end }
     scene.links.extend(part.links)
-    if part.spot is some(spot) { scene.spots.push(spot) }
+    scene.spots.extend(part.spots)
   }
 
   scenes

@@ -1,6 +1,7 @@
 // Follows the recent writings through one save, and counts their words again.
 import ./align { Span }
 import ./compare { Chapters }
+import ./excerpts { Excerpt }
 import ./matcher { Link, Side }
 import ./windows { passage_size }
 import ./words { Word }
@@ -110,6 +111,43 @@ pub fn Recent.is_new(edit self, number: Size, at: Size) -> Bool {
 pub fn Recent.count_as(edit self, number: Size, at: Size, counted: Counted) {
   edit words = @words_of(number)
   if replace(edit words[at], counted) is some(:revision(id)) { @displaced.push((number, id)) }
+}
+
+// The copied words in these cuttings have been counted as moved out, so their originals can't be.
+pub fn Recent.discard(edit self, cuttings: Set<Size>) {
+  for number in @pieces.keys() {
+    for piece in copy @pieces[number] {
+      if piece.place.holder is :cutting(id) and cuttings.has(id) {
+        for edit word in @words_of(number)[piece.span.start..piece.span.end] {
+          if word is some(:copied) { word = :discarded(id) }
+        }
+      }
+    }
+  }
+}
+
+// Splits a link into the runs that were discarded, each with its cutting, and those that weren't.
+pub fn Recent.by_discard(edit self, link: Link) -> List<(Link, Size?)> {
+  cuttings = link.now.of(@words_of(link.arrival))
+    .map(word => if word is some(:discarded(id)) { some(id) } else { none })
+  var parts = List<(Link, Size?)>(), head = 0
+  for run in cuttings.chunks_by(id => id) {
+    tail = cuttings.size - head - run.size
+    parts.push((link.inset(head, tail), run[0]))
+    head += run.size
+  }
+
+  parts
+}
+
+// Returns the writing that took the place of a cutting, and its fresh words.
+pub fn Recent.fresh_in_place_of(edit self, cutting: Excerpt, after: Size) -> (Size, List<Int>)? {
+  number = try @pieces.keys().first_where(number => {
+    number > after and @written[number].excerpt.is_in_place_of(cutting)
+  })
+
+  words = @words_of(number)
+  (number, List.filled_by(words.size, at => at).filter(at => words[at] is some(:fresh)))
 }
 
 // What a pasted word seemed to revise was really revised by a fresh word beside it, or else cut.

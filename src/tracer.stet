@@ -5,7 +5,7 @@ part tracer_moves, tracer_passages, tracer_lines, tracer_revisions
 import ./align { Span, runs }
 import ./excerpts { Addition, Cutting, Excerpt, Fate, Finding }
 import ./ledger { Tally }
-import ./matcher { Link, Matcher, Scene, Side, Spot }
+import ./matcher { Link, Matcher, Scene, Side }
 import ./recent { Recent }
 import ./windows { Search, line_size, passage_size, resemble, sentence_size }
 import ./words { Prose, Word }

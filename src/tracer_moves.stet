@@ -15,6 +15,7 @@ pub fn Tracer.find_moves(edit self) {
     },
   )
 
+  @scenes.append(@matcher.link_passed_edits(@earlier.size))
   for link in copy @matcher.links {
     // A long line whose cut has been partly explained is left to be found as a passage.
     if link.was.size() >= passage_size and @missing[link.cutting] < link.was.size() { continue }
@@ -28,7 +29,7 @@ pub fn Tracer.find_touch_ups(edit self) {
   for scene in copy @scenes {
     for spot in scene.spots {
       changed = positions(spot.now).filter(at => @origins[scene.arrival][at] is :unknown)
-      for at in changed.first_items(@replace_in(scene.cutting, spot, changed.size)) {
+      for at in changed.first_items(@replace_in(scene.cutting, spot.was, changed.size)) {
         @count_revision(scene.arrival, Span { start: at, end: at + 1 }, :revision(scene.cutting))
       }
     }
@@ -39,10 +40,10 @@ fn positions(spans: [Span]) -> List<Size> {
   spans.flat_map(span => List.filled_by(span.size(), offset => span.start + offset))
 }
 
-// Counts up to `most` of a spot's old words as replaced, and returns how many that was.
-fn Tracer.replace_in(edit self, id: Size, spot: Spot, most: Size) -> Size {
+// Counts up to `most` of these words of a cutting as replaced, and returns how many that was.
+fn Tracer.replace_in(edit self, id: Size, spans: [Span], most: Size) -> Size {
   var count = 0
-  for span in spot.was {
+  for span in spans {
     size = min(min(span.size(), most - count), @missing[id])
     count += @set_aside(id, Span { ..span, end: span.start + size }, :replaced)
   }
@@ -60,14 +61,19 @@ fn Tracer.set_aside(edit self, id: Size, span: Span, fate: Fate) -> Size {
 pub fn Tracer.find_originals(edit self, edit recent: Recent) {
   (links, scenes) = @match_originals(recent)
   for link in links {
-    count = @set_aside(link.cutting, link.was, :moved)
-    for at in link.now.start..link.now.start + count { recent.count_as(link.arrival, at, :moved) }
+    for (part, discarded_by) in recent.by_discard(link) {
+      if discarded_by is some(id) {
+        @reword_copy(edit recent, part, id)
+      } else {
+        @move(edit recent, part)
+      }
+    }
   }
 
   for scene in scenes {
     for spot in scene.spots {
       changed = positions(spot.now).filter(at => recent.is_new(scene.arrival, at))
-      count = @replace_in(scene.cutting, spot, changed.size)
+      count = @replace_in(scene.cutting, spot.was, changed.size)
       for rank, at in changed {
         recent.count_as(
           scene.arrival,
@@ -82,6 +88,21 @@ pub fn Tracer.find_originals(edit self, edit recent: Recent) {
   for id in recent.pass_on_revisions() {
     @findings.push(Finding { cutting: id, count: 1, fate: :cut_after_all })
   }
+}
+
+fn Tracer.move(edit self, edit recent: Recent, link: Link) {
+  count = @set_aside(link.cutting, link.was, :moved)
+  for at in link.now.start..link.now.start + count { recent.count_as(link.arrival, at, :moved) }
+}
+
+// This part of the copy has since gone into the cutting `id`, so now the words are really cut. If
+// they were a sentence or so, what was written in their place revises them.
+fn Tracer.reword_copy(edit self, edit recent: Recent, link: Link, id: Size) {
+  gone = copy @cutting(id).excerpt
+  if gone.core.size() > sentence_size { return }
+  (number, fresh) = recent.fresh_in_place_of(gone, after: link.arrival) else return
+  count = @replace_in(link.cutting, [link.was], fresh.size)
+  for at in fresh[..count] { recent.count_as(number, at, :revision(link.cutting)) }
 }
 
 fn Tracer.match_originals(self, recent: Recent) -> (List<Link>, List<Scene>) {

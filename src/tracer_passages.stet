@@ -139,14 +139,14 @@ fn Tracer.count_passage(edit self, number: Size, span: Span, copies: [Origin]) {
 
 // Finds the removed passages that are still in the manuscript, as when a scene was pasted into one
 // chapter before it was deleted from another. It also notes what's really gone, of this save's
-// cuttings and of those that it has brought back in part.
-pub fn Tracer.find_survivors(edit self, texts: Map<Text, [Word]>) {
+// cuttings and of those that it has brought back in part. Returns the cuttings that had survivors.
+pub fn Tracer.find_survivors(edit self, texts: Map<Text, [Word]>) -> Set<Size> {
   var touched = Set.of(@findings.map(finding => finding.cutting))
   for id in @earlier.size..@missing.size { touched.add(id) }
   ids = touched.keys()
     .filter(id => @missing[id] > 0 and @cutting(id).excerpt.core.size() >= passage_size)
 
-  var search = Search(passage_size)
+  var search = Search(passage_size), survived = Set<Size>()
   for id in ids { search.add(@cutting(id).excerpt.words) }
   for _, text in texts { search.look_in(text, 0) }
   for number, id in ids {
@@ -161,8 +161,11 @@ pub fn Tracer.find_survivors(edit self, texts: Map<Text, [Word]>) {
       .flat_map(span => copy span.of(excerpt.words))
     if id >= @earlier.size and @missing[id] > gone.size {
       _ = @account_for(id, @missing[id] - gone.size, :moved)
+      survived.add(id)
     }
 
     @leftovers[id] = gone
   }
+
+  survived
 }

@@ -11,7 +11,8 @@ pub type Counted =
   | revision(Size)  // In place of one of that cutting's words.
   | touch_up        // A revision of a copy, in place of nothing.
   | copied
-  | restored  // Without answering to a cut.
+  | discarded(Size)  // Copied, and then moved out by that cutting while its original stood.
+  | restored         // Without answering to a cut.
   | moved
 
 pub data Count { span: Span, counted: Counted }
@@ -22,7 +23,7 @@ pub fn tally_of(counts: [Count]) -> Tally {
     match count.counted {
       :fresh => tally.fresh += count.span.size()
       :revision(_) | :touch_up => tally.revised += count.span.size()
-      :copied | :moved => tally.moved_in += count.span.size()
+      :copied | :discarded(_) | :moved => tally.moved_in += count.span.size()
       :restored => tally.restored += count.span.size()
     }
   }
