@@ -3,27 +3,36 @@
 part of matcher
 
 // Pairs the lines of four words or more. The comparison may have kept a word or two at the end of
-// one, if it took the place of other text or gave way to some.
-pub fn Matcher.link_pasted_lines(edit self, may_link: fn(Link) -> Bool) {
+// one, if it took the place of other text or gave way to some. The arrivals are newest first, so
+// a cut line that's too new for one is too new for the rest.
+pub fn Matcher.link_pasted_lines(
+  edit self,
+  stands: fn(Size, Span) -> Bool,
+  is_older: fn(Link) -> Bool,
+) {
   var cut = Map<u64, List<(Size, Span)>>()
   for id, side in @cuttings {
-    for line in side.excerpt.lines() {
-      if line.size() >= line_size { cut.get_or_insert(side.hash(line), []).push((id, line)) }
-    }
+    for line in side.mostly_free_lines() { cut.get_or_insert(side.hash(line), []).push((id, line)) }
   }
 
   for arrival in @arrivals.keys() {
-    for now in @arrivals[arrival].excerpt.lines() {
+    for now in @arrivals[arrival].mostly_free_lines() {
       edit choices = cut.get(@arrivals[arrival].hash(now)) else continue
-      for position, (cutting, was) in reverse copy choices {
+      if not stands(arrival, now) { continue }
+      while choices.pop() is some((cutting, was)) {
         link = @free_part(Link { cutting, was, arrival, now })
-        if 2 * link.now.size() <= now.size() or not may_link(link) { continue }
+        if not is_older(link) { continue }
         @add(link)
-        _ = choices.remove(position)
         break
       }
     }
   }
+}
+
+fn Side.mostly_free_lines(self) -> List<Span> {
+  @excerpt.lines().filter(line => {
+    line.size() >= line_size and 2 * line.of(@is_free).count(is_free => is_free) > line.size()
+  })
 }
 
 // Pairs a sentence or a phrase that was cut by itself, or pasted by itself, with its other half.

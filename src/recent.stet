@@ -77,18 +77,24 @@ pub fn Recent.sides(self) -> Map<Size, Side> {
 }
 
 // Returns whether a link leads from words that stood before the writing was added, to words of it
-// that for the most part still stand.
+// that still stand.
 pub fn Recent.is_original(self, link: Link) -> Bool {
-  if @arrived.get(link.cutting) is some(spans) {
-    save = @written[link.arrival].save
-    if spans.any(((span, by)) => by >= save and span.overlap(link.was) > 0) { return false }
-  }
+  @is_older(link) and @stands(link.arrival, link.now)
+}
 
-  standing = @pieces[link.arrival].sum(piece => {
-    if piece.place.holder is :chapter(_) { piece.span.overlap(link.now) } else { 0 }
+pub fn Recent.is_older(self, link: Link) -> Bool {
+  spans = @arrived.get(link.cutting) else return true
+  save = @written[link.arrival].save
+  not spans.any(((span, by)) => by >= save and span.overlap(link.was) > 0)
+}
+
+// Some of the words may have been touched up since.
+pub fn Recent.stands(self, number: Size, span: Span) -> Bool {
+  standing = @pieces[number].sum(piece => {
+    if piece.place.holder is :chapter(_) { piece.span.overlap(span) } else { 0 }
   })
 
-  2 * standing > link.now.size()
+  2 * standing > span.size()
 }
 
 // Returns how each word of a writing's excerpt is counted, for the caller to change.

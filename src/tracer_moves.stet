@@ -113,7 +113,10 @@ fn Tracer.match_originals(self, recent: Recent) -> (List<Link>, List<Scene>) {
 
   if cut.is_empty() { return ([], []) }
   var originals = Matcher(cut, recent.sides())
-  originals.link_pasted_lines(link => recent.is_original(link))
+  originals.link_pasted_lines(
+    (number, line) => recent.stands(number, line),
+    link => recent.is_older(link),
+  )
   originals.link_pasted_scraps(link => recent.is_original(link))
   originals.link_neighbors()
 

@@ -73,3 +73,9 @@ count("pasting it all into one file", fresh, "Cut       0", "= 6,004,000")
 whole = whole[30:-30] + whole[:30] + whole[-30:] + [paragraph()]
 save("whole", whole)
 count("a move within that file", f"Fresh     {CHAPTER_SIZE + PARAGRAPH_SIZE:,} ", "Cut       0")
+
+refrain = ["他点了点头。\n"] * 50_000
+save("refrain", refrain)
+count("one line, written over and over", "Cut       0")
+os.remove("book/refrain.txt")
+count("deleting that", "Cut       250,000")
