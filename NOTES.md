@@ -33,8 +33,8 @@ None.
 **Revision**
 - New words in the place of old ones are revision, up to the number replaced at that spot. The rest are fresh, and so is an insertion that replaces nothing. The deletion may be saved up to an hour earlier.
 - A scene that's moved within the hour, in either order, has its unchanged words moved and its changed words revised, wherever in it they are. Changes between the same two unchanged passages are one spot.
-- If its paste is saved first, it needs 20 unchanged words, or they have to be three quarters of what was added there. Until the original is deleted, the words near its changes may show as fresh.
-- A line that's two thirds the same as one that was cut is that line, touched up. Under ten words, that holds only within one chapter and one save.
+- If its paste is saved first, it needs 20 unchanged words, or they have to be two thirds of the lines that were deleted and over half of what was added there. Until the original is deleted, the words near its changes may show as fresh.
+- A line is one that was cut, touched up, if it keeps two thirds of that one's words and they're over half of its own. Under ten words, that holds only within one chapter and one save.
 - Where more than 30 words were removed, a third of the shorter text has to be three-word phrases from the other, or it's a cut and fresh writing.
 
 **Saves**

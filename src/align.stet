@@ -9,6 +9,10 @@ pub fn Span.size(self) -> Size { @end - @start }
 pub fn Span.of<T>(self, text: [T]) -> [T] { text[@start..@end] }
 pub fn Span.shifted(self, by: Int) -> Span { Span { start: @start + by, end: @end + by } }
 
+pub fn Span.joined(self, other: Span) -> Span {
+  Span { start: min(@start, other.start), end: max(@end, other.end) }
+}
+
 pub fn Span.inset(self, head: Size, tail: Size) -> Span {
   Span { start: @start + head, end: @end - tail }
 }
@@ -63,15 +67,7 @@ fn Hunk.shifted(self, by: Int) -> Hunk {
 // Returns the hunks in order. All the words between them are the same in both versions.
 pub fn hunks(before: Prose, after: Prose) -> List<Hunk> {
   versions = Versions { before, after }
-  whole = Hunk {
-    removed: Span { start: 0, end: before.size() },
-    added: Span { start: 0, end: after.size() },
-  }
-
-  // Single Chinese characters repeat too often to anchor a long comparison, so whole windows are
-  // lined up first.
-  rough = versions.split(versions.trimmed(whole), passage_size)
-  exact = rough.flat_map(hunk => versions.split(hunk, 1))
+  exact = exact_hunks(before.words, after.words)
   var found = versions.without_chance_matches(exact)
   for at in 0..found.size {
     earliest = if at == 0 { 0 } else { found[at - 1].added.end }
@@ -82,7 +78,20 @@ pub fn hunks(before: Prose, after: Prose) -> List<Hunk> {
   found
 }
 
-type Versions { before: read Prose, after: read Prose }
+// Like `hunks`, but keeps every word that the two have in common, even by chance.
+pub fn exact_hunks(before: [Word], after: [Word]) -> List<Hunk> {
+  texts = Texts { before, after }
+  whole = Hunk {
+    removed: Span { start: 0, end: before.size },
+    added: Span { start: 0, end: after.size },
+  }
+
+  // Single Chinese characters repeat too often to anchor a long comparison, so whole windows are
+  // lined up first.
+  texts.split(texts.trimmed(whole), passage_size).flat_map(hunk => texts.split(hunk, 1))
+}
+
+type Texts { before: [Word], after: [Word] }
 
 pub fn common_start<T: Equal>(first: [T], second: [T]) -> Size {
   var size = 0
@@ -107,8 +116,8 @@ pub fn common_ends<T: Equal>(first: [T], second: [T]) -> (Size, Size) {
 }
 
 // Leaves out the words that both sides begin or end with.
-fn Versions.trimmed(self, hunk: Hunk) -> Hunk {
-  (head, tail) = common_ends(hunk.removed.of(@before.words), hunk.added.of(@after.words))
+fn Texts.trimmed(self, hunk: Hunk) -> Hunk {
+  (head, tail) = common_ends(hunk.removed.of(@before), hunk.added.of(@after))
   Hunk {
     removed: Span { start: hunk.removed.start + head, end: hunk.removed.end - tail },
     added: Span { start: hunk.added.start + head, end: hunk.added.end - tail },
@@ -116,11 +125,11 @@ fn Versions.trimmed(self, hunk: Hunk) -> Hunk {
 }
 
 // Splits a hunk at the windows that its two sides share.
-fn Versions.split(self, hunk: Hunk, size: WindowSize) -> List<Hunk> {
+fn Texts.split(self, hunk: Hunk, size: WindowSize) -> List<Hunk> {
   var pieces = List<Hunk>(), old_at = hunk.removed.start, new_at = hunk.added.start
   if hunk.removed.size() >= size and hunk.added.size() >= size {
-    old_windows = windows.hashes(hunk.removed.of(@before.words), size)
-    new_windows = windows.hashes(hunk.added.of(@after.words), size)
+    old_windows = windows.hashes(hunk.removed.of(@before), size)
+    new_windows = windows.hashes(hunk.added.of(@after), size)
     for change in diff.items(old_windows, new_windows) {
       :same(i, j) = change else continue
       removed = Span { start: old_at, end: hunk.removed.start + i }
@@ -135,10 +144,12 @@ fn Versions.split(self, hunk: Hunk, size: WindowSize) -> List<Hunk> {
   pieces
 }
 
-fn Versions.push_trimmed(self, edit list: List<Hunk>, hunk: Hunk) {
+fn Texts.push_trimmed(self, edit list: List<Hunk>, hunk: Hunk) {
   rest = @trimmed(hunk)
   if rest.size() > 0 { list.push(rest) }
 }
+
+type Versions { before: read Prose, after: read Prose }
 
 // Unrelated passages share a 的 here and a "the" there. Joins the hunks that only those keep apart.
 fn Versions.without_chance_matches(self, exact: [Hunk]) -> List<Hunk> {
@@ -158,7 +169,8 @@ fn Versions.without_chance_matches(self, exact: [Hunk]) -> List<Hunk> {
   }
 
   var found = List<Hunk>()
-  for hunk in joined { @push_trimmed(edit found, hunk) }
+  texts = Texts { before: @before.words, after: @after.words }
+  for hunk in joined { texts.push_trimmed(edit found, hunk) }
   found
 }
 

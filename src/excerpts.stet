@@ -55,9 +55,11 @@ pub fn Excerpt.has_pause_at(self, at: Size) -> Bool {
   @pauses.get(@pauses.partition_point(pause => pause < at)) == at
 }
 
-pub fn Excerpt.prose(self, span: Span) -> Prose {
-  follows_pause = List.filled_by(span.size(), at => @has_pause_at(span.start + at))
-  Prose { words: span.of(@words), follows_pause }
+// Returns the lines that a span is in, as far as they're in the core.
+pub fn Excerpt.lines_around(self, span: Span) -> Span {
+  start = @breaks.last_where(at => at <= span.start) else 0
+  end = @breaks.first_where(at => at >= span.end) else @words.size
+  Span { start: max(start, @core.start), end: min(end, @core.end) }
 }
 
 // Returns the part of a span that's made of whole clauses, which may be empty.

@@ -5,11 +5,23 @@ part of matcher
 // A place where the words at `was` gave way to those at `now`.
 pub data Spot { was: List<Span>, now: List<Span> }
 
-// `now` is the whole of it, which is tiled by the links and the spots.
-pub data Scene { cutting: Size, arrival: Size, now: Span, links: List<Link>, spots: List<Spot> }
+// `was` and `now` span the whole of it, and each of its words is in a link or a spot.
+pub data Scene {
+  cutting: Size,
+  was: Span,
+  arrival: Size,
+  now: Span,
+  links: List<Link>,
+  spots: List<Spot>,
+}
 
 pub fn Scene.unchanged(self) -> Size { unchanged_in(@links) }
 fn unchanged_in(links: [Link]) -> Size { links.sum(link => link.now.size()) }
+
+// Returns whether short text is the same but for touch-ups, given how many words are unchanged.
+pub fn is_close(same: Size, old_size: Size, new_size: Size) -> Bool {
+  3 * same >= 2 * old_size and 2 * same > new_size
+}
 
 // Returns the scenes that pass the test, and pairs their unchanged words.
 pub fn Matcher.link_scenes(
@@ -46,9 +58,9 @@ pub fn Matcher.link_passed_edits(edit self, first: Size) -> List<Scene> {
         now.of(@arrivals[arrival].excerpt.words),
       )
 
-      if 3 * (head + tail) < 2 * max(was.size(), now.size()) or not @is_free(whole) { continue }
+      if not is_close(head + tail, was.size(), now.size()) or not @is_free(whole) { continue }
       part = @touched_up(whole)
-      scene = Scene { cutting, arrival, now, links: part.links, spots: part.spots }
+      scene = Scene { cutting, was, arrival, now, links: part.links, spots: part.spots }
       @add_scene(scene)
       scenes.push(scene)
     }
@@ -113,14 +125,13 @@ fn loose_end(was: Ray, i: Size, now: Ray, j: Size, size: Size) -> Size {
   0
 }
 
-// A few changes can leave a line without one of its windows. Adds those that are two thirds the
-// same.
+// A few changes can leave a line without one of its windows. Adds those that are close.
 fn Draft.add_close_lines(edit self, may_link: fn(Link) -> Bool) {
   (cut, arrived) = (middling_lines(@matcher.cuttings), middling_lines(@matcher.arrivals))
   for (_, whole) in @matcher.shared(cut, arrived, line_size) {
     if not @matcher.is_free(whole) or not may_link(whole) { continue }
     part = @matcher.touched_up(whole)
-    if 3 * unchanged_in(part.links) >= 2 * max(whole.was.size(), whole.now.size()) { @add(part) }
+    if is_close(unchanged_in(part.links), whole.was.size(), whole.now.size()) { @add(part) }
   }
 }
 
@@ -238,22 +249,26 @@ fn resembling(was: Ray, now: Ray) -> (Size, Size) {
   if is_alike { (was.size, now.size) } else { (0, 0) }
 }
 
-// Returns the runs of words that two spans have in common, in order.
+// Returns the runs of words that two spans have in common, in order. A single word may be the same
+// by chance, so it has to be in its old place.
 fn unchanged(before: Excerpt, was: Span, after: Excerpt, now: Span) -> List<(Span, Span)> {
-  hunks = align.hunks(before.prose(was), after.prose(now))
+  hunks = align.exact_hunks(was.of(before.words), now.of(after.words))
   old_runs = was.without(hunks.map(hunk => hunk.removed.shifted(was.start)))
   new_runs = now.without(hunks.map(hunk => hunk.added.shifted(now.start)))
+  kept = List
+    .filled_by(old_runs.size, at => (old_runs[at], new_runs[at]))
+    .filter(((old_run, new_run)) => {
+      old_run.size() > 1
+        or (old_run.start, new_run.start) == (was.start, now.start)
+        or (old_run.end, new_run.end) == (was.end, now.end)
+    })
 
-  // A word that's still in its place isn't the same by chance, even between two changed ones.
-  if was.size() == now.size() {
-    offset = now.start - was.start
-    in_place = align.runs(was, at => before.words[at] == after.words[at + offset])
-    if in_place.sum(run => run.size()) >= old_runs.sum(run => run.size()) {
-      return in_place.map(run => (run, run.shifted(offset)))
-    }
-  }
+  if was.size() != now.size() { return kept }
 
-  List.filled_by(old_runs.size, at => (old_runs[at], new_runs[at]))
+  offset = now.start - was.start
+  in_place = align.runs(was, at => before.words[at] == after.words[at + offset])
+  if in_place.sum(run => run.size()) < kept.sum(pair => pair.0.size()) { return kept }
+  in_place.map(run => (run, run.shifted(offset)))
 }
 
 // Changes that are this close together are one spot, so words that swap places aren't fresh.
@@ -274,15 +289,15 @@ fn Draft.scenes(self) -> List<Scene> {
   for part in @parts.sorted_by(
     part => (part.whole.arrival, part.whole.now.start, part.whole.now.end)
   ) {
-    Link { cutting, arrival, now, .. } = part.whole
+    Link { cutting, was, arrival, now } = part.whole
     continues = scenes.last() is some(last)
       and (last.cutting, last.arrival, last.now.end) == (cutting, arrival, now.start)
     if not continues {
-      scenes.push(Scene { cutting, arrival, now, links: [], spots: [] })
+      scenes.push(Scene { cutting, was, arrival, now, links: [], spots: [] })
     }
 
     edit scene = scenes[scenes.size - 1]
-    scene.now = Span { ..scene.now, end: now.end }
+    (scene.was, scene.now) = (scene.was.joined(was), scene.now.joined(now))
     scene.links.extend(part.links)
     scene.spots.extend(part.spots)
   }

@@ -289,3 +289,15 @@ test "a line can pass a short one that's edited in the same save" {
   moved = desk.today().moved_in
   expect desk.today() == Tally { revised: 1, replaced: 1, moved_in: moved, moved_out: moved }
 }
+
+test "the words between two changes that add to a short scene are still moved" {
+  expect moved_as(t, t.replace("已经", "早早地").replace("桨", "那支长桨"))
+    == Tally { fresh: 4, revised: 2, replaced: 2, moved_in: 11, moved_out: 11 }
+}
+
+test "a short new line stays fresh when a paragraph with the same stock phrase is deleted" {
+  var desk = Desk([("1", a + b)])
+  desk.save([("2", "这时候，{t}")])
+  desk.save([("1", b)])
+  expect desk.today().fresh == 16
+}

@@ -120,12 +120,14 @@ fn Tracer.match_originals(self, recent: Recent) -> (List<Link>, List<Scene>) {
   originals.link_pasted_scraps(link => recent.is_original(link))
   originals.link_neighbors()
 
-  // Amid new writing, a shorter scene can't be told from a stock phrase.
   scenes = originals.link_scenes(
     link => recent.is_original(link),
     scene => {
-      scene.unchanged() >= 2 * passage_size
-        or 4 * scene.unchanged() >= 3 * recent.size_of(scene.arrival)
+      // A shorter one may be a stock phrase, unless there's little else in its addition and old
+      // lines.
+      if scene.unchanged() >= 2 * passage_size { return true }
+      old_lines = @cutting(scene.cutting).excerpt.lines_around(scene.was)
+      matcher.is_close(scene.unchanged(), old_lines.size(), recent.size_of(scene.arrival))
     },
   )
 
