@@ -218,8 +218,8 @@ fn next_run(was: Ray, i: Size, now: Ray, j: Size) -> (Size, Size)? {
 
 type Unit = clause | line
 
-// Returns where the clause or the line ends, if most of it is the same on both sides. A line that
-// keeps its length may also have changed in three words or fewer, however short it is.
+// Returns where the clause or the line ends, if most of it is the same on both sides. However short
+// a line is, it may also lose three words, if it keeps its length or some words and isn't doubled.
 fn rest_of(unit: Unit, was: Ray, i: Size, now: Ray, j: Size, known: Size) -> (Size, Size)? {
   ((old_start, old_end), (new_start, new_end)) = (was.around(i, unit), now.around(j, unit))
   (old_size, new_size) = (old_end - i, new_end - j)
@@ -228,7 +228,8 @@ fn rest_of(unit: Unit, was: Ray, i: Size, now: Ray, j: Size, known: Size) -> (Si
   ahead = unchanged(was.excerpt, was.span(i, old_end), now.excerpt, now.span(j, new_end))
     .sum(pair => pair.0.size())
   size = if behind > 0 { min(old_size, new_size) } else { max(old_size, new_size) }
-  is_touch_up = unit is :line and old_size == new_size and size - ahead < line_size
+  is_alike = old_size == new_size or (ahead > 1 and new_size <= 2 * old_size)
+  is_touch_up = unit is :line and old_size - ahead < line_size and is_alike
   if is_touch_up or 2 * (behind + ahead) > behind + size { (old_end, new_end) } else { none }
 }
 

@@ -301,3 +301,8 @@ test "a short new line stays fresh when a paragraph with the same stock phrase i
   desk.save([("1", b)])
   expect desk.today().fresh == 16
 }
+
+test "a scene's short last line can grow as it's changed" {
+  expect moved_as(b + q.replace("你", "他"), "{b}他也跟着到了吗？\n")
+    == Tally { fresh: 3, revised: 1, replaced: 1, moved_in: 47, moved_out: 47 }
+}
