@@ -288,3 +288,50 @@ test "a moved scene's changed words are revision, and the rest of it is moved" (
     expect today == Tally { fresh, cut, revised: 3, replaced: 3, moved_in: moved, moved_out: moved }
   }
 }
+
+// Returns a few words from so small a vocabulary that everything resembles everything else.
+fn babble(edit rng: random.Rng, vocabulary: Int) -> List<Char> {
+  List.filled_by(rng.below(40), _ => {
+    if rng.chance(0.15) {
+      return if rng.chance(0.5) { '\n' } else { '，' }
+    }
+
+    Char.of(u32(0x4e00 + rng.below(vocabulary))) else panic("it's a Chinese character")
+  })
+}
+
+test "after any edits, the days balance and each recent word is where it's said to be" (seed: u32) {
+  var rng = random.new(Int(seed)), desk = Desk([]), files = List.filled(3, List<Char>())
+  var clipboard = List<Char>()
+  vocabulary = [2, 6, 500][rng.below(3)]
+  for _ in 0..80 {
+    number = rng.below(files.size)
+    edit file = files[number]
+    start = rng.below(file.size + 1)
+    end = min(start + rng.below(if rng.chance(0.5) { 4 } else { 80 }), file.size)
+    if rng.chance(0.4) { clipboard = file[start..end] }
+    inserted = if rng.chance(0.5) { copy clipboard } else { babble(edit rng, vocabulary) }
+    tail = file.split_off(if rng.chance(0.5) { end } else { start })
+    file.truncate(start)
+    if rng.chance(0.7) { file.extend(inserted) }
+    file.extend(tail)
+    if rng.chance(0.1) { files.swap(0, number) }
+    if rng.chance(0.3) { continue }
+
+    // The book panics if a save's figures, or a correction to earlier ones, don't add up.
+    texts = files.map(characters => characters.map(c => "{c}").join(""))
+    desk.now += 5m
+    desk.save([("0", texts[0]), ("1", texts[1]), ("2", texts[2])])
+    for writing in desk.book.writings {
+      for piece in writing.pieces {
+        text = match piece.place.holder {
+          :chapter(name) => desk.book.chapters[name].words[..]
+          :cutting(id) => desk.book.cuttings[id].excerpt.words[..]
+          :unknown => panic("only an older history has those")
+        }
+
+        expect text[piece.place.at..][..piece.span.size()] == piece.span.of(writing.excerpt.words)
+      }
+    }
+  }
+}
