@@ -15,7 +15,7 @@ None.
 "Words" here includes Chinese characters.
 
 **Counting**
-- Punctuation and chapter headings aren't counted.
+- Punctuation and chapter headings aren't counted, so a serial site's figure will be higher.
 - Kana and bopomofo count as Chinese characters do. Any other run of letters or digits is one word, as are `don't`, `well-known` and `3.14`, so Thai is undercounted.
 - A change of case, punctuation or line breaks alone counts as nothing.
 - A heading is a Markdown `# ` line, or a line of at most 60 characters that begins like `第十二章` or `Chapter ` and isn't a sentence with a full stop.
@@ -32,9 +32,9 @@ None.
 
 **Revision**
 - New words in the place of old ones are revision, up to the number replaced at that spot. The rest are fresh, and so is an insertion that replaces nothing. The deletion may be saved up to an hour earlier.
-- A scene that's moved within the hour, in either order, has its unchanged words moved and its changed words revised, wherever in it they are. Changes between the same two unchanged passages are one spot.
+- A scene that's moved within the hour, in either order, has its unchanged words moved and its changed words revised, wherever in it they are. Changes that are close together are one spot.
 - If its paste is saved first, it needs 20 unchanged words, or they have to be two thirds of the lines that were deleted and over half of what was added there. Until the original is deleted, the words near its changes may show as fresh.
-- A line is one that was cut, touched up, if it keeps two thirds of that one's words and they're over half of its own. Under ten words, that holds only within one chapter and one save.
+- Text that shares no ten words in a row with a cut is still that cut, touched up, if both are under 40 words, and it keeps two thirds of the old words and they're over half of its own. Under ten words, that holds only within one chapter and one save.
 - Where more than 30 words were removed, a third of the shorter text has to be three-word phrases from the other, or it's a cut and fresh writing.
 
 **Saves**

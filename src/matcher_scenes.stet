@@ -31,7 +31,8 @@ pub fn Matcher.link_scenes(
 ) -> List<Scene> {
   var draft = Draft { matcher: self, parts: @links.filter(may_link).map(link => Part.same(link)) }
   draft.add_passages(may_link)
-  draft.add_close_lines(may_link)
+  draft.add_close(may_link, by_line: true)
+  draft.add_close(may_link, by_line: false)
   draft.bridge_gaps()
   draft.grow((was, now, known) => reach(was, now, known), is_rewritten: false)
   draft.bridge_gaps()
@@ -125,9 +126,10 @@ fn loose_end(was: Ray, i: Size, now: Ray, j: Size, size: Size) -> Size {
   0
 }
 
-// A few changes can leave a line without one of its windows. Adds those that are close.
-fn Draft.add_close_lines(edit self, may_link: fn(Link) -> Bool) {
-  (cut, arrived) = (middling_lines(@matcher.cuttings), middling_lines(@matcher.arrivals))
+// A few changes can leave a line, or several short ones, without a window. Adds those that are
+// close.
+fn Draft.add_close(edit self, may_link: fn(Link) -> Bool, by_line: Bool) {
+  (cut, arrived) = (middling(@matcher.cuttings, by_line), middling(@matcher.arrivals, by_line))
   for (_, whole) in @matcher.shared(cut, arrived, line_size) {
     if not @matcher.is_free(whole) or not may_link(whole) { continue }
     part = @matcher.touched_up(whole)
@@ -135,16 +137,18 @@ fn Draft.add_close_lines(edit self, may_link: fn(Link) -> Bool) {
   }
 }
 
-// Returns the free lines, or parts of lines, that are long enough for a window and may have none.
-fn middling_lines(sides: Map<Size, Side>) -> Spans {
-  var lines: Spans = []
+// Returns the free runs, or the lines in them, that are long enough for a window and may share
+// none.
+fn middling(sides: Map<Size, Side>, by_line: Bool) -> Spans {
+  var spans: Spans = []
   for (number, run) in free_runs(sides) {
-    for line in sides[number].excerpt.split_at_breaks(run) {
-      if passage_size <= line.size() < 4 * passage_size { lines.push((number, line)) }
+    parts: List<Span> = if by_line { sides[number].excerpt.split_at_breaks(run) } else { [run] }
+    for span in parts {
+      if passage_size <= span.size() < 4 * passage_size { spans.push((number, span)) }
     }
   }
 
-  lines
+  spans
 }
 
 // Adds what lies between two parts that follow each other on both sides, if either is short.

@@ -306,3 +306,9 @@ test "a scene's short last line can grow as it's changed" {
   expect moved_as(b + q.replace("你", "他"), "{b}他也跟着到了吗？\n")
     == Tally { fresh: 3, revised: 1, replaced: 1, moved_in: 47, moved_out: 47 }
 }
+
+test "a scene of short lines can have each of them changed" {
+  pasted = p.replace("叫", "等") + s.replace("早", "本") + "他走了吧？\n"
+  expect moved_as(p + s + "你走了吧？\n", pasted)
+    == Tally { revised: 3, replaced: 3, moved_in: 14, moved_out: 14 }
+}
