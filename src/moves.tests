@@ -147,6 +147,13 @@ test "a line that's pasted over another revises nothing" {
   expect desk.today().fresh + desk.today().revised == 0 and desk.today().cut == 6
 }
 
+test "if it comes with new writing, then that revises the other" {
+  var desk = Desk([("1", a + s + b), ("2", c + q)])
+  desk.save([("2", c + s + d)])
+  desk.save([("1", a + b)])
+  expect desk.today() == Tally { fresh: 30, revised: 4, replaced: 4, moved_in: 7, moved_out: 7 }
+}
+
 test "new writing in the place of a line that was pasted elsewhere is all fresh" {
   var desk = Desk([("1", a + s + b), ("2", c)])
   desk.save([("2", c + s)])
