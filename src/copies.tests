@@ -1,0 +1,78 @@
+// Writing that's copied before it's counted, and the deletion of its copies.
+import ./desk { Desk }
+import ./ledger { Tally }
+
+const a =
+  "天快黑的时候，林晚才走到渡口。船夫已经收了桨，蹲在岸边抽烟，说今晚风大，无论给多少钱都不过河。\n"
+
+const b = "她在茶棚里坐了一夜，听着雨点打在油布上，心里把那封信翻来覆去地想了许多遍，始终猜不透师父的意思。\n"
+
+const c = "第二天清早，对岸来了一条小船，船头站着个穿灰衣的少年，怀里抱着一柄没有鞘的长剑。\n"
+const c2 = c.replace("少年", "青年")
+const d = "城门口贴着新的告示，围观的人挤了三层，卖糖葫芦的老汉踮着脚也看不见半个字。\n"
+
+// Files are found in the order of their names, which mustn't matter.
+fn Desk.save_in_each_order(edit self, files: [(Str, Str)]) {
+  @save(if each(false, true) { files.reversed() } else { copy files })
+}
+
+fn Desk.days(self) -> List<Tally> { @book.ledger.days.map(day => day.tally) }
+
+test "new writing stays fresh when its chapter is copied and either file is deleted" {
+  var desk = Desk([("drafts/2.md", b)])
+  desk.save_in_each_order([("drafts/2.md", b + c + d), ("2.md", b + c + d)])
+  desk.save([(each("drafts/2.md", "2.md"), "")])
+  expect desk.today() == Tally { fresh: 70, moved_in: 114, moved_out: 114 }
+}
+
+test "it stays on its own day if the deletion comes after midnight" {
+  var desk = Desk([("drafts/2.md", b)])
+  desk.now += 11h + 58m
+  desk.save_in_each_order([("drafts/2.md", b + c + d), ("2.md", b + c + d)])
+  desk.save([(each("drafts/2.md", "2.md"), "")])
+  expect desk.days() == [Tally { fresh: 70, moved_in: 114 }, Tally { moved_out: 114 }]
+}
+
+test "deleting the last copy is a cut" {
+  var desk = Desk([("第2章.md", a)])
+  desk.save_in_each_order([("第2章.md", a + b), ("已发布/第2章.md", a + b)])
+  desk.save([("第2章.md", "")])
+  desk.save([("已发布/第2章.md", "")])
+  expect desk.today() == Tally { fresh: 44, cut: 85, moved_in: 85, moved_out: 85 }
+}
+
+test "new writing stays fresh when only a part of its chapter is copied" {
+  var desk = Desk([("2.md", a)])
+  desk.save_in_each_order([("2.md", a + b + c + d), ("1.md", a + b)])
+  desk.save([("2.md", c + d)])
+  expect desk.today() == Tally { fresh: 114, moved_in: 85, moved_out: 85 }
+}
+
+test "and when it's copied within its chapter" {
+  var desk = Desk([("1.md", a + b + c)])
+  desk.save([("1.md", b + d + a + b + d + c)])
+  desk.save([("1.md", each(b + d + a + c, a + b + d + c))])
+  expect desk.today() == Tally { fresh: 34, moved_in: 78, moved_out: 78 }
+}
+
+test "and when the copy leaves out an old line beside it" {
+  var desk = Desk([("1.md", b + c)])
+  desk.save_in_each_order([("1.md", b + c + d), ("2.md", b + d)])
+  desk.save([("1.md", "")])
+  expect desk.today() == Tally { fresh: 34, cut: 36, moved_in: 78, moved_out: 78 }
+}
+
+test "and when it's written in a copy, and later added to the original" {
+  var desk = Desk([("1.md", a + b)])
+  desk.save([("2.md", b + d)])
+  desk.save([("1.md", a + b + d)])
+  desk.save([("1.md", a)])
+  expect desk.today() == Tally { fresh: 34, moved_in: 78, moved_out: 78 }
+}
+
+test "old text that's pasted before its cut is still corrected to a move" {
+  var desk = Desk([("drafts/2.md", a + b + c)])
+  desk.save([("2.md", a + b + c2 + d)])
+  desk.save([("drafts/2.md", "")])
+  expect desk.today() == Tally { fresh: 34, revised: 1, replaced: 1, moved_in: 120, moved_out: 120 }
+}
