@@ -1,6 +1,8 @@
 // Writing that's copied before it's counted, and the deletion of its copies.
-import ./desk { Desk }
+import random
+import ./desk { Desk, passage }
 import ./ledger { Tally }
+import ./words
 
 const a =
   "天快黑的时候，林晚才走到渡口。船夫已经收了桨，蹲在岸边抽烟，说今晚风大，无论给多少钱都不过河。\n"
@@ -75,4 +77,75 @@ test "old text that's pasted before its cut is still corrected to a move" {
   desk.save([("2.md", a + b + c2 + d)])
   desk.save([("drafts/2.md", "")])
   expect desk.today() == Tally { fresh: 34, revised: 1, replaced: 1, moved_in: 120, moved_out: 120 }
+}
+
+// A writer who copies lines about, and knows which were written and which are gone. Each line is
+// too long to be a stock phrase.
+type Copier { rng: random.Rng, desk: Desk, files: List<List<Text>> }
+
+const file_count = 4
+
+fn compose(edit rng: random.Rng) -> Text {
+  name = if rng.chance(0.4) { "林晚" } else { "" }
+  "{name}{passage(rng.below(1 << 40), 20 + rng.below(30))}\n"
+}
+
+fn size_of(lines: [Text]) -> Int { lines.sum(line => words.read(line).size()) }
+
+// Two of the files are already written.
+fn Copier.new(seed: Int) -> Copier {
+  var rng = random.new(seed)
+  files = List.filled_by(file_count, at => {
+    List.filled_by(if at < 2 { 1 + rng.below(4) } else { 0 }, _ => compose(edit rng))
+  })
+
+  (first, second) = (files[0].join(""), files[1].join(""))
+  Copier { rng, desk: Desk([("0", first), ("1", second)]), files }
+}
+
+// The files are found in any order.
+fn Copier.save(edit self) {
+  var texts = List.filled_by(file_count, at => ("{at}", @files[at].join("")))
+  @rng.shuffle(edit texts)
+  @desk.save(texts.map(file => (file.0[..], file.1[..])))
+}
+
+fn Copier.insert(edit self, file: Size, lines: [Text]) {
+  at = @rng.below(@files[file].size + 1)
+  for offset, line in lines { @files[file].insert(at + offset, line) }
+}
+
+// Returns where some lines in a row begin and end, which are often the whole file.
+fn Copier.stretch(edit self, file: Size) -> (Size, Size) {
+  size = @files[file].size
+  start = if @rng.chance(0.5) { 0 } else { @rng.below(size + 1) }
+  (start, if @rng.chance(0.5) { size } else { start + @rng.below(size - start + 1) })
+}
+
+fn Copier.lines(self) -> List<Text> { Set.of(@files.flat_map(lines => copy lines)).keys() }
+
+test "what's written is fresh once and cut once, whichever copies are deleted" (seed: u32) {
+  for round in 0..10 {
+    var writer = Copier(Int(seed) * 10 + round)
+    written = List.filled_by(1 + writer.rng.below(3), _ => compose(edit writer.rng))
+    for line in written { writer.insert(0, [line]) }
+    for target in 1..file_count {
+      (start, end) = writer.stretch(0)
+      writer.insert(target, copy writer.files[0][start..end])
+    }
+
+    writer.save()
+    all = size_of(writer.lines())
+    for _ in 0..8 {
+      today = writer.desk.today()
+      (moved_in, moved_out) = (today.moved_in, today.moved_out)
+      cut = all - size_of(writer.lines())
+      expect today == Tally { fresh: size_of(written), cut, moved_in, moved_out }
+
+      file = writer.rng.below(file_count)
+      (start, end) = writer.stretch(file)
+      writer.files[file].remove_range(start, end)
+      writer.save()
+    }
+  }
 }
