@@ -82,10 +82,12 @@ pub fn Recent.is_original(self, link: Link) -> Bool {
   @is_older(link) and @stands(link.arrival, link.now)
 }
 
-pub fn Recent.is_older(self, link: Link) -> Bool {
-  spans = @arrived.get(link.cutting) else return true
-  save = @written[link.arrival].save
-  not spans.any(((span, by)) => by >= save and span.overlap(link.was) > 0)
+pub fn Recent.is_older(self, link: Link) -> Bool { @predates(link.cutting, link.was, link.arrival) }
+
+// Returns whether all these words of a cutting stood before the writing was added.
+pub fn Recent.predates(self, cutting: Size, span: Span, number: Size) -> Bool {
+  spans = @arrived.get(cutting) else return true
+  not spans.any(((part, by)) => by >= @written[number].save and part.overlap(span) > 0)
 }
 
 // Some of the words may have been touched up since.
@@ -132,13 +134,30 @@ pub fn Recent.discard(edit self, cuttings: Set<Size>) {
   }
 }
 
-// Splits a link into the runs that were discarded, each with its cutting, and those that weren't.
-pub fn Recent.by_discard(edit self, link: Link) -> List<(Link, Size?)> {
-  cuttings = link.now.of(@words_of(link.arrival))
-    .map(word => if word is some(:discarded(id)) { some(id) } else { none })
-  var parts = List<(Link, Size?)>(), head = 0
-  for run in cuttings.chunks_by(id => id) {
-    tail = cuttings.size - head - run.size
+// What a removed word is to the same word in a writing.
+pub type Role =
+  | original
+  | abandoned(Size)  // An original whose copy that cutting has discarded.
+  | spare            // It's no older than the writing's, which still stands.
+  | last             // It's no older than the writing's, which has gone.
+
+// Splits a link into runs of one role. A link grows along the text from where it began, so it can
+// run on from old words into new ones.
+pub fn Recent.by_role(edit self, link: Link) -> List<(Link, Role)> {
+  words = copy link.now.of(@words_of(link.arrival))
+  is_older = @is_older(link)
+  roles = List.filled_by(words.size, at => {
+    word = link.inset(at, words.size - at - 1)
+    if not is_older and not @is_older(word) {
+      return if @stands(word.arrival, word.now) { Role.spare } else { Role.last }
+    }
+
+    if words[at] is some(:discarded(id)) { Role.abandoned(id) } else { Role.original }
+  })
+
+  var parts = List<(Link, Role)>(), head = 0
+  for run in roles.chunks_by(role => role) {
+    tail = roles.size - head - run.size
     parts.push((link.inset(head, tail), run[0]))
     head += run.size
   }

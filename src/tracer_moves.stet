@@ -61,17 +61,20 @@ fn Tracer.set_aside(edit self, id: Size, span: Span, fate: Fate) -> Size {
 pub fn Tracer.find_originals(edit self, edit recent: Recent) {
   (links, scenes) = @match_originals(recent)
   for link in links {
-    for (part, discarded_by) in recent.by_discard(link) {
-      if discarded_by is some(id) {
-        @reword_copy(edit recent, part, id)
-      } else {
-        @move(edit recent, part)
+    for (part, role) in recent.by_role(link) {
+      match role {
+        :original => @move(edit recent, part)
+        :abandoned(id) => @reword_copy(edit recent, part, id)
+        :spare => _ = @set_aside(part.cutting, part.was, :moved)
+        :last => {}
       }
     }
   }
 
   for scene in scenes {
     for spot in scene.spots {
+      // A writing can't be a revision of words that weren't there before it.
+      if not spot.was.all(span => recent.predates(scene.cutting, span, scene.arrival)) { continue }
       changed = positions(spot.now).filter(at => recent.is_new(scene.arrival, at))
       count = @replace_in(scene.cutting, spot.was, changed.size)
       for rank, at in changed {
