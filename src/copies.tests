@@ -79,6 +79,12 @@ test "old text that's pasted before its cut is still corrected to a move" {
   expect desk.today() == Tally { fresh: 34, revised: 1, replaced: 1, moved_in: 120, moved_out: 120 }
 }
 
+test "a line is all cut, though it begins as the line after a surviving copy does" {
+  var desk = Desk([("1.md", "{b}林晚{c}"), ("2.md", "{b}林晚{d}")])
+  desk.save([("2.md", "")])
+  expect desk.today() == Tally { cut: 36, moved_out: 44 }
+}
+
 // A writer who copies lines about, and knows which were written and which are gone. Each line is
 // too long to be a stock phrase.
 type Copier { rng: random.Rng, desk: Desk, files: List<List<Text>> }

@@ -86,6 +86,16 @@ fn forget_coincidences(edit origins: List<Origin>, core: Span, has_clause: fn(Sp
   }
 }
 
+// A window can run on from a surviving copy into a line that only begins with the same name.
+fn forget_overruns(edit origins: List<Origin>, excerpt: Excerpt) {
+  for line in excerpt.split_at_breaks(excerpt.core) {
+    [seen] = runs(line, at => origins[at] is not :unknown) else continue
+    if seen != line and seen.size() < line_size and excerpt.whole_clauses(seen).size() == 0 {
+      origins[seen.start..seen.end].fill(:unknown)
+    }
+  }
+}
+
 // Returns whether the words just before a span, and just after it, are added and unexplained.
 fn Tracer.new_neighbors(self, number: Size, span: Span) -> (Bool, Bool) {
   core = @additions[number].excerpt.core
@@ -157,6 +167,7 @@ pub fn Tracer.find_survivors(edit self, texts: Map<Text, [Word]>) -> Set<Size> {
     }
 
     forget_coincidences(edit origins, excerpt.core, _ => false)
+    forget_overruns(edit origins, excerpt)
     gone = runs(excerpt.core, at => origins[at] is :unknown and @matcher.is_unpaired(id, at))
       .flat_map(span => copy span.of(excerpt.words))
     if id >= @earlier.size and @missing[id] > gone.size {
