@@ -12,6 +12,8 @@ const b = "她在茶棚里坐了一夜，听着雨点打在油布上，心里把
 const c = "第二天清早，对岸来了一条小船，船头站着个穿灰衣的少年，怀里抱着一柄没有鞘的长剑。\n"
 const c2 = c.replace("少年", "青年")
 const d = "城门口贴着新的告示，围观的人挤了三层，卖糖葫芦的老汉踮着脚也看不见半个字。\n"
+const s = "“我早就到这里了。”\n"
+const t = "船夫已经收了桨，蹲在树下喝茶。\n"
 
 // Files are found in the order of their names, which mustn't matter.
 fn Desk.save_in_each_order(edit self, files: [(Str, Str)]) {
@@ -83,6 +85,64 @@ test "a line is all cut, though it begins as the line after a surviving copy doe
   var desk = Desk([("1.md", "{b}林晚{c}"), ("2.md", "{b}林晚{d}")])
   desk.save([("2.md", "")])
   expect desk.today() == Tally { cut: 36, moved_out: 44 }
+}
+
+test "a revision that's copied with a part of its chapter is counted once, and kept" {
+  var desk = Desk([("drafts/2.md", a + c)])
+  desk.save_in_each_order([("drafts/2.md", a + c2 + d), ("2.md", c2 + d)])
+  counted = Tally { fresh: 34, revised: 1, replaced: 1, moved_in: 70 }
+  expect desk.today() == counted
+
+  (name, cut) = each(("2.md", 0), ("drafts/2.md", 41))
+  desk.save([(name, "")])
+  expect desk.today() == Tally { ..counted, cut, moved_out: 70 }
+}
+
+test "a rewritten line that's copied by itself is still a revision" {
+  (before, after) = (passage(1, 25) + "\n", passage(2, 25) + "\n")
+  var desk = Desk([("1.md", a + before + b)])
+  desk.save_in_each_order([("1.md", a + after + b), ("2.md", after)])
+  desk.save([("2.md", "")])
+  expect desk.today() == Tally { revised: 25, replaced: 25, moved_in: 25, moved_out: 25 }
+}
+
+test "a short new line is fresh once when it's copied with the old ones around it" {
+  var desk = Desk([("1.md", a + b + c)])
+  desk.save_in_each_order([("1.md", a + s + b + c), ("2.md", a + s + b)])
+  expect desk.today() == Tally { fresh: 7, moved_in: 92 }
+}
+
+test "new writing is fresh once when its copy is right beside it" {
+  var desk = Desk([("1.md", a + b)])
+  desk.save([("1.md", a + b + d + each("", b) + d)])
+  expect desk.today().fresh == 34
+}
+
+test "a copy that's pasted over other text revises nothing" {
+  var desk = Desk([("1.md", a + b), ("2.md", "待发布")])
+  desk.save_in_each_order([("1.md", a + b + d), ("2.md", b + d)])
+  expect desk.today() == Tally { fresh: 34, cut: 3, moved_in: 78 }
+}
+
+test "a line of ten words that's copied by itself is fresh once" {
+  var desk = Desk([])
+  desk.save_in_each_order([("1.md", c + t + d), ("2.md", t)])
+  expect desk.today() == Tally { fresh: 83, moved_in: 13 }
+}
+
+test "short lines and stock phrases are fresh each time that they're amid other writing" {
+  var desk = Desk([])
+  (line, size) = each((s, 7), (t, 13))
+  desk.save_in_each_order([("1.md", a + line + b), ("2.md", c + line + d)])
+  expect desk.today() == Tally { fresh: 155 + 2 * size }
+}
+
+test "a deleted passage that's put back in two places is restored once" {
+  var desk = Desk([("1.md", a + b), ("2.md", c)])
+  desk.save([("1.md", a)])
+  desk.now += 24h
+  desk.save_in_each_order([("1.md", a + b), ("2.md", c + b)])
+  expect desk.today() == Tally { restored: 44, moved_in: 44 }
 }
 
 // A writer who copies lines about, and knows which were written and which are gone. Each line is
