@@ -215,3 +215,52 @@ test "what's written is fresh once and cut once, whichever copies are deleted" (
     }
   }
 }
+
+// Changes, adds and drops a few words here and there, and writes a new line.
+fn Copier.revise(edit self, file: Size) {
+  for edit line in @files[file] {
+    var characters = line.char_list()
+    for _ in 0..@rng.below(3) {
+      at = @rng.below(characters.size - 4)
+      characters.remove_range(at, at + @rng.below(3))
+      for _ in 0..@rng.below(4) {
+        characters.insert(
+          at,
+          Char.of(u32(0x6000 + @rng.below(3000))) else panic("it's a Chinese character"),
+        )
+      }
+    }
+
+    line = characters.map(character => "{character}").join("")
+  }
+
+  line = compose(edit @rng)
+  @insert(file, [line])
+}
+
+fn Desk.without_moves(self) -> List<Tally> {
+  @days().map(tally => Tally { ..tally, moved_in: 0, moved_out: 0 })
+}
+
+test "copying any lines of a revised chapter only adds to what's moved" (seed: u32) {
+  for round in 0..10 {
+    var writer = Copier(Int(seed) * 10 + round)
+    writer.revise(0)
+    var control = copy writer
+    control.save()
+
+    for target in 1..file_count {
+      (start, end) = writer.stretch(0)
+      lines = copy writer.files[0][start..end]
+      if size_of(lines) >= 20 { writer.insert(target, lines) }
+    }
+
+    writer.save()
+    expect writer.desk.without_moves() == control.desk.without_moves()
+    for target in 1..file_count {
+      writer.files[target] = control.files[target]
+      writer.save()
+      expect writer.desk.without_moves() == control.desk.without_moves()
+    }
+  }
+}
