@@ -32,6 +32,20 @@ pub fn Span.overlap(self, other: Span) -> Size {
   max(min(@end, other.end) - max(@start, other.start), 0)
 }
 
+// Returns the same positions in order, as spans that don't touch.
+pub fn merged(spans: [Span]) -> List<Span> {
+  var found = List<Span>()
+  for span in spans.sorted_by(span => span.start) {
+    if edit found.last() is some(last) and span.start <= last.end {
+      last = last.joined(span)
+    } else {
+      found.push(span)
+    }
+  }
+
+  found
+}
+
 // Returns the spans from each of these positions to the next.
 pub fn between(positions: [Size]) -> List<Span> {
   var spans = List<Span>()

@@ -118,6 +118,29 @@ pub fn Search.shares_window_with(self, text: [Word]) -> Bool {
   not @slots.is_empty() and hashes(text, @size).any(hash => @slots.has(hash))
 }
 
+// Returns the pairs of places in a text that have the same windows, of those that are looked for.
+// Each is paired with where it last came, unless they overlap, as in a short line over and over.
+pub fn Search.repeats_in(edit self, text: [Word]) -> List<(Span, Span)> {
+  var pairs = List<(Span, Span)>(), end = @size - 1
+  each_hash(text, @size, hash => {
+    end += 1
+    (index, mask) = filter_bit(hash)
+    if (@filter[index] & mask) == 0 { return }
+    slot = @slots.get(hash) else return
+    distance = end - (replace(edit @seen_in[slot], end) else return)
+    if distance < @size { return }
+    var span = Span { start: end - @size, end }
+    if pairs.last() is some((first, second)) and (first.end + distance, second.end) == (end - 1, end - 1) {
+      span.start = second.start
+      _ = pairs.pop()
+    }
+
+    pairs.push((span.shifted(-distance), span))
+  })
+
+  pairs
+}
+
 // Forgets what has been seen, to look for the same texts in other sources.
 pub fn Search.start_over(edit self) { @seen_in.fill(none) }
 
