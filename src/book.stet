@@ -97,7 +97,7 @@ pub fn Book.apply(edit self, entry: Entry) {
 
 fn Book.recount(edit self, recount: Recount) {
   edit writing = @writings[recount.writing]
-  (writing.counts, writing.pieces) = (recount.counts, recount.pieces)
+  writing.apply(recount)
   @ledger.recount(writing.day, recount.was, recount.now) catch _ {
     panic("more words were counted again than were added")
   }

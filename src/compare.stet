@@ -55,22 +55,39 @@ pub fn compare(
   tracer.find_whole_scraps()  // Again, for those that were pasted beside a passage.
   tracer.find_touch_ups()
   tracer.find_originals(edit recent)
-  recent.discard(tracer.find_survivors(texts_after(chapters, changes)))
+  var after = chapters_after(chapters, changes)
+  recent.discard(tracer.find_survivors(after))
   tracer.find_lines()
   tracer.find_revisions()
 
+  latest = tracer.writings()
+  var all = recent.with_latest(latest)
+  changed = Set.of(changes.map(change => change.name))
+  after.retain((name, _) => changed.has(name))
+  all.count_once(written.size, after)
+  tracer.cut_after_all(all.pass_on_revisions())
+
   tally = Tally { ..tracer.tally, fresh: tracer.fresh(), cut: edits.removed() }
-  (findings, writings) = (copy tracer.findings, tracer.writings())
-  Outcome { tally, cuttings: take edits.cuttings, findings, writings, recounts: recent.recounts() }
+  (findings, recounts) = (copy tracer.findings, all.recounts())
+  var outcome = Outcome { tally, cuttings: take edits.cuttings, findings, writings: latest }
+  for recount in take recounts { outcome.add_recount(recount, written.size) }
+  outcome.writings.retain(writing => writing.is_worth_following())
+  outcome
 }
 
-// Returns the words of every chapter, as they are after the changes.
-fn texts_after(chapters: Chapters, changes: [Change]) -> Map<Text, [Word]> {
-  var texts = Map<Text, [Word]>()
-  for name, prose in chapters { texts[name] = prose.words }
+// The outcome's own writings are numbered from `first`.
+fn Outcome.add_recount(edit self, take recount: Recount, first: Size) {
+  if recount.writing < first { return @recounts.push(recount) }
+  @writings[recount.writing - first].apply(recount)
+  @tally = (@tally.minus(recount.was) else panic("it has the writing's words")).plus(recount.now)
+}
+
+fn chapters_after(chapters: Chapters, changes: [Change]) -> Map<Text, read Prose> {
+  var texts = Map<Text, read Prose>()
+  for name, prose in chapters { texts[name] = prose }
   for change in changes {
     if change.prose is some(prose) {
-      texts[change.name] = prose.words
+      texts[change.name] = prose
     } else {
       _ = texts.swap_remove(change.name)
     }

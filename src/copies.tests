@@ -145,6 +145,12 @@ test "a deleted passage that's put back in two places is restored once" {
   expect desk.today() == Tally { restored: 44, moved_in: 44 }
 }
 
+test "a line after a copy is all fresh, though it begins as the one after the original does" {
+  var desk = Desk([("1.md", "{b}林晚{c}")])
+  desk.save([("2.md", "{b}林晚{d}")])
+  expect desk.today() == Tally { fresh: 36, moved_in: 44 }
+}
+
 // A writer who copies lines about, and knows which were written and which are gone. Each line is
 // too long to be a stock phrase.
 type Copier { rng: random.Rng, desk: Desk, files: List<List<Text>> }

@@ -37,7 +37,7 @@ pub fn Tally.plus(self, other: Tally) -> Tally {
 }
 
 // Returns none if a column would go below zero.
-fn Tally.minus(self, other: Tally) -> Tally? {
+pub fn Tally.minus(self, other: Tally) -> Tally? {
   claim if result is some(rest) {
     growth(rest) == growth(self) - growth(other) and rest.fresh == @fresh - other.fresh
   }

@@ -1,17 +1,20 @@
 // Follows the recent writings through one save, and counts their words again.
+part recent_repeats
+
 import ./align { Span }
 import ./compare { Chapters }
 import ./excerpts { Excerpt }
 import ./matcher { Link, Side }
+import ./repeats { Stretch }
 import ./windows { passage_size }
-import ./words { Word }
+import ./words { Prose, Word }
 import ./writings { Count, Counted, Piece, Place, Recount, Shifts, Writing }
 
 // The maps are keyed by position in `written`. `counted` has each word of the writings that this
 // save has counted again, and `arrived` says which saves put words in its cuttings. `displaced`
 // has a writing and a cutting for each word that has stopped being a revision of that cutting.
 pub type Recent {
-  written: [Writing],
+  written: List<read Writing>,
   pieces: Map<Size, List<Piece>>,
   counted: Map<Size, List<Counted?>> = Map(),
   arrived: Map<Size, List<(Span, Size)>> = Map(),
@@ -22,14 +25,14 @@ pub type Recent {
 pub fn Recent.new(written: [Writing], chapters: Chapters, shifts: Shifts, now: Moment) -> Recent {
   from written
 
-  var recent = Recent { written, pieces: Map() }
+  var recent = Recent { written: [], pieces: Map() }
+  for writing in written { recent.written.push(writing) }
   for number, writing in reverse written {
     if not writing.is_recent(now) { continue }
     pieces = writings.shifted(placed(writing, chapters), shifts)
     for piece in pieces {
       :cutting(id) = piece.place.holder else continue
-      span = Span { start: piece.place.at, end: piece.place.at + piece.span.size() }
-      recent.arrived.get_or_insert(id, []).push((span, writing.save))
+      recent.arrived.get_or_insert(id, []).push((piece.span_there(), writing.save))
     }
 
     recent.pieces[number] = pieces

@@ -88,7 +88,12 @@ pub fn Tracer.find_originals(edit self, edit recent: Recent) {
   }
 
   for link in links { recent.free_overrun(link) }
-  for id in recent.pass_on_revisions() {
+  @cut_after_all(recent.pass_on_revisions())
+}
+
+// Takes back one replaced word for each time that its cutting is given.
+pub fn Tracer.cut_after_all(edit self, ids: [Size]) {
+  for id in ids {
     @findings.push(Finding { cutting: id, count: 1, fate: :cut_after_all })
   }
 }
@@ -149,7 +154,8 @@ pub fn Tracer.arrivals(self) -> Shifts {
   shifts
 }
 
-// Returns the additions that a later save may show to have been pasted.
+// Returns the additions that a later save may show to have been pasted. It tries the last one
+// first, so those that have no copied words go there, and next the one that has the most.
 pub fn Tracer.writings(self) -> List<Writing> {
   var moved = Map<Size, List<Span>>(), found = List<Writing>()
   for link in @matcher.links {
@@ -160,7 +166,6 @@ pub fn Tracer.writings(self) -> List<Writing> {
 
   for number, addition in @additions {
     excerpt = addition.excerpt
-    if excerpt.core.size() < line_size { continue }
     pieces = Side(excerpt, moved.get(number) else [])
       .free_runs()
       .map(span => Piece { span, place: addition.place_of(span) })
@@ -169,5 +174,6 @@ pub fn Tracer.writings(self) -> List<Writing> {
     found.push(Writing { excerpt, at: @now, save: @earlier.size, counts, pieces })
   }
 
+  found.sort_by(writing => (writing.copied() == 0, writing.copied()))
   found
 }

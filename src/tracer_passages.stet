@@ -9,7 +9,6 @@ pub fn Tracer.find_passages(edit self, chapters: Map<Text, Prose>) {
   for rank, id in ids { search.look_in(@cutting(id).excerpt.words, rank) }
   cut_ranks = List.filled_by(@additions.size, number => search.sources(number))
 
-  // The additions are sources too, so that a passage that's saved twice at once is new only once.
   search.start_over()
   var source = 0
   for _, prose in chapters {
@@ -17,19 +16,15 @@ pub fn Tracer.find_passages(edit self, chapters: Map<Text, Prose>) {
     source += 1
   }
 
-  for number, addition in @additions {
-    search.look_in(addition.excerpt.core_words(), chapters.size + number)
-  }
-
   for number, ranks in cut_ranks {
     if @untraced(number).is_empty() { continue }  // It was all linked, or a whole scrap.
     addition = @additions[number]
     core = addition.excerpt.core
-    own_source = chapters.size + number
-    var copies = search.sources(number).map(found => copy_origin(found, own_source))
+    var copies = search.sources(number).map(found => copy_origin(found))
+    forget_overruns(edit copies, addition.excerpt)
 
     // A few new words may begin as the text after them does, and end as the text before them does.
-    if core.size() < passage_size and not search.has_seen_over(number, core, own_source) {
+    if core.size() < passage_size and not search.has_seen_over(number, core) {
       copies.fill(:unknown)
     }
 
@@ -65,8 +60,8 @@ fn Tracer.origin_in(self, id: Size) -> Origin {
   if @cutting(id).excerpt.core.size() > 0 { :cutting(id) } else { :junction }
 }
 
-fn copy_origin(source: Size?, own_source: Size) -> Origin {
-  if source is some(found) and found < own_source { :copy_of(found) } else { :unknown }
+fn copy_origin(source: Size?) -> Origin {
+  if source is some(found) { :copy_of(found) } else { :unknown }
 }
 
 // A long serial is full of stock phrases, and writing one again is still writing. So a short match
@@ -86,7 +81,7 @@ fn forget_coincidences(edit origins: List<Origin>, core: Span, has_clause: fn(Sp
   }
 }
 
-// A window can run on from a surviving copy into a line that only begins with the same name.
+// A window can run on from a copy into a line that only begins with the same name.
 fn forget_overruns(edit origins: List<Origin>, excerpt: Excerpt) {
   for line in excerpt.split_at_breaks(excerpt.core) {
     [seen] = runs(line, at => origins[at] is not :unknown) else continue
@@ -150,7 +145,7 @@ fn Tracer.count_passage(edit self, number: Size, span: Span, copies: [Origin]) {
 // Finds the removed passages that are still in the manuscript, as when a scene was pasted into one
 // chapter before it was deleted from another. It also notes what's really gone, of this save's
 // cuttings and of those that it has brought back in part. Returns the cuttings that had survivors.
-pub fn Tracer.find_survivors(edit self, texts: Map<Text, [Word]>) -> Set<Size> {
+pub fn Tracer.find_survivors(edit self, chapters: Map<Text, read Prose>) -> Set<Size> {
   var touched = Set.of(@findings.map(finding => finding.cutting))
   for id in @earlier.size..@missing.size { touched.add(id) }
   ids = touched.keys()
@@ -158,10 +153,10 @@ pub fn Tracer.find_survivors(edit self, texts: Map<Text, [Word]>) -> Set<Size> {
 
   var search = Search(passage_size), survived = Set<Size>()
   for id in ids { search.add(@cutting(id).excerpt.words) }
-  for _, text in texts { search.look_in(text, 0) }
+  for _, prose in chapters { search.look_in(prose.words, 0) }
   for number, id in ids {
     excerpt = @cutting(id).excerpt
-    var origins = search.sources(number).map(found => copy_origin(found, 1))
+    var origins = search.sources(number).map(found => copy_origin(found))
     for span in runs(excerpt.core, at => not @matcher.is_unpaired(id, at)) {
       origins[span.start..span.end].fill(:unknown)  // They don't vouch for their neighbors.
     }

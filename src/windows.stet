@@ -104,11 +104,11 @@ pub fn Search.sources(self, text_number: Size) -> List<Size?> {
   sources
 }
 
-// Returns whether one window that has all these words of a text was seen in a source below `limit`.
-pub fn Search.has_seen_over(self, text_number: Size, span: Span, limit: Size) -> Bool {
+// Returns whether one window that has all these words of a text was seen.
+pub fn Search.has_seen_over(self, text_number: Size, span: Span) -> Bool {
   for start in max(span.end - @size, 0)..span.start + 1 {
     slot = @texts[text_number].slots.get(start) else break
-    if @seen_in[slot] is some(source) and source < limit { return true }
+    if @seen_in[slot] is not none { return true }
   }
 
   false
@@ -130,7 +130,8 @@ pub fn Search.repeats_in(edit self, text: [Word]) -> List<(Span, Span)> {
     distance = end - (replace(edit @seen_in[slot], end) else return)
     if distance < @size { return }
     var span = Span { start: end - @size, end }
-    if pairs.last() is some((first, second)) and (first.end + distance, second.end) == (end - 1, end - 1) {
+    if pairs.last() is some((first, second))
+        and (first.end + distance, second.end) == (end - 1, end - 1) {
       span.start = second.start
       _ = pairs.pop()
     }

@@ -4,6 +4,7 @@ import bytes { Bytes }
 import ./align { Span }
 import ./excerpts { Excerpt }
 import ./ledger { Tally }
+import ./windows { line_size }
 
 // How a word was counted. Deleting its original can change that, unless it's `moved`.
 pub type Counted =
@@ -38,6 +39,20 @@ pub data Place { holder: Holder, at: Size }
 // Some words in a row, and the place where they now begin.
 pub data Piece { span: Span, place: Place }
 
+pub fn Piece.span_there(self) -> Span { @span.shifted(@place.at - @span.start) }
+
+// Returns what some pieces, which are in order, have of a span.
+pub fn within(pieces: [Piece], span: Span) -> List<Piece> {
+  rest = pieces[pieces.partition_point(piece => piece.span.end <= span.start)..]
+  rest[..rest.partition_point(piece => piece.span.start < span.end)].map(piece => {
+    part = Span { start: max(piece.span.start, span.start), end: min(piece.span.end, span.end) }
+    Piece {
+      span: part,
+      place: Place { ..piece.place, at: piece.place.at + part.start - piece.span.start },
+    }
+  })
+}
+
 // An addition that the ledger's row `day` counted. A later save has a higher `save`. The spans are
 // positions in the excerpt, and leave out what was known from the start to have been moved.
 pub data Writing {
@@ -51,9 +66,22 @@ pub data Writing {
 
 pub fn Writing.is_recent(self, now: Moment) -> Bool { excerpts.is_within_reach(@at, now) }
 
+pub fn Writing.copied(self) -> Size {
+  @counts.sum(count => if count.counted is :copied { count.span.size() } else { 0 })
+}
+
+// A few words can't be recognized as a paste. But a copy mustn't be taken for its own original.
+pub fn Writing.is_worth_following(self) -> Bool {
+  @excerpt.core.size() >= line_size or @copied() > 0
+}
+
 // A writing's new counts and pieces. `writing` is its position in the book, and its day has `now`
 // in place of `was`.
 pub data Recount { writing: Size, was: Tally, now: Tally, counts: List<Count>, pieces: List<Piece> }
+
+pub fn Writing.apply(edit self, recount: Recount) {
+  (@counts, @pieces) = (recount.counts, recount.pieces)
+}
 
 // Where the words of each holder have gone, in their old order. Any that are left out haven't.
 pub type Shifts = Map<Holder, List<Piece>>

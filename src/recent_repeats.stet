@@ -1,0 +1,51 @@
+// Writing that's first counted in several places. Each addition is traced as if it were the only
+// one, so that their order can't matter, and then all but one of the places become copies.
+part of recent
+
+// Takes in the additions of this save, which are numbered after the others.
+pub fn Recent.with_latest(take self, latest: [Writing]) -> Recent {
+  var written = copy @written
+  for writing in latest {
+    @pieces[written.size] = writing.pieces
+    written.push(writing)
+  }
+
+  Recent { ..self, written }
+}
+
+// Some words of a writing that were counted alike, and where they are.
+type Run { number: Size, count: Count, stretch: Stretch }
+
+// Counts each new word of the writings from `first` on just once. `chapters` has their chapters.
+pub fn Recent.count_once(edit self, first: Size, chapters: Map<Text, read Prose>) {
+  var ranked = List<((Int, Bool, Bool, Int), Run)>()
+  for number in first..@written.size {
+    writing = @written[number]
+    has_copy = writing.copied() > 0
+    for count in writing.counts {
+      // An edit in place knows what it replaced. A copy of it can only guess.
+      tier = match count.counted {
+        :revision(_) if not has_copy => 0
+        :revision(_) | :fresh => 1
+        :touch_up => 2
+        :restored => 3
+        :copied | :discarded(_) | :moved => continue
+      }
+
+      for piece in writings.within(writing.pieces, count.span) {
+        :chapter(chapter) = piece.place.holder else continue
+        stretch = Stretch { chapter, span: piece.span_there() }
+        run = Run { number, count: Count { ..count, span: piece.span }, stretch }
+        ranked.push(((tier, has_copy, count.counted is :fresh, -number), run))
+      }
+    }
+  }
+
+  if ranked.is_empty() { return }
+  ranked.sort_by(((rank, _)) => rank)
+  for repeat in repeats.find(chapters, ranked.map(((_, run)) => run.stretch), rest_counts: true) {
+    run = ranked[repeat.part.stretch].1
+    span = repeat.part.span.shifted(run.count.span.start)
+    for at in span.start..span.end { @count_as(run.number, at, :copied) }
+  }
+}
