@@ -151,6 +151,13 @@ test "a line after a copy is all fresh, though it begins as the one after the or
   expect desk.today() == Tally { fresh: 36, moved_in: 44 }
 }
 
+test "a word that's put into a line's first name is fresh, though a copy lines up another way" {
+  var desk = Desk([("1.md", "林晚{b}")])
+  written = "林晚{d}林小晚{b}"
+  desk.save_in_each_order([("1.md", written), ("2.md", written + c)])
+  expect desk.today() == Tally { fresh: 73, moved_in: 83 }
+}
+
 // A writer who copies lines about, and knows which were written and which are gone. Each line is
 // too long to be a stock phrase.
 type Copier { rng: random.Rng, desk: Desk, files: List<List<Text>> }

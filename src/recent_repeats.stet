@@ -18,30 +18,36 @@ type Run { number: Size, count: Count, stretch: Stretch }
 
 // Counts each new word of the writings from `first` on just once. `chapters` has their chapters.
 pub fn Recent.count_once(edit self, first: Size, chapters: Map<Text, read Prose>) {
-  var ranked = List<((Int, Bool, Bool, Int), Run)>()
+  var ranked = List<((Int, Bool, Int, Int), Run)>()
   for number in first..@written.size {
     writing = @written[number]
     has_copy = writing.copied() > 0
     for count in writing.counts {
       // An edit in place knows what it replaced. A copy of it can only guess.
-      tier = match count.counted {
-        :revision(_) if not has_copy => 0
-        :revision(_) | :fresh => 1
-        :touch_up => 2
-        :restored => 3
-        :copied | :discarded(_) | :moved => continue
+      (tier, kind) = match count.counted {
+        :revision(_) if not has_copy => (0, 0)
+        :copied | :discarded(_) | :moved => (1, 0)
+        :revision(_) => (1, 1)
+        :fresh => (1, 2)
+        :touch_up => (2, 0)
+        :restored => (3, 0)
       }
 
       for piece in writings.within(writing.pieces, count.span) {
         :chapter(chapter) = piece.place.holder else continue
-        stretch = Stretch { chapter, span: piece.span_there() }
+        stretch = Stretch {
+          chapter,
+          span: piece.span_there(),
+          is_sought: count.counted is not :copied,
+        }
+
         run = Run { number, count: Count { ..count, span: piece.span }, stretch }
-        ranked.push(((tier, has_copy, count.counted is :fresh, -number), run))
+        ranked.push(((tier, has_copy, kind, -number), run))
       }
     }
   }
 
-  if ranked.is_empty() { return }
+  if not ranked.any(((_, run)) => run.stretch.is_sought) { return }
   ranked.sort_by(((rank, _)) => rank)
   for repeat in repeats.find(chapters, ranked.map(((_, run)) => run.stretch), rest_counts: true) {
     run = ranked[repeat.part.stretch].1

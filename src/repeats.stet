@@ -4,7 +4,8 @@ import ./align { Span }
 import ./windows { Search, line_size, passage_size }
 import ./words { Prose }
 
-pub data Stretch { chapter: Text, span: Span }
+// One that isn't sought only takes part where its words are the same as those of one that is.
+pub data Stretch { chapter: Text, span: Span, is_sought: Bool = true }
 
 // Some words of the stretch that has this number, counted from its start.
 pub data Part { stretch: Size, span: Span }
@@ -22,7 +23,7 @@ pub fn find(
 ) -> List<Repeat> {
   scroll = Scroll(chapters, stretches)
   var leaders = Leaders {}
-  for (first, second) in scroll.twins() {
+  for (first, second) in scroll.twins(stretches) {
     for offset in 0..first.size() {
       one = leaders.leader_of(first.start + offset)
       other = leaders.leader_of(second.start + offset)
@@ -112,10 +113,11 @@ fn Scroll.stretch_at(self, at: Size) -> Size? { @part_at(at)?.stretch }
 
 // Returns the pairs of places that have the same words, and are more than a stock phrase. That
 // takes 20 words, or else two stretches, one of which has little else.
-fn Scroll.twins(self) -> List<(Span, Span)> {
+fn Scroll.twins(self, given: [Stretch]) -> List<(Span, Span)> {
   text = @prose.words
   var search = Search(passage_size)
-  for (span, _) in @stretches {
+  for (span, number) in @stretches {
+    if not given[number].is_sought { continue }
     search.add(
       text[max(span.start - (passage_size - 1), 0)..].first_items(
         span.size() + 2 * (passage_size - 1)
