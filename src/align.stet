@@ -123,6 +123,14 @@ pub fn common_end<T: Equal>(first: [T], second: [T]) -> Size {
   size
 }
 
+pub fn find(text: [Word], part: [Word]) -> Size? {
+  for at in 0..text.size - part.size + 1 {
+    if text[at..at + part.size] == part { return at }
+  }
+
+  none
+}
+
 // Returns how many items both lists begin with, and how many of the rest they end with.
 pub fn common_ends<T: Equal>(first: [T], second: [T]) -> (Size, Size) {
   head = common_start(first, second)

@@ -158,6 +158,12 @@ test "a word that's put into a line's first name is fresh, though a copy lines u
   expect desk.today() == Tally { fresh: 73, moved_in: 83 }
 }
 
+test "a revision isn't taken for a move because a copy ends up before the same name" {
+  var desk = Desk([("1.md", "{a}林晚说{b}"), ("2.md", "林晚{c}")])
+  desk.save_in_each_order([("1.md", "{a}老船夫{b}"), ("2.md", "{a}林晚{c}")])
+  expect desk.today() == Tally { revised: 3, replaced: 3, moved_in: 41 }
+}
+
 // A writer who copies lines about, and knows which were written and which are gone. Each line is
 // too long to be a stock phrase.
 type Copier { rng: random.Rng, desk: Desk, files: List<List<Text>> }

@@ -47,20 +47,12 @@ fn placed(writing: Writing, chapters: Chapters) -> List<Piece> {
   if writing.pieces is [piece]
       and piece.place.holder is :unknown
       and chapters.get(excerpt.chapter) is some(prose)
-      and find(prose.words, excerpt.words) is some(start) {
+      and align.find(prose.words, excerpt.words) is some(start) {
     place = Place { holder: :chapter(excerpt.chapter), at: start + piece.span.start }
     return [Piece { span: piece.span, place }]
   }
 
   writing.pieces
-}
-
-fn find(text: [Word], part: [Word]) -> Size? {
-  for at in 0..text.size - part.size + 1 {
-    if text[at..at + part.size] == part { return at }
-  }
-
-  none
 }
 
 pub fn Recent.follow(edit self, shifts: Shifts) {

@@ -32,6 +32,7 @@ pub fn Tracer.find_passages(edit self, chapters: Map<Text, Prose>) {
       if ranks[at] is some(rank) { @origin_in(ids[rank]) } else { copies[at] }
     })
 
+    @forget_borders(edit origins, addition.excerpt, copies)
     forget_coincidences(edit origins, core, span => {
       addition.excerpt.whole_clauses(span).size() >= line_size
     })
@@ -62,6 +63,23 @@ fn Tracer.origin_in(self, id: Size) -> Origin {
 
 fn copy_origin(source: Size?) -> Origin {
   if source is some(found) { :copy_of(found) } else { :unknown }
+}
+
+// A copy of the text beside a small edit can share a window with its cutting, and not have the
+// words that were cut.
+fn Tracer.forget_borders(self, edit origins: List<Origin>, excerpt: Excerpt, copies: [Origin]) {
+  var start = 0
+  for size in origins.chunks_by(origin => origin).map(run => run.size) {
+    span = Span { start, end: start + size }
+    start = span.end
+    :cutting(id) = origins[span.start] else continue
+    cut = @cutting(id).excerpt.core_words()
+    if id >= @earlier.size
+        and cut.size < passage_size
+        and align.find(span.of(excerpt.words), cut) is none {
+      for at in span.start..span.end { origins[at] = copies[at] }
+    }
+  }
 }
 
 // A long serial is full of stock phrases, and writing one again is still writing. So a short match
