@@ -235,11 +235,11 @@ test "what's written is fresh once and cut once, whichever copies are deleted" (
   }
 }
 
-// Changes, adds and drops a few words here and there, and writes a new line.
-fn Copier.revise(edit self, file: Size) {
+// Changes, adds or drops a few words at up to `spots` places in each line, and writes a new line.
+fn Copier.revise(edit self, file: Size, spots: Size) {
   for edit line in @files[file] {
     var characters = line.char_list()
-    for _ in 0..@rng.below(3) {
+    for _ in 0..@rng.below(spots + 1) {
       at = @rng.below(characters.size - 4)
       characters.remove_range(at, at + @rng.below(3))
       for _ in 0..@rng.below(4) {
@@ -264,7 +264,10 @@ fn Desk.without_moves(self) -> List<Tally> {
 test "copying any lines of a revised chapter only adds to what's moved" (seed: u32) {
   for round in 0..10 {
     var writer = Copier(Int(seed) * 10 + round)
-    writer.revise(0)
+
+    // Two changes close together can be counted as one, along with the old words between them. A
+    // partial copy may show that those weren't changed.
+    writer.revise(0, spots: 1)
     var control = copy writer
     control.save()
 
