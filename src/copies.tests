@@ -1,6 +1,7 @@
 // Writing that's copied before it's counted, and the deletion of its copies.
 import random
-import ./desk { Desk, passage }
+import zone
+import ./desk { Desk, passage, save_of }
 import ./ledger { Tally }
 import ./words
 
@@ -21,6 +22,10 @@ fn Desk.save_in_each_order(edit self, files: [(Str, Str)]) {
 }
 
 fn Desk.days(self) -> List<Tally> { @book.ledger.days.map(day => day.tally) }
+
+fn Desk.without_moves(self) -> List<Tally> {
+  @days().map(tally => Tally { ..tally, moved_in: 0, moved_out: 0 })
+}
 
 test "new writing stays fresh when its chapter is copied and either file is deleted" {
   var desk = Desk([("drafts/2.md", b)])
@@ -164,6 +169,97 @@ test "a revision isn't taken for a move because a copy ends up before the same n
   expect desk.today() == Tally { revised: 3, replaced: 3, moved_in: 41 }
 }
 
+test "an exact copy of a revised chapter is all moved in, and either file can be deleted" {
+  (original, duplicate) = each(("drafts/2.md", "2.md"), ("2.md", "published/2.md"))
+  var desk = Desk([(original, a + c)])
+  desk.save_in_each_order([(original, a + c2 + d), (duplicate, a + c2 + d)])
+  counted = Tally { fresh: 34, revised: 1, replaced: 1, moved_in: 111 }
+  expect desk.today() == counted
+  desk.save([(each(original, duplicate), "")])
+  expect desk.today() == Tally { ..counted, moved_out: 111 }
+}
+
+test "so it is however short it is, and however much later one is deleted" {
+  size = each(1, 3, 7, 12, 25)
+  var desk = Desk([])
+  desk.save([("1.md", passage(1, size)), ("2.md", passage(1, size))])
+  desk.save([("3.md", passage(1, size))])
+  desk.now += each(0h, 2h)
+  desk.save([(each("1.md", "2.md", "3.md"), "")])
+  expect desk.today() == Tally { fresh: size, moved_in: 2 * size, moved_out: size }
+}
+
+test "a copy counts for no earlier day than its chapter, whatever their files' times" {
+  var desk = Desk([("1.md", a + c)])
+  start = desk.now
+  later = each(1h, 48h)
+  saves = [save_of("1.md", a + c2 + d, start + 24h), save_of("2.md", a + c2 + d, start + later)]
+  _ = desk.book.count(saves, zone.Zone.new_utc(), start + 49h)
+  counted = Tally { fresh: 34, revised: 1, replaced: 1 }
+  if later == 1h {
+    expect desk.days() == [Tally { ..counted, moved_in: 111 }]
+  } else {
+    expect desk.days() == [counted, Tally { moved_in: 111 }]
+  }
+}
+
+test "of several new files that are the same, the one that was saved first is the writing" {
+  var desk = Desk([])
+  start = desk.now
+  saves = [save_of("1.md", s, start + 24h), save_of("2.md", s, start + 1h)]
+  _ = desk.book.count(saves, zone.Zone.new_utc(), start + 25h)
+  expect desk.days() == [Tally { fresh: 7 }, Tally { moved_in: 7 }]
+}
+
+test "a copy doesn't make a rename of its chapter's twin, which is being revised" {
+  var desk = Desk([("1.md", a + c), ("2.md", a + c)])
+  desk.save_in_each_order([("1.md", a + c2), ("3.md", a + c)])
+  expect desk.today() == Tally { revised: 1, replaced: 1, moved_in: 77 }
+}
+
+test "renaming a chapter that has a copy still counts for nothing" {
+  var desk = Desk([("1.md", a), ("2.md", b), ("published/1.md", a), ("published/2.md", b)])
+  desk.save([("1.md", d), ("2.md", ""), ("3.md", b)])
+  expect desk.today() == Tally { fresh: 34, moved_out: 41 }
+}
+
+test "a line that was typed again stays fresh when a file that has a copy is deleted" {
+  var desk = Desk([("1.md", s + b)])
+  desk.save([("1.md", s + b + s + d), ("2.md", s + b + s + d), ("3.md", a + s)])
+  desk.save([(each("1.md", "2.md"), "")])
+  expect desk.today() == Tally { fresh: 89, moved_in: 92, moved_out: 92 }
+}
+
+test "a paste is corrected by its cut, though it's been copied and either file deleted" {
+  (pasted, revised, moved) = each((a + b + c2 + d, 1, 120), (s + d, 0, 7))
+  var desk = Desk([("1.md", a + b + c + s)])
+  desk.save_in_each_order([("2.md", pasted), ("3.md", pasted)])
+  if each(none, some("2.md"), some("3.md")) is some(name) { desk.save([(name, "")]) }
+  desk.save([("1.md", if revised == 1 { s } else { a + b + c })])
+  expect desk.without_moves() == [Tally { fresh: 34, revised, replaced: revised }]
+  expect desk.today().moved_in == 2 * moved + revised + 34
+}
+
+test "a touched-up move is corrected though its original has long had a copy" {
+  var desk = Desk([("1.md", a + b + c), ("published/1.md", a + b + c)])
+  desk.save([("2.md", a + b + c2)])
+  desk.save([("1.md", "")])
+  expect desk.today() == Tally { revised: 1, replaced: 1, moved_in: 120, moved_out: 120 }
+}
+
+test "a copy can be deleted in the save that revises its chapter" {
+  var desk = Desk([("1.md", a + c), ("2.md", a + c)])
+  desk.save_in_each_order([("1.md", a + c2), ("2.md", "")])
+  expect desk.today() == Tally { revised: 1, replaced: 1, moved_out: 77 }
+}
+
+test "or along with its chapter, which is cut once" {
+  text = each(s, a)
+  var desk = Desk([("1.md", text), ("2.md", text)])
+  desk.save([("1.md", ""), ("2.md", "")])
+  expect desk.today() == Tally { cut: size_of([text]), moved_out: size_of([text]) }
+}
+
 // A writer who copies lines about, and knows which were written and which are gone. Each line is
 // too long to be a stock phrase.
 type Copier { rng: random.Rng, desk: Desk, files: List<List<Text>> }
@@ -255,10 +351,6 @@ fn Copier.revise(edit self, file: Size, spots: Size) {
 
   line = compose(edit @rng)
   @insert(file, [line])
-}
-
-fn Desk.without_moves(self) -> List<Tally> {
-  @days().map(tally => Tally { ..tally, moved_in: 0, moved_out: 0 })
 }
 
 test "copying any lines of a revised chapter only adds to what's moved" (seed: u32) {
