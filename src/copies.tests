@@ -284,10 +284,13 @@ fn Copier.new(seed: Int) -> Copier {
   Copier { rng, desk: Desk([("0", first), ("1", second)]), files }
 }
 
-// The files are found in any order.
+// The files that have changed are found in any order.
 fn Copier.save(edit self) {
   var texts = List.filled_by(file_count, at => ("{at}", @files[at].join("")))
   @rng.shuffle(edit texts)
+  texts.retain(
+    ((name, text)) => (@desk.book.chapters.get(name) else words.Prose {}) != words.read(text)
+  )
   @desk.save(texts.map(file => (file.0[..], file.1[..])))
 }
 
@@ -376,5 +379,43 @@ test "copying any lines of a revised chapter only adds to what's moved" (seed: u
       writer.save()
       expect writer.desk.without_moves() == control.desk.without_moves()
     }
+  }
+}
+
+// Does anything to one of the first three files, with lines of any length.
+fn Copier.meddle(edit self) {
+  (file, source) = (@rng.below(3), @rng.below(3))
+  (start, end) = @stretch(source)
+  lines = copy @files[source][start..end]
+  if @rng.chance(0.4) { @files[source].remove_range(start, end) }
+  match @rng.below(4) {
+    0 => @insert(file, lines)
+    1 => if @files[file].all(line => line.char_count() > 10) { @revise(file, spots: 3) }
+    else => {
+      line = "{passage(@rng.below(3), 1 + @rng.below(12))}\n"
+      @insert(file, [line])
+    }
+  }
+}
+
+test "whatever else is saved, a copy of a file only adds to what's moved" (seed: u32) {
+  for round in 0..10 {
+    var writer = Copier(Int(seed) * 10 + round)
+    for _ in 0..writer.rng.below(5) { writer.meddle() }
+    writer.save()
+    for _ in 0..writer.rng.below(4) { writer.meddle() }
+    var control = copy writer
+    control.save()
+
+    original = writer.rng.below(3)
+    writer.files[3] = writer.files[original]
+    writer.save()
+    expect writer.desk.without_moves() == control.desk.without_moves()
+
+    if writer.rng.chance(0.2) { writer.desk.now += 2h }
+    deleted = if writer.rng.chance(0.5) { original } else { 3 }
+    writer.files[deleted] = []
+    writer.save()
+    expect writer.desk.without_moves() == control.desk.without_moves()
   }
 }
