@@ -3,6 +3,7 @@ import bytes { Bytes }
 import time
 import zone
 import ./compare { Change, Chapters, Outcome }
+import ./copies
 import ./excerpts { Cutting, Finding }
 import ./ledger { Ledger, Tally }
 import ./plan { Plan }
@@ -54,10 +55,11 @@ pub fn Book.count(edit self, take saves: List<Save>, local: zone.Zone, now: Mome
 
   latest = times.filter_map(at => at).max() else now
 
-  var days = Map<time.Date, List<Change>>()
-  for index, save in take saves {
-    days.get_or_insert(@plan.date_of(times[index] else latest, local), []).push(take save.change)
-  }
+  var dates = times.map(at => @plan.date_of(at else latest, local))
+  var all = List<Change>(), days = Map<time.Date, List<Change>>()
+  for save in take saves { all.push(take save.change) }
+  copies.postpone(@chapters, all, edit dates)
+  for index, change in take all { days.get_or_insert(dates[index], []).push(change) }
 
   var entries = List<Entry>()
   for date in days.keys().sorted() {

@@ -1,13 +1,14 @@
 // Compares a save with the manuscript as it was.
 import bytes { Bytes }
 import ./align { Hunk, Span }
+import ./copies
 import ./excerpts { Addition, Cutting, Excerpt, Finding }
 import ./ledger { Tally }
 import ./lines
 import ./recent { Recent }
 import ./tracer { Tracer }
 import ./words { Prose, Word }
-import ./writings { Piece, Place, Recount, Shifts, Writing }
+import ./writings { Count, Piece, Place, Recount, Shifts, Writing }
 
 pub type Chapters = Map<Text, Prose>
 
@@ -41,12 +42,64 @@ pub fn compare(
     result.tally.fresh == 0 and result.tally.revised == 0
   }
 
+  // A copy of a file is left out, so that the rest is counted just as it would be without it.
+  originals = copies.find_new(chapters, changes)
+  if originals.is_empty() {
+    return trace_changes(chapters, earlier, written, changes, now)
+  }
+
+  others = changes.filter(change => not originals.has(change.name))
+  var outcome = trace_changes(chapters, earlier, written, others, now)
+  if outcome.tally.fresh + outcome.tally.revised > 0 and only_moves(chapters, changes) {
+    return trace_changes(chapters, earlier, written, changes, now)
+  }
+
+  for change in changes {
+    if originals.has(change.name) and change.prose is some(prose) {
+      outcome.add_copy(change.name, prose, earlier.size, now)
+    }
+  }
+
+  outcome
+}
+
+fn Outcome.add_copy(edit self, name: Str, prose: Prose, save: Size, now: Moment) {
+  claim @tally.fresh == old @tally.fresh and @tally.revised == old @tally.revised
+
+  span = Span { start: 0, end: prose.size() }
+  @tally.moved_in += span.size()
+  @cuttings.push(Cutting {
+    excerpt: Excerpt(name, nothing, Span { start: 0, end: 0 }),
+    at: now,
+    missing: 0,
+  })
+
+  @writings.push(Writing {
+    excerpt: Excerpt(name, prose, span),
+    at: now,
+    save,
+    counts: [Count { span, counted: :copied }],
+    pieces: [Piece { span, place: Place { holder: :chapter(name), at: 0 } }],
+  })
+}
+
+fn trace_changes(
+  chapters: Chapters,
+  earlier: [Cutting],
+  written: [Writing],
+  changes: [Change],
+  now: Moment,
+) -> Outcome {
+  claim if is_permutation(old_words(chapters, changes), new_words(changes)) {
+    result.tally.fresh == 0 and result.tally.revised == 0
+  }
+
   edits = find_edits(chapters, earlier.size, changes, now)
   var tracer = Tracer(earlier, edits.cuttings, edits.additions, now)
   var recent = Recent(written, chapters, edits.shifts, now)
   tracer.find_moves()
   recent.follow(tracer.arrivals())
-  if have_same_words(old_words(chapters, changes), new_words(changes)) {
+  if only_moves(chapters, changes) {
     return Outcome { ..all_moved(edits, earlier.size), recounts: recent.recounts() }
   }
 
@@ -82,7 +135,7 @@ fn Outcome.add_recount(edit self, take recount: Recount, first: Size) {
   @tally = (@tally.minus(recount.was) else panic("it has the writing's words")).plus(recount.now)
 }
 
-fn chapters_after(chapters: Chapters, changes: [Change]) -> Map<Text, read Prose> {
+pub fn chapters_after(chapters: Chapters, changes: [Change]) -> Map<Text, read Prose> {
   var texts = Map<Text, read Prose>()
   for name, prose in chapters { texts[name] = prose }
   for change in changes {
@@ -104,9 +157,10 @@ fn new_words(changes: [Change]) -> List<Word> {
   changes.flat_map(change => change.prose?.words else [])
 }
 
-fn have_same_words(before: [Word], after: [Word]) -> Bool {
-  claim result == is_permutation(before, after)
+fn only_moves(chapters: Chapters, changes: [Change]) -> Bool {
+  claim result == is_permutation(old_words(chapters, changes), new_words(changes))
 
+  (before, after) = (old_words(chapters, changes), new_words(changes))
   before.size == after.size and before.sorted() == after.sorted()
 }
 
@@ -177,9 +231,9 @@ fn shifts_of(name: Str, size: Size, hunks: [Hunk], first_id: Size) -> List<Piece
 // The positions of the changes whose old version went whole to another name, each with the position
 // of that one, and of those whose new version came that way. A change can be both, as when chapters
 // are renumbered.
-type Renames { sources: Map<Int, Int> = Map(), targets: Set<Int> = Set() }
+pub data Renames { sources: Map<Int, Int> = Map(), targets: Set<Int> = Set() }
 
-fn find_renames(chapters: Chapters, changes: [Change]) -> Renames {
+pub fn find_renames(chapters: Chapters, changes: [Change]) -> Renames {
   var old_versions = Map<List<Word>, List<Int>>(), renames = Renames {}
   for at, change in changes {
     if chapters.get(change.name) is some(prose) {

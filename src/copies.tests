@@ -23,8 +23,11 @@ fn Desk.save_in_each_order(edit self, files: [(Str, Str)]) {
 
 fn Desk.days(self) -> List<Tally> { @book.ledger.days.map(day => day.tally) }
 
+// Leaves out the days that had nothing else, too.
 fn Desk.without_moves(self) -> List<Tally> {
-  @days().map(tally => Tally { ..tally, moved_in: 0, moved_out: 0 })
+  @days()
+    .map(tally => Tally { ..tally, moved_in: 0, moved_out: 0 })
+    .filter(tally => tally != Tally {})
 }
 
 test "new writing stays fresh when its chapter is copied and either file is deleted" {

@@ -1,0 +1,59 @@
+// Files that have just the same words as another chapter.
+import time
+import ./compare { Change, Chapters }
+import ./words { Prose, Word }
+
+// Returns the names of the new files that are copies, each with the name of its original. Of
+// several new files that are the same as no other chapter, the first is the original.
+pub fn find_new(chapters: Chapters, changes: [Change]) -> Map<Text, Text> {
+  var new_files = Map<Text, [Word]>(), found = Map<Text, Text>()
+  for change in changes {
+    if not chapters.has(change.name) and change.prose is some(prose) and prose.size() > 0 {
+      new_files[change.name] = prose.words
+    }
+  }
+
+  sizes = Set.of(new_files.map((_, text) => text.size))
+  var originals = Map<[Word], Text>()
+  for name, prose in compare.chapters_after(chapters, changes) {
+    if sizes.has(prose.size()) and chapters.has(name) {
+      _ = originals.get_or_insert(prose.words, name)
+    }
+  }
+
+  for name, text in new_files {
+    original = originals.get_or_insert(text, name)
+    if original != name { found[name] = original }
+  }
+
+  if found.is_empty() { return found }
+  renamed = find_renamed(chapters, changes)
+  found.retain((name, _) => not renamed.has(name))
+  found
+}
+
+// `dates` has the day of each change. A copy can't be counted before its chapter has those words.
+pub fn postpone(chapters: Chapters, changes: [Change], edit dates: List<time.Date>) {
+  var edited = Map<Text, time.Date>()
+  for at, change in changes {
+    if chapters.has(change.name) { edited[change.name] = dates[at] }
+  }
+
+  originals = find_new(chapters, changes)
+  for at, change in changes {
+    if originals.get(change.name) is some(original) and edited.get(original) is some(date) {
+      dates[at] = max(dates[at], date)
+    }
+  }
+}
+
+// Returns the files that have the words of one that was deleted, or renumbered. A new file only
+// gets those that no other has.
+fn find_renamed(chapters: Chapters, changes: [Change]) -> Set<Text> {
+  ordered = changes.sorted_by(change => not chapters.has(change.name))
+  renames = compare.find_renames(chapters, ordered)
+  Set.of(renames.sources.filter_map((source, target) => {
+    is_vacated = ordered[source].prose is none or renames.targets.has(source)
+    if is_vacated { some(ordered[target].name) } else { none }
+  }))
+}
