@@ -94,7 +94,8 @@ fn trace_changes(
     result.tally.fresh == 0 and result.tally.revised == 0
   }
 
-  edits = find_edits(chapters, earlier.size, changes, now)
+  var edits = find_edits(chapters, earlier.size, changes, now)
+  spares = edits.delete_newest_twins(chapters, written, earlier.size)
   var tracer = Tracer(earlier, edits.cuttings, edits.additions, now)
   var recent = Recent(written, chapters, edits.shifts, now)
   tracer.find_moves()
@@ -108,6 +109,7 @@ fn trace_changes(
   tracer.find_whole_scraps()  // Again, for those that were pasted beside a passage.
   tracer.find_touch_ups()
   tracer.find_originals(edit recent)
+  tracer.move_out(spares)
   var after = chapters_after(chapters, changes)
   recent.discard(tracer.find_survivors(after))
   tracer.find_lines()
@@ -164,7 +166,13 @@ fn only_moves(chapters: Chapters, changes: [Change]) -> Bool {
   before.size == after.size and before.sorted() == after.sorted()
 }
 
-type Edits { additions: List<Addition> = [], cuttings: List<Cutting> = [], shifts: Shifts = Map() }
+// `deleted` has the files that are gone, and weren't just renamed.
+type Edits {
+  additions: List<Addition> = [],
+  cuttings: List<Cutting> = [],
+  shifts: Shifts = Map(),
+  deleted: Set<Text> = Set(),
+}
 
 fn Edits.added(self) -> Int { @additions.sum(addition => addition.excerpt.core.size()) }
 fn Edits.removed(self) -> Int { @cuttings.sum(cutting => cutting.missing) }
@@ -188,6 +196,7 @@ fn find_edits(chapters: Chapters, first_id: Size, changes: [Change], now: Moment
     if not renames.sources.has(at) {
       size = versions[at].before.size()
       edits.shifts[:chapter(name)] = shifts_of(name, size, hunks, first_id + edits.cuttings.size)
+      if changes[at].prose is none and size > 0 { edits.deleted.add(name) }
     }
 
     for hunk in hunks {
@@ -208,6 +217,31 @@ fn find_edits(chapters: Chapters, first_id: Size, changes: [Change], now: Moment
   }
 
   edits
+}
+
+// Whichever of two files with the same words is deleted, it's taken to be the copy, and the other
+// to be the original. Returns the cuttings of such files.
+fn Edits.delete_newest_twins(
+  edit self,
+  chapters: Chapters,
+  written: [Writing],
+  first_id: Size,
+) -> List<Size> {
+  var spares = Set<Text>(), ids = List<Size>()
+  for twins in copies.find_twins(chapters, @deleted, written) {
+    spares.extend(twins.spares)
+    shifts = (twins.kept + twins.spares).map(name => {
+      writings.shifted(shifts_of(name, chapters[name].size(), [], 0), @shifts)
+    })
+
+    for at, name in twins.oldest_first { @shifts[:chapter(name)] = shifts[at] }
+  }
+
+  for at, cutting in @cuttings {
+    if spares.has(cutting.excerpt.chapter) { ids.push(first_id + at) }
+  }
+
+  ids
 }
 
 // Returns where the `size` words of an old version went. The hunks' cuttings begin at `first_id`,

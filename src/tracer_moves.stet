@@ -98,6 +98,11 @@ pub fn Tracer.cut_after_all(edit self, ids: [Size]) {
   }
 }
 
+// What's left of these cuttings is known to be somewhere else.
+pub fn Tracer.move_out(edit self, ids: [Size]) {
+  for id in ids { _ = @account_for(id, @missing[id], :moved) }
+}
+
 fn Tracer.move(edit self, edit recent: Recent, link: Link) {
   count = @set_aside(link.cutting, link.was, :moved)
   for at in link.now.start..link.now.start + count { recent.count_as(link.arrival, at, :moved) }
