@@ -59,11 +59,13 @@ pub fn Recent.follow(edit self, shifts: Shifts) {
   for _, edit pieces in @pieces { pieces = writings.shifted(pieces, shifts) }
 }
 
-// Returns the writings' words that can be counted again, with the newest writing first.
-pub fn Recent.sides(self) -> Map<Size, Side> {
+// Returns the words that can be counted again, of the writings that have some new ones or else of
+// the others, with the newest writing first.
+pub fn Recent.sides(self, has_new: Bool) -> Map<Size, Side> {
   var sides = Map<Size, Side>()
   for number, _ in @pieces {
     writing = @written[number]
+    if writing.counts.any(count => count.counted.is_new()) != has_new { continue }
     open = writing.counts.filter(count => count.counted is not :moved).map(count => count.span)
     if not open.is_empty() { sides[number] = Side.with_only(writing.excerpt, open) }
   }
@@ -106,9 +108,8 @@ fn Recent.words_of(edit self, number: Size) -> edit List<Counted?> {
 
 pub fn Recent.size_of(self, number: Size) -> Size { @written[number].excerpt.core.size() }
 
-// Returns whether a word is counted as one that the writer typed.
 pub fn Recent.is_new(edit self, number: Size, at: Size) -> Bool {
-  @words_of(number)[at] is some(:fresh | :revision(_) | :touch_up)
+  @words_of(number)[at]?.is_new() == true
 }
 
 pub fn Recent.count_as(edit self, number: Size, at: Size, counted: Counted) {

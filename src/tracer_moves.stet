@@ -59,7 +59,13 @@ fn Tracer.set_aside(edit self, id: Size, span: Span, fate: Fate) -> Size {
 
 // Finds the removed text that was lately added somewhere else, and counts that addition again.
 pub fn Tracer.find_originals(edit self, edit recent: Recent) {
-  (links, scenes) = @match_originals(recent)
+  // A mere copy mustn't take an original away from a paste that's still counted as writing.
+  for has_new in [true, false] { @find_originals_of(edit recent, has_new) }
+  @cut_after_all(recent.pass_on_revisions())
+}
+
+fn Tracer.find_originals_of(edit self, edit recent: Recent, has_new: Bool) {
+  (links, scenes) = @match_originals(recent, has_new)
   for link in links {
     for (part, role) in recent.by_role(link) {
       match role {
@@ -88,7 +94,6 @@ pub fn Tracer.find_originals(edit self, edit recent: Recent) {
   }
 
   for link in links { recent.free_overrun(link) }
-  @cut_after_all(recent.pass_on_revisions())
 }
 
 // Takes back one replaced word for each time that its cutting is given.
@@ -118,14 +123,14 @@ fn Tracer.reword_copy(edit self, edit recent: Recent, link: Link, id: Size) {
   for at in fresh[..count] { recent.count_as(number, at, :revision(link.cutting)) }
 }
 
-fn Tracer.match_originals(self, recent: Recent) -> (List<Link>, List<Scene>) {
+fn Tracer.match_originals(self, recent: Recent, has_new: Bool) -> (List<Link>, List<Scene>) {
   var cut = Map<Size, Side>()
   for id in @earlier.size..@missing.size {
     if @missing[id] >= line_size { cut[id] = @matcher.cutting(id) }
   }
 
   if cut.is_empty() { return ([], []) }
-  var originals = Matcher(cut, recent.sides())
+  var originals = Matcher(cut, recent.sides(has_new))
   originals.link_pasted_lines(
     (number, line) => recent.stands(number, line),
     link => recent.is_older(link),

@@ -16,6 +16,9 @@ pub type Counted =
   | restored         // Without answering to a cut.
   | moved
 
+// Returns whether it's counted as a word that the writer typed.
+pub fn Counted.is_new(self) -> Bool { self is :fresh | :revision(_) | :touch_up }
+
 pub data Count { span: Span, counted: Counted }
 
 pub fn tally_of(counts: [Count]) -> Tally {
