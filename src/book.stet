@@ -58,7 +58,7 @@ pub fn Book.count(edit self, take saves: List<Save>, local: zone.Zone, now: Mome
   var dates = times.map(at => @plan.date_of(at else latest, local))
   var all = List<Change>(), days = Map<time.Date, List<Change>>()
   for save in take saves { all.push(take save.change) }
-  copies.postpone(@chapters, all, edit dates)
+  copies.postpone(@chapters, @cuttings, all, edit dates)
   for index, change in take all { days.get_or_insert(dates[index], []).push(change) }
 
   var entries = List<Entry>()

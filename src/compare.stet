@@ -43,7 +43,7 @@ pub fn compare(
   }
 
   // A copy of a file is left out, so that the rest is counted just as it would be without it.
-  originals = copies.find_new(chapters, changes)
+  originals = copies.find_new(chapters, earlier, changes)
   if originals.is_empty() {
     return trace_changes(chapters, earlier, written, changes, now)
   }

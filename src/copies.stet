@@ -1,46 +1,59 @@
 // Files that have just the same words as another chapter.
 import time
 import ./compare { Change, Chapters }
-import ./words { Word }
+import ./excerpts { Cutting }
+import ./words { Prose, Word }
 import ./writings { Writing }
 
-// Returns the names of the new files that are copies, each with the name of its original. Of
-// several new files that are the same as no other chapter, the first is the original.
-pub fn find_new(chapters: Chapters, changes: [Change]) -> Map<Text, Text> {
-  var new_files = Map<Text, [Word]>(), found = Map<Text, Text>()
-  for change in changes {
-    if not chapters.has(change.name) and change.prose is some(prose) and prose.size() > 0 {
-      new_files[change.name] = prose.words
-    }
-  }
+// Returns the names of the new files that are copies, each with the name of its original.
+pub fn find_new(chapters: Chapters, cuttings: [Cutting], changes: [Change]) -> Map<Text, Text> {
+  after = compare.chapters_after(chapters, changes)
+  groups = same_as(after, Set.of(after.keys().filter(name => not chapters.has(name))))
+  var found = Map<Text, Text>()
+  if groups.is_empty() { return found }
 
-  sizes = Set.of(new_files.map((_, text) => text.size))
-  var originals = Map<[Word], Text>()
-  for name, prose in compare.chapters_after(chapters, changes) {
-    if sizes.has(prose.size()) and chapters.has(name) {
-      _ = originals.get_or_insert(prose.words, name)
-    }
-  }
-
-  for name, text in new_files {
-    original = originals.get_or_insert(text, name)
-    if original != name { found[name] = original }
-  }
-
-  if found.is_empty() { return found }
+  // If they're all new, one that's back under an old name may have something to restore or revise.
   renamed = find_renamed(chapters, changes)
-  found.retain((name, _) => not renamed.has(name))
+  former = Set.of(cuttings.map(cutting => cutting.excerpt.chapter[..]))
+  for names in groups {
+    original = names.max_by(name => (chapters.has(name), renamed.has(name), former.has(name)))
+      else panic("a group isn't empty")
+    for name in names {
+      if name != original and not chapters.has(name) and not renamed.has(name) {
+        found[name] = original
+      }
+    }
+  }
+
   found
 }
 
+// Returns the groups of chapters that have the same words as each other, and as one of these.
+fn same_as(chapters: Map<Text, read Prose>, wanted: Set<Text>) -> List<List<Text>> {
+  sizes = Set.of(wanted.map(name => chapters[name].size()))
+  var groups = Map<[Word], List<Text>>()
+  for name, prose in chapters {
+    if prose.size() > 0 and sizes.has(prose.size()) {
+      groups.get_or_insert(prose.words, []).push(name)
+    }
+  }
+
+  groups.values().filter(names => names.size > 1 and names.any(name => wanted.has(name)))
+}
+
 // `dates` has the day of each change. A copy can't be counted before its chapter has those words.
-pub fn postpone(chapters: Chapters, changes: [Change], edit dates: List<time.Date>) {
+pub fn postpone(
+  chapters: Chapters,
+  cuttings: [Cutting],
+  changes: [Change],
+  edit dates: List<time.Date>,
+) {
   var edited = Map<Text, time.Date>()
   for at, change in changes {
     if chapters.has(change.name) { edited[change.name] = dates[at] }
   }
 
-  originals = find_new(chapters, changes)
+  originals = find_new(chapters, cuttings, changes)
   for at, change in changes {
     if originals.get(change.name) is some(original) and edited.get(original) is some(date) {
       dates[at] = max(dates[at], date)
@@ -65,16 +78,11 @@ pub data Twins { kept: List<Text>, spares: List<Text>, oldest_first: List<Text> 
 
 // `deleted` has the files that are gone, and weren't just renamed.
 pub fn find_twins(chapters: Chapters, deleted: Set<Text>, written: [Writing]) -> List<Twins> {
-  sizes = Set.of(deleted.map(name => chapters[name].size()))
-  var groups = Map<[Word], List<Text>>(), found = List<Twins>()
-  for name, prose in chapters {
-    if sizes.has(prose.size()) { groups.get_or_insert(prose.words, []).push(name) }
-  }
-
-  for text, names in groups {
-    if names.size == 1 or not names.any(name => deleted.has(name)) { continue }
+  var found = List<Twins>()
+  if deleted.is_empty() { return found }
+  for names in same_as(compare.chapters_after(chapters, []), deleted) {
     oldest_first =
-      names.sorted_by(name => (arrival_of(name, text.size, written), deleted.has(name)))
+      names.sorted_by(name => (arrival_of(name, chapters[name].size(), written), deleted.has(name)))
     var kept = oldest_first.filter(name => not deleted.has(name))
     var spares = oldest_first.filter(name => deleted.has(name))
     if kept.is_empty() { kept.push(spares.remove(0)) }

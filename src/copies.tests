@@ -263,6 +263,13 @@ test "or along with its chapter, which is cut once" {
   expect desk.today() == Tally { cut: size_of([text]), moved_out: size_of([text]) }
 }
 
+test "a deleted chapter that's put back with a copy is restored" {
+  var desk = Desk([("1.md", a)])
+  desk.save([("1.md", "")])
+  desk.save_in_each_order([("1.md", a), ("2.md", a)])
+  expect desk.today() == Tally { cut: 41, restored: 41, moved_in: 41 }
+}
+
 // A writer who copies lines about, and knows which were written and which are gone. Each line is
 // too long to be a stock phrase.
 type Copier { rng: random.Rng, desk: Desk, files: List<List<Text>> }
