@@ -156,7 +156,7 @@ fn Scroll.widened(self, first: Span, second: Span) -> (Span, Span) {
     starts.partition_point(at => at <= span.start)..starts.partition_point(at => at < span.end)
   ]
   is_loose = [span.start, span.end].map(at => {
-    not @prose.has_pause_at(at) and not @prose.has_pause_at(at + distance)
+    not (@prose.has_pause_at(at) and @prose.has_pause_at(at + distance))
   })
 
   if is_loose[0] and inside.first() is some(at) and at - span.start < line_size { span.start = at }

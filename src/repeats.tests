@@ -53,4 +53,5 @@ test "a stock phrase is a repeat only if it's all of a stretch" {
 
 test "two lines that follow a copy don't share the name that they begin with" {
   expect repeats_of(["{a}林晚{b}", "{a}林晚{c}"], [(0, 30, 62), (1, 30, 62)]) == []
+  expect repeats_of(["{a}林晚{b}", "{a}林晚！\n{c}"], [(1, 30, 32)]) == []
 }
