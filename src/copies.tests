@@ -270,6 +270,58 @@ test "a deleted chapter that's put back with a copy is restored" {
   expect desk.today() == Tally { cut: 41, restored: 41, moved_in: 41 }
 }
 
+test "a short new line is moved out of either place, and cut from the last" {
+  var desk = Desk([("1.md", a + b)])
+  copied = each(a + s + b, a + s + d)
+  desk.save_in_each_order([("1.md", a + s + b), ("2.md", copied)])
+  before = desk.today()
+  var steps = [("1.md", a + b), ("2.md", copied.replace(s, ""))]
+  if each(false, true) { steps.reverse() }
+  desk.save([(steps[0].0, steps[0].1)])
+  expect desk.today() == Tally { ..before, moved_out: 7 }
+  desk.save([(steps[1].0, steps[1].1)])
+  expect desk.today() == Tally { ..before, cut: 7, moved_out: 7 }
+}
+
+test "a new line of ten words is moved out with the text around it, if its copy stands" {
+  var desk = Desk([("1.md", b)])
+  desk.save_in_each_order([("1.md", b + t), ("2.md", t)])
+  desk.save([("1.md", "")])
+  expect desk.today() == Tally { fresh: 13, cut: 44, moved_in: 13, moved_out: 13 }
+}
+
+test "an old line that's pasted twice with new writing is corrected, whichever place is left" {
+  var desk = Desk([("1.md", a + s), ("2.md", b), ("3.md", c)])
+  desk.save_in_each_order([("2.md", b + s + d), ("3.md", c + s + d)])
+  desk.save([each(("2.md", b), ("3.md", c))])
+  desk.save([("1.md", a)])
+  expect desk.today() == Tally { fresh: 34, moved_in: 48, moved_out: 48 }
+}
+
+test "writing that's deleted from all its places at once is cut once" {
+  var desk = Desk([("1.md", a), ("2.md", b)])
+  desk.save([("1.md", a + d + c + d), ("2.md", b + d)])
+  desk.now += each(0h, 2h)
+  desk.save_in_each_order([("1.md", a), ("2.md", b)])
+  expect desk.today() == Tally { fresh: 70, cut: 70, moved_in: 68, moved_out: 68 }
+}
+
+test "a revision that's made in two copies at once is counted once" {
+  var desk = Desk([("1.md", a + c), ("2.md", a + c)])
+  revised = a.replace("抽烟", "") + c2 + d
+  desk.save([("1.md", revised), ("2.md", revised)])
+  expect desk.today()
+    == Tally { fresh: 34, revised: 1, replaced: 1, cut: 2, moved_in: 35, moved_out: 3 }
+}
+
+test "a line that was moved out of a copy is cut along with its original" {
+  var desk = Desk([("1.md", a + s + b)])
+  desk.save([("2.md", a + s + b)])
+  desk.save([("2.md", a + b)])
+  desk.save([("1.md", "")])
+  expect desk.today() == Tally { cut: 7, moved_in: 92, moved_out: 92 }
+}
+
 // A writer who copies lines about, and knows which were written and which are gone. Each line is
 // too long to be a stock phrase.
 type Copier { rng: random.Rng, desk: Desk, files: List<List<Text>> }
