@@ -375,8 +375,9 @@ test "what's written is fresh once and cut once, whichever copies are deleted" (
     var writer = Copier(Int(seed) * 10 + round)
     written = List.filled_by(1 + writer.rng.below(3), _ => compose(edit writer.rng))
     for line in written { writer.insert(0, [line]) }
-    for target in 1..file_count {
+    for _ in 0..3 {
       (start, end) = writer.stretch(0)
+      target = writer.rng.below(file_count)
       writer.insert(target, copy writer.files[0][start..end])
     }
 
@@ -388,9 +389,12 @@ test "what's written is fresh once and cut once, whichever copies are deleted" (
       cut = all - size_of(writer.lines())
       expect today == Tally { fresh: size_of(written), cut, moved_in, moved_out }
 
-      file = writer.rng.below(file_count)
-      (start, end) = writer.stretch(file)
-      writer.files[file].remove_range(start, end)
+      for _ in 0..1 + writer.rng.below(3) {
+        file = writer.rng.below(file_count)
+        (start, end) = writer.stretch(file)
+        writer.files[file].remove_range(start, end)
+      }
+
       writer.save()
     }
   }
