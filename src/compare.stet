@@ -121,6 +121,7 @@ fn trace_changes(
   after.retain((name, _) => changed.has(name))
   all.count_once(written.size, after)
   tracer.cut_after_all(all.pass_on_revisions())
+  tracer.find_repeated_cuts(chapters, edits.cut_starts)
 
   tally = Tally { ..tracer.tally, fresh: tracer.fresh(), cut: edits.removed() }
   (findings, recounts) = (copy tracer.findings, all.recounts())
@@ -170,6 +171,7 @@ fn only_moves(chapters: Chapters, changes: [Change]) -> Bool {
 type Edits {
   additions: List<Addition> = [],
   cuttings: List<Cutting> = [],
+  cut_starts: List<Size> = [],  // Where each cutting began in its chapter.
   shifts: Shifts = Map(),
   deleted: Set<Text> = Set(),
 }
@@ -208,6 +210,7 @@ fn find_edits(chapters: Chapters, first_id: Size, changes: [Change], now: Moment
 
       excerpt = Excerpt(name, versions[at].before, hunk.removed)
       edits.cuttings.push(Cutting { excerpt, at: now, missing: hunk.removed.size() })
+      edits.cut_starts.push(hunk.removed.start)
     }
   }
 

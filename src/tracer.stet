@@ -1,12 +1,13 @@
 // Works out where a save's added words came from, and where its removed words went. Each step
 // explains some of them, and what's left at the end is fresh writing and cuts.
-part tracer_moves, tracer_passages, tracer_lines, tracer_revisions
+part tracer_moves, tracer_passages, tracer_lines, tracer_revisions, tracer_repeats
 
 import ./align { Span, runs }
 import ./excerpts { Addition, Cutting, Excerpt, Fate, Finding }
 import ./ledger { Tally }
 import ./matcher { Link, Matcher, Scene, Side }
 import ./recent { Recent }
+import ./repeats { Stretch }
 import ./windows { Search, line_size, passage_size, resemble, sentence_size }
 import ./words { Prose, Word }
 import ./writings { Count, Counted, Piece, Shifts, Writing }
@@ -24,7 +25,7 @@ pub type Tracer {
   origins: List<List<Origin>>,  // For each word of each addition's excerpt.
   matcher: Matcher,  // Pairs the additions with the recent cuttings.
   scenes: List<Scene> = [],  // Those that the matcher found.
-  leftovers: Map<Size, List<Word>> = Map(),  // The words of some cuttings that are nowhere now.
+  leftovers: Map<Size, List<Span>> = Map(),  // The words of some cuttings that are nowhere now.
   counts: List<List<Count>>,  // For each addition, what's neither fresh nor back from a cutting.
   pub readonly tally: Tally = Tally {},
   pub readonly findings: List<Finding> = [],

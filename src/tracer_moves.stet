@@ -100,12 +100,13 @@ fn Tracer.find_originals_of(edit self, edit recent: Recent, has_new: Bool) {
 pub fn Tracer.cut_after_all(edit self, ids: [Size]) {
   for id in ids {
     @findings.push(Finding { cutting: id, count: 1, fate: :cut_after_all })
+    @missing[id] += 1
   }
 }
 
 // What's left of these cuttings is known to be somewhere else.
 pub fn Tracer.move_out(edit self, ids: [Size]) {
-  for id in ids { _ = @account_for(id, @missing[id], :moved) }
+  for id in ids { _ = @set_aside(id, @cutting(id).excerpt.core, :moved) }
 }
 
 fn Tracer.move(edit self, edit recent: Recent, link: Link) {

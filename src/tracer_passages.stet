@@ -182,9 +182,9 @@ pub fn Tracer.find_survivors(edit self, chapters: Map<Text, read Prose>) -> Set<
     forget_coincidences(edit origins, excerpt.core, _ => false)
     forget_overruns(edit origins, excerpt)
     gone = runs(excerpt.core, at => origins[at] is :unknown and @matcher.is_unpaired(id, at))
-      .flat_map(span => copy span.of(excerpt.words))
-    if id >= @earlier.size and @missing[id] > gone.size {
-      _ = @account_for(id, @missing[id] - gone.size, :moved)
+    survivors = @missing[id] - gone.sum(span => span.size())
+    if id >= @earlier.size and survivors > 0 {
+      _ = @account_for(id, survivors, :moved)
       survived.add(id)
     }
 

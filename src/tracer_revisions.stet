@@ -70,6 +70,7 @@ fn Tracer.count_revision(edit self, number: Size, span: Span, counted: Counted) 
 
 fn Tracer.resembles_leftovers(self, number: Size, span: Span, id: Size) -> Bool {
   text = span.of(@additions[number].excerpt.words)
-  if @leftovers.get(id) is some(gone) { return resemble(text, gone) }
-  resemble(text, @cutting(id).excerpt.core_words())
+  excerpt = @cutting(id).excerpt
+  gone = @leftovers.get(id) else return resemble(text, excerpt.core_words())
+  resemble(text, gone.flat_map(run => copy run.of(excerpt.words)))
 }

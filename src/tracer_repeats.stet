@@ -1,0 +1,33 @@
+// Text that was in several places. However many of them a save deletes it from, it's cut just once.
+part of tracer
+
+// Returns the words of one of this save's cuttings that haven't been found anywhere else.
+fn Tracer.gone(self, id: Size) -> List<Span> {
+  if @leftovers.get(id) is some(spans) { return spans }
+  core = @cutting(id).excerpt.core
+  if core.size() >= passage_size { return [] }
+  runs(core, at => @matcher.is_unpaired(id, at))
+}
+
+// `chapters` are as they were before the save, and `starts` has where each cutting began in its own.
+pub fn Tracer.find_repeated_cuts(edit self, chapters: Map<Text, Prose>, starts: [Size]) {
+  first = @earlier.size
+  if @missing[first..].all(count => count == 0) { return }
+
+  // Words that were replaced in one place aren't also cut in another.
+  gone = List.filled_by(@latest.size, at => @gone(first + at))
+  replaced = List.filled_by(gone.size, at => gone[at].sum(span => span.size()) - @missing[first + at])
+  var texts = Map<Text, read Prose>(), stretches = List<Stretch>(), ids = List<Size>()
+  for at in List.filled_by(gone.size, at => at).sorted_by(at => -replaced[at]) {
+    excerpt = @latest[at].excerpt
+    for span in gone[at] {
+      texts[excerpt.chapter] = chapters[excerpt.chapter]
+      stretches.push(Stretch { chapter: excerpt.chapter, span: span.shifted(starts[at] - excerpt.core.start) })
+      ids.push(first + at)
+    }
+  }
+
+  for repeat in repeats.find(texts, stretches, rest_counts: false) {
+    _ = @account_for(ids[repeat.part.stretch], repeat.part.span.size(), :moved)
+  }
+}
