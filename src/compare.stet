@@ -55,15 +55,15 @@ pub fn compare(
   }
 
   for change in changes {
-    if originals.has(change.name) and change.prose is some(prose) {
-      outcome.add_copy(change.name, prose, earlier.size, now)
+    if originals.get(change.name) is some(original) and change.prose is some(prose) {
+      outcome.add_copy(change.name, original, prose, earlier.size, now)
     }
   }
 
   outcome
 }
 
-fn Outcome.add_copy(edit self, name: Str, prose: Prose, save: Size, now: Moment) {
+fn Outcome.add_copy(edit self, name: Str, original: Str, prose: Prose, save: Size, now: Moment) {
   claim @tally.fresh == old @tally.fresh and @tally.revised == old @tally.revised
 
   span = Span { start: 0, end: prose.size() }
@@ -80,6 +80,7 @@ fn Outcome.add_copy(edit self, name: Str, prose: Prose, save: Size, now: Moment)
     save,
     counts: [Count { span, counted: :copied }],
     pieces: [Piece { span, place: Place { holder: :chapter(name), at: 0 } }],
+    twins: [Piece { span, place: Place { holder: :chapter(original), at: 0 } }],
   })
 }
 
@@ -114,6 +115,7 @@ fn trace_changes(
   recent.discard(tracer.find_survivors(after))
   tracer.find_lines()
   tracer.find_revisions()
+  recent.discard(tracer.find_twins(recent))
 
   latest = tracer.writings()
   var all = recent.with_latest(latest)

@@ -323,7 +323,7 @@ test "after any edits, the days balance and each recent word is where it's said 
     desk.now += 5m
     desk.save([("0", texts[0]), ("1", texts[1]), ("2", texts[2])])
     for writing in desk.book.writings {
-      for piece in writing.pieces {
+      for piece in writing.pieces + writing.twins {
         text = match piece.place.holder {
           :chapter(name) => desk.book.chapters[name].words[..]
           :cutting(id) => desk.book.cuttings[id].excerpt.words[..]

@@ -10,12 +10,15 @@ import ./windows { passage_size }
 import ./words { Prose, Word }
 import ./writings { Count, Counted, Piece, Place, Recount, Shifts, Writing }
 
-// The maps are keyed by position in `written`. `counted` has each word of the writings that this
+// The maps are keyed by position in `written`. `standing` has the words that some chapter still
+// has, in their own place or a twin's. `counted` has each word of the writings that this
 // save has counted again, and `arrived` says which saves put words in its cuttings. `displaced`
 // has a writing and a cutting for each word that has stopped being a revision of that cutting.
 pub type Recent {
   written: List<read Writing>,
   pieces: Map<Size, List<Piece>>,
+  twins: Map<Size, List<Piece>> = Map(),
+  standing: Map<Size, List<Span>> = Map(),
   counted: Map<Size, List<Counted?>> = Map(),
   arrived: Map<Size, List<(Span, Size)>> = Map(),
   displaced: List<(Size, Size)> = [],
@@ -35,10 +38,17 @@ pub fn Recent.new(written: [Writing], chapters: Chapters, shifts: Shifts, now: M
       recent.arrived.get_or_insert(id, []).push((piece.span_there(), writing.save))
     }
 
-    recent.pieces[number] = pieces
+    recent.place(number, pieces, writings.shifted(writing.twins, shifts))
   }
 
   recent
+}
+
+fn Recent.place(edit self, number: Size, take pieces: List<Piece>, take twins: List<Piece>) {
+  standing = (pieces + twins).filter(piece => piece.place.holder is :chapter(_))
+  @standing[number] = align.merged(standing.map(piece => piece.span))
+  @pieces[number] = pieces
+  @twins[number] = twins
 }
 
 // Looks for a writing from an older history, which didn't keep its place.
@@ -56,7 +66,13 @@ fn placed(writing: Writing, chapters: Chapters) -> List<Piece> {
 }
 
 pub fn Recent.follow(edit self, shifts: Shifts) {
-  for _, edit pieces in @pieces { pieces = writings.shifted(pieces, shifts) }
+  for number in @pieces.keys() {
+    @place(
+      number,
+      writings.shifted(@pieces[number], shifts),
+      writings.shifted(@twins[number], shifts),
+    )
+  }
 }
 
 // Returns the words that can be counted again, of the writings that have some new ones or else of
@@ -89,11 +105,7 @@ pub fn Recent.predates(self, cutting: Size, span: Span, number: Size) -> Bool {
 
 // Some of the words may have been touched up since.
 pub fn Recent.stands(self, number: Size, span: Span) -> Bool {
-  standing = @pieces[number].sum(piece => {
-    if piece.place.holder is :chapter(_) { piece.span.overlap(span) } else { 0 }
-  })
-
-  2 * standing > span.size()
+  2 * @standing[number].sum(part => part.overlap(span)) > span.size()
 }
 
 // Returns how each word of a writing's excerpt is counted, for the caller to change.
@@ -188,9 +200,10 @@ pub fn Recent.recounts(self) -> List<Recount> {
   for number, pieces in @pieces {
     writing = @written[number]
     counts = if @counted.get(number) is some(words) { counts_of(words) } else { writing.counts }
-    if pieces == writing.pieces and not @counted.has(number) { continue }
+    twins = @twins[number]
+    if pieces == writing.pieces and twins == writing.twins and not @counted.has(number) { continue }
     (was, now) = (writings.tally_of(writing.counts), writings.tally_of(counts))
-    found.push(Recount { writing: number, was, now, counts, pieces })
+    found.push(Recount { writing: number, was, now, counts, pieces, twins })
   }
 
   found

@@ -6,7 +6,7 @@ part of recent
 pub fn Recent.with_latest(take self, latest: [Writing]) -> Recent {
   var written = copy @written
   for writing in latest {
-    @pieces[written.size] = writing.pieces
+    @place(written.size, writing.pieces, [])
     written.push(writing)
   }
 
@@ -53,5 +53,33 @@ pub fn Recent.count_once(edit self, first: Size, chapters: Map<Text, read Prose>
     run = ranked[repeat.part.stretch].1
     span = repeat.part.span.shifted(run.count.span.start)
     for at in span.start..span.end { @count_as(run.number, at, :copied) }
+
+    part = repeat.original else continue
+    original = ranked[part.stretch].1
+    if not original.stretch.is_sought { continue }
+    at = run.stretch.span.start + repeat.part.span.start
+    place = Place { holder: :chapter(run.stretch.chapter), at }
+    @twins[original.number].push(Piece {
+      span: part.span.shifted(original.count.span.start),
+      place,
+    })
   }
+}
+
+// Returns the words of each cutting that still stand in another place of the same writing.
+pub fn Recent.still_standing(self) -> Map<Size, List<Span>> {
+  var found = Map<Size, List<Span>>()
+  for number, twins in @twins {
+    if twins.is_empty() { continue }
+    for piece in @pieces[number] + twins {
+      :cutting(id) = piece.place.holder else continue
+      for span in @standing[number] {
+        for part in writings.within([piece], span) {
+          found.get_or_insert(id, []).push(part.span_there())
+        }
+      }
+    }
+  }
+
+  found
 }

@@ -14,7 +14,7 @@ pub data Part { stretch: Size, span: Span }
 pub data Repeat { part: Part, original: Part? }
 
 // Returns the parts of the stretches that repeat an earlier one, or the same one's earlier words.
-// The rest of the chapters comes before them all if `rest_counts`, and is otherwise only context.
+// The rest of the chapters comes before them all if `rest_counts`, and otherwise after them.
 // The stretches mustn't overlap.
 pub fn find(
   chapters: Map<Text, read Prose>,
@@ -22,6 +22,7 @@ pub fn find(
   rest_counts: Bool,
 ) -> List<Repeat> {
   scroll = Scroll(chapters, stretches)
+  rest_rank = if rest_counts { -1 } else { stretches.size }
   var leaders = Leaders {}
   for (first, second) in scroll.twins(stretches) {
     for offset in 0..first.size() {
@@ -29,8 +30,7 @@ pub fn find(
       other = leaders.leader_of(second.start + offset)
       ranks = (scroll.stretch_at(one), scroll.stretch_at(other))
       if one == other or ranks is (none, none) { continue }
-      if not rest_counts and ranks is (none, _) | (_, none) { continue }
-      if (ranks.0 else -1, one) < (ranks.1 else -1, other) {
+      if (ranks.0 else rest_rank, one) < (ranks.1 else rest_rank, other) {
         leaders.next[other] = one
       } else {
         leaders.next[one] = other
@@ -40,7 +40,7 @@ pub fn find(
 
   var found = List<Repeat>()
   for at in leaders.next.keys().sorted() {
-    part = scroll.part_at(at) else panic("only a stretch's words follow others")
+    part = scroll.part_at(at) else continue
     repeat = Repeat { part, original: scroll.part_at(leaders.leader_of(at)) }
     if edit found.last() is some(last) and last.joined(repeat) is some(both) {
       last = both

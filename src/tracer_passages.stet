@@ -175,12 +175,12 @@ pub fn Tracer.find_survivors(edit self, chapters: Map<Text, read Prose>) -> Set<
   for number, id in ids {
     excerpt = @cutting(id).excerpt
     var origins = search.sources(number).map(found => copy_origin(found))
+    forget_overruns(edit origins, excerpt)
     for span in runs(excerpt.core, at => not @matcher.is_unpaired(id, at)) {
       origins[span.start..span.end].fill(:unknown)  // They don't vouch for their neighbors.
     }
 
     forget_coincidences(edit origins, excerpt.core, _ => false)
-    forget_overruns(edit origins, excerpt)
     gone = runs(excerpt.core, at => origins[at] is :unknown and @matcher.is_unpaired(id, at))
     survivors = @missing[id] - gone.sum(span => span.size())
     if id >= @earlier.size and survivors > 0 {

@@ -3,26 +3,47 @@ part of tracer
 
 // Returns the words of one of this save's cuttings that haven't been found anywhere else.
 fn Tracer.gone(self, id: Size) -> List<Span> {
-  if @leftovers.get(id) is some(spans) { return spans }
   core = @cutting(id).excerpt.core
-  if core.size() >= passage_size { return [] }
-  runs(core, at => @matcher.is_unpaired(id, at))
+  spans: List<Span> = if core.size() < passage_size { [core] } else { @leftovers.get(id) else [] }
+  spans.flat_map(span => runs(span, at => @matcher.is_unpaired(id, at)))
 }
 
-// `chapters` are as they were before the save, and `starts` has where each cutting began in its own.
+// Finds the removed lines whose twins still stand, though they're too short to have been found as
+// survivors. Returns the cuttings that had some.
+pub fn Tracer.find_twins(edit self, recent: Recent) -> Set<Size> {
+  var survived = Set<Size>()
+  for id, spans in recent.still_standing() {
+    if id < @earlier.size { continue }
+    var stands = List.filled(@cutting(id).excerpt.words.size, false)
+    for span in spans { stands[span.start..span.end].fill(true) }
+    for span in @gone(id).flat_map(gone => runs(gone, at => stands[at])) {
+      if span.size() >= line_size and @set_aside(id, span, :moved) > 0 { survived.add(id) }
+    }
+  }
+
+  survived
+}
+
+// `chapters` are as they were before the save, and `starts` has where each cutting began in its
+// own.
 pub fn Tracer.find_repeated_cuts(edit self, chapters: Map<Text, Prose>, starts: [Size]) {
   first = @earlier.size
   if @missing[first..].all(count => count == 0) { return }
 
   // Words that were replaced in one place aren't also cut in another.
   gone = List.filled_by(@latest.size, at => @gone(first + at))
-  replaced = List.filled_by(gone.size, at => gone[at].sum(span => span.size()) - @missing[first + at])
+  replaced =
+    List.filled_by(gone.size, at => gone[at].sum(span => span.size()) - @missing[first + at])
   var texts = Map<Text, read Prose>(), stretches = List<Stretch>(), ids = List<Size>()
   for at in List.filled_by(gone.size, at => at).sorted_by(at => -replaced[at]) {
     excerpt = @latest[at].excerpt
     for span in gone[at] {
       texts[excerpt.chapter] = chapters[excerpt.chapter]
-      stretches.push(Stretch { chapter: excerpt.chapter, span: span.shifted(starts[at] - excerpt.core.start) })
+      stretches.push(Stretch {
+        chapter: excerpt.chapter,
+        span: span.shifted(starts[at] - excerpt.core.start),
+      })
+
       ids.push(first + at)
     }
   }

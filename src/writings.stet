@@ -57,7 +57,8 @@ pub fn within(pieces: [Piece], span: Span) -> List<Piece> {
 }
 
 // An addition that the ledger's row `day` counted. A later save has a higher `save`. The spans are
-// positions in the excerpt, and leave out what was known from the start to have been moved.
+// positions in the excerpt, and leave out what was known from the start to have been moved. `twins`
+// has the other places where the same words were counted with them, or that a file was copied from.
 pub data Writing {
   excerpt: Excerpt,
   at: Moment,
@@ -65,6 +66,7 @@ pub data Writing {
   save: Size,
   counts: List<Count>,
   pieces: List<Piece>,
+  twins: List<Piece> = [],
 }
 
 pub fn Writing.is_recent(self, now: Moment) -> Bool { excerpts.is_within_reach(@at, now) }
@@ -78,12 +80,19 @@ pub fn Writing.is_worth_following(self) -> Bool {
   @excerpt.core.size() >= line_size or @copied() > 0
 }
 
-// A writing's new counts and pieces. `writing` is its position in the book, and its day has `now`
+// A writing's new counts and places. `writing` is its position in the book, and its day has `now`
 // in place of `was`.
-pub data Recount { writing: Size, was: Tally, now: Tally, counts: List<Count>, pieces: List<Piece> }
+pub data Recount {
+  writing: Size,
+  was: Tally,
+  now: Tally,
+  counts: List<Count>,
+  pieces: List<Piece>,
+  twins: List<Piece> = [],
+}
 
 pub fn Writing.apply(edit self, recount: Recount) {
-  (@counts, @pieces) = (recount.counts, recount.pieces)
+  (@counts, @pieces, @twins) = (recount.counts, recount.pieces, recount.twins)
 }
 
 // Where the words of each holder have gone, in their old order. Any that are left out haven't.
