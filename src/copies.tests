@@ -322,6 +322,20 @@ test "a line that was moved out of a copy is cut along with its original" {
   expect desk.today() == Tally { cut: 7, moved_in: 92, moved_out: 92 }
 }
 
+test "a new line is fresh once, though each of its places is amid copied lines" {
+  var desk = Desk([("1.md", a + b)])
+  desk.save_in_each_order([("2.md", a + t + b), ("3.md", a + t + b + d)])
+  expect desk.today() == Tally { fresh: 47, moved_in: 183 }
+}
+
+test "writing stays fresh after it's deleted along with a copy, and then the original goes" {
+  var desk = Desk([("1.md", b + c)])
+  desk.save([("2.md", d + b + a + c)])
+  desk.save([("2.md", c)])
+  desk.save([("1.md", "")])
+  expect desk.today() == Tally { fresh: 75, cut: 119, moved_in: 80, moved_out: 80 }
+}
+
 // A writer who copies lines about, and knows which were written and which are gone. Each line is
 // too long to be a stock phrase.
 type Copier { rng: random.Rng, desk: Desk, files: List<List<Text>> }

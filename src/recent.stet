@@ -4,7 +4,7 @@ part recent_repeats
 import ./align { Span }
 import ./compare { Chapters }
 import ./excerpts { Excerpt }
-import ./matcher { Link, Side }
+import ./matcher { Link, Scene, Side, Spot }
 import ./repeats { Stretch }
 import ./windows { passage_size }
 import ./words { Prose, Word }
@@ -98,14 +98,24 @@ pub fn Recent.is_original(self, link: Link) -> Bool {
 pub fn Recent.is_older(self, link: Link) -> Bool { @predates(link.cutting, link.was, link.arrival) }
 
 // Returns whether all these words of a cutting stood before the writing was added.
-pub fn Recent.predates(self, cutting: Size, span: Span, number: Size) -> Bool {
+fn Recent.predates(self, cutting: Size, span: Span, number: Size) -> Bool {
   spans = @arrived.get(cutting) else return true
   not spans.any(((part, by)) => by >= @written[number].save and part.overlap(span) > 0)
 }
 
 // Some of the words may have been touched up since.
 pub fn Recent.stands(self, number: Size, span: Span) -> Bool {
-  2 * @standing[number].sum(part => part.overlap(span)) > span.size()
+  2 * @missing_from(number, span) < span.size()
+}
+
+fn Recent.missing_from(self, number: Size, span: Span) -> Size {
+  span.size() - @standing[number].sum(part => part.overlap(span))
+}
+
+// A writing can't revise words that weren't there before it, and nor can a passage that's gone.
+pub fn Recent.may_revise(self, scene: Scene, spot: Spot) -> Bool {
+  spot.was.all(span => @predates(scene.cutting, span, scene.arrival))
+    and spot.now.all(span => @missing_from(scene.arrival, span) < passage_size)
 }
 
 // Returns how each word of a writing's excerpt is counted, for the caller to change.

@@ -57,12 +57,17 @@ pub fn Recent.count_once(edit self, first: Size, chapters: Map<Text, read Prose>
     part = repeat.original else continue
     original = ranked[part.stretch].1
     if not original.stretch.is_sought { continue }
+    twin = part.span.shifted(original.count.span.start)
+
+    // Whole lines are only a touch-up because they're amid a copy, and the copy may be of them.
+    excerpt = @written[original.number].excerpt
+    if original.count.counted is :touch_up and excerpt.lines_around(twin) == twin {
+      @words_of(original.number)[twin.start..twin.end].fill(:fresh)
+    }
+
     at = run.stretch.span.start + repeat.part.span.start
     place = Place { holder: :chapter(run.stretch.chapter), at }
-    @twins[original.number].push(Piece {
-      span: part.span.shifted(original.count.span.start),
-      place,
-    })
+    @twins[original.number].push(Piece { span: twin, place })
   }
 }
 

@@ -79,8 +79,7 @@ fn Tracer.find_originals_of(edit self, edit recent: Recent, has_new: Bool) {
 
   for scene in scenes {
     for spot in scene.spots {
-      // A writing can't be a revision of words that weren't there before it.
-      if not spot.was.all(span => recent.predates(scene.cutting, span, scene.arrival)) { continue }
+      if not recent.may_revise(scene, spot) { continue }
       changed = positions(spot.now).filter(at => recent.is_new(scene.arrival, at))
       count = @replace_in(scene.cutting, spot.was, changed.size)
       for rank, at in changed {
