@@ -154,8 +154,9 @@ test "a deleted passage that's put back in two places is restored once" {
 }
 
 test "a line after a copy is all fresh, though it begins as the one after the original does" {
-  var desk = Desk([("1.md", "{b}林晚{c}")])
-  desk.save([("2.md", "{b}林晚{d}")])
+  name = each("林晚", "林晚，")
+  var desk = Desk([("1.md", b + name + c)])
+  desk.save([("2.md", b + name + d)])
   expect desk.today() == Tally { fresh: 36, moved_in: 44 }
 }
 
@@ -168,8 +169,9 @@ test "a word that's put into a line's first name is fresh, though a copy lines u
 
 test "a revision isn't taken for a move because a copy ends up before the same name" {
   var desk = Desk([("1.md", "{a}林晚说{b}"), ("2.md", "林晚{c}")])
-  desk.save_in_each_order([("1.md", "{a}老船夫{b}"), ("2.md", "{a}林晚{c}")])
-  expect desk.today() == Tally { revised: 3, replaced: 3, moved_in: 41 }
+  (revised, size) = each(("老船夫", 3), ("苏晴说", 2))
+  desk.save_in_each_order([("1.md", a + revised + b), ("2.md", "{a}林晚{c}")])
+  expect desk.today() == Tally { revised: size, replaced: size, moved_in: 41 }
 }
 
 test "an exact copy of a revised chapter is all moved in, and either file can be deleted" {

@@ -1,6 +1,6 @@
 // The pieces of text that a save adds or removes.
 import ./align { Span }
-import ./windows { passage_size }
+import ./windows { line_size, passage_size }
 import ./words { Prose, Word }
 import ./writings { Place }
 
@@ -68,6 +68,13 @@ pub fn Excerpt.whole_clauses(self, span: Span) -> Span {
   after = @pauses.partition_point(at => at <= span.end)
   if first >= after { return Span { start: span.start, end: span.start } }
   Span { start: @pauses[first], end: @pauses[after - 1] }
+}
+
+// Returns the core with up to three more words of its line on either side.
+pub fn Excerpt.core_in_line(self) -> [Word] {
+  start = @breaks.last_where(at => at <= @core.start) else 0
+  end = @breaks.first_where(at => at >= @core.end) else @words.size
+  @words[max(start, @core.start - (line_size - 1))..min(end, @core.end + (line_size - 1))]
 }
 
 pub fn Excerpt.core_words(self) -> [Word] { @core.of(@words) }

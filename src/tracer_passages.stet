@@ -73,10 +73,9 @@ fn Tracer.forget_borders(self, edit origins: List<Origin>, excerpt: Excerpt, cop
     span = Span { start, end: start + size }
     start = span.end
     :cutting(id) = origins[span.start] else continue
-    cut = @cutting(id).excerpt.core_words()
-    if id >= @earlier.size
-        and cut.size < passage_size
-        and align.find(span.of(excerpt.words), cut) is none {
+    cut = @cutting(id).excerpt
+    if id < @earlier.size or cut.core.size() >= passage_size { continue }
+    if align.find(span.of(excerpt.words), cut.core_in_line()) is none {
       for at in span.start..span.end { origins[at] = copies[at] }
     }
   }
@@ -103,9 +102,7 @@ fn forget_coincidences(edit origins: List<Origin>, core: Span, has_clause: fn(Sp
 fn forget_overruns(edit origins: List<Origin>, excerpt: Excerpt) {
   for line in excerpt.split_at_breaks(excerpt.core) {
     [seen] = runs(line, at => origins[at] is not :unknown) else continue
-    if seen != line and seen.size() < line_size and excerpt.whole_clauses(seen).size() == 0 {
-      origins[seen.start..seen.end].fill(:unknown)
-    }
+    if seen != line and seen.size() < line_size { origins[seen.start..seen.end].fill(:unknown) }
   }
 }
 
