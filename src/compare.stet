@@ -112,10 +112,11 @@ fn trace_changes(
   tracer.find_originals(edit recent)
   tracer.move_out(spares)
   var after = chapters_after(chapters, changes)
-  recent.discard(tracer.find_survivors(after))
+  tracer.find_survivors(after)
   tracer.find_lines()
   tracer.find_revisions()
-  recent.discard(tracer.find_twins(recent))
+  tracer.find_twins(recent)
+  recent.discard(tracer.moved_out())
 
   latest = tracer.writings()
   var all = recent.with_latest(latest)

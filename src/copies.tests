@@ -338,6 +338,16 @@ test "writing stays fresh after it's deleted along with a copy, and then the ori
   expect desk.today() == Tally { fresh: 75, cut: 119, moved_in: 80, moved_out: 80 }
 }
 
+test "a line is cut from its last place, after its copy was taken for moved to an earlier one" {
+  var desk = Desk([("1.md", a + b + c)])
+  desk.save([("2.md", a + b)])
+  desk.save([("3.md", b + d)])
+  desk.save([("2.md", a)])
+  desk.save([("3.md", d)])
+  desk.save([("1.md", c)])
+  expect desk.today() == Tally { fresh: 34, cut: 44, moved_in: 129, moved_out: 129 }
+}
+
 // A writer who copies lines about, and knows which were written and which are gone. Each line is
 // too long to be a stock phrase.
 type Copier { rng: random.Rng, desk: Desk, files: List<List<Text>> }
@@ -397,8 +407,9 @@ test "what's written is fresh once and cut once, whichever copies are deleted" (
       writer.insert(target, copy writer.files[0][start..end])
     }
 
-    // A line of up to 30 words that's only in one place may be a touch-up of the copy around it.
-    lines = writer.files.flat_map(file => copy file)
+    // A line of up to 30 words that's only in one place, or one file and its copies, may be a
+    // touch-up.
+    lines = Set.of(writer.files).keys().flat_map(file => copy file)
     if written.any(line => size_of([line]) <= 30 and lines.count(other => other == line) == 1) {
       continue
     }

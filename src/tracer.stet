@@ -65,6 +65,12 @@ pub fn Tracer.fresh(self) -> Size {
   fresh
 }
 
+// Returns this save's cuttings that have been moved out, at least in part.
+pub fn Tracer.moved_out(self) -> Set<Size> {
+  ids = @findings.filter(finding => finding.fate is :moved).map(finding => finding.cutting)
+  Set.of(ids.filter(id => id >= @earlier.size))
+}
+
 // Explains up to `most` of a cutting's missing words, and returns how many that was.
 fn Tracer.account_for(edit self, id: Size, most: Size, fate: Fate, span: Span? = none) -> Size {
   count = min(most, @missing[id])

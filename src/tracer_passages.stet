@@ -159,14 +159,14 @@ fn Tracer.count_passage(edit self, number: Size, span: Span, copies: [Origin]) {
 
 // Finds the removed passages that are still in the manuscript, as when a scene was pasted into one
 // chapter before it was deleted from another. It also notes what's really gone, of this save's
-// cuttings and of those that it has brought back in part. Returns the cuttings that had survivors.
-pub fn Tracer.find_survivors(edit self, chapters: Map<Text, read Prose>) -> Set<Size> {
+// cuttings and of those that it has brought back in part.
+pub fn Tracer.find_survivors(edit self, chapters: Map<Text, read Prose>) {
   var touched = Set.of(@findings.map(finding => finding.cutting))
   for id in @earlier.size..@missing.size { touched.add(id) }
   ids = touched.keys()
     .filter(id => @missing[id] > 0 and @cutting(id).excerpt.core.size() >= passage_size)
 
-  var search = Search(passage_size), survived = Set<Size>()
+  var search = Search(passage_size)
   for id in ids { search.add(@cutting(id).excerpt.words) }
   for _, prose in chapters { search.look_in(prose.words, 0) }
   for number, id in ids {
@@ -180,13 +180,7 @@ pub fn Tracer.find_survivors(edit self, chapters: Map<Text, read Prose>) -> Set<
     forget_coincidences(edit origins, excerpt.core, _ => false)
     gone = runs(excerpt.core, at => origins[at] is :unknown and @matcher.is_unpaired(id, at))
     survivors = @missing[id] - gone.sum(span => span.size())
-    if id >= @earlier.size and survivors > 0 {
-      _ = @account_for(id, survivors, :moved)
-      survived.add(id)
-    }
-
+    if id >= @earlier.size and survivors > 0 { _ = @account_for(id, survivors, :moved) }
     @leftovers[id] = gone
   }
-
-  survived
 }

@@ -9,19 +9,16 @@ fn Tracer.gone(self, id: Size) -> List<Span> {
 }
 
 // Finds the removed lines whose twins still stand, though they're too short to have been found as
-// survivors. Returns the cuttings that had some.
-pub fn Tracer.find_twins(edit self, recent: Recent) -> Set<Size> {
-  var survived = Set<Size>()
+// survivors.
+pub fn Tracer.find_twins(edit self, recent: Recent) {
   for id, spans in recent.still_standing() {
     if id < @earlier.size { continue }
     var stands = List.filled(@cutting(id).excerpt.words.size, false)
-    for span in spans { stands[span.start..span.end].fill(true) }
+    for span in align.merged(spans) { stands[span.start..span.end].fill(span.size() >= line_size) }
     for span in @gone(id).flat_map(gone => runs(gone, at => stands[at])) {
-      if span.size() >= line_size and @set_aside(id, span, :moved) > 0 { survived.add(id) }
+      _ = @set_aside(id, span, :moved)
     }
   }
-
-  survived
 }
 
 // `chapters` are as they were before the save, and `starts` has where each cutting began in its
