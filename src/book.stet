@@ -48,6 +48,16 @@ pub data Save { change: Change, modified: Moment? = none }
 // the day that its file was written, so what was done while nobody was watching isn't all put on
 // today. No two may have the same name.
 pub fn Book.count(edit self, take saves: List<Save>, local: zone.Zone, now: Moment) -> List<Entry> {
+  // Where two pastes could answer to one cut, the first does. That mustn't go by the files' names.
+  saves.sort_by(save => {
+    change = save.change
+    (
+      change.prose is none,
+      change.prose?.words[..] else [],
+      @chapters.get(change.name)?.words[..] else [],
+    )
+  })
+
   // A deletion has no time, and a renamed file keeps its old one. Those go with the latest save.
   times = saves.map(save => {
     if save.modified is some(at) and @counted_at < at <= now { some(at) } else { none }

@@ -348,6 +348,14 @@ test "a line is cut from its last place, after its copy was taken for moved to a
   expect desk.today() == Tally { fresh: 34, cut: 44, moved_in: 129, moved_out: 129 }
 }
 
+test "a line that's moved to two places is counted the same, whichever is found first" {
+  var desk = Desk([("1.md", a + t), ("2.md", b)])
+  var other = copy desk
+  desk.save([("1.md", a), ("2.md", b + t + d), ("3.md", t + c)])
+  other.save([("3.md", t + c), ("2.md", b + t + d), ("1.md", a)])
+  expect desk.book.cuttings == other.book.cuttings and desk.book.writings == other.book.writings
+}
+
 // A writer who copies lines about, and knows which were written and which are gone. Each line is
 // too long to be a stock phrase.
 type Copier { rng: random.Rng, desk: Desk, files: List<List<Text>> }
