@@ -356,6 +356,30 @@ test "a line that's moved to two places is counted the same, whichever is found 
   expect desk.book.cuttings == other.book.cuttings and desk.book.writings == other.book.writings
 }
 
+test "a chapter that's revised, copied and added to the next day has each word counted once" {
+  (revised, size) = each((c2, 1), (c.replace("少年", "姑娘"), 2))
+  var desk = Desk([("1.md", a + c)])
+  start = desk.now
+  saves = [
+    save_of("1.md", a + revised + d + b, start + 24h),
+    save_of("published/1.md", a + revised + d, start + 1h),
+  ]
+  _ = desk.book.count(saves, zone.Zone.new_utc(), start + 25h)
+  counted: List<Tally> = [Tally { fresh: 34 }, Tally { fresh: 44, revised: size, replaced: size }]
+  expect desk.without_moves() == counted
+
+  desk.now += 25h
+  desk.save([("published/1.md", "")])
+  expect desk.without_moves() == counted
+}
+
+test "a word that's revised isn't revised again when its chapter is copied over the old copy" {
+  var desk = Desk([("1.md", a + c), ("published/1.md", a + c)])
+  desk.save([("1.md", a + c2)])
+  desk.save([("published/1.md", a + c2)])
+  expect desk.today() == Tally { revised: 1, replaced: 1, cut: 1, moved_in: 1 }
+}
+
 // A writer who copies lines about, and knows which were written and which are gone. Each line is
 // too long to be a stock phrase.
 type Copier { rng: random.Rng, desk: Desk, files: List<List<Text>> }
@@ -380,14 +404,16 @@ fn Copier.new(seed: Int) -> Copier {
   Copier { rng, desk: Desk([("0", first), ("1", second)]), files }
 }
 
-// The files that have changed are found in any order.
-fn Copier.save(edit self) {
+// The files that have changed are found in any order. Each was written on one of the next `days`.
+fn Copier.save(edit self, days: Int = 1) {
   var texts = List.filled_by(file_count, at => ("{at}", @files[at].join("")))
   @rng.shuffle(edit texts)
   texts.retain(
     ((name, text)) => (@desk.book.chapters.get(name) else words.Prose {}) != words.read(text)
   )
-  @desk.save(texts.map(file => (file.0[..], file.1[..])))
+  saves = texts.map(((name, text)) => save_of(name, text, @desk.now + 1m + 24h * @rng.below(days)))
+  @desk.now += 1m + 24h * (days - 1)
+  _ = @desk.book.count(saves, zone.Zone.new_utc(), @desk.now)
 }
 
 fn Copier.insert(edit self, file: Size, lines: [Text]) {
@@ -463,6 +489,12 @@ fn Copier.revise(edit self, file: Size, spots: Size) {
   @insert(file, [line])
 }
 
+fn Copier.total(self) -> Tally {
+  var total = Tally {}
+  for tally in @desk.without_moves() { total = total.plus(tally) }
+  total
+}
+
 test "copying any lines of a revised chapter only adds to what's moved" (seed: u32) {
   for round in 0..10 {
     var writer = Copier(Int(seed) * 10 + round)
@@ -479,12 +511,12 @@ test "copying any lines of a revised chapter only adds to what's moved" (seed: u
       if size_of(lines) >= 20 { writer.insert(target, lines) }
     }
 
-    writer.save()
-    expect writer.desk.without_moves() == control.desk.without_moves()
+    writer.save(days: 1 + round % 3)
+    expect writer.total() == control.total()
     for target in 1..file_count {
       writer.files[target] = control.files[target]
       writer.save()
-      expect writer.desk.without_moves() == control.desk.without_moves()
+      expect writer.total() == control.total()
     }
   }
 }
