@@ -72,9 +72,10 @@ pub fn Book.count(edit self, take saves: List<Save>, local: zone.Zone, now: Mome
   for index, change in take all { days.get_or_insert(dates[index], []).push(change) }
 
   var entries = List<Entry>()
+  number = @cuttings.size  // Every addition leaves a cutting, so the next count has more.
   for date in days.keys().sorted() {
     changes = days.swap_remove(date) else panic("it's one of the keys")
-    outcome = compare.compare(@chapters, @cuttings, @writings, changes, now)
+    outcome = compare.compare(@chapters, @cuttings, @writings, changes, number, now)
     entry = Entry { at: now, date, changes, outcome }
     @apply(entry)
     entries.push(entry)

@@ -27,13 +27,14 @@ pub data Outcome {
 
 pub Outcome is Bytes { recounts as "retractions" }
 
-// `earlier` is all the cuttings so far, and `written` the recent additions. No two changes may
-// have the same name.
+// `earlier` is all the cuttings so far, and `written` the recent additions. `save` numbers the
+// count, which may be made a day at a time. No two changes may have the same name.
 pub fn compare(
   chapters: Chapters,
   earlier: [Cutting],
   written: [Writing],
   changes: [Change],
+  save: Size,
   now: Moment,
 ) -> Outcome {
   // A save that leaves the manuscript with the same words, in whatever files and order, is never
@@ -45,18 +46,18 @@ pub fn compare(
   // A copy of a file is left out, so that the rest is counted just as it would be without it.
   originals = copies.find_new(chapters, earlier, changes)
   if originals.is_empty() {
-    return trace_changes(chapters, earlier, written, changes, now)
+    return trace_changes(chapters, earlier, written, changes, save, now)
   }
 
   others = changes.filter(change => not originals.has(change.name))
-  var outcome = trace_changes(chapters, earlier, written, others, now)
+  var outcome = trace_changes(chapters, earlier, written, others, save, now)
   if outcome.tally.fresh + outcome.tally.revised > 0 and only_moves(chapters, changes) {
-    return trace_changes(chapters, earlier, written, changes, now)
+    return trace_changes(chapters, earlier, written, changes, save, now)
   }
 
   for change in changes {
     if originals.get(change.name) is some(original) and change.prose is some(prose) {
-      outcome.add_copy(change.name, original, prose, earlier.size, now)
+      outcome.add_copy(change.name, original, prose, save, now)
     }
   }
 
@@ -89,6 +90,7 @@ fn trace_changes(
   earlier: [Cutting],
   written: [Writing],
   changes: [Change],
+  save: Size,
   now: Moment,
 ) -> Outcome {
   claim if is_permutation(old_words(chapters, changes), new_words(changes)) {
@@ -106,23 +108,21 @@ fn trace_changes(
   }
 
   tracer.find_whole_scraps()
-  tracer.find_passages(chapters)
+  tracer.find_passages(chapters, writings.places_added(written, save))
   tracer.find_whole_scraps()  // Again, for those that were pasted beside a passage.
   tracer.find_touch_ups()
   tracer.find_originals(edit recent)
   tracer.move_out(spares)
-  var after = chapters_after(chapters, changes)
+  after = chapters_after(chapters, changes)
   tracer.find_survivors(after)
   tracer.find_lines()
   tracer.find_revisions()
   tracer.find_twins(recent)
   recent.discard(tracer.moved_out())
 
-  latest = tracer.writings()
+  latest = tracer.writings(save)
   var all = recent.with_latest(latest)
-  changed = Set.of(changes.map(change => change.name))
-  after.retain((name, _) => changed.has(name))
-  all.count_once(written.size, after)
+  all.count_once(save, written.size, after, copies.changed_and_twins(after, changes))
   tracer.cut_after_all(all.pass_on_revisions())
   tracer.find_repeated_cuts(chapters, edits.cut_starts)
 

@@ -41,6 +41,13 @@ fn same_as(chapters: Map<Text, read Prose>, wanted: Set<Text>) -> List<List<Text
   groups.values().filter(names => names.size > 1 and names.any(name => wanted.has(name)))
 }
 
+// Returns the chapters that a save changed, and those that it left with the same words as one.
+pub fn changed_and_twins(after: Map<Text, read Prose>, changes: [Change]) -> Set<Text> {
+  var names = Set.of(changes.map(change => change.name).filter(name => after.has(name)))
+  for twins in same_as(after, names) { names.extend(twins) }
+  names
+}
+
 // `dates` has the day of each change. A copy can't be counted before its chapter has those words.
 pub fn postpone(
   chapters: Chapters,

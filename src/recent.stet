@@ -209,7 +209,7 @@ pub fn Recent.recounts(self) -> List<Recount> {
   var found = List<Recount>()
   for number, pieces in @pieces {
     writing = @written[number]
-    counts = if @counted.get(number) is some(words) { counts_of(words) } else { writing.counts }
+    counts = @counts(number)
     twins = @twins[number]
     if pieces == writing.pieces and twins == writing.twins and not @counted.has(number) { continue }
     (was, now) = (writings.tally_of(writing.counts), writings.tally_of(counts))
@@ -217,6 +217,10 @@ pub fn Recent.recounts(self) -> List<Recount> {
   }
 
   found
+}
+
+fn Recent.counts(self, number: Size) -> List<Count> {
+  if @counted.get(number) is some(words) { counts_of(words) } else { @written[number].counts }
 }
 
 fn counts_of(words: [Counted?]) -> List<Count> {

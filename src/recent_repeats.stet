@@ -16,58 +16,82 @@ pub fn Recent.with_latest(take self, latest: [Writing]) -> Recent {
 // Some words of a writing that were counted alike, and where they are.
 type Run { number: Size, count: Count, stretch: Stretch }
 
-// Counts each new word of the writings from `first` on just once. `chapters` has their chapters.
-pub fn Recent.count_once(edit self, first: Size, chapters: Map<Text, read Prose>) {
-  var ranked = List<((Int, Bool, Int, Int), Run)>()
-  for number in first..@written.size {
-    writing = @written[number]
-    has_copy = writing.copied() > 0
-    for count in writing.counts {
-      // An edit in place knows what it replaced. A copy of it can only guess.
-      (tier, kind) = match count.counted {
-        :revision(_) if not has_copy => (0, 0)
-        :copied | :discarded(_) | :moved => (1, 0)
-        :revision(_) => (1, 1)
-        :fresh => (1, 2)
-        :touch_up => (2, 0)
-        :restored => (3, 0)
-      }
+// Of the places that have the same words, the one with the lowest rank keeps its count.
+data Rank { tier: Int, day: Int, has_copy: Bool, kind: Int, order: Int }
+Rank is Ordered
 
-      for piece in writings.within(writing.pieces, count.span) {
+// An edit in place knows what it replaced, and a copy of it can only guess. Failing that, the words
+// were written on the earliest day, and where nothing was copied along with them.
+fn Recent.rank(self, number: Size, counted: Counted, has_copy: Bool, is_latest: Bool) -> Rank {
+  (tier, kind) = match counted {
+    :revision(_) if not has_copy => (0, 0)
+    :copied if is_latest => (1, 0)  // Its words are old ones.
+    :revision(_) => (1, 1)
+    :fresh => (1, 2)
+    :touch_up => (2, 0)
+    :restored => (3, 0)
+    :copied | :discarded(_) | :moved => (4, 0)  // It may be a copy of any of the others.
+  }
+
+  day = if is_latest { Int.max_value() } else { @written[number].day }
+  Rank { tier, day, has_copy, kind, order: -number }
+}
+
+// Returns all that one count has added, in order of rank. The latest additions begin at `first`.
+fn Recent.runs(self, save: Size, first: Size) -> List<Run> {
+  var ranked = List<(Rank, Run)>()
+  for number, pieces in @pieces {
+    if @written[number].save != save { continue }
+    has_copy = @written[number].copied() > 0
+    for count in @counts(number) {
+      rank = @rank(number, count.counted, has_copy, is_latest: number >= first)
+      is_sought = count.counted.is_new() or count.counted is :restored
+      for piece in writings.within(pieces, count.span) {
         :chapter(chapter) = piece.place.holder else continue
-        stretch = Stretch {
-          chapter,
-          span: piece.span_there(),
-          is_sought: count.counted is not :copied,
-        }
-
-        run = Run { number, count: Count { ..count, span: piece.span }, stretch }
-        ranked.push(((tier, has_copy, kind, -number), run))
+        stretch = Stretch { chapter, span: piece.span_there(), is_sought }
+        ranked.push((rank, Run { number, count: Count { ..count, span: piece.span }, stretch }))
       }
     }
   }
 
-  if not ranked.any(((_, run)) => run.stretch.is_sought) { return }
   ranked.sort_by(((rank, _)) => rank)
-  for repeat in repeats.find(chapters, ranked.map(((_, run)) => run.stretch), rest_counts: true) {
-    run = ranked[repeat.part.stretch].1
+  ranked.map(((_, run)) => run)
+}
+
+// Counts each word that this count has added just once. They may also repeat the `others` of the
+// chapters, which are as they are after the save.
+pub fn Recent.count_once(
+  edit self,
+  save: Size,
+  first: Size,
+  chapters: Map<Text, read Prose>,
+  take others: Set<Text>,
+) {
+  runs = @runs(save, first)
+  if not runs.any(run => run.stretch.is_sought) { return }
+  for run in runs { others.add(run.stretch.chapter) }
+  var searched = copy chapters
+  searched.retain((name, _) => others.has(name))
+  for repeat in repeats.find(searched, runs.map(run => run.stretch), rest_counts: true) {
+    run = runs[repeat.part.stretch]
+    if run.count.counted is :moved | :discarded(_) { continue }
     span = repeat.part.span.shifted(run.count.span.start)
     for at in span.start..span.end { @count_as(run.number, at, :copied) }
-
-    part = repeat.original else continue
-    original = ranked[part.stretch].1
-    if not original.stretch.is_sought { continue }
-    twin = part.span.shifted(original.count.span.start)
-
-    // Whole lines are only a touch-up because they're amid a copy, and the copy may be of them.
-    excerpt = @written[original.number].excerpt
-    if original.count.counted is :touch_up and excerpt.lines_around(twin) == twin {
-      @words_of(original.number)[twin.start..twin.end].fill(:fresh)
+    if repeat.original is some(part) and runs[part.stretch].stretch.is_sought {
+      at = run.stretch.span.start + repeat.part.span.start
+      @add_twin(runs[part.stretch], part.span, Place { holder: :chapter(run.stretch.chapter), at })
     }
+  }
+}
 
-    at = run.stretch.span.start + repeat.part.span.start
-    place = Place { holder: :chapter(run.stretch.chapter), at }
-    @twins[original.number].push(Piece { span: twin, place })
+// Some words of a run, counted from its start, are in another place too.
+fn Recent.add_twin(edit self, run: Run, part: Span, place: Place) {
+  span = part.shifted(run.count.span.start)
+  @twins[run.number].push(Piece { span, place })
+
+  // Whole lines are only a touch-up because they're amid a copy, and the copy may be of them.
+  if run.count.counted is :touch_up and @written[run.number].excerpt.lines_around(span) == span {
+    @words_of(run.number)[span.start..span.end].fill(:fresh)
   }
 }
 

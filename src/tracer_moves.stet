@@ -166,7 +166,7 @@ pub fn Tracer.arrivals(self) -> Shifts {
 
 // Returns the additions that a later save may show to have been pasted. It tries the last one
 // first, so those that have no copied words go there, and next the one that has the most.
-pub fn Tracer.writings(self) -> List<Writing> {
+pub fn Tracer.writings(self, save: Size) -> List<Writing> {
   var moved = Map<Size, List<Span>>(), found = List<Writing>()
   for link in @matcher.links {
     if @is_move(link.cutting, @additions[link.arrival].excerpt) {
@@ -181,7 +181,7 @@ pub fn Tracer.writings(self) -> List<Writing> {
       .map(span => Piece { span, place: addition.place_of(span) })
     counts = @counts[number] + @untraced(number).map(span => Count { span, counted: :fresh })
     if pieces.is_empty() and counts.is_empty() { continue }
-    found.push(Writing { excerpt, at: @now, save: @earlier.size, counts, pieces })
+    found.push(Writing { excerpt, at: @now, save, counts, pieces })
   }
 
   found.sort_by(writing => (writing.copied() == 0, writing.copied()))

@@ -1,8 +1,9 @@
 // Passages, which are long enough to be recognized by their windows wherever and whenever they are.
 part of tracer
 
-// Finds the added passages that were ever cut, or that are already in the manuscript.
-pub fn Tracer.find_passages(edit self, chapters: Map<Text, Prose>) {
+// Finds the added passages that were ever cut, or that are already in the manuscript. That leaves
+// out the `hidden` words, which this count has added for an earlier day and may only be a copy.
+pub fn Tracer.find_passages(edit self, chapters: Map<Text, Prose>, hidden: Map<Text, List<Span>>) {
   var search = Search(passage_size)
   for addition in @additions { search.add(addition.excerpt.words) }
   ids = @likeliest_cuttings()
@@ -11,8 +12,12 @@ pub fn Tracer.find_passages(edit self, chapters: Map<Text, Prose>) {
 
   search.start_over()
   var source = 0
-  for _, prose in chapters {
-    search.look_in(prose.words, source)
+  for name, prose in chapters {
+    whole = Span { start: 0, end: prose.size() }
+    for span in whole.without(hidden.get(name) else []) {
+      search.look_in(span.of(prose.words), source)
+    }
+
     source += 1
   }
 

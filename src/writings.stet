@@ -56,7 +56,7 @@ pub fn within(pieces: [Piece], span: Span) -> List<Piece> {
   })
 }
 
-// An addition that the ledger's row `day` counted. A later save has a higher `save`. The spans are
+// An addition that the ledger's row `day` counted. A later count has a higher `save`. The spans are
 // positions in the excerpt, and leave out what was known from the start to have been moved. `twins`
 // has the other places where the same words were counted with them, or that a file was copied from.
 pub data Writing {
@@ -78,6 +78,21 @@ pub fn Writing.copied(self) -> Size {
 // A few words can't be recognized as a paste. But a copy mustn't be taken for its own original.
 pub fn Writing.is_worth_following(self) -> Bool {
   @excerpt.core.size() >= line_size or @copied() > 0
+}
+
+// Returns where the words that one count added are in each chapter, in order.
+pub fn places_added(written: [Writing], save: Size) -> Map<Text, List<Span>> {
+  var places = Map<Text, List<Span>>()
+  for writing in written {
+    if writing.save != save { continue }
+    for piece in writing.pieces {
+      :chapter(name) = piece.place.holder else continue
+      places.get_or_insert(name, []).push(piece.span_there())
+    }
+  }
+
+  for _, edit spans in places { spans = align.merged(spans) }
+  places
 }
 
 // A writing's new counts and places. `writing` is its position in the book, and its day has `now`
