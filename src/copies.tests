@@ -380,6 +380,29 @@ test "a word that's revised isn't revised again when its chapter is copied over 
   expect desk.today() == Tally { revised: 1, replaced: 1, cut: 1, moved_in: 1 }
 }
 
+test "a chapter's cut isn't lost when it's deleted with its copy, and a part is kept" {
+  var desk = Desk([("1.md", a + b + c)])
+  desk.save([("2.md", a + b + c)])
+  desk.save([("1.md", ""), ("2.md", ""), ("3.md", b + c2)])
+  expect desk.without_moves() == [Tally { revised: 1, replaced: 1, cut: 41 }]
+}
+
+test "a copy can be renamed and touched up while its chapter is edited" {
+  var desk = Desk([("1.md", a + c), ("published/1.md", a + c)])
+  desk.save([("1.md", ""), ("2.md", a + c2), ("published/1.md", a + c + d)])
+  expect desk.without_moves() == [Tally { fresh: 34, revised: 1, replaced: 1 }]
+}
+
+test "a copy's revised words don't become fresh when their chapter is deleted" {
+  var desk = Desk([("1.md", "{b}林晚{c}")])
+  start = desk.now
+  saves = [save_of("1.md", b + d + c, start + 24h), save_of("2.md", b + d, start + 1h)]
+  _ = desk.book.count(saves, zone.Zone.new_utc(), start + 25h)
+  desk.now += 25h
+  desk.save([("1.md", "")])
+  expect desk.without_moves() == [Tally { fresh: 32 }, Tally { revised: 2, replaced: 2, cut: 36 }]
+}
+
 // A writer who copies lines about, and knows which were written and which are gone. Each line is
 // too long to be a stock phrase.
 type Copier { rng: random.Rng, desk: Desk, files: List<List<Text>> }
@@ -513,6 +536,13 @@ test "copying any lines of a revised chapter only adds to what's moved" (seed: u
 
     writer.save(days: 1 + round % 3)
     expect writer.total() == control.total()
+
+    var abandoned = copy writer
+    abandoned.files[0] = []
+    abandoned.save()
+    (kept, counted) = (abandoned.total(), control.total())
+    expect kept == Tally { ..counted, cut: kept.cut }
+
     for target in 1..file_count {
       writer.files[target] = control.files[target]
       writer.save()
@@ -556,5 +586,26 @@ test "whatever else is saved, a copy of a file only adds to what's moved" (seed:
     writer.files[deleted] = []
     writer.save()
     expect writer.desk.without_moves() == control.desk.without_moves()
+  }
+}
+
+test "a copy of a file can be deleted in a save that changes its chapter" (seed: u32) {
+  for round in 0..10 {
+    var control = Copier(Int(seed) * 10 + round)
+    var writer = copy control
+    writer.files[3] = writer.files[0]
+    writer.save()
+    writer.desk.now += 2h * (round % 2)
+
+    for _ in 0..1 + control.rng.below(3) { control.meddle() }
+
+    // Otherwise the copy may be what was moved or renamed.
+    has_new_file = not control.files[2].is_empty() and not control.files[0].is_empty()
+    if control.files[0] == writer.files[0] or has_new_file { continue }
+
+    writer.files = control.files
+    control.save()
+    writer.save()
+    expect writer.total() == control.total()
   }
 }
