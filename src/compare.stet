@@ -1,7 +1,7 @@
 // Compares a save with the manuscript as it was.
 import bytes { Bytes }
 import ./align { Hunk, Span }
-import ./copies
+import ./copies { Twins }
 import ./excerpts { Addition, Cutting, Excerpt, Finding }
 import ./ledger { Tally }
 import ./lines
@@ -98,9 +98,11 @@ fn trace_changes(
   }
 
   var edits = find_edits(chapters, earlier.size, changes, now)
-  spares = edits.delete_newest_twins(chapters, written, earlier.size)
+  groups = copies.find_twins(chapters, changes, Set.of(edits.deleted.keys()), written)
+  for twins in groups { edits.delete_newest(twins, chapters) }
   var tracer = Tracer(earlier, edits.cuttings, edits.additions, now)
   var recent = Recent(written, chapters, edits.shifts, now)
+  tracer.move_out(edits.cuttings_of(groups.filter(twins => not twins.may_have_moved)))
   tracer.find_moves()
   recent.follow(tracer.arrivals())
   if only_moves(chapters, changes) {
@@ -111,6 +113,8 @@ fn trace_changes(
   tracer.find_passages(chapters, writings.places_added(written, save))
   tracer.find_whole_scraps()  // Again, for those that were pasted beside a passage.
   tracer.find_touch_ups()
+  spares = edits.cuttings_of(groups)
+  recent.discard(Set.of(spares))
   tracer.find_originals(edit recent)
   tracer.move_out(spares)
   after = chapters_after(chapters, changes)
@@ -170,13 +174,13 @@ fn only_moves(chapters: Chapters, changes: [Change]) -> Bool {
   before.size == after.size and before.sorted() == after.sorted()
 }
 
-// `deleted` has the files that are gone, and weren't just renamed.
+// `deleted` has the files that are gone and weren't just renamed, each with its cutting.
 type Edits {
   additions: List<Addition> = [],
   cuttings: List<Cutting> = [],
   cut_starts: List<Size> = [],  // Where each cutting began in its chapter.
   shifts: Shifts = Map(),
-  deleted: Set<Text> = Set(),
+  deleted: Map<Text, Size> = Map(),
 }
 
 fn Edits.added(self) -> Int { @additions.sum(addition => addition.excerpt.core.size()) }
@@ -201,7 +205,9 @@ fn find_edits(chapters: Chapters, first_id: Size, changes: [Change], now: Moment
     if not renames.sources.has(at) {
       size = versions[at].before.size()
       edits.shifts[:chapter(name)] = shifts_of(name, size, hunks, first_id + edits.cuttings.size)
-      if changes[at].prose is none and size > 0 { edits.deleted.add(name) }
+      if changes[at].prose is none and size > 0 {
+        edits.deleted[name] = first_id + edits.cuttings.size
+      }
     }
 
     for hunk in hunks {
@@ -226,28 +232,18 @@ fn find_edits(chapters: Chapters, first_id: Size, changes: [Change], now: Moment
 }
 
 // Whichever of two files with the same words is deleted, it's taken to be the copy, and the other
-// to be the original. Returns the cuttings of such files.
-fn Edits.delete_newest_twins(
-  edit self,
-  chapters: Chapters,
-  written: [Writing],
-  first_id: Size,
-) -> List<Size> {
-  var spares = Set<Text>(), ids = List<Size>()
-  for twins in copies.find_twins(chapters, @deleted, written) {
-    spares.extend(twins.spares)
-    shifts = (twins.kept + twins.spares).map(name => {
-      writings.shifted(shifts_of(name, chapters[name].size(), [], 0), @shifts)
-    })
+// to be the original.
+fn Edits.delete_newest(edit self, twins: Twins, chapters: Chapters) {
+  shifts = (twins.kept + twins.spares).map(name => {
+    writings.shifted(shifts_of(name, chapters[name].size(), [], 0), @shifts)
+  })
 
-    for at, name in twins.oldest_first { @shifts[:chapter(name)] = shifts[at] }
-  }
+  for at, name in twins.oldest_first { @shifts[:chapter(name)] = shifts[at] }
+}
 
-  for at, cutting in @cuttings {
-    if spares.has(cutting.excerpt.chapter) { ids.push(first_id + at) }
-  }
-
-  ids
+// Returns the cuttings of the spare files.
+fn Edits.cuttings_of(self, groups: [Twins]) -> List<Size> {
+  groups.flat_map(twins => twins.spares.map(name => @deleted[name]))
 }
 
 // Returns where the `size` words of an old version went. The hunks' cuttings begin at `first_id`,

@@ -81,19 +81,34 @@ fn find_renamed(chapters: Chapters, changes: [Change]) -> Set<Text> {
 
 // Chapters that had the same words before a save, which deleted the `spares` among them. If it
 // deleted them all, one is among the `kept`, and is cut as usual. `oldest_first` has them all.
-pub data Twins { kept: List<Text>, spares: List<Text>, oldest_first: List<Text> }
+// `may_have_moved` says whether the save's additions may have come from the spares. They'd
+// otherwise take the place of what a kept chapter lost.
+pub data Twins {
+  kept: List<Text>,
+  spares: List<Text>,
+  oldest_first: List<Text>,
+  may_have_moved: Bool,
+}
 
 // `deleted` has the files that are gone, and weren't just renamed.
-pub fn find_twins(chapters: Chapters, deleted: Set<Text>, written: [Writing]) -> List<Twins> {
+pub fn find_twins(
+  chapters: Chapters,
+  changes: [Change],
+  deleted: Set<Text>,
+  written: [Writing],
+) -> List<Twins> {
   var found = List<Twins>()
   if deleted.is_empty() { return found }
+  changed = Set.of(changes.map(change => change.name))
+  has_new_file = changed.any(name => not chapters.has(name))
   for names in same_as(compare.chapters_after(chapters, []), deleted) {
     oldest_first =
       names.sorted_by(name => (arrival_of(name, chapters[name].size(), written), deleted.has(name)))
     var kept = oldest_first.filter(name => not deleted.has(name))
     var spares = oldest_first.filter(name => deleted.has(name))
+    may_have_moved = kept.any(name => has_new_file or not changed.has(name))
     if kept.is_empty() { kept.push(spares.remove(0)) }
-    found.push(Twins { kept, spares, oldest_first })
+    found.push(Twins { kept, spares, oldest_first, may_have_moved })
   }
 
   found

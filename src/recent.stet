@@ -235,11 +235,17 @@ fn counts_of(words: [Counted?]) -> List<Count> {
 }
 
 // New writing beside a paste can begin as the original's neighbor did, and be taken for more of the
-// copy. Counts such words as fresh.
+// copy. Counts such words as fresh, unless that neighbor is no older than they are.
 pub fn Recent.free_overrun(edit self, link: Link) {
   excerpt = @written[link.arrival].excerpt
-  edit words = @words_of(link.arrival)
   for (start, step) in [(link.now.end, 1), (link.now.start - 1, -1)] {
+    neighbor = start + link.was.start - link.now.start
+    if neighbor >= 0
+        and not @predates(link.cutting, Span { start: neighbor, end: neighbor + 1 }, link.arrival) {
+      continue
+    }
+
+    edit words = @words_of(link.arrival)
     var at = start
     while words.get(at) is some(some(:copied)) { at += step }
     span = if step > 0 { Span { start, end: at } } else { Span { start: at + 1, end: start + 1 } }
