@@ -301,7 +301,13 @@ fn babble(edit rng: random.Rng, vocabulary: Int) -> List<Char> {
 }
 
 test "after any edits, the days balance and each recent word is where it's said to be" (seed: u32) {
-  var rng = random.new(Int(seed)), desk = Desk([]), files = List.filled(3, List<Char>())
+  check_any_edits(seed)
+}
+
+test "a match that's only in the text around an addition is passed over" { check_any_edits(359) }
+
+fn check_any_edits(seed: Int) {
+  var rng = random.new(seed), desk = Desk([]), files = List.filled(3, List<Char>())
   var clipboard = List<Char>()
   vocabulary = [2, 6, 500][rng.below(3)]
   for _ in 0..80 {

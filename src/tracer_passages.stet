@@ -92,6 +92,7 @@ fn Tracer.forget_borders(self, edit origins: List<Origin>, excerpt: Excerpt, cop
 // the same name.
 fn forget_coincidences(edit origins: List<Origin>, core: Span, has_clause: fn(Span) -> Bool) {
   for run in runs(Span { start: 0, end: origins.size }, at => origins[at] is not :unknown) {
+    if run.overlap(core) == 0 { continue }
     span = Span { start: max(run.start, core.start), end: min(run.end, core.end) }
     is_copy = origins[span.start..span.end].all(origin => origin is :copy_of(_))
     has_cutting = origins[span.start..span.end].any(origin => origin is :cutting(_))
