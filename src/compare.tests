@@ -1,7 +1,8 @@
 // A writer does random things to a manuscript, and knows what was really written. The lines are
 // kept as text, so the expected figures owe nothing to the code that's tested.
 import random
-import ./desk { Desk }
+import zone
+import ./desk { Desk, save_of }
 
 type Line { text: Text, size: Int }
 type Files = List<List<Line>>
@@ -301,12 +302,18 @@ fn babble(edit rng: random.Rng, vocabulary: Int) -> List<Char> {
 }
 
 test "after any edits, the days balance and each recent word is where it's said to be" (seed: u32) {
-  check_any_edits(seed)
+  check_any_edits(seed, has_copies: false)
 }
 
-test "a match that's only in the text around an addition is passed over" { check_any_edits(359) }
+test "and so after files are copied and deleted too, and days pass uncounted" (seed: u32) {
+  check_any_edits(seed, has_copies: true)
+}
 
-fn check_any_edits(seed: Int) {
+test "a match that's only in the text around an addition is passed over" {
+  check_any_edits(359, has_copies: false)
+}
+
+fn check_any_edits(seed: Int, has_copies: Bool) {
   var rng = random.new(seed), desk = Desk([]), files = List.filled(3, List<Char>())
   var clipboard = List<Char>()
   vocabulary = [2, 6, 500][rng.below(3)]
@@ -322,12 +329,20 @@ fn check_any_edits(seed: Int) {
     if rng.chance(0.7) { file.extend(inserted) }
     file.extend(tail)
     if rng.chance(0.1) { files.swap(0, number) }
+    if has_copies and rng.chance(0.1) { files[rng.below(files.size)] = files[number] }
+    if has_copies and rng.chance(0.1) { files[rng.below(files.size)].clear() }
     if rng.chance(0.3) { continue }
 
     // The book panics if a save's figures, or a correction to earlier ones, don't add up.
     texts = files.map(characters => characters.map(c => "{c}").join(""))
-    desk.now += 5m
-    desk.save([("0", texts[0]), ("1", texts[1]), ("2", texts[2])])
+    has_gap = has_copies and rng.chance(0.1)
+    saves = List.filled_by(files.size, at => {
+      day = if has_gap { rng.below(3) } else { 0 }
+      save_of("{at}", texts[at], desk.now + 1m + 24h * day)
+    })
+
+    desk.now += if has_gap { 49h } else { 6m }
+    _ = desk.book.count(saves, zone.Zone.new_utc(), desk.now)
     for writing in desk.book.writings {
       for piece in writing.pieces + writing.twins {
         text = match piece.place.holder {
