@@ -100,3 +100,14 @@ test "and a move that it has half of can be finished" {
   desk.save([("2.md", a)])
   expect desk.today() == Tally { cut: 36, moved_in: 11, moved_out: 11 }
 }
+
+// The second release wrote this, just after drafts/2.md was added to and copied to 2.md.
+const second_history: [u8] = embed "samples/second.history"
+
+test "a history from the second release opens, and keeps its writing when a copy is deleted" {
+  io.save("history", second_history)
+  found = loaded()
+  var desk = Desk { now: found.counted_at, book: found }
+  desk.save([(each("drafts/2.md", "2.md"), "")])
+  expect desk.today() == Tally { fresh: 70, moved_in: 114, moved_out: 114 }
+}

@@ -166,3 +166,20 @@ test "a cut is still recognized after the watcher is killed or loses power" with
     expect figures("count book").contains("Moved     1,500 in, 1,500 out")
   })
 }
+
+test "a chapter is written, copied and deleted, with the watcher on or off" with scenarios {
+  with_book(() => {
+    _ = figures("count book")
+    is_watched = each(false, true)
+    _watch = if is_watched { some(start_command("watch book")) } else { none }
+    command = if is_watched { "show book" } else { "count book" }
+    wait(5s)
+    for name in ["book/2.md", "book/已发布/2.md"] { write_file(name, second + passage(4, 2772)) }
+    wait(5s)
+    expect figures(command).starts_with("Fresh     2,772 ")
+    remove_file(each("book/2.md", "book/已发布/2.md"))
+    wait(5s)
+    printed = figures(command)
+    expect printed.starts_with("Fresh     2,772 ") and printed.contains("5,272 in, 5,272 out")
+  })
+}

@@ -3,6 +3,7 @@
 import itertools
 import os
 import random
+import shutil
 import subprocess
 import time
 
@@ -79,3 +80,21 @@ save("refrain", refrain)
 count("one line, written over and over", "Cut       0")
 os.remove("book/refrain.txt")
 count("deleting that", "Cut       250,000")
+
+# A new book is revised, copied and thrown away.
+shutil.rmtree("book")
+os.mkdir("book")
+for number, paragraphs in enumerate(book):
+    save(number, paragraphs)
+count("another first look", "Fresh     0 ")
+
+for number, paragraphs in enumerate(book):
+    revised = [text.replace("苏晴", "林晚", 1) for text in paragraphs]
+    save(number, revised)
+    save(f"copy of {number}", revised[number % 2 :])
+revision = ["Fresh     0 ", "Revised   120,080 in place of 120,080", "Cut       0"]
+count("revising every chapter, and copying all or most of it", *revision)
+
+for number in range(CHAPTERS):
+    os.remove(f"book/copy of {number}.txt")
+count("deleting the copies", *revision)
