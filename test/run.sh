@@ -76,6 +76,13 @@ start_watcher
 expect_line 'Fresh     19 of 20'
 expect_line 'Length    31 + 38 added - 19 removed = 50'
 
+# `show` has a count before the watcher has finished writing it, which is when it prints its line.
+for _ in $(seq 200); do
+  if grep -qF 'fresh 19,' log; then break; fi
+  sleep 0.1
+done
+grep -qF 'fresh 19,' log
+
 # Moving the whole folder ends the watcher, and isn't a cut.
 mv book moved
 status=0
