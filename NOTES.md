@@ -7,7 +7,7 @@ None.
 1. Moving my text, or splitting or renaming my chapters, adds nothing to my fresh count, whichever half of a move is saved first, and whatever else is in the same save.
 2. Putting back text that I deleted adds nothing to my fresh count.
 3. Each day's additions minus its removals are exactly the change in my manuscript's length.
-4. What I really wrote is counted once, even if the watcher was off, was killed or lost power.
+4. What I really wrote is counted once, however often I copy it and whichever copies I delete, and even if the watcher was off, was killed or lost power.
 5. The reserve never promises a day that my finished, unpublished chapters can't fill.
 6. The program never changes my manuscript.
 
@@ -24,11 +24,20 @@ None.
 **Moves and restoring**
 - Text that's pasted elsewhere within an hour of being cut is moved, and its cut is withdrawn, even from the day before. Later, or back in the same place, it's restored, and the cut stands.
 - Whole lines of four words or more that only change places add nothing fresh, revised or cut, whatever else is written in that save.
-- A copy of text that's in the manuscript counts as moved in, and deleting either one as moved out.
 - Ten words in a row are recognized for ever. But amid new writing, fewer than 20 that only repeat the manuscript are a stock phrase, and are fresh.
 - A shorter line is recognized for an hour after its cut, and after that if it's put back in its place or added by itself.
 - A line whose paste is saved first is fresh until its cut is saved, and then follows README.md's rule. A sentence within a paragraph is moved that way too, if it was pasted by itself or is deleted by itself. Either may correct the day before.
 - Three words or fewer are recognized only by themselves, after their cut is saved, and then within the hour or in their old place. They do move along with a longer neighbor.
+
+**Copies**
+- A copy of text that's in the manuscript counts as moved in, and deleting either one as moved out. Deleting it from all its places in one count cuts it once.
+- Writing that's first counted in several places is the same text if 20 words in a row are, or ten that are all that was written at one of them. A shorter line or a stock phrase is fresh at each.
+- Where the places' files have different days, fresh words go to the earliest, and a revision to the one where it was made. A copy of a whole file counts for no earlier day than its chapter.
+- For an hour, any four words or more of such writing, or of a copied file, are moved out of one place while another stands. After that it takes a passage, or the whole file.
+- Deleting either of two files with the same words is deleting the newer. So it corrects only the pastes that were made after the copy.
+- A file that's renamed isn't a new file, even if it has a copy. Nor is a new file a copy if that would make fresh writing of a save that only moves words.
+- A file that's copied over an older copy of itself has its new words moved in. The wording that only the older copy still had is cut.
+- Up to 30 new words inside a copied passage are a revision in place of nothing, until the original is deleted. Whole lines that are written in several places at once are fresh.
 
 **Revision**
 - New words in the place of old ones are revision, up to the number replaced at that spot. The rest are fresh, and so is an insertion that replaces nothing. The deletion may be saved up to an hour earlier.

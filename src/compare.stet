@@ -51,6 +51,8 @@ pub fn compare(
 
   others = changes.filter(change => not originals.has(change.name))
   var outcome = trace_changes(chapters, earlier, written, others, save, now)
+
+  // Unless it's where some words were moved to, and the rest would look like writing without them.
   if outcome.tally.fresh + outcome.tally.revised > 0 and only_moves(chapters, changes) {
     return trace_changes(chapters, earlier, written, changes, save, now)
   }
@@ -64,6 +66,7 @@ pub fn compare(
   outcome
 }
 
+// Like any addition, a copy leaves an empty cutting, and is followed for an hour.
 fn Outcome.add_copy(edit self, name: Str, original: Str, prose: Prose, save: Size, now: Moment) {
   claim @tally.fresh == old @tally.fresh and @tally.revised == old @tally.revised
 
@@ -85,6 +88,7 @@ fn Outcome.add_copy(edit self, name: Str, original: Str, prose: Prose, save: Siz
   })
 }
 
+// Like `compare`, but takes no file for a copy.
 fn trace_changes(
   chapters: Chapters,
   earlier: [Cutting],
