@@ -32,6 +32,18 @@ pub fn Span.overlap(self, other: Span) -> Size {
   max(min(@end, other.end) - max(@start, other.start), 0)
 }
 
+// Returns whether each of its positions is in one of these spans.
+pub fn Span.covered_by(self, others: [Span]) -> List<Bool> {
+  var is_covered = List.filled(@size(), false)
+  for other in others {
+    if @overlap(other) > 0 {
+      is_covered[max(other.start - @start, 0)..][..@overlap(other)].fill(true)
+    }
+  }
+
+  is_covered
+}
+
 // Returns the same positions in order, as spans that don't touch.
 pub fn merged(spans: [Span]) -> List<Span> {
   var found = List<Span>()
@@ -123,6 +135,7 @@ pub fn common_end<T: Equal>(first: [T], second: [T]) -> Size {
   size
 }
 
+// Returns where these words first come in the text.
 pub fn find(text: [Word], part: [Word]) -> Size? {
   for at in 0..text.size - part.size + 1 {
     if text[at..at + part.size] == part { return at }

@@ -103,6 +103,11 @@ fn Recent.predates(self, cutting: Size, span: Span, number: Size) -> Bool {
   not spans.any(((part, by)) => by >= @written[number].save and part.overlap(span) > 0)
 }
 
+fn Recent.arrived_since(self, cutting: Size, number: Size) -> List<Span> {
+  spans = @arrived.get(cutting) else return []
+  spans.filter(((_, by)) => by >= @written[number].save).map(((span, _)) => span)
+}
+
 // Some of the words may have been touched up since.
 pub fn Recent.stands(self, number: Size, span: Span) -> Bool {
   2 * @missing_from(number, span) < span.size()
@@ -163,11 +168,11 @@ pub type Role =
 // run on from old words into new ones.
 pub fn Recent.by_role(edit self, link: Link) -> List<(Link, Role)> {
   words = copy link.now.of(@words_of(link.arrival))
-  is_older = @is_older(link)
+  is_recent = link.was.covered_by(@arrived_since(link.cutting, link.arrival))
+  stands = link.now.covered_by(@standing[link.arrival])
   roles = List.filled_by(words.size, at => {
-    word = link.inset(at, words.size - at - 1)
-    if not is_older and not @is_older(word) {
-      return if @stands(word.arrival, word.now) { Role.spare } else { Role.last }
+    if is_recent[at] {
+      return if stands[at] { Role.spare } else { Role.last }
     }
 
     if words[at] is some(:discarded(id)) { Role.abandoned(id) } else { Role.original }

@@ -13,8 +13,8 @@ fn Tracer.gone(self, id: Size) -> List<Span> {
 pub fn Tracer.find_twins(edit self, recent: Recent) {
   for id, spans in recent.still_standing() {
     if id < @earlier.size { continue }
-    var stands = List.filled(@cutting(id).excerpt.words.size, false)
-    for span in align.merged(spans) { stands[span.start..span.end].fill(span.size() >= line_size) }
+    whole = Span { start: 0, end: @cutting(id).excerpt.words.size }
+    stands = whole.covered_by(align.merged(spans).filter(span => span.size() >= line_size))
     for span in @gone(id).flat_map(gone => runs(gone, at => stands[at])) {
       _ = @set_aside(id, span, :moved)
     }
