@@ -35,7 +35,7 @@ None.
 - Where the places' files have different days, fresh words go to the earliest, and a revision to the one where it was made. A copy of a whole file counts for no earlier day than its chapter.
 - For an hour, any four words or more of such writing, or of a copied file, are moved out of one place while another stands. After that it takes a passage, or the whole file.
 - Deleting either of two files with the same words is deleting the newer. So it corrects only the pastes that were made after the copy.
-- A file that's renamed isn't a new file, even if it has a copy. Nor is a new file a copy if that would make fresh writing of a save that only moves words.
+- A file that's renamed isn't a new file, even if it has a copy. Nor is a new file a copy in a count that only moves words.
 - A file that's copied over an older copy of itself has its new words moved in. The wording that only the older copy still had is cut.
 - Up to 30 new words inside a copied passage are a revision in place of nothing, until the original is deleted. Whole lines that are written in several places at once are fresh.
 
@@ -48,7 +48,7 @@ None.
 
 **Saves**
 - Constant autosaves put off a count by a minute at most. The watcher also looks once a minute unprompted.
-- A save counts for the day of its file's time, so writing done while the watcher was off isn't put on today. Deletions and renames go with the latest such save, or else with today.
+- A save counts for the day of its file's time, so writing done while the watcher was off isn't put on today. Deletions and renames go with the latest such save, or else with today. So does all of a count that only moves words.
 - If the date steps back by one, the later day stays open.
 - A chapter stays as it was last counted while it can't be read, isn't UTF-8, or is open for writing and was written in the last minute. Counting won't begin with such a chapter, which would later look fresh.
 - Symbolic links inside the manuscript aren't followed.

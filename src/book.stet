@@ -1,12 +1,15 @@
 // All that's known about a manuscript: its words, the text that has left it, and the daily figures.
+part book_proofs
+
 import bytes { Bytes }
 import time
 import zone
-import ./compare { Change, Chapters, Outcome }
+import ./compare { Change, Chapters, Outcome, has_same_words, is_all_moved }
 import ./copies
 import ./excerpts { Cutting, Finding }
-import ./ledger { Ledger, Tally }
+import ./ledger { Day, Ledger, Tally, differ_only_in_moves }
 import ./plan { Plan }
+import ./words { Word }
 import ./writings { Recount, Writing }
 
 // `counted_at` is when the last save was noticed.
@@ -48,6 +51,11 @@ pub data Save { change: Change, modified: Moment? = none }
 // the day that its file was written, so what was done while nobody was watching isn't all put on
 // today. No two may have the same name.
 pub fn Book.count(edit self, take saves: List<Save>, local: zone.Zone, now: Moment) -> List<Entry> {
+  // Saves that only move words leave every day's fresh, revised, restored and cut as they were.
+  claim if has_same_words(old @chapters, (old saves).map(save => save.change)) {
+    differ_only_in_moves(old @ledger.days, @ledger.days)
+  }
+
   // Where two pastes could answer to one cut, the first does. That mustn't go by the files' names.
   saves.sort_by(save => {
     change = save.change
@@ -66,27 +74,55 @@ pub fn Book.count(edit self, take saves: List<Save>, local: zone.Zone, now: Mome
   latest = times.filter_map(at => at).max() else now
 
   var dates = times.map(at => @plan.date_of(at else latest, local))
-  var all = List<Change>(), days = Map<time.Date, List<Change>>()
+  var all = List<Change>()
+  spec sorted = saves
   for save in take saves { all.push(take save.change) }
-  copies.postpone(@chapters, @cuttings, all, edit dates)
-  for index, change in take all { days.get_or_insert(dates[index], []).push(change) }
+  prove all == sorted.map(save => save.change)
+  proof same_words_in_any_order(@chapters, old saves, sorted)
 
-  var entries = List<Entry>()
+  copies.postpone(@chapters, @cuttings, all, edit dates)
   number = @cuttings.size  // Every addition leaves a cutting, so the next count has more.
+
+  // Taken a day at a time, the two halves of a move could look like writing and a cut.
+  last = dates.max() else return []
+  if dates.all(date => date == last) or compare.only_moves(@chapters, all) {
+    return [@count_day(last, all, number, now)]
+  }
+
+  var days = Map<time.Date, List<Change>>(), entries = List<Entry>()
+  for index, change in take all { days.get_or_insert(dates[index], []).push(change) }
   for date in days.keys().sorted() {
     changes = days.swap_remove(date) else panic("it's one of the keys")
-    outcome = compare.compare(@chapters, @cuttings, @writings, changes, number, now)
-    entry = Entry { at: now, date, changes, outcome }
-    @apply(entry)
-    entries.push(entry)
+    entries.push(@count_day(date, changes, number, now))
   }
 
   entries
 }
 
+fn Book.count_day(
+  edit self,
+  date: time.Date,
+  take changes: List<Change>,
+  number: Size,
+  now: Moment,
+) -> Entry {
+  claim if has_same_words(old @chapters, old changes) {
+    differ_only_in_moves(old @ledger.days, @ledger.days)
+  }
+
+  outcome = compare.compare(@chapters, @cuttings, @writings, changes, number, now)
+  entry = Entry { at: now, date, changes, outcome }
+  @apply(entry)
+  entry
+}
+
 // Panics if the entry's figures don't match the change in the chapters, so call this before the
 // entry is saved.
 pub fn Book.apply(edit self, entry: Entry) {
+  claim if is_all_moved(entry.outcome, old @cuttings.size) {
+    differ_only_in_moves(old @ledger.days, @ledger.days)
+  }
+
   for change in entry.changes {
     if change.prose is some(prose) {
       @chapters[change.name] = prose
@@ -100,33 +136,58 @@ pub fn Book.apply(edit self, entry: Entry) {
   }
 
   day = @ledger.days.size - 1
-  for cutting in entry.outcome.cuttings { @cuttings.push(Cutting { ..cutting, day }) }
-  for finding in entry.outcome.findings { @account_for(finding) }
-  for recount in entry.outcome.recounts { @recount(recount) }
+  spec first = @cuttings.size
+  for cutting in entry.outcome.cuttings {
+    invariant @cuttings.size >= first and @cuttings[first..].all(new => new.day == day)
+
+    @cuttings.push(Cutting { ..cutting, day })
+  }
+
+  @account_for(entry.outcome.findings)
+  @recount(entry.outcome.recounts)
   @writings.retain(writing => writing.is_recent(entry.at))
   for writing in entry.outcome.writings { @writings.push(Writing { ..writing, day }) }
   @counted_at = entry.at
 }
 
-fn Book.recount(edit self, recount: Recount) {
-  edit writing = @writings[recount.writing]
-  writing.apply(recount)
-  @ledger.recount(writing.day, recount.was, recount.now) catch _ {
-    panic("more words were counted again than were added")
+fn Book.recount(edit self, recounts: [Recount]) {
+  claim if recounts.all(recount => recount.was == recount.now) { @ledger.days == old @ledger.days }
+
+  for recount in recounts {
+    edit writing = @writings[recount.writing]
+    writing.apply(recount)
+    @ledger.recount(writing.day, recount.was, recount.now) catch _ {
+      panic("more words were counted again than were added")
+    }
   }
 }
 
-fn Book.account_for(edit self, finding: Finding) {
-  edit cutting = @cuttings[finding.cutting]
-  count = finding.count
-  cutting.missing += if finding.fate is :cut_after_all { count } else { -count }
-  if finding.span is some(span) { cutting.found.push(span) }
-  match finding.fate {
-    :moved => @ledger.withdraw_cut(cutting.day, count, 0)
-    :replaced => @ledger.withdraw_cut(cutting.day, 0, count)
-    :restored => {}  // It really was cut, for a while.
-    :cut_after_all => @ledger.recount(cutting.day, Tally { replaced: count }, Tally { cut: count })
-  } catch _ {
-    panic("more words came back than were cut")
+fn Book.account_for(edit self, findings: [Finding]) {
+  spec before = old @ledger.days
+  spec all_moved = were_moved_on(before.size - 1, findings, old @cuttings)
+  claim if all_moved {
+    has_less_cut(before, @ledger.days, findings.sum(finding => finding.count))
+  }
+
+  for at, finding in findings {
+    invariant @cuttings.size == (old @cuttings).size
+    invariant every id, cutting in @cuttings { cutting.day == (old @cuttings)[id].day }
+    invariant if all_moved {
+      has_less_cut(before, @ledger.days, findings[..at].sum(done => done.count))
+    }
+
+    edit cutting = @cuttings[finding.cutting]
+    count = finding.count
+    cutting.missing += if finding.fate is :cut_after_all { count } else { -count }
+    if finding.span is some(span) { cutting.found.push(span) }
+    match finding.fate {
+      :moved => @ledger.withdraw_cut(cutting.day, count, 0)
+      :replaced => @ledger.withdraw_cut(cutting.day, 0, count)
+      :restored => {}  // It really was cut, for a while.
+      :cut_after_all =>
+        @ledger.recount(cutting.day, Tally { replaced: count }, Tally { cut: count })
+    } catch _ {
+      panic("more words came back than were cut")
+    }
   }
 }

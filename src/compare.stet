@@ -27,6 +27,24 @@ pub data Outcome {
 
 pub Outcome is Bytes { recounts as "retractions" }
 
+// The changed chapters have the same words afterward, in whatever files and order.
+pub spec fn has_same_words(chapters: Chapters, changes: [Change]) -> Bool {
+  is_permutation(
+    changes.flat_map(change => chapters.get(change.name)?.words else []),
+    changes.flat_map(change => change.prose?.words else []),
+  )
+}
+
+// All that it added was moved in, all that it removed was moved out, and it corrects no earlier
+// figure. Its own cuttings are numbered from `first`.
+pub spec fn is_all_moved(outcome: Outcome, first: Int) -> Bool {
+  Outcome { tally, findings, recounts, .. } = outcome
+  tally == Tally { moved_in: tally.moved_in, cut: tally.cut }
+    and findings.all(finding => finding.fate is :moved and finding.cutting >= first)
+    and findings.sum(finding => finding.count) == tally.cut
+    and recounts.all(recount => recount.was == recount.now)
+}
+
 // `earlier` is all the cuttings so far, and `written` the recent additions. `save` numbers the
 // count, which may be made a day at a time. No two changes may have the same name.
 pub fn compare(
@@ -37,26 +55,17 @@ pub fn compare(
   save: Size,
   now: Moment,
 ) -> Outcome {
-  // A save that leaves the manuscript with the same words, in whatever files and order, is never
-  // fresh writing or a cut.
-  claim if is_permutation(old_words(chapters, changes), new_words(changes)) {
-    result.tally.fresh == 0 and result.tally.revised == 0
-  }
+  claim if has_same_words(chapters, changes) { is_all_moved(result, earlier.size) }
 
   // A copy of a file is left out, so that the rest is counted just as it would be without it.
+  // Unless it's where some words were moved to, and the rest would look like writing or a cut.
   originals = copies.find_new(chapters, earlier, changes)
-  if originals.is_empty() {
+  if originals.is_empty() or only_moves(chapters, changes) {
     return trace_changes(chapters, earlier, written, changes, save, now)
   }
 
   others = changes.filter(change => not originals.has(change.name))
   var outcome = trace_changes(chapters, earlier, written, others, save, now)
-
-  // Unless it's where some words were moved to, and the rest would look like writing without them.
-  if outcome.tally.fresh + outcome.tally.revised > 0 and only_moves(chapters, changes) {
-    return trace_changes(chapters, earlier, written, changes, save, now)
-  }
-
   for change in changes {
     if originals.get(change.name) is some(original) and change.prose is some(prose) {
       outcome.add_copy(change.name, original, prose, save, now)
@@ -68,8 +77,6 @@ pub fn compare(
 
 // Like any addition, a copy leaves an empty cutting, and is followed for an hour.
 fn Outcome.add_copy(edit self, name: Str, original: Str, prose: Prose, save: Size, now: Moment) {
-  claim @tally.fresh == old @tally.fresh and @tally.revised == old @tally.revised
-
   span = Span { start: 0, end: prose.size() }
   @tally.moved_in += span.size()
   @cuttings.push(Cutting {
@@ -97,9 +104,7 @@ fn trace_changes(
   save: Size,
   now: Moment,
 ) -> Outcome {
-  claim if is_permutation(old_words(chapters, changes), new_words(changes)) {
-    result.tally.fresh == 0 and result.tally.revised == 0
-  }
+  claim if has_same_words(chapters, changes) { is_all_moved(result, earlier.size) }
 
   var edits = find_edits(chapters, earlier.size, changes, now)
   groups = copies.find_twins(chapters, changes, Set.of(edits.deleted.keys()), written)
@@ -163,18 +168,11 @@ pub fn chapters_after(chapters: Chapters, changes: [Change]) -> Map<Text, read P
   texts
 }
 
-fn old_words(chapters: Chapters, changes: [Change]) -> List<Word> {
-  changes.flat_map(change => chapters.get(change.name)?.words else [])
-}
+pub fn only_moves(chapters: Chapters, changes: [Change]) -> Bool {
+  claim result == has_same_words(chapters, changes)
 
-fn new_words(changes: [Change]) -> List<Word> {
-  changes.flat_map(change => change.prose?.words else [])
-}
-
-fn only_moves(chapters: Chapters, changes: [Change]) -> Bool {
-  claim result == is_permutation(old_words(chapters, changes), new_words(changes))
-
-  (before, after) = (old_words(chapters, changes), new_words(changes))
+  before = changes.flat_map(change => chapters.get(change.name)?.words else [])
+  after = changes.flat_map(change => change.prose?.words else [])
   before.size == after.size and before.sorted() == after.sorted()
 }
 
@@ -293,7 +291,7 @@ pub fn find_renames(chapters: Chapters, changes: [Change]) -> Renames {
 }
 
 fn all_moved(take edits: Edits, first_id: Size) -> Outcome {
-  claim result.tally.fresh == 0 and result.tally.revised == 0
+  claim is_all_moved(result, first_id)
 
   var findings = List<Finding>()
   for at, cutting in edits.cuttings {

@@ -21,9 +21,19 @@ pub spec fn growth(tally: Tally) -> Int {
     - (tally.cut + tally.replaced + tally.moved_out)
 }
 
+pub spec fn is_sum(sum: Tally, first: Tally, second: Tally) -> Bool {
+  sum.fresh == first.fresh + second.fresh
+    and sum.revised == first.revised + second.revised
+    and sum.moved_in == first.moved_in + second.moved_in
+    and sum.restored == first.restored + second.restored
+    and sum.cut == first.cut + second.cut
+    and sum.replaced == first.replaced + second.replaced
+    and sum.moved_out == first.moved_out + second.moved_out
+}
+
 pub fn Tally.plus(self, other: Tally) -> Tally {
   claim growth(result) == growth(self) + growth(other)
-  claim result.fresh == @fresh + other.fresh
+  claim is_sum(result, self, other)
 
   Tally {
     fresh: @fresh + other.fresh,
@@ -39,7 +49,7 @@ pub fn Tally.plus(self, other: Tally) -> Tally {
 // Returns none if a column would go below zero.
 pub fn Tally.minus(self, other: Tally) -> Tally? {
   claim if result is some(rest) {
-    growth(rest) == growth(self) - growth(other) and rest.fresh == @fresh - other.fresh
+    growth(rest) == growth(self) - growth(other) and is_sum(self, rest, other)
   }
 
   Tally {
@@ -90,6 +100,12 @@ pub fn Ledger.record(edit self, date: time.Date, tally: Tally, length: Size) {
   claim succeeds == (growth(tally) == length - old @length)
   claim if succeeds { @length == length and @days.size > 0 } else { self == old self }
   claim if succeeds { total_fresh(@days) == total_fresh(old @days) + tally.fresh }
+  claim if succeeds {
+    last = @days.size - 1
+    old @days.size - 1 <= last <= old @days.size
+      and @days[..last] == (old @days)[..last]
+      and is_sum(@days[last].tally, tally_at(old @days, last), tally)
+  }
 
   if tally.additions() - tally.removals() != length - @length { fail Unbalanced {} }
   day = @current_day(date)
@@ -101,6 +117,13 @@ pub fn Ledger.record(edit self, date: time.Date, tally: Tally, length: Size) {
 // Some of the words that a day counted as cut turn out to have been moved or replaced.
 pub fn Ledger.withdraw_cut(edit self, day: Size, moved: Size, replaced: Size) {
   claim @length == old @length and total_fresh(@days) == total_fresh(old @days)
+  claim changes_only(old @days, @days, day)
+  claim if succeeds {
+    (was, now) = ((old @days)[day].tally, @days[day].tally)
+    (now.fresh, now.revised, now.restored) == (was.fresh, was.revised, was.restored)
+      and now.cut == was.cut - moved - replaced
+      and now.replaced == was.replaced + replaced
+  }
 
   if day >= @days.size or @days[day].tally.cut < moved + replaced { fail Unbalanced {} }
   edit tally = @days[day].tally
@@ -116,11 +139,29 @@ pub fn Ledger.recount(edit self, day: Size, was: Tally, now: Tally) {
     total_fresh(@days) == total_fresh(old @days) - was.fresh + now.fresh
   }
 
+  claim changes_only(old @days, @days, day)
+  claim if was == now { @days == old @days }
+
   if day >= @days.size or was.additions() != now.additions() or was.removals() != now.removals() {
     fail Unbalanced {}
   }
 
   @days[day].tally = (@days[day].tally.minus(was) else fail Unbalanced {}).plus(now)
+}
+
+spec fn changes_only(before: [Day], after: [Day], day: Int) -> Bool {
+  after.size == before.size and every at in 0..after.size { at == day or after[at] == before[at] }
+}
+
+// A day that hasn't been recorded has no figures.
+pub spec fn tally_at(days: [Day], at: Int) -> Tally { days.get(at)?.tally else Tally {} }
+
+pub spec fn without_moves(tally: Tally) -> Tally { Tally { ..tally, moved_in: 0, moved_out: 0 } }
+
+pub spec fn differ_only_in_moves(before: [Day], after: [Day]) -> Bool {
+  after.size >= before.size and every at, day in after {
+    without_moves(day.tally) == without_moves(tally_at(before, at))
+  }
 }
 
 spec fn total_fresh(days: [Day]) -> Int { days.sum(day => day.tally.fresh) }

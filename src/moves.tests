@@ -319,3 +319,19 @@ test "a scene of short lines can have each of them changed" {
   expect moved_as(p + s + "你走了吧？\n", pasted)
     == Tally { revised: 3, replaced: 3, moved_in: 14, moved_out: 14 }
 }
+
+test "a count that only moves words adds nothing, though its files have different days" {
+  word = passage(1, each(1, 3, 7))
+  var desk = Desk([("1", a + word + b), ("2", c)])
+  start = desk.now
+  (cut_at, pasted_at) = each((24h, 1h), (1h, 24h))
+  saves = [save_of("1", a + b, start + cut_at), save_of("2", c + word, start + pasted_at)]
+  _ = desk.book.count(saves, zone.Zone.new_utc(), start + 25h)
+  expect desk.days().all(day => day == Tally { moved_in: day.moved_in, moved_out: day.moved_out })
+}
+
+test "a line that's split off into a file isn't cut, though another file has just that line" {
+  var desk = Desk([("1", a + s), ("2", s)])
+  desk.save([("1", a), ("3", s)])
+  expect desk.today() == Tally { moved_in: 7, moved_out: 7 }
+}

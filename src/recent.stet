@@ -27,6 +27,7 @@ pub type Recent {
 // `chapters` are as they were before the save, and `shifts` says what it did to them.
 pub fn Recent.new(written: [Writing], chapters: Chapters, shifts: Shifts, now: Moment) -> Recent {
   from written
+  claim result.counted.is_empty()
 
   var recent = Recent { written: [], pieces: Map() }
   for writing in written { recent.written.push(writing) }
@@ -211,6 +212,8 @@ pub fn Recent.pass_on_revisions(edit self) -> List<Size> {
 }
 
 pub fn Recent.recounts(self) -> List<Recount> {
+  claim if @counted.is_empty() { result.all(recount => recount.was == recount.now) }
+
   var found = List<Recount>()
   for number, pieces in @pieces {
     writing = @written[number]
