@@ -4,30 +4,30 @@ part recent_repeats
 import ./align { Span }
 import ./compare { Chapters }
 import ./excerpts { Excerpt }
+import ./ledger { Tally }
 import ./matcher { Link, Scene, Side, Spot }
 import ./repeats { Stretch }
+import ./sheet { Sheet, loss }
 import ./windows { passage_size }
 import ./words { Prose, Word }
 import ./writings { Count, Counted, Piece, Place, Recount, Shifts, Writing }
 
 // The maps are keyed by position in `written`. `standing` has the words that some chapter still
-// has, in their own place or a twin's. `counted` has each word of the writings that this
-// save has counted again, and `arrived` says which saves put words in its cuttings. `displaced`
-// has a writing and a cutting for each word that has stopped being a revision of that cutting.
+// has, in their own place or a twin's. `sheets` has the writings that this save has counted again,
+// and `arrived` says which saves put words in its cuttings.
 pub type Recent {
   written: List<read Writing>,
   pieces: Map<Size, List<Piece>>,
   twins: Map<Size, List<Piece>> = Map(),
   standing: Map<Size, List<Span>> = Map(),
-  counted: Map<Size, List<Counted?>> = Map(),
+  sheets: Map<Size, Sheet> = Map(),
   arrived: Map<Size, List<(Span, Size)>> = Map(),
-  displaced: List<(Size, Size)> = [],
 }
 
 // `chapters` are as they were before the save, and `shifts` says what it did to them.
 pub fn Recent.new(written: [Writing], chapters: Chapters, shifts: Shifts, now: Moment) -> Recent {
   from written
-  claim result.counted.is_empty()
+  claim result.sheets.is_empty()
 
   var recent = Recent { written: [], pieces: Map() }
   for writing in written { recent.written.push(writing) }
@@ -125,24 +125,24 @@ pub fn Recent.may_revise(self, scene: Scene, spot: Spot) -> Bool {
 }
 
 // Returns how each word of a writing's excerpt is counted, for the caller to change.
-fn Recent.words_of(edit self, number: Size) -> edit List<Counted?> {
+fn Recent.sheet_of(edit self, number: Size) -> edit Sheet {
   writing = @written[number]
-  @counted.get_or_insert_by(number, () => {
-    var words = List<Counted?>.filled(writing.excerpt.words.size, none)
-    for count in writing.counts { words[count.span.start..count.span.end].fill(count.counted) }
-    words
-  })
+  @sheets.get_or_insert_by(number, () => Sheet(writing))
 }
 
 pub fn Recent.size_of(self, number: Size) -> Size { @written[number].excerpt.core.size() }
 
 pub fn Recent.is_new(edit self, number: Size, at: Size) -> Bool {
-  @words_of(number)[at]?.is_new() == true
+  @sheet_of(number).words[at]?.is_new() == true
 }
 
-pub fn Recent.count_as(edit self, number: Size, at: Size, counted: Counted) {
-  edit words = @words_of(number)
-  if replace(edit words[at], counted) is some(:revision(id)) { @displaced.push((number, id)) }
+// Counts some words of a writing as moved from a cutting, or as its revision.
+pub fn Recent.correct(edit self, number: Size, positions: [Size], counted: Counted) {
+  for at in positions { @sheet_of(number).count_as(at, counted) }
+}
+
+pub fn Recent.count_as_fresh(edit self, number: Size, at: Size) {
+  @sheet_of(number).count_as(at, :fresh)
 }
 
 // The copied words in these cuttings have been counted as moved out, so their originals can't be.
@@ -150,9 +150,7 @@ pub fn Recent.discard(edit self, cuttings: Set<Size>) {
   for number in @pieces.keys() {
     for piece in copy @pieces[number] {
       if piece.place.holder is :cutting(id) and cuttings.has(id) {
-        for edit word in @words_of(number)[piece.span.start..piece.span.end] {
-          if word is some(:copied) { word = :discarded(id) }
-        }
+        @sheet_of(number).discard(piece.span, id)
       }
     }
   }
@@ -168,7 +166,7 @@ pub type Role =
 // Splits a link into runs of one role. A link grows along the text from where it began, so it can
 // run on from old words into new ones.
 pub fn Recent.by_role(edit self, link: Link) -> List<(Link, Role)> {
-  words = copy link.now.of(@words_of(link.arrival))
+  words = copy link.now.of(@sheet_of(link.arrival).words)
   is_recent = link.was.covered_by(@arrived_since(link.cutting, link.arrival))
   stands = link.now.covered_by(@standing[link.arrival])
   roles = List.filled_by(words.size, at => {
@@ -190,56 +188,42 @@ pub fn Recent.by_role(edit self, link: Link) -> List<(Link, Role)> {
 }
 
 // Returns the writing that took the place of a cutting, and its fresh words.
-pub fn Recent.fresh_in_place_of(edit self, cutting: Excerpt, after: Size) -> (Size, List<Int>)? {
+pub fn Recent.fresh_in_place_of(edit self, cutting: Excerpt, after: Size) -> (Size, List<Size>)? {
   number = try @pieces.keys().first_where(number => {
     number > after and @written[number].excerpt.is_in_place_of(cutting)
   })
 
-  words = @words_of(number)
-  (number, List.filled_by(words.size, at => at).filter(at => words[at] is some(:fresh)))
+  words = @sheet_of(number).words
+  (number, List<Size>.filled_by(words.size, at => at).filter(at => words[at] is some(:fresh)))
 }
 
-// What a pasted word seemed to revise was really revised by a fresh word beside it, or else cut.
-// Returns the cutting of each word that was cut.
+// Returns the cutting of each word that turns out to have been cut, and not revised.
 pub fn Recent.pass_on_revisions(edit self) -> List<Size> {
   var cut = List<Size>()
-  for (number, id) in replace(edit @displaced, []) {
-    edit words = @words_of(number)
-    if words.find(:fresh) is some(at) { words[at] = :revision(id) } else { cut.push(id) }
-  }
-
+  for _, edit sheet in @sheets { cut.append(sheet.pass_on_revisions()) }
   cut
 }
 
 pub fn Recent.recounts(self) -> List<Recount> {
-  claim if @counted.is_empty() { result.all(recount => recount.was == recount.now) }
+  claim if @sheets.is_empty() { result.all(recount => recount.was == recount.now) }
 
   var found = List<Recount>()
+  for number, sheet in @sheets { found.push(@recount(number, sheet.was, sheet.now())) }
   for number, pieces in @pieces {
-    writing = @written[number]
-    counts = @counts(number)
-    twins = @twins[number]
-    if pieces == writing.pieces and twins == writing.twins and not @counted.has(number) { continue }
-    (was, now) = (writings.tally_of(writing.counts), writings.tally_of(counts))
-    found.push(Recount { writing: number, was, now, counts, pieces, twins })
+    has_shifted = pieces != @written[number].pieces or @twins[number] != @written[number].twins
+    if has_shifted and not @sheets.has(number) { found.push(@recount(number, Tally {}, Tally {})) }
   }
 
   found
 }
 
-fn Recent.counts(self, number: Size) -> List<Count> {
-  if @counted.get(number) is some(words) { counts_of(words) } else { @written[number].counts }
+fn Recent.recount(self, number: Size, was: Tally, now: Tally) -> Recount {
+  (counts, pieces, twins) = (@counts(number), @pieces[number], @twins[number])
+  Recount { writing: number, was, now, counts, pieces, twins }
 }
 
-fn counts_of(words: [Counted?]) -> List<Count> {
-  var counts = List<Count>(), start = 0
-  for run in words.chunks_by(counted => counted) {
-    span = Span { start, end: start + run.size }
-    if run[0] is some(counted) { counts.push(Count { span, counted }) }
-    start = span.end
-  }
-
-  counts
+fn Recent.counts(self, number: Size) -> List<Count> {
+  if @sheets.get(number) is some(sheet) { sheet.counts() } else { @written[number].counts }
 }
 
 // New writing beside a paste can begin as the original's neighbor did, and be taken for more of the
@@ -253,13 +237,13 @@ pub fn Recent.free_overrun(edit self, link: Link) {
       continue
     }
 
-    edit words = @words_of(link.arrival)
+    words = @sheet_of(link.arrival).words
     var at = start
     while words.get(at) is some(some(:copied)) { at += step }
     span = if step > 0 { Span { start, end: at } } else { Span { start: at + 1, end: start + 1 } }
     is_overrun = span.size() < passage_size and excerpt.whole_clauses(span).size() == 0
     if is_overrun and words.get(at) is some(some(:fresh)) {
-      words[span.start..span.end].fill(:fresh)
+      for overrun in span.start..span.end { @count_as_fresh(link.arrival, overrun) }
     }
   }
 }

@@ -76,7 +76,7 @@ pub fn Recent.count_once(
     run = runs[repeat.part.stretch]
     if run.count.counted is :moved | :discarded(_) { continue }
     span = repeat.part.span.shifted(run.count.span.start)
-    for at in span.start..span.end { @count_as(run.number, at, :copied) }
+    for at in span.start..span.end { @sheet_of(run.number).count_as(at, :copied) }
     if repeat.original is some(part) and runs[part.stretch].stretch.is_sought {
       at = run.stretch.span.start + repeat.part.span.start
       @add_twin(runs[part.stretch], part.span, Place { holder: :chapter(run.stretch.chapter), at })
@@ -91,7 +91,7 @@ fn Recent.add_twin(edit self, run: Run, part: Span, place: Place) {
 
   // Whole lines are only a touch-up because they're amid a copy, and the copy may be of them.
   if run.count.counted is :touch_up and @written[run.number].excerpt.lines_around(span) == span {
-    @words_of(run.number)[span.start..span.end].fill(:fresh)
+    for at in span.start..span.end { @count_as_fresh(run.number, at) }
   }
 }
 

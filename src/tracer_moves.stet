@@ -82,13 +82,8 @@ fn Tracer.find_originals_of(edit self, edit recent: Recent, has_new: Bool) {
       if not recent.may_revise(scene, spot) { continue }
       changed = positions(spot.now).filter(at => recent.is_new(scene.arrival, at))
       count = @replace_in(scene.cutting, spot.was, changed.size)
-      for rank, at in changed {
-        recent.count_as(
-          scene.arrival,
-          at,
-          if rank < count { :revision(scene.cutting) } else { :fresh },
-        )
-      }
+      recent.correct(scene.arrival, changed[..count], :revision(scene.cutting))
+      for at in changed[count..] { recent.count_as_fresh(scene.arrival, at) }
     }
   }
 
@@ -110,7 +105,7 @@ pub fn Tracer.move_out(edit self, ids: [Size]) {
 
 fn Tracer.move(edit self, edit recent: Recent, link: Link) {
   count = @set_aside(link.cutting, link.was, :moved)
-  for at in link.now.start..link.now.start + count { recent.count_as(link.arrival, at, :moved) }
+  recent.correct(link.arrival, positions([link.now])[..count], :moved)
 }
 
 // This part of the copy has since gone into the cutting `id`, so now the words are really cut. If
@@ -120,7 +115,7 @@ fn Tracer.reword_copy(edit self, edit recent: Recent, link: Link, id: Size) {
   if gone.core.size() > sentence_size { return }
   (number, fresh) = recent.fresh_in_place_of(gone, after: link.arrival) else return
   count = @replace_in(link.cutting, [link.was], fresh.size)
-  for at in fresh[..count] { recent.count_as(number, at, :revision(link.cutting)) }
+  recent.correct(number, fresh[..count], :revision(link.cutting))
 }
 
 fn Tracer.match_originals(self, recent: Recent, has_new: Bool) -> (List<Link>, List<Scene>) {

@@ -21,20 +21,6 @@ pub fn Counted.is_new(self) -> Bool { self is :fresh | :revision(_) | :touch_up 
 
 pub data Count { span: Span, counted: Counted }
 
-pub fn tally_of(counts: [Count]) -> Tally {
-  var tally = Tally {}
-  for count in counts {
-    match count.counted {
-      :fresh => tally.fresh += count.span.size()
-      :revision(_) | :touch_up => tally.revised += count.span.size()
-      :copied | :discarded(_) | :moved => tally.moved_in += count.span.size()
-      :restored => tally.restored += count.span.size()
-    }
-  }
-
-  tally
-}
-
 // Words that have been deleted are held by a cutting.
 pub type Holder = chapter(Text) | cutting(Size) | unknown
 pub data Place { holder: Holder, at: Size }
