@@ -34,8 +34,22 @@ pub fn Span.overlap(self, other: Span) -> Size {
 
 // Returns whether each of its positions is in one of these spans.
 pub fn Span.covered_by(self, others: [Span]) -> List<Bool> {
+  claim result.size == @size()
+  claim every other in others {
+    every at in 0..result.size {
+      if other.start <= @start + at < other.end { result[at] }
+    }
+  }
+
   var is_covered = List.filled(@size(), false)
-  for other in others {
+  for done, other in others {
+    invariant is_covered.size == @size()
+    invariant every earlier in others[..done] {
+      every at in 0..@size() {
+        if earlier.start <= @start + at < earlier.end { is_covered[at] }
+      }
+    }
+
     if @overlap(other) > 0 {
       is_covered[max(other.start - @start, 0)..][..@overlap(other)].fill(true)
     }

@@ -4,13 +4,13 @@ part book_proofs
 import bytes { Bytes }
 import time
 import zone
-import ./compare { Change, Chapters, Outcome, has_same_words, is_all_moved }
+import ./compare { Change, Chapters, Outcome, deleted, has_same_words, is_all_moved }
 import ./copies
 import ./excerpts { Cutting, Finding }
-import ./ledger { Day, Ledger, Tally, differ_only_in_moves }
+import ./ledger { Day, Ledger, Tally, differ_only_in_moves, total_fresh }
 import ./plan { Plan }
 import ./words { Word }
-import ./writings { Recount, Writing }
+import ./writings { Recount, Writing, fresh_lost, taken_back }
 
 // `counted_at` is when the last save was noticed.
 pub type Book {
@@ -110,6 +110,22 @@ fn Book.count_day(
     differ_only_in_moves(old @ledger.days, @ledger.days)
   }
 
+  // What's fresh goes up by what's written, and down only by the corrections.
+  claim total_fresh(@ledger.days)
+    == total_fresh(old @ledger.days)
+      + result.outcome.tally.fresh
+      - fresh_lost(result.outcome.recounts)
+
+  // Those take no more words from the earlier counts than this save deletes.
+  claim taken_back(result.outcome.recounts, old @writings, number) <= deleted(result.outcome)
+
+  // And none from a day whose last writing was counted over an hour ago.
+  claim every at, day in old @ledger.days {
+    if not (old @writings).any(writing => writing.day == at and writing.is_recent(now)) {
+      @ledger.days[at].tally.fresh >= day.tally.fresh
+    }
+  }
+
   outcome = compare.compare(@chapters, @cuttings, @writings, changes, number, now)
   entry = Entry { at: now, date, changes, outcome }
   @apply(entry)
@@ -122,6 +138,12 @@ pub fn Book.apply(edit self, entry: Entry) {
   claim if is_all_moved(entry.outcome, old @cuttings.size) {
     differ_only_in_moves(old @ledger.days, @ledger.days)
   }
+
+  claim total_fresh(@ledger.days)
+    == total_fresh(old @ledger.days)
+      + entry.outcome.tally.fresh
+      - fresh_lost(entry.outcome.recounts)
+  claim keep_fresh(old @ledger.days, @ledger.days, entry.outcome.recounts, old @writings)
 
   for change in entry.changes {
     if change.prose is some(prose) {
@@ -153,7 +175,16 @@ pub fn Book.apply(edit self, entry: Entry) {
 fn Book.recount(edit self, recounts: [Recount]) {
   claim if recounts.all(recount => recount.was == recount.now) { @ledger.days == old @ledger.days }
 
-  for recount in recounts {
+  claim total_fresh(@ledger.days) == total_fresh(old @ledger.days) - fresh_lost(recounts)
+  claim keep_fresh(old @ledger.days, @ledger.days, recounts, old @writings)
+
+  for at, recount in recounts {
+    invariant @writings.size == (old @writings).size
+    invariant every number, writing in @writings { writing.day == (old @writings)[number].day }
+    invariant total_fresh(@ledger.days)
+      == total_fresh(old @ledger.days) - fresh_lost(recounts[..at])
+    invariant keep_fresh(old @ledger.days, @ledger.days, recounts, old @writings)
+
     edit writing = @writings[recount.writing]
     writing.apply(recount)
     @ledger.recount(writing.day, recount.was, recount.now) catch _ {
@@ -169,7 +200,11 @@ fn Book.account_for(edit self, findings: [Finding]) {
     has_less_cut(before, @ledger.days, findings.sum(finding => finding.count))
   }
 
+  claim total_fresh(@ledger.days) == total_fresh(before) and have_same_fresh(before, @ledger.days)
+
   for at, finding in findings {
+    invariant total_fresh(@ledger.days) == total_fresh(before)
+      and have_same_fresh(before, @ledger.days)
     invariant @cuttings.size == (old @cuttings).size
     invariant every id, cutting in @cuttings { cutting.day == (old @cuttings)[id].day }
     invariant if all_moved {

@@ -18,6 +18,19 @@ spec fn has_less_cut(before: [Day], after: [Day], count: Int) -> Bool {
   }
 }
 
+spec fn have_same_fresh(before: [Day], after: [Day]) -> Bool {
+  after.size == before.size and every at, day in after { day.tally.fresh == before[at].tally.fresh }
+}
+
+// No day has fewer fresh words, unless one of its writings was counted again.
+spec fn keep_fresh(before: [Day], after: [Day], recounts: [Recount], written: [Writing]) -> Bool {
+  after.size >= before.size and every at, day in before {
+    after[at].tally.fresh >= day.tally.fresh or any recount in recounts {
+      recount.writing < written.size and written[recount.writing].day == at
+    }
+  }
+}
+
 // The order of the saves has no bearing on whether they only move words.
 proof fn same_words_in_any_order(chapters: Chapters, given: [Save], sorted: [Save]) {
   require is_permutation(given, sorted)

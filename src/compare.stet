@@ -5,10 +5,10 @@ import ./copies { Twins }
 import ./excerpts { Addition, Cutting, Excerpt, Finding }
 import ./ledger { Tally }
 import ./lines
-import ./recent { Recent }
-import ./tracer { Tracer }
+import ./recent { Recent, taken }
+import ./tracer { Tracer, unexplained }
 import ./words { Prose, Word }
-import ./writings { Count, Piece, Place, Recount, Shifts, Writing }
+import ./writings { Count, Piece, Place, Recount, Shifts, Writing, are_recent, taken_back }
 
 pub type Chapters = Map<Text, Prose>
 
@@ -26,6 +26,9 @@ pub data Outcome {
 }
 
 pub Outcome is Bytes { recounts as "retractions" }
+
+// How many words it removed, whatever became of them.
+pub spec fn deleted(outcome: Outcome) -> Int { outcome.cuttings.sum(cutting => cutting.missing) }
 
 // The changed chapters have the same words afterward, in whatever files and order.
 pub spec fn has_same_words(chapters: Chapters, changes: [Change]) -> Bool {
@@ -56,6 +59,11 @@ pub fn compare(
   now: Moment,
 ) -> Outcome {
   claim if has_same_words(chapters, changes) { is_all_moved(result, earlier.size) }
+
+  // It takes no more out of the earlier fresh counts than it deletes, and only from the last
+  // hour's.
+  claim taken_back(result.recounts, written, save) <= deleted(result)
+  claim are_recent(result.recounts, written, now)
 
   // A copy of a file is left out, so that the rest is counted just as it would be without it.
   // Unless it's where some words were moved to, and the rest would look like writing or a cut.
@@ -105,12 +113,14 @@ fn trace_changes(
   now: Moment,
 ) -> Outcome {
   claim if has_same_words(chapters, changes) { is_all_moved(result, earlier.size) }
+  claim taken_back(result.recounts, written, save) <= deleted(result)
+  claim are_recent(result.recounts, written, now)
 
   var edits = find_edits(chapters, earlier.size, changes, now)
   groups = copies.find_twins(chapters, changes, Set.of(edits.deleted.keys()), written)
   for twins in groups { edits.delete_newest(twins, chapters) }
   var tracer = Tracer(earlier, edits.cuttings, edits.additions, now)
-  var recent = Recent(written, chapters, edits.shifts, now)
+  var recent = Recent(written, chapters, edits.shifts, save, now)
   tracer.move_out(edits.cuttings_of(groups.filter(twins => not twins.may_have_moved)))
   tracer.find_moves()
   recent.follow(tracer.arrivals())
@@ -124,6 +134,9 @@ fn trace_changes(
   tracer.find_touch_ups()
   spares = edits.cuttings_of(groups)
   recent.discard(Set.of(spares))
+  prove tracer.now == now
+  prove unexplained(tracer) <= edits.cuttings.sum(cutting => cutting.missing)
+  prove taken(recent) <= 0
   tracer.find_originals(edit recent)
   tracer.move_out(spares)
   after = chapters_after(chapters, changes)
@@ -135,23 +148,34 @@ fn trace_changes(
 
   latest = tracer.writings(save)
   var all = recent.with_latest(latest)
-  all.count_once(save, written.size, after, copies.changed_and_twins(after, changes))
+  all.count_once(written.size, after, copies.changed_and_twins(after, changes))
   tracer.cut_after_all(all.pass_on_revisions())
   tracer.find_repeated_cuts(chapters, edits.cut_starts)
 
   tally = Tally { ..tracer.tally, fresh: tracer.fresh(), cut: edits.removed() }
   (findings, recounts) = (copy tracer.findings, all.recounts())
+  prove all.written == written + latest and all.save == save and all.now == now
+  prove taken(all) <= edits.cuttings.sum(cutting => cutting.missing)
+  proof writings.without_own_recounts(recounts, written, latest, save, now)
   var outcome = Outcome { tally, cuttings: take edits.cuttings, findings, writings: latest }
-  for recount in take recounts { outcome.add_recount(recount, written.size) }
+  outcome.add_recounts(recounts, written.size)
   outcome.writings.retain(writing => writing.is_worth_following())
   outcome
 }
 
 // The outcome's own writings are numbered from `first`.
-fn Outcome.add_recount(edit self, take recount: Recount, first: Size) {
-  if recount.writing < first { return @recounts.push(recount) }
-  @writings[recount.writing - first].apply(recount)
-  @tally = (@tally.minus(recount.was) else panic("it has the writing's words")).plus(recount.now)
+fn Outcome.add_recounts(edit self, recounts: [Recount], first: Size) {
+  claim @recounts == old @recounts + recounts.filter(recount => recount.writing < first)
+
+  for recount in recounts {
+    if recount.writing < first {
+      @recounts.push(recount)
+      continue
+    }
+
+    @writings[recount.writing - first].apply(recount)
+    @tally = (@tally.minus(recount.was) else panic("it has the writing's words")).plus(recount.now)
+  }
 }
 
 pub fn chapters_after(chapters: Chapters, changes: [Change]) -> Map<Text, read Prose> {

@@ -140,6 +140,10 @@ pub fn Ledger.recount(edit self, day: Size, was: Tally, now: Tally) {
   }
 
   claim changes_only(old @days, @days, day)
+  claim if succeeds {
+    @days[day].tally.fresh == (old @days)[day].tally.fresh - was.fresh + now.fresh
+  }
+
   claim if was == now { @days == old @days }
 
   if day >= @days.size or was.additions() != now.additions() or was.removals() != now.removals() {
@@ -164,4 +168,4 @@ pub spec fn differ_only_in_moves(before: [Day], after: [Day]) -> Bool {
   }
 }
 
-spec fn total_fresh(days: [Day]) -> Int { days.sum(day => day.tally.fresh) }
+pub spec fn total_fresh(days: [Day]) -> Int { days.sum(day => day.tally.fresh) }

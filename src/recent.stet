@@ -10,26 +10,61 @@ import ./repeats { Stretch }
 import ./sheet { Sheet, loss }
 import ./windows { passage_size }
 import ./words { Prose, Word }
-import ./writings { Count, Counted, Piece, Place, Recount, Shifts, Writing }
+import ./writings { Count, Counted, Piece, Place, Recount, Shifts, Writing, are_recent, taken_back }
 
-// The maps are keyed by position in `written`. `standing` has the words that some chapter still
-// has, in their own place or a twin's. `sheets` has the writings that this save has counted again,
-// and `arrived` says which saves put words in its cuttings.
+// `save` numbers this count. The maps are keyed by position in `written`. `standing` has the words
+// that some chapter still has, in their own place or a twin's. `sheets` has the writings that this
+// save has counted again, and `arrived` says which saves put words in its cuttings.
 pub type Recent {
-  written: List<read Writing>,
+  pub readonly save: Size,
+  pub readonly now: Moment,
+  pub readonly written: List<read Writing>,
   pieces: Map<Size, List<Piece>>,
   twins: Map<Size, List<Piece>> = Map(),
   standing: Map<Size, List<Span>> = Map(),
   sheets: Map<Size, Sheet> = Map(),
   arrived: Map<Size, List<(Span, Size)>> = Map(),
 }
+  claim every number, _ in @pieces { number < @written.size and @written[number].is_recent(@now) }
+  claim every number, sheet in @sheets {
+    number < @written.size and sheet.save == @written[number].save
+  }
+
+  // Only a correction takes words out of what an earlier count found fresh.
+  claim every method except [correct, sheet_of] { taken(self) <= taken(old self) }
+
+// How many of the earlier counts' words are no longer fresh.
+pub spec fn taken(recent: Recent) -> Int {
+  recent.sheets.values().sum(sheet => if sheet.save == recent.save { 0 } else { loss(sheet) })
+}
+
+// Whether a word of a cutting stood before a writing was added, as far as is known.
+pub spec fn stood_before(recent: Recent, cutting: Size, at: Int, number: Size) -> Bool {
+  every arrival in recent.arrived.get(cutting) else [] {
+    (span, by) = arrival
+    if span.start <= at < span.end {
+      number < recent.written.size and by < recent.written[number].save
+    }
+  }
+}
+
+pub spec fn all_stood_before(recent: Recent, cutting: Size, span: Span, number: Size) -> Bool {
+  every at in span.start..span.end { stood_before(recent, cutting, at, number) }
+}
 
 // `chapters` are as they were before the save, and `shifts` says what it did to them.
-pub fn Recent.new(written: [Writing], chapters: Chapters, shifts: Shifts, now: Moment) -> Recent {
+pub fn Recent.new(
+  written: [Writing],
+  chapters: Chapters,
+  shifts: Shifts,
+  save: Size,
+  now: Moment,
+) -> Recent {
   from written
-  claim result.sheets.is_empty()
+  claim result.sheets.is_empty() and (result.save, result.now) == (save, now)
+  claim result.written == written
 
-  var recent = Recent { written: [], pieces: Map() }
+  var recent = Recent { save, now, written: [], pieces: Map() }
   for writing in written { recent.written.push(writing) }
   for number, writing in reverse written {
     if not writing.is_recent(now) { continue }
@@ -46,6 +81,8 @@ pub fn Recent.new(written: [Writing], chapters: Chapters, shifts: Shifts, now: M
 }
 
 fn Recent.place(edit self, number: Size, take pieces: List<Piece>, take twins: List<Piece>) {
+  proved require number < @written.size and @written[number].is_recent(@now)
+
   standing = (pieces + twins).filter(piece => piece.place.holder is :chapter(_))
   @standing[number] = align.merged(standing.map(piece => piece.span))
   @pieces[number] = pieces
@@ -100,11 +137,17 @@ pub fn Recent.is_older(self, link: Link) -> Bool { @predates(link.cutting, link.
 
 // Returns whether all these words of a cutting stood before the writing was added.
 fn Recent.predates(self, cutting: Size, span: Span, number: Size) -> Bool {
+  claim if result { all_stood_before(self, cutting, span, number) }
+
   spans = @arrived.get(cutting) else return true
   not spans.any(((part, by)) => by >= @written[number].save and part.overlap(span) > 0)
 }
 
 fn Recent.arrived_since(self, cutting: Size, number: Size) -> List<Span> {
+  claim every at: Size {
+    stood_before(self, cutting, at, number) or any span in result { span.start <= at < span.end }
+  }
+
   spans = @arrived.get(cutting) else return []
   spans.filter(((_, by)) => by >= @written[number].save).map(((span, _)) => span)
 }
@@ -120,6 +163,10 @@ fn Recent.missing_from(self, number: Size, span: Span) -> Size {
 
 // A writing can't revise words that weren't there before it, and nor can a passage that's gone.
 pub fn Recent.may_revise(self, scene: Scene, spot: Spot) -> Bool {
+  claim if result {
+    spot.was.all(span => all_stood_before(self, scene.cutting, span, scene.arrival))
+  }
+
   spot.was.all(span => @predates(scene.cutting, span, scene.arrival))
     and spot.now.all(span => @missing_from(scene.arrival, span) < passage_size)
 }
@@ -132,12 +179,28 @@ fn Recent.sheet_of(edit self, number: Size) -> edit Sheet {
 
 pub fn Recent.size_of(self, number: Size) -> Size { @written[number].excerpt.core.size() }
 
-pub fn Recent.is_new(edit self, number: Size, at: Size) -> Bool {
-  @sheet_of(number).words[at]?.is_new() == true
+// Returns those of these words of a writing that are counted as typed.
+pub fn Recent.new_among(edit self, number: Size, positions: [Size]) -> List<Size> {
+  if positions.is_empty() { return [] }
+  words = @sheet_of(number).words
+  positions.filter(at => words[at]?.is_new() == true)
 }
 
-// Counts some words of a writing as moved from a cutting, or as its revision.
-pub fn Recent.correct(edit self, number: Size, positions: [Size], counted: Counted) {
+// Counts some words of a writing as moved from the `older` words of a cutting, or as their
+// revision.
+pub fn Recent.correct(
+  edit self,
+  number: Size,
+  positions: [Size],
+  counted: Counted,
+  cutting: Size,
+  older: [Span],
+) {
+  // Each takes a deleted word that was there first. A copy of the writing can't be its original.
+  proved require positions.size <= older.sum(span => span.end - span.start)
+  proved require older.all(span => all_stood_before(self, cutting, span, number))
+  claim taken(self) <= taken(old self) + positions.size
+
   for at in positions { @sheet_of(number).count_as(at, counted) }
 }
 
@@ -166,10 +229,16 @@ pub type Role =
 // Splits a link into runs of one role. A link grows along the text from where it began, so it can
 // run on from old words into new ones.
 pub fn Recent.by_role(edit self, link: Link) -> List<(Link, Role)> {
+  claim every found in result {
+    (part, role) = found
+    part.cutting == link.cutting
+      and (role is not :original or all_stood_before(self, part.cutting, part.was, part.arrival))
+  }
+
   words = copy link.now.of(@sheet_of(link.arrival).words)
   is_recent = link.was.covered_by(@arrived_since(link.cutting, link.arrival))
   stands = link.now.covered_by(@standing[link.arrival])
-  roles = List.filled_by(words.size, at => {
+  roles = List.filled_by(link.was.size(), at => {
     if is_recent[at] {
       return if stands[at] { Role.spare } else { Role.last }
     }
@@ -177,20 +246,39 @@ pub fn Recent.by_role(edit self, link: Link) -> List<(Link, Role)> {
     if words[at] is some(:discarded(id)) { Role.abandoned(id) } else { Role.original }
   })
 
+  prove every at, role in roles {
+    if role is :original {
+      stood_before(self, link.cutting, link.was.start + at, link.arrival)
+    }
+  }
+
   var parts = List<(Link, Role)>(), head = 0
-  for run in roles.chunks_by(role => role) {
-    tail = roles.size - head - run.size
-    parts.push((link.inset(head, tail), run[0]))
-    head += run.size
+  while head < roles.size {
+    invariant 0 <= head <= roles.size
+    invariant every found in parts {
+      (part, role) = found
+      part.cutting == link.cutting
+        and (role is not :original or all_stood_before(self, part.cutting, part.was, part.arrival))
+    }
+
+    role = roles[head]
+    size = roles[head..].find_where(other => other != role) else (roles.size - head)
+    prove every at in head..head + size { roles[at] == role }
+    parts.push((link.inset(head, roles.size - head - size), role))
+    head += size
   }
 
   parts
 }
 
-// Returns the writing that took the place of a cutting, and its fresh words.
-pub fn Recent.fresh_in_place_of(edit self, cutting: Excerpt, after: Size) -> (Size, List<Size>)? {
+// Returns the later writing that took the place of a link's copy, and its fresh words.
+pub fn Recent.fresh_in_place_of(edit self, link: Link, gone: Excerpt) -> (Size, List<Size>)? {
+  claim if result is some((number, _)) { all_stood_before(self, link.cutting, link.was, number) }
+
   number = try @pieces.keys().first_where(number => {
-    number > after and @written[number].excerpt.is_in_place_of(cutting)
+    number > link.arrival
+      and @written[number].excerpt.is_in_place_of(gone)
+      and @predates(link.cutting, link.was, number)
   })
 
   words = @sheet_of(number).words
@@ -206,6 +294,8 @@ pub fn Recent.pass_on_revisions(edit self) -> List<Size> {
 
 pub fn Recent.recounts(self) -> List<Recount> {
   claim if @sheets.is_empty() { result.all(recount => recount.was == recount.now) }
+  claim taken_back(result, @written, @save) <= taken(self)
+  claim are_recent(result, @written, @now)
 
   var found = List<Recount>()
   for number, sheet in @sheets { found.push(@recount(number, sheet.was, sheet.now())) }

@@ -4,13 +4,16 @@ part of recent
 
 // Takes in the additions of this save, which are numbered after the others.
 pub fn Recent.with_latest(take self, latest: [Writing]) -> Recent {
-  var written = copy @written
-  for writing in latest {
-    @place(written.size, writing.pieces, [])
-    written.push(writing)
-  }
+  proved require latest.all(writing => writing.at == @now)
+  claim result.written == old @written + latest
+  claim (result.save, result.now) == (old @save, old @now) and taken(result) == taken(old self)
 
-  Recent { ..self, written }
+  var written = copy @written
+  first = written.size
+  for writing in latest { written.push(writing) }
+  var all = Recent { ..self, written }
+  for at, writing in latest { all.place(first + at, writing.pieces, []) }
+  all
 }
 
 // Some words of a writing that were counted alike, and where they are.
@@ -38,10 +41,14 @@ fn Recent.rank(self, number: Size, counted: Counted, has_copy: Bool, is_latest: 
 }
 
 // Returns all that one count has added, in order of rank. The latest additions begin at `first`.
-fn Recent.runs(self, save: Size, first: Size) -> List<Run> {
+fn Recent.runs(self, first: Size) -> List<Run> {
+  claim every run in result {
+    run.number < @written.size and @written[run.number].save == @save
+  }
+
   var ranked = List<(Rank, Run)>()
   for number, pieces in @pieces {
-    if @written[number].save != save { continue }
+    if @written[number].save != @save { continue }
     has_copy = @written[number].copied() > 0
     for count in @counts(number) {
       rank = @rank(number, count.counted, has_copy, is_latest: number >= first)
@@ -62,12 +69,11 @@ fn Recent.runs(self, save: Size, first: Size) -> List<Run> {
 // chapters, which are as they are after the save.
 pub fn Recent.count_once(
   edit self,
-  save: Size,
   first: Size,
   chapters: Map<Text, read Prose>,
   take others: Set<Text>,
 ) {
-  runs = @runs(save, first)
+  runs = @runs(first)
   if not runs.any(run => run.stretch.is_sought) { return }
   for run in runs { others.add(run.stretch.chapter) }
   var searched = copy chapters

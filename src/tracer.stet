@@ -5,8 +5,8 @@ part tracer_moves, tracer_passages, tracer_lines, tracer_revisions, tracer_repea
 import ./align { Span, runs }
 import ./excerpts { Addition, Cutting, Excerpt, Fate, Finding }
 import ./ledger { Tally }
-import ./matcher { Link, Matcher, Scene, Side }
-import ./recent { Recent }
+import ./matcher { Link, Matcher, Scene, Side, Spot }
+import ./recent { Recent, all_stood_before, taken }
 import ./repeats { Stretch }
 import ./windows { Search, line_size, passage_size, resemble, sentence_size }
 import ./words { Prose, Word }
@@ -17,7 +17,7 @@ import ./writings { Count, Counted, Piece, Shifts, Writing }
 type Origin = unknown | link(Size) | cutting(Size) | junction | copy_of(Size) | revision
 
 pub type Tracer {
-  now: Moment,
+  pub readonly now: Moment,
   earlier: [Cutting],
   latest: [Cutting],  // This save's own, which are numbered after the earlier ones.
   additions: [Addition],
@@ -30,6 +30,15 @@ pub type Tracer {
   pub readonly tally: Tally = Tally {},
   pub readonly findings: List<Finding> = [],
 }
+  claim @earlier.size <= @missing.size
+
+  // A deleted word is only accounted for once, unless that's taken back.
+  claim every method except [cut_after_all, find_originals] {
+    unexplained(self) <= unexplained(old self)
+  }
+
+// How many of the words that this save deleted haven't been accounted for.
+pub spec fn unexplained(tracer: Tracer) -> Int { tracer.missing[tracer.earlier.size..].sum() }
 
 pub fn Tracer.new(
   earlier: [Cutting],
@@ -37,6 +46,8 @@ pub fn Tracer.new(
   additions: [Addition],
   now: Moment,
 ) -> Tracer {
+  claim unexplained(result) == latest.sum(cutting => cutting.missing) and result.now == now
+
   missing = earlier.map(cutting => cutting.missing) + latest.map(cutting => cutting.missing)
   origins = additions.map(addition => List.filled(addition.excerpt.words.size, Origin.unknown))
   var cut = Map<Size, Side>(), added = Map<Size, Side>()
@@ -73,6 +84,9 @@ pub fn Tracer.moved_out(self) -> Set<Size> {
 
 // Explains up to `most` of a cutting's missing words, and returns how many that was.
 fn Tracer.account_for(edit self, id: Size, most: Size, fate: Fate, span: Span? = none) -> Size {
+  claim result <= most
+  claim unexplained(self) == unexplained(old self) - (if id >= @earlier.size { result } else { 0 })
+
   count = min(most, @missing[id])
   if count > 0 { @findings.push(Finding { cutting: id, count, fate, span }) }
   @missing[id] -= count

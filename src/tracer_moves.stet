@@ -42,6 +42,9 @@ fn positions(spans: [Span]) -> List<Size> {
 
 // Counts up to `most` of these words of a cutting as replaced, and returns how many that was.
 fn Tracer.replace_in(edit self, id: Size, spans: [Span], most: Size) -> Size {
+  claim result <= spans.sum(span => span.end - span.start)
+  claim unexplained(self) == unexplained(old self) - (if id >= @earlier.size { result } else { 0 })
+
   var count = 0
   for span in spans {
     size = min(min(span.size(), most - count), @missing[id])
@@ -59,12 +62,17 @@ fn Tracer.set_aside(edit self, id: Size, span: Span, fate: Fate) -> Size {
 
 // Finds the removed text that was lately added somewhere else, and counts that addition again.
 pub fn Tracer.find_originals(edit self, edit recent: Recent) {
+  // Each word that it takes out of the fresh count accounts for one that this save deleted.
+  claim taken(recent) <= taken(old recent) + unexplained(old self)
+
   // A mere copy mustn't take an original away from a paste that's still counted as writing.
   for has_new in [true, false] { @find_originals_of(edit recent, has_new) }
   @cut_after_all(recent.pass_on_revisions())
 }
 
 fn Tracer.find_originals_of(edit self, edit recent: Recent, has_new: Bool) {
+  claim taken(recent) + unexplained(self) <= taken(old recent) + unexplained(old self)
+
   (links, scenes) = @match_originals(recent, has_new)
   for link in links {
     for (part, role) in recent.by_role(link) {
@@ -78,16 +86,21 @@ fn Tracer.find_originals_of(edit self, edit recent: Recent, has_new: Bool) {
   }
 
   for scene in scenes {
-    for spot in scene.spots {
-      if not recent.may_revise(scene, spot) { continue }
-      changed = positions(spot.now).filter(at => recent.is_new(scene.arrival, at))
-      count = @replace_in(scene.cutting, spot.was, changed.size)
-      recent.correct(scene.arrival, changed[..count], :revision(scene.cutting))
-      for at in changed[count..] { recent.count_as_fresh(scene.arrival, at) }
-    }
+    for spot in scene.spots { @revise_spot(edit recent, scene, spot) }
   }
 
   for link in links { recent.free_overrun(link) }
+}
+
+fn Tracer.revise_spot(edit self, edit recent: Recent, scene: Scene, spot: Spot) {
+  require scene.cutting >= @earlier.size
+  claim taken(recent) + unexplained(self) <= taken(old recent) + unexplained(old self)
+
+  if not recent.may_revise(scene, spot) { return }
+  changed = recent.new_among(scene.arrival, positions(spot.now))
+  count = @replace_in(scene.cutting, spot.was, changed.size)
+  recent.correct(scene.arrival, changed[..count], :revision(scene.cutting), scene.cutting, spot.was)
+  for at in changed[count..] { recent.count_as_fresh(scene.arrival, at) }
 }
 
 // Takes back one replaced word for each time that its cutting is given.
@@ -104,18 +117,25 @@ pub fn Tracer.move_out(edit self, ids: [Size]) {
 }
 
 fn Tracer.move(edit self, edit recent: Recent, link: Link) {
+  require link.cutting >= @earlier.size
+  proved require all_stood_before(recent, link.cutting, link.was, link.arrival)
+  claim taken(recent) + unexplained(self) <= taken(old recent) + unexplained(old self)
+
   count = @set_aside(link.cutting, link.was, :moved)
-  recent.correct(link.arrival, positions([link.now])[..count], :moved)
+  recent.correct(link.arrival, positions([link.now])[..count], :moved, link.cutting, [link.was])
 }
 
 // This part of the copy has since gone into the cutting `id`, so now the words are really cut. If
 // they were a sentence or so, what was written in their place revises them.
 fn Tracer.reword_copy(edit self, edit recent: Recent, link: Link, id: Size) {
+  require link.cutting >= @earlier.size
+  claim taken(recent) + unexplained(self) <= taken(old recent) + unexplained(old self)
+
   gone = copy @cutting(id).excerpt
   if gone.core.size() > sentence_size { return }
-  (number, fresh) = recent.fresh_in_place_of(gone, after: link.arrival) else return
+  (number, fresh) = recent.fresh_in_place_of(link, gone) else return
   count = @replace_in(link.cutting, [link.was], fresh.size)
-  recent.correct(number, fresh[..count], :revision(link.cutting))
+  recent.correct(number, fresh[..count], :revision(link.cutting), link.cutting, [link.was])
 }
 
 fn Tracer.match_originals(self, recent: Recent, has_new: Bool) -> (List<Link>, List<Scene>) {
@@ -162,6 +182,8 @@ pub fn Tracer.arrivals(self) -> Shifts {
 // Returns the additions that a later save may show to have been pasted. It tries the last one
 // first, so those that have no copied words go there, and next the one that has the most.
 pub fn Tracer.writings(self, save: Size) -> List<Writing> {
+  claim every writing in result { writing.save == save and writing.at == @now }
+
   var moved = Map<Size, List<Span>>(), found = List<Writing>()
   for link in @matcher.links {
     if @is_move(link.cutting, @additions[link.arrival].excerpt) {

@@ -92,6 +92,40 @@ pub data Recount {
   twins: List<Piece> = [],
 }
 
+// How many of the writings' words are no longer fresh.
+pub spec fn fresh_lost(recounts: [Recount]) -> Int {
+  recounts.sum(recount => recount.was.fresh - recount.now.fresh)
+}
+
+// How many of the words that other counts than `save` found fresh are no longer so.
+pub spec fn taken_back(recounts: [Recount], written: [Writing], save: Size) -> Int {
+  recounts.sum(recount => {
+    is_earlier = recount.writing < written.size and written[recount.writing].save != save
+    if is_earlier { recount.was.fresh - recount.now.fresh } else { 0 }
+  })
+}
+
+pub spec fn are_recent(recounts: [Recount], written: [Writing], now: Moment) -> Bool {
+  every recount in recounts {
+    recount.writing < written.size and written[recount.writing].is_recent(now)
+  }
+}
+
+// A save's corrections to its own `latest` writings take nothing from the earlier counts.
+pub proof fn without_own_recounts(
+  recounts: [Recount],
+  written: [Writing],
+  latest: [Writing],
+  save: Size,
+  now: Moment,
+) {
+  require latest.all(writing => writing.save == save), are_recent(recounts, written + latest, now)
+
+  spec rest = recounts.filter(recount => recount.writing < written.size)
+  claim taken_back(rest, written, save) == taken_back(recounts, written + latest, save)
+  claim are_recent(rest, written, now)
+}
+
 pub fn Writing.apply(edit self, recount: Recount) {
   (@counts, @pieces, @twins) = (recount.counts, recount.pieces, recount.twins)
 }
