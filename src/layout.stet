@@ -11,8 +11,28 @@ fn shelf_named(folder: Str) -> Shelf {
   }
 }
 
+// Whether any of a file's folders, at any depth, has one of the shelf's names.
+spec fn is_under(name: Str, shelf: Shelf) -> Bool {
+  (folders, file) = name.cut_last('/')
+  file is not none and any folder in folders.parts('/') { is_name_of(shelf, folder.lower_ascii()) }
+}
+
+spec fn is_name_of(shelf: Shelf, folder: [u8]) -> Bool {
+  match shelf {
+    :published => folder == "published" or folder == "已发布" or folder == "已發布"
+    :drafts => folder == "drafts" or folder == "草稿"
+    :notes => folder == "notes" or folder == "笔记" or folder == "筆記"
+    :main => false
+  }
+}
+
 // Any of a file's folders can say, so each volume can have a published/ of its own.
 pub fn shelf_of(name: Str) -> Shelf {
+  claim (result == :notes) == is_under(name, :notes)
+  claim (result == :published) == (is_under(name, :published) and not is_under(name, :notes))
+  claim (result == :main)
+    == not (is_under(name, :published) or is_under(name, :drafts) or is_under(name, :notes))
+
   (folders, file) = name.cut_last('/')
   if file is none { return :main }
   shelves = folders.split('/').map(folder => shelf_named(folder))

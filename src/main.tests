@@ -62,6 +62,62 @@ test "options are remembered" with scenarios {
   })
 }
 
+table Folder     | path: Str               | is_ready: Bool | is_published: Bool {
+  top            | ""                      | true           | false
+  volume         | "卷一/"                 | true           | false
+  lookalike      | "unpublished/drafts 2/" | true           | false
+  published      | "published/"            | false          | true
+  old_volume     | "卷一/已发布/上/"       | false          | true
+  old_draft      | "Drafts/已發布/"        | false          | true
+  drafts         | "drafts/"               | false          | false
+  volume_drafts  | "卷一/草稿/"            | false          | false
+  notes          | "笔记/"                 | false          | false
+  published_note | "published/Notes/"      | false          | false
+  hidden         | ".trash/"               | false          | false
+}
+
+// Files often have the same text, which is 18 to 23 words long.
+type TextNumber = Int where 0 <= it <= 5
+type Shelves = List<(Folder, TextNumber)> where it.size <= 12
+
+test "the reserve is each finished text once, wherever its copies are put" (
+  first_run: Shelves,
+  second_run: Shelves,
+) with scenarios {
+  scenarios.run(main, autostart: false, () => {
+    write_file("book/cover.png", "")
+    for files in [first_run, second_run] {
+      paths = List.filled_by(files.size, at => "book/{files[at].0.path}{at}.md")
+      for at, (_, number) in files {
+        // A copy is one whatever its heading and punctuation.
+        write_file(
+          paths[at],
+          "# {at}\n{passage(number, 18 + number).replace("。", "，".repeat(at))}",
+        )
+      }
+
+      var count = 0, length = 0
+      for number in 2..=5 {
+        folders = files.filter(file => file.1 == number).map(file => file.0)
+        if folders.any(folder => folder.is_ready)
+            and not folders.any(folder => folder.is_published) {
+          count += 1
+          length += 18 + number
+        }
+      }
+
+      days = (length / 21).with_noun("day", "days")
+      finished = count.with_noun("finished installment", "finished installments")
+      expect figures("count book --daily 21 --installment 20")
+        .contains("Reserve   {days}, from {finished} of {length} in all")
+      expect read_file("book/.words-today/today.html")
+          ?.contains("Reserve <b>{days}</b> <small>{finished},")
+        == true
+      for path in paths { remove_file(path) }
+    }
+  })
+}
+
 fn failure(message: Str) -> CommandResult {
   CommandResult { exit_code: 1, stderr: "words-today: {message}\n" }
 }
