@@ -7,6 +7,9 @@ import ./desk { Desk, save_of }
 type Line { text: Text, size: Int }
 type Files = List<List<Line>>
 
+// Where some lines were deleted, and how many of their words nothing has replaced yet.
+type Gap { file: Size, line_before: Line?, lines: List<Line>, at: Moment, left: Int }
+
 const file_count = 4
 
 type Writer {
@@ -16,7 +19,9 @@ type Writer {
   saved: Files,
   versions: List<Files> = [],
   deleted: List<List<Line>> = [],
+  gaps: List<Gap> = [],
   written: Int = 0,
+  revised: Int = 0,  // How much of that took the place of deleted lines.
   first_character: Int = 0x4e00,
 }
 
@@ -58,24 +63,60 @@ fn Writer.save(edit self) {
 
 // Removes a few lines in a row from some file.
 fn Writer.cut(edit self) -> List<Line> {
-  edit lines = @files[@rng.below(file_count)]
+  file = @rng.below(file_count)
+  edit lines = @files[file]
   start = @rng.below(lines.size + 1)
   end = min(start + 1 + @rng.below(4), lines.size)
   scene = copy lines[start..end]
   lines.remove_range(start, end)
+  line_before = lines.get(start - 1)
+  @gaps.push(Gap { file, line_before, lines: scene, at: @desk.now, left: size_of(scene) })
   scene
 }
 
-fn Writer.paste(edit self, scene: [Line]) {
-  edit lines = @files[@rng.below(file_count)]
-  at = @rng.below(lines.size + 1)
-  for offset, line in scene { lines.insert(at + offset, line) }
+fn size_of(lines: [Line]) -> Int { lines.sum(line => line.size) }
+
+// Returns the file that it chose, and the position in it.
+fn Writer.paste(edit self, scene: [Line]) -> (Size, Size) {
+  file = @rng.below(file_count)
+  at = @rng.below(@files[file].size + 1)
+  for offset, line in scene { @files[file].insert(at + offset, line) }
+  @gaps.retain(gap => gap.lines != scene)
+  (file, at)
 }
 
 fn Writer.write(edit self, shortest: Int) {
   scene = List.filled_by(1 + @rng.below(3), _ => @compose(shortest))
-  @written += scene.sum(line => line.size)
-  @paste(scene)
+  @written += size_of(scene)
+  (file, at) = @paste(scene)
+
+  // What's written where lines were deleted within the hour revises them, if they were 30 words or
+  // fewer, or were much the same.
+  line_before = @files[file].get(at - 1)
+  edit gap = @gaps.last_where(gap => {
+    (gap.file, gap.line_before) == (file, line_before) and gap.left > 0 and @desk.now - gap.at <= 1h
+  }) else return
+
+  if gap.left <= 30 or are_alike(scene, gap.lines) {
+    count = min(size_of(scene), gap.left)
+    @revised += count
+    gap.left -= count
+  }
+}
+
+// Returns whether a third of the shorter text is three-word phrases from the other.
+fn are_alike(first: [Line], second: [Line]) -> Bool {
+  if size_of(first) > size_of(second) { return are_alike(second, first) }
+  shorter = first.flat_map(line => line.text.char_list()[..line.size])
+  longer = second.map(line => line.text.first_chars(line.size)).join("")
+  var shared = Set<Int>()
+  for at in 0..shorter.size - 2 {
+    if longer.contains("{shorter[at]}{shorter[at + 1]}{shorter[at + 2]}") {
+      shared.extend([at, at + 1, at + 2])
+    }
+  }
+
+  3 * shared.size >= shorter.size
 }
 
 type Step =
@@ -93,11 +134,11 @@ fn Writer.play(edit self, step: Step, shortest: Int) {
   (first, second) = (@rng.below(file_count), @rng.below(file_count))
   match step {
     :write => @write(shortest)
-    :move_at_once => @paste(@cut())
+    :move_at_once => _ = @paste(@cut())
     :move_later => {
       scene = @cut()
       @save()
-      @paste(scene)
+      _ = @paste(scene)
     }
     :split => {
       tail = @files[first].split_off(@rng.below(@files[first].size + 1))
@@ -105,7 +146,7 @@ fn Writer.play(edit self, step: Step, shortest: Int) {
     }
     :swap_names => @files.swap(first, second)
     :delete => @deleted.push(@cut())
-    :restore => if @deleted.pop() is some(scene) { @paste(scene) }
+    :restore => if @deleted.pop() is some(scene) { _ = @paste(scene) }
     :roll_back => if @rng.choice(@versions) is some(version) { @files = version }
     :sleep => @desk.now += 24h
   }
@@ -123,11 +164,42 @@ test "whatever is moved, deleted or restored, the fresh count is what was writte
   var writer = Writer(seed)
   for _ in 0..60 {
     step = if writer.rng.chance(0.3) { :write } else { Step.all[writer.rng.below(Step.all.size)] }
+    before = writer.desk.book.ledger.days.map(day => (day.tally.fresh, day.tally.revised))
     writer.play(step, shortest: 10)
 
     // A line that's written just where another was deleted revises it.
     total = writer.total()
     expect total.fresh + total.revised == writer.written
+
+    // Nothing but writing changes either figure, and that only changes today's.
+    for at, day in writer.desk.book.ledger.days {
+      if step is :write and at == writer.desk.book.ledger.days.size - 1 { break }
+      expect (day.tally.fresh, day.tally.revised) == (before.get(at) else (0, 0))
+    }
+  }
+}
+
+test "writing is revision just where it takes the place of deleted lines" (seed: u32) {
+  var writer = Writer(seed)
+  steps: List<Step> = [:write, :write, :write, :delete, :delete]
+  for _ in 0..80 {
+    step = if writer.rng.chance(0.6) {
+      steps[writer.rng.below(steps.size)]
+    } else {
+      Step.all[writer.rng.below(Step.all.size)]
+    }
+
+    writer.play(step, shortest: 10)
+    total = writer.total()
+    expect (total.fresh, total.revised) == (writer.written - writer.revised, writer.revised)
+    expect total.replaced == writer.revised
+
+    // Where an old version left out some lines is a matter of opinion, so the writer takes a break.
+    if step is :roll_back {
+      writer.desk.now += 1h
+      standing = writer.files.flat_map(lines => copy lines)
+      writer.deleted.retain(scene => not scene.any(line => standing.has(line)))
+    }
   }
 }
 
