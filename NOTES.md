@@ -25,7 +25,7 @@ None.
 - Text that's pasted elsewhere within an hour of being cut is moved, and its cut is withdrawn, even from the day before. Later, or back in the same place, it's restored, and the cut stands.
 - Whole lines of four words or more that only change places add nothing fresh, revised or cut, whatever else is written in that save.
 - Ten words in a row are recognized for ever. But amid new writing, fewer than 20 that only repeat the manuscript are a stock phrase, and are fresh.
-- A shorter line is recognized for an hour after its cut, and after that if it's put back in its place or added by itself.
+- A shorter line is recognized for an hour after its cut, and after that if it's put back in its place or added by itself, whatever was deleted with it.
 - A line whose paste is saved first is fresh until its cut is saved, and then follows README.md's rule. A sentence within a paragraph is moved that way too, if it was pasted by itself or is deleted by itself. Either may correct the day before.
 - Three words or fewer are recognized only by themselves, after their cut is saved, and then within the hour or in their old place. They do move along with a longer neighbor.
 

@@ -129,6 +129,7 @@ fn trace_changes(
   }
 
   tracer.find_whole_scraps()
+  tracer.find_old_lines()
   tracer.find_passages(chapters, writings.places_added(written, save))
   tracer.find_whole_scraps()  // Again, for those that were pasted beside a passage.
   tracer.find_touch_ups()
@@ -142,6 +143,7 @@ fn trace_changes(
   after = chapters_after(chapters, changes)
   tracer.find_survivors(after)
   tracer.find_lines()
+  tracer.find_old_lines()
   tracer.find_revisions()
   tracer.find_twins(recent)
   recent.discard(tracer.moved_out())

@@ -70,7 +70,51 @@ pub fn Tracer.find_lines(edit self) {
   }
 }
 
-fn Tracer.bring_back_span(edit self, id: Size, number: Size, span: Span) {
-  count = @bring_back(id, span.size(), number)
+// Finds the short lines that were cut long ago, whatever was cut with them. Writing may repeat one
+// by chance, so they have to be back in their place, or have nothing new beside them.
+pub fn Tracer.find_old_lines(edit self) {
+  var stretches = List<(Size, List<Span>)>(), cut = Map<u64, List<(Size, Span)>>()
+  for number, addition in @additions {
+    for span in @untraced(number) {
+      lines = addition.excerpt.split_at_breaks(span)
+      stretches.push((number, lines))
+      for line in lines {
+        if is_short_line(line) {
+          cut[windows.ordered_hash(line.of(addition.excerpt.words))] = []
+        }
+      }
+    }
+  }
+
+  if cut.is_empty() { return }
+  for id, cutting in @earlier {
+    if @missing[id] < line_size or cutting.is_recent(@now) { continue }
+    for was in cutting.excerpt.lines() {
+      if not is_short_line(was) or was.overlap(cutting.excerpt.core) < was.size() { continue }
+      edit choices = cut.get(windows.ordered_hash(was.of(cutting.excerpt.words))) else continue
+      if cutting.found.all(span => span.overlap(was) == 0) { choices.push((id, was)) }
+    }
+  }
+
+  for (number, lines) in stretches {
+    excerpt = @additions[number].excerpt
+    hashes = lines.map(line => windows.ordered_hash(line.of(excerpt.words)))
+    is_alone = hashes.all(hash => cut.get(hash)?.is_empty() == false)
+    for at, line in lines {
+      edit choices = cut.get(hashes[at]) else continue
+      position = choices.find_last_where(((id, _)) => {
+        @missing[id] >= line.size() and (is_alone or excerpt.is_in_place_of(@cutting(id).excerpt))
+      }) else continue
+
+      (id, was) = choices.remove(position)
+      @bring_back_span(id, number, line, was)
+    }
+  }
+}
+
+fn is_short_line(line: Span) -> Bool { line_size <= line.size() < passage_size }
+
+fn Tracer.bring_back_span(edit self, id: Size, number: Size, span: Span, was: Span? = none) {
+  count = @bring_back(id, span.size(), number, was)
   @origins[number][span.start..span.start + count].fill(:cutting(id))
 }

@@ -38,6 +38,7 @@ pub fn Tracer.find_passages(edit self, chapters: Map<Text, Prose>, hidden: Map<T
     })
 
     @forget_borders(edit origins, addition.excerpt, copies)
+    forget_overruns(edit origins, addition.excerpt)
     forget_coincidences(edit origins, core, span => {
       addition.excerpt.whole_clauses(span).size() >= line_size
     })
@@ -104,7 +105,7 @@ fn forget_coincidences(edit origins: List<Origin>, core: Span, has_clause: fn(Sp
   }
 }
 
-// A window can run on from a copy into a line that only begins with the same name.
+// A window can run on from a passage into a line that only begins with the same name.
 fn forget_overruns(edit origins: List<Origin>, excerpt: Excerpt) {
   for line in excerpt.split_at_breaks(excerpt.core) {
     [seen] = runs(line, at => origins[at] is not :unknown) else continue

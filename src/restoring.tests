@@ -1,0 +1,143 @@
+// Short lines that are deleted and put back, which are too short to be recognized as passages.
+import random
+import ./desk { Desk, passage }
+import ./ledger { Tally }
+import ./words
+
+const a = "{passage(1, 40)}\n"
+const b = "{passage(2, 40)}\n"
+const c = "{passage(3, 40)}\n"
+const s = "“我早就到这里了。”\n"
+
+test "a line from a scene that was deleted long ago is restored, if it's added by itself" {
+  var desk = Desk([("1", a + s + b), ("2", c)])
+  desk.save([("1", "")])
+  desk.now += 24h * 30
+  desk.save([("2", c + s)])
+  expect desk.today() == Tally { restored: 7 }
+
+  // It was only deleted once.
+  desk.save([("3", s + s)])
+  expect desk.today() == Tally { fresh: 14, restored: 7 }
+}
+
+test "amid new writing it's only restored in its place" {
+  var desk = Desk([("1", s + a + b)])
+  desk.save([("1", b)])
+  desk.now += 24h * 30
+  is_in_place = each(false, true)
+  desk.save([("1", if is_in_place { s + c + b } else { b + s + c })])
+  expect desk.today()
+    == if is_in_place { Tally { fresh: 40, restored: 7 } } else { Tally { fresh: 47 } }
+}
+
+test "a line after a restored one is all fresh, though it begins as its old neighbor did" {
+  var desk = Desk([("1", "{a}林晚{s}")])
+  desk.save([("1", "")])
+  desk.now += 24h * 30
+  desk.save([("2", "{a}林晚{passage(4, 30)}")])
+  expect desk.today() == Tally { fresh: 32, restored: 40 }
+}
+
+// Every character is used once, but for the name that many lines begin with.
+type Restorer { rng: random.Rng, desk: Desk, files: List<List<Text>>, used: Int = 0 }
+
+fn Restorer.compose(edit self, size: Int) -> Text {
+  var text = if size > 2 and @rng.chance(0.4) { "林晚" } else { "" }
+  while text.char_count() < size {
+    text.push_char(Char.of(u32(0x7000 + @used)) else panic("it's a Chinese character"))
+    @used += 1
+  }
+
+  "{text}。\n"
+}
+
+// Two files are mostly dialogue.
+fn Restorer.new(seed: Int) -> Restorer {
+  var writer = Restorer { rng: random.new(seed), desk: Desk([]), files: [[], []] }
+  for file in 0..2 {
+    for _ in 0..12 {
+      line = writer.compose(1 + writer.rng.below(if writer.rng.chance(0.8) { 9 } else { 40 }))
+      writer.files[file].push(line)
+    }
+  }
+
+  (first, second) = (writer.files[0].join(""), writer.files[1].join(""))
+  writer.desk = Desk([("0", first), ("1", second)])
+  writer
+}
+
+fn Restorer.save(edit self) {
+  (first, second) = (@files[0].join(""), @files[1].join(""))
+  @desk.save([("0", first), ("1", second)])
+}
+
+fn Restorer.total(self) -> Tally {
+  var total = Tally {}
+  for day in @desk.book.ledger.days { total = total.plus(day.tally) }
+  total
+}
+
+fn size_of(lines: [Text]) -> Int { lines.sum(line => words.read(line).size()) }
+
+// Whether NOTES.md has a deleted line of this size recognized when it's put back.
+table is_recognized(size: Int, is_soon: Bool, is_in_place: Bool, is_alone: Bool) -> Bool {
+  10..=99 | _    | _    | _    => true
+  4..=9   | true | _    | _    => true
+  4..=9   | _    | true | _    => true
+  4..=9   | _    | _    | true => true
+  _       | true | _    | true => true
+  _       | _    | true | true => true
+  _       | _    | _    | _    => false
+}
+
+test "a short line that's put back isn't fresh, if it's soon, in its place or alone" (seed: u32) {
+  for round in 0..10 {
+    var writer = Restorer(Int(seed) * 10 + round)
+    for _ in 0..3 {
+      // It's deleted alone, or with some of its neighbors.
+      file = writer.rng.below(2)
+      place = writer.rng.below(writer.files[file].size - 3)
+      count = if writer.rng.chance(0.5) { 1 } else { 1 + writer.rng.below(3) }
+      scene = copy writer.files[file][place..place + count]
+      line = copy scene[writer.rng.below(scene.size)]
+      size = size_of([line])
+
+      // Three words or fewer have to be deleted by themselves.
+      if size < 4 and scene.size > 1 { continue }
+      writer.files[file].remove_range(place, place + scene.size)
+      writer.save()
+      before = writer.total()
+
+      wait = [0m, 59m, 60m, 24h * 400][writer.rng.below(4)]
+      writer.desk.now += wait
+      (target, at) = if writer.rng.chance(0.5) {
+        (file, place)
+      } else {
+        (1 - file, writer.rng.below(writer.files[1 - file].size + 1))
+      }
+
+      written = List.filled_by(writer.rng.below(2), _ => writer.compose(31))
+      lines = if writer.rng.chance(0.5) { written + [line] } else { [line] + written }
+      for offset, added in lines { writer.files[target].insert(at + offset, added) }
+      writer.save()
+
+      (is_soon, is_in_place) = (wait < 1h, target == file)
+      after = writer.total()
+      typed = after.fresh + after.revised - before.fresh - before.revised
+      if is_recognized(size, is_soon, is_in_place, written.is_empty()) {
+        expect typed == size_of(written)
+        if is_soon and not is_in_place {
+          expect (after.moved_in, after.cut) == (before.moved_in + size, before.cut - size)
+        } else {
+          expect after.restored == before.restored + size
+        }
+      } else {
+        // The words beside it may still give it away, but none of the new ones may be lost.
+        expect size_of(written) <= typed <= size_of(written) + size
+      }
+
+      writer.desk.now += 2h
+    }
+  }
+}
