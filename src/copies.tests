@@ -403,6 +403,15 @@ test "a copy's revised words don't become fresh when their chapter is deleted" {
   expect desk.without_moves() == [Tally { fresh: 32 }, Tally { revised: 2, replaced: 2, cut: 36 }]
 }
 
+test "writing stays fresh when a copy that later came to be in its place is deleted" {
+  var desk = Desk([("1.md", b + a + t + c)])
+  desk.save([("1.md", d + b + t + c + a + t + c)])
+  desk.save([("1.md", t + c + a + t + c)])
+  desk.save([("1.md", c + a + t + c)])
+  desk.save([("1.md", c + a)])
+  expect desk.without_moves() == [Tally { fresh: 34, cut: 91 }]
+}
+
 // A writer who copies lines about, and knows which were written and which are gone. Each line is
 // too long to be a stock phrase.
 type Copier { rng: random.Rng, desk: Desk, files: List<List<Text>> }

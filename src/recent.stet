@@ -3,7 +3,7 @@ part recent_repeats
 
 import ./align { Span }
 import ./compare { Chapters }
-import ./excerpts { Excerpt }
+import ./excerpts { Cutting }
 import ./ledger { Tally }
 import ./matcher { Link, Scene, Side, Spot }
 import ./repeats { Stretch }
@@ -271,13 +271,15 @@ pub fn Recent.by_role(edit self, link: Link) -> List<(Link, Role)> {
   parts
 }
 
-// Returns the later writing that took the place of a link's copy, and its fresh words.
-pub fn Recent.fresh_in_place_of(edit self, link: Link, gone: Excerpt) -> (Size, List<Size>)? {
+// Returns the writing that took the place of a link's copy once that was `gone`, and its fresh
+// words.
+pub fn Recent.fresh_in_place_of(edit self, link: Link, gone: Cutting) -> (Size, List<Size>)? {
   claim if result is some((number, _)) { all_stood_before(self, link.cutting, link.was, number) }
 
   number = try @pieces.keys().first_where(number => {
     number > link.arrival
-      and @written[number].excerpt.is_in_place_of(gone)
+      and @written[number].at >= gone.at
+      and @written[number].excerpt.is_in_place_of(gone.excerpt)
       and @predates(link.cutting, link.was, number)
   })
 

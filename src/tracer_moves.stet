@@ -131,8 +131,8 @@ fn Tracer.reword_copy(edit self, edit recent: Recent, link: Link, id: Size) {
   require link.cutting >= @earlier.size
   claim taken(recent) + unexplained(self) <= taken(old recent) + unexplained(old self)
 
-  gone = copy @cutting(id).excerpt
-  if gone.core.size() > sentence_size { return }
+  gone = copy @cutting(id)
+  if gone.excerpt.core.size() > sentence_size { return }
   (number, fresh) = recent.fresh_in_place_of(link, gone) else return
   count = @replace_in(link.cutting, [link.was], fresh.size)
   recent.correct(number, fresh[..count], :revision(link.cutting), link.cutting, [link.was])
