@@ -108,7 +108,12 @@ fn Hunk.shifted(self, by: Int) -> Hunk {
 pub fn hunks(before: Prose, after: Prose) -> List<Hunk> {
   versions = Versions { before, after }
   exact = exact_hunks(before.words, after.words)
-  var found = versions.without_chance_matches(exact)
+  slid(before, after, versions.without_chance_matches(exact))
+}
+
+// Has each hunk that only adds or only removes begin and end at pauses, if it can.
+pub fn slid(before: Prose, after: Prose, take found: List<Hunk>) -> List<Hunk> {
+  versions = Versions { before, after }
   for at in 0..found.size {
     earliest = if at == 0 { 0 } else { found[at - 1].added.end }
     latest = if at + 1 == found.size { after.size() } else { found[at + 1].added.start }

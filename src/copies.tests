@@ -412,6 +412,15 @@ test "writing stays fresh when a copy that later came to be in its place is dele
   expect desk.without_moves() == [Tally { fresh: 34, cut: 91 }]
 }
 
+test "a line is all cut, though another that begins with the same name was copied in before it" {
+  (first, second) = ("林晚{passage(1, 25)}\n", "林晚{passage(2, 25)}\n")
+  var desk = Desk([("1.md", first + second), ("2.md", a)])
+  desk.save([("2.md", a + first + first + second)])
+  desk.save([("2.md", a + first + first)])
+  desk.save([("1.md", "")])
+  expect desk.without_moves() == [Tally { cut: 27 }]
+}
+
 // A writer who copies lines about, and knows which were written and which are gone. Each line is
 // too long to be a stock phrase.
 type Copier { rng: random.Rng, desk: Desk, files: List<List<Text>> }

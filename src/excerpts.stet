@@ -55,6 +55,12 @@ pub fn Excerpt.has_pause_at(self, at: Size) -> Bool {
   @pauses.get(@pauses.partition_point(pause => pause < at)) == at
 }
 
+// Returns some of the core, without its lines.
+pub fn Excerpt.prose_of(self, span: Span) -> Prose {
+  follows_pause = List.filled_by(span.size(), at => @has_pause_at(span.start + at))
+  Prose { words: span.of(@words), follows_pause }
+}
+
 // Returns the lines that a span is in, as far as they're in the core.
 pub fn Excerpt.lines_around(self, span: Span) -> Span {
   start = @breaks.last_where(at => at <= span.start) else 0

@@ -257,7 +257,8 @@ fn resembling(was: Ray, now: Ray) -> (Size, Size) {
 // Returns the runs of words that two spans have in common, in order. A single word may be the same
 // by chance, so it has to be in its old place.
 fn unchanged(before: Excerpt, was: Span, after: Excerpt, now: Span) -> List<(Span, Span)> {
-  hunks = align.exact_hunks(was.of(before.words), now.of(after.words))
+  exact = align.exact_hunks(was.of(before.words), now.of(after.words))
+  hunks = align.slid(before.prose_of(was), after.prose_of(now), exact)
   old_runs = was.without(hunks.map(hunk => hunk.removed.shifted(was.start)))
   new_runs = now.without(hunks.map(hunk => hunk.added.shifted(now.start)))
   kept = List
