@@ -421,6 +421,13 @@ test "a line is all cut, though another that begins with the same name was copie
   expect desk.without_moves() == [Tally { cut: 27 }]
 }
 
+test "a line that's written twice is fresh once, though the line before ends as it does" {
+  var desk = Desk([])
+  (first, second) = ("{passage(1, 30)}好。\n", "{passage(2, 30)}好。\n")
+  desk.save([("1.md", first + second + second)])
+  expect desk.today() == Tally { fresh: 62, moved_in: 31 }
+}
+
 // A writer who copies lines about, and knows which were written and which are gone. Each line is
 // too long to be a stock phrase.
 type Copier { rng: random.Rng, desk: Desk, files: List<List<Text>> }

@@ -143,6 +143,12 @@ fn Scroll.is_copy(self, span: Span, repeated: [Span]) -> Bool {
   })
 }
 
+// Returns whether a line begins or a chapter ends at this position.
+fn Scroll.breaks_at(self, at: Size) -> Bool {
+  starts = @prose.line_starts
+  starts.get(starts.partition_point(start => start < at)) == at or words.is_unreal(@prose.words[at])
+}
+
 // Adds the same words on either side, as far as it takes to tell a copy from a stock phrase.
 fn Scroll.widened(self, first: Span, second: Span) -> (Span, Span) {
   (text, distance) = (@prose.words, second.start - first.start)
@@ -155,10 +161,7 @@ fn Scroll.widened(self, first: Span, second: Span) -> (Span, Span) {
   inside = starts[
     starts.partition_point(at => at <= span.start)..starts.partition_point(at => at < span.end)
   ]
-  is_loose = [span.start, span.end].map(at => {
-    not (@prose.has_pause_at(at) and @prose.has_pause_at(at + distance))
-  })
-
+  is_loose = [span.start, span.end].map(at => not (@breaks_at(at) and @breaks_at(at + distance)))
   if is_loose[0] and inside.first() is some(at) and at - span.start < line_size { span.start = at }
   if is_loose[1] and inside.last() is some(at) and span.end - at < line_size { span.end = at }
   (span, span.shifted(distance))

@@ -8,6 +8,8 @@ pub type Word = u32
 // No text has the words from this one up to those with the top bit set.
 pub const first_unreal: Word = 0x11_0000
 
+pub fn is_unreal(word: Word) -> Bool { first_unreal <= word < 0x8000_0000 }
+
 // A chapter's words. `follows_pause` says of each whether punctuation or a line break comes before
 // it, since that's where a passage is likely to begin. `line_starts` has the position of each
 // line's first word, and is empty in a history from before lines were kept.
