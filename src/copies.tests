@@ -428,6 +428,13 @@ test "a line that's written twice is fresh once, though the line before ends as 
   expect desk.today() == Tally { fresh: 62, moved_in: 31 }
 }
 
+test "a word that's cut stays cut when the text beside it is copied later" {
+  var desk = Desk([("1.md", "{a}林晚{b}"), ("2.md", "林晚{c}")])
+  desk.save([("1.md", a + b)])
+  desk.save([("2.md", "{a}林晚{c}")])
+  expect desk.today() == Tally { cut: 2, moved_in: 41 }
+}
+
 // A writer who copies lines about, and knows which were written and which are gone. Each line is
 // too long to be a stock phrase.
 type Copier { rng: random.Rng, desk: Desk, files: List<List<Text>> }

@@ -80,9 +80,12 @@ fn Tracer.forget_borders(self, edit origins: List<Origin>, excerpt: Excerpt, cop
     start = span.end
     :cutting(id) = origins[span.start] else continue
     cut = @cutting(id).excerpt
-    if id < @earlier.size or cut.core.size() >= passage_size { continue }
-    if align.find(span.of(excerpt.words), cut.core_in_line()) is none {
-      for at in span.start..span.end { origins[at] = copies[at] }
+    if cut.core.size() >= passage_size { continue }
+    if align.find(span.of(excerpt.words), cut.core_in_line()) is not none { continue }
+
+    // The text beside an earlier one may have been deleted since.
+    for at in span.start..span.end {
+      if id >= @earlier.size or copies[at] is not :unknown { origins[at] = copies[at] }
     }
   }
 }
