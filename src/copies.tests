@@ -435,6 +435,13 @@ test "a word that's cut stays cut when the text beside it is copied later" {
   expect desk.today() == Tally { cut: 2, moved_in: 41 }
 }
 
+test "a line amid a copy is all fresh, though it begins and ends as the lines beside it do" {
+  (first, second) = ("{passage(1, 40)}好。\n", "林晚{passage(2, 40)}\n")
+  var desk = Desk([("1.md", first + second)])
+  desk.save([("2.md", "{first}林晚{passage(3, 40)}好。\n{second}")])
+  expect desk.today() == Tally { fresh: 43, moved_in: 83 }
+}
+
 // A writer who copies lines about, and knows which were written and which are gone. Each line is
 // too long to be a stock phrase.
 type Copier { rng: random.Rng, desk: Desk, files: List<List<Text>> }

@@ -108,11 +108,14 @@ fn forget_coincidences(edit origins: List<Origin>, core: Span, has_clause: fn(Sp
   }
 }
 
-// A window can run on from a passage into a line that only begins with the same name.
+// A window can run on from a passage into a line that only begins with the same name, or ends with
+// the same word.
 fn forget_overruns(edit origins: List<Origin>, excerpt: Excerpt) {
   for line in excerpt.split_at_breaks(excerpt.core) {
-    [seen] = runs(line, at => origins[at] is not :unknown) else continue
-    if seen != line and seen.size() < line_size { origins[seen.start..seen.end].fill(:unknown) }
+    seen = runs(line, at => origins[at] is not :unknown)
+    if seen.all(run => run != line and run.size() < line_size) {
+      origins[line.start..line.end].fill(:unknown)
+    }
   }
 }
 
