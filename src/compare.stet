@@ -116,12 +116,15 @@ fn trace_changes(
   claim taken_back(result.recounts, written, save) <= deleted(result)
   claim are_recent(result.recounts, written, now)
 
-  var edits = find_edits(chapters, earlier.size, changes, now)
-  groups = copies.find_twins(chapters, changes, Set.of(edits.deleted.keys()), written)
+  renames = find_renames(chapters, changes)
+  groups = copies.find_twins(chapters, changes, find_deleted(chapters, changes, renames), written)
+  mere_copies = groups.filter(twins => not twins.may_have_moved)
+  apart = Set.of(mere_copies.flat_map(twins => copy twins.spares))
+  var edits = find_edits(chapters, earlier.size, changes, renames, apart, now)
   for twins in groups { edits.delete_newest(twins, chapters) }
   var tracer = Tracer(earlier, edits.cuttings, edits.additions, now)
   var recent = Recent(written, chapters, edits.shifts, save, now)
-  tracer.move_out(edits.cuttings_of(groups.filter(twins => not twins.may_have_moved)))
+  tracer.move_out(edits.cuttings_of(mere_copies))
   tracer.find_moves()
   recent.follow(tracer.arrivals())
   if only_moves(chapters, changes) {
@@ -216,14 +219,32 @@ fn Edits.removed(self) -> Int { @cuttings.sum(cutting => cutting.missing) }
 
 const nothing = Prose {}
 
-// `first_id` is the position that the first new cutting will have in the book.
-fn find_edits(chapters: Chapters, first_id: Size, changes: [Change], now: Moment) -> Edits {
-  renames = find_renames(chapters, changes)
+// Returns the files that are gone, and weren't just renamed.
+fn find_deleted(chapters: Chapters, changes: [Change], renames: Renames) -> Set<Text> {
+  var names = Set<Text>()
+  for at, change in changes {
+    had_words = (chapters.get(change.name) else nothing).size() > 0
+    if change.prose is none and had_words and not renames.sources.has(at) { names.add(change.name) }
+  }
+
+  names
+}
+
+// `first_id` is the position that the first new cutting will have in the book. No line is taken to
+// have moved from the files that are `apart`.
+fn find_edits(
+  chapters: Chapters,
+  first_id: Size,
+  changes: [Change],
+  renames: Renames,
+  apart: Set<Text>,
+  now: Moment,
+) -> Edits {
   var versions = List.filled_by(changes.size, at => {
     change = changes[at]
     before = if renames.sources.has(at) { nothing } else { chapters.get(change.name) else nothing }
     after = if renames.targets.has(at) { nothing } else { change.prose else nothing }
-    lines.Versions { before, after }
+    lines.Versions { before, after, is_apart: apart.has(change.name) }
   })
 
   lines.guess_old_lines(edit versions)

@@ -442,6 +442,15 @@ test "a line amid a copy is all fresh, though it begins and ends as the lines be
   expect desk.today() == Tally { fresh: 43, moved_in: 83 }
 }
 
+test "deleting a copy doesn't change how the rest of the save is lined up" {
+  (first, second) = ("林晚{b}", "林晚{c}")
+  var desk = Desk([("1.md", first), ("2.md", second), ("3.md", first)])
+  desk.save([("1.md", first + d), ("2.md", first + a), ("3.md", "")])
+  var control = Desk([("1.md", first), ("2.md", second)])
+  control.save([("1.md", first + d), ("2.md", first + a)])
+  expect desk.without_moves() == control.without_moves()
+}
+
 // A writer who copies lines about, and knows which were written and which are gone. Each line is
 // too long to be a stock phrase.
 type Copier { rng: random.Rng, desk: Desk, files: List<List<Text>> }

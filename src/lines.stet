@@ -5,8 +5,8 @@ import ./align { Hunk, Span }
 import ./windows { Search, passage_size }
 import ./words { Prose, Word }
 
-// A chapter before and after a save.
-pub data Versions { before: Prose, after: Prose }
+// A chapter before and after a save. If it `is_apart`, none of its lines went to another.
+pub data Versions { before: Prose, after: Prose, is_apart: Bool = false }
 
 // Returns each chapter's hunks. None of them splits a line that the save left as it was.
 pub fn hunks(chapters: [Versions]) -> List<List<Hunk>> {
@@ -78,13 +78,15 @@ fn Pairing.pair_moved(edit self, chapters: [Versions]) {
     }
   }
 
-  for lines in @before {
+  for chapter, lines in @before {
+    if chapters[chapter].is_apart { continue }
     for line in lines {
       if line.disguise is none { left.add(line.hash) }
     }
   }
 
   for chapter, versions in chapters {
+    if versions.is_apart { continue }
     gone = List.filled_by(@before[chapter].size, number => number).filter(number => {
       @before[chapter][number].disguise is none and arrived.has(@before[chapter][number].hash)
     })
