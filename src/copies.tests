@@ -615,17 +615,44 @@ fn Copier.meddle(edit self) {
   }
 }
 
+// Returns whether the rules take the last file for something other than a copy. It may have been
+// renamed from one that's gone or renumbered, or be where lines went in a save that only moves
+// them. And if another new file is such a place, only the save without the last one only moves.
+fn is_in_doubt(before: [List<Text>], after: [List<Text>]) -> Bool {
+  is_renamed = [0, 1, 2].any(at => {
+    before[at] == after[3]
+      and after[at] != before[at]
+      and (after[at].is_empty() or before.has(after[at]))
+  })
+
+  has_other_copy = [0, 1, 2].any(at => {
+    before[at].is_empty()
+      and not after[at].is_empty()
+      and after[..3].count(lines => lines == after[at]) > 1
+  })
+
+  is_renamed
+    or have_same_lines(before, after)
+    or (has_other_copy and have_same_lines(before, after[..3]))
+}
+
+fn have_same_lines(first: [List<Text>], second: [List<Text>]) -> Bool {
+  first.flat_map(lines => copy lines).sorted() == second.flat_map(lines => copy lines).sorted()
+}
+
 test "whatever else is saved, a copy of a file only adds to what's moved" (seed: u32) {
   for round in 0..10 {
     var writer = Copier(Int(seed) * 10 + round)
     for _ in 0..writer.rng.below(5) { writer.meddle() }
     writer.save()
+    before = copy writer.files
     for _ in 0..writer.rng.below(4) { writer.meddle() }
     var control = copy writer
     control.save()
 
     original = writer.rng.below(3)
     writer.files[3] = writer.files[original]
+    if is_in_doubt(before, writer.files) { continue }
     writer.save()
     expect writer.desk.without_moves() == control.desk.without_moves()
 
@@ -649,7 +676,7 @@ test "a copy of a file can be deleted in a save that changes its chapter" (seed:
 
     // Otherwise the copy may be what was moved or renamed.
     has_new_file = not control.files[2].is_empty() and not control.files[0].is_empty()
-    if control.files[0] == writer.files[0] or has_new_file { continue }
+    if control.files.has(writer.files[0]) or has_new_file { continue }
 
     writer.files = control.files
     control.save()
