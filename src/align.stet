@@ -207,14 +207,15 @@ type Versions { before: read Prose, after: read Prose }
 
 // Unrelated passages share a 的 here and a "the" there. Joins the hunks that only those keep apart.
 fn Versions.without_chance_matches(self, exact: [Hunk]) -> List<Hunk> {
+  texts = Texts { before: @before.words, after: @after.words }
   var joined = List<Hunk>()
   for next in exact {
     var hunk = next
     while joined.last() is some(last) and @match_by_chance(last, hunk) {
-      hunk = Hunk {
+      hunk = texts.trimmed(Hunk {
         removed: Span { start: last.removed.start, end: hunk.removed.end },
         added: Span { start: last.added.start, end: hunk.added.end },
-      }
+      })
 
       _ = joined.pop()
     }
@@ -222,10 +223,7 @@ fn Versions.without_chance_matches(self, exact: [Hunk]) -> List<Hunk> {
     joined.push(hunk)
   }
 
-  var found = List<Hunk>()
-  texts = Texts { before: @before.words, after: @after.words }
-  for hunk in joined { texts.push_trimmed(edit found, hunk) }
-  found
+  joined.filter(hunk => hunk.size() > 0)
 }
 
 fn Versions.match_by_chance(self, first: Hunk, second: Hunk) -> Bool {

@@ -314,6 +314,12 @@ test "a new line stays fresh when a copy of it is deleted" {
   expect desk.today() == Tally { fresh: 15, moved_in: 15, moved_out: 15 }
 }
 
+test "a line that's written before an edited one is all fresh, though it has one of its words" {
+  var desk = Desk([("1", "{a}\n林晚走到渡口，{b}")])
+  desk.save([("1", "{a}\n林晚{passage(4, 7)}走{passage(5, 14)}\n林晚走到渡口的时候，{b}")])
+  expect desk.today() == Tally { fresh: 27 }
+}
+
 test "a short new line is fresh though it begins as the next one does and ends as the last did" {
   var desk = Desk([("1", "{a}走了。\n林晚{b}")])
   desk.save([("1", "{a}走了。\n林晚了。\n林晚{b}")])

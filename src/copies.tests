@@ -451,6 +451,13 @@ test "deleting a copy doesn't change how the rest of the save is lined up" {
   expect desk.without_moves() == control.without_moves()
 }
 
+test "a word that's revised isn't taken for one that a copied line happens to have lost" {
+  var desk = Desk([("1.md", "林晚{b}林晚{c}")])
+  written = "林{b}苏晚{c}"
+  desk.save([("1.md", written), ("2.md", written + d)])
+  expect desk.without_moves() == [Tally { fresh: 34, revised: 1, replaced: 1, cut: 1 }]
+}
+
 // A writer who copies lines about, and knows which were written and which are gone. Each line is
 // too long to be a stock phrase.
 type Copier { rng: random.Rng, desk: Desk, files: List<List<Text>> }

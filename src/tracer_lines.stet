@@ -19,6 +19,9 @@ pub fn Tracer.find_whole_scraps(edit self) {
   for number in 0..@additions.size {
     excerpt = @additions[number].excerpt
     for span in @untraced(number) {
+      // A word or two of a longer clause may be all that a passage has left of it.
+      is_fragment = span != excerpt.core and excerpt.whole_clauses(span) != span
+      if span.size() < line_size and is_fragment { continue }
       edit ids = scraps.get(windows.unordered_hash(span.of(excerpt.words))) else continue
       position = ids.find_last_where(id => {
         cutting = @cutting(id)
