@@ -575,34 +575,42 @@ fn Copier.total(self) -> Tally {
 
 test "copying any lines of a revised chapter only adds to what's moved" (seed: u32) {
   for round in 0..10 {
-    var writer = Copier(Int(seed) * 10 + round)
+    check_partial_copies(Int(seed) * 10 + round, days: 1 + round % 3)
+  }
+}
 
-    // Two changes close together can be counted as one, along with the old words between them. A
-    // partial copy may show that those weren't changed.
-    writer.revise(0, spots: 1)
-    var control = copy writer
-    control.save()
+test "the old words beside a copied revision don't become fresh when their original is deleted" {
+  check_partial_copies(each(447105, 513585), days: 3)
+}
 
-    for target in 1..file_count {
-      (start, end) = writer.stretch(0)
-      lines = copy writer.files[0][start..end]
-      if size_of(lines) >= 20 { writer.insert(target, lines) }
-    }
+fn check_partial_copies(seed: Int, days: Int) {
+  var writer = Copier(seed)
 
-    writer.save(days: 1 + round % 3)
+  // Two changes close together can be counted as one, along with the old words between them. A
+  // partial copy may show that those weren't changed.
+  writer.revise(0, spots: 1)
+  var control = copy writer
+  control.save()
+
+  for target in 1..file_count {
+    (start, end) = writer.stretch(0)
+    lines = copy writer.files[0][start..end]
+    if size_of(lines) >= 20 { writer.insert(target, lines) }
+  }
+
+  writer.save(days)
+  expect writer.total() == control.total()
+
+  var abandoned = copy writer
+  abandoned.files[0] = []
+  abandoned.save()
+  (kept, counted) = (abandoned.total(), control.total())
+  expect kept == Tally { ..counted, cut: kept.cut }
+
+  for target in 1..file_count {
+    writer.files[target] = control.files[target]
+    writer.save()
     expect writer.total() == control.total()
-
-    var abandoned = copy writer
-    abandoned.files[0] = []
-    abandoned.save()
-    (kept, counted) = (abandoned.total(), control.total())
-    expect kept == Tally { ..counted, cut: kept.cut }
-
-    for target in 1..file_count {
-      writer.files[target] = control.files[target]
-      writer.save()
-      expect writer.total() == control.total()
-    }
   }
 }
 

@@ -319,21 +319,19 @@ fn Recent.counts(self, number: Size) -> List<Count> {
 }
 
 // New writing beside a paste can begin as the original's neighbor did, and be taken for more of the
-// copy. Counts such words as fresh, unless that neighbor is no older than they are.
+// copy. Counts such words as fresh, unless the original has new words of its own that close by.
 pub fn Recent.free_overrun(edit self, link: Link) {
   excerpt = @written[link.arrival].excerpt
+  offset = link.was.start - link.now.start
   for (start, step) in [(link.now.end, 1), (link.now.start - 1, -1)] {
-    neighbor = start + link.was.start - link.now.start
-    if neighbor >= 0
-        and not @predates(link.cutting, Span { start: neighbor, end: neighbor + 1 }, link.arrival) {
-      continue
-    }
-
     words = @sheet_of(link.arrival).words
     var at = start
     while words.get(at) is some(some(:copied)) { at += step }
     span = if step > 0 { Span { start, end: at } } else { Span { start: at + 1, end: start + 1 } }
-    is_overrun = span.size() < passage_size and excerpt.whole_clauses(span).size() == 0
+    neighbors = Span { start: max(min(start, at) + offset, 0), end: max(start, at) + offset + 1 }
+    is_overrun = span.size() < passage_size
+      and excerpt.whole_clauses(span).size() == 0
+      and @predates(link.cutting, neighbors, link.arrival)
     if is_overrun and words.get(at) is some(some(:fresh)) {
       for overrun in span.start..span.end { @count_as_fresh(link.arrival, overrun) }
     }
