@@ -458,6 +458,14 @@ test "a word that's revised isn't taken for one that a copied line happens to ha
   expect desk.without_moves() == [Tally { fresh: 34, revised: 1, replaced: 1, cut: 1 }]
 }
 
+test "a line is all cut, though a copied scene has another with the same name in its place" {
+  (first, second) = ("林晚{passage(1, 25)}\n", "林晚{passage(2, 25)}\n")
+  var desk = Desk([("1.md", a + first + b), ("2.md", second)])
+  desk.save([("3.md", a + second + b)])
+  desk.save([("1.md", "")])
+  expect desk.without_moves() == [Tally { cut: 27 }]
+}
+
 // A writer who copies lines about, and knows which were written and which are gone. Each line is
 // too long to be a stock phrase.
 type Copier { rng: random.Rng, desk: Desk, files: List<List<Text>> }

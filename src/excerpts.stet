@@ -63,8 +63,8 @@ pub fn Excerpt.prose_of(self, span: Span) -> Prose {
 
 // Returns the lines that a span is in, as far as they're in the core.
 pub fn Excerpt.lines_around(self, span: Span) -> Span {
-  start = @breaks.last_where(at => at <= span.start) else 0
-  end = @breaks.first_where(at => at >= span.end) else @words.size
+  start = @breaks.get(@breaks.partition_point(at => at <= span.start) - 1) else 0
+  end = @breaks.get(@breaks.partition_point(at => at < span.end)) else @words.size
   Span { start: max(start, @core.start), end: min(end, @core.end) }
 }
 

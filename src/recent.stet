@@ -8,7 +8,7 @@ import ./ledger { Tally }
 import ./matcher { Link, Scene, Side, Spot }
 import ./repeats { Stretch }
 import ./sheet { Sheet, loss }
-import ./windows { passage_size }
+import ./windows { line_size, passage_size }
 import ./words { Prose, Word }
 import ./writings { Count, Counted, Piece, Place, Recount, Shifts, Writing, are_recent, taken_back }
 
@@ -217,6 +217,15 @@ pub fn Recent.discard(edit self, cuttings: Set<Size>) {
       }
     }
   }
+}
+
+// A line that was all copied from somewhere else may still begin with the same name. Ask this once
+// the longer links have been counted.
+pub fn Recent.is_by_chance(edit self, link: Link) -> Bool {
+  if link.now.size() >= line_size { return false }
+  line = @written[link.arrival].excerpt.lines_around(link.now)
+  line.size() >= passage_size
+    and line.of(@sheet_of(link.arrival).words).all(word => word is some(:copied))
 }
 
 // What a removed word is to the same word in a writing.

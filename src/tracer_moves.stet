@@ -74,7 +74,8 @@ fn Tracer.find_originals_of(edit self, edit recent: Recent, has_new: Bool) {
   claim taken(recent) + unexplained(self) <= taken(old recent) + unexplained(old self)
 
   (links, scenes) = @match_originals(recent, has_new)
-  for link in links {
+  for link in links.sorted_by(link => link.now.size() < line_size) {
+    if recent.is_by_chance(link) { continue }
     for (part, role) in recent.by_role(link) {
       match role {
         :original => @move(edit recent, part)
