@@ -466,28 +466,53 @@ test "a line is all cut, though a copied scene has another with the same name in
   expect desk.without_moves() == [Tally { cut: 27 }]
 }
 
+// Each draw is played twice. With `distinct` characters, two lines are only alike where the writer
+// made them so, and a failure can't be chance. That comes first, so a `natural` failure is one that
+// needs a name or a character to come up again.
+type Wording = distinct | natural
+
+type Pen { wording: Wording, used: Int = 0 }
+
+fn Pen.write(edit self, text: Str) -> Text {
+  if @wording is :natural { return text }
+  var written = ""
+  for character in text.chars {
+    is_word = character is not '。' | '\n'
+    written.push_char(
+      if is_word {
+        Char.of(u32(0x7000 + @used)) else panic("it's a Chinese character")
+      } else {
+        character
+      }
+    )
+    @used += 1
+  }
+
+  written
+}
+
 // A writer who copies lines about, and knows which were written and which are gone. Each line is
 // too long to be a stock phrase.
-type Copier { rng: random.Rng, desk: Desk, files: List<List<Text>> }
+type Copier { rng: random.Rng, pen: Pen, desk: Desk, files: List<List<Text>> }
 
 const file_count = 4
 
-fn compose(edit rng: random.Rng) -> Text {
+fn compose(edit rng: random.Rng, edit pen: Pen) -> Text {
   name = if rng.chance(0.4) { "林晚" } else { "" }
-  "{name}{passage(rng.below(1 << 40), 20 + rng.below(30))}\n"
+  pen.write("{name}{passage(rng.below(1 << 40), 20 + rng.below(30))}\n")
 }
 
 fn size_of(lines: [Text]) -> Int { lines.sum(line => words.read(line).size()) }
 
 // Two of the files are already written.
-fn Copier.new(seed: Int) -> Copier {
-  var rng = random.new(seed)
+fn Copier.new(seed: Int, wording: Wording) -> Copier {
+  var rng = random.new(seed), pen = Pen { wording }
   files = List.filled_by(file_count, at => {
-    List.filled_by(if at < 2 { 1 + rng.below(4) } else { 0 }, _ => compose(edit rng))
+    List.filled_by(if at < 2 { 1 + rng.below(4) } else { 0 }, _ => compose(edit rng, edit pen))
   })
 
   (first, second) = (files[0].join(""), files[1].join(""))
-  Copier { rng, desk: Desk([("0", first), ("1", second)]), files }
+  Copier { rng, pen, desk: Desk([("0", first), ("1", second)]), files }
 }
 
 // The files that have changed are found in any order. Each was written on one of the next `days`.
@@ -517,9 +542,11 @@ fn Copier.stretch(edit self, file: Size) -> (Size, Size) {
 fn Copier.lines(self) -> List<Text> { Set.of(@files.flat_map(lines => copy lines)).keys() }
 
 test "what's written is fresh once and cut once, whichever copies are deleted" (seed: u32) {
+  wording = each(Wording.all)
   for round in 0..10 {
-    var writer = Copier(Int(seed) * 10 + round)
-    written = List.filled_by(1 + writer.rng.below(3), _ => compose(edit writer.rng))
+    var writer = Copier(Int(seed) * 10 + round, wording)
+    written =
+      List.filled_by(1 + writer.rng.below(3), _ => compose(edit writer.rng, edit writer.pen))
     for line in written { writer.insert(0, [line]) }
     for _ in 0..3 {
       (start, end) = writer.stretch(0)
@@ -561,17 +588,15 @@ fn Copier.revise(edit self, file: Size, spots: Size) {
       at = @rng.below(characters.size - 4)
       characters.remove_range(at, at + @rng.below(3))
       for _ in 0..@rng.below(4) {
-        characters.insert(
-          at,
-          Char.of(u32(0x6000 + @rng.below(3000))) else panic("it's a Chinese character"),
-        )
+        character = Char.of(u32(0x6000 + @rng.below(3000))) else panic("it's a Chinese character")
+        characters.insert(at, @pen.write("{character}").char_list()[0])
       }
     }
 
     line = characters.map(character => "{character}").join("")
   }
 
-  line = compose(edit @rng)
+  line = compose(edit @rng, edit @pen)
   @insert(file, [line])
 }
 
@@ -582,17 +607,18 @@ fn Copier.total(self) -> Tally {
 }
 
 test "copying any lines of a revised chapter only adds to what's moved" (seed: u32) {
+  wording = each(Wording.all)
   for round in 0..10 {
-    check_partial_copies(Int(seed) * 10 + round, days: 1 + round % 3)
+    check_partial_copies(Int(seed) * 10 + round, wording, days: 1 + round % 3)
   }
 }
 
 test "the old words beside a copied revision don't become fresh when their original is deleted" {
-  check_partial_copies(each(447105, 513585), days: 3)
+  check_partial_copies(each(447105, 513585), :natural, days: 3)
 }
 
-fn check_partial_copies(seed: Int, days: Int) {
-  var writer = Copier(seed)
+fn check_partial_copies(seed: Int, wording: Wording, days: Int) {
+  var writer = Copier(seed, wording)
 
   // Two changes close together can be counted as one, along with the old words between them. A
   // partial copy may show that those weren't changed.
@@ -664,8 +690,9 @@ fn have_same_lines(first: [List<Text>], second: [List<Text>]) -> Bool {
 }
 
 test "whatever else is saved, a copy of a file only adds to what's moved" (seed: u32) {
+  wording = each(Wording.all)
   for round in 0..10 {
-    var writer = Copier(Int(seed) * 10 + round)
+    var writer = Copier(Int(seed) * 10 + round, wording)
     for _ in 0..writer.rng.below(5) { writer.meddle() }
     writer.save()
     before = copy writer.files
@@ -688,8 +715,9 @@ test "whatever else is saved, a copy of a file only adds to what's moved" (seed:
 }
 
 test "a copy of a file can be deleted in a save that changes its chapter" (seed: u32) {
+  wording = each(Wording.all)
   for round in 0..10 {
-    var control = Copier(Int(seed) * 10 + round)
+    var control = Copier(Int(seed) * 10 + round, wording)
     var writer = copy control
     writer.files[3] = writer.files[0]
     writer.save()
