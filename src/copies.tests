@@ -491,6 +491,13 @@ fn Pen.write(edit self, text: Str) -> Text {
   written
 }
 
+test "a new line in the place of a short one in a copied scene revises it, once the original goes" {
+  var desk = Desk([("1.md", a + t + b)])
+  desk.save([("2.md", a + d + b)])
+  desk.save([("1.md", "")])
+  expect desk.without_moves() == [Tally { fresh: 21, revised: 13, replaced: 13 }]
+}
+
 // A writer who copies lines about, and knows which were written and which are gone. Each line is
 // too long to be a stock phrase.
 type Copier { rng: random.Rng, pen: Pen, desk: Desk, files: List<List<Text>> }
@@ -541,10 +548,28 @@ fn Copier.stretch(edit self, file: Size) -> (Size, Size) {
 
 fn Copier.lines(self) -> List<Text> { Set.of(@files.flat_map(lines => copy lines)).keys() }
 
+// Returns whether new lines stand between two old ones that had others between them. If either is a
+// sentence or so, that's a scene that's been touched up, and is revised once its original goes.
+fn has_revised_scene(file: [Text], original: [Text], written: [Text]) -> Bool {
+  anchors = List.filled_by(file.size, at => at).filter(at => not written.has(file[at]))
+  for at in 1..anchors.size {
+    (start, end) = (anchors[at - 1], anchors[at])
+    first = original.find(file[start]) else continue
+    last = original.find(file[end]) else continue
+    if first < last
+        and 0 < min(size_of(file[start + 1..end]), size_of(original[first + 1..last])) <= 30 {
+      return true
+    }
+  }
+
+  false
+}
+
 test "what's written is fresh once and cut once, whichever copies are deleted" (seed: u32) {
   wording = each(Wording.all)
   for round in 0..10 {
     var writer = Copier(Int(seed) * 10 + round, wording)
+    original = copy writer.files[0]
     written =
       List.filled_by(1 + writer.rng.below(3), _ => compose(edit writer.rng, edit writer.pen))
     for line in written { writer.insert(0, [line]) }
@@ -560,6 +585,8 @@ test "what's written is fresh once and cut once, whichever copies are deleted" (
     if written.any(line => size_of([line]) <= 30 and lines.count(other => other == line) == 1) {
       continue
     }
+
+    if writer.files.any(file => has_revised_scene(file, original, written)) { continue }
 
     writer.save()
     all = size_of(writer.lines())
