@@ -131,6 +131,7 @@ fn trace_changes(
     return Outcome { ..all_moved(edits, earlier.size), recounts: recent.recounts() }
   }
 
+  tracer.find_short_twins(chapters)
   tracer.find_whole_scraps()
   tracer.find_old_lines()
   tracer.find_passages(chapters, writings.places_added(written, save))

@@ -330,6 +330,15 @@ test "a count that only moves words adds nothing, though its files have differen
   expect desk.days().all(day => day == Tally { moved_in: day.moved_in, moved_out: day.moved_out })
 }
 
+test "a short chapter that's cut and then pasted isn't fresh, though another file has the same" {
+  text = each("待续。\n", s)
+  var desk = Desk([("1", text), ("2", text), ("3", a)])
+  desk.save([("1", "")])
+  desk.save([("3", a + text)])
+  size = words.read(text).size()
+  expect desk.today() == Tally { moved_in: size, moved_out: size }
+}
+
 test "a line that's split off into a file isn't cut, though another file has just that line" {
   var desk = Desk([("1", a + s), ("2", s)])
   desk.save([("1", a), ("3", s)])

@@ -35,6 +35,29 @@ pub fn Tracer.find_whole_scraps(edit self) {
   }
 }
 
+// A chapter that had a twin was moved out at once, so no cut is waiting for it to be pasted. Finds
+// those that are too short to be known as a copy.
+pub fn Tracer.find_short_twins(edit self, chapters: Map<Text, Prose>) {
+  var texts = Set<[Word]>()
+  for cutting in @earlier {
+    text = cutting.excerpt.words
+    is_whole = text.size < passage_size and cutting.found == [Span { start: 0, end: text.size }]
+    if is_whole and cutting.is_recent(@now) and chapters.any((_, prose) => prose.words == text) {
+      texts.add(text)
+    }
+  }
+
+  if texts.is_empty() { return }
+  for number in 0..@additions.size {
+    for span in @untraced(number) {
+      if not texts.has(span.of(@additions[number].excerpt.words)) { continue }
+      @count_arrival(span.size(), is_move: true)
+      @origins[number][span.start..span.end].fill(:copy_of(0))
+      @counts[number].push(Count { span, counted: :copied })
+    }
+  }
+}
+
 // Finds the short lines that were cut lately, and pasted apart or in the midst of new writing.
 pub fn Tracer.find_lines(edit self) {
   var ids = List<Size>()
