@@ -12,12 +12,15 @@ pub fn find_new(chapters: Chapters, cuttings: [Cutting], changes: [Change]) -> M
   var found = Map<Text, Text>()
   if groups.is_empty() { return found }
 
-  // If they're all new, one that's back under an old name may have something to restore or revise.
+  // If they're all new, the one under the name that was last in use may restore or revise
+  // something.
   renamed = find_renamed(chapters, changes)
-  former = Set.of(cuttings.map(cutting => cutting.excerpt.chapter[..]))
+  var last_cut = Map<Str, Int>()
+  for id, cutting in cuttings { last_cut[cutting.excerpt.chapter] = id }
   for names in groups {
-    original = names.max_by(name => (chapters.has(name), renamed.has(name), former.has(name)))
-      else panic("a group isn't empty")
+    original = names.max_by(
+      name => (chapters.has(name), renamed.has(name), last_cut.get(name) else -1)
+    ) else panic("a group isn't empty")
     for name in names {
       if name != original and not chapters.has(name) and not renamed.has(name) {
         found[name] = original

@@ -498,6 +498,14 @@ test "a new line in the place of a short one in a copied scene revises it, once 
   expect desk.without_moves() == [Tally { fresh: 21, revised: 13, replaced: 13 }]
 }
 
+test "of two old names that get the same new words, the one that was emptied last has them" {
+  var desk = Desk([("1.md", a), ("2.md", s)])
+  desk.save([("1.md", "")])
+  desk.save([("2.md", "")])
+  desk.save_in_each_order([("1.md", "他走了。"), ("2.md", "他走了。")])
+  expect desk.without_moves() == [Tally { revised: 3, replaced: 3, cut: 45 }]
+}
+
 // A writer who copies lines about, and knows which were written and which are gone. Each line is
 // too long to be a stock phrase.
 type Copier { rng: random.Rng, pen: Pen, desk: Desk, files: List<List<Text>> }
