@@ -38,6 +38,7 @@ None.
 - A file that's renamed isn't a new file, even if it has a copy. Nor is a new file a copy in a count that only moves words.
 - A file that's copied over an older copy of itself has its new words moved in. The wording that only the older copy still had is cut.
 - Up to 30 new words inside a copied passage are a revision in place of nothing, until the original is deleted. Whole lines that are written in several places at once are fresh.
+- What's written in the place of a copy of up to 30 words is fresh until the original is cut too, and then revises it, even if the original is pasted elsewhere afterward.
 
 **Revision**
 - New words in the place of old ones are revision, up to the number replaced at that spot. The rest are fresh, and so is an insertion that replaces nothing. The deletion may be saved up to an hour earlier.

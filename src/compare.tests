@@ -74,6 +74,7 @@ fn Writer.cut(edit self) -> List<Line> {
   scene
 }
 
+fn lines_in(files: Files) -> List<Line> { files.flat_map(lines => copy lines) }
 fn size_of(lines: [Line]) -> Int { lines.sum(line => line.size) }
 
 // Returns the file that it chose, and the position in it.
@@ -162,16 +163,24 @@ fn Writer.total(self) -> Tally {
 
 test "whatever is moved, deleted or restored, the fresh count is what was written" (seed: u32) {
   var writer = Writer(seed)
+  var copied = Set<Line>()
   for _ in 0..60 {
     step = if writer.rng.chance(0.3) { :write } else { Step.all[writer.rng.below(Step.all.size)] }
     before = writer.desk.book.ledger.days.map(day => (day.tally.fresh, day.tally.revised))
+    (old_lines, saves) = (lines_in(writer.files), writer.versions.size)
     writer.play(step, shortest: 10)
 
     // A line that's written just where another was deleted revises it.
     total = writer.total()
     expect total.fresh + total.revised == writer.written
 
-    // Nothing but writing changes either figure, and that only changes today's.
+    // What was written in the place of a deleted copy revises it, once the original is cut too.
+    new_lines = lines_in(writer.files)
+    copied.extend(new_lines.filter(line => new_lines.count(other => other == line) > 1))
+    first_saved = lines_in(writer.versions[saves])
+    if old_lines.any(line => copied.has(line) and not first_saved.has(line)) { continue }
+
+    // Nothing else but writing changes either figure, and that only changes today's.
     for at, day in writer.desk.book.ledger.days {
       if step is :write and at == writer.desk.book.ledger.days.size - 1 { break }
       expect (day.tally.fresh, day.tally.revised) == (before.get(at) else (0, 0))
@@ -197,7 +206,7 @@ test "writing is revision just where it takes the place of deleted lines" (seed:
     // Where an old version left out some lines is a matter of opinion, so the writer takes a break.
     if step is :roll_back {
       writer.desk.now += 1h
-      standing = writer.files.flat_map(lines => copy lines)
+      standing = lines_in(writer.files)
       writer.deleted.retain(scene => not scene.any(line => standing.has(line)))
     }
   }
