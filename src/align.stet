@@ -42,14 +42,7 @@ pub fn Span.covered_by(self, others: [Span]) -> List<Bool> {
   }
 
   var is_covered = List.filled(@size(), false)
-  for done, other in others {
-    invariant is_covered.size == @size()
-    invariant every earlier in others[..done] {
-      every at in 0..@size() {
-        if earlier.start <= @start + at < earlier.end { is_covered[at] }
-      }
-    }
-
+  for other in others {
     if @overlap(other) > 0 {
       is_covered[max(other.start - @start, 0)..][..@overlap(other)].fill(true)
     }

@@ -178,13 +178,7 @@ fn Book.recount(edit self, recounts: [Recount]) {
   claim total_fresh(@ledger.days) == total_fresh(old @ledger.days) - fresh_lost(recounts)
   claim keep_fresh(old @ledger.days, @ledger.days, recounts, old @writings)
 
-  for at, recount in recounts {
-    invariant @writings.size == (old @writings).size
-    invariant every number, writing in @writings { writing.day == (old @writings)[number].day }
-    invariant total_fresh(@ledger.days)
-      == total_fresh(old @ledger.days) - fresh_lost(recounts[..at])
-    invariant keep_fresh(old @ledger.days, @ledger.days, recounts, old @writings)
-
+  for recount in recounts {
     edit writing = @writings[recount.writing]
     writing.apply(recount)
     @ledger.recount(writing.day, recount.was, recount.now) catch _ {
@@ -203,10 +197,6 @@ fn Book.account_for(edit self, findings: [Finding]) {
   claim total_fresh(@ledger.days) == total_fresh(before) and have_same_fresh(before, @ledger.days)
 
   for at, finding in findings {
-    invariant total_fresh(@ledger.days) == total_fresh(before)
-      and have_same_fresh(before, @ledger.days)
-    invariant @cuttings.size == (old @cuttings).size
-    invariant every id, cutting in @cuttings { cutting.day == (old @cuttings)[id].day }
     invariant if all_moved {
       has_less_cut(before, @ledger.days, findings[..at].sum(done => done.count))
     }

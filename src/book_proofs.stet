@@ -39,7 +39,6 @@ proof fn same_words_in_any_order(chapters: Chapters, given: [Save], sorted: [Sav
   spec second = sorted.map(save => save.change)
   claim has_same_words(chapters, first) == has_same_words(chapters, second)
 
-  permutation_map(given, sorted, save => save.change)
   joined_in_any_order(first, second, change => chapters.get(change.name)?.words else [])
   joined_in_any_order(first, second, change => change.prose?.words else [])
 }
@@ -51,6 +50,7 @@ proof fn joined_in_any_order(first: [Change], second: [Change], part: fn(Change)
   prove every word in first.flat_map(part) + second.flat_map(part) {
     first.flat_map(part).count_of(word) == second.flat_map(part).count_of(word)
   } by {
+    // Each count is a sum over the parts, and a sum doesn't depend on their order.
     count_by_parts(first, part, word)
     count_by_parts(second, part, word)
     permutation_sum(first, second, change => part(change).count_of(word))

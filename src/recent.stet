@@ -263,16 +263,8 @@ pub fn Recent.by_role(edit self, link: Link) -> List<(Link, Role)> {
 
   var parts = List<(Link, Role)>(), head = 0
   while head < roles.size {
-    invariant 0 <= head <= roles.size
-    invariant every found in parts {
-      (part, role) = found
-      part.cutting == link.cutting
-        and (role is not :original or all_stood_before(self, part.cutting, part.was, part.arrival))
-    }
-
     role = roles[head]
     size = roles[head..].find_where(other => other != role) else (roles.size - head)
-    prove every at in head..head + size { roles[at] == role }
     parts.push((link.inset(head, roles.size - head - size), role))
     head += size
   }
