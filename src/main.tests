@@ -3,6 +3,7 @@ import server/scenarios {
   CommandResult, check_all_or_nothing, check_concurrent, move_clock, read_file, remove_file,
   run_command, start_command, wait, write_file,
 }
+import sim
 import ./desk { passage }
 
 const first = passage(1, 3000)
@@ -168,6 +169,32 @@ test "two commands at once act as if one ran after the other" with scenarios {
     write_after_counting()
     other = each("count book --daily 10", "show book")
     check_concurrent("count book", other, reads: ["show book"], busy: ["already being counted"])
+  })
+}
+
+test "a scene that's moved while the folder is being read isn't counted from half of the move"
+    with scenarios {
+  with_book(() => {
+    _ = figures("count book")
+    operation = each(1..=60)
+    (_, moved) = sim.pause_at_file_operation(
+      operation,
+      1m,
+      () => run_command("count book"),
+      _ => {
+        write_file("book/1.md", first)
+        write_file("book/2.md", second + scene)
+      },
+    )
+
+    if operation == 60 { expect moved is none }  // So no operation was left out.
+    printed = figures("show book")
+    expect printed.contains("7,000 + 0 added - 0 removed")
+      or printed.contains("7,000 + 1,500 added - 1,500 removed")
+    if moved is not none {
+      expect figures("count book")
+        .contains("Cut       0\nRestored  0\nMoved     1,500 in, 1,500 out")
+    }
   })
 }
 
