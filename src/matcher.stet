@@ -28,7 +28,7 @@ pub fn Side.with_only(excerpt: Excerpt, free: [Span]) -> Side {
 }
 
 fn Side.take_out(edit self, span: Span) { @is_free[span.start..span.end].fill(false) }
-fn Side.has_free(self, span: Span) -> Bool { not span.of(@is_free).has(false) }
+pub fn Side.has_free(self, span: Span) -> Bool { not span.of(@is_free).has(false) }
 pub fn Side.free_runs(self) -> List<Span> { align.runs(@excerpt.core, at => @is_free[at]) }
 fn Side.free_lines(self) -> List<Span> { @excerpt.lines().filter(line => @has_free(line)) }
 fn Side.hash(self, span: Span) -> u64 { windows.ordered_hash(span.of(@excerpt.words)) }

@@ -39,6 +39,15 @@ test "a line after a restored one is all fresh, though it begins as its old neig
   expect desk.today() == Tally { fresh: 32, restored: 40 }
 }
 
+test "a refrain that was deleted long ago is restored quickly, however often it comes" {
+  refrain = s.repeat(20_000)
+  var desk = Desk([("1", refrain + a), ("2", b)])
+  desk.save([("1", "")])
+  desk.now += 24h
+  desk.save([("2", b + refrain + c)])
+  expect desk.today() == Tally { fresh: 40, restored: 140_000 }
+}
+
 // Every character is used once, but for the name that many lines begin with.
 type Restorer { rng: random.Rng, desk: Desk, files: List<List<Text>>, used: Int = 0 }
 

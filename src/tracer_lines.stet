@@ -99,45 +99,56 @@ pub fn Tracer.find_lines(edit self) {
 // Finds the short lines that were cut long ago, whatever was cut with them. Writing may repeat one
 // by chance, so they have to be back in their place, or have nothing new beside them.
 pub fn Tracer.find_old_lines(edit self) {
-  var stretches = List<(Size, List<Span>)>(), cut = Map<u64, List<(Size, Span)>>()
+  var stretches = List<(Size, List<Span>)>(), wanted = Set<u64>()
   for number, addition in @additions {
     for span in @untraced(number) {
       lines = addition.excerpt.split_at_breaks(span)
       stretches.push((number, lines))
       for line in lines {
-        if is_short_line(line) {
-          cut[windows.ordered_hash(line.of(addition.excerpt.words))] = []
-        }
+        if is_short_line(line) { wanted.add(hash_of(addition.excerpt, line)) }
       }
     }
   }
 
-  if cut.is_empty() { return }
-  for id, cutting in @earlier {
-    if @missing[id] < line_size or cutting.is_recent(@now) { continue }
-    for was in cutting.excerpt.lines() {
-      if not is_short_line(was) or was.overlap(cutting.excerpt.core) < was.size() { continue }
-      edit choices = cut.get(windows.ordered_hash(was.of(cutting.excerpt.words))) else continue
-      if cutting.found.all(span => span.overlap(was) == 0) { choices.push((id, was)) }
-    }
-  }
-
+  if wanted.is_empty() { return }
+  var cut = @old_lines(wanted)
   for (number, lines) in stretches {
     excerpt = @additions[number].excerpt
-    hashes = lines.map(line => windows.ordered_hash(line.of(excerpt.words)))
-    is_alone = hashes.all(hash => cut.get(hash)?.is_empty() == false)
-    for at, line in lines {
-      edit choices = cut.get(hashes[at]) else continue
-      position = choices.find_last_where(((id, _)) => {
-        @missing[id] >= line.size() and (is_alone or excerpt.is_in_place_of(@cutting(id).excerpt))
+    is_alone = lines.all(line => cut.has(hash_of(excerpt, line)))
+    for line in lines {
+      edit choices = cut.get(hash_of(excerpt, line)) else continue
+      edit choice = choices.last_where(((id, places)) => {
+        is_likely = is_alone or excerpt.is_in_place_of(@cutting(id).excerpt)
+        is_likely and not places.is_empty() and @missing[id] >= line.size()
       }) else continue
 
-      (id, was) = choices.remove(position)
-      @bring_back_span(id, number, line, was)
+      @bring_back_span(choice.0, number, line, choice.1.pop())
     }
   }
 }
 
+// Returns the old cuttings that are missing a line with one of these hashes, and where they have
+// it.
+fn Tracer.old_lines(self, wanted: Set<u64>) -> Map<u64, List<(Size, List<Span>)>> {
+  var found = Map<u64, List<(Size, List<Span>)>>()
+  for id, cutting in @earlier {
+    if @missing[id] < line_size or cutting.is_recent(@now) { continue }
+    excerpt = cutting.excerpt
+    lines =
+      excerpt.lines().filter(line => is_short_line(line) and wanted.has(hash_of(excerpt, line)))
+    if lines.is_empty() { continue }
+    side = Side(excerpt, cutting.found)
+    for hash, places in lines
+        .filter(line => side.has_free(line))
+        .group_by(line => hash_of(excerpt, line)) {
+      found.get_or_insert(hash, []).push((id, places))
+    }
+  }
+
+  found
+}
+
+fn hash_of(excerpt: Excerpt, span: Span) -> u64 { windows.ordered_hash(span.of(excerpt.words)) }
 fn is_short_line(line: Span) -> Bool { line_size <= line.size() < passage_size }
 
 fn Tracer.bring_back_span(edit self, id: Size, number: Size, span: Span, was: Span? = none) {
