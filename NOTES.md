@@ -27,7 +27,7 @@ None.
 - Ten words in a row are recognized for ever. But amid new writing, fewer than 20 that only repeat the manuscript are a stock phrase, and are fresh.
 - A shorter line is recognized for an hour after its cut, and after that if it's put back in its place or added by itself, whatever was deleted with it.
 - A line whose paste is saved first is fresh until its cut is saved, and then follows README.md's rule. A sentence within a paragraph is moved that way too, if it was pasted by itself or is deleted by itself. Either may correct the day before.
-- Three words or fewer are recognized only by themselves, after their cut is saved, and then within the hour or in their old place. They do move along with a longer neighbor.
+- Three words or fewer are recognized only by themselves, after their cut is saved, and then within the hour or in their old place. They do move along with a longer neighbor, or in a count that only moves words.
 
 **Copies**
 - A copy of text that's in the manuscript counts as moved in, and deleting either one as moved out. Deleting it from all its places in one count cuts it once.
