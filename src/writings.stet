@@ -55,7 +55,13 @@ pub data Writing {
   twins: List<Piece> = [],
 }
 
-pub fn Writing.is_recent(self, now: Moment) -> Bool { excerpts.is_within_reach(@at, now) }
+pub fn Writing.is_recent(self, now: Moment) -> Bool {
+  // The book's claims rest on this for when a day's fresh figure is final.
+  claim if now - @at > 1h { not result }
+  claim if 0s <= now - @at <= 1h { result }
+
+  excerpts.is_within_reach(@at, now)
+}
 
 pub fn Writing.copied(self) -> Size {
   @counts.sum(count => if count.counted is :copied { count.span.size() } else { 0 })
