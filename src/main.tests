@@ -266,3 +266,18 @@ test "a chapter is written, copied and deleted, with the watcher on or off" with
     expect printed.starts_with("Fresh     2,772 ") and printed.contains("5,272 in, 5,272 out")
   })
 }
+
+test "a watcher whose history is deleted keeps its figures, though a count begins a new one"
+    with scenarios {
+  with_book(() => {
+    _watch = start_command("watch book")
+    wait(5s)
+    write_file("book/3.md", passage(4, 100))
+    wait(5s)
+    for name in ["history", "lock"] { remove_file("book/.words-today/{name}") }
+    _ = figures("count book")
+    wait(61s)
+    expect figures("show book").starts_with("Fresh     100 ")
+    expect run_command("count book").stderr.contains("already being counted")
+  })
+}
