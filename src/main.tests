@@ -281,3 +281,24 @@ test "a watcher whose history is deleted keeps its figures, though a count begin
     expect run_command("count book").stderr.contains("already being counted")
   })
 }
+
+test "whichever of its files are deleted, one run is left counting, with all that it knew"
+    with scenarios {
+  with_book(() => {
+    _watch = start_command("watch book")
+    wait(5s)
+    write_file("book/3.md", passage(4, 100))
+    wait(5s)
+    for name in ["history", "lock", "today.html"] {
+      if each(false, true) { remove_file("book/.words-today/{name}") }
+    }
+
+    if each(false, true) { _ = run_command("count book") }
+    if each(false, true) { write_file("book/4.md", "雨") }
+    wait(61s)
+    expect run_command("count book").stderr.contains("already being counted")
+    scenarios.kill()
+    write_file("book/4.md", "雨")
+    expect figures("count book").starts_with("Fresh     101 ")
+  })
+}
