@@ -20,7 +20,7 @@ pub type Refusal = in_use | not_started | cannot_start(Held)
 
 pub type Counter {
   top: Path,
-  lock: io.Lock,
+  lock: OwnLock,
   journal: Journal,
   pub manuscript: Manuscript,
   pub readonly book: Book,
@@ -39,12 +39,18 @@ pub fn Counter.open(top: Path) -> Counter {
   Counter { top, lock, manuscript: reader, journal: kept, book: loaded }
 }
 
-fn take_own_folder(top: Path) -> io.Lock {
+// `file` is the one that was locked. Once that has lost its name, it keeps nobody out.
+type OwnLock { lock: io.Lock, file: io.Stat }
+
+fn OwnLock.is_at(self, path: Path) -> Bool { io.stat(path)?.is_same_file(@file) == true }
+
+fn take_own_folder(top: Path) -> OwnLock {
   // The history has the words of unpublished chapters in it, so it's private and stays out of git.
   io.make_private_folders(own_folder(top))
   lock = io.lock(lock_path(top), 0s) catch io.Error { reason: :busy, .. } { fail Refusal.in_use }
+  file = io.stat(lock_path(top)) else fail io.error(lock_path(top), :missing)
   io.update("{own_folder(top)}/.gitignore", _ => copy "*\n".bytes)
-  lock
+  OwnLock { lock, file }
 }
 
 fn begin(top: Path, edit reader: Manuscript) -> (Journal, Book) {
@@ -88,8 +94,12 @@ pub fn Counter.try_count(edit self) -> Bool {
   @held = held
 
   // If something like `git clean` has removed the history, the only copy is the one in memory.
-  if not io.exists(lock_path(@top)) { @lock = take_own_folder(@top) }
-  if not io.exists(history_path(@top)) { @journal = journal.create(history_path(@top), @book) }
+  // And if the lock went too, another run may since have begun a history that knows nothing.
+  has_lost_lock = not @lock.is_at(lock_path(@top))
+  if has_lost_lock { @lock = take_own_folder(@top) }
+  if has_lost_lock or not io.exists(history_path(@top)) {
+    @journal = journal.create(history_path(@top), @book)
+  }
 
   if not saves.is_empty() {
     entries = @book.count(saves, local, now)
