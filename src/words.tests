@@ -57,3 +57,7 @@ test "a pause is noted after punctuation and at the start of a line" {
 test "two texts on separate lines have the words of both" (first: Text, second: Text) {
   expect read("\n{first}\n{second}").words == read("\n{first}").words + read("\n{second}").words
 }
+
+test "a chapter whose lines end with CR alone isn't all heading" {
+  expect count("# 夜雨\r雨停了。\r天亮了。\r") == 6
+}
