@@ -61,3 +61,9 @@ test "two texts on separate lines have the words of both" (first: Text, second: 
 test "a chapter whose lines end with CR alone isn't all heading" {
   expect count("# 夜雨\r雨停了。\r天亮了。\r") == 6
 }
+
+test "a chapter reads the same whichever line break it has" (lines: List<Text>) {
+  text = (["# 夜雨", "雨停了", "第二章 渡口"] + lines).join("\n")
+  line_break = each("\r\n", "\r", "\u{b}", "\u{c}", "\u{85}", "\u{2028}", "\u{2029}")
+  expect read(text.replace("\n", line_break)) == read(text)
+}
