@@ -102,9 +102,24 @@ fn is_heading(text: Str) -> Bool {
     or has_chinese_number(line.char_list())
 }
 
+// Splits at every line break that Unicode has, since a heading only ends at one.
+fn lines_of(text: Str) -> List<Str> {
+  var lines = List<Str>(), start = 0, end = 0
+  for c in text.chars {
+    at = end
+    end += c.utf8_size()
+    if c is '\n'..='\r' | '\u{85}' | '\u{2028}' | '\u{2029}' {
+      lines.push(text[start..at])
+      start = end
+    }
+  }
+
+  lines + [text[start..]]
+}
+
 pub fn read(text: Str) -> Prose {
   var words = List<Word>(), follows_pause = List<Bool>(), line_starts = List<Size>()
-  for text_line in text.trim_prefix("\u{feff}").lines() {
+  for text_line in lines_of(text.trim_prefix("\u{feff}")) {
     if is_heading(text_line) { continue }
     line = text_line.char_list()
     start = words.size
