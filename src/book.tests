@@ -325,3 +325,12 @@ test "a short new line is fresh though it begins as the next one does and ends a
   desk.save([("1", "{a}走了。\n林晚了。\n林晚{b}")])
   expect desk.today() == Tally { fresh: 3 }
 }
+
+test "a file whose clock is a little ahead counts for today, beside one from days ago" {
+  var desk = Desk([])
+  now = desk.now + 72h
+  saves = [save_of("1", a, now - 48h), save_of("2", b, now + 2s)]
+  _ = desk.book.count(saves, zone.Zone.new_utc(), now)
+  desk.now = now
+  expect desk.today() == Tally { fresh: 100 }
+}
