@@ -334,3 +334,20 @@ test "a file whose clock is a little ahead counts for today, beside one from day
   desk.now = now
   expect desk.today() == Tally { fresh: 100 }
 }
+
+// Hours after the last count, which was at noon. The next is 72 hours after it.
+type Hours = Int where 1 <= it <= 100
+
+test "each file's writing counts for its own day, or for today if that's yet to come" (
+  times: [Hours; 4],
+) {
+  var desk = Desk([]), expected = Map<time.Date, Size>(), saves = List<Save>()
+  now = desk.now + 72h
+  for at, hours in times {
+    saves.push(save_of("{at}", passage(at, 30 << at), desk.now + 1h * hours))
+    expected.get_or_insert(time.date(desk.now + 1h * min(hours, 72)), 0) += 30 << at
+  }
+
+  _ = desk.book.count(saves, zone.Zone.new_utc(), now)
+  expect Map.of(desk.book.ledger.days, day => (day.date, day.tally.fresh)) == expected
+}
