@@ -67,8 +67,9 @@ pub fn Book.count(edit self, take saves: List<Save>, local: zone.Zone, now: Mome
   })
 
   // A deletion has no time, and a renamed file keeps its old one. Those go with the latest save.
+  // A disk's clock may be ahead of this one.
   times = saves.map(save => {
-    if save.modified is some(at) and @counted_at < at <= now { some(at) } else { none }
+    if save.modified is some(at) and @counted_at < at { some(min(at, now)) } else { none }
   })
 
   latest = times.filter_map(at => at).max() else now
