@@ -344,3 +344,15 @@ test "a line that's split off into a file isn't cut, though another file has jus
   desk.save([("1", a), ("3", s)])
   expect desk.today() == Tally { moved_in: 7, moved_out: 7 }
 }
+
+test "a new chapter is all fresh when it takes a renumbered one's name days before the count" {
+  var desk = Desk([("1", "林晚{b}")])
+  start = desk.now
+  saves = [
+    save_of("1", "林晚{c}", start + 1h),
+    save_of("2", "林晚{b}", start - 24h),
+    save_of("3", d, start + 24h),
+  ]
+  _ = desk.book.count(saves, zone.Zone.new_utc(), start + 25h)
+  expect desk.days() == [Tally { fresh: 38 }, Tally { fresh: 34 }]
+}
