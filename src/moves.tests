@@ -1,5 +1,7 @@
 // Moves of whole lines and scenes, whichever half is saved first and whatever else is saved too.
+import random
 import zone
+import ./book { Save }
 import ./desk { Desk, passage, save_of }
 import ./ledger { Tally }
 import ./words
@@ -355,4 +357,28 @@ test "a new chapter is all fresh when it takes a renumbered one's name days befo
   ]
   _ = desk.book.count(saves, zone.Zone.new_utc(), start + 25h)
   expect desk.days() == [Tally { fresh: 38 }, Tally { fresh: 34 }]
+}
+
+test "renumbering chapters changes no day's figures, whenever they're counted" (seed: u32) {
+  var rng = random.new(seed)
+  texts = List.filled_by(6, at => {
+    "{if rng.chance(0.5) { "林晚" } else { "" }}{passage(at, 1 + rng.below(60))}"
+  })
+
+  var desk = Desk([("0", texts[0]), ("1", texts[1]), ("2", texts[2]), ("3", texts[3])])
+  var control = copy desk
+  start = desk.now
+  (inserted_at, added_at) = (start + 1h * (1 + rng.below(72)), start + 1h * (1 + rng.below(72)))
+
+  // One chapter is put in before some of the others, and one is added at the end.
+  place = rng.below(4)
+  added = save_of("9", texts[5], added_at)
+  var saves: List<Save> = [added, save_of("{place}", texts[4], inserted_at)]
+  for at in place..4 { saves.push(save_of("{at + 1}", texts[at], start - 1h)) }
+  rng.shuffle(edit saves)
+
+  utc = zone.Zone.new_utc()
+  _ = desk.book.count(saves, utc, start + 72h)
+  _ = control.book.count([added, save_of("8", texts[4], inserted_at)], utc, start + 72h)
+  expect desk.book.ledger.days == control.book.ledger.days
 }
