@@ -81,6 +81,7 @@ pub fn Book.count(edit self, take saves: List<Save>, local: zone.Zone, now: Mome
   prove all == sorted.map(save => save.change)
   proof same_words_in_any_order(@chapters, old saves, sorted)
 
+  copies.date_renames(@chapters, all, edit dates)
   copies.postpone(@chapters, @cuttings, all, edit dates)
   number = @cuttings.size  // Every addition leaves a cutting, so the next count has more.
 

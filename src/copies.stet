@@ -51,6 +51,19 @@ pub fn changed_and_twins(after: Map<Text, read Prose>, changes: [Change]) -> Set
   names
 }
 
+// `dates` has the day of each change. A file was renamed by the time that its old name had other
+// words, and so was each one that was renumbered to make room for it.
+pub fn date_renames(chapters: Chapters, changes: [Change], edit dates: List<time.Date>) {
+  renames = compare.find_renames(chapters, changes)
+  for first in renames.sources.keys().sorted_by(at => dates[at]) {
+    var at = first
+    while renames.sources.get(at) is some(next) and dates[next] > dates[at] {
+      dates[next] = dates[at]
+      at = next
+    }
+  }
+}
+
 // `dates` has the day of each change. A copy can't be counted before its chapter has those words.
 pub fn postpone(
   chapters: Chapters,
