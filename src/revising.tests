@@ -1,4 +1,5 @@
 // Revision that an editor saves a few words at a time, or that's made in one of several copies.
+import random
 import ./desk { Desk, passage }
 import ./ledger { Tally }
 
@@ -21,4 +22,67 @@ test "and though the old wording is saved as it's deleted" {
   }
 
   expect desk.today() == Tally { revised: 8, replaced: 8 }
+}
+
+// A writer who rewords one spot of chapter 1, and whose editor saves every few words. Every
+// character is used once, so none is the same by chance.
+type Reviser { rng: random.Rng, desk: Desk, name: Text = "1", used: Int = 0 }
+
+fn Reviser.new(seed: Int) -> Reviser { Reviser { rng: random.new(seed), desk: Desk([]) } }
+
+fn Reviser.compose(edit self, size: Int) -> List<Text> {
+  List.filled_by(size, _ => {
+    @used += 1
+    character = Char.of(u32(0x7000 + @used)) else panic("it's a Chinese character")
+    "{character}{["", "", "", "", "", "", "，", "。\n"][@rng.below(8)]}"
+  })
+}
+
+// The text on either side of the spot, which may be at an end of the chapter.
+data Setting { lead: Text, trail: Text }
+
+fn Reviser.setting(edit self) -> Setting {
+  (lead, trail) = [(40, 40), (40, 40), (0, 40), (40, 0), (3, 40), (40, 3)][@rng.below(6)]
+  Setting { lead: @compose(lead).join(""), trail: @compose(trail).join("") }
+}
+
+fn Setting.around(self, words: [Text]) -> Text { @lead + words.join("") + @trail }
+
+// Deletes the old words from either end, and types the new ones.
+fn Reviser.reword(edit self, setting: Setting, before: [Text], after: [Text]) {
+  var rest = copy before, typed = 0
+  is_backspace = @rng.chance(0.5)
+  while not rest.is_empty() {
+    count = min(1 + @rng.below(15), rest.size)
+    start = if is_backspace { rest.size - count } else { 0 }
+    rest.remove_range(start, start + count)
+    if @rng.chance(0.7) { @save(setting.around(rest)) }
+  }
+
+  while typed < after.size {
+    typed = min(typed + 1 + @rng.below(15), after.size)
+    @save(setting.around(after[..typed]))
+  }
+}
+
+fn Reviser.save(edit self, text: Str) {
+  name = copy @name
+  @desk.now -= 50s
+  @desk.save([(name, text)])
+}
+
+test "a rewording counts the same however often it's saved on the way" (seed: u32) {
+  for round in 0..10 {
+    var writer = Reviser(Int(seed) * 10 + round)
+    setting = writer.setting()
+    (old_size, new_size) = (1 + writer.rng.below(30), 1 + writer.rng.below(45))
+    (before, after) = (writer.compose(old_size), writer.compose(new_size))
+    text = setting.around(before)
+    writer.desk = Desk([("1", text)])
+    writer.reword(setting, before, after)
+
+    revised = min(old_size, new_size)
+    expect writer.desk.today()
+      == Tally { fresh: new_size - revised, revised, replaced: revised, cut: old_size - revised }
+  }
 }
