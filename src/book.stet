@@ -205,8 +205,7 @@ fn Book.account_for(edit self, findings: [Finding]) {
 
     edit cutting = @cuttings[finding.cutting]
     count = finding.count
-    cutting.missing += if finding.fate is :cut_after_all { count } else { -count }
-    if finding.span is some(span) { cutting.found.push(span) }
+    cutting.apply(finding)
     match finding.fate {
       :moved => @ledger.withdraw_cut(cutting.day, count, 0)
       :replaced => @ledger.withdraw_cut(cutting.day, 0, count)

@@ -8,7 +8,7 @@ type Line { text: Text, size: Int }
 type Files = List<List<Line>>
 
 // Where some lines were deleted, and how many of their words nothing has replaced yet.
-type Gap { file: Size, line_before: Line?, lines: List<Line>, at: Moment, left: Int }
+type Gap { file: Size, neighbors: (Line?, Line?), lines: List<Line>, at: Moment, left: Int }
 
 const file_count = 4
 
@@ -69,8 +69,8 @@ fn Writer.cut(edit self) -> List<Line> {
   end = min(start + 1 + @rng.below(4), lines.size)
   scene = copy lines[start..end]
   lines.remove_range(start, end)
-  line_before = lines.get(start - 1)
-  @gaps.push(Gap { file, line_before, lines: scene, at: @desk.now, left: size_of(scene) })
+  neighbors = (lines.get(start - 1), lines.get(start))
+  @gaps.push(Gap { file, neighbors, lines: scene, at: @desk.now, left: size_of(scene) })
   scene
 }
 
@@ -92,16 +92,23 @@ fn Writer.write(edit self, shortest: Int) {
   (file, at) = @paste(scene)
 
   // What's written where lines were deleted within the hour revises them, if they were 30 words or
-  // fewer, or were much the same.
-  line_before = @files[file].get(at - 1)
-  edit gap = @gaps.last_where(gap => {
-    (gap.file, gap.line_before) == (file, line_before) and gap.left > 0 and @desk.now - gap.at <= 1h
-  }) else return
+  // fewer, or were much the same. They may have been deleted a few at a time.
+  var neighbors = (@files[file].get(at - 1), @files[file].get(at + scene.size))
+  var removed = 0, unexplained = size_of(scene)
+  for edit gap in reverse @gaps {
+    is_here = gap.neighbors.0 == neighbors.0 or gap.neighbors.1 == neighbors.1
+    if gap.file != file or not is_here or gap.lines.is_empty() or @desk.now - gap.at > 1h {
+      continue
+    }
 
-  if gap.left <= 30 or are_alike(scene, gap.lines) {
-    count = min(size_of(scene), gap.left)
-    @revised += count
-    gap.left -= count
+    neighbors = gap.neighbors
+    removed += gap.left
+    if removed <= 30 or are_alike(scene, gap.lines) {
+      count = min(unexplained, gap.left)
+      @revised += count
+      gap.left -= count
+      unexplained -= count
+    }
   }
 }
 

@@ -85,7 +85,7 @@ pub fn Excerpt.core_in_line(self) -> [Word] {
 
 pub fn Excerpt.core_words(self) -> [Word] { @core.of(@words) }
 pub fn Excerpt.lead(self) -> [Word] { @words[..@core.start] }
-fn Excerpt.trail(self) -> [Word] { @words[@core.end..] }
+pub fn Excerpt.trail(self) -> [Word] { @words[@core.end..] }
 
 pub fn Excerpt.is_in_place_of(self, other: Excerpt) -> Bool {
   @chapter == other.chapter and (@lead() == other.lead() or @trail() == other.trail())
@@ -94,13 +94,15 @@ pub fn Excerpt.is_in_place_of(self, other: Excerpt) -> Bool {
 // Text that left a chapter. Cuttings are kept for good, so every window that was ever saved is
 // either in the manuscript or in one of them. That's why an insertion leaves one too, with an empty
 // core. `missing` is how many of its words the ledger's row `day` counts as cut and haven't come
-// back. `found` has those that are known to have, where it's known which they were.
+// back, and `replaced` how many gave way to a revision instead. `found` has those that are no
+// longer missing, where it's known which they were.
 pub data Cutting {
   excerpt: Excerpt,
   at: Moment,
   day: Size = 0,
   missing: Size,
   found: List<Span> = [],
+  replaced: Size = 0,
 }
 
 // The two halves of a move, the cut and the paste, are saved within an hour of each other.
@@ -113,6 +115,20 @@ pub type Fate = moved | replaced | restored | cut_after_all
 
 // Some of a cutting's missing words have been accounted for. `cutting` is its position in the book.
 pub data Finding { cutting: Size, count: Size, fate: Fate, span: Span? = none }
+
+pub fn Cutting.apply(edit self, finding: Finding) {
+  claim @day == old @day
+
+  count = finding.count
+  if finding.span is some(span) { @found.push(span) }
+  match finding.fate {
+    :moved | :restored => @missing -= count
+    :replaced => (@missing, @replaced) = (@missing - count, @replaced + count)
+
+    // An older history didn't keep how many were replaced.
+    :cut_after_all => (@missing, @replaced) = (@missing + count, max(@replaced - count, 0))
+  }
+}
 
 // Text that arrived in a chapter, where its core begins at `start`. `replaces` is the cutting that
 // the same hunk left.

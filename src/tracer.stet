@@ -4,6 +4,7 @@ part tracer_moves, tracer_passages, tracer_lines, tracer_revisions, tracer_repea
 
 import ./align { Span, runs }
 import ./excerpts { Addition, Cutting, Excerpt, Fate, Finding }
+import ./gaps { Gaps }
 import ./ledger { Tally }
 import ./matcher { Link, Matcher, Scene, Side, Spot }
 import ./recent { Recent, all_stood_before, taken }

@@ -3,15 +3,9 @@ part of tracer
 
 // Finds the new words that take the place of old ones. Any beyond the number replaced stay fresh.
 pub fn Tracer.find_revisions(edit self) {
-  // With autosave, a word is often deleted in one save and its replacement typed in the next.
-  var gaps = Map<(Text, List<Word>), Size>()
-  for id, cutting in @earlier {
-    if @missing[id] > 0 and cutting.is_recent(@now) { gaps[place_of(cutting.excerpt)] = id }
-  }
-
-  for number in 0..@additions.size {
-    @revise_in_place(number, @additions[number].replaces)
-    if gaps.get(place_of(@additions[number].excerpt)) is some(id) { @revise_in_place(number, id) }
+  gaps = Gaps(@earlier, @now)
+  for number, addition in @additions {
+    @revise_in_place(number, [addition.replaces] + gaps.at(addition.excerpt))
   }
 
   // What's left inside a scene is beyond the number replaced there.
@@ -24,12 +18,15 @@ pub fn Tracer.find_revisions(edit self) {
   }
 }
 
-fn place_of(excerpt: Excerpt) -> (Text, List<Word>) { (excerpt.chapter, excerpt.lead()) }
-
-fn Tracer.revise_in_place(edit self, number: Size, id: Size) {
-  for span in @untraced(number) {
-    if @missing[id] <= sentence_size or @resembles_leftovers(number, span, id) {
-      @revise(number, span, id)
+// `ids` has the cuttings that were made where an addition is, with the newest first.
+fn Tracer.revise_in_place(edit self, number: Size, ids: [Size]) {
+  var removed = 0
+  for id in ids {
+    removed += @missing[id]
+    for span in @untraced(number) {
+      if removed <= sentence_size or @resembles_leftovers(number, span, id) {
+        @revise(number, span, id)
+      }
     }
   }
 }
