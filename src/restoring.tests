@@ -150,3 +150,22 @@ test "a short line that's put back isn't fresh, if it's soon, in its place or al
     }
   }
 }
+
+test "a short line that's pasted isn't fresh, though something was written where it was cut" {
+  var desk = Desk([("1", a + s + b), ("2", c)])
+  desk.save([("1", "{a}{passage(4, 20)}\n{b}")])
+  desk.save([("2", c + s)])
+  expect desk.today() == Tally { fresh: 13, revised: 7, replaced: 7, moved_in: 7 }
+
+  // It was only deleted once.
+  desk.save([("3", "{passage(5, 30)}\n{s}")])
+  expect desk.today().fresh == 50
+}
+
+test "nor is one that's put back by itself weeks after it was reworded" {
+  var desk = Desk([("1", a + s + b), ("2", c)])
+  desk.save([("1", "{a}{passage(4, 7)}\n{b}")])
+  desk.now += 24h * 30
+  desk.save([("2", c + s)])
+  expect desk.today() == Tally { restored: 7 }
+}
