@@ -169,3 +169,34 @@ test "nor is one that's put back by itself weeks after it was reworded" {
   desk.save([("2", c + s)])
   expect desk.today() == Tally { restored: 7 }
 }
+
+test "what's written in a line's place has no bearing on whether it's known again" (seed: u32) {
+  for round in 0..10 {
+    var writer = Restorer(Int(seed) * 10 + round)
+    (line, place) = (writer.compose(4 + writer.rng.below(26)), writer.rng.below(13))
+    writer.files[0].insert(place, line)
+    writer.save()
+    writer.desk.now += 2h
+
+    // The new line has no name, since words that stay where they were aren't cut.
+    _ = writer.files[0].remove(place)
+    if writer.rng.chance(0.5) { writer.save() }
+    wording = writer.compose(1 + writer.rng.below(40)).replace("林晚", "苏晴")
+    writer.files[0].insert(place, wording)
+    writer.save()
+    before = writer.total()
+
+    is_soon = writer.rng.chance(0.5)
+    if not is_soon { writer.desk.now += 24h * 400 }
+    written = List.filled_by(writer.rng.below(2), _ => writer.compose(31))
+    if not is_recognized(size_of([line]), is_soon, false, written.is_empty()) { continue }
+    at = writer.rng.below(13)
+    for added in written + [line] { writer.files[1].insert(at, added) }
+    writer.save()
+
+    after = writer.total()
+    expect (after.fresh, after.revised) == (before.fresh + size_of(written), before.revised)
+    (moved, restored) = (after.moved_in - before.moved_in, after.restored - before.restored)
+    expect (if is_soon { moved } else { restored }) == size_of([line])
+  }
+}
