@@ -110,8 +110,9 @@ pub fn is_within_reach(at: Moment, now: Moment) -> Bool { now - 1h <= at <= now 
 
 pub fn Cutting.is_recent(self, now: Moment) -> Bool { is_within_reach(@at, now) }
 
-// What became of words that were cut. `cut_after_all` takes back an earlier `replaced`.
-pub type Fate = moved | replaced | restored | cut_after_all
+// What became of words that were cut. `cut_after_all` takes back an earlier `replaced`, and
+// `reused` words came back after they were replaced, which leaves that revision as it was counted.
+pub type Fate = moved | replaced | restored | cut_after_all | reused
 
 // Some of a cutting's missing words have been accounted for. `cutting` is its position in the book.
 pub data Finding { cutting: Size, count: Size, fate: Fate, span: Span? = none }
@@ -124,6 +125,7 @@ pub fn Cutting.apply(edit self, finding: Finding) {
   match finding.fate {
     :moved | :restored => @missing -= count
     :replaced => (@missing, @replaced) = (@missing - count, @replaced + count)
+    :reused => @replaced -= count
 
     // An older history didn't keep how many were replaced.
     :cut_after_all => (@missing, @replaced) = (@missing + count, max(@replaced - count, 0))

@@ -23,6 +23,7 @@ pub type Tracer {
   latest: [Cutting],  // This save's own, which are numbered after the earlier ones.
   additions: [Addition],
   missing: List<Size>,  // For each cutting, how many of its words are still unexplained.
+  replaced: List<Size>,  // For each cutting, how many that an earlier save replaced may come back.
   origins: List<List<Origin>>,  // For each word of each addition's excerpt.
   matcher: Matcher,  // Pairs the additions with the recent cuttings.
   scenes: List<Scene> = [],  // Those that the matcher found.
@@ -50,21 +51,42 @@ pub fn Tracer.new(
   claim unexplained(result) == latest.sum(cutting => cutting.missing) and result.now == now
 
   missing = earlier.map(cutting => cutting.missing) + latest.map(cutting => cutting.missing)
+
+  // A few words that were replaced are typed again too often to be known by themselves.
+  replaced = earlier.map(cutting => {
+    if cutting.excerpt.core.size() >= line_size { cutting.replaced } else { 0 }
+  }) + List.filled(latest.size, 0)
+
   origins = additions.map(addition => List.filled(addition.excerpt.words.size, Origin.unknown))
   var cut = Map<Size, Side>(), added = Map<Size, Side>()
   for id, count in reverse missing {
     cutting = if id < earlier.size { earlier[id] } else { latest[id - earlier.size] }
-    if count > 0 and cutting.is_recent(now) { cut[id] = Side(cutting.excerpt, cutting.found) }
+    if count + replaced[id] > 0 and cutting.is_recent(now) {
+      cut[id] = Side(cutting.excerpt, cutting.found)
+    }
   }
 
   for number, addition in additions { added[number] = Side(addition.excerpt) }
   counts = List.filled(additions.size, List<Count>())
-  Tracer { now, earlier, latest, additions, missing, origins, counts, matcher: Matcher(cut, added) }
+  Tracer {
+    now,
+    earlier,
+    latest,
+    additions,
+    missing,
+    replaced,
+    origins,
+    counts,
+    matcher: Matcher(cut, added),
+  }
 }
 
 fn Tracer.cutting(self, id: Size) -> read Cutting {
   if id < @earlier.size { @earlier[id] } else { @latest[id - @earlier.size] }
 }
+
+// Returns how many of a cutting's words may still come back.
+fn Tracer.absent(self, id: Size) -> Size { @missing[id] + @replaced[id] }
 
 // Returns the stretches of an addition that nothing has explained yet.
 fn Tracer.untraced(self, number: Size) -> List<Span> {
@@ -108,6 +130,12 @@ fn Tracer.count_arrival(edit self, count: Size, is_move: Bool) {
 fn Tracer.bring_back(edit self, id: Size, most: Size, number: Size, span: Span? = none) -> Size {
   is_move = @is_move(id, @additions[number].excerpt)
   count = @account_for(id, most, if is_move { :moved } else { :restored }, span)
-  @count_arrival(count, is_move)
-  count
+  reused = min(most - count, @replaced[id])
+  if reused > 0 {
+    @findings.push(Finding { cutting: id, count: reused, fate: :reused, span })
+  }
+
+  @replaced[id] -= reused
+  @count_arrival(count + reused, is_move)
+  count + reused
 }

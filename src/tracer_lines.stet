@@ -3,7 +3,7 @@ part of tracer
 
 // Returns whether a cutting is short, and none of it has been explained.
 fn Tracer.is_whole_scrap(self, id: Size) -> Bool {
-  0 < @missing[id] < 2 * passage_size and @missing[id] == @cutting(id).excerpt.core.size()
+  0 < @absent(id) < 2 * passage_size and @absent(id) == @cutting(id).excerpt.core.size()
 }
 
 // Finds the short additions that are exactly what some cutting lost. Their order is ignored, since
@@ -61,12 +61,12 @@ pub fn Tracer.find_short_twins(edit self, chapters: Map<Text, Prose>) {
 // Finds the short lines that were cut lately, and pasted apart or in the midst of new writing.
 pub fn Tracer.find_lines(edit self) {
   var ids = List<Size>()
-  for id, count in @missing {
-    if count >= line_size and @cutting(id).is_recent(@now) { ids.push(id) }
+  for id in 0..@missing.size {
+    if @absent(id) >= line_size and @cutting(id).is_recent(@now) { ids.push(id) }
   }
 
   if ids.is_empty() { return }
-  ids.sort_by(id => @missing[id])
+  ids.sort_by(id => @absent(id))
 
   var search = Search(line_size), stretches = List<(Size, Span)>()
   for number, addition in @additions {
@@ -89,7 +89,7 @@ pub fn Tracer.find_lines(edit self) {
       clauses = @additions[number].excerpt.whole_clauses(span)
       if span == stretch or span.size() >= @cutting(id).excerpt.core.size() {
         @bring_back_span(id, number, span)
-      } else if @missing[id] < 2 * passage_size and clauses.size() >= line_size {
+      } else if @absent(id) < 2 * passage_size and clauses.size() >= line_size {
         @bring_back_span(id, number, clauses)
       }
     }
@@ -119,7 +119,7 @@ pub fn Tracer.find_old_lines(edit self) {
       edit choices = cut.get(hash_of(excerpt, line)) else continue
       edit choice = choices.last_where(((id, places)) => {
         is_likely = is_alone or excerpt.is_in_place_of(@cutting(id).excerpt)
-        is_likely and not places.is_empty() and @missing[id] >= line.size()
+        is_likely and not places.is_empty() and @absent(id) >= line.size()
       }) else continue
 
       @bring_back_span(choice.0, number, line, choice.1.pop())
@@ -132,7 +132,7 @@ pub fn Tracer.find_old_lines(edit self) {
 fn Tracer.old_lines(self, wanted: Set<u64>) -> Map<u64, List<(Size, List<Span>)>> {
   var found = Map<u64, List<(Size, List<Span>)>>()
   for id, cutting in @earlier {
-    if @missing[id] < line_size or cutting.is_recent(@now) { continue }
+    if @absent(id) < line_size or cutting.is_recent(@now) { continue }
     excerpt = cutting.excerpt
     lines =
       excerpt.lines().filter(line => is_short_line(line) and wanted.has(hash_of(excerpt, line)))

@@ -18,7 +18,7 @@ pub fn Tracer.find_moves(edit self) {
   @scenes.append(@matcher.link_passed_edits(@earlier.size))
   for link in copy @matcher.links {
     // A long line whose cut has been partly explained is left to be found as a passage.
-    if link.was.size() >= passage_size and @missing[link.cutting] < link.was.size() { continue }
+    if link.was.size() >= passage_size and @absent(link.cutting) < link.was.size() { continue }
     count = @bring_back(link.cutting, link.was.size(), link.arrival, link.was)
     @origins[link.arrival][link.now.start..link.now.start + count].fill(:link(link.cutting))
   }
