@@ -86,3 +86,11 @@ test "a rewording counts the same however often it's saved on the way" (seed: u3
       == Tally { fresh: new_size - revised, revised, replaced: revised, cut: old_size - revised }
   }
 }
+
+test "renaming a chapter between a deletion and its new wording doesn't make that fresh" {
+  var desk = Desk([("drafts/1", "{a}船夫蹲在树下喝茶。\n{b}")])
+  desk.save([("drafts/1", a + b)])
+  desk.save([("drafts/1", ""), ("1", a + b)])
+  desk.save([("1", "{a}老人靠着门框打盹。\n{b}")])
+  expect desk.today() == Tally { revised: 8, replaced: 8 }
+}
