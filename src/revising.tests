@@ -26,7 +26,7 @@ test "and though the old wording is saved as it's deleted" {
 
 // A writer who rewords one spot of chapter 1, and whose editor saves every few words. Every
 // character is used once, so none is the same by chance.
-type Reviser { rng: random.Rng, desk: Desk, name: Text = "1", used: Int = 0 }
+type Reviser { rng: random.Rng, desk: Desk, name: Text = "1", other: Text = "2", used: Int = 0 }
 
 fn Reviser.new(seed: Int) -> Reviser { Reviser { rng: random.new(seed), desk: Desk([]) } }
 
@@ -69,16 +69,27 @@ fn Reviser.save(edit self, text: Str) {
   name = copy @name
   @desk.now -= 50s
   @desk.save([(name, text)])
+  if text.is_empty() or @rng.chance(0.9) { return }
+
+  // It's renamed, and another chapter may take its name.
+  @name = "{name}a"
+  (renamed, other) = (copy @name, copy @other)
+  if @rng.chance(0.5) {
+    @desk.save([(name, ""), (renamed, text)])
+  } else {
+    @desk.save([(other, ""), (name, a), (renamed, text)])
+    @other = name
+  }
 }
 
-test "a rewording counts the same however often it's saved on the way" (seed: u32) {
+test "a rewording counts the same however it's saved and renamed on the way" (seed: u32) {
   for round in 0..10 {
     var writer = Reviser(Int(seed) * 10 + round)
     setting = writer.setting()
     (old_size, new_size) = (1 + writer.rng.below(30), 1 + writer.rng.below(45))
     (before, after) = (writer.compose(old_size), writer.compose(new_size))
     text = setting.around(before)
-    writer.desk = Desk([("1", text)])
+    writer.desk = Desk([("1", text), ("2", a)])
     writer.reword(setting, before, after)
 
     revised = min(old_size, new_size)
