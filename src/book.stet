@@ -147,6 +147,7 @@ pub fn Book.apply(edit self, entry: Entry) {
       - fresh_lost(entry.outcome.recounts)
   claim keep_fresh(old @ledger.days, @ledger.days, entry.outcome.recounts, old @writings)
 
+  @follow_renames(entry.changes)
   for change in entry.changes {
     if change.prose is some(prose) {
       @chapters[change.name] = prose
@@ -172,6 +173,18 @@ pub fn Book.apply(edit self, entry: Entry) {
   @writings.retain(writing => writing.is_recent(entry.at))
   for writing in entry.outcome.writings { @writings.push(Writing { ..writing, day }) }
   @counted_at = entry.at
+}
+
+// The place where words were cut or written is still the same place under a new name.
+fn Book.follow_renames(edit self, changes: [Change]) {
+  var new_names = Map<Text, Text>()
+  for source, target in compare.find_renames(@chapters, changes).sources {
+    new_names[changes[source].name] = changes[target].name
+  }
+
+  if new_names.is_empty() { return }
+  for edit cutting in @cuttings { cutting.excerpt.rename(new_names) }
+  for edit writing in @writings { writing.excerpt.rename(new_names) }
 }
 
 fn Book.recount(edit self, recounts: [Recount]) {

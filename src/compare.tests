@@ -51,6 +51,12 @@ fn Writer.save(edit self) {
   }
 
   @desk.save(changed.map(file => (file.0[..], file.1[..])))
+
+  // A gap goes along with its file, if that's renamed.
+  for edit gap in @gaps {
+    if not @saved[gap.file].is_empty() { gap.file = @files.find(@saved[gap.file]) else gap.file }
+  }
+
   @saved = @files
   @versions.push(@files)
 

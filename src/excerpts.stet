@@ -36,6 +36,10 @@ pub fn Excerpt.new(chapter: Str, prose: Prose, span: Span) -> Excerpt {
   Excerpt { chapter, words: prose.words[start..end], core, pauses, breaks }
 }
 
+pub fn Excerpt.rename(edit self, new_names: Map<Text, Text>) {
+  if new_names.get(@chapter) is some(name) { @chapter = name }
+}
+
 pub fn Excerpt.lines(self) -> List<Span> { align.between(@breaks) }
 
 pub fn Excerpt.is_line(self, span: Span) -> Bool {
