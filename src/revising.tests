@@ -105,3 +105,20 @@ test "renaming a chapter between a deletion and its new wording doesn't make tha
   desk.save([("1", "{a}老人靠着门框打盹。\n{b}")])
   expect desk.today() == Tally { revised: 8, replaced: 8 }
 }
+
+test "a chapter's revision isn't fresh because a copy of it is kept" {
+  text = "{a}天黑了，船夫蹲在树下喝茶。\n{b}"
+  var desk = Desk([("1", text)])
+  desk.save([("drafts/1", text)])
+  desk.save([("1", text.replace("船夫蹲在树下喝茶", "老人靠着门框打盹"))])
+  expect desk.today() == Tally { revised: 8, moved_in: 91, moved_out: 8 }
+}
+
+test "nor is a short line that's moved out of it" {
+  line = "船夫蹲在树下喝茶。\n"
+  var desk = Desk([("1", a + line + b)])
+  desk.save([("drafts/1", a + line + b)])
+  desk.save([("1", a + b)])
+  desk.save([("2", line)])
+  expect desk.today() == Tally { moved_in: 96, moved_out: 8 }
+}
