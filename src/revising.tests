@@ -122,3 +122,34 @@ test "nor is a short line that's moved out of it" {
   desk.save([("2", line)])
   expect desk.today() == Tally { moved_in: 96, moved_out: 8 }
 }
+
+test "a kept copy has no bearing on what's fresh or revised, whichever file is edited" (seed: u32) {
+  for round in 0..10 {
+    var writer = Reviser(Int(seed) * 10 + round)
+    setting = writer.setting()
+    (old_size, new_size) = (1 + writer.rng.below(30), writer.rng.below(45))
+    (before, after) = (writer.compose(old_size), writer.compose(new_size))
+    text = setting.around(before)
+    (original, duplicate) = if writer.rng.chance(0.5) { ("1", "kept") } else { ("kept", "1") }
+    writer.desk = Desk([(original, text), ("2", a)])
+    writer.desk.save([(duplicate, text)])
+    if writer.rng.chance(0.5) { writer.desk.now += 2h }
+
+    if new_size > 0 and writer.rng.chance(0.7) {
+      writer.reword(setting, before, after)
+    } else {
+      // The old words are moved, and the new ones may take their place.
+      if old_size < 4 { continue }
+      writer.save(setting.around(after))
+      pasted = before.join("")
+      writer.desk.save([("3", pasted)])
+    }
+
+    revised = min(old_size, new_size)
+    for _ in 0..2 {
+      today = writer.desk.today()
+      expect (today.fresh, today.revised) == (new_size - revised, revised)
+      writer.desk.save([("kept", "")])
+    }
+  }
+}
