@@ -222,7 +222,8 @@ fn Book.account_for(edit self, findings: [Finding]) {
     match finding.fate {
       :moved => @ledger.withdraw_cut(cutting.day, count, 0)
       :replaced => @ledger.withdraw_cut(cutting.day, 0, count)
-      :restored | :reused => {}  // It really was gone, for a while.
+      :restored => {}  // It really was cut, for a while.
+      :reused | :spare | :spare_replaced | :spare_reused => {}
       :cut_after_all =>
         @ledger.recount(cutting.day, Tally { replaced: count }, Tally { cut: count })
     } catch _ {

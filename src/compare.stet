@@ -148,6 +148,7 @@ fn trace_changes(
   tracer.find_survivors(after)
   tracer.find_lines()
   tracer.find_old_lines()
+  tracer.find_spares(after)
   tracer.find_revisions()
   tracer.find_twins(recent)
   recent.discard(tracer.moved_out())

@@ -107,6 +107,7 @@ pub data Cutting {
   missing: Size,
   found: List<Span> = [],
   replaced: Size = 0,
+  spare: Size = 0,  // How many were only moved out because their passage has a copy.
 }
 
 // The two halves of a move, the cut and the paste, are saved within an hour of each other.
@@ -114,11 +115,18 @@ pub fn is_within_reach(at: Moment, now: Moment) -> Bool { now - 1h <= at <= now 
 
 pub fn Cutting.is_recent(self, now: Moment) -> Bool { is_within_reach(@at, now) }
 
-// What became of words that were cut. `cut_after_all` takes back an earlier `replaced`, and
-// `reused` words came back after they were replaced, which leaves that revision as it was counted.
-pub type Fate = moved | replaced | restored | cut_after_all | reused
+// What became of words that were cut. Those from `reused` on change no figure of the cutting's day.
+pub type Fate =
+  | moved
+  | replaced
+  | restored
+  | cut_after_all  // This takes back an earlier `replaced`.
+  | reused         // They were replaced, and have come back.
+  | spare          // They've been moved out, but only because their passage has a copy.
+  | spare_replaced
+  | spare_reused
 
-// Some of a cutting's missing words have been accounted for. `cutting` is its position in the book.
+// Some of a cutting's words have been accounted for. `cutting` is its position in the book.
 pub data Finding { cutting: Size, count: Size, fate: Fate, span: Span? = none }
 
 pub fn Cutting.apply(edit self, finding: Finding) {
@@ -130,6 +138,9 @@ pub fn Cutting.apply(edit self, finding: Finding) {
     :moved | :restored => @missing -= count
     :replaced => (@missing, @replaced) = (@missing - count, @replaced + count)
     :reused => @replaced -= count
+    :spare => @spare += count
+    :spare_replaced => (@spare, @replaced) = (@spare - count, @replaced + count)
+    :spare_reused => @spare -= count
 
     // An older history didn't keep how many were replaced.
     :cut_after_all => (@missing, @replaced) = (@missing + count, max(@replaced - count, 0))

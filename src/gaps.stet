@@ -21,7 +21,10 @@ pub type Gaps { latest: Map<Edge, Size> = Map(), previous: Map<Size, Size> = Map
 pub fn Gaps.new(cuttings: [Cutting], now: Moment) -> Gaps {
   var gaps = Gaps {}
   for id, cutting in cuttings {
-    if cutting.missing + cutting.replaced == 0 or not cutting.is_recent(now) { continue }
+    if not cutting.is_recent(now) or cutting.missing + cutting.replaced + cutting.spare == 0 {
+      continue
+    }
+
     if gaps.latest_at(cutting.excerpt) is some(earlier) { gaps.previous[id] = earlier }
     for edge in edges_of(cutting.excerpt) { gaps.latest[edge] = id }
   }

@@ -44,10 +44,10 @@ test "a line of three words that's moved among new writing is fresh" {
   expect desk.today() == Tally { fresh: 37, cut: 3, moved_in: 6, moved_out: 6 }
 }
 
-test "a paragraph that's copied and edited in one save has only its changed words fresh" {
+test "a paragraph that's copied and edited in one save has its changed words revised" {
   var desk = Desk([("1", p + b)])
   desk.save([("1", p + b.replace("许多", "无数")), ("2", b)])
-  expect desk.today() == Tally { fresh: 2, moved_in: 44, moved_out: 2 }
+  expect desk.today() == Tally { revised: 2, moved_in: 44, moved_out: 2 }
 }
 
 test "a very short line is moved along with its neighbor" {

@@ -272,9 +272,9 @@ pub fn Recent.by_role(edit self, link: Link) -> List<(Link, Role)> {
   parts
 }
 
-// Returns the writing that took the place of a link's copy once that was `gone`, and its fresh
-// words.
-pub fn Recent.fresh_in_place_of(edit self, link: Link, gone: Cutting) -> (Size, List<Size>)? {
+// Returns the writing that took the place of a link's copy once that was `gone`, and its words that
+// replace nothing.
+pub fn Recent.new_in_place_of(edit self, link: Link, gone: Cutting) -> (Size, List<Size>)? {
   claim if result is some((number, _)) { all_stood_before(self, link.cutting, link.was, number) }
 
   number = try @pieces.keys().first_where(number => {
@@ -285,7 +285,12 @@ pub fn Recent.fresh_in_place_of(edit self, link: Link, gone: Cutting) -> (Size, 
   })
 
   words = @sheet_of(number).words
-  (number, List<Size>.filled_by(words.size, at => at).filter(at => words[at] is some(:fresh)))
+  all = List<Size>.filled_by(words.size, at => at)
+  touch_ups = all.filter(at => words[at] is some(:touch_up))
+
+  // What's still fresh where spare words were reworded is beyond their number.
+  if gone.replaced > 0 { return (number, touch_ups) }
+  (number, touch_ups + all.filter(at => words[at] is some(:fresh)))
 }
 
 // Returns the cutting of each word that turns out to have been cut, and not revised.

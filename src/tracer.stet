@@ -1,6 +1,6 @@
 // Works out where a save's added words came from, and where its removed words went. Each step
 // explains some of them, and what's left at the end is fresh writing and cuts.
-part tracer_moves, tracer_passages, tracer_lines, tracer_revisions, tracer_repeats
+part tracer_moves, tracer_passages, tracer_lines, tracer_revisions, tracer_repeats, tracer_spares
 
 import ./align { Span, runs }
 import ./excerpts { Addition, Cutting, Excerpt, Fate, Finding }
@@ -24,6 +24,10 @@ pub type Tracer {
   additions: [Addition],
   missing: List<Size>,  // For each cutting, how many of its words are still unexplained.
   replaced: List<Size>,  // For each cutting, how many that an earlier save replaced may come back.
+  spare: List<Size>,  // And how many are spare, and haven't been reworded or pasted.
+  has_copy: Set<Size> = Set(),  // This save's cuttings whose words are spare if they're moved out.
+  arrived: Map<Size, Int> = Map(),  // How many of a cutting's words are in this save's additions.
+  gaps: Gaps,
   origins: List<List<Origin>>,  // For each word of each addition's excerpt.
   matcher: Matcher,  // Pairs the additions with the recent cuttings.
   scenes: List<Scene> = [],  // Those that the matcher found.
@@ -57,11 +61,12 @@ pub fn Tracer.new(
     if cutting.excerpt.core.size() >= line_size { cutting.replaced } else { 0 }
   }) + List.filled(latest.size, 0)
 
+  spare = earlier.map(cutting => cutting.spare) + List.filled(latest.size, 0)
   origins = additions.map(addition => List.filled(addition.excerpt.words.size, Origin.unknown))
   var cut = Map<Size, Side>(), added = Map<Size, Side>()
   for id, count in reverse missing {
     cutting = if id < earlier.size { earlier[id] } else { latest[id - earlier.size] }
-    if count + replaced[id] > 0 and cutting.is_recent(now) {
+    if count + replaced[id] + spare[id] > 0 and cutting.is_recent(now) {
       cut[id] = Side(cutting.excerpt, cutting.found)
     }
   }
@@ -75,6 +80,8 @@ pub fn Tracer.new(
     additions,
     missing,
     replaced,
+    spare,
+    gaps: Gaps(earlier, now),
     origins,
     counts,
     matcher: Matcher(cut, added),
@@ -86,7 +93,7 @@ fn Tracer.cutting(self, id: Size) -> read Cutting {
 }
 
 // Returns how many of a cutting's words may still come back.
-fn Tracer.absent(self, id: Size) -> Size { @missing[id] + @replaced[id] }
+fn Tracer.absent(self, id: Size) -> Size { @missing[id] + @replaced[id] + @spare[id] }
 
 // Returns the stretches of an addition that nothing has explained yet.
 fn Tracer.untraced(self, number: Size) -> List<Span> {
@@ -113,6 +120,7 @@ fn Tracer.account_for(edit self, id: Size, most: Size, fate: Fate, span: Span? =
   count = min(most, @missing[id])
   if count > 0 { @findings.push(Finding { cutting: id, count, fate, span }) }
   @missing[id] -= count
+  if fate is :moved and @has_copy.has(id) { @add_spares(id, count) }
   count
 }
 
@@ -130,12 +138,16 @@ fn Tracer.count_arrival(edit self, count: Size, is_move: Bool) {
 fn Tracer.bring_back(edit self, id: Size, most: Size, number: Size, span: Span? = none) -> Size {
   is_move = @is_move(id, @additions[number].excerpt)
   count = @account_for(id, most, if is_move { :moved } else { :restored }, span)
-  reused = min(most - count, @replaced[id])
+  @arrived.get_or_insert(id, 0) += count
+  copied = @use_spares(id, most - count, :spare_reused, span)
+  @count_arrival(copied, is_move: true)
+
+  reused = min(most - count - copied, @replaced[id])
   if reused > 0 {
     @findings.push(Finding { cutting: id, count: reused, fate: :reused, span })
   }
 
   @replaced[id] -= reused
   @count_arrival(count + reused, is_move)
-  count + reused
+  count + copied + reused
 }

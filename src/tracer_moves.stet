@@ -134,9 +134,9 @@ fn Tracer.reword_copy(edit self, edit recent: Recent, link: Link, id: Size) {
 
   gone = copy @cutting(id)
   if gone.excerpt.core.size() > sentence_size { return }
-  (number, fresh) = recent.fresh_in_place_of(link, gone) else return
-  count = @replace_in(link.cutting, [link.was], fresh.size)
-  recent.correct(number, fresh[..count], :revision(link.cutting), link.cutting, [link.was])
+  (number, typed) = recent.new_in_place_of(link, gone) else return
+  count = @replace_in(link.cutting, [link.was], typed.size)
+  recent.correct(number, typed[..count], :revision(link.cutting), link.cutting, [link.was])
 }
 
 fn Tracer.match_originals(self, recent: Recent, has_new: Bool) -> (List<Link>, List<Scene>) {

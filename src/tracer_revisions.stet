@@ -3,9 +3,8 @@ part of tracer
 
 // Finds the new words that take the place of old ones. Any beyond the number replaced stay fresh.
 pub fn Tracer.find_revisions(edit self) {
-  gaps = Gaps(@earlier, @now)
   for number, addition in @additions {
-    @revise_in_place(number, [addition.replaces] + gaps.at(addition.excerpt))
+    @revise_in_place(number, [addition.replaces] + @gaps.at(addition.excerpt))
   }
 
   // What's left inside a scene is beyond the number replaced there.
@@ -22,10 +21,12 @@ pub fn Tracer.find_revisions(edit self) {
 fn Tracer.revise_in_place(edit self, number: Size, ids: [Size]) {
   var removed = 0
   for id in ids {
-    removed += @missing[id]
+    removed += @missing[id] + @spare[id]
     for span in @untraced(number) {
       if removed <= sentence_size or @resembles_leftovers(number, span, id) {
-        @revise(number, span, id)
+        rest = span.inset(@revise(number, span, id), 0)
+        end = rest.start + @use_spares(id, rest.size(), :spare_replaced)
+        if end > rest.start { @count_revision(number, Span { ..rest, end }, :touch_up) }
       }
     }
   }
@@ -48,15 +49,17 @@ fn Tracer.revise_in_moved_text(edit self, number: Size, span: Span) {
     is_inside = left == right and neighbor is :cutting(_)
     is_touch_up = is_short and (is_inside or @missing[id] <= sentence_size)
     if @missing[id] > 0 and (is_touch_up or @resembles_leftovers(number, span, id)) {
-      return @revise(number, span, id)
+      _ = @revise(number, span, id)
+      return
     }
   }
 }
 
-// Counts as many words of the span as the cutting can answer for.
-fn Tracer.revise(edit self, number: Size, span: Span, id: Size) {
+// Counts as many words of the span as the cutting can answer for, and returns how many that was.
+fn Tracer.revise(edit self, number: Size, span: Span, id: Size) -> Size {
   end = span.start + @account_for(id, span.size(), :replaced)
   if end > span.start { @count_revision(number, Span { ..span, end }, :revision(id)) }
+  end - span.start
 }
 
 fn Tracer.count_revision(edit self, number: Size, span: Span, counted: Counted) {
