@@ -153,3 +153,10 @@ test "a kept copy has no bearing on what's fresh or revised, whichever file is e
     }
   }
 }
+
+test "a chapter that's backed up and revised in one count has only its changes counted" {
+  text = "{a}天黑了，船夫蹲在树下喝茶。\n{b}"
+  var desk = Desk([("1", text)])
+  desk.save([("drafts/1", text), ("1", text.replace("天黑", "雨停").replace("喝茶", "打盹"))])
+  expect desk.today() == Tally { revised: 4, replaced: 4, moved_in: 91 }
+}
