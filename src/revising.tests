@@ -1,6 +1,8 @@
 // Revision that an editor saves a few words at a time, or that's made in one of several copies.
 import random
-import ./desk { Desk, passage }
+import time
+import zone
+import ./desk { Desk, passage, save_of }
 import ./ledger { Tally }
 
 const a = "{passage(1, 40)}\n"
@@ -159,4 +161,35 @@ test "a chapter that's backed up and revised in one count has only its changes c
   var desk = Desk([("1", text)])
   desk.save([("drafts/1", text), ("1", text.replace("天黑", "雨停").replace("喝茶", "打盹"))])
   expect desk.today() == Tally { revised: 4, replaced: 4, moved_in: 91 }
+}
+
+test "a backup has no bearing on what's fresh or revised, whenever it's counted" (seed: u32) {
+  for round in 0..10 {
+    var writer = Reviser(Int(seed) * 10 + round), older = "", text = "", revised = ""
+    for _ in 0..6 {
+      kept = writer.compose(4 + writer.rng.below(30)).join("")
+      older += kept + writer.compose(writer.rng.below(3)).join("")
+      text += kept + writer.compose(writer.rng.below(8)).join("")
+      revised += kept + writer.compose(writer.rng.below(8)).join("")
+    }
+
+    // The backup may be copied over an older one, and either file may be the later to be saved.
+    var desk = Desk([("1", older), ("2", a)])
+    if writer.rng.chance(0.5) { desk.save([("drafts/1", older)]) }
+    desk.save([("1", text)])
+    desk.now += 24h
+    var control = copy desk
+    (revised_at, copied_at) =
+      (desk.now + 24h * writer.rng.below(2), desk.now + 24h * writer.rng.below(2))
+    (revision, backup) = (save_of("1", revised, revised_at), save_of("drafts/1", text, copied_at))
+    _ = desk.book.count([revision, backup], zone.Zone.new_utc(), desk.now + 24h)
+    _ = control.book.count([revision], zone.Zone.new_utc(), desk.now + 24h)
+    expect typed_by_day(desk) == typed_by_day(control)
+  }
+}
+
+fn typed_by_day(desk: Desk) -> List<(time.Date, Size, Size)> {
+  desk.book.ledger.days
+    .map(day => (day.date, day.tally.fresh, day.tally.revised))
+    .filter(((_, fresh, revised)) => fresh + revised > 0)
 }
