@@ -85,21 +85,30 @@ pub fn Book.count(edit self, take saves: List<Save>, local: zone.Zone, now: Mome
   copies.postpone(@chapters, @cuttings, all, edit dates)
   number = @cuttings.size  // Every addition leaves a cutting, so the next count has more.
 
-  // Taken a day at a time, the two halves of a move could look like writing and a cut.
-  last = dates.max() else return []
-  if dates.all(date => date == last) or compare.only_moves(@chapters, all) {
-    return [@count_day(last, all, number, now)]
+  var steps = dates.map(date => Step { date, is_after_backups: true })
+  for backup, revision in copies.find_backups(@chapters, all) {
+    steps[backup] = Step { date: min(dates[backup], dates[revision]), is_after_backups: false }
   }
 
-  var days = Map<time.Date, List<Change>>(), entries = List<Entry>()
-  for index, change in take all { days.get_or_insert(dates[index], []).push(change) }
-  for date in days.keys().sorted() {
-    changes = days.swap_remove(date) else panic("it's one of the keys")
-    entries.push(@count_day(date, changes, number, now))
+  // Taken a step at a time, the two halves of a move could look like writing and a cut.
+  last = steps.max() else return []
+  if steps.all(step => step == last) or compare.only_moves(@chapters, all) {
+    return [@count_day(last.date, all, number, now)]
+  }
+
+  var groups = Map<Step, List<Change>>(), entries = List<Entry>()
+  for index, change in take all { groups.get_or_insert(steps[index], []).push(change) }
+  for step in groups.keys().sorted() {
+    changes = groups.swap_remove(step) else panic("it's one of the keys")
+    entries.push(@count_day(step.date, changes, number, now))
   }
 
   entries
 }
+
+// A count is made a day at a time, and a chapter was backed up before it was revised.
+data Step { date: time.Date, is_after_backups: Bool }
+Step is Ordered
 
 fn Book.count_day(
   edit self,

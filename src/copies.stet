@@ -2,6 +2,7 @@
 import time
 import ./compare { Change, Chapters }
 import ./excerpts { Cutting }
+import ./windows { resemble, run_size }
 import ./words { Prose, Word }
 import ./writings { Writing }
 
@@ -82,6 +83,28 @@ pub fn postpone(
       dates[at] = max(dates[at], date)
     }
   }
+}
+
+// Returns the positions of the changes that keep a chapter as it was before this count revised it,
+// each with the position of that revision. Counted together, those would look like a rename.
+pub fn find_backups(chapters: Chapters, changes: [Change]) -> Map<Int, Int> {
+  var edited = Map<[Word], Int>(), backups = Map<Int, Int>()
+  for at, change in changes {
+    if chapters.get(change.name) is some(before)
+        and change.prose is some(after)
+        and before.words != after.words {
+      edited[before.words] = at
+    }
+  }
+
+  for at, change in changes {
+    kept = change.prose else continue
+    revision = edited.get(kept.words) else continue
+    revised = changes[revision].prose else panic("it was edited")
+    if resemble(kept.words, revised.words, run_size) { backups[at] = revision }
+  }
+
+  backups
 }
 
 // Returns the files that have the words of one that was deleted, or renumbered. A new file only

@@ -4,7 +4,7 @@ part matcher_pastes, matcher_scenes
 
 import ./align { Span }
 import ./excerpts { Excerpt }
-import ./windows { WindowSize, line_size, passage_size, sentence_size }
+import ./windows { WindowSize, line_size, passage_size, run_size, sentence_size }
 import ./words { Word }
 
 // An excerpt, and which of its words can still be paired.

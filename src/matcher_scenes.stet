@@ -201,9 +201,6 @@ fn reach(was: Ray, now: Ray, known: Size) -> (Size, Size) {
   (i, j)
 }
 
-// Unrelated text seldom has this many of the same words in a row, so close by.
-const run_size = passage_size / 2
-
 // Returns where the nearest run of the same words ends. It has to be as long as what it replaces.
 fn next_run(was: Ray, i: Size, now: Ray, j: Size) -> (Size, Size)? {
   for more in 0..=sentence_size {

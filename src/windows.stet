@@ -10,6 +10,9 @@ pub const passage_size = 10
 // would match it by chance. Even there, fewer words than this need more evidence.
 pub const line_size = 4
 
+// Unrelated text seldom has this many of the same words in a row.
+pub const run_size = passage_size / 2
+
 // A change of up to this many words, a sentence or so, is a rewording whatever it says.
 pub const sentence_size = 30
 
@@ -183,10 +186,10 @@ pub fn unordered_hash(text: [Word]) -> u64 {
   sum
 }
 
-// Returns whether a third of the shorter text is made of three-word phrases that the other has.
-pub fn resemble(first: [Word], second: [Word]) -> Bool {
-  if first.size > second.size { return resemble(second, first) }
-  var search = Search(3)
+// Returns whether a third of the shorter text is made of phrases that the other has.
+pub fn resemble(first: [Word], second: [Word], phrase_size: WindowSize = 3) -> Bool {
+  if first.size > second.size { return resemble(second, first, phrase_size) }
+  var search = Search(phrase_size)
   search.add(first)
   search.look_in(second, 0)
   3 * search.sources(0).count(source => source is not none) >= first.size
