@@ -200,3 +200,11 @@ test "what's written in a line's place has no bearing on whether it's known agai
     expect (if is_soon { moved } else { restored }) == size_of([line])
   }
 }
+
+test "a new line isn't restored because an old one had its words in another order" {
+  var desk = Desk([("1", "{a}他看着她。\n"), ("2", b)])
+  desk.save([("1", a)])
+  desk.now += 24h * 100
+  desk.save([("2", "{b}她看着他。\n")])
+  expect desk.today() == Tally { fresh: 4 }
+}
