@@ -208,3 +208,21 @@ test "a new line isn't restored because an old one had its words in another orde
   desk.save([("2", "{b}她看着他。\n")])
   expect desk.today() == Tally { fresh: 4 }
 }
+
+test "a line is only restored if its words are in their old order" (seed: u32) {
+  var writer = Restorer(Int(seed))
+  line = writer.compose(4 + writer.rng.below(6))
+  var characters = copy line.char_list()[..size_of([line])]
+  writer.desk.save([("2", a + line)])
+  writer.desk.save([("2", a)])
+  writer.desk.now += 48h
+
+  // Where a deletion begins can be a matter of opinion, so its end may come round to its start.
+  writer.rng.shuffle(edit characters)
+  shuffled = characters.map(character => "{character}").join("")
+  is_same = line.replace("。\n", "").repeat(2).contains(shuffled)
+  writer.desk.save([("3", shuffled)])
+  size = characters.size
+  expect writer.desk.today()
+    == if is_same { Tally { restored: size } } else { Tally { fresh: size } }
+}
