@@ -6,8 +6,8 @@ fn Tracer.is_whole_scrap(self, id: Size) -> Bool {
   0 < @absent(id) < 2 * passage_size and @absent(id) == @cutting(id).excerpt.core.size()
 }
 
-// Finds the short additions that are exactly what some cutting lost. Their order is ignored, since
-// a hunk that doesn't end at a pause may have been rotated.
+// Finds the short additions that are exactly what some cutting lost. A hunk that doesn't end at a
+// pause may have been rotated, and within the hour the words may be in any order.
 pub fn Tracer.find_whole_scraps(edit self) {
   var scraps = Map<u64, List<Size>>()
   for id in 0..@missing.size {
@@ -25,14 +25,18 @@ pub fn Tracer.find_whole_scraps(edit self) {
       edit ids = scraps.get(windows.unordered_hash(span.of(excerpt.words))) else continue
       position = ids.find_last_where(id => {
         cutting = @cutting(id)
-        span.size() >= line_size
-          or cutting.is_recent(@now)
-          or excerpt.is_in_place_of(cutting.excerpt)
+        if cutting.is_recent(@now) { return true }
+        is_rotation(span.of(excerpt.words), cutting.excerpt.core_words())
+          and (span.size() >= line_size or excerpt.is_in_place_of(cutting.excerpt))
       }) else continue
 
       @bring_back_span(ids.remove(position), number, span)
     }
   }
+}
+
+fn is_rotation(first: [Word], second: [Word]) -> Bool {
+  first.size == second.size and align.find(second + second, first) is not none
 }
 
 // A chapter that had a twin was moved out at once, so no cut is waiting for it to be pasted. Finds
