@@ -193,3 +193,15 @@ fn typed_by_day(desk: Desk) -> List<(time.Date, Size, Size)> {
     .map(day => (day.date, day.tally.fresh, day.tally.revised))
     .filter(((_, fresh, revised)) => fresh + revised > 0)
 }
+
+test "chapters that swap names aren't taken for a backup, though they share a scene" {
+  (scene, long) = ("{passage(3, 30)}红色{passage(4, 5)}\n", "{passage(5, 100)}\n")
+  pasted = scene.replace("红", "黑")
+  var desk = Desk([("1", long + scene), ("2", a)])
+  desk.save([("2", a + pasted)])
+  desk.save([("1", a + pasted), ("2", b + long + scene)])
+  desk.save([("2", b + long)])
+  moved = desk.today().moved_in
+  expect desk.today()
+    == Tally { fresh: 40, revised: 1, replaced: 1, moved_in: moved, moved_out: moved }
+}
