@@ -2,7 +2,7 @@
 import time
 import ./compare { Change, Chapters }
 import ./excerpts { Cutting }
-import ./windows { resemble, run_size }
+import ./windows { Search, run_size }
 import ./words { Prose, Word }
 import ./writings { Writing }
 
@@ -88,20 +88,31 @@ pub fn postpone(
 // Returns the positions of the changes that keep a chapter as it was before this count revised it,
 // each with the position of that revision. Counted together, those would look like a rename.
 pub fn find_backups(chapters: Chapters, changes: [Change]) -> Map<Int, Int> {
-  var edited = Map<[Word], Int>(), backups = Map<Int, Int>()
-  for at, change in changes {
-    if chapters.get(change.name) is some(before)
-        and change.prose is some(after)
-        and before.words != after.words {
-      edited[before.words] = at
-    }
+  before = changes.map(change => chapters.get(change.name)?.words[..] else [])
+  after = changes.map(change => change.prose?.words[..] else [])
+  var edited = Map<[Word], Int>()
+  for at, words in before {
+    if words != after[at] and not words.is_empty() { edited[words] = at }
   }
 
-  for at, change in changes {
-    kept = change.prose else continue
-    revision = edited.get(kept.words) else continue
-    revised = changes[revision].prose else panic("it was edited")
-    if resemble(kept.words, revised.words, run_size) { backups[at] = revision }
+  var pairs = List<(Int, Int)>(), in_any = Search(run_size)
+  for at, words in after {
+    revision = edited.get(words) else continue
+    pairs.push((at, revision))
+    in_any.add(after[revision])
+  }
+
+  for words in before { in_any.look_in(words, 0) }
+
+  // It was renamed after all if what now has its name is new, or is mostly from another chapter.
+  var backups = Map<Int, Int>()
+  for number, (at, revision) in pairs {
+    var in_own = Search(run_size)
+    in_own.add(after[revision])
+    in_own.look_in(before[revision], 0)
+    kept = in_own.count_seen(0)
+    shorter = min(before[revision].size, after[revision].size)
+    if 3 * kept >= shorter and 2 * kept > in_any.count_seen(number) { backups[at] = revision }
   }
 
   backups

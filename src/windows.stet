@@ -107,6 +107,11 @@ pub fn Search.sources(self, text_number: Size) -> List<Size?> {
   sources
 }
 
+// Returns how many words of a text are in a window that was seen.
+pub fn Search.count_seen(self, text_number: Size) -> Size {
+  @sources(text_number).count(source => source is not none)
+}
+
 // Returns whether one window that has all these words of a text was seen.
 pub fn Search.has_seen_over(self, text_number: Size, span: Span) -> Bool {
   for start in max(span.end - @size, 0)..span.start + 1 {
@@ -186,11 +191,11 @@ pub fn unordered_hash(text: [Word]) -> u64 {
   sum
 }
 
-// Returns whether a third of the shorter text is made of phrases that the other has.
-pub fn resemble(first: [Word], second: [Word], phrase_size: WindowSize = 3) -> Bool {
-  if first.size > second.size { return resemble(second, first, phrase_size) }
-  var search = Search(phrase_size)
+// Returns whether a third of the shorter text is made of three-word phrases that the other has.
+pub fn resemble(first: [Word], second: [Word]) -> Bool {
+  if first.size > second.size { return resemble(second, first) }
+  var search = Search(3)
   search.add(first)
   search.look_in(second, 0)
-  3 * search.sources(0).count(source => source is not none) >= first.size
+  3 * search.count_seen(0) >= first.size
 }
