@@ -13,7 +13,6 @@ import ./words
 
 fn own_folder(top: Path) -> Path { "{top}/.words-today" }
 fn lock_path(top: Path) -> Path { "{own_folder(top)}/lock" }
-fn history_path(top: Path) -> Path { "{own_folder(top)}/history" }
 pub fn page_path(top: Path) -> Path { "{own_folder(top)}/today.html" }
 
 pub type Refusal = in_use | not_started | cannot_start(Held)
@@ -35,7 +34,7 @@ pub fn Counter.open(top: Path) -> Counter {
 
   lock = take_own_folder(top)
   var reader = Manuscript(top)
-  (kept, loaded) = journal.open(history_path(top)) else begin(top, edit reader)
+  (kept, loaded) = journal.open(own_folder(top)) else begin(top, edit reader)
   Counter { top, lock, manuscript: reader, journal: kept, book: loaded }
 }
 
@@ -58,7 +57,7 @@ fn begin(top: Path, edit reader: Manuscript) -> (Journal, Book) {
     now = Clock.now()
     if reader.look(Map(), now) is some(look) {
       first = first_book(look, now)
-      return (journal.create(history_path(top), first), first)
+      return (journal.create(own_folder(top), first), first)
     }
 
     _ = tasks.sleep(retry_delay)
@@ -97,8 +96,8 @@ pub fn Counter.try_count(edit self) -> Bool {
   // And if the lock went too, another run may since have begun a history that knows nothing.
   has_lost_lock = not @lock.is_at(lock_path(@top))
   if has_lost_lock { @lock = take_own_folder(@top) }
-  if has_lost_lock or not io.exists(history_path(@top)) {
-    @journal = journal.create(history_path(@top), @book)
+  if has_lost_lock or not io.exists(journal.path_in(own_folder(@top))) {
+    @journal = journal.create(own_folder(@top), @book)
   }
 
   if not saves.is_empty() {
@@ -118,7 +117,7 @@ pub fn Counter.count(edit self) {
 
 // Reads the history without counting, which works while a Counter is open elsewhere.
 pub fn read_book(top: Path) -> Book {
-  (journal.load(history_path(top)) else fail Refusal.not_started).1
+  (journal.load(own_folder(top)) else fail Refusal.not_started).1
 }
 
 // This is read each time, since a laptop changes zones.

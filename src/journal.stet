@@ -33,12 +33,18 @@ fn frame_at(file: [u8], at: Size) -> [u8]? {
   if header.le32(8) == crc.crc32(0, payload) { payload } else { none }
 }
 
+pub fn path_in(folder: Path) -> Path { "{folder}/history" }
+
+// This file is there while an update may not be on the disk. After a failed sync, the update can
+// still be read, but no later sync would save it.
+fn doubt_path(folder: Path) -> Path { "{folder}/unsynced" }
+
 // `copy_size` is where the copy of the book ends, and `size` where the last whole update does.
-pub type Journal { path: Path, copy_size: Size, size: Size }
+pub type Journal { folder: Path, copy_size: Size, size: Size }
 
 // Returns none if there's no journal yet. It's safe to call this while another run is writing.
-pub fn load(path: Path) -> (Journal, Book)? {
-  file = io.read(path) catch io.Error { reason: :missing, .. } { return none }
+pub fn load(folder: Path) -> (Journal, Book)? {
+  file = io.read(path_in(folder)) catch io.Error { reason: :missing, .. } { return none }
   first = frame_at(file, 0) else fail Unreadable {}
   var loaded = bytes.try_decode<Book>(first) else fail Unreadable {}
   var size = header_size + first.size
@@ -56,41 +62,45 @@ pub fn load(path: Path) -> (Journal, Book)? {
     if frame_at(file, at) is not none { fail Unreadable {} }
   }
 
-  (Journal { path, copy_size: header_size + first.size, size }, loaded)
+  (Journal { folder, copy_size: header_size + first.size, size }, loaded)
 }
 
 // Loads a journal to add to it. The last run may have ended before what it wrote was on the disk,
 // and nothing should be built on that until it is.
-pub fn open(path: Path) -> (Journal, Book)? {
-  found = try load(path)
-  io.sync(path)
-  io.sync_parent(path)
-  found
+pub fn open(folder: Path) -> (Journal, Book)? {
+  (found, loaded) = try load(folder)
+  if io.exists(doubt_path(folder)) { return (create(folder, loaded), loaded) }
+  io.sync(path_in(folder))
+  io.sync_parent(path_in(folder))
+  (found, loaded)
 }
 
-// Replaces any journal at `path` with a copy of the book.
-pub fn create(path: Path, current: Book) -> Journal {
+// Replaces any journal in the folder with a copy of the book.
+pub fn create(folder: Path, current: Book) -> Journal {
   payload = bytes.encode(current)
-  io.save_with(path, add => {
+  io.save_with(path_in(folder), add => {
     add(header_for(payload))
     add(payload)
   })
 
+  io.remove(doubt_path(folder), durable: false)
   size = header_size + payload.size
-  Journal { path, copy_size: size, size }
+  Journal { folder, copy_size: size, size }
 }
 
 // Stores an update that has already been applied to `current`. It writes a new copy instead once
 // the updates outweigh the old one, or if the file was torn or removed.
 pub fn Journal.add(edit self, update: Update, current: Book) {
-  if @size > 2 * @copy_size or io.stat(@path)?.size != @size {
-    self = create(@path, current)
+  if @size > 2 * @copy_size or io.stat(path_in(@folder))?.size != @size {
+    self = create(@folder, current)
     return
   }
 
   payload = bytes.encode(update)
-  var log = io.open_appender(@path)
+  io.save(doubt_path(@folder), "", durable: false)
+  var log = io.open_appender(path_in(@folder))
   log.add(header_for(payload) + payload)
   log.sync()
+  io.remove(doubt_path(@folder), durable: false)
   @size = log.size
 }

@@ -9,7 +9,7 @@ type Kept { desk: Desk, journal: Journal }
 
 fn Kept.new() -> Kept {
   desk = Desk([("1", passage(0, 1000))])
-  journal = create("history", desk.book)
+  journal = create(".", desk.book)
   Kept { desk, journal }
 }
 
@@ -20,10 +20,10 @@ fn Kept.write(edit self, seed: Int) {
   @journal.add(:saves(entries), @desk.book)
 }
 
-fn loaded() -> Book { (load("history") else panic("there's no journal")).1 }
+fn loaded() -> Book { (load(".") else panic("there's no journal")).1 }
 
 test "a book reads back after each update, and its file stays small" {
-  expect load("history") is none
+  expect load(".") is none
   var kept = Kept()
   for seed in 1..40 {
     kept.write(seed)
@@ -43,7 +43,7 @@ test "a torn update is left out, and later ones are kept" {
   kept.write(2)
   kept_bytes = each(1, 15, 16, 100)
   Fs.files["history"].truncate(size + kept_bytes)
-  (journal, found) = load("history") else panic("there's no journal")
+  (journal, found) = load(".") else panic("there's no journal")
   expect found == before
 
   kept = Kept { desk: Desk { book: found, now: kept.desk.now }, journal }
@@ -57,7 +57,7 @@ test "damage anywhere before the last update is reported" (position: u16) {
   size = kept.journal.size
   kept.write(2)
   Fs.files["history"][Int(position) % size] ^= 1
-  expect load("history") fails Unreadable {}
+  expect load(".") fails Unreadable {}
 }
 
 test "a journal that's removed is written again whole" {
