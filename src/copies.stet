@@ -104,7 +104,8 @@ pub fn find_backups(chapters: Chapters, changes: [Change]) -> Map<Int, Int> {
 
   for words in before { in_any.look_in(words, 0) }
 
-  // It was renamed after all if what now has its name is new, or is mostly from another chapter.
+  // It was renamed after all if what now has its name is new, or a fifth of its old words are
+  // from other chapters.
   var backups = Map<Int, Int>()
   for number, (at, revision) in pairs {
     var in_own = Search(run_size)
@@ -112,7 +113,7 @@ pub fn find_backups(chapters: Chapters, changes: [Change]) -> Map<Int, Int> {
     in_own.look_in(before[revision], 0)
     kept = in_own.count_seen(0)
     shorter = min(before[revision].size, after[revision].size)
-    if 3 * kept >= shorter and 2 * kept > in_any.count_seen(number) { backups[at] = revision }
+    if 3 * kept >= shorter and 5 * kept > 4 * in_any.count_seen(number) { backups[at] = revision }
   }
 
   backups

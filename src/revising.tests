@@ -195,7 +195,7 @@ fn typed_by_day(desk: Desk) -> List<(time.Date, Size, Size)> {
 }
 
 test "chapters that swap names aren't taken for a backup, though they share a scene" {
-  (scene, long) = ("{passage(3, 30)}红色{passage(4, 5)}\n", "{passage(5, 100)}\n")
+  (scene, long) = ("{passage(3, 30)}红色{passage(4, 5)}\n", passage(5, each(100, 25)) + "\n")
   pasted = scene.replace("红", "黑")
   var desk = Desk([("1", long + scene), ("2", a)])
   desk.save([("2", a + pasted)])
