@@ -205,3 +205,14 @@ test "chapters that swap names aren't taken for a backup, though they share a sc
   expect desk.today()
     == Tally { fresh: 40, revised: 1, replaced: 1, moved_in: moved, moved_out: moved }
 }
+
+test "a line isn't spare because it's moved next to the same line as it stood beside" {
+  (twice, moved) = ("他点了点头。\n", "船夫蹲在树下喝茶。\n")
+  var desk = Desk([("1", a + twice + moved), ("2", b), ("3", "{passage(3, 40)}\n{twice}")])
+  desk.save([
+    ("1", "{a}{twice}老人靠着门框打盹。"),
+    ("2", b + twice + moved),
+    ("3", passage(3, 40)),
+  ])
+  expect desk.today() == Tally { fresh: 8, moved_in: 13, moved_out: 13 }
+}
