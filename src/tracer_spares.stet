@@ -20,7 +20,11 @@ pub fn Tracer.find_spares(edit self, chapters: Map<Text, read Prose>) {
     }
   }
 
-  for addition in @additions { search.look_in(addition.excerpt.core_words(), 0) }
+  for number, addition in @additions {
+    has_copy = @counts[number].any(count => count.counted is :copied)
+    if has_copy { search.look_in(addition.excerpt.core_words(), 0) }
+  }
+
   for _, prose in chapters { search.look_in(prose.words, 1) }
   var just_copied = Set<Size>()
   for number, id in owners {
@@ -34,7 +38,7 @@ pub fn Tracer.find_spares(edit self, chapters: Map<Text, read Prose>) {
     if finding.fate is :moved { moved.get_or_insert(finding.cutting, 0) += finding.count }
   }
 
-  // Words that have arrived somewhere really were moved, unless their neighbors came too.
+  // Words that have arrived somewhere really were moved, unless their neighbors were copied too.
   for id in @has_copy.keys() {
     arrived = if just_copied.has(id) { 0 } else { @arrived.get(id) else 0 }
     @add_spares(id, (moved.get(id) else 0) - arrived)
