@@ -166,8 +166,12 @@ test "a chapter that's backed up and revised in one count has only its changes c
 test "a backup has no bearing on what's fresh or revised, whenever it's counted" (seed: u32) {
   for round in 0..10 {
     var writer = Reviser(Int(seed) * 10 + round), older = "", text = "", revised = ""
+
+    // Two changes close together are counted as one, along with the old words between them. An
+    // older backup may show that those weren't changed.
+    has_older = writer.rng.chance(0.5)
     for _ in 0..6 {
-      kept = writer.compose(4 + writer.rng.below(30)).join("")
+      kept = writer.compose((if has_older { 8 } else { 4 }) + writer.rng.below(30)).join("")
       older += kept + writer.compose(writer.rng.below(3)).join("")
       text += kept + writer.compose(writer.rng.below(8)).join("")
       revised += kept + writer.compose(writer.rng.below(8)).join("")
@@ -175,7 +179,7 @@ test "a backup has no bearing on what's fresh or revised, whenever it's counted"
 
     // The backup may be copied over an older one, and either file may be the later to be saved.
     var desk = Desk([("1", older), ("2", a)])
-    if writer.rng.chance(0.5) { desk.save([("drafts/1", older)]) }
+    if has_older { desk.save([("drafts/1", older)]) }
     desk.save([("1", text)])
     desk.now += 24h
     var control = copy desk
