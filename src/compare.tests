@@ -407,6 +407,10 @@ test "a match that's only in the text around an addition is passed over" {
   check_any_edits(359, has_copies: false)
 }
 
+test "a word that turns out to have been cut doesn't also come back as a replaced one" {
+  check_any_edits(9971, has_copies: false)
+}
+
 fn check_any_edits(seed: Int, has_copies: Bool) {
   var rng = random.new(seed), desk = Desk([]), files = List.filled(3, List<Char>())
   var clipboard = List<Char>()
