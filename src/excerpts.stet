@@ -142,7 +142,7 @@ pub fn Cutting.apply(edit self, finding: Finding) {
     :spare_replaced => (@spare, @replaced) = (@spare - count, @replaced + count)
     :spare_reused => @spare -= count
 
-    // An older history didn't keep how many were replaced.
+    // The replaced words may have come back since, and an older history didn't keep their number.
     :cut_after_all => (@missing, @replaced) = (@missing + count, max(@replaced - count, 0))
   }
 }

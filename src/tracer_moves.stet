@@ -109,6 +109,7 @@ pub fn Tracer.cut_after_all(edit self, ids: [Size]) {
   for id in ids {
     @findings.push(Finding { cutting: id, count: 1, fate: :cut_after_all })
     @missing[id] += 1
+    if @replaced[id] > 0 { @replaced[id] -= 1 }
   }
 }
 
