@@ -164,38 +164,59 @@ test "a chapter that's backed up and revised in one count has only its changes c
 }
 
 test "a backup has no bearing on what's fresh or revised, whenever it's counted" (seed: u32) {
-  for round in 0..10 {
-    var writer = Reviser(Int(seed) * 10 + round), older = "", text = "", revised = ""
+  for round in 0..10 { check_backup(Int(seed) * 10 + round) }
+}
 
-    // Two changes close together are counted as one, along with the old words between them. An
-    // older backup may show that those weren't changed.
-    has_older = writer.rng.chance(0.5)
-    for _ in 0..6 {
-      kept = writer.compose((if has_older { 8 } else { 4 }) + writer.rng.below(30)).join("")
-      older += kept + writer.compose(writer.rng.below(3)).join("")
-      text += kept + writer.compose(writer.rng.below(8)).join("")
-      revised += kept + writer.compose(writer.rng.below(8)).join("")
-    }
+fn check_backup(seed: Int) {
+  var writer = Reviser(seed), older = "", text = "", revised = ""
 
-    // The backup may be copied over an older one, and either file may be the later to be saved.
-    var desk = Desk([("1", older), ("2", a)])
-    if has_older { desk.save([("drafts/1", older)]) }
-    desk.save([("1", text)])
-    desk.now += 24h
-    var control = copy desk
-    (revised_at, copied_at) =
-      (desk.now + 24h * writer.rng.below(2), desk.now + 24h * writer.rng.below(2))
-    (revision, backup) = (save_of("1", revised, revised_at), save_of("drafts/1", text, copied_at))
-    _ = desk.book.count([revision, backup], zone.Zone.new_utc(), desk.now + 24h)
-    _ = control.book.count([revision], zone.Zone.new_utc(), desk.now + 24h)
-    expect typed_by_day(desk) == typed_by_day(control)
+  // Two changes close together are counted as one, along with the old words between them. An
+  // older backup may show that those weren't changed.
+  has_older = writer.rng.chance(0.5)
+  for _ in 0..6 {
+    kept = writer.compose((if has_older { 8 } else { 4 }) + writer.rng.below(30)).join("")
+    older += kept + writer.compose(writer.rng.below(3)).join("")
+    text += kept + writer.compose(writer.rng.below(8)).join("")
+    revised += kept + writer.compose(writer.rng.below(8)).join("")
   }
+
+  // The backup may be copied over an older one, and either file may be the later to be saved.
+  var desk = Desk([("1", older), ("2", a)])
+  if has_older { desk.save([("drafts/1", older)]) }
+  desk.save([("1", text)])
+  desk.now += 24h
+  var control = copy desk
+  (revised_at, copied_at) =
+    (desk.now + 24h * writer.rng.below(2), desk.now + 24h * writer.rng.below(2))
+  (revision, backup) = (save_of("1", revised, revised_at), save_of("drafts/1", text, copied_at))
+  _ = desk.book.count([revision, backup], zone.Zone.new_utc(), desk.now + 24h)
+  _ = control.book.count([revision], zone.Zone.new_utc(), desk.now + 24h)
+  expect typed_by_day(desk) == typed_by_day(control)
 }
 
 fn typed_by_day(desk: Desk) -> List<(time.Date, Size, Size)> {
   desk.book.ledger.days
     .map(day => (day.date, day.tally.fresh, day.tally.revised))
     .filter(((_, fresh, revised)) => fresh + revised > 0)
+}
+
+test "a backup is followed through close changes" {
+  check_backup(each(4950, 14370, 26580) + each(0..10))
+}
+
+test "a new copy of a chapter's twin is no backup, and leaves the other figures alone" {
+  text = "{a}天色黑了。\n{b}"
+  var desk = Desk([("1", text), ("2", text)])
+  desk.save([("1", text.replace("天色黑了", "雨终于停下来")), ("3", text)])
+  expect desk.today() == Tally { fresh: 2, revised: 4, replaced: 4, moved_in: 84 }
+}
+
+test "a scene that's moved and touched up is revised, though its chapter has a copy" {
+  scene = "{passage(3, 30)}红色{passage(4, 30)}\n"
+  var desk = Desk([("1", a + scene + b), ("drafts/1", a + scene + b)])
+  desk.save([("1", a + b)])
+  desk.save([("2", scene.replace("红色", "漆黑"))])
+  expect desk.today() == Tally { revised: 2, moved_in: 60, moved_out: 62 }
 }
 
 test "chapters that swap names aren't taken for a backup, though they share a scene" {
