@@ -86,7 +86,7 @@ pub fn Book.count(edit self, take saves: List<Save>, local: zone.Zone, now: Mome
   number = @cuttings.size  // Every addition leaves a cutting, so the next count has more.
 
   var steps = dates.map(date => Step { date, is_after_backups: true })
-  for backup, revision in copies.find_backups(@chapters, all) {
+  for backup, revision in copies.find_backups(@chapters, @cuttings, all) {
     steps[backup] = Step { date: min(dates[backup], dates[revision]), is_after_backups: false }
   }
 

@@ -87,7 +87,7 @@ pub fn postpone(
 
 // Returns the positions of the changes that keep a chapter as it was before this count revised it,
 // each with the position of that revision. Counted together, those would look like a rename.
-pub fn find_backups(chapters: Chapters, changes: [Change]) -> Map<Int, Int> {
+pub fn find_backups(chapters: Chapters, cuttings: [Cutting], changes: [Change]) -> Map<Int, Int> {
   before = changes.map(change => chapters.get(change.name)?.words[..] else [])
   after = changes.map(change => change.prose?.words[..] else [])
   var edited = Map<[Word], Int>()
@@ -95,9 +95,12 @@ pub fn find_backups(chapters: Chapters, changes: [Change]) -> Map<Int, Int> {
     if words != after[at] and not words.is_empty() { edited[words] = at }
   }
 
+  // A copy of a chapter that still has those words is left out of the count anyway.
+  originals = find_new(chapters, cuttings, changes)
   var pairs = List<(Int, Int)>(), in_any = Search(run_size)
   for at, words in after {
     revision = edited.get(words) else continue
+    if originals.has(changes[at].name) { continue }
     pairs.push((at, revision))
     in_any.add(after[revision])
   }

@@ -29,8 +29,14 @@ pub fn Tracer.find_touch_ups(edit self) {
   for scene in copy @scenes {
     for spot in scene.spots {
       changed = positions(spot.now).filter(at => @origins[scene.arrival][at] is :unknown)
-      for at in changed.first_items(@replace_in(scene.cutting, spot.was, changed.size)) {
-        @count_revision(scene.arrival, Span { start: at, end: at + 1 }, :revision(scene.cutting))
+      replaced = @replace_in(scene.cutting, spot.was, changed.size)
+      for done, at in changed.first_items(spot.was.sum(span => span.size())) {
+        word = Span { start: at, end: at + 1 }
+        if done < replaced {
+          @count_revision(scene.arrival, word, :revision(scene.cutting))
+        } else {
+          @reword_spares(scene.arrival, word, scene.cutting)
+        }
       }
     }
   }

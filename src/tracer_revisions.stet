@@ -17,16 +17,16 @@ pub fn Tracer.find_revisions(edit self) {
   }
 }
 
+fn Tracer.replaceable(self, id: Size) -> Size { @missing[id] + @spare[id] }
+
 // `ids` has the cuttings that were made where an addition is, with the newest first.
 fn Tracer.revise_in_place(edit self, number: Size, ids: [Size]) {
   var removed = 0
   for id in ids {
-    removed += @missing[id] + @spare[id]
+    removed += @replaceable(id)
     for span in @untraced(number) {
       if removed <= sentence_size or @resembles_leftovers(number, span, id) {
-        rest = span.inset(@revise(number, span, id), 0)
-        end = rest.start + @use_spares(id, rest.size(), :spare_replaced)
-        if end > rest.start { @count_revision(number, Span { ..rest, end }, :touch_up) }
+        @revise(number, span, id)
       }
     }
   }
@@ -47,19 +47,18 @@ fn Tracer.revise_in_moved_text(edit self, number: Size, span: Span) {
   for neighbor in [left, right] {
     :cutting(id) | :link(id) = neighbor else continue
     is_inside = left == right and neighbor is :cutting(_)
-    is_touch_up = is_short and (is_inside or @missing[id] <= sentence_size)
-    if @missing[id] > 0 and (is_touch_up or @resembles_leftovers(number, span, id)) {
-      _ = @revise(number, span, id)
-      return
+    is_touch_up = is_short and (is_inside or @replaceable(id) <= sentence_size)
+    if @replaceable(id) > 0 and (is_touch_up or @resembles_leftovers(number, span, id)) {
+      return @revise(number, span, id)
     }
   }
 }
 
-// Counts as many words of the span as the cutting can answer for, and returns how many that was.
-fn Tracer.revise(edit self, number: Size, span: Span, id: Size) -> Size {
+// Counts as many words of the span as the cutting can answer for.
+fn Tracer.revise(edit self, number: Size, span: Span, id: Size) {
   end = span.start + @account_for(id, span.size(), :replaced)
   if end > span.start { @count_revision(number, Span { ..span, end }, :revision(id)) }
-  end - span.start
+  @reword_spares(number, Span { ..span, start: end }, id)
 }
 
 fn Tracer.count_revision(edit self, number: Size, span: Span, counted: Counted) {
@@ -71,6 +70,7 @@ fn Tracer.count_revision(edit self, number: Size, span: Span, counted: Counted) 
 fn Tracer.resembles_leftovers(self, number: Size, span: Span, id: Size) -> Bool {
   text = span.of(@additions[number].excerpt.words)
   excerpt = @cutting(id).excerpt
+  if @spare[id] > 0 { return resemble(text, excerpt.core_words()) }
   gone = @leftovers.get(id) else return resemble(text, excerpt.core_words())
   resemble(text, gone.flat_map(run => copy run.of(excerpt.words)))
 }

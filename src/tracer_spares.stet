@@ -68,6 +68,12 @@ fn Tracer.add_spares(edit self, id: Size, count: Size) {
   @spare[id] += count
 }
 
+// Counts as many words of the span as there are spare ones, as a revision in place of nothing.
+fn Tracer.reword_spares(edit self, number: Size, span: Span, id: Size) {
+  end = span.start + @use_spares(id, span.size(), :spare_replaced)
+  if end > span.start { @count_revision(number, Span { ..span, end }, :touch_up) }
+}
+
 // Uses up to `most` of a cutting's spare words, and returns how many that was.
 fn Tracer.use_spares(edit self, id: Size, most: Size, fate: Fate, span: Span? = none) -> Size {
   claim result <= most
