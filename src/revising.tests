@@ -241,3 +241,12 @@ test "a line isn't spare because it's moved next to the same line as it stood be
   ])
   expect desk.today() == Tally { fresh: 8, moved_in: 13, moved_out: 13 }
 }
+
+test "undoing two close changes types nothing, though the chapter has a copy" {
+  text = "天快黑的时候，林晚才走到。\n船夫已经收了桨。\n"
+  var desk = Desk([("1", text), ("drafts/1", text)])
+  desk.save([("1", "天快黑的，林小小晚才走到。\n船夫已早早收了桨。\n")])
+  before = typed_by_day(desk)
+  desk.save([("1", text)])
+  expect typed_by_day(desk) == before
+}
