@@ -250,3 +250,30 @@ test "undoing two close changes types nothing, though the chapter has a copy" {
   desk.save([("1", text)])
   expect typed_by_day(desk) == before
 }
+
+test "putting back any earlier version types nothing, with or without a copy" (seed: u32) {
+  for round in 0..20 {
+    var writer = Reviser(Int(seed) * 20 + round)
+    var characters = writer.compose(120), versions = List<Text>()
+    text = characters.join("")
+    writer.desk = Desk([("1", text)])
+    if writer.rng.chance(0.7) { writer.desk.save([("drafts/1", text)]) }
+    for _ in 0..1 + writer.rng.below(4) {
+      versions.push(characters.join(""))
+      for _ in 0..1 + writer.rng.below(3) {
+        at = writer.rng.below(characters.size - 6)
+        characters.remove_range(at, at + writer.rng.below(6))
+        for added in writer.compose(writer.rng.below(6)) { characters.insert(at, added) }
+      }
+
+      edited = characters.join("")
+      writer.desk.save([("1", edited)])
+    }
+
+    before = typed_by_day(writer.desk)
+    if writer.rng.chance(0.5) { writer.desk.now += 2h }
+    version = versions[writer.rng.below(versions.size)]
+    writer.desk.save([("1", version)])
+    expect typed_by_day(writer.desk) == before
+  }
+}
