@@ -81,6 +81,10 @@ fn Tracer.forget_borders(self, edit origins: List<Origin>, excerpt: Excerpt, cop
     :cutting(id) = origins[span.start] else continue
     cut = @cutting(id).excerpt
     if cut.core.size() >= passage_size { continue }
+
+    // A small change in the same chapter is likelier to undo that edit, and others close by.
+    is_nearby = id < @earlier.size and cut.chapter == excerpt.chapter
+    if is_nearby and excerpt.core.size() < 2 * passage_size { continue }
     if align.find(span.of(excerpt.words), cut.core_in_line()) is not none { continue }
 
     // The text beside an earlier one may have been deleted since.
