@@ -97,26 +97,21 @@ pub fn find_backups(chapters: Chapters, cuttings: [Cutting], changes: [Change]) 
 
   // A copy of a chapter that still has those words is left out of the count anyway.
   originals = find_new(chapters, cuttings, changes)
-  var pairs = List<(Int, Int)>(), in_any = Search(run_size)
+  var found = List<(Int, Int, Size)>(), in_any = Search(run_size)
   for at, words in after {
     revision = edited.get(words) else continue
     if originals.has(changes[at].name) { continue }
-    pairs.push((at, revision))
+    kept = windows.shared_size(after[revision], words, run_size)
+    if 3 * kept < min(words.size, after[revision].size) { continue }
+    found.push((at, revision, kept))
     in_any.add(after[revision])
   }
 
+  // It was renamed after all if what now has its name owes a fifth of its old words to others.
   for words in before { in_any.look_in(words, 0) }
-
-  // It was renamed after all if what now has its name is new, or a fifth of its old words are
-  // from other chapters.
   var backups = Map<Int, Int>()
-  for number, (at, revision) in pairs {
-    var in_own = Search(run_size)
-    in_own.add(after[revision])
-    in_own.look_in(before[revision], 0)
-    kept = in_own.count_seen(0)
-    shorter = min(before[revision].size, after[revision].size)
-    if 3 * kept >= shorter and 5 * kept > 4 * in_any.count_seen(number) { backups[at] = revision }
+  for number, (at, revision, kept) in found {
+    if 5 * kept > 4 * in_any.count_seen(number) { backups[at] = revision }
   }
 
   backups

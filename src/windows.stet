@@ -194,8 +194,13 @@ pub fn unordered_hash(text: [Word]) -> u64 {
 // Returns whether a third of the shorter text is made of three-word phrases that the other has.
 pub fn resemble(first: [Word], second: [Word]) -> Bool {
   if first.size > second.size { return resemble(second, first) }
-  var search = Search(3)
-  search.add(first)
-  search.look_in(second, 0)
-  3 * search.count_seen(0) >= first.size
+  3 * shared_size(first, second, 3) >= first.size
+}
+
+// Returns how many words of a text are in a run of this size that the other has.
+pub fn shared_size(text: [Word], other: [Word], size: WindowSize) -> Size {
+  var search = Search(size)
+  search.add(text)
+  search.look_in(other, 0)
+  search.count_seen(0)
 }
