@@ -252,28 +252,34 @@ test "undoing two close changes types nothing, though the chapter has a copy" {
 }
 
 test "putting back any earlier version types nothing, with or without a copy" (seed: u32) {
-  for round in 0..20 {
-    var writer = Reviser(Int(seed) * 20 + round)
-    var characters = writer.compose(120), versions = List<Text>()
-    text = characters.join("")
-    writer.desk = Desk([("1", text)])
-    if writer.rng.chance(0.7) { writer.desk.save([("drafts/1", text)]) }
-    for _ in 0..1 + writer.rng.below(4) {
-      versions.push(characters.join(""))
-      for _ in 0..1 + writer.rng.below(3) {
-        at = writer.rng.below(characters.size - 6)
-        characters.remove_range(at, at + writer.rng.below(6))
-        for added in writer.compose(writer.rng.below(6)) { characters.insert(at, added) }
-      }
+  for round in 0..20 { check_rollback(Int(seed) * 20 + round) }
+}
 
-      edited = characters.join("")
-      writer.desk.save([("1", edited)])
+test "nor does it where the changes are so close that they come back as one" {
+  check_rollback(20 * each(10660, 29409, 49271) + each(0..20))
+}
+
+fn check_rollback(seed: Int) {
+  var writer = Reviser(seed)
+  var characters = writer.compose(120), versions = List<Text>()
+  text = characters.join("")
+  writer.desk = Desk([("1", text)])
+  if writer.rng.chance(0.7) { writer.desk.save([("drafts/1", text)]) }
+  for _ in 0..1 + writer.rng.below(4) {
+    versions.push(characters.join(""))
+    for _ in 0..1 + writer.rng.below(3) {
+      at = writer.rng.below(characters.size - 6)
+      characters.remove_range(at, at + writer.rng.below(6))
+      for added in writer.compose(writer.rng.below(6)) { characters.insert(at, added) }
     }
 
-    before = typed_by_day(writer.desk)
-    if writer.rng.chance(0.5) { writer.desk.now += 2h }
-    version = versions[writer.rng.below(versions.size)]
-    writer.desk.save([("1", version)])
-    expect typed_by_day(writer.desk) == before
+    edited = characters.join("")
+    writer.desk.save([("1", edited)])
   }
+
+  before = typed_by_day(writer.desk)
+  if writer.rng.chance(0.5) { writer.desk.now += 2h }
+  version = versions[writer.rng.below(versions.size)]
+  writer.desk.save([("1", version)])
+  expect typed_by_day(writer.desk) == before
 }
