@@ -37,7 +37,7 @@ pub fn Tracer.find_passages(edit self, chapters: Map<Text, Prose>, hidden: Map<T
       if ranks[at] is some(rank) { @origin_in(ids[rank]) } else { copies[at] }
     })
 
-    @forget_borders(edit origins, addition.excerpt, copies)
+    @forget_borders(edit origins, addition, copies)
     forget_overruns(edit origins, addition.excerpt)
     forget_coincidences(edit origins, core, span => {
       addition.excerpt.whole_clauses(span).size() >= line_size
@@ -73,7 +73,9 @@ fn copy_origin(source: Size?) -> Origin {
 
 // A copy of the text beside a small edit can share a window with its cutting, and not have the
 // words that were cut.
-fn Tracer.forget_borders(self, edit origins: List<Origin>, excerpt: Excerpt, copies: [Origin]) {
+fn Tracer.forget_borders(self, edit origins: List<Origin>, addition: Addition, copies: [Origin]) {
+  excerpt = addition.excerpt
+  is_edit = excerpt.core.size() < 2 * passage_size or @cutting(addition.replaces).missing > 0
   var start = 0
   for size in origins.chunks_by(origin => origin).map(run => run.size) {
     span = Span { start, end: start + size }
@@ -82,9 +84,8 @@ fn Tracer.forget_borders(self, edit origins: List<Origin>, excerpt: Excerpt, cop
     cut = @cutting(id).excerpt
     if cut.core.size() >= passage_size { continue }
 
-    // A small change in the same chapter is likelier to undo that edit, and others close by.
-    is_nearby = id < @earlier.size and cut.chapter == excerpt.chapter
-    if is_nearby and excerpt.core.size() < 2 * passage_size { continue }
+    // An edit in the same chapter is likelier to undo that one, and others close by.
+    if is_edit and id < @earlier.size and cut.chapter == excerpt.chapter { continue }
     if align.find(span.of(excerpt.words), cut.core_in_line()) is not none { continue }
 
     // The text beside an earlier one may have been deleted since.
