@@ -4,6 +4,7 @@ import time
 import zone
 import ./desk { Desk, passage, save_of }
 import ./ledger { Tally }
+import ./words
 
 const a = "{passage(1, 40)}\n"
 const b = "{passage(2, 40)}\n"
@@ -168,17 +169,22 @@ test "a backup has no bearing on what's fresh or revised, whenever it's counted"
 }
 
 fn check_backup(seed: Int) {
-  var writer = Reviser(seed), older = "", text = "", revised = ""
+  var writer = Reviser(seed), older = "", text = "", revised = "", in_runs = 0
 
   // Two changes close together are counted as one, along with the old words between them. An
   // older backup may show that those weren't changed.
   has_older = writer.rng.chance(0.5)
   for _ in 0..6 {
-    kept = writer.compose((if has_older { 8 } else { 4 }) + writer.rng.below(30)).join("")
+    size = (if has_older { 8 } else { 4 }) + writer.rng.below(30)
+    if size >= 5 { in_runs += size }
+    kept = writer.compose(size).join("")
     older += kept + writer.compose(writer.rng.below(3)).join("")
     text += kept + writer.compose(writer.rng.below(8)).join("")
     revised += kept + writer.compose(writer.rng.below(8)).join("")
   }
+
+  // With less than a third of it left in runs of five words, it's a new chapter under an old name.
+  if 3 * in_runs < min(words.read(text).size(), words.read(revised).size()) { return }
 
   // The backup may be copied over an older one, and either file may be the later to be saved.
   var desk = Desk([("1", older), ("2", a)])
