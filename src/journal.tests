@@ -111,3 +111,18 @@ test "a history from the second release opens, and keeps its writing when a copy
   desk.save([(each("drafts/2.md", "2.md"), "")])
   expect desk.today() == Tally { fresh: 70, moved_in: 114, moved_out: 114 }
 }
+
+// The third release wrote this, just after a line of eight words was deleted and 老人 was typed
+// there.
+const third_history: [u8] = embed "samples/third.history"
+
+test "a history from the third release opens, and a rewording that it has begun can be finished" {
+  io.save("history", third_history)
+  found = loaded()
+  var desk = Desk { now: found.counted_at, book: found }
+  a =
+    "天快黑的时候，林晚才走到渡口。船夫已经收了桨，蹲在岸边抽烟，说今晚风大，无论给多少钱都不过河。"
+  b = "她在茶棚里坐了一夜，听着雨点打在油布上，心里把那封信翻来覆去地想了许多遍，始终猜不透师父的意思。"
+  desk.save([("1.md", "{a}\n老人靠着门框打盹。\n{b}")])
+  expect desk.today() == Tally { revised: 8, replaced: 8 }
+}
