@@ -1,7 +1,11 @@
 # Notes
 
 ## Open questions about the spec
-None.
+1. **Should a near copy be in the reserve?** Only a chapter with just the same words is left out. If you copy one to `已发布` and mend a character there, or a sync leaves a conflicted copy, the other is still counted, and promises days that it can't fill. It could be left out when most of its words are in the other, but you'd have to say how many.
+2. **Is a new version under a new name a revision, if you keep the old file as it was?** Now the old words near its changes stay fresh, unless the original is deleted within the hour. Two hundred small changes to 2,862 characters gave Fresh 1,026, and give 105 when they're made in the old file, or in a copy that's been counted. It could be compared with the chapter that it's most like.
+3. **Is writing in the place of a short line fresh, if that line is pasted elsewhere afterward?** Now up to 30 words of it stay revision, though they're fresh if the paste is saved first. So too in the place of a copy, once the original is cut. The paste could make them fresh, but a move would then be seen to raise the fresh count.
+4. **Should the hour for a move go by the files' times?** Now it runs from count to count. If one half is counted, and the other is saved minutes later but counted the next morning, a passage is cut and restored, and a short line can stay fresh. By the files' times, an earlier day's figures could change however late.
+5. **Is `Chapter 12.` a heading?** Now its full stop makes it two words, so a split adds them. If it became one, those that you already have would be cut, once.
 
 ## Rules that must always hold
 1. Moving my text, or splitting or renaming my chapters, adds nothing to my fresh count, whichever half of a move is saved first, and whatever else is in the same save.
@@ -17,7 +21,7 @@ None.
 **Counting**
 - Punctuation and chapter headings aren't counted, so a serial site's figure will be higher.
 - Kana and bopomofo count as Chinese characters do. Any other run of letters or digits is one word, as are `don't`, `well-known` and `3.14`, so Thai is undercounted.
-- A change of case, punctuation or line breaks alone counts as nothing.
+- A change of case, punctuation or line breaks alone counts as nothing. Any of Unicode's line breaks ends a line.
 - A heading is a Markdown `# ` line, or a line of at most 60 characters that begins like `第十二章` or `Chapter ` and isn't a sentence with a full stop.
 - Deleting what you wrote today is a cut, and doesn't lower the fresh count.
 
@@ -25,7 +29,7 @@ None.
 - Text that's pasted elsewhere within an hour of being cut is moved, and its cut is withdrawn, even from the day before. Later, or back in the same place, it's restored, and the cut stands.
 - Whole lines of four words or more that only change places add nothing fresh, revised or cut, whatever else is written in that save.
 - Ten words in a row are recognized for ever. But amid new writing, fewer than 20 that only repeat the manuscript are a stock phrase, and are fresh.
-- A shorter line is recognized for an hour after its cut, and after that if it's put back in its place or added by itself, whatever was deleted with it.
+- A shorter line is recognized for an hour after its cut, and after that if it's put back in its place or added by itself, whatever was deleted with it or written in its place.
 - A line whose paste is saved first is fresh until its cut is saved, and then follows README.md's rule. A sentence within a paragraph is moved that way too, if it was pasted by itself or is deleted by itself. Either may correct the day before.
 - Three words or fewer are recognized only by themselves, after their cut is saved, and then within the hour or in their old place. They do move along with a longer neighbor, or in a count that only moves words.
 
@@ -38,10 +42,11 @@ None.
 - A file that's renamed isn't a new file, even if it has a copy. Nor is a new file a copy in a count that only moves words.
 - A file that's copied over an older copy of itself has its new words moved in. The wording that only the older copy still had is cut.
 - Up to 30 new words inside a copied passage are a revision in place of nothing, until the original is deleted. Whole lines that are written in several places at once are fresh.
-- What's written in the place of a copy of up to 30 words is fresh until the original is cut too, and then revises it, even if the original is pasted elsewhere afterward.
+- Keeping a copy of a chapter doesn't change what's fresh or revised in either file. But old wording that the copy still has may be moved out, and then the new is a revision in place of nothing. That holds wherever the four words on one side of the change are in the copy too.
+- A file with just the words that a chapter had before this count is its backup, and is counted first. That takes a third of the chapter left in runs of five words, and little pasted in from other chapters. Otherwise it's a rename.
 
 **Revision**
-- New words in the place of old ones are revision, up to the number replaced at that spot. The rest are fresh, and so is an insertion that replaces nothing. The deletion may be saved up to an hour earlier.
+- New words in the place of old ones are revision, up to the number replaced at that spot. The rest are fresh, and so is an insertion that replaces nothing. The deletion may be saved up to an hour earlier. Either may take several saves, and the chapter may be renamed in between.
 - A scene that's moved within the hour, in either order, has its unchanged words moved and its changed words revised, wherever in it they are. Changes that are close together are one spot.
 - If its paste is saved first, it needs 20 unchanged words, or they have to be two thirds of the lines that were deleted and over half of what was added there. Until the original is deleted, the words near its changes may show as fresh.
 - Text that shares no ten words in a row with a cut is still that cut, touched up, if both are under 40 words, and it keeps two thirds of the old words and they're over half of its own. Under ten words, that holds only within one chapter and one save.
@@ -49,12 +54,13 @@ None.
 
 **Saves**
 - Constant autosaves put off a count by a minute at most. The watcher also looks once a minute unprompted.
-- A save counts for the day of its file's time, so writing done while the watcher was off isn't put on today. Deletions and renames go with the latest such save, or else with today. So does all of a count that only moves words.
+- A save counts for the day of its file's time, so writing done while the watcher was off isn't put on today. A time that's yet to come is today. Deletions, renames and files whose time is before the last counted save go with the latest such save, or else with today. So does all of a count that only moves words.
+- A rename or a backup counts for no later day than the next words under its old name.
 - If the date steps back by one, the later day stays open.
 - A chapter stays as it was last counted while it can't be read, isn't UTF-8, or is open for writing and was written in the last minute. Counting won't begin with such a chapter, which would later look fresh.
 - Symbolic links inside the manuscript aren't followed.
-- A damaged history is refused, and left as it is. One that's deleted while the watcher runs is written again.
-- The watcher ends if the folder is moved or removed, or its history can't be written.
+- A damaged history is refused, and left as it is. One that's deleted while the watcher runs is written again, even if a count has since begun a new one.
+- The watcher ends if the folder is moved or removed, its history can't be written, or its lock was deleted and another run now has one.
 
 **Reserve**
 - A chapter with just the same words as a published one, or another finished one, isn't counted again.
