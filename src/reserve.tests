@@ -1,3 +1,4 @@
+import random
 import ./desk { Desk, passage }
 import ./story { a, b, c, c2, d, e }
 
@@ -62,4 +63,56 @@ test "runs in different chapters add up, but not those in one that's left out" {
 test "a chapter of which just half is repeated counts in full" {
   expect stock_in([("published/1.md", c), ("2.md", c + e)])
     == Reserve { installments: 1, length: 72, days: 2 }
+}
+
+// Returns the characters of a chapter, which is pieced together from a few passages.
+fn patchwork(edit rng: random.Rng) -> List<Char> {
+  var text = List<Char>()
+  for _ in 0..1 + rng.below(4) {
+    source = passage(rng.below(6), 30).replace("。", "").char_list()
+    text.extend(source[5 * rng.below(3)..][..[5, 9, 10, 11, 20][rng.below(5)]])
+  }
+
+  text
+}
+
+// Returns whether readers who've had these texts would find nothing new in another, or too little.
+fn is_stale(text: [Char], had: [List<Char>]) -> Bool {
+  var repeated = Set<Int>()
+  for start in 0..text.size - 9 {
+    is_had =
+      had.any(other => any at in 0..other.size - 9 { other[at..][..10] == text[start..][..10] })
+    if is_had {
+      repeated.extend(List.filled_by(10, offset => start + offset))
+    }
+  }
+
+  had.any(other => other == text) or 2 * repeated.size > text.size
+}
+
+test "readers are promised just the chapters that are at least half new to them" (seed: u32) {
+  var rng = random.new(seed)
+  for _ in 0..10 {
+    files = List.filled_by(8, at => {
+      ("{["", "", "", "published/", "drafts/"][rng.below(5)]}{at}", patchwork(edit rng))
+    })
+
+    shortest = 1 + rng.below(15)
+    var had = files.filter(file => file.0.starts_with("published/")).map(file => file.1)
+    var expected = Set<Text>()
+    for (name, text) in files.sorted_by(file => -file.1.size) {
+      if name.contains("/") or text.size < shortest or is_stale(text, had) { continue }
+      had.push(text)
+      expected.add(name)
+    }
+
+    var chapters: Chapters = Map()
+    for (name, text) in reverse files {
+      chapters[name] = words.read(text.map(character => "{character}").join(""))
+    }
+
+    finished = survey(chapters, Plan { installment: shortest })
+      .filter(chapter => chapter.standing == :finished)
+    expect Set.of(finished.map(chapter => chapter.name)) == expected
+  }
 }
