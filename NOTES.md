@@ -1,7 +1,6 @@
 # Notes
 
 ## Open questions about the spec
-1. **Should a near copy be in the reserve?** Only a chapter with just the same words is left out. If you copy one to `已发布` and mend a character there, or a sync leaves a conflicted copy, the other is still counted, and promises days that it can't fill. It could be left out when most of its words are in the other, but you'd have to say how many.
 2. **Is a new version under a new name a revision, if you keep the old file as it was?** Now the old words near its changes stay fresh, unless the original is deleted within the hour. Two hundred small changes to 2,862 characters gave Fresh 1,026, and give 105 when they're made in the old file, or in a copy that's been counted. It could be compared with the chapter that it's most like.
 3. **Is writing in the place of a short line fresh, if that line is pasted elsewhere afterward?** Now up to 30 words of it stay revision, though they're fresh if the paste is saved first. So too in the place of a copy, once the original is cut. The paste could make them fresh, but a move would then be seen to raise the fresh count.
 4. **Should the hour for a move go by the files' times?** Now it runs from count to count. If one half is counted, and the other is saved minutes later but counted the next morning, a passage is cut and restored, and a short line can stay fresh. By the files' times, an earlier day's figures could change however late.
@@ -12,7 +11,7 @@
 2. Putting back text that I deleted adds nothing to my fresh count.
 3. Each day's additions minus its removals are exactly the change in my manuscript's length.
 4. What I really wrote is counted once, however often I copy it and whichever copies I delete, and even if the watcher was off, was killed or lost power.
-5. The reserve never promises a day that my finished, unpublished chapters can't fill.
+5. The reserve never promises a day that my finished, unpublished chapters can't fill. It never counts a chapter that's mostly text which readers have had, or which it has already promised.
 6. The program never changes my manuscript.
 
 ## Other rules
@@ -61,6 +60,3 @@
 - Symbolic links inside the manuscript aren't followed.
 - A damaged history is refused, and left as it is. One that's deleted while the watcher runs is written again, even if a count has since begun a new one.
 - The watcher ends if the folder is moved or removed, its history can't be written, or its lock was deleted and another run now has one.
-
-**Reserve**
-- A chapter with just the same words as a published one, or another finished one, isn't counted again.

@@ -9,6 +9,7 @@ import ./journal { Journal }
 import ./manuscript { Held, Look, Manuscript }
 import ./page
 import ./plan { Plan }
+import ./reserve { Chapter }
 import ./words
 
 fn own_folder(top: Path) -> Path { "{top}/.words-today" }
@@ -17,6 +18,7 @@ pub fn page_path(top: Path) -> Path { "{own_folder(top)}/today.html" }
 
 pub type Refusal = in_use | not_started | cannot_start(Held)
 
+// `held` and `standings` are as the last count found them.
 pub type Counter {
   top: Path,
   lock: OwnLock,
@@ -24,6 +26,7 @@ pub type Counter {
   pub manuscript: Manuscript,
   pub readonly book: Book,
   pub readonly held: List<Held> = [],
+  pub readonly standings: List<Chapter> = [],
 }
 
 // The first time, this takes the manuscript as it is for the starting point.
@@ -80,6 +83,7 @@ fn first_book(look: Look, now: Moment) -> Book {
 pub fn Counter.set_plan(edit self, wanted: Plan) {
   if wanted == @book.plan { return }
   @book.plan = wanted
+  @standings.clear()
   @journal.add(:plan(wanted), @book)
 }
 
@@ -105,8 +109,13 @@ pub fn Counter.try_count(edit self) -> Bool {
     @journal.add(:saves(entries), @book)
   }
 
+  // A survey reads every word, so it isn't made again while nothing has changed.
+  if not saves.is_empty() or @standings.is_empty() {
+    @standings = reserve.survey(@book.chapters, @book.plan)
+  }
+
   // This leaves the file alone if it's the same, so that a folder that's synced stays quiet.
-  html = page.render(@book, @held, local, now).text()
+  html = page.render(@book, @standings, @held, local, now).text()
   io.update(page_path(@top), _ => copy html.bytes)
   true
 }

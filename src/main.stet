@@ -7,6 +7,7 @@ import zone
 import ./counter { Counter, Refusal }
 import ./journal
 import ./plan { Plan, WordCount }
+import ./reserve
 import ./summary
 import ./watcher
 
@@ -63,12 +64,13 @@ fn run(command: Command) -> u8 {
         io.print_error("words-today: not counted yet: {held.text()}")
       }
 
-      Console.print(summary.text(opened.book, counter.today(opened.book)))
+      Console.print(summary.text(opened.book, opened.standings, counter.today(opened.book)))
       if not opened.held.is_empty() { return 3 }
     }
     :show(folder) => {
       saved = counter.read_book(folder.path())
-      Console.print(summary.text(saved, counter.today(saved)))
+      standings = reserve.survey(saved.chapters, saved.plan)
+      Console.print(summary.text(saved, standings, counter.today(saved)))
     }
   }
 

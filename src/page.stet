@@ -12,9 +12,14 @@ import ./summary
 const style: Html = embed "style.html"
 const days_shown = 30
 
-pub fn render(current: Book, held: [Held], local: zone.Zone, now: Moment) -> Html {
+pub fn render(
+  current: Book,
+  chapters: [Chapter],
+  held: [Held],
+  local: zone.Zone,
+  now: Moment,
+) -> Html {
   day = current.ledger.current_day(current.plan.date_of(now, local))
-  chapters = reserve.survey(current.chapters, current.plan)
   var warnings = List<Html>()
   for file in held {
     warnings.push("<p class='held'>Not counted yet: {file.text()}.</p>")
@@ -89,13 +94,14 @@ fn accounts(day: Day) -> Html {
 
 fn unpublished(chapters: [Chapter], promise: Plan) -> Html {
   var rows = List<Html>()
-  for chapter in chapters {
+  for chapter in chapters.sorted_by(chapter => chapter.name[..]) {
     note = match chapter.standing {
       :published => continue
       :finished => "finished"
       :draft => "draft"
       :too_short => "{(promise.installment - chapter.length).with_commas()} short"
       :duplicate => "a copy of another chapter"
+      :repeated => "left out: mostly a copy of text that's published or already in reserve"
     }
 
     rows.push("<tr><td>{chapter.name}</td>{cells([chapter.length])}<td>{note}</td></tr>\n")

@@ -1,7 +1,8 @@
 import ./desk { Desk, passage }
 
 fn page_of(writer: Desk, held: [Held] = []) -> Text {
-  render(writer.book, held, zone.Zone.new_utc(), writer.now).text()
+  standings = reserve.survey(writer.book.chapters, writer.book.plan)
+  render(writer.book, standings, held, zone.Zone.new_utc(), writer.now).text()
 }
 
 test "the page has the day's figures and the reserve" {
@@ -35,4 +36,14 @@ test "earlier days are listed, with those on which nothing was saved" {
 test "a file's name can't add markup" {
   html = page_of(Desk([("<script>.md", "雨")]), [Held { name: "<script>", reason: :not_unicode }])
   expect html.count("&lt;script&gt;") == 2 and not html.contains("<script>")
+}
+
+test "the page says why a chapter is left out, and lists the chapters by name" {
+  text = passage(1, 2000)
+  html = page_of(Desk([("3.md", text + "雨"), ("2.md", text + "雨"), ("1.md", text)]))
+  expect html.contains("""
+    <tr><td>1.md</td><td>2,000</td><td>left out: mostly a copy of text that&#39;s published or already in reserve</td></tr>
+    <tr><td>2.md</td><td>2,001</td><td>finished</td></tr>
+    <tr><td>3.md</td><td>2,001</td><td>a copy of another chapter</td></tr>
+    """)
 }

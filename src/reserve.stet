@@ -2,34 +2,36 @@
 import ./compare { Chapters }
 import ./layout { Shelf }
 import ./plan { Plan, WordCount }
+import ./windows { passage_size }
 import ./words { Word }
 
-// A `duplicate` has just the same words as another chapter, and readers won't take it twice.
-pub type Standing = published | finished | draft | too_short | duplicate
+// Readers won't take the same text twice. A `duplicate` has just the same words as a chapter that
+// they've had or been promised, and over half of one that's `repeated` is in such chapters.
+pub type Standing = published | finished | draft | too_short | duplicate | repeated
 
 pub data Chapter { name: Text, length: Size, standing: Standing }
 
-fn standing_of(shelf: Shelf, length: Size, is_duplicate: Bool, shortest: WordCount) -> Standing {
-  claim (result == :finished) == (shelf == :main and length >= shortest and not is_duplicate)
-
-  match shelf {
-    :published => :published
-    :drafts | :notes => :draft
-    :main if length < shortest => :too_short
-    :main => if is_duplicate { :duplicate } else { :finished }
-  }
+// Whether readers have had a chapter, or been promised it among these.
+spec fn is_offered(name: Text, found: [Chapter]) -> Bool {
+  layout.shelf_of(name) == :published
+    or any chapter in found { chapter.standing == :finished and chapter.name == name }
 }
 
-spec fn is_published(chapters: Chapters, text: [Word]) -> Bool {
-  any name, prose in chapters { layout.shelf_of(name) == :published and prose.words == text }
+spec fn has_text(chapters: Chapters, found: [Chapter], text: [Word]) -> Bool {
+  any name, prose in chapters { is_offered(name, found) and prose.words == text }
 }
 
-spec fn has_finished(chapters: Chapters, found: [Chapter], text: [Word]) -> Bool {
-  any chapter in found {
-    chapter.standing == :finished
-      and chapters.get(chapter.name) is some(prose)
-      and prose.words == text
-  }
+spec fn has_run(chapters: Chapters, found: [Chapter], hash: u64) -> Bool {
+  any name, prose in chapters { is_offered(name, found) and runs_of(prose.words).has(hash) }
+}
+
+// Whether a word is in one of the runs of ten that pass.
+spec fn is_covered(at: Int, passes: [Bool]) -> Bool {
+  any start in 0..passes.size { passes[start] and start <= at < start + 10 }
+}
+
+spec fn covered_size(size: Int, passes: [Bool]) -> Int {
+  range_list(0, size).count(at => is_covered(at, passes))
 }
 
 spec fn stands_rightly(
@@ -39,45 +41,124 @@ spec fn stands_rightly(
   plan: Plan,
 ) -> Bool {
   text = chapters.get(chapter.name)?.words else return false
+  is_had = runs_of(text).map(hash => has_run(chapters, earlier, hash))
   is_ready = layout.shelf_of(chapter.name) == :main
     and text.size >= plan.installment
-    and not is_published(chapters, text)
-    and not has_finished(chapters, earlier, text)
+    and not has_text(chapters, earlier, text)
+    and 2 * covered_size(text.size, is_had) <= text.size
   chapter.length == text.size and (chapter.standing == :finished) == is_ready
 }
 
-fn published_texts(chapters: Chapters) -> Set<[Word]> {
-  claim every text: [Word] { result.has(text) == is_published(chapters, text) }
+// Returns the hash of each run of ten words.
+fn runs_of(text: [Word]) -> List<u64> {
+  claim result.size == max(text.size - 9, 0)
+  claim every start, hash in result { hash == windows.ordered_hash(text[start..start + 10]) }
 
-  var texts = Set<[Word]>()
-  for name, prose in chapters {
-    if layout.shelf_of(name) == :published { texts.add(prose.words) }
-  }
-
-  texts
+  List.filled_by(max(text.size - (passage_size - 1), 0), start => {
+    windows.ordered_hash(text[start..start + passage_size])
+  })
 }
 
-// Returns the chapters in order of their names.
-pub fn survey(chapters: Chapters, plan: Plan) -> List<Chapter> {
-  claim result.map(chapter => chapter.name) == chapters.keys().sorted()
+// Returns how many of `size` words are in a run that passes.
+fn count_covered(size: Size, passes: [Bool]) -> Size {
+  claim result == covered_size(size, passes)
 
-  // Readers are never promised a draft, a scrap, what they've already had or the same text twice.
-  // Nothing else is left out.
-  claim every at, chapter in result { stands_rightly(chapters, chapter, result[..at], plan) }
-
-  var taken = published_texts(chapters), found = List<Chapter>()
-  names = chapters.keys().sorted()
-  for done, name in names {
-    invariant found.map(chapter => chapter.name) == names[..done]
-    invariant every text: [Word] {
-      taken.has(text) == (is_published(chapters, text) or has_finished(chapters, found, text))
+  var count = 0, end = 0
+  for at in 0..size {
+    invariant count == range_list(0, at).count(word => is_covered(word, passes))
+    invariant every start in 0..min(at, passes.size) {
+      if passes[start] { start + 10 <= end }
     }
 
+    invariant end == 0 or (10 <= end < at + 10 and end - 10 < passes.size and passes[end - 10])
+
+    if passes.get(at) == true { end = at + passage_size }
+    if at < end { count += 1 }
+  }
+
+  count
+}
+
+// All that readers have had or been promised.
+type Offered { texts: Set<[Word]> = Set(), runs: Set<u64> = Set() }
+
+spec fn has_just(offered: Offered, chapters: Chapters, found: [Chapter]) -> Bool {
+  (every text: [Word] { offered.texts.has(text) == has_text(chapters, found, text) })
+    and every hash: u64 { offered.runs.has(hash) == has_run(chapters, found, hash) }
+}
+
+fn Offered.new(chapters: Chapters) -> Offered {
+  claim has_just(result, chapters, [])
+
+  var offered = Offered {}
+  offered.runs.reserve(chapters.values().sum(prose => prose.size()))
+  for name, prose in chapters {
+    invariant every text: [Word] {
+      offered.texts.has(text) == any other, had in chapters {
+        not _rest.has(other) and is_offered(other, []) and had.words == text
+      }
+    }
+
+    invariant every hash: u64 {
+      offered.runs.has(hash) == any other, had in chapters {
+        not _rest.has(other) and is_offered(other, []) and runs_of(had.words).has(hash)
+      }
+    }
+
+    if layout.shelf_of(name) == :published { offered.add(prose.words) }
+  }
+
+  offered
+}
+
+fn Offered.add(edit self, text: [Word]) {
+  from text
+
+  @texts.add(text)
+  @runs.extend(runs_of(text))
+}
+
+fn Offered.standing_of(self, shelf: Shelf, text: [Word], shortest: WordCount) -> Standing {
+  match shelf {
+    :published => :published
+    :drafts | :notes => :draft
+    :main if text.size < shortest => :too_short
+    :main if @texts.has(text) => :duplicate
+    :main => {
+      is_had = runs_of(text).map(hash => @runs.has(hash))
+      if 2 * count_covered(text.size, is_had) > text.size { :repeated } else { :finished }
+    }
+  }
+}
+
+fn longest_first(chapters: Chapters) -> List<Text> {
+  claim is_permutation(result, chapters.keys())
+  claim every at in 1..result.size {
+    (first, second) = (chapters[result[at - 1]].size(), chapters[result[at]].size())
+    first > second or (first == second and result[at - 1] <= result[at])
+  }
+
+  chapters.keys().sorted_by(name => (-chapters[name].size(), name))
+}
+
+// Returns the chapters in the order that they were considered.
+pub fn survey(chapters: Chapters, plan: Plan) -> List<Chapter> {
+  claim result.map(chapter => chapter.name) == longest_first(chapters)
+
+  // Readers are never promised a draft, a scrap, or a chapter that's mostly what they've already
+  // had or been promised. Nothing else is left out.
+  claim every at, chapter in result { stands_rightly(chapters, chapter, result[..at], plan) }
+
+  var offered = Offered(chapters), found = List<Chapter>()
+  names = longest_first(chapters)
+  for done, name in names {
+    invariant found.map(chapter => chapter.name) == names[..done]
+    invariant has_just(offered, chapters, found)
     invariant every at, chapter in found { stands_rightly(chapters, chapter, found[..at], plan) }
 
     text = chapters[name].words
-    standing = standing_of(layout.shelf_of(name), text.size, taken.has(text), plan.installment)
-    if standing == :finished { taken.add(text) }
+    standing = offered.standing_of(layout.shelf_of(name), text, plan.installment)
+    if standing == :finished { offered.add(text) }
     found.push(Chapter { name, length: text.size, standing })
   }
 

@@ -15,7 +15,7 @@ test "only finished, unpublished chapters are in reserve" {
     ("drafts/5.md", passage(5, 500)),
   ])
   expect chapters.map(chapter => chapter.standing)
-    == [:finished, :finished, :too_short, :draft, :published]
+    == [:draft, :published, :finished, :finished, :too_short]
   expect reserve_of(chapters, 40) == Reserve { installments: 2, length: 119, days: 2 }
 }
 

@@ -2,7 +2,7 @@
 import time
 import ./book { Book }
 import ./ledger { Day }
-import ./reserve { Reserve }
+import ./reserve { Chapter, Reserve }
 
 pub fn signed(n: Int) -> Text {
   if n > 0 { "+{n.with_commas()}" } else { n.with_commas() }
@@ -20,21 +20,18 @@ pub fn balance(day: Day) -> Text {
   "{day.opening.with_commas()} + {added} added - {removed} removed = {day.closing.with_commas()}"
 }
 
-fn reserve_in(current: Book) -> Reserve {
-  reserve.reserve_of(reserve.survey(current.chapters, current.plan), current.plan.daily)
-}
-
-pub fn line(current: Book, date: time.Date) -> Text {
+pub fn line(current: Book, chapters: [Chapter], date: time.Date) -> Text {
   day = current.ledger.current_day(date)
   (fresh, revised, cut) = (day.tally.fresh, day.tally.revised, day.tally.cut)
   writing = "fresh {fresh.with_commas()}, revised {revised.with_commas()}, cut {cut.with_commas()}"
-  "{day.date}: {writing}, reserve {days_left(reserve_in(current))}"
+  stock = reserve.reserve_of(chapters, current.plan.daily)
+  "{day.date}: {writing}, reserve {days_left(stock)}"
 }
 
-pub fn text(current: Book, date: time.Date) -> Text {
+pub fn text(current: Book, chapters: [Chapter], date: time.Date) -> Text {
   day = current.ledger.current_day(date)
   tally = day.tally
-  stock = reserve_in(current)
+  stock = reserve.reserve_of(chapters, current.plan.daily)
   """
     {day.date}
     Fresh     {tally.fresh.with_commas()} of {current.plan.daily.with_commas()}

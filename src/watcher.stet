@@ -76,7 +76,7 @@ fn Printed.update(edit self, tracker: Counter) {
     }
   }
 
-  line = summary.line(tracker.book, counter.today(tracker.book))
+  line = summary.line(tracker.book, tracker.standings, counter.today(tracker.book))
   if line != @line { Console.print(line) }
   self = Printed { line, held: tracker.held }
 }
