@@ -382,3 +382,11 @@ test "renumbering chapters changes no day's figures, whenever they're counted" (
   _ = control.book.count([added, save_of("8", texts[4], inserted_at)], utc, start + 72h)
   expect desk.book.ledger.days == control.book.ledger.days
 }
+
+test "splitting a chapter under a heading with a full stop is only a move" {
+  var desk = Desk([("1.md", a + b + c + d)])
+  desk.save([("1.md", a + b), ("2.md", "Chapter 12. Night Rain.\n{c}{d}")])
+  expect desk.today() == Tally { moved_in: 70, moved_out: 70 } and desk.book.ledger.length == 155
+  desk.save([("2.md", "Chapter 12. Night Rain.\n{c}{d}Chapter 12 was never found.")])
+  expect desk.today().fresh == 5
+}

@@ -67,3 +67,8 @@ test "a chapter reads the same whichever line break it has" (lines: List<Text>) 
   line_break = each("\r\n", "\r", "\u{b}", "\u{c}", "\u{85}", "\u{2028}", "\u{2029}")
   expect read(text.replace("\n", line_break)) == read(text)
 }
+
+test "a chapter's number can have a full stop after it" {
+  expect count("Chapter 12. Night Rain.\n雨停了") == 3
+  expect count("Chapter 12 was never found.") == 5
+}
