@@ -72,3 +72,29 @@ test "a chapter's number can have a full stop after it" {
   expect count("Chapter 12. Night Rain.\n雨停了") == 3
   expect count("Chapter 12 was never found.") == 5
 }
+
+fn roman(number: Int) -> Text {
+  hundreds = ["", "C", "CC", "CCC", "CD", "D", "DC", "DCC", "DCCC", "CM"][number / 100 % 10]
+  tens = ["", "X", "XX", "XXX", "XL", "L", "LX", "LXX", "LXXX", "XC"][number / 10 % 10]
+  ones = ["", "I", "II", "III", "IV", "V", "VI", "VII", "VIII", "IX"][number % 10]
+  "{"M".repeat(number / 1000)}{hundreds}{tens}{ones}"
+}
+
+test "every chapter number with a full stop begins a heading, whatever follows" {
+  for number in 1..4000 {
+    for written in ["{number}", roman(number), roman(number).lower_ascii()] {
+      for rest in ["", " Night Rain.", "5 was lost.", " 夜雨。"] {
+        expect count("Chapter {written}.{rest}") + count("  CHAPTER {written}.{rest}") == 0
+      }
+    }
+  }
+
+  expect count(each("Chapter １２．", "Chapter 12。", "Chapter Ⅻ.", "Chapter IIII.")) == 0
+}
+
+test "but only a number does, and only on a line of up to 60 characters" {
+  expect count(each("Chapter Twelve.", "Chapter CIVIL.", "Chapter did.", "Chapter Mix.")) == 2
+  expect count(each("chapter 12.", "Chapter 12a.", "Chapter  12.", "Chapter . 12.")) == 2
+  expect count("Chapter 12.{"雨".repeat(48)}。") == 0
+  expect count("Chapter 12.{"雨".repeat(49)}。") == 51
+}
