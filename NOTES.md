@@ -4,7 +4,6 @@
 2. **Is a new version under a new name a revision, if you keep the old file as it was?** Now the old words near its changes stay fresh, unless the original is deleted within the hour. Two hundred small changes to 2,862 characters gave Fresh 1,026, and give 105 when they're made in the old file, or in a copy that's been counted. It could be compared with the chapter that it's most like.
 3. **Is writing in the place of a short line fresh, if that line is pasted elsewhere afterward?** Now up to 30 words of it stay revision, though they're fresh if the paste is saved first. So too in the place of a copy, once the original is cut. The paste could make them fresh, but a move would then be seen to raise the fresh count.
 4. **Should the hour for a move go by the files' times?** Now it runs from count to count. If one half is counted, and the other is saved minutes later but counted the next morning, a passage is cut and restored, and a short line can stay fresh. By the files' times, an earlier day's figures could change however late.
-5. **Is `Chapter 12.` a heading?** Now its full stop makes it two words, so a split adds them. If it became one, those that you already have would be cut, once.
 
 ## Rules that must always hold
 1. Moving my text, or splitting or renaming my chapters, adds nothing to my fresh count, whichever half of a move is saved first, and whatever else is in the same save.
@@ -21,7 +20,7 @@
 - Punctuation and chapter headings aren't counted, so a serial site's figure will be higher.
 - Kana and bopomofo count as Chinese characters do. Any other run of letters or digits is one word, as are `don't`, `well-known` and `3.14`, so Thai is undercounted.
 - A change of case, punctuation or line breaks alone counts as nothing. Any of Unicode's line breaks ends a line.
-- A heading is a Markdown `# ` line, or a line of at most 60 characters that begins like `第十二章` or `Chapter ` and isn't a sentence with a full stop.
+- A heading is a Markdown `# ` line, or a line of at most 60 characters that begins like `第十二章` or `Chapter ` and isn't a sentence with a full stop. Such a line is one whatever follows if `Chapter ` or `CHAPTER ` has digits or a Roman numeral after it, and then a full stop. Those may be full-width, and the numeral may be in small letters. If an earlier release counted its words, they're cut, once.
 - Deleting what you wrote today is a cut, and doesn't lower the fresh count.
 
 **Moves and restoring**

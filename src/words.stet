@@ -89,17 +89,42 @@ fn has_chinese_number(line: [Char]) -> Bool {
   }
 }
 
+// It may be in capitals or in small letters, but a word such as "did" isn't one.
+fn is_roman(text: Str) -> Bool {
+  capitals = text.upper_ascii()
+  if text != capitals and text != text.lower_ascii() { return false }
+  var rest = capitals[capitals.skip(0, "M")..]
+  for (one, five, ten) in [("C", "D", "M"), ("X", "L", "C"), ("I", "V", "X")] {
+    if rest.starts_with(one + five) or rest.starts_with(one + ten) {
+      rest = rest[2..]
+      continue
+    }
+
+    rest = rest.trim_prefix(five)
+    while rest.starts_with(one) { rest = rest[1..] }
+  }
+
+  rest.is_empty()
+}
+
+// Returns whether the text begins like "12." or "XII.". The full stop may be a Chinese one.
+fn has_number_and_stop(text: Str) -> Bool {
+  (number, rest) = unicode.split_prefix_where(text, c => c is not '.' | '．' | '。')
+  if number.is_empty() or rest.is_empty() { return false }
+  number.chars.all(c => unicode.is_digit(c)) or is_roman(unicode.nfkc(number))
+}
+
 // Headings aren't counted, since splitting or renumbering chapters changes them.
 fn is_heading(text: Str) -> Bool {
   line = unicode.trim(text)
   if line.starts_with("#") { return line.trim_chars("#").starts_with(" ") }
-  if line.char_count() > longest_heading or line.ends_with(".") or line.contains("。") {
-    return false
+  if line.char_count() > longest_heading { return false }
+  is_sentence = line.ends_with(".") or line.contains("。")
+  if (line.strip_prefix("Chapter ") else line.strip_prefix("CHAPTER ")) is some(title) {
+    return not is_sentence or has_number_and_stop(title)
   }
 
-  line.starts_with("Chapter ")
-    or line.starts_with("CHAPTER ")
-    or has_chinese_number(line.char_list())
+  not is_sentence and has_chinese_number(line.char_list())
 }
 
 // Splits at every line break that Unicode has, since a heading only ends at one.

@@ -94,7 +94,9 @@ test "every chapter number with a full stop begins a heading, whatever follows" 
 
 test "but only a number does, and only on a line of up to 60 characters" {
   expect count(each("Chapter Twelve.", "Chapter CIVIL.", "Chapter did.", "Chapter Mix.")) == 2
-  expect count(each("chapter 12.", "Chapter 12a.", "Chapter  12.", "Chapter . 12.")) == 2
+  expect count(
+    each("chapter 12.", "Chapter 12a.", "Chapter  12.", "Chapter . 12.", "Chapter 12…。")
+  ) == 2
   expect count("Chapter 12.{"雨".repeat(48)}。") == 0
   expect count("Chapter 12.{"雨".repeat(49)}。") == 51
 }
