@@ -1,7 +1,10 @@
 // A chapter that's revised under a new name, with the old file kept or deleted.
-import ./desk { Desk }
+import random
+import zone
+import ./desk { Desk, save_of }
 import ./ledger { Tally }
 import ./story { a, b, c, e }
+import ./words
 
 test "renaming a chapter as it's reworded counts as rewording it in place does" {
   var desk = Desk([("1.md", a + b + c)])
@@ -12,4 +15,131 @@ test "renaming a chapter as it's reworded counts as rewording it in place does" 
   }
 
   expect desk.today() == Tally { revised: 30, replaced: 30 }
+}
+
+// An author who does anything to the chapters "1" and "2". Each item of those is a word, with any
+// punctuation after it. Unless the words are `distinct`, a few of them are very common.
+type Author {
+  rng: random.Rng,
+  is_distinct: Bool,
+  desk: Desk,
+  files: List<List<Text>> = [],
+  deleted: List<Text> = [],
+  used: Int = 0,
+}
+
+fn Author.new(seed: Int) -> Author {
+  var author = Author { rng: random.new(seed), is_distinct: seed % 2 == 0, desk: Desk([]) }
+  author.files = List.filled_by(2, _ => author.compose(60 + author.rng.below(300)))
+  (first, second) = (author.text(0), author.text(1))
+  author.desk = Desk([("1", first), ("2", second)])
+  author
+}
+
+fn Author.text(self, file: Size) -> Text { @files[file].join("") }
+
+fn Author.compose(edit self, size: Int) -> List<Text> {
+  List.filled_by(size, _ => {
+    @used += 1
+    code = if @is_distinct {
+      @used
+    } else {
+      @rng.below(if @rng.chance(0.3) { 10 } else { 3000 })
+    }
+
+    character = Char.of(u32(0x4e00 + code)) else panic("it's a Chinese character")
+    "{character}{if @rng.chance(0.85) { "" } else { ["，", "。\n"][@rng.below(2)] }}"
+  })
+}
+
+// Removes up to `most` words in a row, and returns where they were.
+fn Author.delete(edit self, file: Size, most: Size) -> Size {
+  start = @rng.below(@files[file].size + 1)
+  end = min(start + @rng.below(most + 1), @files[file].size)
+  @deleted = @files[file][start..end]
+  @files[file].remove_range(start, end)
+  start
+}
+
+fn Author.insert(edit self, file: Size, at: Size, added: [Text]) {
+  for offset, word in added { @files[file].insert(at + offset, word) }
+}
+
+// Makes a few changes, mostly to chapter 1.
+fn Author.work(edit self) {
+  for _ in 0..1 + @rng.below(8) {
+    file = Int(@rng.chance(0.15))
+    if @rng.chance(0.2) {
+      at = @rng.below(@files[file].size + 1)
+      @insert(file, at, copy @deleted)
+      continue
+    }
+
+    most = [2, 2, 8, 50][@rng.below(4)]
+    at = @delete(file, most)
+    if @rng.chance(0.7) { @insert(file, at, @compose(@rng.below(most + 1))) }
+  }
+}
+
+// Works on the chapters under their own names, over a few counts.
+fn Author.warm_up(edit self) {
+  for _ in 0..@rng.below(3) {
+    @work()
+    (first, second) = (@text(0), @text(1))
+    @desk.save([("1", first), ("2", second)])
+    if @rng.chance(0.2) { @desk.now += 2h }
+  }
+}
+
+// Returns how many of a text's words are in runs of five that another has.
+fn kept_of(text: Str, other: Str) -> Int {
+  (mine, theirs) = (words.read(text).words, words.read(other).words)
+  runs = Set.of(List.filled_by(max(theirs.size - 4, 0), at => copy theirs[at..at + 5]))
+  var kept = Set<Int>()
+  for at in 0..mine.size - 4 {
+    if runs.has(mine[at..at + 5]) { kept.extend([at, at + 1, at + 2, at + 3, at + 4]) }
+  }
+
+  kept.size
+}
+
+fn is_mostly_in(text: Str, other: Str) -> Bool {
+  2 * kept_of(text, other) > words.read(text).size()
+}
+
+// Saves some work on chapter 1 under a new name, and returns the desk of one who saved it in place.
+// Each file is written today or tomorrow. It's none if the new file isn't a version of that
+// chapter.
+fn Author.save_as(edit self, name: Str, keeps_old: Bool) -> Desk? {
+  (before, other_before) = (@text(0), @text(1))
+  @work()
+  (after, other) = (@text(0), @text(1))
+  if not is_mostly_in(before, after) or is_mostly_in(other_before, after) { return none }
+
+  start = @desk.now
+  @desk.now += [1m, 1m, 24h][@rng.below(3)]
+  times = List.filled_by(2, _ => if @rng.chance(0.5) { start + 1m } else { @desk.now })
+  (beside, in_place) = (save_of("2", other, times[1]), save_of("1", after, times[0]))
+  var control = copy @desk, saves = [beside, save_of(name, after, times[0])].map(save => save)
+  if not keeps_old { saves.push(save_of("1", "", start)) }
+  _ = control.book.count([beside, in_place], zone.Zone.new_utc(), @desk.now)
+  _ = @desk.book.count(saves, zone.Zone.new_utc(), @desk.now)
+  control
+}
+
+fn Desk.days(self) -> List<Tally> { @book.ledger.days.map(day => day.tally) }
+
+test "a chapter's work is counted the same if it's renamed too, and so is the next" (seed: u32) {
+  for round in 0..10 {
+    var author = Author(Int(seed) * 10 + round)
+    author.warm_up()
+    var control = author.save_as("3", keeps_old: false) else continue
+    expect author.desk.days() == control.days()
+
+    author.work()
+    (first, second) = (author.text(0), author.text(1))
+    author.desk.save([("3", first), ("2", second)])
+    control.save([("1", first), ("2", second)])
+    expect author.desk.days() == control.days()
+  }
 }
