@@ -9,6 +9,7 @@ import ./copies
 import ./excerpts { Cutting, Finding }
 import ./ledger { Day, Ledger, Tally, differ_only_in_moves, total_fresh }
 import ./plan { Plan }
+import ./versions
 import ./words { Word }
 import ./writings { Recount, Writing, fresh_lost, taken_back }
 
@@ -81,6 +82,8 @@ pub fn Book.count(edit self, take saves: List<Save>, local: zone.Zone, now: Mome
   prove all == sorted.map(save => save.change)
   proof same_words_in_any_order(@chapters, old saves, sorted)
 
+  found = versions.find(@chapters, all, dates)
+  versions.date_deletions(found, all, edit dates)
   copies.date_renames(@chapters, all, edit dates)
   copies.postpone(@chapters, @cuttings, all, edit dates)
   number = @cuttings.size  // Every addition leaves a cutting, so the next count has more.
@@ -92,14 +95,17 @@ pub fn Book.count(edit self, take saves: List<Save>, local: zone.Zone, now: Mome
 
   // Taken a step at a time, the two halves of a move could look like writing and a cut.
   last = steps.max() else return []
-  if steps.all(step => step == last) or compare.only_moves(@chapters, all) {
+  is_one_step = found.is_empty() and steps.all(step => step == last)
+  if is_one_step or compare.only_moves(@chapters, all) {
     return [@count_day(last.date, all, number, now)]
   }
 
   var groups = Map<Step, List<Change>>(), entries = List<Entry>()
   for index, change in take all { groups.get_or_insert(steps[index], []).push(change) }
   for step in groups.keys().sorted() {
-    changes = groups.swap_remove(step) else panic("it's one of the keys")
+    var changes = groups.swap_remove(step) else panic("it's one of the keys")
+    renames = versions.take_renames(found, @chapters, edit changes)
+    if not renames.is_empty() { entries.push(@count_day(step.date, renames, number, now)) }
     entries.push(@count_day(step.date, changes, number, now))
   }
 

@@ -190,7 +190,7 @@ test "a paragraph that's rewritten is revision" {
 test "so is one in a chapter that's renamed in the same save" {
   var desk = Desk([("1", a + draft + b)])
   desk.save([("1", ""), ("2", a + rewrite + b)])
-  expect desk.today() == Tally { revised: 41, replaced: 41, moved_in: 300, moved_out: 300 }
+  expect desk.today() == Tally { revised: 31, replaced: 31, fresh: 2, cut: 2 }
 }
 
 test "a scene that gives way to an unrelated one is a cut and fresh writing" {

@@ -208,8 +208,7 @@ test "so is a chapter that's renamed and touched up while nothing is counting" {
     save_of("3", p + d, start + 24h),
   ]
   _ = desk.book.count(saves, zone.Zone.new_utc(), start + 25h)
-  expect desk.days()
-    == [Tally { revised: 1, moved_in: 120 }, Tally { fresh: 34, replaced: 1, moved_out: 120 }]
+  expect desk.days() == [Tally { revised: 1, replaced: 1 }, Tally { fresh: 34 }]
 }
 
 // Saves the paste and the cut in each order, with midnight between them, and returns both days'

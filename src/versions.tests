@@ -38,6 +38,8 @@ fn Author.new(seed: Int) -> Author {
 
 fn Author.text(self, file: Size) -> Text { @files[file].join("") }
 
+fn Author.all_words(self) -> List<words.Word> { words.read(@text(0) + @text(1)).words.sorted() }
+
 fn Author.compose(edit self, size: Int) -> List<Text> {
   List.filled_by(size, _ => {
     @used += 1
@@ -127,15 +129,21 @@ fn Author.save_as(edit self, name: Str, keeps_old: Bool) -> Desk? {
   control
 }
 
-fn Desk.days(self) -> List<Tally> { @book.ledger.days.map(day => day.tally) }
+// Leaves out what's moved, which is whatever balances the day.
+fn Desk.days(self) -> List<Tally> {
+  @book.ledger.days.map(day => Tally { ..day.tally, moved_in: 0, moved_out: 0 })
+}
 
 test "a chapter's work is counted the same if it's renamed too, and so is the next" (seed: u32) {
   for round in 0..10 {
     var author = Author(Int(seed) * 10 + round)
     author.warm_up()
+    before = author.all_words()
     var control = author.save_as("3", keeps_old: false) else continue
     expect author.desk.days() == control.days()
 
+    // A count that only moves words has no versions, so the chapter isn't followed to its new name.
+    if author.all_words() == before { continue }
     author.work()
     (first, second) = (author.text(0), author.text(1))
     author.desk.save([("3", first), ("2", second)])

@@ -184,6 +184,51 @@ pub fn shared_runs(first: [[Word]], second: [[Word]], size: WindowSize) -> List<
   found
 }
 
+// `size` words of one text are in runs of five that another has. Each is given by its number.
+pub data Overlap { text: Size, other: Size, size: Size }
+
+// Returns the pairs in which one of the others has over half of a text's words. The largest come
+// first, and those of one size are in the order of the texts.
+pub fn mostly_kept(texts: [[Word]], others: [[Word]]) -> List<Overlap> {
+  var search = Search(run_size), found = List<Overlap>()
+  is_smaller = texts.sum(text => text.size) < others.sum(text => text.size)
+  for text in if is_smaller { texts } else { others } { search.add(text) }
+  if search.slots.is_empty() { return found }
+
+  var holders = List.filled(search.slots.size, List<Size>())
+  for other, text in others {
+    search.each_slot(text, (slot, _) => {
+      if holders[slot].last() != other { holders[slot].push(other) }
+    })
+  }
+
+  for number, text in texts {
+    var kept = Map<Size, (Size, Size)>()  // How many words each other has, and where the last ends.
+    search.each_slot(text, (slot, end) => {
+      for other in holders[slot] {
+        edit so_far = kept.get_or_insert(other, (0, 0))
+        so_far = (so_far.0 + min(end - so_far.1, run_size), end)
+      }
+    })
+
+    for other, (size, _) in kept {
+      if 2 * size > text.size { found.push(Overlap { text: number, other, size }) }
+    }
+  }
+
+  found.sorted_by(overlap => (-overlap.size, overlap.text, overlap.other))
+}
+
+// Calls `visit` with the slot and the end of each window of a text that's looked for.
+inline fn Search.each_slot(self, text: [Word], visit: fn(Size, Size)) {
+  var end = @size - 1
+  each_hash(text, @size, hash => {
+    end += 1
+    (index, mask) = filter_bit(hash)
+    if (@filter[index] & mask) != 0 and @slots.get(hash) is some(slot) { visit(slot, end) }
+  })
+}
+
 // Returns a hash of the words that doesn't depend on their order.
 pub fn unordered_hash(text: [Word]) -> u64 {
   var sum: u64 = 0

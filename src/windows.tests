@@ -37,3 +37,23 @@ test "a search finds what comparing every pair of windows does" (
   search.start_over()
   expect search.sources(1).all(source => source is none)
 }
+
+type Bit = u32 where it < 2
+
+test "the texts that are mostly kept are those that comparing each pair finds" (
+  small_texts: List<List<Bit>>,
+  small_others: List<List<Bit>>,
+) {
+  texts = small_texts.map(text => text.map(word => u32(word)))
+  others = small_others.map(text => text.map(word => u32(word)))
+  var expected = List<Overlap>()
+  for number, text in texts {
+    for other, source in others {
+      size = shared_size(text, source, 5)
+      if 2 * size > text.size { expected.push(Overlap { text: number, other, size }) }
+    }
+  }
+
+  expect mostly_kept(texts.map(text => text[..]), others.map(text => text[..]))
+    == expected.sorted_by(overlap => -overlap.size)
+}
