@@ -3,7 +3,7 @@ import random
 import zone
 import ./desk { Desk, save_of }
 import ./ledger { Tally }
-import ./story { a, b, c, e }
+import ./story { a, a2, b, b2, c, c2, e }
 import ./words
 
 test "renaming a chapter as it's reworded counts as rewording it in place does" {
@@ -15,6 +15,12 @@ test "renaming a chapter as it's reworded counts as rewording it in place does" 
   }
 
   expect desk.today() == Tally { revised: 30, replaced: 30 }
+}
+
+test "deleting an old backup only cuts the wording that's gone" {
+  var desk = Desk([("1-old.md", a + b + c), ("1.md", a2 + b2 + c2)])
+  desk.save([("1-old.md", "")])
+  expect desk.today() == Tally { cut: 4, moved_out: 117 }
 }
 
 // An author who does anything to the chapters "1" and "2". Each item of those is a word, with any
