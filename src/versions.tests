@@ -157,3 +157,31 @@ test "a chapter's work is counted the same if it's renamed too, and so is the ne
     expect author.desk.days() == control.days()
   }
 }
+
+test "deleting a backup cuts what's gone, and no more than revising it would lose" (seed: u32) {
+  for round in 0..10 {
+    var author = Author(Int(seed) * 10 + round)
+    backup = author.text(0)
+    author.work()
+    sibling = author.text(0)
+    for _ in 0..author.rng.below(4) { author.work() }
+    (chapter, other) = (author.text(0), author.text(1))
+    if not is_mostly_in(backup, chapter) { continue }
+
+    // Another version may stand too, and have more of the backup.
+    var standing: List<(Str, Str)> = [("2", other)]
+    if author.rng.chance(0.3) { standing.push(("3", sibling)) }
+    var control = Desk(standing + [("old", backup)])
+    control.save([("old", chapter)])
+    var desk = Desk(standing + [("old", backup), ("1", chapter)])
+    desk.save([("old", "")])
+
+    (cut, revision) = (desk.today().cut, control.today())
+    expect desk.today() == Tally { cut, moved_out: words.read(backup).size() - cut }
+    expect cut <= revision.cut + revision.replaced
+    left = Set.of(desk.book.chapters.values().flat_map(prose => copy prose.words))
+    if author.is_distinct {
+      expect cut >= words.read(backup).words.count(word => not left.has(word))
+    }
+  }
+}
