@@ -1,12 +1,15 @@
 // Compares a save with the manuscript as it was.
+part compare_versions
+
 import bytes { Bytes }
 import ./align { Hunk, Span }
 import ./copies { Twins }
-import ./excerpts { Addition, Cutting, Excerpt, Finding }
+import ./excerpts { Addition, Cutting, Excerpt, Fate, Finding }
 import ./ledger { Tally }
 import ./lines
 import ./recent { Recent, taken }
 import ./tracer { Tracer, unexplained }
+import ./windows
 import ./words { Prose, Word }
 import ./writings { Count, Piece, Place, Recount, Shifts, Writing, are_recent, taken_back }
 
@@ -67,11 +70,11 @@ pub fn compare(
 
   // A copy of a file is left out, so that the rest is counted just as it would be without it.
   // Unless it's where some words were moved to, and the rest would look like writing or a cut.
-  originals = copies.find_new(chapters, earlier, changes)
-  if originals.is_empty() or only_moves(chapters, changes) {
+  if only_moves(chapters, changes) {
     return trace_changes(chapters, earlier, written, changes, save, now)
   }
 
+  originals = copies.find_new(chapters, earlier, changes)
   others = changes.filter(change => not originals.has(change.name))
   var outcome = trace_changes(chapters, earlier, written, others, save, now)
   for change in changes {
@@ -80,6 +83,7 @@ pub fn compare(
     }
   }
 
+  outcome.limit_cuts(chapters, changes, earlier.size, now)
   outcome
 }
 

@@ -1,7 +1,7 @@
 // Writing that's copied before it's counted, and the deletion of its copies.
 import random
 import zone
-import ./desk { Desk, passage, save_of }
+import ./desk { Desk, is_mostly_in, passage, save_of }
 import ./ledger { Tally }
 import ./words
 
@@ -89,10 +89,15 @@ test "old text that's pasted before its cut is still corrected to a move" {
   expect desk.today() == Tally { fresh: 34, revised: 1, replaced: 1, moved_in: 120, moved_out: 120 }
 }
 
+// Returns what a file begins with, and how that changes its cut. Without it, another chapter has
+// most of the file, and revising one into the other would keep the name that two lines begin with.
+fn each_opening() -> (Text, Int) { each(("{passage(9, 100)}\n", 100), ("", -2)) }
+
 test "a line is all cut, though it begins as the line after a surviving copy does" {
-  var desk = Desk([("1.md", "{b}林晚{c}"), ("2.md", "{b}林晚{d}")])
+  (opening, more) = each_opening()
+  var desk = Desk([("1.md", "{b}林晚{c}"), ("2.md", "{opening}{b}林晚{d}")])
   desk.save([("2.md", "")])
-  expect desk.today() == Tally { cut: 36, moved_out: 44 }
+  expect desk.today() == Tally { cut: 36 + more, moved_out: 44 + size_of([opening]) - more }
 }
 
 test "a revision that's copied with a part of its chapter is counted once, and kept" {
@@ -414,11 +419,12 @@ test "writing stays fresh when a copy that later came to be in its place is dele
 
 test "a line is all cut, though another that begins with the same name was copied in before it" {
   (first, second) = ("林晚{passage(1, 25)}\n", "林晚{passage(2, 25)}\n")
-  var desk = Desk([("1.md", first + second), ("2.md", a)])
+  (opening, more) = each_opening()
+  var desk = Desk([("1.md", opening + first + second), ("2.md", a)])
   desk.save([("2.md", a + first + first + second)])
   desk.save([("2.md", a + first + first)])
   desk.save([("1.md", "")])
-  expect desk.without_moves() == [Tally { cut: 27 }]
+  expect desk.without_moves() == [Tally { cut: 27 + more }]
 }
 
 test "a line that's written twice is fresh once, though the line before ends as it does" {
@@ -460,10 +466,11 @@ test "a word that's revised isn't taken for one that a copied line happens to ha
 
 test "a line is all cut, though a copied scene has another with the same name in its place" {
   (first, second) = ("林晚{passage(1, 25)}\n", "林晚{passage(2, 25)}\n")
-  var desk = Desk([("1.md", a + first + b), ("2.md", second)])
+  (opening, more) = each_opening()
+  var desk = Desk([("1.md", opening + a + first + b), ("2.md", second)])
   desk.save([("3.md", a + second + b)])
   desk.save([("1.md", "")])
-  expect desk.without_moves() == [Tally { cut: 27 }]
+  expect desk.without_moves() == [Tally { cut: 27 + more }]
 }
 
 // Each draw is played twice. With `distinct` characters, two lines are only alike where the writer
@@ -597,13 +604,14 @@ test "what's written is fresh once and cut once, whichever copies are deleted" (
     if writer.files.any(file => has_revised_scene(file, original, written)) { continue }
 
     writer.save()
-    all = size_of(writer.lines())
+    var all = size_of(writer.lines())
     for _ in 0..8 {
       today = writer.desk.today()
       (moved_in, moved_out) = (today.moved_in, today.moved_out)
       cut = all - size_of(writer.lines())
       expect today == Tally { fresh: size_of(written), cut, moved_in, moved_out }
 
+      before = writer.files.map(file => file.join(""))
       for _ in 0..1 + writer.rng.below(3) {
         file = writer.rng.below(file_count)
         (start, end) = writer.stretch(file)
@@ -611,6 +619,16 @@ test "what's written is fresh once and cut once, whichever copies are deleted" (
       }
 
       writer.save()
+
+      // Revising a deleted file into a chapter that has most of it may keep a name that they share.
+      after = writer.files.map(file => file.join(""))
+      has_heir = any at in 0..file_count {
+        after[at].is_empty() and after.any(text => is_mostly_in(before[at], text))
+      }
+
+      if wording is :natural and has_heir {
+        all = min(all, size_of(writer.lines()) + writer.desk.today().cut)
+      }
     }
   }
 }

@@ -40,3 +40,19 @@ pub fn save_of(name: Str, text: Str, modified: Moment) -> Save {
 }
 
 pub fn Desk.today(self) -> Tally { @book.ledger.current_day(time.date(@now)).tally }
+
+// Returns how many of a text's words are in runs of five that another has.
+pub fn kept_of(text: Str, other: Str) -> Int {
+  (mine, theirs) = (words.read(text).words, words.read(other).words)
+  runs = Set.of(List.filled_by(max(theirs.size - 4, 0), at => copy theirs[at..at + 5]))
+  var kept = Set<Int>()
+  for at in 0..mine.size - 4 {
+    if runs.has(mine[at..at + 5]) { kept.extend([at, at + 1, at + 2, at + 3, at + 4]) }
+  }
+
+  kept.size
+}
+
+pub fn is_mostly_in(text: Str, other: Str) -> Bool {
+  2 * kept_of(text, other) > words.read(text).size()
+}

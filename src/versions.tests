@@ -1,7 +1,7 @@
 // A chapter that's revised under a new name, with the old file kept or deleted.
 import random
 import zone
-import ./desk { Desk, save_of }
+import ./desk { Desk, is_mostly_in, kept_of, save_of }
 import ./ledger { Tally }
 import ./story { a, a2, b, b2, c, c2, e }
 import ./words
@@ -99,22 +99,6 @@ fn Author.warm_up(edit self) {
   }
 }
 
-// Returns how many of a text's words are in runs of five that another has.
-fn kept_of(text: Str, other: Str) -> Int {
-  (mine, theirs) = (words.read(text).words, words.read(other).words)
-  runs = Set.of(List.filled_by(max(theirs.size - 4, 0), at => copy theirs[at..at + 5]))
-  var kept = Set<Int>()
-  for at in 0..mine.size - 4 {
-    if runs.has(mine[at..at + 5]) { kept.extend([at, at + 1, at + 2, at + 3, at + 4]) }
-  }
-
-  kept.size
-}
-
-fn is_mostly_in(text: Str, other: Str) -> Bool {
-  2 * kept_of(text, other) > words.read(text).size()
-}
-
 // Saves some work on chapter 1 under a new name, and returns the desk of one who saved it in place.
 // Each file is written today or tomorrow. It's none if the new file isn't a version of that
 // chapter.
@@ -158,30 +142,52 @@ test "a chapter's work is counted the same if it's renamed too, and so is the ne
   }
 }
 
+// Returns how many words are replaced or cut when a text is revised, beside these chapters.
+fn loss_of(text: Str, revised: Str, beside: [(Text, Text)]) -> Int {
+  var desk = Desk(beside.map(file => (file.0[..], file.1[..])) + [("old", text)])
+  desk.save([("old", revised)])
+  desk.today().replaced + desk.today().cut
+}
+
 test "deleting a backup cuts what's gone, and no more than revising it would lose" (seed: u32) {
   for round in 0..10 {
-    var author = Author(Int(seed) * 10 + round)
+    var author = Author(Int(seed) * 10 + round), files = List<(Text, Text)>()
     backup = author.text(0)
     author.work()
-    sibling = author.text(0)
+    if author.rng.chance(0.3) { files.push(("0", author.text(0))) }
     for _ in 0..author.rng.below(4) { author.work() }
-    (chapter, other) = (author.text(0), author.text(1))
-    if not is_mostly_in(backup, chapter) { continue }
+    files += [("1", author.text(0)), ("2", author.text(1))]
 
-    // Another version may stand too, and have more of the backup.
-    var standing: List<(Str, Str)> = [("2", other)]
-    if author.rng.chance(0.3) { standing.push(("3", sibling)) }
-    var control = Desk(standing + [("old", backup)])
-    control.save([("old", chapter)])
-    var desk = Desk(standing + [("old", backup), ("1", chapter)])
+    // The closest chapter is compared amid the others, and any more are compared alone.
+    heirs =
+      files.filter(file => is_mostly_in(backup, file.1)).sorted_by(file => -kept_of(backup, file.1))
+    most = heirs
+        .map(heir => {
+          loss_of(backup, heir.1, files.filter(file => heir == heirs[0] and file != heir))
+        })
+        .min()
+      else continue
+
+    var desk = Desk(files.map(file => (file.0[..], file.1[..])) + [("old", backup)])
     desk.save([("old", "")])
-
-    (cut, revision) = (desk.today().cut, control.today())
+    cut = desk.today().cut
     expect desk.today() == Tally { cut, moved_out: words.read(backup).size() - cut }
-    expect cut <= revision.cut + revision.replaced
     left = Set.of(desk.book.chapters.values().flat_map(prose => copy prose.words))
-    if author.is_distinct {
-      expect cut >= words.read(backup).words.count(word => not left.has(word))
-    }
+    gone = words.read(backup).words.count(word => not left.has(word))
+    expect (if author.is_distinct { min(gone, most) } else { 0 }) <= cut <= most
   }
+}
+
+test "a short chapter that's deleted isn't fresh when it's pasted, though another has its line" {
+  line = "“我早就到这里了。”\n"
+  var desk = Desk([("1.md", line), ("2.md", a + line), ("3.md", b)])
+  desk.save([("1.md", "")])
+  desk.save([("3.md", b + line)])
+  expect desk.today() == Tally { moved_in: 7, moved_out: 7 }
+}
+
+test "wording that two backups had is cut once when both are deleted" {
+  var desk = Desk([("1.md", a2 + b2 + c2), ("old/1.md", a + b + c), ("old/2.md", a + b + c2 + e)])
+  desk.save([("old/1.md", ""), ("old/2.md", "")])
+  expect desk.today().cut == 4 + 36
 }

@@ -1,0 +1,106 @@
+// Two versions of a chapter. Words aren't cut from one while the other has them.
+part of compare
+
+// Returns its own cuttings as the book will have them. They're numbered from `first`.
+fn Outcome.settled(self, first: Size) -> List<Cutting> {
+  var cuttings = copy @cuttings
+  for finding in @findings {
+    if finding.cutting >= first { cuttings[finding.cutting - first].apply(finding) }
+  }
+
+  cuttings
+}
+
+// Some words that seemed to be cut are in another version. Nobody moved them, so they're spare.
+fn Outcome.spare(edit self, cutting: Size, count: Size) {
+  for fate in [Fate.moved, Fate.spare] { @findings.push(Finding { cutting, count, fate }) }
+}
+
+// If a chapter has most of a deleted file, no more is cut than revising the file into it would
+// lose.
+fn Outcome.limit_cuts(edit self, chapters: Chapters, changes: [Change], first: Size, now: Moment) {
+  gone = Set.of(changes.filter_map(change => if change.prose is none {
+    some(change.name)
+  } else {
+    none
+  }))
+
+  if gone.is_empty() { return }
+  var names = List<Text>(), cuts = List<(Size, Size)>()
+  for at, cutting in @settled(first) {
+    if cutting.missing > 0 and gone.has(cutting.excerpt.chapter) {
+      names.push(cutting.excerpt.chapter)
+      cuts.push((first + at, cutting.missing))
+    }
+  }
+
+  // Wording that two of the files had is lost from just one, which needn't be the one it's cut
+  // from.
+  least = least_losses(names, chapters, chapters_after(chapters, changes), now)
+  var excess = least.map((at, lost) => cuts[at].1 - lost).sum()
+  for at, lost in least {
+    count = min(cuts[at].1 - lost, excess)
+    if count <= 0 { continue }
+    @spare(cuts[at].0, count)
+    excess -= count
+  }
+}
+
+// Returns the fewest words that each of these files would lose if it were revised into a chapter
+// that has most of it. They're given by their positions, and those with no such chapter are left
+// out.
+fn least_losses(
+  names: [Text],
+  before: Chapters,
+  after: Map<Text, read Prose>,
+  now: Moment,
+) -> Map<Size, Size> {
+  standing = after.keys().sorted()
+  overlaps = windows.mostly_kept(
+    names.map(name => before[name].words[..]),
+    standing.map(name => after[name].words[..]),
+  )
+
+  // The closest takes the file's place in the manuscript, where what it lacks may have been moved.
+  // That reads every chapter, so it's done for all the files at once, and the others are tried
+  // alone.
+  var closest = Map<Size, Text>(), least = Map<Size, Size>()
+  for overlap in overlaps {
+    _ = closest.get_or_insert(overlap.text, standing[overlap.other])
+  }
+
+  if closest.is_empty() { return least }
+  var manuscript: Chapters = Map(), revisions = List<Change>()
+  for name, prose in after { manuscript[name] = prose }
+  for at, name in closest {
+    _ = manuscript.swap_remove(name)
+    manuscript[names[at]] = before[names[at]]
+    revisions.push(Change { name: names[at], prose: after[name] })
+  }
+
+  lost = losses(manuscript, revisions, now)
+  for at, _ in closest { least[at] = lost[names[at]] }
+  for overlap in overlaps {
+    (name, other) = (names[overlap.text], standing[overlap.other])
+    if other == closest[overlap.text] or least[overlap.text] == 0 { continue }
+    alone =
+      losses(Map.of_pairs([(name, before[name])]), [Change { name, prose: after[other] }], now)
+    least[overlap.text] = min(least[overlap.text], alone[name])
+  }
+
+  least
+}
+
+// Returns how many words of each chapter these changes would replace or cut.
+fn losses(chapters: Chapters, changes: [Change], now: Moment) -> Map<Text, Size> {
+  Outcome { cuttings, findings, .. } = trace_changes(chapters, [], [], changes, 0, now)
+  var lost = Map<Text, Size>.of(changes, change => (change.name, 0))
+  for cutting in cuttings { lost[cutting.excerpt.chapter] += cutting.missing }
+  for finding in findings {
+    if finding.fate is :moved {
+      lost[cuttings[finding.cutting].excerpt.chapter] -= finding.count
+    }
+  }
+
+  lost
+}
