@@ -389,3 +389,9 @@ test "splitting a chapter under a heading with a full stop is only a move" {
   desk.save([("2.md", "Chapter 12. Night Rain.\n{c}{d}Chapter 12 was never found.")])
   expect desk.today().fresh == 5
 }
+
+test "a line that's deleted with another is cut, though the other is pasted twice" {
+  var desk = Desk([("1", a + b + c), ("2", d)])
+  desk.save([("1", c), ("2", a + a + d)])
+  expect desk.today() == Tally { cut: 44, moved_in: 82, moved_out: 41 }
+}
