@@ -788,3 +788,16 @@ test "a copy of a file can be deleted in a save that changes its chapter" (seed:
     expect writer.total() == control.total()
   }
 }
+
+test "the lines that a save doesn't paste are cut, however often it pastes the others" (seed: u32) {
+  for round in 0..10 {
+    var writer = Copier(Int(seed) * 10 + round, :distinct)
+    all = size_of(writer.lines())
+    for line in replace(edit writer.files[0], []) {
+      for _ in 0..writer.rng.below(4) { writer.insert(1 + writer.rng.below(3), [line]) }
+    }
+
+    writer.save()
+    expect writer.total() == Tally { cut: all - size_of(writer.lines()) }
+  }
+}
