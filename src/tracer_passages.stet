@@ -7,7 +7,10 @@ pub fn Tracer.find_passages(edit self, chapters: Map<Text, Prose>, hidden: Map<T
   var search = Search(passage_size)
   for addition in @additions { search.add(addition.excerpt.words) }
   ids = @likeliest_cuttings()
-  for rank, id in ids { search.look_in(@cutting(id).excerpt.words, rank) }
+  for rank, id in ids {
+    for text in @sought_in(id) { search.look_in(text, rank) }
+  }
+
   cut_ranks = List.filled_by(@additions.size, number => search.sources(number))
 
   search.start_over()
@@ -61,6 +64,18 @@ fn Tracer.likeliest_cuttings(self) -> List<Size> {
   }
 
   wanted + spent
+}
+
+// Returns the texts that have a cutting's windows. Words that this save has moved can't arrive
+// again in the place of others that it cut, and a second paste of them is found as a copy.
+fn Tracer.sought_in(self, id: Size) -> List<[Word]> {
+  excerpt = @cutting(id).excerpt
+  if id < @earlier.size { return [excerpt.words] }
+  runs(excerpt.core, at => @matcher.is_unpaired(id, at)).map(span => {
+    excerpt.words[
+      span.start - excerpts.lead_size(span)..min(span.end + (passage_size - 1), excerpt.words.size)
+    ]
+  })
 }
 
 fn Tracer.origin_in(self, id: Size) -> Origin {
