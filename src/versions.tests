@@ -3,7 +3,7 @@ import random
 import zone
 import ./desk { Desk, is_mostly_in, kept_of, save_of }
 import ./ledger { Tally }
-import ./story { a, a2, b, b2, c, c2, e }
+import ./story { a, a2, b, b2, c, c2, d, e }
 import ./words
 
 test "renaming a chapter as it's reworded counts as rewording it in place does" {
@@ -21,6 +21,31 @@ test "deleting an old backup only cuts the wording that's gone" {
   var desk = Desk([("1-old.md", a + b + c), ("1.md", a2 + b2 + c2)])
   desk.save([("1-old.md", "")])
   expect desk.today() == Tally { cut: 4, moved_out: 117 }
+}
+
+test "a chapter that's mended as it's published has only that word revised" {
+  var desk = Desk([("1.md", a + b + c), ("2.md", d)])
+  desk.save([("published/1.md", a + b + c2)])
+  expect desk.today() == Tally { revised: 1, replaced: 1, moved_in: 121 }
+}
+
+test "a revision that's saved under a new name counts the same, whenever the old file is deleted" {
+  var desk = Desk([("1.md", a + b + c)])
+  desk.save([("1-v2.md", a2 + b2 + c2 + d)])
+  counted = Tally { fresh: 34, revised: 4, replaced: 4, moved_in: 121 }
+  expect desk.today() == counted
+
+  (wait, cut) = each((0h, 0), (2h, 4))
+  desk.now += wait
+  desk.save([("1.md", "")])
+  expect desk.today() == Tally { ..counted, cut, moved_out: 121 - cut }
+}
+
+test "what a version leaves out isn't cut while the old file has it" {
+  var desk = Desk([("1.md", a + b + c)])
+  desk.save([("2.md", b + c + d)])
+  desk.save([("1.md", a)])
+  expect desk.days() == [Tally { fresh: 34 }]
 }
 
 // An author who does anything to the chapters "1" and "2". Each item of those is a word, with any
