@@ -216,3 +216,20 @@ test "wording that two backups had is cut once when both are deleted" {
   desk.save([("old/1.md", ""), ("old/2.md", "")])
   expect desk.today().cut == 4 + 36
 }
+
+fn Desk.typed(self) -> List<(Size, Size)> { @days().map(day => (day.fresh, day.revised)) }
+fn Desk.cut(self) -> Int { @days().sum(day => day.cut) }
+
+test "work that's saved under a new name counts as it would under the old one" (seed: u32) {
+  for round in 0..10 {
+    var author = Author(Int(seed) * 10 + round)
+    author.warm_up()
+    control = author.save_as("3", keeps_old: true) else continue
+    expect author.desk.typed() == control.typed() and author.desk.cut() <= control.cut()
+
+    // Nor does it matter if either file is deleted, or when.
+    if author.rng.chance(0.3) { author.desk.now += 2h }
+    author.desk.save([(if author.rng.chance(0.7) { "1" } else { "3" }, "")])
+    expect author.desk.typed() == control.typed()
+  }
+}
