@@ -83,7 +83,7 @@ pub fn Book.count(edit self, take saves: List<Save>, local: zone.Zone, now: Mome
   proof same_words_in_any_order(@chapters, old saves, sorted)
 
   found = versions.find(@chapters, all, dates)
-  versions.date_deletions(found, all, edit dates)
+  versions.date(found, @chapters, all, edit dates)
   copies.date_renames(@chapters, all, edit dates)
   copies.postpone(@chapters, @cuttings, all, edit dates)
   number = @cuttings.size  // Every addition leaves a cutting, so the next count has more.
@@ -106,7 +106,7 @@ pub fn Book.count(edit self, take saves: List<Save>, local: zone.Zone, now: Mome
     var changes = groups.swap_remove(step) else panic("it's one of the keys")
     renames = versions.take_renames(found, @chapters, edit changes)
     if not renames.is_empty() { entries.push(@count_day(step.date, renames, number, now)) }
-    entries.push(@count_day(step.date, changes, number, now))
+    entries.push(@count_day(step.date, changes, number, now, Set.of(found.keys())))
   }
 
   entries
@@ -122,6 +122,7 @@ fn Book.count_day(
   take changes: List<Change>,
   number: Size,
   now: Moment,
+  version_names: Set<Text> = Set(),
 ) -> Entry {
   claim if has_same_words(old @chapters, old changes) {
     differ_only_in_moves(old @ledger.days, @ledger.days)
@@ -143,7 +144,7 @@ fn Book.count_day(
     }
   }
 
-  outcome = compare.compare(@chapters, @cuttings, @writings, changes, number, now)
+  outcome = compare.compare(@chapters, @cuttings, @writings, changes, version_names, number, now)
   entry = Entry { at: now, date, changes, outcome }
   @apply(entry)
   entry

@@ -52,12 +52,14 @@ pub spec fn is_all_moved(outcome: Outcome, first: Int) -> Bool {
 }
 
 // `earlier` is all the cuttings so far, and `written` the recent additions. `save` numbers the
-// count, which may be made a day at a time. No two changes may have the same name.
+// count, which may be made a day at a time. No two changes may have the same name. The chapters
+// that are `versions` have just been given their names.
 pub fn compare(
   chapters: Chapters,
   earlier: [Cutting],
   written: [Writing],
   changes: [Change],
+  versions: Set<Text>,
   save: Size,
   now: Moment,
 ) -> Outcome {
@@ -71,48 +73,56 @@ pub fn compare(
   // A copy of a file is left out, so that the rest is counted just as it would be without it.
   // Unless it's where some words were moved to, and the rest would look like writing or a cut.
   if only_moves(chapters, changes) {
-    return trace_changes(chapters, earlier, written, changes, save, now)
+    return trace_changes(chapters, earlier, written, changes, [], save, now)
   }
 
-  originals = copies.find_new(chapters, earlier, changes)
-  others = changes.filter(change => not originals.has(change.name))
-  var outcome = trace_changes(chapters, earlier, written, others, save, now)
+  var others = copy changes
+  kept = take_kept(edit others, chapters, versions)
+  originals = copies.find_new(chapters, earlier, others)
+  others.retain(change => not originals.has(change.name))
+  var outcome = trace_changes(chapters, earlier, written, others, kept, save, now)
   for change in changes {
     if originals.get(change.name) is some(original) and change.prose is some(prose) {
-      outcome.add_copy(change.name, original, prose, save, now)
+      outcome.add_copy(copy_of(change.name, prose, [original], save, now))
     }
   }
 
-  outcome.limit_cuts(chapters, changes, earlier.size, now)
+  outcome.limit_cuts(chapters, others, chapters_after(chapters, changes), earlier.size, now)
   outcome
 }
 
-// Like any addition, a copy leaves an empty cutting, and is followed for an hour.
-fn Outcome.add_copy(edit self, name: Str, original: Str, prose: Prose, save: Size, now: Moment) {
+// A file that has the words of the `originals`, as those are now.
+fn copy_of(name: Str, prose: Prose, originals: [Text], save: Size, now: Moment) -> Writing {
   span = Span { start: 0, end: prose.size() }
-  @tally.moved_in += span.size()
-  @cuttings.push(Cutting {
-    excerpt: Excerpt(name, nothing, Span { start: 0, end: 0 }),
-    at: now,
-    missing: 0,
-  })
-
-  @writings.push(Writing {
+  Writing {
     excerpt: Excerpt(name, prose, span),
     at: now,
     save,
     counts: [Count { span, counted: :copied }],
     pieces: [Piece { span, place: Place { holder: :chapter(name), at: 0 } }],
-    twins: [Piece { span, place: Place { holder: :chapter(original), at: 0 } }],
-  })
+    twins: originals.map(other => Piece { span, place: Place { holder: :chapter(other), at: 0 } }),
+  }
 }
 
-// Like `compare`, but takes no file for a copy.
+// Like any addition, a copy leaves an empty cutting, and is followed for an hour.
+fn Outcome.add_copy(edit self, take file: Writing) {
+  @tally.moved_in += file.excerpt.core.size()
+  @cuttings.push(Cutting {
+    excerpt: Excerpt(file.excerpt.chapter, nothing, Span { start: 0, end: 0 }),
+    at: file.at,
+    missing: 0,
+  })
+
+  @writings.push(file)
+}
+
+// Like `compare`, but takes no file for a copy but those that are `kept`.
 fn trace_changes(
   chapters: Chapters,
   earlier: [Cutting],
   written: [Writing],
   changes: [Change],
+  kept: [Kept],
   save: Size,
   now: Moment,
 ) -> Outcome {
@@ -127,12 +137,15 @@ fn trace_changes(
   var edits = find_edits(chapters, earlier.size, changes, renames, apart, now)
   for twins in groups { edits.delete_newest(twins, chapters) }
   var tracer = Tracer(earlier, edits.cuttings, edits.additions, now)
-  var recent = Recent(written, chapters, edits.shifts, save, now)
+  var recent = Recent(written, chapters, edits.shifts, Set.of(edits.deleted.values()), save, now)
   tracer.move_out(edits.cuttings_of(mere_copies))
   tracer.find_moves()
   recent.follow(tracer.arrivals())
   if only_moves(chapters, changes) {
-    return Outcome { ..all_moved(edits, earlier.size), recounts: recent.recounts() }
+    old_files = follow_kept(kept, edits.shifts, tracer, edit recent)
+    var outcome = Outcome { ..all_moved(edits, earlier.size), recounts: recent.recounts() }
+    for file in take old_files { outcome.add_copy(file) }
+    return outcome
   }
 
   tracer.find_short_twins(chapters)
@@ -161,6 +174,8 @@ fn trace_changes(
   var all = recent.with_latest(latest)
   all.count_once(written.size, after, copies.changed_and_twins(after, changes))
   tracer.cut_after_all(all.pass_on_revisions())
+  old_files = follow_kept(kept, edits.shifts, tracer, edit all)
+  if not kept.is_empty() { move_out_kept(kept, after, edit tracer) }
   tracer.find_repeated_cuts(chapters, edits.cut_starts)
 
   tally = Tally { ..tracer.tally, fresh: tracer.fresh(), cut: edits.removed() }
@@ -171,6 +186,7 @@ fn trace_changes(
   var outcome = Outcome { tally, cuttings: take edits.cuttings, findings, writings: latest }
   outcome.add_recounts(recounts, written.size)
   outcome.writings.retain(writing => writing.is_worth_following())
+  for file in take old_files { outcome.add_copy(file) }
   outcome
 }
 

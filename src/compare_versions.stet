@@ -1,6 +1,72 @@
 // Two versions of a chapter. Words aren't cut from one while the other has them.
 part of compare
 
+// A file that has the words which some versions had before their changes.
+type Kept { name: Text, prose: Prose, versions: List<Text> }
+
+// Takes those files out of the changes, so that the rest is counted just as it would be without
+// them. Any that had other words is deleted instead.
+fn take_kept(edit changes: List<Change>, chapters: Chapters, versions: Set<Text>) -> List<Kept> {
+  var by_old_words = Map<[Word], List<Text>>(), kept = List<Kept>()
+  for change in changes {
+    if versions.has(change.name) {
+      by_old_words.get_or_insert(chapters[change.name].words, []).push(change.name)
+    }
+  }
+
+  for edit change in changes {
+    prose = change.prose else continue
+    names = by_old_words.get(prose.words) else continue
+    if chapters.get(change.name)?.words == prose.words { continue }
+    kept.push(Kept { name: change.name, prose, versions: names })
+    change.prose = none
+  }
+
+  changes.retain(change => change.prose is not none or chapters.has(change.name))
+  kept
+}
+
+// Returns each kept file as a copy that was made in this count, with its twins where the changes
+// have left them. It has whatever was lately written in its versions, too.
+fn follow_kept(kept: [Kept], shifts: Shifts, tracer: Tracer, edit recent: Recent) -> List<Writing> {
+  if kept.is_empty() { return [] }
+  (arrivals, replaced) = (tracer.arrivals(), tracer.replaced_words())
+  var files = List<Writing>()
+  for file in kept {
+    for version in file.versions { recent.keep(file.name, version) }
+    var writing = copy_of(file.name, file.prose, file.versions, recent.save, recent.now)
+    writing.is_kept = true
+    writing.twins = writings.shifted(writings.shifted(writing.twins, shifts), arrivals)
+    var spans = List<Span>()
+    for twin in writing.twins {
+      :cutting(id) = twin.place.holder else continue
+      back = Piece {
+        span: twin.span_there(),
+        place: Place { holder: :unknown, at: twin.span.start },
+      }
+
+      for span in replaced.get(id) else [] {
+        spans.append(writings.within([back], span).map(piece => piece.span_there()))
+      }
+    }
+
+    spans = align.merged(spans)
+    writing.counts = spans.map(span => Count { span, counted: :superseded })
+      + writing.excerpt.core.without(spans).map(span => Count { span, counted: :copied })
+    files.push(writing)
+  }
+
+  files
+}
+
+// Nothing is cut that a kept file still has. `others` are the other chapters, after the save.
+fn move_out_kept(kept: [Kept], others: Map<Text, read Prose>, edit tracer: Tracer) {
+  tracer.spare_cuts_in(Set.of(kept.flat_map(file => copy file.versions)))
+  var chapters = copy others
+  for file in kept { chapters[file.name] = file.prose }
+  tracer.find_survivors(chapters)
+}
+
 // Returns its own cuttings as the book will have them. They're numbered from `first`.
 fn Outcome.settled(self, first: Size) -> List<Cutting> {
   var cuttings = copy @cuttings
@@ -18,7 +84,14 @@ fn Outcome.spare(edit self, cutting: Size, count: Size) {
 
 // If a chapter has most of a deleted file, no more is cut than revising the file into it would
 // lose.
-fn Outcome.limit_cuts(edit self, chapters: Chapters, changes: [Change], first: Size, now: Moment) {
+fn Outcome.limit_cuts(
+  edit self,
+  chapters: Chapters,
+  changes: [Change],
+  after: Map<Text, read Prose>,
+  first: Size,
+  now: Moment,
+) {
   gone = Set.of(changes.filter_map(change => if change.prose is none {
     some(change.name)
   } else {
@@ -36,7 +109,7 @@ fn Outcome.limit_cuts(edit self, chapters: Chapters, changes: [Change], first: S
 
   // Wording that two of the files had is lost from just one, which needn't be the one it's cut
   // from.
-  least = least_losses(names, chapters, chapters_after(chapters, changes), now)
+  least = least_losses(names, chapters, after, now)
   var excess = least.map((at, lost) => cuts[at].1 - lost).sum()
   for at, lost in least {
     count = min(cuts[at].1 - lost, excess)
@@ -72,8 +145,8 @@ fn least_losses(
   if closest.is_empty() { return least }
   var manuscript: Chapters = Map(), revisions = List<Change>()
   for name, prose in after { manuscript[name] = prose }
+  for _, name in closest { _ = manuscript.swap_remove(name) }
   for at, name in closest {
-    _ = manuscript.swap_remove(name)
     manuscript[names[at]] = before[names[at]]
     revisions.push(Change { name: names[at], prose: after[name] })
   }
@@ -93,7 +166,7 @@ fn least_losses(
 
 // Returns how many words of each chapter these changes would replace or cut.
 fn losses(chapters: Chapters, changes: [Change], now: Moment) -> Map<Text, Size> {
-  Outcome { cuttings, findings, .. } = trace_changes(chapters, [], [], changes, 0, now)
+  Outcome { cuttings, findings, .. } = trace_changes(chapters, [], [], changes, [], 0, now)
   var lost = Map<Text, Size>.of(changes, change => (change.name, 0))
   for cutting in cuttings { lost[cutting.excerpt.chapter] += cutting.missing }
   for finding in findings {

@@ -79,14 +79,14 @@ test "and when it's written in a copy, and later added to the original" {
   desk.save([("2.md", b + d)])
   desk.save([("1.md", a + b + d)])
   desk.save([("1.md", a)])
-  expect desk.today() == Tally { fresh: 34, moved_in: 78, moved_out: 78 }
+  expect desk.today() == Tally { fresh: 34, moved_in: 119, moved_out: 119 }
 }
 
 test "old text that's pasted before its cut is still corrected to a move" {
   var desk = Desk([("drafts/2.md", a + b + c)])
   desk.save([("2.md", a + b + c2 + d)])
   desk.save([("drafts/2.md", "")])
-  expect desk.today() == Tally { fresh: 34, revised: 1, replaced: 1, moved_in: 120, moved_out: 120 }
+  expect desk.today() == Tally { fresh: 34, revised: 1, replaced: 1, moved_in: 121, moved_out: 121 }
 }
 
 // Returns what a file begins with, and how that changes its cut. Without it, another chapter has
@@ -160,7 +160,7 @@ test "a deleted passage that's put back in two places is restored once" {
 
 test "a line after a copy is all fresh, though it begins as the one after the original does" {
   name = each("林晚", "林晚，")
-  var desk = Desk([("1.md", b + name + c)])
+  var desk = Desk([("1.md", a + b + name + c)])
   desk.save([("2.md", b + name + d)])
   expect desk.today() == Tally { fresh: 36, moved_in: 44 }
 }
@@ -242,10 +242,11 @@ test "a line that was typed again stays fresh when a file that has a copy is del
 
 test "a paste is corrected by its cut, though it's been copied and either file deleted" {
   (pasted, revised, moved) = each((a + b + c2 + d, 1, 120), (s + d, 0, 7))
-  var desk = Desk([("1.md", a + b + c + s)])
+  opening = "{passage(9, 200)}\n"  // Without this, the paste would be a version of the chapter.
+  var desk = Desk([("1.md", opening + a + b + c + s)])
   desk.save_in_each_order([("2.md", pasted), ("3.md", pasted)])
   if each(none, some("2.md"), some("3.md")) is some(name) { desk.save([(name, "")]) }
-  desk.save([("1.md", if revised == 1 { s } else { a + b + c })])
+  desk.save([("1.md", opening + if revised == 1 { s } else { a + b + c })])
   expect desk.without_moves() == [Tally { fresh: 34, revised, replaced: revised }]
   expect desk.today().moved_in == 2 * moved + revised + 34
 }
@@ -254,7 +255,7 @@ test "a touched-up move is corrected though its original has long had a copy" {
   var desk = Desk([("1.md", a + b + c), ("published/1.md", a + b + c)])
   desk.save([("2.md", a + b + c2)])
   desk.save([("1.md", "")])
-  expect desk.today() == Tally { revised: 1, replaced: 1, moved_in: 120, moved_out: 120 }
+  expect desk.today() == Tally { revised: 1, replaced: 1, moved_in: 121, moved_out: 121 }
 }
 
 test "a copy can be deleted in the save that revises its chapter" {
@@ -350,7 +351,7 @@ test "a line is cut from its last place, after its copy was taken for moved to a
   desk.save([("2.md", a)])
   desk.save([("3.md", d)])
   desk.save([("1.md", c)])
-  expect desk.today() == Tally { fresh: 34, cut: 44, moved_in: 129, moved_out: 129 }
+  expect desk.today() == Tally { fresh: 34, cut: 44, moved_in: 206, moved_out: 206 }
 }
 
 test "a line that's moved to two places is counted the same, whichever is found first" {

@@ -41,6 +41,12 @@ pub fn save_of(name: Str, text: Str, modified: Moment) -> Save {
 
 pub fn Desk.today(self) -> Tally { @book.ledger.current_day(time.date(@now)).tally }
 
+pub fn Desk.typed_by_day(self) -> List<(time.Date, Size, Size)> {
+  @book.ledger.days
+    .map(day => (day.date, day.tally.fresh, day.tally.revised))
+    .filter(((_, fresh, revised)) => fresh + revised > 0)
+}
+
 // Returns how many of a text's words are in runs of five that another has.
 pub fn kept_of(text: Str, other: Str) -> Int {
   (mine, theirs) = (words.read(text).words, words.read(other).words)

@@ -194,9 +194,11 @@ test "two very short lines stay fresh when a scene that has them is deleted" {
 test "a scene that's pasted and touched up is moved and revised, whichever is saved first" {
   var desk = Desk([("1", a + b + c)])
   var halves = [("published/1", a + b + c2), ("1", "")]
-  if each(false, true) { halves.reverse() }
+  is_cut_first = each(false, true)
+  if is_cut_first { halves.reverse() }
   for (name, text) in halves { desk.save([(name, text)]) }
-  expect desk.today() == Tally { revised: 1, replaced: 1, moved_in: 120, moved_out: 120 }
+  moved = if is_cut_first { 120 } else { 121 }
+  expect desk.today() == Tally { revised: 1, replaced: 1, moved_in: moved, moved_out: moved }
 }
 
 test "so is a chapter that's renamed and touched up while nothing is counting" {
@@ -264,7 +266,7 @@ test "an original can be deleted a piece at a time, after its copy has been publ
   desk.save([("2", ""), ("published/2", a + b + c2)])
   desk.save([("1", c)])
   desk.save([("1", "")])
-  expect desk.today() == Tally { revised: 1, replaced: 1, moved_in: 120, moved_out: 120 }
+  expect desk.today() == Tally { revised: 1, replaced: 1, moved_in: 121, moved_out: 121 }
 }
 
 test "what's written into a copy stays fresh if the copy is deleted" {

@@ -1,5 +1,5 @@
 // Follows the recent writings through one save, and counts their words again.
-part recent_repeats
+part recent_repeats, recent_kept
 
 import ./align { Span }
 import ./compare { Chapters }
@@ -14,7 +14,8 @@ import ./writings { Count, Counted, Piece, Place, Recount, Shifts, Writing, are_
 
 // `save` numbers this count. The maps are keyed by position in `written`. `standing` has the words
 // that some chapter still has, in their own place or a twin's. `sheets` has the writings that this
-// save has counted again, and `arrived` says which saves put words in its cuttings.
+// save has counted again, and `arrived` says which saves put words in its cuttings. `compared` has
+// the cuttings from a kept file, each with the count that kept it.
 pub type Recent {
   pub readonly save: Size,
   pub readonly now: Moment,
@@ -24,6 +25,7 @@ pub type Recent {
   standing: Map<Size, List<Span>> = Map(),
   sheets: Map<Size, Sheet> = Map(),
   arrived: Map<Size, List<(Span, Size)>> = Map(),
+  compared: Set<(Size, Size)> = Set(),
 }
   claim every number, _ in @pieces { number < @written.size and @written[number].is_recent(@now) }
   claim every number, sheet in @sheets {
@@ -52,11 +54,13 @@ pub spec fn all_stood_before(recent: Recent, cutting: Size, span: Span, number: 
   every at in span.start..span.end { stood_before(recent, cutting, at, number) }
 }
 
-// `chapters` are as they were before the save, and `shifts` says what it did to them.
+// `chapters` are as they were before the save, and `shifts` says what it did to them. `deleted` has
+// the cuttings of whole files.
 pub fn Recent.new(
   written: [Writing],
   chapters: Chapters,
   shifts: Shifts,
+  deleted: Set<Size>,
   save: Size,
   now: Moment,
 ) -> Recent {
@@ -69,12 +73,16 @@ pub fn Recent.new(
   for number, writing in reverse written {
     if not writing.is_recent(now) { continue }
     pieces = writings.shifted(placed(writing, chapters), shifts)
+    recent.place(number, pieces, writings.shifted(writing.twins, shifts))
+    if writing.is_kept {
+      recent.note_kept(number, deleted)
+      continue
+    }
+
     for piece in pieces {
       :cutting(id) = piece.place.holder else continue
       recent.arrived.get_or_insert(id, []).push((piece.span_there(), writing.save))
     }
-
-    recent.place(number, pieces, writings.shifted(writing.twins, shifts))
   }
 
   recent
@@ -133,7 +141,10 @@ pub fn Recent.is_original(self, link: Link) -> Bool {
   @is_older(link) and @stands(link.arrival, link.now)
 }
 
-pub fn Recent.is_older(self, link: Link) -> Bool { @predates(link.cutting, link.was, link.arrival) }
+pub fn Recent.is_older(self, link: Link) -> Bool {
+  not @compared.has((link.cutting, @written[link.arrival].save))
+    and @predates(link.cutting, link.was, link.arrival)
+}
 
 // Returns whether all these words of a cutting stood before the writing was added.
 fn Recent.predates(self, cutting: Size, span: Span, number: Size) -> Bool {

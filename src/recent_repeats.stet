@@ -33,7 +33,8 @@ fn Recent.rank(self, number: Size, counted: Counted, has_copy: Bool, is_latest: 
     :fresh => (1, 2)
     :touch_up => (2, 0)
     :restored => (3, 0)
-    :copied | :discarded(_) | :moved => (4, 0)  // It may be a copy of any of the others.
+    // It may be a copy of any of the others.
+    :copied | :discarded(_) | :moved | :superseded => (4, 0)
   }
 
   day = if is_latest { Int.max_value() } else { @written[number].day }
@@ -106,15 +107,20 @@ pub fn Recent.still_standing(self) -> Map<Size, List<Span>> {
   var found = Map<Size, List<Span>>()
   for number, twins in @twins {
     if twins.is_empty() { continue }
-    for piece in @pieces[number] + twins {
-      :cutting(id) = piece.place.holder else continue
-      for span in @standing[number] {
-        for part in writings.within([piece], span) {
-          found.get_or_insert(id, []).push(part.span_there())
-        }
-      }
-    }
+    add_cut_parts(edit found, @pieces[number] + twins, @standing[number])
   }
 
   found
+}
+
+// Adds what these spans of a writing have in each cutting.
+fn add_cut_parts(edit found: Map<Size, List<Span>>, pieces: [Piece], spans: [Span]) {
+  for piece in pieces {
+    :cutting(id) = piece.place.holder else continue
+    for span in spans {
+      for part in writings.within([piece], span) {
+        found.get_or_insert(id, []).push(part.span_there())
+      }
+    }
+  }
 }

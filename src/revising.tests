@@ -1,6 +1,5 @@
 // Revision that an editor saves a few words at a time, or that's made in one of several copies.
 import random
-import time
 import zone
 import ./desk { Desk, passage, save_of }
 import ./ledger { Tally }
@@ -197,13 +196,7 @@ fn check_backup(seed: Int) {
   (revision, backup) = (save_of("1", revised, revised_at), save_of("drafts/1", text, copied_at))
   _ = desk.book.count([revision, backup], zone.Zone.new_utc(), desk.now + 24h)
   _ = control.book.count([revision], zone.Zone.new_utc(), desk.now + 24h)
-  expect typed_by_day(desk) == typed_by_day(control)
-}
-
-fn typed_by_day(desk: Desk) -> List<(time.Date, Size, Size)> {
-  desk.book.ledger.days
-    .map(day => (day.date, day.tally.fresh, day.tally.revised))
-    .filter(((_, fresh, revised)) => fresh + revised > 0)
+  expect desk.typed_by_day() == control.typed_by_day()
 }
 
 test "a backup is followed through close changes" {
@@ -252,9 +245,9 @@ test "undoing two close changes types nothing, though the chapter has a copy" {
   text = "天快黑的时候，林晚才走到。\n船夫已经收了桨。\n"
   var desk = Desk([("1", text), ("drafts/1", text)])
   desk.save([("1", "天快黑的，林小小晚才走到。\n船夫已早早收了桨。\n")])
-  before = typed_by_day(desk)
+  before = desk.typed_by_day()
   desk.save([("1", text)])
-  expect typed_by_day(desk) == before
+  expect desk.typed_by_day() == before
 }
 
 test "putting back any earlier version types nothing, with or without a copy" (seed: u32) {
@@ -283,9 +276,9 @@ fn check_rollback(seed: Int) {
     writer.desk.save([("1", edited)])
   }
 
-  before = typed_by_day(writer.desk)
+  before = writer.desk.typed_by_day()
   if writer.rng.chance(0.5) { writer.desk.now += 2h }
   version = versions[writer.rng.below(versions.size)]
   writer.desk.save([("1", version)])
-  expect typed_by_day(writer.desk) == before
+  expect writer.desk.typed_by_day() == before
 }

@@ -40,7 +40,7 @@ fn tally_of(words: [Counted?]) -> Tally {
     match word else continue {
       :fresh => tally.fresh += 1
       :revision(_) | :touch_up => tally.revised += 1
-      :copied | :discarded(_) | :moved => tally.moved_in += 1
+      :copied | :discarded(_) | :moved | :superseded => tally.moved_in += 1
       :restored => tally.restored += 1
     }
   }

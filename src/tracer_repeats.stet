@@ -11,10 +11,16 @@ fn Tracer.gone(self, id: Size) -> List<Span> {
 // Finds the removed lines whose twins still stand, though they're too short to have been found as
 // survivors.
 pub fn Tracer.find_twins(edit self, recent: Recent) {
+  var standing = recent.still_kept()
   for id, spans in recent.still_standing() {
+    standing.get_or_insert(id, [])
+      .append(align.merged(spans).filter(span => span.size() >= line_size))
+  }
+
+  for id, spans in standing {
     if id < @earlier.size { continue }
     whole = Span { start: 0, end: @cutting(id).excerpt.words.size }
-    stands = whole.covered_by(align.merged(spans).filter(span => span.size() >= line_size))
+    stands = whole.covered_by(spans)
     for span in @gone(id).flat_map(gone => runs(gone, at => stands[at])) {
       _ = @set_aside(id, span, :moved)
     }

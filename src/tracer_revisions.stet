@@ -74,3 +74,26 @@ fn Tracer.resembles_leftovers(self, number: Size, span: Span, id: Size) -> Bool 
   gone = @leftovers.get(id) else return resemble(text, excerpt.core_words())
   resemble(text, gone.flat_map(run => copy run.of(excerpt.words)))
 }
+
+// Returns the words of this save's cuttings that gave way to others. Where it's only known how many
+// did, they're taken to be the first of those that are gone.
+pub fn Tracer.replaced_words(self) -> Map<Size, List<Span>> {
+  var found = Map<Size, List<Span>>()
+  for finding in @findings {
+    if finding.fate is :replaced and finding.span is some(span) {
+      found.get_or_insert(finding.cutting, []).push(span)
+    }
+  }
+
+  for id in @earlier.size..@missing.size {
+    gone = @gone(id)
+    var left = gone.sum(span => span.size()) - @missing[id]
+    for span in gone {
+      if left <= 0 { break }
+      found.get_or_insert(id, []).push(Span { ..span, end: min(span.start + left, span.end) })
+      left -= span.size()
+    }
+  }
+
+  found
+}

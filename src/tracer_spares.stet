@@ -45,6 +45,15 @@ pub fn Tracer.find_spares(edit self, chapters: Map<Text, read Prose>) {
   }
 }
 
+// What these chapters have lost is all in a copy that's been kept.
+pub fn Tracer.spare_cuts_in(edit self, names: Set<Text>) {
+  for id in @earlier.size..@missing.size {
+    if not names.has(@cutting(id).excerpt.chapter) { continue }
+    @has_copy.add(id)
+    _ = @account_for(id, @missing[id], :moved)
+  }
+}
+
 const seam_size = 2 * line_size
 
 // Returns the words on both sides of each end of the core.

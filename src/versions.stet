@@ -27,11 +27,6 @@ pub fn find(chapters: Chapters, changes: [Change], dates: [time.Date]) -> Versio
     _ = found.get_or_insert(files[overlap.other], names[overlap.text])
   }
 
-  // So far, only those whose chapter has gone.
-  found.retain((_, name) => {
-    not after.has(name) and not changes.any(change => change.prose?.words == chapters[name].words)
-  })
-
   found
 }
 
@@ -54,21 +49,33 @@ fn new_files(chapters: Chapters, changes: [Change], dates: [time.Date]) -> List<
   names
 }
 
-// A deletion has no time of its own. A chapter went when its last version was saved.
-pub fn date_deletions(versions: Versions, changes: [Change], edit dates: List<time.Date>) {
+// Gives the changes the days that they'd have if each version had been saved under the old name.
+pub fn date(
+  versions: Versions,
+  chapters: Chapters,
+  changes: [Change],
+  edit dates: List<time.Date>,
+) {
+  if versions.is_empty() { return }
+  kept = Set.of(versions.values()).difference(Set.of(changes.map(change => change.name)))
+  if compare.only_moves(chapters, changes + kept.map(name => Change { name, prose: none })) {
+    return dates.fill(dates.max() else panic("a version is one of the changes"))
+  }
+
+  // A deletion has no time of its own. A chapter went when its last version was saved.
   var last = Map<Text, time.Date>()
   for at, change in changes {
-    edit date = last.get_or_insert(versions.get(change.name) else continue, dates[at])
-    date = max(date, dates[at])
+    edit day = last.get_or_insert(versions.get(change.name) else continue, dates[at])
+    day = max(day, dates[at])
   }
 
   for at, change in changes {
-    if change.prose is none and last.get(change.name) is some(date) { dates[at] = date }
+    if change.prose is none and last.get(change.name) is some(day) { dates[at] = day }
   }
 }
 
 // Returns the changes that give each chapter the names of its versions among `changes`, and leaves
-// those that are to be counted afterward.
+// those that are to be counted afterward. They put the old file back, if it's kept.
 pub fn take_renames(
   versions: Versions,
   chapters: Chapters,
@@ -81,6 +88,10 @@ pub fn take_renames(
     old_names.add(name)
   }
 
-  changes.retain(change => not old_names.has(change.name))
+  // The book takes that for a rename too, so what was cut from a kept file keeps its place there.
+  changed = Set.of(changes.map(change => change.name))
+  kept = old_names.difference(changed).map(name => Change { name, prose: chapters[name] })
+  changes.retain(change => change.prose is not none or not old_names.has(change.name))
+  changes = kept + changes
   renames + old_names.map(name => Change { name, prose: none })
 }

@@ -1,7 +1,7 @@
 // A chapter that's revised under a new name, with the old file kept or deleted.
 import random
 import zone
-import ./desk { Desk, is_mostly_in, kept_of, save_of }
+import ./desk { Desk, is_mostly_in, kept_of, passage, save_of }
 import ./ledger { Tally }
 import ./story { a, a2, b, b2, c, c2, d, e }
 import ./words
@@ -46,6 +46,116 @@ test "what a version leaves out isn't cut while the old file has it" {
   desk.save([("2.md", b + c + d)])
   desk.save([("1.md", a)])
   expect desk.days() == [Tally { fresh: 34 }]
+}
+
+const s = "“我早就到这里了。”\n"
+
+test "it's cut when the old file goes, and the old wording isn't cut as well as replaced" {
+  var desk = Desk([("1.md", a + s + b + c)])
+  desk.save([("2.md", a2 + b + e)])
+  if each(false, true) { desk.save([("1.md", a + s + b)]) }
+  desk.save([("1.md", "")])
+  expect desk.days() == [Tally { revised: 32, replaced: 32, cut: 7 }]
+}
+
+test "deleting the version and then the old file cuts all that either had" {
+  var desk = Desk([("1.md", a + b + c)])
+  desk.save([("2.md", a + b + c2 + d)])
+  for name in ["2.md", "1.md"] { desk.save([(name, "")]) }
+  expect desk.days() == [Tally { fresh: 34, revised: 1, replaced: 1, cut: 35 + 121 }]
+}
+
+test "a version is of the chapter with the most words kept, and then of the first by name" {
+  (first, fresh, revised) = each((a, 0, 30), (a + b, 36, 0))
+  var desk = Desk([("2.md", c + a + b), ("1.md", first)])
+  desk.save([("3.md", e + a + b)])
+  expect (desk.today().fresh, desk.today().revised) == (fresh, revised)
+}
+
+test "a file with just half of a chapter is no version of it" {
+  var desk = Desk([("1.md", c + passage(1, 35) + "雨".repeat(each(0, 1)))])
+  size = desk.book.ledger.length
+  desk.save([("2.md", c)])
+  expect desk.today().moved_in == if size == 72 { 36 } else { size }
+}
+
+test "what two versions share is counted once, and what either has isn't cut" {
+  var desk = Desk([("1.md", a + s + b + c)])
+  deletion: List<(Str, Str)> = if each(false, true) { [("1.md", "")] } else { [] }
+  (second, third) = (a2 + b + c + d, a2 + s + b2 + c + d)
+  desk.save(deletion + [("2.md", second), ("3.md", third)])
+  expect (desk.today().fresh, desk.today().revised, desk.today().cut) == (34, 3, 0)
+}
+
+test "the old file can be copied or renamed in the same count, even over an older backup" {
+  var desk = Desk([("1.md", a + b + c), ("old.md", a2 + b + c)])
+  deletion: List<(Str, Str)> = if each(false, true) { [("1.md", "")] } else { [] }
+  (backup, cut) = each(("new.md", 0), ("old.md", 2))
+  (before, after) = (a + b + c, a + b + e + d)
+  desk.save(deletion + [(backup, before), ("2.md", after)])
+  today = desk.today()
+  expect (today.fresh + today.revised, today.cut) == (64, cut)
+}
+
+test "an older version that goes in the same count is compared with the one that's kept" {
+  var desk = Desk([("v1.md", a + b + c), ("v2.md", a + b + c2 + d)])
+  desk.save([("v1.md", ""), ("v3.md", b2 + c2 + d)])
+  expect desk.days() == [Tally { revised: 1, replaced: 1, cut: 1 }]
+}
+
+test "a line that's deleted can be reworded in a version, or put back in the old file" {
+  var desk = Desk([("1.md", a + s + b)])
+  desk.save([("1.md", a + b)])
+  if each(false, true) {
+    desk.save([("2.md", "{a}他刚刚才赶过来。\n{b}")])
+    expect desk.days() == [Tally { revised: 7, replaced: 7 }]
+  } else {
+    desk.save([("2.md", a + b + d)])
+    desk.save([("1.md", a + s + b)])
+    expect desk.days() == [Tally { fresh: 34, restored: 7, cut: 7 }]
+  }
+}
+
+test "one that a version leaves out can be reworded there, or pasted elsewhere" {
+  var desk = Desk([("1.md", a + s + b), ("3.md", c)])
+  desk.save([("2.md", a + b)])
+  (name, text, revised) = each(("2.md", "{a}他刚刚才赶过来。\n{b}", 7), ("3.md", c + s, 0))
+  desk.save([(name, text)])
+  expect desk.days() == [Tally { revised }]
+}
+
+test "a paste is corrected by its cut, though a version is saved in between" {
+  var desk = Desk([("1.md", a + s + b), ("3.md", c)])
+  desk.save([("3.md", c + s)])
+  desk.save([("2.md", a + s + b2)])
+  (name, text) = each(("1.md", a + b), ("2.md", a + b2))
+  desk.save([(name, text)])
+  expect desk.days() == [Tally { revised: 1, replaced: 1 }]
+}
+
+test "or a version of the paste's chapter, whichever of the two is deleted" {
+  var desk = Desk([("1.md", a + s + b), ("3.md", c)])
+  desk.save([("3.md", c + s)])
+  desk.save([("4.md", c + s + d)])
+  desk.save([(each("3.md", "4.md"), "")])
+  desk.save([("1.md", a + b)])
+  expect desk.today().fresh == 34
+}
+
+test "earlier writing stays fresh whichever of the two is deleted, though it repeats a line" {
+  var desk = Desk([("1.md", s + a + b)])
+  desk.save([("1.md", s + a + b + d + s)])
+  desk.save([("2.md", s + a + b2 + d + s)])
+  desk.save([(each("1.md", "2.md"), "")])
+  expect (desk.today().fresh, desk.today().revised) == (41, 1)
+}
+
+test "a deleted chapter that's put back types nothing, though its backup stands" {
+  var desk = Desk([("1-old.md", a + b + c), ("1.md", a2 + b2 + e + d)])
+  desk.save([("1.md", "")])
+  desk.now += each(0h, 48h)
+  desk.save([("1.md", a2 + b2 + e + d)])
+  expect desk.typed_by_day().is_empty() and desk.today().restored > 0
 }
 
 // An author who does anything to the chapters "1" and "2". Each item of those is a word, with any
@@ -217,7 +327,6 @@ test "wording that two backups had is cut once when both are deleted" {
   expect desk.today().cut == 4 + 36
 }
 
-fn Desk.typed(self) -> List<(Size, Size)> { @days().map(day => (day.fresh, day.revised)) }
 fn Desk.cut(self) -> Int { @days().sum(day => day.cut) }
 
 test "work that's saved under a new name counts as it would under the old one" (seed: u32) {
@@ -225,11 +334,34 @@ test "work that's saved under a new name counts as it would under the old one" (
     var author = Author(Int(seed) * 10 + round)
     author.warm_up()
     control = author.save_as("3", keeps_old: true) else continue
-    expect author.desk.typed() == control.typed() and author.desk.cut() <= control.cut()
+    expect author.desk.typed_by_day() == control.typed_by_day()
+      and author.desk.cut() <= control.cut()
 
     // Nor does it matter if either file is deleted, or when.
     if author.rng.chance(0.3) { author.desk.now += 2h }
     author.desk.save([(if author.rng.chance(0.7) { "1" } else { "3" }, "")])
-    expect author.desk.typed() == control.typed()
+    expect author.desk.typed_by_day() == control.typed_by_day()
   }
+}
+
+test "two hundred small changes count the same under a new name, and cut no more later" {
+  var author = Author(each(1, 2))
+  author.files[0] = author.compose(3000)
+  before = author.text(0)
+  for _ in 0..200 {
+    at = author.delete(0, 2)
+    author.insert(0, at, author.compose(author.rng.below(3)))
+  }
+
+  after = author.text(0)
+  var desk = Desk([("1", before)]), control = Desk([("1", before)])
+  desk.save([("2", after)])
+  control.save([("1", after)])
+  expect desk.days() == [Tally { ..control.days()[0], cut: 0 }]
+
+  is_soon = each(true, false)
+  if not is_soon { desk.now += 2h }
+  desk.save([("1", "")])
+  cut = control.today().cut + if is_soon { 0 } else { control.today().replaced }
+  expect desk.days() == [Tally { ..control.days()[0], cut }]
 }

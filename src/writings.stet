@@ -15,6 +15,7 @@ pub type Counted =
   | discarded(Size)  // Copied, and then moved out by that cutting while its original stood.
   | restored         // Without answering to a cut.
   | moved
+  | superseded  // Copied, but counted as replaced in the version that it was kept beside.
 
 // Returns whether it's counted as a word that the writer typed.
 pub fn Counted.is_new(self) -> Bool { self is :fresh | :revision(_) | :touch_up }
@@ -53,6 +54,7 @@ pub data Writing {
   counts: List<Count>,
   pieces: List<Piece>,
   twins: List<Piece> = [],
+  is_kept: Bool = false,  // It's the old file beside a version, and its twins are in that.
 }
 
 pub fn Writing.is_recent(self, now: Moment) -> Bool {
