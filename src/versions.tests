@@ -158,6 +158,13 @@ test "a deleted chapter that's put back types nothing, though its backup stands"
   expect desk.typed_by_day().is_empty() and desk.today().restored > 0
 }
 
+test "a version doesn't revise a file that lately had its name" {
+  var desk = Desk([("1.md", a + b + c), ("2.md", s)])
+  desk.save([("2.md", "")])
+  desk.save([("2.md", a + b + c + d)])
+  expect desk.days() == [Tally { fresh: 34, cut: 7 }]
+}
+
 // An author who does anything to the chapters "1" and "2". Each item of those is a word, with any
 // punctuation after it. Unless the words are `distinct`, a few of them are very common.
 type Author {
@@ -224,8 +231,13 @@ fn Author.work(edit self) {
   }
 }
 
-// Works on the chapters under their own names, over a few counts.
+// Works on the chapters under their own names, over a few counts. A file "3" may come and go.
 fn Author.warm_up(edit self) {
+  if @rng.chance(0.3) {
+    scrap = @compose(1 + @rng.below(40)).join("")
+    for text in [scrap, ""] { @desk.save([("3", text)]) }
+  }
+
   for _ in 0..@rng.below(3) {
     @work()
     (first, second) = (@text(0), @text(1))
