@@ -28,8 +28,14 @@ pub type Book {
 pub Book is Bytes { is_saved = true }
 
 // One save, with what was made of it. `at` is when it was noticed, and `date` the day it counts
-// for.
-pub data Entry { at: Moment, date: time.Date, changes: List<Change>, outcome: Outcome }
+// for. `versions` has the names of those that the same count found.
+pub data Entry {
+  at: Moment,
+  date: time.Date,
+  changes: List<Change>,
+  outcome: Outcome,
+  versions: Set<Text> = Set(),
+}
 
 // What's already written when counting begins belongs to no day.
 pub fn Book.new(take chapters: Chapters, now: Moment) -> Book {
@@ -82,7 +88,7 @@ pub fn Book.count(edit self, take saves: List<Save>, local: zone.Zone, now: Mome
   prove all == sorted.map(save => save.change)
   proof same_words_in_any_order(@chapters, old saves, sorted)
 
-  found = versions.find(@chapters, all, dates)
+  found = versions.find(@chapters, @cuttings, all, dates)
   versions.date(found, @chapters, all, edit dates)
   copies.date_renames(@chapters, all, edit dates)
   copies.postpone(@chapters, @cuttings, all, edit dates)
@@ -102,11 +108,15 @@ pub fn Book.count(edit self, take saves: List<Save>, local: zone.Zone, now: Mome
 
   var groups = Map<Step, List<Change>>(), entries = List<Entry>()
   for index, change in take all { groups.get_or_insert(steps[index], []).push(change) }
+  names = Set.of(found.keys())
   for step in groups.keys().sorted() {
     var changes = groups.swap_remove(step) else panic("it's one of the keys")
     renames = versions.take_renames(found, @chapters, edit changes)
-    if not renames.is_empty() { entries.push(@count_day(step.date, renames, number, now)) }
-    entries.push(@count_day(step.date, changes, number, now, Set.of(found.keys())))
+    if not renames.is_empty() {
+      entries.push(@count_day(step.date, renames, number, now, names))
+    }
+
+    entries.push(@count_day(step.date, changes, number, now, names))
   }
 
   entries
@@ -145,7 +155,7 @@ fn Book.count_day(
   }
 
   outcome = compare.compare(@chapters, @cuttings, @writings, changes, version_names, number, now)
-  entry = Entry { at: now, date, changes, outcome }
+  entry = Entry { at: now, date, changes, outcome, versions: version_names }
   @apply(entry)
   entry
 }
@@ -163,7 +173,7 @@ pub fn Book.apply(edit self, entry: Entry) {
       - fresh_lost(entry.outcome.recounts)
   claim keep_fresh(old @ledger.days, @ledger.days, entry.outcome.recounts, old @writings)
 
-  @follow_renames(entry.changes)
+  @follow_renames(entry.changes, entry.versions)
   for change in entry.changes {
     if change.prose is some(prose) {
       @chapters[change.name] = prose
@@ -192,10 +202,15 @@ pub fn Book.apply(edit self, entry: Entry) {
 }
 
 // The place where words were cut or written is still the same place under a new name.
-fn Book.follow_renames(edit self, changes: [Change]) {
+fn Book.follow_renames(edit self, changes: [Change], version_names: Set<Text>) {
   var new_names = Map<Text, Text>()
   for source, target in compare.find_renames(@chapters, changes).sources {
     new_names[changes[source].name] = changes[target].name
+  }
+
+  // A version has nothing to do with a file that once had its name, so the two names are swapped.
+  for from, to in copy new_names {
+    if version_names.has(from) or version_names.has(to) { _ = new_names.get_or_insert(to, from) }
   }
 
   if new_names.is_empty() { return }

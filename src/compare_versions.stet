@@ -9,8 +9,8 @@ type Kept { name: Text, prose: Prose, versions: List<Text> }
 fn take_kept(edit changes: List<Change>, chapters: Chapters, versions: Set<Text>) -> List<Kept> {
   var by_old_words = Map<[Word], List<Text>>(), kept = List<Kept>()
   for change in changes {
-    if versions.has(change.name) {
-      by_old_words.get_or_insert(chapters[change.name].words, []).push(change.name)
+    if versions.has(change.name) and chapters.get(change.name) is some(prose) {
+      by_old_words.get_or_insert(prose.words, []).push(change.name)
     }
   }
 

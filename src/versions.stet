@@ -2,6 +2,7 @@
 // its name, and then been revised.
 import time
 import ./compare { Change, Chapters }
+import ./excerpts { Cutting }
 import ./windows
 import ./words { Word }
 
@@ -9,9 +10,14 @@ import ./words { Word }
 pub type Versions = Map<Text, Text>
 
 // `dates` has the day of each change.
-pub fn find(chapters: Chapters, changes: [Change], dates: [time.Date]) -> Versions {
+pub fn find(
+  chapters: Chapters,
+  cuttings: [Cutting],
+  changes: [Change],
+  dates: [time.Date],
+) -> Versions {
   var found: Versions = Map()
-  files = new_files(chapters, changes, dates)
+  files = new_files(chapters, cuttings, changes, dates)
   if files.is_empty() { return found }
 
   after = compare.chapters_after(chapters, changes)
@@ -30,9 +36,14 @@ pub fn find(chapters: Chapters, changes: [Change], dates: [time.Date]) -> Versio
   found
 }
 
-// Leaves out the files that are only renamed, or are copies. Of several that are the same, the
+// Leaves out the files that are only renamed, copied or put back. Of several that are the same, the
 // first to be saved isn't a copy.
-fn new_files(chapters: Chapters, changes: [Change], dates: [time.Date]) -> List<Text> {
+fn new_files(
+  chapters: Chapters,
+  cuttings: [Cutting],
+  changes: [Change],
+  dates: [time.Date],
+) -> List<Text> {
   var known = Set<[Word]>(), added = List<Size>()
   for at, change in changes {
     prose = change.prose else continue
@@ -41,6 +52,11 @@ fn new_files(chapters: Chapters, changes: [Change], dates: [time.Date]) -> List<
 
   if added.is_empty() { return [] }
   for _, prose in chapters { known.add(prose.words) }
+  for cutting in cuttings {
+    excerpt = cutting.excerpt
+    if excerpt.core.size() == excerpt.words.size { known.add(excerpt.words) }
+  }
+
   var names = List<Text>()
   for at in added.sorted_by(at => dates[at]) {
     if changes[at].prose is some(prose) and known.add(prose.words) { names.push(changes[at].name) }
