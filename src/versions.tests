@@ -165,6 +165,14 @@ test "a version doesn't revise a file that lately had its name" {
   expect desk.days() == [Tally { fresh: 34, cut: 7 }]
 }
 
+test "a scene that's moved to a new file types nothing, though that's a version of its draft" {
+  (rest, scene) = (passage(1, 200) + "\n", a + b.replace("雨点", "大雨点") + c2)
+  var desk = Desk([("drafts/1.md", a + b + c), ("1.md", rest + scene)])
+  desk.save([("2.md", scene)])
+  desk.save([("1.md", rest)])
+  expect desk.typed_by_day().is_empty()
+}
+
 // An author who does anything to the chapters "1" and "2". Each item of those is a word, with any
 // punctuation after it. Unless the words are `distinct`, a few of them are very common.
 type Author {
