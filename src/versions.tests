@@ -385,3 +385,45 @@ test "two hundred small changes count the same under a new name, and cut no more
   cut = control.today().cut + if is_soon { 0 } else { control.today().replaced }
   expect desk.days() == [Tally { ..control.days()[0], cut }]
 }
+
+test "moving or putting back a chapter's text types nothing, though it has an old version" (
+  seed: u32,
+) {
+  for round in 0..10 {
+    var author = Author(Int(seed) * 10 + round)
+    author.desk.save([("old", author.text(0))])
+    author.warm_up()
+    author.desk.now += 2h
+    before = author.desk.typed_by_day()
+
+    // All or most of it goes to a new file, with either half saved first or both at once.
+    at = if author.rng.chance(0.3) { 0 } else { author.rng.below(author.files[0].size / 2 + 1) }
+    (head, tail) = (author.files[0][..at].join(""), author.files[0][at..].join(""))
+    halves: List<(Str, Str)> = [("1", head), ("3", tail)]
+    match author.rng.below(3) {
+      0 => author.desk.save(halves)
+      1 => for half in halves { author.desk.save([half]) }
+      else => for half in reverse halves { author.desk.save([half]) }
+    }
+
+    expect author.desk.typed_by_day() == before
+  }
+}
+
+test "nor does pasting any scene from a chapter, if it has been touched up since its draft" (
+  seed: u32,
+) {
+  var author = Author(2 * Int(seed))
+  draft = author.text(0)
+  for at in reverse 1..author.files[0].size / 10 - 1 {
+    if author.rng.chance(0.5) { continue }
+    author.files[0].remove_range(10 * at, 10 * at + author.rng.below(3))
+    author.insert(0, 10 * at, author.compose(author.rng.below(3)))
+  }
+
+  (scene, rest) = (author.text(0), passage(seed, 500))
+  chapter = scene + rest
+  var desk = Desk([("draft", draft), ("1", chapter)])
+  desk.save([("2", scene)])
+  expect desk.typed_by_day().is_empty()
+}
