@@ -73,14 +73,18 @@ pub fn compare(
   // A copy of a file is left out, so that the rest is counted just as it would be without it.
   // Unless it's where some words were moved to, and the rest would look like writing or a cut.
   if only_moves(chapters, changes) {
-    return trace_changes(chapters, earlier, written, changes, [], save, now)
+    return trace_changes(chapters, earlier, written, changes, Beside {}, save, now)
   }
 
   var others = copy changes
-  kept = take_kept(edit others, chapters, versions)
+  beside = Beside {
+    kept: take_kept(edit others, chapters, versions),
+    sources: find_sources(chapters, changes, versions),
+  }
+
   originals = copies.find_new(chapters, earlier, others)
   others.retain(change => not originals.has(change.name))
-  var outcome = trace_changes(chapters, earlier, written, others, kept, save, now)
+  var outcome = trace_changes(chapters, earlier, written, others, beside, save, now)
   for change in changes {
     if originals.get(change.name) is some(original) and change.prose is some(prose) {
       outcome.add_copy(copy_of(change.name, prose, [original], save, now))
@@ -116,13 +120,13 @@ fn Outcome.add_copy(edit self, take file: Writing) {
   @writings.push(file)
 }
 
-// Like `compare`, but takes no file for a copy but those that are `kept`.
+// Like `compare`, but takes no file for a copy but those that are kept `beside` a version.
 fn trace_changes(
   chapters: Chapters,
   earlier: [Cutting],
   written: [Writing],
   changes: [Change],
-  kept: [Kept],
+  beside: Beside,
   save: Size,
   now: Moment,
 ) -> Outcome {
@@ -142,7 +146,7 @@ fn trace_changes(
   tracer.find_moves()
   recent.follow(tracer.arrivals())
   if only_moves(chapters, changes) {
-    old_files = follow_kept(kept, edits.shifts, tracer, edit recent)
+    old_files = follow_kept(beside.kept, edits.shifts, tracer, edit recent)
     var outcome = Outcome { ..all_moved(edits, earlier.size), recounts: recent.recounts() }
     for file in take old_files { outcome.add_copy(file) }
     return outcome
@@ -172,10 +176,14 @@ fn trace_changes(
 
   latest = tracer.writings(save)
   var all = recent.with_latest(latest)
-  all.count_once(written.size, after, copies.changed_and_twins(after, changes))
+  all.count_once(
+    written.size,
+    after,
+    copies.changed_and_twins(after, changes).union(beside.sources),
+  )
   tracer.cut_after_all(all.pass_on_revisions())
-  old_files = follow_kept(kept, edits.shifts, tracer, edit all)
-  if not kept.is_empty() { move_out_kept(kept, after, edit tracer) }
+  old_files = follow_kept(beside.kept, edits.shifts, tracer, edit all)
+  move_out_kept(beside.kept, after, edit tracer)
   tracer.find_repeated_cuts(chapters, edits.cut_starts)
 
   tally = Tally { ..tracer.tally, fresh: tracer.fresh(), cut: edits.removed() }

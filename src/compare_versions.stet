@@ -1,6 +1,28 @@
 // Two versions of a chapter. Words aren't cut from one while the other has them.
 part of compare
 
+// What stands beside a save's versions.
+type Beside { kept: List<Kept> = [], sources: Set<Text> = Set() }
+
+// Returns the chapters that have all of a version, or most of it and more than its own chapter has.
+// It may have been pasted from one, and then its changes were counted when they were made there.
+fn find_sources(chapters: Chapters, changes: [Change], versions: Set<Text>) -> Set<Text> {
+  files = changes.filter(change => versions.has(change.name) and chapters.has(change.name))
+  names = chapters.keys()
+  texts = files.map(file => file.prose?.words[..] else [])
+  overlaps = windows.mostly_kept(texts, names.map(name => chapters[name].words[..]))
+  var own = List.filled(files.size, 0)
+  for overlap in overlaps {
+    if names[overlap.other] == files[overlap.text].name { own[overlap.text] = overlap.size }
+  }
+
+  sources = overlaps.filter(overlap => {
+    overlap.size > own[overlap.text] or overlap.size == texts[overlap.text].size
+  })
+
+  Set.of(sources.map(overlap => names[overlap.other]))
+}
+
 // A file that has the words which some versions had before their changes.
 type Kept { name: Text, prose: Prose, versions: List<Text> }
 
@@ -61,6 +83,7 @@ fn follow_kept(kept: [Kept], shifts: Shifts, tracer: Tracer, edit recent: Recent
 
 // Nothing is cut that a kept file still has. `others` are the other chapters, after the save.
 fn move_out_kept(kept: [Kept], others: Map<Text, read Prose>, edit tracer: Tracer) {
+  if kept.is_empty() { return }
   tracer.spare_cuts_in(Set.of(kept.flat_map(file => copy file.versions)))
   var chapters = copy others
   for file in kept { chapters[file.name] = file.prose }
@@ -166,7 +189,7 @@ fn least_losses(
 
 // Returns how many words of each chapter these changes would replace or cut.
 fn losses(chapters: Chapters, changes: [Change], now: Moment) -> Map<Text, Size> {
-  Outcome { cuttings, findings, .. } = trace_changes(chapters, [], [], changes, [], 0, now)
+  Outcome { cuttings, findings, .. } = trace_changes(chapters, [], [], changes, Beside {}, 0, now)
   var lost = Map<Text, Size>.of(changes, change => (change.name, 0))
   for cutting in cuttings { lost[cutting.excerpt.chapter] += cutting.missing }
   for finding in findings {
