@@ -2,6 +2,7 @@ import system { FakeDisk }
 import zone
 import ./desk { Desk, passage, save_of }
 import ./ledger { Tally }
+import ./story
 
 with Fs, Disk, FileInfo, FileControl = FakeDisk.new()
 
@@ -125,4 +126,17 @@ test "a history from the third release opens, and a rewording that it has begun 
   b = "她在茶棚里坐了一夜，听着雨点打在油布上，心里把那封信翻来覆去地想了许多遍，始终猜不透师父的意思。"
   desk.save([("1.md", "{a}\n老人靠着门框打盹。\n{b}")])
   expect desk.today() == Tally { revised: 8, replaced: 8 }
+}
+
+// The fourth release wrote this, just after 1.md was saved as 2.md with one character changed. It
+// had counted the four words of the heading in 3.md.
+const fourth_history: [u8] = embed "samples/fourth.history"
+
+test "a history from the fourth release keeps its figures, and a heading in it is cut once" {
+  io.save("history", fourth_history)
+  found = loaded()
+  var desk = Desk { now: found.counted_at, book: found }
+  expect desk.today() == Tally { fresh: 14, moved_in: 107 }
+  for _ in 0..2 { desk.save([("3.md", "Chapter 12. Night Rain.\n{story.d}")]) }
+  expect desk.today() == Tally { fresh: 14, cut: 4, moved_in: 107 }
 }

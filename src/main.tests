@@ -314,3 +314,25 @@ test "whichever of its files are deleted, one run is left counting, with all tha
     expect figures("count book").starts_with("Fresh     101 ")
   })
 }
+
+test "a chapter is saved under a new name and the old file deleted, with the watcher on or off"
+    with scenarios {
+  with_book(() => {
+    _ = figures("count book --daily 1000")
+    is_watched = each(false, true)
+    _watch = if is_watched { some(start_command("watch book")) } else { none }
+    wait(5s)
+    write_file("book/2-v2.md", second[..second.size - 6] + "雨。" + passage(4, 1000))
+    for note in [1, 0] {
+      wait(5s)
+      printed = figures(if is_watched { "show book" } else { "count book" })
+      expect printed.starts_with(
+        "Fresh     1,000 of 1,000\nRevised   1 in place of 1\nCut       0\n"
+      )
+      expect printed.contains("8 days, from 2 finished installments of 8,000")
+      page = read_file("book/.words-today/today.html") else panic("it was counted")
+      expect page.contains("Reserve <b>8 days</b>") and page.count("left out") == note
+      if note == 1 { remove_file("book/2.md") }
+    }
+  })
+}

@@ -98,3 +98,32 @@ count("revising every chapter, and copying all or most of it", *revision)
 for number in range(CHAPTERS):
     os.remove(f"book/copy of {number}.txt")
 count("deleting the copies", *revision)
+
+# Each chapter is saved under a new name with a word changed, and then the old files are deleted.
+shutil.rmtree("book")
+os.makedirs("book/published")
+for number, paragraphs in enumerate(book):
+    save(number, paragraphs)
+count("a third first look", "Fresh     0 ")
+
+book = [[text.replace("苏晴", "林晚", 1) for text in paragraphs] for paragraphs in book]
+save("0 v2", book[0])
+reserve = "1,500 finished installments of 6,004,000"
+count("one new version", "Fresh     0 ", "Revised   80 in place of 80", reserve)
+
+for number in range(1, CHAPTERS):
+    save(f"{number} v2", book[number])
+count("a new version of every chapter", *revision, reserve)
+
+# The history is begun again, so that they're old backups.
+shutil.rmtree("book/.words-today")
+for number in range(CHAPTERS // 2):
+    os.rename(f"book/{number} v2.txt", f"book/published/{number}.txt")
+count("a first look with half of it published", "750 finished installments of 3,005,000")
+
+os.remove("book/0.txt")
+count("deleting one old version", "Cut       80\n")
+
+for number in range(1, CHAPTERS):
+    os.remove(f"book/{number}.txt")
+count("deleting the rest", "Fresh     0 ", "Cut       120,080\n")
