@@ -28,7 +28,7 @@ pub type Book {
 pub Book is Bytes { is_saved = true }
 
 // One save, with what was made of it. `at` is when it was noticed, and `date` the day it counts
-// for. `versions` has the names of those that the same count found.
+// for. `versions` has the new files that its count took for versions of a chapter.
 pub data Entry {
   at: Moment,
   date: time.Date,

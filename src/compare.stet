@@ -120,7 +120,7 @@ fn Outcome.add_copy(edit self, take file: Writing) {
   @writings.push(file)
 }
 
-// Like `compare`, but takes no file for a copy but those that are kept `beside` a version.
+// Like `compare`, but the only copies are the files that are kept `beside` a version.
 fn trace_changes(
   chapters: Chapters,
   earlier: [Cutting],

@@ -403,6 +403,10 @@ test "and so after files are copied and deleted too, and days pass uncounted" (s
   check_any_edits(seed, has_copies: true)
 }
 
+test "and when chapters are often saved under new names" (seed: u32) {
+  check_any_edits(seed, has_copies: true, has_versions: true)
+}
+
 test "a match that's only in the text around an addition is passed over" {
   check_any_edits(359, has_copies: false)
 }
@@ -411,12 +415,20 @@ test "a word that turns out to have been cut doesn't also come back as a replace
   check_any_edits(9971, has_copies: false)
 }
 
-fn check_any_edits(seed: Int, has_copies: Bool) {
-  var rng = random.new(seed), desk = Desk([]), files = List.filled(3, List<Char>())
+fn check_any_edits(seed: Int, has_copies: Bool, has_versions: Bool = false) {
+  var rng = random.new(seed)
+  var desk = Desk([])
+  var files = List.filled(if has_versions { 6 } else { 3 }, List<Char>())
   var clipboard = List<Char>()
   vocabulary = [2, 6, 500][rng.below(3)]
   for _ in 0..80 {
     number = rng.below(files.size)
+    if has_versions and files[number].is_empty() {
+      source = rng.below(files.size)
+      files[number] = files[source]
+      if rng.chance(0.3) { files[source].clear() }
+    }
+
     edit file = files[number]
     start = rng.below(file.size + 1)
     end = min(start + rng.below(if rng.chance(0.5) { 4 } else { 80 }), file.size)
@@ -428,7 +440,10 @@ fn check_any_edits(seed: Int, has_copies: Bool) {
     file.extend(tail)
     if rng.chance(0.1) { files.swap(0, number) }
     if has_copies and rng.chance(0.1) { files[rng.below(files.size)] = files[number] }
-    if has_copies and rng.chance(0.1) { files[rng.below(files.size)].clear() }
+    if has_copies and rng.chance(if has_versions { 0.3 } else { 0.1 }) {
+      files[rng.below(files.size)].clear()
+    }
+
     if rng.chance(0.3) { continue }
 
     // The book panics if a save's figures, or a correction to earlier ones, don't add up.

@@ -59,26 +59,29 @@ fn follow_kept(kept: [Kept], shifts: Shifts, tracer: Tracer, edit recent: Recent
     var writing = copy_of(file.name, file.prose, file.versions, recent.save, recent.now)
     writing.is_kept = true
     writing.twins = writings.shifted(writings.shifted(writing.twins, shifts), arrivals)
-    var spans = List<Span>()
-    for twin in writing.twins {
-      :cutting(id) = twin.place.holder else continue
-      back = Piece {
-        span: twin.span_there(),
-        place: Place { holder: :unknown, at: twin.span.start },
-      }
-
-      for span in replaced.get(id) else [] {
-        spans.append(writings.within([back], span).map(piece => piece.span_there()))
-      }
-    }
-
-    spans = align.merged(spans)
+    spans = words_held_in(replaced, writing.twins)
     writing.counts = spans.map(span => Count { span, counted: :superseded })
       + writing.excerpt.core.without(spans).map(span => Count { span, counted: :copied })
     files.push(writing)
   }
 
   files
+}
+
+// Returns the words of some pieces that are now at these spans of the cuttings.
+fn words_held_in(cuttings: Map<Size, List<Span>>, pieces: [Piece]) -> List<Span> {
+  var found = List<Span>()
+  for piece in pieces {
+    :cutting(id) = piece.place.holder else continue
+    there = piece.span_there()
+    for span in cuttings.get(id) else [] {
+      if span.overlap(there) == 0 { continue }
+      part = Span { start: max(span.start, there.start), end: min(span.end, there.end) }
+      found.push(part.shifted(piece.span.start - there.start))
+    }
+  }
+
+  align.merged(found)
 }
 
 // Nothing is cut that a kept file still has. `others` are the other chapters, after the save.
