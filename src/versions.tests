@@ -283,12 +283,12 @@ test "a chapter's work is counted the same if it's renamed too, and so is the ne
   for round in 0..10 {
     var author = Author(Int(seed) * 10 + round)
     author.warm_up()
-    before = author.all_words()
+    (before, chapter) = (author.all_words(), words.read(author.text(0)).words)
     var control = author.save_as("3", keeps_old: false) else continue
     expect author.desk.days() == control.days()
 
-    // A count that only moves words has no versions, so the chapter isn't followed to its new name.
-    if author.all_words() == before { continue }
+    // A plain rename makes no version, and nor does a count that only moves words.
+    if words.read(author.text(0)).words == chapter or author.all_words() == before { continue }
     author.work()
     (first, second) = (author.text(0), author.text(1))
     author.desk.save([("3", first), ("2", second)])
