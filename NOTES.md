@@ -1,10 +1,5 @@
 # Notes
 
-## Open questions about the spec
-2. **Is a new version under a new name a revision, if you keep the old file as it was?** Now the old words near its changes stay fresh, unless the original is deleted within the hour. Two hundred small changes to 2,862 characters gave Fresh 1,026, and give 105 when they're made in the old file, or in a copy that's been counted. It could be compared with the chapter that it's most like.
-3. **Is writing in the place of a short line fresh, if that line is pasted elsewhere afterward?** Now up to 30 words of it stay revision, though they're fresh if the paste is saved first. So too in the place of a copy, once the original is cut. The paste could make them fresh, but a move would then be seen to raise the fresh count.
-4. **Should the hour for a move go by the files' times?** Now it runs from count to count. If one half is counted, and the other is saved minutes later but counted the next morning, a passage is cut and restored, and a short line can stay fresh. By the files' times, an earlier day's figures could change however late.
-
 ## Rules that must always hold
 1. Moving my text, or splitting or renaming my chapters, adds nothing to my fresh count, whichever half of a move is saved first, and whatever else is in the same save.
 2. Putting back text that I deleted adds nothing to my fresh count.
@@ -12,6 +7,7 @@
 4. What I really wrote is counted once, however often I copy it and whichever copies I delete, and even if the watcher was off, was killed or lost power.
 5. The reserve never promises a day that my finished, unpublished chapters can't fill. It never counts a chapter that's mostly text which readers have had, or which it has already promised.
 6. The program never changes my manuscript.
+7. Saving my revision under a new name gives the Fresh and Revised that saving it under the old name would.
 
 ## Other rules
 "Words" here includes Chinese characters.
@@ -43,17 +39,26 @@
 - Keeping a copy of a chapter doesn't change what's fresh or revised in either file. But old wording that the copy still has may be moved out, and then the new is a revision in place of nothing. That holds wherever the four words on one side of the change are in the copy too.
 - A file with just the words that a chapter had before this count is its backup, and is counted first. That takes a third of the chapter left in runs of five words, and little pasted in from other chapters. Otherwise it's a rename.
 
+**Versions**
+- A new file is no version if it has just the words of a chapter, before or after the count, or of a file that was once deleted. Nor is it in a count that only moves words.
+- What a version replaces is counted at once, and the kept file is all moved in. What it leaves out is moved out, and is cut when the old file loses it. For an hour, what was replaced isn't cut again. After that it is, as with any backup.
+- Several versions of one chapter can come in one count, and what they share is counted once.
+- Rule 1 outranks rule 7. If another chapter has all of a version, or most of it and more than its own chapter has, the changes that stand there too are moved in.
+- For an hour, deleting either the version or the old file is deleting a copy, so it corrects no earlier paste.
+- Words that were deleted before a version was saved can be reworded in that count. After it, their place is in the old file, if that's kept.
+- If several chapters have most of a deleted file, the least loss holds. The one that has the most is compared amid the manuscript, and each of the others alone.
+
 **Revision**
 - New words in the place of old ones are revision, up to the number replaced at that spot. The rest are fresh, and so is an insertion that replaces nothing. The deletion may be saved up to an hour earlier. Either may take several saves, and the chapter may be renamed in between.
 - A scene that's moved within the hour, in either order, has its unchanged words moved and its changed words revised, wherever in it they are. Changes that are close together are one spot.
-- If its paste is saved first, it needs 20 unchanged words, or they have to be two thirds of the lines that were deleted and over half of what was added there. Until the original is deleted, the words near its changes may show as fresh.
+- If its paste is saved first, it needs 20 unchanged words, or they have to be two thirds of the lines that were deleted and over half of what was added there. Until the original is deleted, the words near its changes may show as fresh, unless the paste is a version.
 - Text that shares no ten words in a row with a cut is still that cut, touched up, if both are under 40 words, and it keeps two thirds of the old words and they're over half of its own. Under ten words, that holds only within one chapter and one save.
 - Where more than 30 words were removed, a third of the shorter text has to be three-word phrases from the other, or it's a cut and fresh writing.
 
 **Saves**
 - Constant autosaves put off a count by a minute at most. The watcher also looks once a minute unprompted.
 - A save counts for the day of its file's time, so writing done while the watcher was off isn't put on today. A time that's yet to come is today. Deletions, renames and files whose time is before the last counted save go with the latest such save, or else with today. So does all of a count that only moves words.
-- A rename or a backup counts for no later day than the next words under its old name.
+- A rename or a backup counts for no later day than the next words under its old name. A chapter that's deleted goes on the day of its version.
 - If the date steps back by one, the later day stays open.
 - A chapter stays as it was last counted while it can't be read, isn't UTF-8, or is open for writing and was written in the last minute. Counting won't begin with such a chapter, which would later look fresh.
 - Symbolic links inside the manuscript aren't followed.
