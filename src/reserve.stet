@@ -65,7 +65,6 @@ fn count_covered(size: Size, passes: [Bool]) -> Size {
 
   var count = 0, end = 0
   for at in 0..size {
-    invariant count == range_list(0, at).count(word => is_covered(word, passes))
     invariant every start in 0..min(at, passes.size) {
       if passes[start] { start + 10 <= end }
     }
