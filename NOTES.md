@@ -1,5 +1,8 @@
 # Notes
 
+## Open questions
+- Should a place that has nothing but copies stop the schedule? By the ticket it's passed, which suits a file that joins several chapters. But if `4.md` is still mostly a copy of `3.md`, or the reserve took a version of it with no number, then chapter 5 follows chapter 3. For now it's passed, and the page says that `4.md` is left out.
+
 ## Rules that must always hold
 1. Moving my text, or splitting or renaming my chapters, adds nothing to my fresh count, whichever half of a move is saved first, and whatever else is in the same save.
 2. Putting back text that I deleted adds nothing to my fresh count.
@@ -8,6 +11,8 @@
 5. The reserve never promises a day that my finished, unpublished chapters can't fill. It never counts a chapter that's mostly text which readers have had, or which it has already promised.
 6. The program never changes my manuscript.
 7. Saving my revision under a new name gives the Fresh and Revised that saving it under the old name would.
+8. The schedule never releases a chapter twice, out of order, or past one that's unfinished or missing.
+9. Every day that the schedule lists is filled by whole finished chapters, so it never lists more days than the reserve has.
 
 ## Other rules
 "Words" here includes Chinese characters.
@@ -54,6 +59,15 @@
 - If its paste is saved first, it needs 20 unchanged words, or they have to be two thirds of the lines that were deleted and over half of what was added there. Until the original is deleted, the words near its changes may show as fresh, unless the paste is a version.
 - Text that shares no ten words in a row with a cut is still that cut, touched up, if both are under 40 words, and it keeps two thirds of the old words and they're over half of its own. Under ten words, that holds only within one chapter and one save.
 - Where more than 30 words were removed, a third of the shorter text has to be three-word phrases from the other, or it's a cut and fresh writing.
+
+**The schedule**
+- A number in a name can be of any length, and its leading zeros are ignored.
+- Chinese numerals take in 两, 廿, 卅, ○, the traditional forms and the formal ones such as 壹, with units up to 万. A last digit is always ones, so 第一百一章 is 101, as in the old novels.
+- "By name" is by the whole name, folders included, in Unicode's order. The page lists the unnumbered chapters that way too.
+- Today is the day that `show` prints, so it's the later day while that stays open.
+- Release days are in small letters with no spaces, and `all` can't be part of a list.
+- A `--from` whose schedule would run past the year 9999 is a wrong option.
+- The schedule prints a control character in a name as �, so that each chapter has one line.
 
 **Saves**
 - Constant autosaves put off a count by a minute at most. The watcher also looks once a minute unprompted.
