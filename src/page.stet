@@ -6,6 +6,7 @@ import ./book { Book }
 import ./ledger { Day, Ledger }
 import ./manuscript { Held }
 import ./plan { Plan }
+import ./reading
 import ./reserve { Chapter, Standing }
 import ./summary
 
@@ -93,8 +94,9 @@ fn accounts(day: Day) -> Html {
 }
 
 fn unpublished(chapters: [Chapter], promise: Plan) -> Html {
+  in_order = reading.numbered(chapters).map(file => file.chapter) + reading.unnumbered(chapters)
   var rows = List<Html>()
-  for chapter in chapters.sorted_by(chapter => chapter.name[..]) {
+  for chapter in in_order {
     note = match chapter.standing {
       :published => continue
       :finished => "finished"

@@ -38,7 +38,7 @@ test "a file's name can't add markup" {
   expect html.count("&lt;script&gt;") == 2 and not html.contains("<script>")
 }
 
-test "the page says why a chapter is left out, and lists the chapters by name" {
+test "the page says why a chapter is left out" {
   text = passage(1, 2000)
   html = page_of(Desk([("3.md", text + "雨"), ("2.md", text + "雨"), ("1.md", text)]))
   expect html.contains("""
@@ -46,4 +46,17 @@ test "the page says why a chapter is left out, and lists the chapters by name" {
     <tr><td>2.md</td><td>2,001</td><td>finished</td></tr>
     <tr><td>3.md</td><td>2,001</td><td>a copy of another chapter</td></tr>
     """)
+}
+
+test "unpublished chapters are in reading order, with the unnumbered last" {
+  in_order = ["drafts/9.md", "10.md", "卷二/第一章.md", "卷十/第一章.md", "a.md", "卷二/序.md"]
+  html = page_of(Desk(in_order.reversed().map(name => (name, "雨"))))
+  expect html.contains(
+    in_order
+      .map(name => {
+        note = if name.starts_with("drafts") { "draft" } else { "1,999 short" }
+        "<tr><td>{name}</td><td>1</td><td>{note}</td></tr>\n"
+      })
+      .join("")
+  )
 }
