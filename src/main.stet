@@ -1,4 +1,4 @@
-// words-today watch|count|show FOLDER
+// words-today watch|count|show|schedule FOLDER
 import cli
 import io
 import system
@@ -8,6 +8,7 @@ import ./counter { Counter, Refusal }
 import ./journal
 import ./plan { Plan, WordCount }
 import ./reserve
+import ./schedule
 import ./summary
 import ./watcher
 
@@ -18,6 +19,8 @@ type Command =
   | watch(folder: cli.File, WatchOptions)
   | count(folder: cli.File, PlanOptions)  // count what has been saved, and print today's figures
   | show(folder: cli.File)                // print today's figures as they were last counted
+  // print what to release each day, and when the chapters run out
+  | schedule(folder: cli.File, ScheduleOptions)
 
 Command is cli.Cli
 
@@ -35,6 +38,12 @@ data WatchOptions {
 }
 
 WatchOptions is cli.Cli
+
+data ScheduleOptions {
+  from: time.Date?,  // the day to start on (otherwise today)
+}
+
+ScheduleOptions is cli.Cli { from as "--from YYYY-MM-DD" }
 
 // An option is remembered until it's given again.
 fn open(top: Path, options: PlanOptions) -> Counter {
@@ -72,6 +81,12 @@ fn run(command: Command) -> u8 {
       standings = reserve.survey(saved.chapters, saved.plan)
       Console.print(summary.text(saved, standings, counter.today(saved)))
     }
+    :schedule(folder, options) => {
+      saved = counter.read_book(folder.path())
+      standings = reserve.survey(saved.chapters, saved.plan)
+      start = options.from else saved.ledger.current_day(counter.today(saved)).date
+      Console.print(summary.schedule_text(schedule.make(standings, saved.plan, start)))
+    }
   }
 
   0
@@ -92,6 +107,9 @@ fn main() -> u8 {
       Refusal(refusal) => explain(refusal)
       journal.Unreadable(_) => ".words-today/history is damaged, or is from a later version. Restore it from a backup, or move it away to start again"
       watcher.FolderGone(_) => "the manuscript's folder was moved or removed"
+      schedule.TooLate(_) => {
+        return cli.report(cli.invalid("words-today", "the schedule would run past the year 9999"))
+      }
       io.Error(failure) => failure.unquoted()
       zone.UnknownZone(unknown) => "{unknown}"
     }

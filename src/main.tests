@@ -1,10 +1,11 @@
 // These tests run the real main on a simulated machine.
 import server/scenarios {
-  CommandResult, check_all_or_nothing, check_concurrent, move_clock, read_file, remove_file,
-  run_command, start_command, wait, write_file,
+  CommandResult, check_all_or_nothing, check_concurrent, move_clock, read_file, read_file_bytes,
+  remove_file, run_command, start_command, wait, write_file,
 }
 import sim
 import ./desk { passage }
+import ./story { a, b, c, d, e }
 
 const first = passage(1, 3000)
 const scene = passage(2, 1500)
@@ -126,7 +127,8 @@ fn failure(message: Str) -> CommandResult {
 test "each failure says what's wrong" with scenarios {
   with_book(() => {
     expect run_command("count nowhere") == failure("nowhere: no such file or folder")
-    expect run_command("show book") == failure("this folder hasn't been counted yet")
+    expect run_command(each("show book", "schedule book"))
+      == failure("this folder hasn't been counted yet")
 
     write_file("book/3.txt", [0xd3, 0xea])
     expect run_command("count book")
@@ -334,5 +336,164 @@ test "a chapter is saved under a new name and the old file deleted, with the wat
       expect page.contains("Reserve <b>8 days</b>") and page.count("left out") == note
       if note == 1 { remove_file("book/2.md") }
     }
+  })
+}
+
+const scrap = "雨还没有停。"
+
+// Runs a test's commands once these files in book/ have been counted.
+fn with_counted(files: [(Str, Str)], commands: fn()) {
+  scenarios.run(main, autostart: false, () => {
+    write_file("book/cover.png", "")
+    for (name, text) in files { write_file("book/{name}", text) }
+    _ = figures("count book --daily 70 --installment 30")
+    commands()
+  })
+}
+
+// Returns the schedule without its last line break. 2027-02-01 is a Monday.
+fn scheduled(options: Str = "--from 2027-02-01") -> Text {
+  result = run_command("schedule book {options}")
+  expect result.exit_code == 0 and result.stderr == ""
+  result.stdout.strip_suffix("\n") else panic("its last line wasn't ended")
+}
+
+fn scheduled_after(count_options: Str) -> Text {
+  _ = figures("count book {count_options}")
+  scheduled()
+}
+
+const four_ready: List<(Str, Str)> = [
+  ("published/8.md", e),
+  ("9.md", a),
+  ("10.md", b),
+  ("11.md", c),
+  ("12.md", d),
+]
+
+const four_scheduled = """
+  2027-02-01  41  9.md
+  2027-02-01  44  10.md
+  2027-02-02  36  11.md
+  2027-02-02  34  12.md
+  Runs out  2027-02-03, 70 short, waiting for chapter 13
+  """
+
+test "each day takes whole chapters, and its excess isn't carried over" with scenarios {
+  with_counted(four_ready, () => {
+    expect scheduled() == four_scheduled
+    expect figures("count book --daily 50").contains("Reserve   3 days")
+    expect scheduled() == four_scheduled.replace("70 short", "50 short")
+  })
+}
+
+test "volumes and chapters can be numbered in Chinese" with scenarios {
+  files: List<(Str, Str)> = [
+    ("卷一/第九十九章.txt", a),
+    ("卷一/第一百章 三更.txt", b),
+    ("卷一/第一〇一章.txt", c),
+    ("卷二/第１章.txt", d),
+    ("卷二/第二章.txt", e),
+  ]
+  with_counted(files, () => {
+    expect scheduled() == """
+      2027-02-01  41  卷一/第九十九章.txt
+      2027-02-01  44  卷一/第一百章 三更.txt
+      2027-02-02  36  卷一/第一〇一章.txt
+      2027-02-02  34  卷二/第１章.txt
+      Runs out  2027-02-03, 34 short, waiting for chapter 3
+      """
+  })
+}
+
+test "the schedule waits for a draft, a missing chapter or a short one" with scenarios {
+  with_counted([("1.md", a), ("2.md", b), ("3.md", c), ("drafts/4.md", d), ("5.md", e)], () => {
+    first_day = "2027-02-01  41  1.md\n2027-02-01  44  2.md\n"
+    waiting = first_day + "Runs out  2027-02-02, 34 short, waiting for"
+    expect figures("show book").contains("Reserve   2 days")
+    expect scheduled() == "{waiting} drafts/4.md"
+    remove_file("book/drafts/4.md")
+    expect scheduled_after("") == "{waiting} chapter 4"
+    write_file("book/4.md", scrap)
+    expect scheduled_after("") == "{waiting} 4.md"
+    write_file("book/4.md", d)
+    expect scheduled_after("") == first_day + """
+      2027-02-02  36  3.md
+      2027-02-02  34  4.md
+      Runs out  2027-02-03, 34 short, waiting for chapter 6
+      """
+  })
+}
+
+test "published chapters, copies and old drafts are passed" with scenarios {
+  files: List<(Str, Str)> = [
+    ("published/1.md", a),
+    ("published/7.md", b),
+    ("7.md", b),
+    ("drafts/7-old.md", scrap),
+    ("8.md", c),
+    ("8-v2.md", c + d),
+    ("10.md", e),
+  ]
+  with_counted(files, () => {
+    expect scheduled() == """
+      2027-02-01  70  8-v2.md
+      Runs out  2027-02-02, 70 short, waiting for chapter 9
+      """
+  })
+}
+
+test "a chapter's parts go in order, and a finished file with no number is named" with scenarios {
+  with_counted(
+    [("1.md", a), ("1-2.md", b), ("1-10.md", c), ("序章.md", e), ("想法.md", scrap)],
+    () => {
+      expect scheduled_after("--daily 30") == """
+        2027-02-01  41  1.md
+        2027-02-02  44  1-2.md
+        2027-02-03  36  1-10.md
+        No number 序章.md
+        Runs out  2027-02-04, 30 short, waiting for chapter 2
+        """
+    },
+  )
+}
+
+test "an empty folder runs out at once" with scenarios {
+  with_counted([], () => {
+    expect scheduled() == "Runs out  2027-02-01, 70 short, waiting for chapter 1"
+  })
+}
+
+test "lengths have commas, a chapter number has none, and a name stays on its line" with scenarios {
+  with_counted([("1000\n.md", first), ("序\n.md", second)], () => {
+    expect scheduled_after("--daily 2000") == """
+      2027-02-01  3,000  1000�.md
+      No number 序�.md
+      Runs out  2027-02-02, 2,000 short, waiting for chapter 1001
+      """
+  })
+}
+
+test "a bad date is a wrong option, and so is one that the calendar ends too soon after"
+    with scenarios {
+  with_counted(four_ready, () => {
+    result = run_command("schedule book --from={each("2027-02-30", "2027-2-1", "", "9999-12-30")}")
+    expect result.exit_code == 2 and result.stdout == ""
+    expect scheduled("--from 9999-12-29").contains("Runs out  9999-12-31,")
+  })
+}
+
+test "the schedule goes by the last count, changes nothing, and works while the watcher runs"
+    with scenarios {
+  with_counted(four_ready, () => {
+    kept = ["history", "today.html"].map(name => read_file_bytes("book/.words-today/{name}"))
+    remove_file("book/12.md")
+    expect scheduled() == four_scheduled
+    expect kept
+      == ["history", "today.html"].map(name => read_file_bytes("book/.words-today/{name}"))
+
+    _watch = start_command("watch book")
+    wait(5s)
+    expect scheduled().ends_with("2027-02-02, 34 short, waiting for chapter 12")
   })
 }

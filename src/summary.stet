@@ -1,8 +1,10 @@
-// A day's figures as plain text.
+// A day's figures and the schedule, as plain text.
+import printf
 import time
 import ./book { Book }
 import ./ledger { Day }
 import ./reserve { Chapter, Reserve }
+import ./schedule { Schedule }
 
 pub fn signed(n: Int) -> Text {
   if n > 0 { "+{n.with_commas()}" } else { n.with_commas() }
@@ -42,4 +44,28 @@ pub fn text(current: Book, chapters: [Chapter], date: time.Date) -> Text {
     Length    {balance(day)}
     Reserve   {days_left(stock)}, from {installments(stock)} of {stock.length.with_commas()} in all
     """
+}
+
+// A name can have a line break in it.
+fn on_one_line(name: Str) -> Text { printf.replace_control_chars(name) }
+
+pub fn runs_out(coming: Schedule) -> Text {
+  awaited = match coming.awaited {
+    :chapter(number) => "chapter {number}"
+    :file(name) => on_one_line(name)
+  }
+
+  "Runs out  {coming.runs_out}, {coming.short.with_commas()} short, waiting for {awaited}"
+}
+
+pub fn schedule_text(coming: Schedule) -> Text {
+  var lines = ""
+  for release in coming.releases {
+    for chapter in release.chapters {
+      lines.add("{release.date}  {chapter.length.with_commas()}  {on_one_line(chapter.name)}\n")
+    }
+  }
+
+  for chapter in coming.unnumbered { lines.add("No number {on_one_line(chapter.name)}\n") }
+  lines + runs_out(coming)
 }
