@@ -140,3 +140,12 @@ test "a history from the fourth release keeps its figures, and a heading in it i
   for _ in 0..2 { desk.save([("3.md", "Chapter 12. Night Rain.\n{story.d}")]) }
   expect desk.today() == Tally { fresh: 14, cut: 4, moved_in: 107 }
 }
+
+// The fifth release wrote this, as a copy of the book and a change of plan.
+const fifth_history: [u8] = embed "samples/fifth.history"
+
+test "a history from the fifth release keeps its plan, and releases on every day" {
+  io.save("history", fifth_history)
+  expect loaded().plan == Plan { daily: 70, installment: 30 }
+  expect loaded().plan.release_days.days.size == 7 and loaded().ledger.length == 85
+}

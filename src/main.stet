@@ -6,7 +6,7 @@ import time
 import zone
 import ./counter { Counter, Refusal }
 import ./journal
-import ./plan { Plan, WordCount }
+import ./plan { Plan, ReleaseDays, WordCount }
 import ./reserve
 import ./schedule
 import ./summary
@@ -28,9 +28,12 @@ data PlanOptions {
   daily: WordCount?,            // what you owe readers each day (at first 4000)
   installment: WordCount?,      // the length of the shortest finished chapter (at first 2000)
   day_starts: time.TimeOfDay?,  // when your day begins (at first 00:00)
+  release_days: ReleaseDays?,   // the days that you release on, as in mon,wed,fri (at first all)
 }
 
-PlanOptions is cli.Cli { day_starts as "--day-starts HH:MM" }
+PlanOptions is cli.Cli {
+  day_starts as "--day-starts HH:MM", release_days as "--release-days DAYS"
+}
 
 data WatchOptions {
   settle: Duration = 2s,  // how long the chapters have to be left alone before a save counts
@@ -53,6 +56,7 @@ fn open(top: Path, options: PlanOptions) -> Counter {
     daily: options.daily else before.daily,
     installment: options.installment else before.installment,
     day_starts: options.day_starts else before.day_starts,
+    release_days: options.release_days else before.release_days,
   })
 
   opened

@@ -497,3 +497,35 @@ test "the schedule goes by the last count, changes nothing, and works while the 
     expect scheduled().ends_with("2027-02-02, 34 short, waiting for chapter 12")
   })
 }
+
+test "release days are remembered, and nothing is owed on the others" with scenarios {
+  with_counted(four_ready, () => {
+    expected = """
+      2027-02-04  41  9.md
+      2027-02-04  44  10.md
+      2027-02-08  36  11.md
+      2027-02-08  34  12.md
+      Runs out  2027-02-11, 70 short, waiting for chapter 13
+      """
+    if each(false, true) {
+      _ = figures("count book --release-days thu,mon")
+    } else {
+      _watch = start_command("watch book --release-days thu,mon")
+      wait(5s)
+      scenarios.kill()
+    }
+
+    expect figures("count book").contains("Reserve   2 days")
+    expect scheduled("--from 2027-02-02") == expected
+    expect run_command("schedule book --from 9999-12-31").exit_code == 2  // It's a Friday.
+
+    for command in ["count", "watch"] {
+      for days in ["mon,funday", ""] {
+        expect run_command("{command} book --daily 1 --release-days={days}").exit_code == 2
+      }
+    }
+
+    expect scheduled("--from 2027-02-02") == expected
+    expect scheduled_after("--release-days all") == four_scheduled
+  })
+}

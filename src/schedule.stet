@@ -22,12 +22,14 @@ pub data TooLate {}
 
 pub fn make(chapters: [Chapter], promise: Plan, start: time.Date) -> Schedule {
   ready = lineup.lineup_of(reading.numbered(chapters))
-  var releases = List<Release>(), date = start, first = 0, length = 0
+  var releases = List<Release>(), first = 0, length = 0
+  var date = promise.release_days.first_from(start) else fail TooLate {}
   for at, chapter in ready.chapters {
     length += chapter.length
     if length < promise.daily { continue }
     releases.push(Release { date, chapters: ready.chapters[first..at + 1] })
-    date = date.plus_days(1) else fail TooLate {}
+    next = date.plus_days(1) else fail TooLate {}
+    date = promise.release_days.first_from(next) else fail TooLate {}
     (first, length) = (at + 1, 0)
   }
 
