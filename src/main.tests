@@ -4,6 +4,7 @@ import server/scenarios {
   remove_file, run_command, start_command, wait, write_file,
 }
 import sim
+import time
 import ./desk { passage }
 import ./story { a, b, c, d, e }
 
@@ -27,8 +28,14 @@ fn figures(arguments: Str) -> Text {
   copy (result.stdout.cut('\n').1 else panic("it printed no date"))
 }
 
+// Sets the machine's clock, which is in UTC.
+fn set_clock(to: Str) {
+  move_clock((time.parse(to) else panic("it's a valid time")) - Clock.now())
+}
+
 test "a day of writing, moving and publishing" with scenarios {
   with_book(() => {
+    set_clock("2027-01-09T12:00:00Z")
     expect figures("count book").contains("Length    7,000 + 0 added - 0 removed = 7,000")
     write_file("book/1.md", first)
     expect figures("count book").contains("Cut       1,500")
@@ -44,6 +51,7 @@ test "a day of writing, moving and publishing" with scenarios {
       Moved     1,500 in, 1,500 out
       Length    7,000 + 2,700 added - 1,500 removed = 8,200
       Reserve   1 day, from 1 finished installment of 5,200 in all
+      Runs out  2027-01-10, 4,000 short, waiting for chapter 3
 
       """
     expect figures("count book") == expected and figures("show book") == expected
@@ -527,5 +535,42 @@ test "release days are remembered, and nothing is owed on the others" with scena
 
     expect scheduled("--from 2027-02-02") == expected
     expect scheduled_after("--release-days all") == four_scheduled
+  })
+}
+
+// Expects `schedule`, `show` and the page to agree on when the four chapters run out.
+fn expect_to_run_out(date: Str) {
+  line = "Runs out  {date}, 50 short, waiting for chapter 13"
+  expect scheduled("").ends_with(line) and figures("show book").ends_with("\n{line}\n")
+  expect read_file("book/.words-today/today.html")?.contains(line) == true
+}
+
+test "a count ends with when the chapters run out, from today" with scenarios {
+  with_counted(four_ready, () => {
+    set_clock("2027-01-09T12:00:00Z")
+    expect figures("count book --daily 50")
+      .ends_with("in all\nRuns out  2027-01-11, 50 short, waiting for chapter 13\n")
+    expect_to_run_out("2027-01-11")
+  })
+}
+
+test "the schedule moves on when the writer's day does" with scenarios {
+  with_counted(four_ready, () => {
+    set_clock("2027-01-10T03:50:00Z")
+    _watch = start_command("watch book --daily 50 --day-starts 04:00")
+    wait(9m)
+    expect_to_run_out("2027-01-11")
+    wait(3m)
+    expect_to_run_out("2027-01-12")
+  })
+}
+
+test "the schedule starts on the later day while that stays open" with scenarios {
+  with_counted(four_ready, () => {
+    set_clock("2027-01-10T01:00:00Z")
+    write_file("book/想法.md", scrap)
+    _ = figures("count book --daily 50")
+    expect run_command("count book --day-starts 04:00").stdout.starts_with("2027-01-10\n")
+    expect_to_run_out("2027-01-12")
   })
 }

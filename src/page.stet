@@ -8,6 +8,7 @@ import ./manuscript { Held }
 import ./plan { Plan }
 import ./reading
 import ./reserve { Chapter, Standing }
+import ./schedule { Schedule }
 import ./summary
 
 const style: Html = embed "style.html"
@@ -21,6 +22,7 @@ pub fn render(
   now: Moment,
 ) -> Html {
   day = current.ledger.current_day(current.plan.date_of(now, local))
+  coming = schedule.make(chapters, current.plan, day.date)
   var warnings = List<Html>()
   for file in held {
     warnings.push("<p class='held'>Not counted yet: {file.text()}.</p>")
@@ -40,7 +42,9 @@ pub fn render(
     </header>
     {warnings}
     {headline(day, chapters, current.plan)}
+    <p class="runs-out">{summary.runs_out(coming)}</p>
     {accounts(day)}
+    {releases(coming)}
     {unpublished(chapters, current.plan)}
     {recent_days(current.ledger, day.date, current.plan)}
     </html>
@@ -91,6 +95,26 @@ fn accounts(day: Day) -> Html {
     </table>
     <p>Length: {summary.balance(day)}</p>
     """
+}
+
+fn releases(coming: Schedule) -> Html {
+  var rows = List<Html>()
+  for release in coming.releases {
+    for chapter in release.chapters {
+      rows.push(release_row("<time>{release.date}</time>", chapter))
+    }
+  }
+
+  for chapter in coming.unnumbered { rows.push(release_row("No number", chapter)) }
+  if rows.is_empty() { return "<h2>Schedule</h2><p>No day can be filled yet.</p>" }
+  """
+    <h2>Schedule</h2>
+    <table><tr><th>Day</th><th>Length</th><th>File</th></tr>{rows}</table>
+    """
+}
+
+fn release_row(day: Html, chapter: Chapter) -> Html {
+  "<tr><td>{day}</td>{cells([chapter.length])}<td>{chapter.name}</td></tr>\n"
 }
 
 fn unpublished(chapters: [Chapter], promise: Plan) -> Html {

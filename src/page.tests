@@ -60,3 +60,22 @@ test "unpublished chapters are in reading order, with the unnumbered last" {
       .join("")
   )
 }
+
+test "the page says near the top when the chapters run out, and has the schedule" {
+  html = page_of(Desk([
+    ("9.md", passage(1, 3141)),
+    ("10<b>.md", passage(2, 3277)),
+    ("11.md", passage(3, 3284)),
+    ("drafts/12<b>.md", "雨"),
+    ("序章.md", passage(4, 2000)),
+  ]))
+  top = html.cut_text("<h2>").0
+  expect top.contains("Runs out  2027-01-16, 716 short, waiting for drafts/12&lt;b&gt;.md")
+  expect html.contains("""
+    <th>File</th></tr><tr><td><time>2027-01-15</time></td><td>3,141</td><td>9.md</td></tr>
+    <tr><td><time>2027-01-15</time></td><td>3,277</td><td>10&lt;b&gt;.md</td></tr>
+    <tr><td>No number</td><td>2,000</td><td>序章.md</td></tr>
+    </table>
+    """)
+  expect page_of(Desk([])).contains("No day can be filled yet.")
+}

@@ -26,6 +26,7 @@
   .fresh { color: var(--fresh); }
   .revised { color: var(--revised); }
   .cut { color: var(--cut); }
+  .runs-out { margin-top: 1.5rem; font-size: 1.15rem; }
   .held { padding: 0.5rem 1rem; border-left: 3px solid var(--cut); }
   progress { display: block; width: 100%; min-width: 5rem; accent-color: var(--fresh); }
   .scrolls { overflow-x: auto; }

@@ -43,6 +43,7 @@ pub fn text(current: Book, chapters: [Chapter], date: time.Date) -> Text {
     Moved     {tally.moved_in.with_commas()} in, {tally.moved_out.with_commas()} out
     Length    {balance(day)}
     Reserve   {days_left(stock)}, from {installments(stock)} of {stock.length.with_commas()} in all
+    {runs_out(schedule.make(chapters, current.plan, day.date))}
     """
 }
 
