@@ -34,8 +34,12 @@ def save(name, paragraphs):
 
 
 def count(step, *lines):
+    run(["count", "book"], step, *lines)
+
+
+def run(arguments, step, *lines):
     start = time.monotonic()
-    printed = subprocess.check_output([os.environ["PROGRAM"], "count", "book"], text=True)
+    printed = subprocess.check_output([os.environ["PROGRAM"], *arguments], text=True)
     print(f"{step}: {time.monotonic() - start:.1f} s")
     for line in lines:
         assert line in printed, f"{step}: expected {line!r} in\n{printed}"
@@ -46,6 +50,12 @@ book = [chapter() for _ in range(CHAPTERS)]
 for number, paragraphs in enumerate(book):
     save(number, paragraphs)
 count("the first look", "Fresh     0 ", "= 6,000,000", "1,500 finished")
+run(
+    ["schedule", "book", "--from", "2027-02-01"],
+    "its schedule",
+    "2027-02-10  4,000  9.txt\n2027-02-11  4,000  10.txt\n",
+    "2031-03-11  4,000  1499.txt\nRuns out  2031-03-12, 4,000 short, waiting for chapter 1500\n",
+)
 
 book[-1] += book[3][10:20] + chapter()
 del book[3][10:20]

@@ -1,0 +1,108 @@
+// A slow model of the schedule. It's told each file's numbers, and doesn't read them from its name.
+import random
+import ./plan { ReleaseDays }
+import ./reserve { Standing }
+import ./summary
+
+data File { volume: List<Int>, own: List<Int>, chapter: Chapter }
+
+const in_chinese: List<Str> = ["八", "九", "十", "十一", "一二", "十三"]
+const in_full_width: List<Str> = ["８", "９", "１０", "１１", "１２", "１３"]
+
+// The numbers are from 8 to 13, so that their order as text is wrong.
+fn draw_numbers(edit rng: random.Rng, count: Int, choices: Int) -> (List<Int>, List<Text>) {
+  var values = List<Int>(), names = List<Text>()
+  for _ in 0..count {
+    at = rng.below(choices)
+    styles: List<Text> = [
+      "{at + 8}-",
+      "0{at + 8} ",
+      "第{in_chinese[at]}章",
+      "卷{in_chinese[at]}",
+      "v{in_full_width[at]}.",
+    ]
+    values.push(at + 8)
+    names.push(styles[rng.below(styles.size)])
+  }
+
+  (values, names)
+}
+
+fn draw_file(edit rng: random.Rng, at: Int) -> File {
+  (volume, folders) = draw_numbers(edit rng, [0, 0, 0, 1, 1, 2][rng.below(6)], 3)
+  (own, parts) = draw_numbers(edit rng, [0, 1, 1, 1, 1, 2, 2, 3][rng.below(8)], 6)
+  name = "{folders.map(folder => "{folder}/").join("")}{parts.join("")}{Char(u8(97 + at))}.md"
+  standing = if rng.below(2) == 0 { Standing.finished } else { Standing.all[rng.below(6)] }
+  File { volume, own, chapter: Chapter { name, length: 1 + rng.below(6), standing } }
+}
+
+// Returns what goes out, and what's awaited.
+fn model_lineup(files: [File]) -> (List<Chapter>, Text) {
+  in_order = files
+    .filter(file => not file.own.is_empty())
+    .sorted_by(file => (file.volume, file.own, file.chapter.name))
+  var out = List<Chapter>(), passed = List<(List<Int>, Int)>()
+  for place, group in in_order.group_by(file => (file.volume, file.own[0])) {
+    here = group.map(file => file.chapter)
+    is_published = here.any(chapter => chapter.standing == :published)
+    finished = here.filter(chapter => chapter.standing == :finished)
+    previous = passed.last_where(other => other.0 == place.0)
+    if not is_published and previous is some((_, number)) and place.1 > number + 1 { break }
+    if not is_published and finished.is_empty() {
+      unfinished = here.first_where(chapter => chapter.standing is :draft | :too_short)
+      if unfinished is some(chapter) { return (out, chapter.name) }
+    }
+
+    out.extend(finished)
+    passed.push(place)
+  }
+
+  (out, "chapter {(passed.last()?.1 else 0) + 1}")
+}
+
+const day_names: List<Str> = ["mon", "tue", "wed", "thu", "fri", "sat", "sun"]
+
+// Returns the date this many days after Monday, 2027-12-27.
+fn date_at(offset: Int) -> time.Date {
+  time.Date.of(2027, 12, 27)?.plus_days(offset) else panic("it's in the calendar")
+}
+
+fn model_text(files: [File], daily: Int, days: [Str], start: Int) -> Text {
+  (out, awaited) = model_lineup(files)
+  var left = copy out, lines = List<Text>(), offset = start
+  loop {
+    if days.has(day_names[offset % 7]) {
+      if left.sum(chapter => chapter.length) < daily { break }
+      var length = 0
+      while length < daily {
+        chapter = left.remove(0)
+        length += chapter.length
+        lines.push("{date_at(offset)}  {chapter.length}  {chapter.name}")
+      }
+    }
+
+    offset += 1
+  }
+
+  for file in files.sorted_by(file => file.chapter.name) {
+    if file.own.is_empty() and file.chapter.standing == :finished {
+      lines.push("No number {file.chapter.name}")
+    }
+  }
+
+  short = daily - left.sum(chapter => chapter.length)
+  lines.push("Runs out  {date_at(offset)}, {short} short, waiting for {awaited}")
+  lines.join("\n")
+}
+
+test "the printed schedule is the model's" (seed: u32) {
+  var rng = random.new(seed)
+  for _ in 0..50 {
+    files = List.filled_by(rng.below(27), at => draw_file(edit rng, at))
+    days = List.filled_by(1 + rng.below(9), _ => day_names[rng.below(7)])
+    release_days = ReleaseDays.read(days.join(",")) else panic("they're days")
+    (daily, start) = (1 + rng.below(10), rng.below(70))
+    coming = make(files.map(file => file.chapter), Plan { daily, release_days }, date_at(start))
+    expect summary.schedule_text(coming) == model_text(files, daily, days, start)
+  }
+}
