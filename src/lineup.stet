@@ -1,28 +1,88 @@
 // The chapters that can go out, up to the first that's unfinished or missing.
 import ./numbers { Number }
 import ./reading { Numbered, Place }
-import ./reserve { Chapter }
+import ./reserve { Chapter, Standing, reserved_length }
 
 // What has to be written before any more can go out.
 pub type Awaited = chapter(Number) | file(Text)
 
 pub data Lineup { chapters: List<Chapter>, awaited: Awaited }
 
+spec fn has(files: [Numbered], place: Place, standing: Standing) -> Bool {
+  any file in files { file.place == place and file.chapter.standing == standing }
+}
+
+// Whether a chapter is missing just before this file.
+pub spec fn follows_gap(files: [Numbered], at: Int) -> Bool {
+  0 < at < files.size
+    and not has(files, files[at].place, :published)
+    and files[at - 1].place.volume == files[at].place.volume
+    and files[at].place.chapter.value() > files[at - 1].place.chapter.value() + 1
+}
+
+// Whether readers have to wait for this file.
+pub spec fn is_unfinished(files: [Numbered], file: Numbered) -> Bool {
+  file.chapter.standing is :draft | :too_short
+    and not has(files, file.place, :published)
+    and not has(files, file.place, :finished)
+}
+
+// Returns how many files come before the first that stops the schedule.
+pub spec fn passed_size(files: [Numbered]) -> Int {
+  claim 0 <= result <= files.size
+  claim every at in 0..result {
+    not follows_gap(files, at) and not is_unfinished(files, files[at])
+  }
+
+  claim result == files.size or follows_gap(files, result) or is_unfinished(files, files[result])
+
+  for at, file in files {
+    if follows_gap(files, at) or is_unfinished(files, file) { return at }
+  }
+
+  files.size
+}
+
+pub spec fn finished_in(files: [Numbered]) -> [Chapter] {
+  files.map(file => file.chapter).filter(chapter => chapter.standing == :finished)
+}
+
 // Whether there's a chapter number between two places. A volume may begin at any number.
 fn has_gap(previous: Place, place: Place) -> Bool {
-  previous.volume == place.volume and place.chapter > previous.chapter.next()
+  previous.volume == place.volume and place.chapter.is_over(previous.chapter.next())
 }
 
 // The files have to be in reading order.
 pub fn lineup_of(files: [Numbered]) -> Lineup {
+  spec stop = passed_size(files)
+  claim result.chapters == finished_in(files[..stop])
+  claim if stop < files.size and not follows_gap(files, stop) {
+    result.awaited is :file(name) and name == files[stop].chapter.name
+  } else {
+    result.awaited is :chapter(number)
+      and number.value() == if stop == 0 { 1 } else { files[stop - 1].place.chapter.value() + 1 }
+  }
+
+  claim result.chapters.sum(chapter => chapter.length)
+    <= files.sum(file => reserved_length(file.chapter))
+
   var published = Set<Place>(), finished = Set<Place>()
-  for file in files {
+  for at, file in files {
+    invariant every place: Place {
+      published.has(place) == has(files[..at], place, :published)
+        and finished.has(place) == has(files[..at], place, :finished)
+    }
+
     if file.chapter.standing == :published { published.add(file.place) }
     if file.chapter.standing == :finished { finished.add(file.place) }
   }
 
   var chapters = List<Chapter>()
   for at, file in files {
+    invariant at <= stop and chapters == finished_in(files[..at])
+    invariant chapters.sum(chapter => chapter.length)
+      <= files[..at].sum(done => reserved_length(done.chapter))
+
     if not published.has(file.place) {
       if at > 0 and has_gap(files[at - 1].place, file.place) {
         return Lineup { chapters, awaited: chapter_after(files[..at]) }
@@ -41,4 +101,22 @@ pub fn lineup_of(files: [Numbered]) -> Lineup {
 
 fn chapter_after(passed: [Numbered]) -> Awaited {
   :chapter(passed.last()?.place.chapter.next() else Number(1))
+}
+
+// However the files are named, readers don't get one while its place or an earlier one waits.
+pub proof fn nothing_overtakes(chapters: [Chapter], out: Int, waiting: Int) {
+  spec files = reading.numbered(chapters)
+
+  require 0 <= out < passed_size(files), files[out].chapter.standing == :finished
+  require 0 <= waiting < files.size, is_unfinished(files, files[waiting])
+
+  claim files[out].place < files[waiting].place
+}
+
+pub proof fn none_is_repeated(files: [Numbered], stop: Int, name: Text) {
+  require 0 <= stop <= files.size
+  claim finished_in(files[..stop]).count(chapter => chapter.name == name)
+    <= files[..stop].count(file => file.chapter.name == name)
+
+  if stop > 0 { none_is_repeated(files, stop - 1, name) }
 }

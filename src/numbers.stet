@@ -10,16 +10,37 @@ pub Number is Shown {
   fn text(self) -> Text { @digits }
 }
 
-pub fn Number.new(n: u64) -> Number { number_of(Nat.from_u64(n)) }
+pub spec fn Number.value(self) -> Int { value_of_digits(@digits, 10) }
 
-fn number_of(value: Nat) -> Number {
-  digits = value.decimal()
+pub fn Number.new(n: u64) -> Number {
+  claim result.value() == n
+
+  number_of(Nat.from_u64(n))
+}
+
+fn number_of(n: Nat) -> Number {
+  claim result.value() == n.value()
+
+  digits = n.decimal()
   Number { size: digits.size, digits }
 }
 
+fn Number.to_nat(self) -> Nat {
+  claim result.value() == @value()
+
+  Nat.parse_decimal(@digits, @size) else panic("a number is all digits")
+}
+
 pub fn Number.next(self) -> Number {
-  value = Nat.parse_decimal(@digits, @size) else panic("a number is all digits")
-  number_of(value.add(Nat.from_u64(1)))
+  claim result.value() == @value() + 1
+
+  number_of(@to_nat().add(Nat.from_u64(1)))
+}
+
+pub fn Number.is_over(self, other: Number) -> Bool {
+  claim result == (@value() > other.value())
+
+  @to_nat().compare(other.to_nat()) > 0
 }
 
 type Numeral = digit(u64) | unit(u64) | myriad

@@ -1,6 +1,8 @@
 // The order in which readers get the chapters, which goes by the numbers in their names.
+part reading_proofs
+
 import ./numbers { Number }
-import ./reserve { Chapter }
+import ./reserve { Chapter, reserved_length }
 
 // `volume` has the numbers in a file's folders, and `chapter` is the first in its own name.
 pub data Place { volume: List<Number>, chapter: Number }
@@ -10,6 +12,8 @@ pub Place is Ordered
 pub data Numbered { place: Place, later_numbers: List<Number>, chapter: Chapter }
 
 fn numbered_of(chapter: Chapter) -> Numbered? {
+  claim if result is some(file) { file.chapter == chapter }
+
   (folders, own_name) = match chapter.name.cut_last('/') {
     (before, some(after)) => (before, after)
     (whole, none) => ("", whole)
@@ -20,11 +24,42 @@ fn numbered_of(chapter: Chapter) -> Numbered? {
   Numbered { place, later_numbers: own[1..], chapter }
 }
 
+pub spec fn comes_before(a: Numbered, b: Numbered) -> Bool {
+  (a.place, a.later_numbers, a.chapter.name) < (b.place, b.later_numbers, b.chapter.name)
+}
+
 // Returns the files that have a chapter number, in reading order.
 pub fn numbered(chapters: [Chapter]) -> List<Numbered> {
-  chapters
-    .filter_map(chapter => numbered_of(chapter))
-    .sorted_by(file => (file.place, file.later_numbers[..], file.chapter.name[..]))
+  claim is_permutation(result, chapters.filter_map(chapter => numbered_of(chapter)))
+  claim every at, file in result {
+    every earlier in result[..at] { not comes_before(file, earlier) }
+  }
+
+  // Nothing is there more often than in the manuscript.
+  claim every name: Text {
+    result.count(file => file.chapter.name == name) <= chapters.count(other => other.name == name)
+  }
+
+  claim result.sum(file => reserved_length(file.chapter))
+    <= chapters.sum(chapter => reserved_length(chapter))
+
+  var found = List<Numbered>()
+  for at, chapter in chapters {
+    invariant found == chapters[..at].filter_map(done => numbered_of(done))
+    invariant every name: Text {
+      found.count(file => file.chapter.name == name)
+        <= chapters[..at].count(other => other.name == name)
+    }
+
+    invariant found.sum(file => reserved_length(file.chapter))
+      <= chapters[..at].sum(done => reserved_length(done))
+
+    if numbered_of(chapter) is some(file) { found.push(file) }
+  }
+
+  proof can_be_sorted(found)
+  found.sort_by(file => (file.place, file.later_numbers, file.chapter.name))
+  found
 }
 
 // Returns the others, by name.

@@ -164,6 +164,11 @@ pub fn survey(chapters: Chapters, plan: Plan) -> List<Chapter> {
   found
 }
 
+// What a chapter adds to the reserve's length.
+pub spec fn reserved_length(chapter: Chapter) -> Int {
+  if chapter.standing == :finished { chapter.length } else { 0 }
+}
+
 // `installments` is the number of finished chapters, and `length` their total.
 pub data Reserve { installments: Size, length: Size, days: Size }
 

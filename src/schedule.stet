@@ -3,7 +3,7 @@ import time
 import ./lineup { Awaited }
 import ./plan { Plan }
 import ./reading
-import ./reserve { Chapter }
+import ./reserve { Chapter, reserved_length }
 
 pub data Release { date: time.Date, chapters: List<Chapter> }
 
@@ -20,11 +20,54 @@ pub data Schedule {
 // The schedule would run past the year 9999.
 pub data TooLate {}
 
+spec fn length_of(chapters: [Chapter]) -> Int { chapters.sum(chapter => chapter.length) }
+
+spec fn released(releases: [Release]) -> [Chapter] {
+  releases.flat_map(release => release.chapters)
+}
+
+// Whether these chapters reach what's owed, and wouldn't without the last.
+spec fn just_fill(chapters: [Chapter], daily: Int) -> Bool {
+  chapters.size > 0 and length_of(chapters[..chapters.size - 1]) < daily <= length_of(chapters)
+}
+
 pub fn make(chapters: [Chapter], promise: Plan, start: time.Date) -> Schedule {
+  spec files = reading.numbered(chapters)
+  spec can_go = lineup.finished_in(files[..lineup.passed_size(files)])
+
+  // The days take the chapters that can go out in order, and skip none.
+  claim if succeeds { released(result.releases).is_prefix_of(can_go) }
+  claim if succeeds {
+    every release in result.releases { just_fill(release.chapters, promise.daily) }
+  }
+
+  // What's left over can't fill another day.
+  claim if succeeds {
+    0 < result.short == promise.daily - (length_of(can_go) - length_of(released(result.releases)))
+  }
+
+  // Readers never get a chapter twice.
+  claim if succeeds {
+    every name: Text {
+      released(result.releases).count(chapter => chapter.name == name)
+        <= chapters.count(chapter => chapter.name == name)
+    }
+  }
+
+  // Nor are they promised more days than the reserve has, which is as many as this length fills.
+  claim if succeeds {
+    result.releases.size * promise.daily <= chapters.sum(chapter => reserved_length(chapter))
+  }
+
   ready = lineup.lineup_of(reading.numbered(chapters))
   var releases = List<Release>(), first = 0, length = 0
   var date = promise.release_days.first_from(start) else fail TooLate {}
   for at, chapter in ready.chapters {
+    invariant first <= at and released(releases) == ready.chapters[..first]
+    invariant length == length_of(ready.chapters[first..at]) and length < promise.daily
+    invariant every release in releases { just_fill(release.chapters, promise.daily) }
+    invariant releases.size * promise.daily <= length_of(ready.chapters[..first])
+
     length += chapter.length
     if length < promise.daily { continue }
     releases.push(Release { date, chapters: ready.chapters[first..at + 1] })
@@ -33,6 +76,15 @@ pub fn make(chapters: [Chapter], promise: Plan, start: time.Date) -> Schedule {
     (first, length) = (at + 1, 0)
   }
 
+  prove every name: Text {
+    ready.chapters.count(chapter => chapter.name == name)
+      <= files.count(file => file.chapter.name == name)
+  } by {
+    lineup.none_is_repeated(files, lineup.passed_size(files), name)
+  }
+
+  prove length_of(ready.chapters[..first]) <= length_of(ready.chapters)
+  prove length_of(ready.chapters) <= chapters.sum(chapter => reserved_length(chapter))
   Schedule {
     releases,
     runs_out: date,
