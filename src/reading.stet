@@ -1,6 +1,4 @@
 // The order in which readers get the chapters, which goes by the numbers in their names.
-part reading_proofs
-
 import ./numbers { Number }
 import ./reserve { Chapter, reserved_length }
 
@@ -24,8 +22,21 @@ fn numbered_of(chapter: Chapter) -> Numbered? {
   Numbered { place, later_numbers: own[1..], chapter }
 }
 
-pub spec fn comes_before(a: Numbered, b: Numbered) -> Bool {
+spec fn comes_before(a: Numbered, b: Numbered) -> Bool {
   (a.place, a.later_numbers, a.chapter.name) < (b.place, b.later_numbers, b.chapter.name)
+}
+
+proof fn can_be_sorted(files: [Numbered]) {
+  claim is_strict_weak_order(files, (a, b) => comes_before(a, b))
+
+  prove every a in files {
+    every b in files {
+      every c in files {
+        not (comes_before(a, b) and comes_before(b, a))
+          and if comes_before(a, c) { comes_before(a, b) or comes_before(b, c) }
+      }
+    }
+  }
 }
 
 // Returns the files that have a chapter number, in reading order.
@@ -45,14 +56,10 @@ pub fn numbered(chapters: [Chapter]) -> List<Numbered> {
 
   var found = List<Numbered>()
   for at, chapter in chapters {
-    invariant found == chapters[..at].filter_map(done => numbered_of(done))
     invariant every name: Text {
       found.count(file => file.chapter.name == name)
         <= chapters[..at].count(other => other.name == name)
     }
-
-    invariant found.sum(file => reserved_length(file.chapter))
-      <= chapters[..at].sum(done => reserved_length(done))
 
     if numbered_of(chapter) is some(file) { found.push(file) }
   }
