@@ -1,7 +1,7 @@
 # Notes
 
 ## Open questions
-- Should a place that has nothing but copies stop the schedule? By the ticket it's passed, which suits a file that joins several chapters. But if `4.md` is still mostly a copy of `3.md`, or the reserve took a version of it with no number, then chapter 5 follows chapter 3. For now it's passed, and the page says that `4.md` is left out.
+- Should the reserve's days go by the release days' own amounts? The ticket doesn't name the reserve, but dividing by `--daily` would break rule 5 with a larger amount, and rule 9 with a smaller one. So for now they do, counted from today. Rule 9 compares the two from the same day, since a schedule `--from` another day of the week meets the amounts in another order.
 
 ## Rules that must always hold
 1. Moving my text, or splitting or renaming my chapters, adds nothing to my fresh count, whichever half of a move is saved first, and whatever else is in the same save.
@@ -13,6 +13,8 @@
 7. Saving my revision under a new name gives the Fresh and Revised that saving it under the old name would.
 8. The schedule never releases a chapter twice, out of order, or past one that's unfinished or missing.
 9. Every day that the schedule lists is filled by whole finished chapters, so it never lists more days than the reserve has.
+10. On each day that the schedule lists, readers get at least what I owe them on that day.
+11. The schedule never passes a place where nothing is published or finished.
 
 ## Other rules
 "Words" here includes Chinese characters.
@@ -66,6 +68,8 @@
 - "By name" is by the whole name, folders included, in Unicode's order. The page lists the unnumbered chapters that way too.
 - Today is the day that `show` prints, so it's the later day while that stays open.
 - Release days are in small letters with no spaces, and `all` can't be part of a list.
+- Amounts are compared by value, so `sat=90,sat=090` is a repeat. One that equals `--daily` is still the day's own, and stays when `--daily` changes.
+- A place that has both copies and a draft or a short file waits for the first draft or short file, even if a copy comes before it.
 - A `--from` whose schedule would run past the year 9999 is a wrong option.
 - The schedule prints a control character in a name as �, so that each chapter has one line.
 
