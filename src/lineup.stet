@@ -1,4 +1,4 @@
-// The chapters that can go out, up to the first that's unfinished or missing.
+// The chapters that can go out, up to the first that's unfinished, missing or only a copy.
 import ./numbers { Number }
 import ./reading { Numbered, Place }
 import ./reserve { Chapter, Standing, reserved_length }
@@ -20,9 +20,10 @@ pub spec fn follows_gap(files: [Numbered], at: Int) -> Bool {
     and files[at].place.chapter.value() > files[at - 1].place.chapter.value() + 1
 }
 
-// Whether readers have to wait for this file.
+// Whether readers have to wait for this file. They wait for a copy if its place has nothing else.
 pub spec fn is_unfinished(files: [Numbered], file: Numbered) -> Bool {
-  file.chapter.standing is :draft | :too_short
+  is_begun = has(files, file.place, :draft) or has(files, file.place, :too_short)
+  (file.chapter.standing is :draft | :too_short or not is_begun)
     and not has(files, file.place, :published)
     and not has(files, file.place, :finished)
 }
@@ -66,15 +67,18 @@ pub fn lineup_of(files: [Numbered]) -> Lineup {
   claim result.chapters.sum(chapter => chapter.length)
     <= files.sum(file => reserved_length(file.chapter))
 
-  var published = Set<Place>(), finished = Set<Place>()
+  var published = Set<Place>(), finished = Set<Place>(), begun = Set<Place>()
   for at, file in files {
     invariant every place: Place {
       published.has(place) == has(files[..at], place, :published)
         and finished.has(place) == has(files[..at], place, :finished)
+        and begun.has(place)
+          == (has(files[..at], place, :draft) or has(files[..at], place, :too_short))
     }
 
     if file.chapter.standing == :published { published.add(file.place) }
     if file.chapter.standing == :finished { finished.add(file.place) }
+    if file.chapter.standing is :draft | :too_short { begun.add(file.place) }
   }
 
   var chapters = List<Chapter>()
@@ -88,7 +92,9 @@ pub fn lineup_of(files: [Numbered]) -> Lineup {
         return Lineup { chapters, awaited: chapter_after(files[..at]) }
       }
 
-      if file.chapter.standing is :draft | :too_short and not finished.has(file.place) {
+      // A copy is only awaited where there's no draft or short file to name.
+      can_be_awaited = file.chapter.standing is :draft | :too_short or not begun.has(file.place)
+      if can_be_awaited and not finished.has(file.place) {
         return Lineup { chapters, awaited: :file(file.chapter.name) }
       }
     }
@@ -103,12 +109,16 @@ fn chapter_after(passed: [Numbered]) -> Awaited {
   :chapter(passed.last()?.place.chapter.next() else Number(1))
 }
 
-// However the files are named, readers don't get one while its place or an earlier one waits.
+// However the files are named, readers don't get one from past a place that has nothing published
+// or finished.
 pub proof fn nothing_overtakes(chapters: [Chapter], out: Int, waiting: Int) {
   spec files = reading.numbered(chapters)
 
   require 0 <= out < passed_size(files), files[out].chapter.standing == :finished
-  require 0 <= waiting < files.size, is_unfinished(files, files[waiting])
+  require 0 <= waiting < files.size
+  require every file in files {
+    if file.place == files[waiting].place { file.chapter.standing is not :published | :finished }
+  }
 
   claim files[out].place < files[waiting].place
 }

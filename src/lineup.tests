@@ -49,8 +49,21 @@ test "a draft stops it though a later chapter is published, or another volume ha
     == " | 1/1"
 }
 
-test "a place that has only copies is passed" {
+test "a place that has only copies waits for the first of them" {
+  (copied, other) = (each(Standing.duplicate, :repeated), each(Standing.duplicate, :repeated))
+  files: List<(Str, Standing)> = [
+    ("1", :finished),
+    ("2-10", other),
+    ("2-9", copied),
+    ("3", :finished),
+    ("4", copied),
+  ]
+  expect outcome(files) == "1 | 2-9"
+  expect outcome(files + [("2-11", :finished)]) == "1 2-11 3 | 4"
+  expect outcome(files + [("2-11", :published)]) == "1 3 | 4"
+}
+
+test "a file that joins several chapters goes out, and then the second of them is awaited" {
   copied = each(Standing.duplicate, :repeated)
-  expect outcome([("1-2", :finished), ("2", copied), ("3", :finished), ("4", copied)])
-    == "1-2 3 | chapter 5"
+  expect outcome([("1-2", :finished), ("2", copied), ("3", :finished), ("4", copied)]) == "1-2 | 2"
 }

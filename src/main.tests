@@ -451,6 +451,49 @@ test "published chapters, copies and old drafts are passed" with scenarios {
   })
 }
 
+test "the schedule waits for a chapter that's only a copy" with scenarios {
+  with_counted([("1.md", a), ("2.md", b), ("3.md", b), ("4.md", c), ("5.md", d)], () => {
+    first_day = "2027-02-01  41  1.md\n2027-02-01  44  2.md\n"
+    expect scheduled() == first_day + "Runs out  2027-02-02, 70 short, waiting for 3.md"
+    write_file("book/3.md", e)
+    expect scheduled_after("") == first_day + """
+      2027-02-02  36  3.md
+      2027-02-02  36  4.md
+      Runs out  2027-02-03, 36 short, waiting for chapter 6
+      """
+  })
+}
+
+test "backups that the reserve took stop the schedule, until they're in notes" with scenarios {
+  backups: List<(Str, Str)> = [("2027-01-08/第1章.md", a), ("2027-01-08/第2章.md", b)]
+  with_counted(backups + [("第1章.md", a), ("第2章.md", b), ("第3章.md", c)], () => {
+    expect scheduled() == "Runs out  2027-02-01, 70 short, waiting for 第1章.md"
+    folder = each("notes", ".backups")
+    for (name, text) in backups {
+      remove_file("book/{name}")
+      write_file("book/{folder}/{name}", text)
+    }
+
+    expect scheduled_after("") == """
+      2027-02-01  41  第1章.md
+      2027-02-01  44  第2章.md
+      Runs out  2027-02-02, 34 short, waiting for chapter 4
+      """
+  })
+}
+
+test "a kept copy of a published chapter stops the schedule if their places differ" with scenarios {
+  (published, stops) = each(("published/1.md", false), ("published/2026/1.md", true))
+  with_counted([(published, a), ("1.md", a), ("2.md", c + d)], () => {
+    expect scheduled()
+      == if stops {
+        "Runs out  2027-02-01, 70 short, waiting for 1.md"
+      } else {
+        "2027-02-01  70  2.md\nRuns out  2027-02-02, 70 short, waiting for chapter 3"
+      }
+  })
+}
+
 test "a chapter's parts go in order, and a finished file with no number is named" with scenarios {
   with_counted(
     [("1.md", a), ("1-2.md", b), ("1-10.md", c), ("序章.md", e), ("想法.md", scrap)],

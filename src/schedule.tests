@@ -48,6 +48,10 @@ fn model_lineup(files: [File]) -> (List<Chapter>, Text) {
     finished = here.filter(chapter => chapter.standing == :finished)
     previous = passed.last_where(other => other.0 == place.0)
     if not is_published and previous is some((_, number)) and place.1 > number + 1 { break }
+    if here.all(chapter => chapter.standing is :duplicate | :repeated) {
+      return (out, here[0].name)
+    }
+
     if not is_published and finished.is_empty() {
       unfinished = here.first_where(chapter => chapter.standing is :draft | :too_short)
       if unfinished is some(chapter) { return (out, chapter.name) }
