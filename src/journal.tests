@@ -149,3 +149,20 @@ test "a history from the fifth release keeps its plan, and releases on every day
   expect loaded().plan == Plan { daily: 70, installment: 30 }
   expect loaded().plan.release_days.days.size == 7 and loaded().ledger.length == 85
 }
+
+// The sixth release wrote this, after a count with `--release-days thu,mon`.
+const sixth_history: [u8] = embed "samples/sixth.history"
+
+test "a history from the sixth release keeps its release days, which have no amounts" {
+  io.save("history", sixth_history)
+  release_days = plan.ReleaseDays { days: [:mon, :thu] }
+  expect loaded().plan == Plan { daily: 70, installment: 30, release_days }
+}
+
+test "amounts are kept in an update, and in a copy of the book" {
+  var kept = Kept()
+  kept.desk.book.plan.release_days = plan.ReleaseDays.read("sat=8000,mon") else panic("it's valid")
+  kept.journal.add(:plan(kept.desk.book.plan), kept.desk.book)
+  if each(false, true) { _ = create(".", kept.desk.book) }
+  expect "{loaded().plan.release_days}" == "mon,sat=8000"
+}

@@ -28,7 +28,7 @@ data PlanOptions {
   daily: WordCount?,            // what you owe readers each day (at first 4000)
   installment: WordCount?,      // the length of the shortest finished chapter (at first 2000)
   day_starts: time.TimeOfDay?,  // when your day begins (at first 00:00)
-  release_days: ReleaseDays?,   // the days that you release on, as in mon,wed,fri (at first all)
+  release_days: ReleaseDays?,   // the days that you release on, as in mon,sat=8000 (at first all)
 }
 
 PlanOptions is cli.Cli {

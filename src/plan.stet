@@ -7,20 +7,39 @@ pub type WordCount = Int where it >= 1
 // They're in the order of `Date.weekday`.
 pub type Weekday = mon | tue | wed | thu | fri | sat | sun
 
-pub data ReleaseDays { days: List<Weekday> } where not days.is_empty()
+// `amounts` has what's owed on the days that don't follow `daily`. It's all saved as its text.
+pub data ReleaseDays { days: List<Weekday>, amounts: Map<Weekday, WordCount> = Map() }
+  where not days.is_empty()
 
 pub ReleaseDays is Shown {
-  fn text(self) -> Text { @days.map(day => day.name).join(",") }
+  fn text(self) -> Text {
+    @days
+      .map(day => if @amounts.get(day) is some(amount) { "{day.name}={amount}" } else { day.name })
+      .join(",")
+  }
 }
 
 pub ReleaseDays is FromText {
-  misfit = "must be `all`, or days from mon to sun, as in mon,wed,fri"
+  misfit = "must be `all`, or days from mon to sun, as in mon,wed,sat=8000. A day can have only one amount, of at least 1"
 
   fn read(text: Str) -> ReleaseDays? {
     if text == "all" { return ReleaseDays { days: Weekday.all } }
-    var named = List<Weekday>()
-    for name in text.split(',') { named.push(try Weekday.from_name(name)) }
-    ReleaseDays { days: Weekday.all.filter(day => named.has(day)) }
+    var named = List<Weekday>(), amounts = Map<Weekday, WordCount>()
+    for item in text.split(',') {
+      (name, figure) = item.cut('=')
+      day = try Weekday.from_name(name)
+      amount = if figure is some(digits) {
+        some(try WordCount.of(try digits.to_int()))
+      } else {
+        none
+      }
+
+      if named.has(day) and amounts.get(day) != amount { return none }
+      named.push(day)
+      if amount is some(own) { amounts[day] = own }
+    }
+
+    ReleaseDays { days: Weekday.all.filter(day => named.has(day)), amounts }
   }
 }
 
@@ -32,7 +51,7 @@ pub fn ReleaseDays.first_from(self, start: time.Date) -> time.Date? {
 }
 
 pub data Plan {
-  daily: WordCount = 4000,        // what readers are owed each release day
+  daily: WordCount = 4000,        // the goal, and what's owed on a release day with no amount
   installment: WordCount = 2000,  // the length of the shortest finished chapter
   day_starts: time.TimeOfDay = time.TimeOfDay { hour: 0, minute: 0, second: 0, ms: 0 },
   release_days: ReleaseDays = ReleaseDays { days: [:mon, :tue, :wed, :thu, :fri, :sat, :sun] },
@@ -59,4 +78,32 @@ test "release days can be in any order, and repeats are ignored" {
   expect ReleaseDays.read(each("mon,thu", "thu,mon", "thu,mon,thu"))?.days == [:mon, :thu]
   expect ReleaseDays.read(each("all", "sun,sat,fri,thu,wed,tue,mon")) == Plan {}.release_days
   expect ReleaseDays.read(each("", ",", "mon,", "mon,funday", "monday", "Mon", "all,mon")) is none
+}
+
+test "a day can have an amount, which is any number that --daily takes" {
+  expect ReleaseDays.read(each("mon,sat=90", "sat=+90,mon", "sat=90,mon,sat=090,mon"))
+    == ReleaseDays { days: [:mon, :sat], amounts: Map.of_pairs([(Weekday.sat, 90)]) }
+  amount = each(1, Int.max_value())
+  expect ReleaseDays.read("sun={amount}")?.amounts.get(:sun) == amount
+}
+
+test "a bad amount is refused, and so is one on `all`, or a day that's named in two ways" {
+  bad = each("0", "-1", "", "lots", " 9", "9.0", "8,000", "9=9", "9223372036854775808")
+  expect ReleaseDays.read("sat={bad}") is none
+  expect ReleaseDays.read(each("all=100", "=9", "sat=90,sat=100", "sat,sat=70", "sat=70,mon,sat"))
+    is none
+}
+
+test "release days read back from the text that they're saved as" (
+  named: Map<Weekday, WordCount?>,
+) {
+  days = Weekday.all.filter(day => named.has(day))
+  if days.is_empty() { return }
+  var amounts = Map<Weekday, WordCount>()
+  for day, amount in named {
+    if amount is some(own) { amounts[day] = own }
+  }
+
+  saved = ReleaseDays { days, amounts }
+  expect ReleaseDays.read("{saved}") == saved
 }
