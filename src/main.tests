@@ -617,3 +617,94 @@ test "the schedule starts on the later day while that stays open" with scenarios
     expect_to_run_out("2027-01-12")
   })
 }
+
+const five_ready: List<(Str, Str)> = [
+  ("1.md", a),
+  ("2.md", b),
+  ("3.md", c),
+  ("4.md", d),
+  ("5.md", e),
+]
+
+const long_monday = """
+  2027-02-01  41  1.md
+  2027-02-01  44  2.md
+  2027-02-01  36  3.md
+  2027-02-02  34  4.md
+  2027-02-02  36  5.md
+  Runs out  2027-02-03, 70 short, waiting for chapter 6
+  """
+
+test "a release day can owe more than the others" with scenarios {
+  with_counted(five_ready, () => {
+    expect scheduled_after("--release-days mon=100,tue,wed") == long_monday
+    expect scheduled_after("--release-days mon,tue=110") == """
+      2027-02-01  41  1.md
+      2027-02-01  44  2.md
+      Runs out  2027-02-02, 4 short, waiting for chapter 6
+      """
+  })
+}
+
+test "a release day can owe less, and the goal for fresh writing stays" with scenarios {
+  with_counted(five_ready, () => {
+    set_clock("2027-02-0{each(1..=7)}T12:00:00Z")
+    expect figures("count book --release-days thu=120,mon=40").starts_with("Fresh     0 of 70\n")
+    expect read_file("book/.words-today/today.html")?.contains("<small>70 to go") == true
+    expect scheduled() == """
+      2027-02-01  41  1.md
+      2027-02-04  44  2.md
+      2027-02-04  36  3.md
+      2027-02-04  34  4.md
+      2027-02-04  36  5.md
+      Runs out  2027-02-08, 40 short, waiting for chapter 6
+      """
+  })
+}
+
+test "only a day with no amount follows --daily, and a new list replaces the amounts"
+    with scenarios {
+  with_counted(five_ready, () => {
+    _ = figures("count book --release-days mon=100,tue,wed")
+    expect scheduled_after("--daily 80") == """
+      2027-02-01  41  1.md
+      2027-02-01  44  2.md
+      2027-02-01  36  3.md
+      Runs out  2027-02-02, 10 short, waiting for chapter 6
+      """
+    expect scheduled_after("--release-days {each("mon,tue,wed", "all")}") == """
+      2027-02-01  41  1.md
+      2027-02-01  44  2.md
+      2027-02-02  36  3.md
+      2027-02-02  34  4.md
+      2027-02-02  36  5.md
+      Runs out  2027-02-03, 80 short, waiting for chapter 6
+      """
+  })
+}
+
+test "a repeated amount is ignored, and a wrong one changes nothing" with scenarios {
+  with_counted(five_ready, () => {
+    expect scheduled_after("--release-days mon=100,tue,mon=100,wed") == long_monday
+    for days in ["sat=0", "sat=", "sat=lots", "all=100", "sat=90,sat=100", "sat,sat=70"] {
+      for command in ["count", "watch", "count --daily 1"] {
+        expect run_command("{command} book --release-days {days}").exit_code == 2
+      }
+
+      expect scheduled() == long_monday
+    }
+  })
+}
+
+test "every `Runs out` line goes by that day's amount, and so does the page" with scenarios {
+  with_counted(four_ready, () => {
+    set_clock("2027-01-09T12:00:00Z")  // It's a Saturday.
+    _watch = start_command("watch book --release-days sat=100,sun=84,mon")
+    wait(5s)
+    expect_to_run_out("2027-01-10")
+    page = read_file("book/.words-today/today.html") else panic("it was counted")
+    expect page.contains("<time>2027-01-09</time></td><td>36</td><td>11.md</td></tr>\n</table>")
+    scenarios.kill()
+    expect figures("count book").ends_with("2027-01-10, 50 short, waiting for chapter 13\n")
+  })
+}

@@ -7,6 +7,8 @@ pub type WordCount = Int where it >= 1
 // They're in the order of `Date.weekday`.
 pub type Weekday = mon | tue | wed | thu | fri | sat | sun
 
+pub fn weekday_of(date: time.Date) -> Weekday { Weekday.all[date.weekday() - 1] }
+
 // `amounts` has what's owed on the days that don't follow `daily`. It's all saved as its text.
 pub data ReleaseDays { days: List<Weekday>, amounts: Map<Weekday, WordCount> = Map() }
   where not days.is_empty()
@@ -46,7 +48,7 @@ pub ReleaseDays is FromText {
 // Returns the first release day from this date on, or none if the calendar ends before it.
 pub fn ReleaseDays.first_from(self, start: time.Date) -> time.Date? {
   var date = start
-  while not @days.has(Weekday.all[date.weekday() - 1]) { date = try date.plus_days(1) }
+  while not @days.has(weekday_of(date)) { date = try date.plus_days(1) }
   date
 }
 
@@ -55,6 +57,12 @@ pub data Plan {
   installment: WordCount = 2000,  // the length of the shortest finished chapter
   day_starts: time.TimeOfDay = time.TimeOfDay { hour: 0, minute: 0, second: 0, ms: 0 },
   release_days: ReleaseDays = ReleaseDays { days: [:mon, :tue, :wed, :thu, :fri, :sat, :sun] },
+}
+
+// Returns what readers are owed on a day of the week, which is nothing unless it's a release day.
+pub fn Plan.owed_on(self, day: Weekday) -> Int {
+  if not @release_days.days.has(day) { return 0 }
+  @release_days.amounts.get(day) else @daily
 }
 
 // Returns the day that a moment counts for. The hours before `day_starts` belong to the day before.

@@ -1,7 +1,7 @@
 // Which chapters to release on each day, and when they run out.
 import time
 import ./lineup { Awaited }
-import ./plan { Plan }
+import ./plan { Plan, weekday_of }
 import ./reading
 import ./reserve { Chapter, reserved_length }
 
@@ -27,8 +27,8 @@ spec fn released(releases: [Release]) -> [Chapter] {
 }
 
 // Whether these chapters reach what's owed, and wouldn't without the last.
-spec fn just_fill(chapters: [Chapter], daily: Int) -> Bool {
-  chapters.size > 0 and length_of(chapters[..chapters.size - 1]) < daily <= length_of(chapters)
+spec fn just_fill(chapters: [Chapter], owed: Int) -> Bool {
+  chapters.size > 0 and length_of(chapters[..chapters.size - 1]) < owed <= length_of(chapters)
 }
 
 pub fn make(chapters: [Chapter], promise: Plan, start: time.Date) -> Schedule {
@@ -38,12 +38,17 @@ pub fn make(chapters: [Chapter], promise: Plan, start: time.Date) -> Schedule {
   // The days take the chapters that can go out in order, and skip none.
   claim if succeeds { released(result.releases).is_prefix_of(can_go) }
   claim if succeeds {
-    every release in result.releases { just_fill(release.chapters, promise.daily) }
+    every release in result.releases {
+      just_fill(release.chapters, promise.owed_on(weekday_of(release.date)))
+    }
   }
 
   // What's left over can't fill another day.
   claim if succeeds {
-    0 < result.short == promise.daily - (length_of(can_go) - length_of(released(result.releases)))
+    0
+      < result.short
+      == promise.owed_on(weekday_of(result.runs_out))
+        - (length_of(can_go) - length_of(released(result.releases)))
   }
 
   // Readers never get a chapter twice.
@@ -64,12 +69,16 @@ pub fn make(chapters: [Chapter], promise: Plan, start: time.Date) -> Schedule {
   var date = promise.release_days.first_from(start) else fail TooLate {}
   for at, chapter in ready.chapters {
     invariant first <= at and released(releases) == ready.chapters[..first]
-    invariant length == length_of(ready.chapters[first..at]) and length < promise.daily
-    invariant every release in releases { just_fill(release.chapters, promise.daily) }
+    invariant length == length_of(ready.chapters[first..at])
+      and length < promise.owed_on(weekday_of(date))
+    invariant every release in releases {
+      just_fill(release.chapters, promise.owed_on(weekday_of(release.date)))
+    }
+
     invariant releases.size * promise.daily <= length_of(ready.chapters[..first])
 
     length += chapter.length
-    if length < promise.daily { continue }
+    if length < promise.owed_on(weekday_of(date)) { continue }
     releases.push(Release { date, chapters: ready.chapters[first..at + 1] })
     next = date.plus_days(1) else fail TooLate {}
     date = promise.release_days.first_from(next) else fail TooLate {}
@@ -88,7 +97,7 @@ pub fn make(chapters: [Chapter], promise: Plan, start: time.Date) -> Schedule {
   Schedule {
     releases,
     runs_out: date,
-    short: promise.daily - length,
+    short: promise.owed_on(weekday_of(date)) - length,
     awaited: ready.awaited,
     unnumbered: reading.unnumbered(chapters).filter(chapter => chapter.standing == :finished),
   }

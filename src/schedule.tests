@@ -71,14 +71,15 @@ fn date_at(offset: Int) -> time.Date {
   time.Date.of(2027, 12, 27)?.plus_days(offset) else panic("it's in the calendar")
 }
 
-fn model_text(files: [File], daily: Int, days: [Str], start: Int) -> Text {
+// `owed` has the amount for each release day, by its name.
+fn model_text(files: [File], owed: Map<Text, Int>, start: Int) -> Text {
   (out, awaited) = model_lineup(files)
   var left = copy out, lines = List<Text>(), offset = start
   loop {
-    if days.has(day_names[offset % 7]) {
-      if left.sum(chapter => chapter.length) < daily { break }
+    if owed.get(day_names[offset % 7]) is some(amount) {
+      if left.sum(chapter => chapter.length) < amount { break }
       var length = 0
-      while length < daily {
+      while length < amount {
         chapter = left.remove(0)
         length += chapter.length
         lines.push("{date_at(offset)}  {chapter.length}  {chapter.name}")
@@ -94,19 +95,34 @@ fn model_text(files: [File], daily: Int, days: [Str], start: Int) -> Text {
     }
   }
 
-  short = daily - left.sum(chapter => chapter.length)
+  short = owed[day_names[offset % 7]] - left.sum(chapter => chapter.length)
   lines.push("Runs out  {date_at(offset)}, {short} short, waiting for {awaited}")
   lines.join("\n")
+}
+
+// Returns a plan in which none, some or all of the days have amounts, and what each day owes.
+fn draw_plan(edit rng: random.Rng) -> (Plan, Map<Text, Int>) {
+  (daily, share) = (1 + rng.below(10), rng.below(3))
+  amounts =
+    List.filled_by(7, _ => if rng.below(2) < share { some(1 + rng.below(12)) } else { none })
+  var items = List<Text>(), owed = Map<Text, Int>()
+  for _ in 0..1 + rng.below(9) {
+    day = rng.below(7)
+    items.push(day_names[day] + (amounts[day].map(amount => "={amount}") else ""))
+    owed[day_names[day]] = amounts[day] else daily
+  }
+
+  release_days = ReleaseDays.read(items.join(",")) else panic("they're days")
+  (Plan { daily, release_days }, owed)
 }
 
 test "the printed schedule is the model's" (seed: u32) {
   var rng = random.new(seed)
   for _ in 0..50 {
     files = List.filled_by(rng.below(27), at => draw_file(edit rng, at))
-    days = List.filled_by(1 + rng.below(9), _ => day_names[rng.below(7)])
-    release_days = ReleaseDays.read(days.join(",")) else panic("they're days")
-    (daily, start) = (1 + rng.below(10), rng.below(70))
-    coming = make(files.map(file => file.chapter), Plan { daily, release_days }, date_at(start))
-    expect summary.schedule_text(coming) == model_text(files, daily, days, start)
+    (promise, owed) = draw_plan(edit rng)
+    start = rng.below(70)
+    coming = make(files.map(file => file.chapter), promise, date_at(start))
+    expect summary.schedule_text(coming) == model_text(files, owed, start)
   }
 }
