@@ -708,3 +708,25 @@ test "every `Runs out` line goes by that day's amount, and so does the page" wit
     expect figures("count book").ends_with("2027-01-10, 50 short, waiting for chapter 13\n")
   })
 }
+
+test "the reserve's days go by the amounts too, from today" with scenarios {
+  with_counted(five_ready, () => {
+    set_clock("2027-02-01T12:00:00Z")
+    page = "book/.words-today/today.html"
+    expect read_file(page)?.contains("5 finished installments, at 70 a day") == true
+    expect figures("count book --release-days mon=200,tue=30,wed=30").contains("Reserve   0 days,")
+
+    watch = start_command("watch book")
+    move_clock(24h)
+    wait(61s)
+    expect has_printed(watch, "reserve 2 days")
+      and figures("show book").contains("Reserve   2 days,")
+    scenarios.kill()
+
+    expect figures("count book --release-days tue=30,wed=30").contains("Reserve   6 days,")
+    expect scheduled("").lines().size == 5 + 1
+    expect read_file(page)
+        ?.contains("<b>6 days</b> <small>5 finished installments, at what each day owes")
+      == true
+  })
+}

@@ -54,7 +54,13 @@ pub fn render(
 
 fn headline(day: Day, chapters: [Chapter], promise: Plan) -> Html {
   tally = day.tally
-  stock = reserve.reserve_of(chapters, promise.daily)
+  stock = reserve.reserve_of(chapters, promise, day.date)
+  rate = if promise.release_days.amounts.is_empty() {
+    "{promise.daily.with_commas()} a day"
+  } else {
+    "what each day owes"
+  }
+
   goal = if tally.fresh >= promise.daily {
     "today's {promise.daily.with_commas()} are written"
   } else {
@@ -66,7 +72,7 @@ fn headline(day: Day, chapters: [Chapter], promise: Plan) -> Html {
       <div class="fresh">Fresh <b>{tally.fresh.with_commas()}</b> <small>{goal}</small> {progress(day, promise)}</div>
       <div class="revised">Revised <b>{tally.revised.with_commas()}</b> <small>in place of {tally.replaced.with_commas()}</small></div>
       <div class="cut">Cut <b>{tally.cut.with_commas()}</b> <small>and {tally.restored.with_commas()} restored</small></div>
-      <div>Reserve <b>{summary.days_left(stock)}</b> <small>{summary.installments(stock)}, at {promise.daily.with_commas()} a day</small></div>
+      <div>Reserve <b>{summary.days_left(stock)}</b> <small>{summary.installments(stock)}, at {rate}</small></div>
     </div>
     """
 }

@@ -65,6 +65,11 @@ pub fn Plan.owed_on(self, day: Weekday) -> Int {
   @release_days.amounts.get(day) else @daily
 }
 
+// Returns what's owed on each of the seven days from this one.
+pub fn Plan.week_from(self, first: Weekday) -> List<Int> {
+  List.filled_by(7, offset => @owed_on(Weekday.all[(Int(first) + offset) % 7]))
+}
+
 // Returns the day that a moment counts for. The hours before `day_starts` belong to the day before.
 pub fn Plan.date_of(self, moment: Moment, local: zone.Zone) -> time.Date {
   clock = local.to_local(moment)

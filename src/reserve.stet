@@ -1,7 +1,8 @@
 // How long the finished, unpublished chapters will last.
+import time
 import ./compare { Chapters }
 import ./layout { Shelf }
-import ./plan { Plan, WordCount }
+import ./plan { Plan, WordCount, weekday_of }
 import ./windows { passage_size }
 import ./words { Word }
 
@@ -169,16 +170,19 @@ pub spec fn reserved_length(chapter: Chapter) -> Int {
   if chapter.standing == :finished { chapter.length } else { 0 }
 }
 
-// `installments` is the number of finished chapters, and `length` their total.
+// `installments` is the number of finished chapters, and `length` their total. `days` is how many
+// release days that length fills, one after another.
 pub data Reserve { installments: Size, length: Size, days: Size }
 
-pub fn reserve_of(chapters: [Chapter], daily: WordCount) -> Reserve {
+pub fn reserve_of(chapters: [Chapter], promise: Plan, start: time.Date) -> Reserve {
   claim result.installments == chapters.count(chapter => chapter.standing == :finished)
   claim result.length
     == chapters.sum(chapter => if chapter.standing == :finished { chapter.length } else { 0 })
 
   // Every day that's promised can be filled, and one more couldn't.
-  claim result.days * daily <= result.length < (result.days + 1) * daily
+  claim if promise.release_days.amounts.is_empty() {
+    result.days * promise.daily <= result.length < (result.days + 1) * promise.daily
+  }
 
   var installments = 0, length = 0
   for chapter in chapters {
@@ -187,5 +191,18 @@ pub fn reserve_of(chapters: [Chapter], daily: WordCount) -> Reserve {
     length += chapter.length
   }
 
-  Reserve { installments, length, days: length / daily }
+  Reserve { installments, length, days: days_filled(length, promise.week_from(weekday_of(start))) }
+}
+
+// Whole weeks are filled first, and then the days of the next one.
+fn days_filled(length: Size, week: [Int]) -> Size {
+  weekly = week.sum(owed => i128(owed))  // Each day's amount may be as large as an Int.
+  var days = Int(length / weekly) * week.count(owed => owed > 0), left = Int(length % weekly)
+  for owed in week {
+    if owed > left { break }
+    left -= owed
+    if owed > 0 { days += 1 }
+  }
+
+  days
 }

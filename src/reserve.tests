@@ -3,6 +3,7 @@ import ./desk { Desk, passage }
 import ./story { a, b, c, c2, d, e }
 
 const small = Plan { daily: 40, installment: 20 }
+const monday = time.Date { year: 2027, month: 2, day: 1 }
 
 fn chapters_in(files: [(Str, Str)]) -> List<Chapter> { survey(Desk(files).book.chapters, small) }
 
@@ -16,7 +17,7 @@ test "only finished, unpublished chapters are in reserve" {
   ])
   expect chapters.map(chapter => chapter.standing)
     == [:draft, :published, :finished, :finished, :too_short]
-  expect reserve_of(chapters, 40) == Reserve { installments: 2, length: 119, days: 2 }
+  expect reserve_of(chapters, small, monday) == Reserve { installments: 2, length: 119, days: 2 }
 }
 
 test "a copy of a published or finished chapter isn't in reserve" {
@@ -28,17 +29,42 @@ test "a copy of a published or finished chapter isn't in reserve" {
     ("2.md", second),
     ("drafts/2.md", second),
   ])
-  expect reserve_of(chapters, 40) == Reserve { installments: 1, length: 40, days: 1 }
+  expect reserve_of(chapters, small, monday) == Reserve { installments: 1, length: 40, days: 1 }
 }
 
 test "an empty manuscript has no reserve" {
-  expect reserve_of([], 1) == Reserve { installments: 0, length: 0, days: 0 }
+  expect reserve_of([], Plan { daily: 1 }, monday)
+    == Reserve { installments: 0, length: 0, days: 0 }
+}
+
+// Returns the reserve's days, at 70 a day, from this many days after a Monday.
+fn days_in(length: Size, days: Str, offset: Int) -> Int {
+  release_days = plan.ReleaseDays.read(days) else panic("they're days")
+  start = monday.plus_days(offset) else panic("it's in the calendar")
+  chapters = [Chapter { name: "1.md", length, standing: :finished }]
+  reserve_of(chapters, Plan { daily: 70, release_days }, start).days
+}
+
+test "with no amounts, the release days and the date make no difference" (length: Size) {
+  expect days_in(length, each("all", "thu", "mon,sun"), each(0..7)) == length / 70
+}
+
+test "a day with its own amount takes that much, when its turn comes" {
+  expect [0, 1, 5, 6].map(offset => days_in(209, "mon,sat=140,sun=140", offset)) == [1, 1, 1, 1]
+  expect [0, 1, 5, 6].map(offset => days_in(210, "mon,sat=140,sun=140", offset)) == [2, 1, 1, 2]
+  expect [0, 1].map(offset => days_in(3 * 80 + 69, "mon,sat=10", offset)) == [6, 7]
+}
+
+test "amounts can be too large to add up, or very small" {
+  most = Int.max_value()
+  expect days_in(1000, "mon,tue={most},wed={most},thu", 0) == 1
+  expect days_in(1 << 50, "mon=1,fri=1", each(0..7)) == 1 << 50
 }
 
 const brief = Plan { daily: 30, installment: 30 }
 
 fn stock_in(files: [(Str, Str)]) -> Reserve {
-  reserve_of(survey(Desk(files).book.chapters, brief), brief.daily)
+  reserve_of(survey(Desk(files).book.chapters, brief), brief, monday)
 }
 
 test "a chapter that was mended as it was published isn't in reserve" {

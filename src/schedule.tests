@@ -126,3 +126,27 @@ test "the printed schedule is the model's" (seed: u32) {
     expect summary.schedule_text(coming) == model_text(files, owed, start)
   }
 }
+
+test "the reserve has the days that it can fill, and the schedule lists no more" (seed: u32) {
+  var rng = random.new(seed)
+  for _ in 0..50 {
+    chapters = List.filled_by(rng.below(27), at => {
+      Chapter { name: "{at}.md", length: 1 + rng.below(9), standing: :finished }
+    })
+
+    (promise, owed) = draw_plan(edit rng)
+    start = rng.below(70)
+    var left = chapters.sum(chapter => chapter.length), days = 0, offset = start
+    loop {
+      if owed.get(day_names[offset % 7]) is some(amount) {
+        if amount > left { break }
+        (left, days) = (left - amount, days + 1)
+      }
+
+      offset += 1
+    }
+
+    expect reserve.reserve_of(chapters, promise, date_at(start)).days == days
+    expect make(chapters, promise, date_at(start)).releases.size <= days
+  }
+}

@@ -26,14 +26,14 @@ pub fn line(current: Book, chapters: [Chapter], date: time.Date) -> Text {
   day = current.ledger.current_day(date)
   (fresh, revised, cut) = (day.tally.fresh, day.tally.revised, day.tally.cut)
   writing = "fresh {fresh.with_commas()}, revised {revised.with_commas()}, cut {cut.with_commas()}"
-  stock = reserve.reserve_of(chapters, current.plan.daily)
+  stock = reserve.reserve_of(chapters, current.plan, day.date)
   "{day.date}: {writing}, reserve {days_left(stock)}"
 }
 
 pub fn text(current: Book, chapters: [Chapter], date: time.Date) -> Text {
   day = current.ledger.current_day(date)
   tally = day.tally
-  stock = reserve.reserve_of(chapters, current.plan.daily)
+  stock = reserve.reserve_of(chapters, current.plan, day.date)
   """
     {day.date}
     Fresh     {tally.fresh.with_commas()} of {current.plan.daily.with_commas()}
