@@ -121,6 +121,14 @@ pub proof fn nothing_overtakes(chapters: [Chapter], out: Int, waiting: Int) {
   }
 
   claim files[out].place < files[waiting].place
+
+  prove not has(files, files[waiting].place, :published)
+    and not has(files, files[waiting].place, :finished)
+  prove any file in files {
+    file.place == files[waiting].place and is_unfinished(files, file)
+  } by {
+    cases is_unfinished(files, files[waiting])
+  }
 }
 
 pub proof fn none_is_repeated(files: [Numbered], stop: Int, name: Text) {

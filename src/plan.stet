@@ -1,4 +1,6 @@
 // What the writer has promised the readers, and when the writer's day begins.
+part plan_proofs
+
 import time
 import zone
 
@@ -7,7 +9,11 @@ pub type WordCount = Int where it >= 1
 // They're in the order of `Date.weekday`.
 pub type Weekday = mon | tue | wed | thu | fri | sat | sun
 
-pub fn weekday_of(date: time.Date) -> Weekday { Weekday.all[date.weekday() - 1] }
+pub fn weekday_of(date: time.Date) -> Weekday {
+  claim Int(result) + 1 == date.weekday()
+
+  Weekday.all[date.weekday() - 1]
+}
 
 // `amounts` has what's owed on the days that don't follow `daily`. It's all saved as its text.
 pub data ReleaseDays { days: List<Weekday>, amounts: Map<Weekday, WordCount> = Map() }
@@ -47,8 +53,24 @@ pub ReleaseDays is FromText {
 
 // Returns the first release day from this date on, or none if the calendar ends before it.
 pub fn ReleaseDays.first_from(self, start: time.Date) -> time.Date? {
+  claim if result is some(found) {
+    days_between(start, found) >= 0
+      and @days.has(weekday_of(found))
+      and every offset in 0..days_between(start, found) {
+        not @days.has(weekday_after(weekday_of(start), offset))
+      }
+  }
+
   var date = start
-  while not @days.has(weekday_of(date)) { date = try date.plus_days(1) }
+  while not @days.has(weekday_of(date)) {
+    invariant days_between(start, date) >= 0
+    invariant every offset in 0..days_between(start, date) {
+      not @days.has(weekday_after(weekday_of(start), offset))
+    }
+
+    date = try date.plus_days(1)
+  }
+
   date
 }
 
@@ -61,12 +83,24 @@ pub data Plan {
 
 // Returns what readers are owed on a day of the week, which is nothing unless it's a release day.
 pub fn Plan.owed_on(self, day: Weekday) -> Int {
+  claim result >= 0 and (result > 0) == @release_days.days.has(day)
+  claim if result > 0 {
+    if @release_days.amounts.has(day) {
+      result == @release_days.amounts[day]
+    } else {
+      result == @daily
+    }
+  }
+
   if not @release_days.days.has(day) { return 0 }
   @release_days.amounts.get(day) else @daily
 }
 
 // Returns what's owed on each of the seven days from this one.
 pub fn Plan.week_from(self, first: Weekday) -> List<Int> {
+  claim result.size == 7
+  claim every offset, owed in result { owed == @owed_on(weekday_after(first, offset)) }
+
   List.filled_by(7, offset => @owed_on(Weekday.all[(Int(first) + offset) % 7]))
 }
 

@@ -2,7 +2,7 @@
 import time
 import ./compare { Chapters }
 import ./layout { Shelf }
-import ./plan { Plan, WordCount, weekday_of }
+import ./plan { Plan, Weekday, WordCount, owed_in, release_days_in, weekday_of }
 import ./windows { passage_size }
 import ./words { Word }
 
@@ -180,6 +180,7 @@ pub fn reserve_of(chapters: [Chapter], promise: Plan, start: time.Date) -> Reser
     == chapters.sum(chapter => if chapter.standing == :finished { chapter.length } else { 0 })
 
   // Every day that's promised can be filled, and one more couldn't.
+  claim lasts(result.length, promise, weekday_of(start), result.days)
   claim if promise.release_days.amounts.is_empty() {
     result.days * promise.daily <= result.length < (result.days + 1) * promise.daily
   }
@@ -191,18 +192,70 @@ pub fn reserve_of(chapters: [Chapter], promise: Plan, start: time.Date) -> Reser
     length += chapter.length
   }
 
-  Reserve { installments, length, days: days_filled(length, promise.week_from(weekday_of(start))) }
+  Reserve { installments, length, days: days_filled(length, promise, weekday_of(start)) }
+}
+
+// Whether a length fills every stretch that has up to this many release days, and no other.
+pub spec fn lasts(length: Int, promise: Plan, first: Weekday, days: Int) -> Bool {
+  every size: Int {
+    if size >= 0 {
+      (release_days_in(promise, first, size) <= days) == (owed_in(promise, first, size) <= length)
+    }
+  }
 }
 
 // Whole weeks are filled first, and then the days of the next one.
-fn days_filled(length: Size, week: [Int]) -> Size {
+fn days_filled(length: Size, promise: Plan, first: Weekday) -> Size {
+  claim lasts(length, promise, first, result)
+  claim if promise.release_days.amounts.is_empty() {
+    result * promise.daily <= length < (result + 1) * promise.daily
+  }
+
+  week = promise.week_from(first)
   weekly = week.sum(owed => i128(owed))  // Each day's amount may be as large as an Int.
-  var days = Int(length / weekly) * week.count(owed => owed > 0), left = Int(length % weekly)
-  for owed in week {
+  weeks = Int(length / weekly)
+  var days = weeks * week.count(owed => owed > 0), left = Int(length % weekly)
+  prove weekly == owed_in(promise, first, 7) by { unfold owed_in(promise, first, 7) 8 }
+  prove week.count(owed => owed > 0) == release_days_in(promise, first, 7) by {
+    unfold release_days_in(promise, first, 7) 8
+  }
+
+  spec var filled = 0
+  for offset, owed in week {
+    invariant filled == offset and left >= 0
+    invariant left == length % weekly - owed_in(promise, first, offset)
+    invariant days
+      == weeks * release_days_in(promise, first, 7) + release_days_in(promise, first, offset)
+
     if owed > left { break }
     left -= owed
     if owed > 0 { days += 1 }
+    spec filled += 1
   }
 
+  proof plan.weeks_repeat(promise, first, weeks, filled)
+  proof plan.weeks_repeat(promise, first, weeks, filled + 1)
+  proof ends_at(length, promise, first, 7 * weeks + filled)
   days
+}
+
+// A length lasts up to the first day that it can't fill.
+proof fn ends_at(length: Int, promise: Plan, first: Weekday, end: Int) {
+  require end >= 0, owed_in(promise, first, end) <= length < owed_in(promise, first, end + 1)
+
+  spec days = release_days_in(promise, first, end)
+  claim lasts(length, promise, first, days)
+  claim if promise.release_days.amounts.is_empty() {
+    days * promise.daily <= length < (days + 1) * promise.daily
+  }
+
+  plan.stretches_grow(promise, first, 0, end)
+  prove every size: Int {
+    if size >= 0 {
+      (release_days_in(promise, first, size) <= days) == (owed_in(promise, first, size) <= length)
+    }
+  } by {
+    if 0 <= size <= end { plan.stretches_grow(promise, first, size, end) }
+    if size > end { plan.stretches_grow(promise, first, end + 1, size) }
+  }
 }

@@ -1,7 +1,7 @@
 // Which chapters to release on each day, and when they run out.
 import time
 import ./lineup { Awaited }
-import ./plan { Plan, weekday_of }
+import ./plan { Plan, days_between, owed_in, release_days_in, weekday_of }
 import ./reading
 import ./reserve { Chapter, reserved_length }
 
@@ -29,6 +29,13 @@ spec fn released(releases: [Release]) -> [Chapter] {
 // Whether these chapters reach what's owed, and wouldn't without the last.
 spec fn just_fill(chapters: [Chapter], owed: Int) -> Bool {
   chapters.size > 0 and length_of(chapters[..chapters.size - 1]) < owed <= length_of(chapters)
+}
+
+// Whether a date is a release day, with this many of them between the start and it.
+spec fn is_nth_day(date: time.Date, earlier: Int, promise: Plan, start: time.Date) -> Bool {
+  days_between(start, date) >= 0
+    and promise.release_days.days.has(weekday_of(date))
+    and release_days_in(promise, weekday_of(start), days_between(start, date)) == earlier
 }
 
 pub fn make(chapters: [Chapter], promise: Plan, start: time.Date) -> Schedule {
@@ -59,14 +66,26 @@ pub fn make(chapters: [Chapter], promise: Plan, start: time.Date) -> Schedule {
     }
   }
 
-  // Nor are they promised more days than the reserve has, which is as many as this length fills.
+  // Nor are they promised more days than the reserve has.
   claim if succeeds {
-    result.releases.size * promise.daily <= chapters.sum(chapter => reserved_length(chapter))
+    if reserve.reserve_of(chapters, promise, start) returns stock {
+      result.releases.size <= stock.days
+    }
+  }
+
+  // It lists each release day in turn, from the start to the one that it runs out on.
+  claim if succeeds {
+    every at, release in result.releases { is_nth_day(release.date, at, promise, start) }
+  }
+
+  claim if succeeds {
+    is_nth_day(result.runs_out, result.releases.size, promise, start)
   }
 
   ready = lineup.lineup_of(reading.numbered(chapters))
   var releases = List<Release>(), first = 0, length = 0
   var date = promise.release_days.first_from(start) else fail TooLate {}
+  proof plan.nothing_is_skipped(promise, start, start, date)
   for at, chapter in ready.chapters {
     invariant first <= at and released(releases) == ready.chapters[..first]
     invariant length == length_of(ready.chapters[first..at])
@@ -75,13 +94,18 @@ pub fn make(chapters: [Chapter], promise: Plan, start: time.Date) -> Schedule {
       just_fill(release.chapters, promise.owed_on(weekday_of(release.date)))
     }
 
-    invariant releases.size * promise.daily <= length_of(ready.chapters[..first])
+    invariant every index, release in releases { is_nth_day(release.date, index, promise, start) }
+    invariant is_nth_day(date, releases.size, promise, start)
+    invariant owed_in(promise, weekday_of(start), days_between(start, date))
+      <= length_of(ready.chapters[..first])
 
     length += chapter.length
     if length < promise.owed_on(weekday_of(date)) { continue }
     releases.push(Release { date, chapters: ready.chapters[first..at + 1] })
+    proof plan.adds_a_day(promise, start, date)
     next = date.plus_days(1) else fail TooLate {}
     date = promise.release_days.first_from(next) else fail TooLate {}
+    proof plan.nothing_is_skipped(promise, start, next, date)
     (first, length) = (at + 1, 0)
   }
 
@@ -94,6 +118,8 @@ pub fn make(chapters: [Chapter], promise: Plan, start: time.Date) -> Schedule {
 
   prove length_of(ready.chapters[..first]) <= length_of(ready.chapters)
   prove length_of(ready.chapters) <= chapters.sum(chapter => reserved_length(chapter))
+  prove chapters.sum(chapter => reserved_length(chapter))
+    == chapters.sum(chapter => if chapter.standing == :finished { chapter.length } else { 0 })
   Schedule {
     releases,
     runs_out: date,
