@@ -64,9 +64,6 @@ pub fn ReleaseDays.first_from(self, start: time.Date) -> time.Date? {
   var date = start
   while not @days.has(weekday_of(date)) {
     invariant days_between(start, date) >= 0
-    invariant every offset in 0..days_between(start, date) {
-      not @days.has(weekday_after(weekday_of(start), offset))
-    }
 
     date = try date.plus_days(1)
   }

@@ -83,9 +83,11 @@ pub proof fn nothing_is_skipped(promise: Plan, start: time.Date, from: time.Date
     prove weekday_after(first, offset) == weekday_after(weekday_of(from), offset - before)
   }
 
+  // So the longer stretch has no more release days, and owes no more.
   stretches_grow(promise, first, before, after)
 }
 
+// A release day adds itself, and what it owes, to the stretch before it.
 pub proof fn adds_a_day(promise: Plan, start: time.Date, date: time.Date) {
   spec (first, size) = (weekday_of(start), days_between(start, date))
 
@@ -94,6 +96,4 @@ pub proof fn adds_a_day(promise: Plan, start: time.Date, date: time.Date) {
   claim release_days_in(promise, first, size + 1) == release_days_in(promise, first, size) + 1
   claim owed_in(promise, first, size + 1)
     == owed_in(promise, first, size) + promise.owed_on(weekday_of(date))
-
-  prove weekday_after(first, size) == weekday_of(date)
 }

@@ -249,12 +249,12 @@ proof fn ends_at(length: Int, promise: Plan, first: Weekday, end: Int) {
     days * promise.daily <= length < (days + 1) * promise.daily
   }
 
-  plan.stretches_grow(promise, first, 0, end)
   prove every size: Int {
     if size >= 0 {
       (release_days_in(promise, first, size) <= days) == (owed_in(promise, first, size) <= length)
     }
   } by {
+    // A shorter stretch owes no more, and a longer one has the day that can't be filled.
     if 0 <= size <= end { plan.stretches_grow(promise, first, size, end) }
     if size > end { plan.stretches_grow(promise, first, end + 1, size) }
   }
