@@ -57,6 +57,19 @@ run(
     "2031-03-11  4,000  1499.txt\nRuns out  2031-03-12, 4,000 short, waiting for chapter 1500\n",
 )
 
+# A week takes seven chapters, so the last two are a Monday's and a Wednesday's.
+run(
+    ["count", "book", "--release-days", "mon=1,wed,fri,sat=8000,sun=8000"],
+    "giving days their own amounts",
+    "Fresh     0 of 4,000\n",
+)
+run(
+    ["schedule", "book", "--from", "2027-02-01"],
+    "a schedule with those",
+    "2027-02-05  4,000  2.txt\n2027-02-06  4,000  3.txt\n2027-02-06  4,000  4.txt\n",
+    "2031-03-12  4,000  1499.txt\nRuns out  2031-03-14, 4,000 short, waiting for chapter 1500\n",
+)
+
 book[-1] += book[3][10:20] + chapter()
 del book[3][10:20]
 save(3, book[3])
