@@ -25,7 +25,7 @@ type Command =
 Command is cli.Cli
 
 data PlanOptions {
-  daily: WordCount?,            // what you owe readers each day (at first 4000)
+  daily: WordCount?,            // your goal, and what a day with no amount owes (at first 4000)
   installment: WordCount?,      // the length of the shortest finished chapter (at first 2000)
   day_starts: time.TimeOfDay?,  // when your day begins (at first 00:00)
   release_days: ReleaseDays?,   // the days that you release on, as in mon,sat=8000 (at first all)
