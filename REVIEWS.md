@@ -46,3 +46,55 @@ The figures:
 - **Should a history that's cut short be reported?** If its first frame is whole, it's taken for a torn write, though NOTES.md says that a damaged one is refused. Mine lost two days' rows, whose 400 words became today's, and its release days. `count` said nothing, and wrote over it.
 - **Should a day's rows be added up after a wrong clock?** Write 800, save once with the clock five days ahead, and put it right. Today then shows Fresh 0, and the page's recent days show 800.
 - **Should a second paste hide a cut?** Cut two paragraphs of 50, count, and paste the first in two places. Cut is 0, though the second is gone.
+
+## 2027-01-09, at 9cbba2d
+I ran the built program where the review above didn't, at times with its clock shifted. Its two bugs aren't fixed yet.
+
+These were right: the options in odd places, twelve settings of `TZ`, deleting and undoing a few characters at a time, beginning a chapter from a copy of the last, and `.words-today` as a link. Going back to an earlier save added nothing fresh in 5,994 of 6,000 random sessions, and at most 9 words in the rest. Nothing panicked or took minutes. I timed some 30 changes to a whole book, most at two million characters, as well as 20 folders of backups, filler that repeats one phrase, and 1,900 autosaves. The slowest was catching up on 300 days in six million characters, at 34 s. I didn't try a full disk, or files that the user may not read.
+
+### Bugs
+**1. A watcher whose path comes to lead to another manuscript destroys that one's history.**
+
+    mkdir one two
+    echo '天快黑的时候，林晚才走到渡口。' > one/1.md
+    words-today count two --daily 70 --release-days mon,sat=8000
+    echo 'The ferry had gone.' > two/1.md; words-today count two
+    ln -s one current; timeout 70 words-today watch current &
+    sleep 4; ln -sfn two current; wait; words-today show two
+
+- Right: still `Fresh 4 of 70`, and 8,000 owed on Saturdays. Nobody deleted that history. The watcher could stay with `one`, or end, as NOTES.md says it does when its folder is moved.
+- Seen: `Fresh 0 of 4,000`, Revised 4 and Cut 9, with no warning. Within a minute the watcher wrote `one`'s history over `two`'s, whose days and options are gone for good. It counted the difference between the two books as the day's work.
+- It needs no link. Watch `w/novel`, and run `mv w w.old; mv x w`, where `x/novel` has a history of its own.
+
+**2. Typing in the middle of a chapter, with autosave, counts new words as restored.** Start with `1.md` = `她在茶棚里坐了一夜，听着雨点打在油布上。`. Type a line above it in three counted saves: `他叫醒了船夫`, then `，又把钱递给`, and then `船夫`.
+
+- Right: Fresh 13 and Restored 0, as in one save. Nothing was ever deleted, and rule 4 says that what I wrote is counted.
+- Seen: Fresh 11 and Restored 2, by `count` and under `watch`.
+- It adds up to far more than README.md's "a few words". Typing the GPL's first 1,000 words there, two to a save, gives Fresh 898 and Restored 106. For 3,000 characters of Chinese messages, typed between two paragraphs:
+
+  | Characters in a save | 1 | 2 | 1 to 4 | 1 to 10 | 5 to 15 |
+  |-|-|-|-|-|-|
+  | Fresh | 692 | 2,566 | 2,714 | 2,961 | 3,000 |
+
+  Typed at the end of the file, each gives 3,000.
+
+**3. Reordering paragraphs and replacing a name, in one count, makes the name fresh.** With the lines of src/story.tests, count `1.md` = 林晚 + b, c, 林晚 + d. Change it to c, 苏晴 + b, 苏晴 + d.
+
+- Right: Fresh 0, Revised 4 and Cut 0, as when the two changes are counted apart, in either order. NOTES.md says that a moved scene's changed words are revised, "wherever in it they are".
+- Seen: Fresh 2, Revised 2 and Cut 2. Doing so throughout 30 chapters of the book above, without its short lines, gives Fresh 112.
+
+**4. Joining files that begin with a byte order mark makes a heading fresh.** Some Windows editors write one.
+
+    printf '\357\273\277# 第一章 渡口\n天快黑的时候，林晚才走到渡口。\n' > 1.md
+    printf '\357\273\277# 第二章 茶棚夜雨\n她在茶棚里坐了一夜。\n' > 2.md
+    words-today count .; cat 2.md >> 1.md; rm 2.md; words-today count .
+
+- Right: Fresh 0 and a length of 22, as without the marks. Text was only moved (rule 1), and headings aren't counted.
+- Seen: Fresh 7, and a length of 29.
+
+### For the owner to decide
+I saw each of these. NOTES.md allows for them, but they could hurt.
+
+- **Should converting to traditional characters be fresh?** Converting 3,746 characters changed 1,275 of them, one for one, and gave Fresh 312 and Cut 312. At that rate, converting 50,000 meets a day's goal.
+- **Should a short line's earlier wording be restorable?** Put `后来` before the line `他把伞留在了船上。`, count, delete the line, and count. Two hours later, paste the first wording into another chapter. Its 8 characters are fresh, and without the `后来` they're restored.
+- **Should prose that begins like a heading be counted?** `第三章写完，她哭了……` counts as nothing. So does the wrapped line `Chapter 3 of the old logbook was missing, and nobody`, and joining it to `knew why.` gives Fresh 10, though only a line break changed.
