@@ -1,7 +1,7 @@
 # Notes
 
 ## Open questions
-- Should the reserve's days go by the release days' own amounts? The ticket doesn't name the reserve, but dividing by `--daily` would break rule 5 with a larger amount, and rule 9 with a smaller one. So for now they do, counted from today. Rule 9 compares the two from the same day, since a schedule `--from` another day of the week meets the amounts in another order.
+None.
 
 ## Rules that must always hold
 1. Moving my text, or splitting or renaming my chapters, adds nothing to my fresh count, whichever half of a move is saved first, and whatever else is in the same save.
@@ -12,7 +12,7 @@
 6. The program never changes my manuscript.
 7. Saving my revision under a new name gives the Fresh and Revised that saving it under the old name would.
 8. The schedule never releases a chapter twice, out of order, or past one that's unfinished or missing.
-9. Every day that the schedule lists is filled by whole finished chapters, so it never lists more days than the reserve has.
+9. Every day that the schedule lists is filled by whole finished chapters, so it never lists more days than the reserve has from the same day.
 10. On each day that the schedule lists, readers get at least what I owe them on that day.
 11. The schedule never passes a place where nothing is published or finished.
 
