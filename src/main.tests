@@ -3,6 +3,7 @@ import server/scenarios {
   CommandResult, check_all_or_nothing, check_concurrent, move_clock, read_file, read_file_bytes,
   remove_file, run_command, start_command, wait, write_file,
 }
+import file_details
 import sim
 import time
 import ./desk { passage }
@@ -728,5 +729,73 @@ test "the reserve's days go by the amounts too, from today" with scenarios {
     expect read_file(page)
         ?.contains("<b>6 days</b> <small>5 finished installments, at what each day owes")
       == true
+  })
+}
+
+fn rename(from: Path, to: Path) {
+  scenarios.main_host().edit_disk(disk => {
+    with Fs = edit disk { expect Fs.rename(:path(from), :path(to)) is :done }
+  })
+}
+
+fn make_link(target: Path, at: Path) {
+  scenarios.main_host().edit_disk(disk => {
+    with Fs, Disk, FileInfo, FileControl = edit disk {
+      file_details.make_symlink(target, at) catch _ { panic("the name is free") }
+    }
+  })
+}
+
+// How the watched path comes to lead to the book in x/, and where that book is afterward.
+table Swap | watched: Str | other: Str {
+  link     | "current"    | "x/novel"
+  parent   | "w/novel"    | "w/novel"
+}
+
+fn Swap.make(self) {
+  if self is :link {
+    make_link("x/novel", "next")
+    rename("next", "current")
+  } else {
+    rename("w", "w.old")
+    rename("x", "w")
+  }
+}
+
+// Runs a test's commands on a machine with w/novel, which `current` leads to, and x/novel.
+fn with_two_books(commands: fn()) {
+  scenarios.run(main, autostart: false, () => {
+    set_clock("2027-01-09T12:00:00Z")
+    write_file("w/novel/1.md", a)
+    write_file("x/novel/cover.png", "")
+    _ = figures("count x/novel --daily 70 --release-days mon,sat=8000")
+    write_file("x/novel/1.md", "The ferry had gone.")
+    _ = figures("count x/novel")
+    make_link("w/novel", "current")
+    commands()
+  })
+}
+
+fn files_in(folder: Str) -> List<(Text, List<u8>)> {
+  files = scenarios.main_host().edit_disk(disk => copy disk.files)
+  files.keys().sorted().filter_map(path => {
+    path.strip_prefix("{folder}/").map(name => (copy name, copy files[path]))
+  })
+}
+
+const folder_gone = "words-today: the manuscript's folder was moved or removed\n"
+
+test "a watcher ends once its path leads to another book, and leaves that alone" with scenarios {
+  with_two_books(() => {
+    swap = each(Swap.all)
+    before = files_in("x/novel")
+    expect before.size == 6
+    watch = start_command("watch {swap.watched}")
+    wait(5s)
+    swap.make()
+    wait(61s)
+    expect figures("show {swap.other}").starts_with("Fresh     4 of 70\n")
+    expect files_in(swap.other) == before
+    expect watch.exit_code() == 1 and watch.stderr() == folder_gone
   })
 }
