@@ -746,10 +746,10 @@ fn make_link(target: Path, at: Path) {
   })
 }
 
-// How the watched path comes to lead to the book in x/, and where that book is afterward.
-table Swap | watched: Str | other: Str {
-  link     | "current"    | "x/novel"
-  parent   | "w/novel"    | "w/novel"
+// How the watched path comes to lead to the book in x/, and where the two books are afterward.
+table Swap | watched: Str | own: Str      | other: Str {
+  link     | "current"    | "w/novel"     | "x/novel"
+  parent   | "w/novel"    | "w.old/novel" | "w/novel"
 }
 
 fn Swap.make(self) {
@@ -797,5 +797,32 @@ test "a watcher ends once its path leads to another book, and leaves that alone"
     expect figures("show {swap.other}").starts_with("Fresh     4 of 70\n")
     expect files_in(swap.other) == before
     expect watch.exit_code() == 1 and watch.stderr() == folder_gone
+  })
+}
+
+test "whenever its path changes, it neither writes to the other book nor counts that"
+    with scenarios {
+  with_two_books(() => {
+    (swap, operation) = (each(Swap.all), each(1..=100))
+    if each(false, true) {
+      for name in ["history", "lock"] { remove_file("x/novel/.words-today/{name}") }
+    }
+
+    // It's about to count a save, and may have its own history to write again.
+    before = files_in("x/novel")
+    watch = start_command("watch {swap.watched}")
+    wait(5s)
+    write_file("w/novel/1.md", a + b)
+    if each(false, true) {
+      for name in ["history", "lock"] { remove_file("w/novel/.words-today/{name}") }
+    }
+
+    (_, swapped) = sim.pause_at_file_operation(operation, 1m, () => wait(5s), _ => swap.make())
+    if operation == 100 { expect swapped is none }  // So no operation was left out.
+    if swapped is none { return }
+    wait(61s)
+    expect files_in(swap.other) == before
+    expect watch.exit_code() == 1 and watch.stderr() == folder_gone
+    expect figures("count {swap.own}").contains("\nCut       0\n")
   })
 }
