@@ -15,6 +15,7 @@ None.
 9. Every day that the schedule lists is filled by whole finished chapters, so it never lists more days than the reserve has from the same day.
 10. On each day that the schedule lists, readers get at least what I owe them on that day.
 11. The schedule never passes a place where nothing is published or finished.
+12. A watcher never writes into a manuscript's folder other than the one that it began with.
 
 ## Other rules
 "Words" here includes Chinese characters.
@@ -81,4 +82,4 @@ None.
 - A chapter stays as it was last counted while it can't be read, isn't UTF-8, or is open for writing and was written in the last minute. Counting won't begin with such a chapter, which would later look fresh.
 - Symbolic links inside the manuscript aren't followed.
 - A damaged history is refused, and left as it is. One that's deleted while the watcher runs is written again, even if a count has since begun a new one.
-- The watcher ends if the folder is moved or removed, its history can't be written, or its lock was deleted and another run now has one.
+- The watcher ends if the folder is moved or removed, its path comes to lead to another folder, its history can't be written, or its lock was deleted and another run now has one.

@@ -5,6 +5,7 @@ import tasks
 import time
 import zone
 import ./book { Book }
+import ./home { Home }
 import ./journal { Journal }
 import ./manuscript { Held, Look, Manuscript }
 import ./page
@@ -12,16 +13,15 @@ import ./plan { Plan }
 import ./reserve { Chapter }
 import ./words
 
-fn own_folder(top: Path) -> Path { "{top}/.words-today" }
-fn lock_path(top: Path) -> Path { "{own_folder(top)}/lock" }
-pub fn page_path(top: Path) -> Path { "{own_folder(top)}/today.html" }
+const page_name = "today.html"
 
-pub type Refusal = in_use | not_started | cannot_start(Held)
+pub fn page_path(top: Path) -> Path { "{home.path_in(top)}/{page_name}" }
+
+pub type Refusal = not_started | cannot_start(Held)
 
 // `held` and `standings` are as the last count found them.
 pub type Counter {
-  top: Path,
-  lock: OwnLock,
+  pub readonly home: Home,
   journal: Journal,
   pub manuscript: Manuscript,
   pub readonly book: Book,
@@ -31,36 +31,19 @@ pub type Counter {
 
 // The first time, this takes the manuscript as it is for the starting point.
 pub fn Counter.open(top: Path) -> Counter {
-  if (io.stat(top) else fail io.error(top, :missing)).kind != :folder {
-    fail io.error(top, :not_folder)
-  }
-
-  lock = take_own_folder(top)
+  own = Home.open(top)
   var reader = Manuscript(top)
-  (kept, loaded) = journal.open(own_folder(top)) else begin(top, edit reader)
-  Counter { top, lock, manuscript: reader, journal: kept, book: loaded }
+  (kept, loaded) = journal.open(own.folder) else begin(own, edit reader)
+  Counter { home: own, manuscript: reader, journal: kept, book: loaded }
 }
 
-// `file` is the one that was locked. Once that has lost its name, it keeps nobody out.
-type OwnLock { lock: io.Lock, file: io.Stat }
-
-fn OwnLock.is_at(self, path: Path) -> Bool { io.stat(path)?.is_same_file(@file) == true }
-
-fn take_own_folder(top: Path) -> OwnLock {
-  // The history has the words of unpublished chapters in it, so it's private and stays out of git.
-  io.make_private_folders(own_folder(top))
-  lock = io.lock(lock_path(top), 0s) catch io.Error { reason: :busy, .. } { fail Refusal.in_use }
-  file = io.stat(lock_path(top)) else fail io.error(lock_path(top), :missing)
-  io.update("{own_folder(top)}/.gitignore", _ => copy "*\n".bytes)
-  OwnLock { lock, file }
-}
-
-fn begin(top: Path, edit reader: Manuscript) -> (Journal, Book) {
+fn begin(own: Home, edit reader: Manuscript) -> (Journal, Book) {
   loop {
     now = Clock.now()
     if reader.look(Map(), now) is some(look) {
+      own.fail_if_gone()
       first = first_book(look, now)
-      return (journal.create(own_folder(top), first), first)
+      return (journal.create(own.folder, first), first)
     }
 
     _ = tasks.sleep(retry_delay)
@@ -84,7 +67,7 @@ pub fn Counter.set_plan(edit self, wanted: Plan) {
   if wanted == @book.plan { return }
   @book.plan = wanted
   @standings.clear()
-  @journal.add(:plan(wanted), @book)
+  @journal.add(@home.folder, :plan(wanted), @book)
 }
 
 // Counts what has been saved since the last time, and brings the page up to date. Returns false,
@@ -94,19 +77,18 @@ pub fn Counter.try_count(edit self) -> Bool {
   local = local_zone()
   now = Clock.now()
   Look { saves, held } = @manuscript.look(@book.chapters, now) else return false
+  @home.fail_if_gone()  // Or those may be another manuscript's chapters.
   @held = held
 
   // If something like `git clean` has removed the history, the only copy is the one in memory.
   // And if the lock went too, another run may since have begun a history that knows nothing.
-  has_lost_lock = not @lock.is_at(lock_path(@top))
-  if has_lost_lock { @lock = take_own_folder(@top) }
-  if has_lost_lock or not io.exists(journal.path_in(own_folder(@top))) {
-    @journal = journal.create(own_folder(@top), @book)
+  if @home.renew_lock() or not @home.folder.exists(journal.file_name) {
+    @journal = journal.create(@home.folder, @book)
   }
 
   if not saves.is_empty() {
     entries = @book.count(saves, local, now)
-    @journal.add(:saves(entries), @book)
+    @journal.add(@home.folder, :saves(entries), @book)
   }
 
   // A survey reads every word, so it isn't made again while nothing has changed.
@@ -114,9 +96,8 @@ pub fn Counter.try_count(edit self) -> Bool {
     @standings = reserve.survey(@book.chapters, @book.plan)
   }
 
-  // This leaves the file alone if it's the same, so that a folder that's synced stays quiet.
   html = page.render(@book, @standings, @held, local, now).text()
-  io.update(page_path(@top), _ => copy html.bytes)
+  home.save_if_changed(@home.folder, page_name, html)
   true
 }
 
@@ -126,7 +107,11 @@ pub fn Counter.count(edit self) {
 
 // Reads the history without counting, which works while a Counter is open elsewhere.
 pub fn read_book(top: Path) -> Book {
-  (journal.load(own_folder(top)) else fail Refusal.not_started).1
+  folder = io.Folder.open_to_read(home.path_in(top)) catch io.Error { reason: :missing, .. } {
+    fail Refusal.not_started
+  }
+
+  (journal.load(folder) else fail Refusal.not_started).1
 }
 
 // This is read each time, since a laptop changes zones.

@@ -33,18 +33,18 @@ fn frame_at(file: [u8], at: Size) -> [u8]? {
   if header.le32(8) == crc.crc32(0, payload) { payload } else { none }
 }
 
-pub fn path_in(folder: Path) -> Path { "{folder}/history" }
+pub const file_name = "history"
 
 // This file is there while an update may not be on the disk. After a failed sync, the update can
 // still be read, but no later sync would save it.
-fn doubt_path(folder: Path) -> Path { "{folder}/unsynced" }
+const doubt_name = "unsynced"
 
 // `copy_size` is where the copy of the book ends, and `size` where the last whole update does.
-pub type Journal { folder: Path, copy_size: Size, size: Size }
+pub type Journal { copy_size: Size, size: Size }
 
 // Returns none if there's no journal yet. It's safe to call this while another run is writing.
-pub fn load(folder: Path) -> (Journal, Book)? {
-  file = io.read(path_in(folder)) catch io.Error { reason: :missing, .. } { return none }
+pub fn load(folder: io.Folder) -> (Journal, Book)? {
+  file = folder.read(file_name) catch io.Error { reason: :missing, .. } { return none }
   first = frame_at(file, 0) else fail Unreadable {}
   var loaded = bytes.try_decode<Book>(first) else fail Unreadable {}
   var size = header_size + first.size
@@ -62,45 +62,45 @@ pub fn load(folder: Path) -> (Journal, Book)? {
     if frame_at(file, at) is not none { fail Unreadable {} }
   }
 
-  (Journal { folder, copy_size: header_size + first.size, size }, loaded)
+  (Journal { copy_size: header_size + first.size, size }, loaded)
 }
 
 // Loads a journal to add to it. The last run may have ended before what it wrote was on the disk,
 // and nothing should be built on that until it is.
-pub fn open(folder: Path) -> (Journal, Book)? {
+pub fn open(folder: io.Folder) -> (Journal, Book)? {
   (found, loaded) = try load(folder)
-  if io.exists(doubt_path(folder)) { return (create(folder, loaded), loaded) }
-  io.sync(path_in(folder))
-  io.sync_parent(path_in(folder))
+  if folder.exists(doubt_name) { return (create(folder, loaded), loaded) }
+  folder.sync(file_name)
+  folder.sync()
   (found, loaded)
 }
 
 // Replaces any journal in the folder with a copy of the book.
-pub fn create(folder: Path, current: Book) -> Journal {
+pub fn create(folder: io.Folder, current: Book) -> Journal {
   payload = bytes.encode(current)
-  io.save_with(path_in(folder), add => {
+  folder.save_with(file_name, add => {
     add(header_for(payload))
     add(payload)
   })
 
-  io.remove(doubt_path(folder), durable: false)
+  folder.remove(doubt_name, durable: false)
   size = header_size + payload.size
-  Journal { folder, copy_size: size, size }
+  Journal { copy_size: size, size }
 }
 
 // Stores an update that has already been applied to `current`. It writes a new copy instead once
 // the updates outweigh the old one, or if the file was torn or removed.
-pub fn Journal.add(edit self, update: Update, current: Book) {
-  if @size > 2 * @copy_size or io.stat(path_in(@folder))?.size != @size {
-    self = create(@folder, current)
+pub fn Journal.add(edit self, folder: io.Folder, update: Update, current: Book) {
+  if @size > 2 * @copy_size or folder.stat(file_name)?.size != @size {
+    self = create(folder, current)
     return
   }
 
   payload = bytes.encode(update)
-  io.save(doubt_path(@folder), "", durable: false)
-  var log = io.open_appender(path_in(@folder))
+  folder.save(doubt_name, "", durable: false)
+  var log = folder.open_appender(file_name)
   log.add(header_for(payload) + payload)
   log.sync()
-  io.remove(doubt_path(@folder), durable: false)
+  folder.remove(doubt_name, durable: false)
   @size = log.size
 }

@@ -6,11 +6,13 @@ import ./story
 
 with Fs, Disk, FileInfo, FileControl = FakeDisk.new()
 
+fn here() -> io.Folder { io.Folder.open_to_edit(".") }
+
 type Kept { desk: Desk, journal: Journal }
 
 fn Kept.new() -> Kept {
   desk = Desk([("1", passage(0, 1000))])
-  journal = create(".", desk.book)
+  journal = create(here(), desk.book)
   Kept { desk, journal }
 }
 
@@ -18,13 +20,13 @@ fn Kept.new() -> Kept {
 fn Kept.write(edit self, seed: Int) {
   saves = [save_of("2", passage(seed, 40), @desk.now)]
   entries = @desk.book.count(saves, zone.Zone.new_utc(), @desk.now)
-  @journal.add(:saves(entries), @desk.book)
+  @journal.add(here(), :saves(entries), @desk.book)
 }
 
-fn loaded() -> Book { (load(".") else panic("there's no journal")).1 }
+fn loaded() -> Book { (load(here()) else panic("there's no journal")).1 }
 
 test "a book reads back after each update, and its file stays small" {
-  expect load(".") is none
+  expect load(here()) is none
   var kept = Kept()
   for seed in 1..40 {
     kept.write(seed)
@@ -33,7 +35,7 @@ test "a book reads back after each update, and its file stays small" {
   }
 
   kept.desk.book.plan.daily = 6000
-  kept.journal.add(:plan(kept.desk.book.plan), kept.desk.book)
+  kept.journal.add(here(), :plan(kept.desk.book.plan), kept.desk.book)
   expect loaded().plan.daily == 6000
 }
 
@@ -44,7 +46,7 @@ test "a torn update is left out, and later ones are kept" {
   kept.write(2)
   kept_bytes = each(1, 15, 16, 100)
   Fs.files["history"].truncate(size + kept_bytes)
-  (journal, found) = load(".") else panic("there's no journal")
+  (journal, found) = load(here()) else panic("there's no journal")
   expect found == before
 
   kept = Kept { desk: Desk { book: found, now: kept.desk.now }, journal }
@@ -58,7 +60,7 @@ test "damage anywhere before the last update is reported" (position: u16) {
   size = kept.journal.size
   kept.write(2)
   Fs.files["history"][Int(position) % size] ^= 1
-  expect load(".") fails Unreadable {}
+  expect load(here()) fails Unreadable {}
 }
 
 test "a journal that's removed is written again whole" {
@@ -162,7 +164,7 @@ test "a history from the sixth release keeps its release days, which have no amo
 test "amounts are kept in an update, and in a copy of the book" {
   var kept = Kept()
   kept.desk.book.plan.release_days = plan.ReleaseDays.read("sat=8000,mon") else panic("it's valid")
-  kept.journal.add(:plan(kept.desk.book.plan), kept.desk.book)
-  if each(false, true) { _ = create(".", kept.desk.book) }
+  kept.journal.add(here(), :plan(kept.desk.book.plan), kept.desk.book)
+  if each(false, true) { _ = create(here(), kept.desk.book) }
   expect "{loaded().plan.release_days}" == "mon,sat=8000"
 }

@@ -5,12 +5,26 @@ import system
 import time
 import zone
 import ./counter { Counter, Refusal }
+import ./home
 import ./journal
 import ./plan { Plan, ReleaseDays, WordCount }
 import ./reserve
 import ./schedule
 import ./summary
 import ./watcher
+
+// Nothing is written by its path, which may have come to lead to another manuscript.
+claim never uses files except [
+  files.read,
+  home.take_folder,
+  io.Folder.save,
+  io.Folder.save_with,
+  io.Folder.remove,
+  io.Folder.sync,
+  io.Folder.open_appender,
+  io.Appender.add,
+  io.Appender.sync,
+]
 
 // Counts the words that you really wrote today, apart from those that you moved, revised or
 // restored.
@@ -98,7 +112,6 @@ fn run(command: Command) -> u8 {
 
 fn explain(refusal: Refusal) -> Text {
   match refusal {
-    :in_use => "this folder is already being counted. Use `show` to see its figures"
     :not_started => "this folder hasn't been counted yet"
     :cannot_start(held) => "counting can't begin, since {held.text()}"
   }
@@ -110,7 +123,8 @@ fn main() -> u8 {
     message = match e {
       Refusal(refusal) => explain(refusal)
       journal.Unreadable(_) => ".words-today/history is damaged, or is from a later version. Restore it from a backup, or move it away to start again"
-      watcher.FolderGone(_) => "the manuscript's folder was moved or removed"
+      home.InUse(_) => "this folder is already being counted. Use `show` to see its figures"
+      home.FolderGone(_) => "the manuscript's folder was moved or removed"
       schedule.TooLate(_) => {
         return cli.report(cli.invalid("words-today", "the schedule would run past the year 9999"))
       }

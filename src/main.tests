@@ -182,7 +182,7 @@ test "an update that the disk failed to keep isn't built on, even if it couldn't
     write_file("book/3.md", passage(4, 100))
     _ = figures("count book")
     write_file("book/3.md", passage(4, 100) + passage(5, 50))
-    faults = "error(Disk.sync_yielding, 6, failed(other)), error(Disk.size, 1, failed(other)), late_power_loss(after_failed_sync, 1)"
+    faults = "error(Disk.sync_yielding, 4, failed(other)), error(Disk.size, 1, failed(other)), late_power_loss(after_failed_sync, 1)"
     check_all_or_nothing("count book", reads: ["show book"], replay: faults)
   })
 }

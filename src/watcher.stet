@@ -5,6 +5,7 @@ import system
 import tasks
 import unix
 import ./counter { Counter }
+import ./home { FolderGone }
 import ./layout
 import ./manuscript { Held }
 import ./summary
@@ -33,12 +34,16 @@ fn is_ignored(name: [u8], is_folder: Bool) -> Bool {
   not (if is_folder { layout.may_hold_chapters(text) } else { layout.is_chapter(text) })
 }
 
-// The manuscript's folder was removed, moved or unmounted.
-pub data FolderGone {}
-
 // Runs until it fails or is killed. There's nothing to finish at a signal, since the next run finds
 // any save that this one hadn't counted.
 pub fn run(top: Path, edit tracker: Counter, settle: Duration) {
+  keep_counting(top, edit tracker, settle) catch io.Error(e) {
+    tracker.home.fail_if_gone()
+    fail e
+  }
+}
+
+fn keep_counting(top: Path, edit tracker: Counter, settle: Duration) {
   // The watch begins before the first look, so that no save can fall between the two.
   var watch = file_watch.watch_tree_filtered(top, [], is_ignored)
   var schedule = Schedule { settle, due: Clock.monotonic() + settle }

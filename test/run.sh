@@ -93,3 +93,21 @@ grep -qF 'folder was moved or removed' log
 mv moved book
 "$PROGRAM" count book | grep -qxF 'Cut       0'
 grep -qF 'Fresh <b>19</b>' book/.words-today/today.html
+
+# So does pointing a watched link at another book, whose history is left alone.
+mkdir other
+"$PROGRAM" count other --daily 70 > /dev/null
+cp -R other other.before
+ln -s book current
+"$PROGRAM" watch current --settle 200ms > log 2>&1 &
+watcher=$!
+trap 'kill $watcher 2> /dev/null || true' EXIT
+while kill -0 $watcher && ! grep -qF 'fresh 19,' log; do sleep 0.1; done
+ln -sfn other current
+echo 'Dusk.' >> book/3.md  # This saves waiting a minute for its next look.
+status=0
+wait $watcher || status=$?
+trap - EXIT
+test $status = 1
+grep -qF 'folder was moved or removed' log
+diff -r other other.before
