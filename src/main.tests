@@ -826,3 +826,21 @@ test "whenever its path changes, it neither writes to the other book nor counts 
     expect figures("count {swap.own}").contains("\nCut       0\n")
   })
 }
+
+test "the schedule waits for an unfinished second part, but not for a draft of the first"
+    with scenarios {
+  with_counted([("1.md", a), ("2.md", b), ("3.md", c), ("drafts/3-2.md", e), ("4.md", d)], () => {
+    first_day = "2027-02-01  41  1.md\n2027-02-01  44  2.md\n"
+    waiting = first_day + "Runs out  2027-02-02, 70 short, waiting for"
+    expect figures("show book").contains("Reserve   2 days")
+    expect scheduled() == "{waiting} drafts/3-2.md"
+    rename("book/drafts/3-2.md", "book/drafts/3.md")
+    expect scheduled_after("") == first_day + """
+      2027-02-02  36  3.md
+      2027-02-02  34  4.md
+      Runs out  2027-02-03, 70 short, waiting for chapter 5
+      """
+    write_file("book/3-2.md", "“为什么？”")
+    expect scheduled_after("") == "{waiting} 3-2.md"
+  })
+}
