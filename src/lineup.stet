@@ -131,6 +131,24 @@ pub proof fn nothing_overtakes(chapters: [Chapter], out: Int, waiting: Int) {
   }
 }
 
+// Nor do they get one from an unpublished place that has a part still to be finished, or from past
+// it.
+pub proof fn no_part_is_passed(chapters: [Chapter], out: Int, part: Int) {
+  spec files = reading.numbered(chapters)
+
+  require 0 <= out < passed_size(files), 0 <= part < files.size
+  require files[part].chapter.standing is :draft | :too_short
+  require every file in files {
+    is_namesake = reading.split(file.chapter.name).1 == reading.split(files[part].chapter.name).1
+    if file.place == files[part].place {
+      file.chapter.standing != :published
+        and not (is_namesake and file.chapter.standing == :finished)
+    }
+  }
+
+  claim files[out].place < files[part].place
+}
+
 pub proof fn none_is_repeated(files: [Numbered], stop: Int, name: Text) {
   require 0 <= stop <= files.size
   claim finished_in(files[..stop]).count(chapter => chapter.name == name)

@@ -9,14 +9,18 @@ pub Place is Ordered
 // `later_numbers` are the rest of those in the file's own name.
 pub data Numbered { place: Place, later_numbers: List<Number>, chapter: Chapter }
 
-fn numbered_of(chapter: Chapter) -> Numbered? {
-  claim if result is some(file) { file.chapter == chapter }
-
-  (folders, own_name) = match chapter.name.cut_last('/') {
+// Returns a file's folders, and its own name.
+pub fn split(name: Str) -> (Str, Str) {
+  match name.cut_last('/') {
     (before, some(after)) => (before, after)
     (whole, none) => ("", whole)
   }
+}
 
+fn numbered_of(chapter: Chapter) -> Numbered? {
+  claim if result is some(file) { file.chapter == chapter }
+
+  (folders, own_name) = split(chapter.name)
   own = numbers.find_all(own_name)
   place = Place { volume: numbers.find_all(folders), chapter: try own.first() }
   Numbered { place, later_numbers: own[1..], chapter }

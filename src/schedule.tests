@@ -36,6 +36,15 @@ fn draw_file(edit rng: random.Rng, at: Int) -> File {
   File { volume, own, chapter: Chapter { name, length: 1 + rng.below(6), standing } }
 }
 
+// Returns a file with the same name as another, in a folder of its own that has no number.
+fn draw_namesake(edit rng: random.Rng, other: File, at: Int) -> File {
+  name = "{Char(u8(97 + at))}/{other.chapter.name}"
+  standing = Standing.all[rng.below(6)]
+  File { ..other, chapter: Chapter { name, length: 1 + rng.below(6), standing } }
+}
+
+fn last_part(name: Str) -> Str { name.split('/').last() else name }
+
 // Returns what goes out, and what's awaited.
 fn model_lineup(files: [File]) -> (List<Chapter>, Text) {
   in_order = files
@@ -52,11 +61,12 @@ fn model_lineup(files: [File]) -> (List<Chapter>, Text) {
       return (out, here[0].name)
     }
 
-    if not is_published and finished.is_empty() {
-      unfinished = here.first_where(chapter => chapter.standing is :draft | :too_short)
-      if unfinished is some(chapter) { return (out, chapter.name) }
-    }
+    unfinished = here.first_where(chapter => {
+      chapter.standing is :draft | :too_short
+        and finished.all(other => last_part(other.name) != last_part(chapter.name))
+    })
 
+    if not is_published and unfinished is some(chapter) { return (out, chapter.name) }
     out.extend(finished)
     passed.push(place)
   }
@@ -119,7 +129,15 @@ fn draw_plan(edit rng: random.Rng) -> (Plan, Map<Text, Int>) {
 test "the printed schedule is the model's" (seed: u32) {
   var rng = random.new(seed)
   for _ in 0..50 {
-    files = List.filled_by(rng.below(27), at => draw_file(edit rng, at))
+    var files = List<File>()
+    for at in 0..rng.below(27) {
+      if rng.chance(0.3) and rng.choice(files) is some(other) {
+        files.push(draw_namesake(edit rng, other, at))
+      } else {
+        files.push(draw_file(edit rng, at))
+      }
+    }
+
     (promise, owed) = draw_plan(edit rng)
     start = rng.below(70)
     coming = make(files.map(file => file.chapter), promise, date_at(start))
