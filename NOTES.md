@@ -11,7 +11,7 @@ None.
 5. The reserve never promises a day that my finished, unpublished chapters can't fill. It never counts a chapter that's mostly text which readers have had, or which it has already promised.
 6. The program never changes my manuscript.
 7. Saving my revision under a new name gives the Fresh and Revised that saving it under the old name would.
-8. The schedule never releases a chapter twice, out of order, or past one that's unfinished or missing.
+8. The schedule never releases a chapter twice, out of order, or past one that's unfinished or missing. README.md says when an unfinished part counts.
 9. Every day that the schedule lists is filled by whole finished chapters, so it never lists more days than the reserve has from the same day.
 10. On each day that the schedule lists, readers get at least what I owe them on that day.
 11. The schedule never passes a place where nothing is published or finished.
@@ -70,7 +70,8 @@ None.
 - Today is the day that `show` prints, so it's the later day while that stays open.
 - Release days are in small letters with no spaces, and `all` can't be part of a list.
 - Amounts are compared by value, so `sat=90,sat=090` is a repeat. One that equals `--daily` is still the day's own, and stays when `--daily` changes.
-- A place that has both copies and a draft or a short file waits for the first draft or short file, even if a copy comes before it.
+- A place that has both copies and a draft or a short file waits for the first draft or short file that stops it, even if a copy comes before that.
+- A draft has a finished file's name only if they're spelled the same, in case and ending too.
 - A `--from` whose schedule would run past the year 9999 is a wrong option.
 - The schedule prints a control character in a name as �, so that each chapter has one line.
 

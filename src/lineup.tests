@@ -30,7 +30,7 @@ test "a volume may begin at any number, and then has to go on from it" {
   expect outcome(files + [("3/22", :finished)]) == "1/7 3/20 | chapter 21"
 }
 
-test "a place's first unfinished file is awaited, unless another there is published or finished" {
+test "a place's first unfinished file is awaited, unless one there is published, or finished under its name" {
   unfinished = each(Standing.draft, :too_short)
   files: List<(Str, Standing)> = [
     ("1", :finished),
@@ -40,7 +40,10 @@ test "a place's first unfinished file is awaited, unless another there is publis
     ("3", :finished),
   ]
   expect outcome(files) == "1 | 2-9"
-  expect outcome(files + [("2-11", :finished)]) == "1 2-11 3 | chapter 4"
+  expect outcome(files + [(each("2-1", "2-11", "x/2-10"), :finished)]) == "1 | 2-9"
+  expect outcome(files + [("x/2-9", :finished)]) == "1 | 2-10"
+  expect outcome(files + [("x/2-9", :finished), ("x/2-10", :finished)])
+    == "1 x/2-9 x/2-10 3 | chapter 4"
   expect outcome(files + [("2-11", :published)]) == "1 3 | chapter 4"
 }
 
