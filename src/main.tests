@@ -844,3 +844,14 @@ test "the schedule waits for an unfinished second part, but not for a draft of t
     expect scheduled_after("") == "{waiting} 3-2.md"
   })
 }
+
+test "a line of the story that begins like a heading is counted" with scenarios {
+  with_counted([("1.md", a)], () => {
+    prose = "{a}第三章里写的那件事，你还记得吗？\n"
+    for text in [prose, "{prose}第三章 师父，别走！\n第四章渡口\n# 第五章师父，别走\n"] {
+      write_file("book/1.md", text)
+      printed = figures("count book")
+      expect printed.starts_with("Fresh     14 ") and printed.contains(" removed = 55\n")
+    }
+  })
+}
