@@ -100,3 +100,27 @@ test "but only a number does, and only on a line of up to 60 characters" {
   expect count("Chapter 12.{"雨".repeat(48)}。") == 0
   expect count("Chapter 12.{"雨".repeat(49)}。") == 51
 }
+
+test "a line with a word straight after its chapter number, and a comma, is prose" {
+  (number, size) = each(("第三章", 3), ("第12章", 3), ("　第 １２ 章", 3), ("第一百零三章", 6))
+  (next, is_word) = each(
+    ("里", true),
+    ("の", true),
+    ("OK", true),
+    ("2", true),
+    (" ", false),
+    ("\u{3000}", false),
+    ("：", false),
+    ("“", false),
+    ("——", false),
+  )
+
+  (mark, is_comma) = each(("，", true), (",", true), ("、", false), ("？", false), ("", false))
+  line = "{number}{next}{each("师父{mark}别走", "师父别走{mark}")}"
+  expect count(line) == if is_word and is_comma { size + 5 } else { 0 }
+  expect count("# {line}") == 0
+}
+
+test "a comma straight after the number is no word" {
+  expect count(each("第三章，师父别走", "Chapter 3, The Ferry")) == 0
+}
