@@ -25,6 +25,7 @@ None.
 - Kana and bopomofo count as Chinese characters do. Any other run of letters or digits is one word, as are `don't`, `well-known` and `3.14`, so Thai is undercounted.
 - A change of case, punctuation or line breaks alone counts as nothing. Any of Unicode's line breaks ends a line.
 - A heading is a Markdown `# ` line, or a line of at most 60 characters that begins like `第十二章` or `Chapter ` and isn't a sentence with a full stop. Such a line is one whatever follows if `Chapter ` or `CHAPTER ` has digits or a Roman numeral after it, and then a full stop. Those may be full-width, and the numeral may be in small letters. If an earlier release counted its words, they're cut, once.
+- But a line that has a word straight after `第十二章`, and also has `，` or `,`, is prose. `、` is no comma. If an earlier release left it out, its words may be fresh, once.
 - Deleting what you wrote today is a cut, and doesn't lower the fresh count.
 
 **Moves and restoring**

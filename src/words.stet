@@ -77,12 +77,14 @@ fn read_spaced_word(line: [Char], edit at: Int) -> Word {
 const longest_heading = 60  // In characters. A longer line is prose, however it begins.
 const numerals = "0123456789０１２３４５６７８９〇零一二两兩三四五六七八九十百千万萬 "
 
-// Returns whether the line begins like 第十二章 or 第3回, but not like 第一回合.
+// Returns whether the line begins like 第十二章 or 第3回, but not like 第一回合 or 第三章里，.
 fn has_chinese_number(line: [Char]) -> Bool {
   if line.first() != '第' { return false }
   digits = line[1..].find_where(c => not numerals.chars.has(c)) else return false
   rest = line[1 + digits..]
   digits > 0 and match rest {
+    ['章', next, ..] if kind_of(next) is :ideograph | :letter | :digit =>
+      not line.any(c => c is '，' | ',')
     ['章', ..] | ['回' | '节' | '節' | '卷'] => true
     ['回' | '节' | '節' | '卷', next, ..] => next.is_space() or next is '：' | ':' | '、'
     else => false
