@@ -1,4 +1,5 @@
 // Typing amid a chapter, with an editor that saves every few words.
+import random
 import ./desk { Desk }
 import ./ledger { Tally }
 import ./story { a, b, c, d }
@@ -21,4 +22,115 @@ test "a paragraph that's saved after each character is all fresh" {
   }
 
   expect desk.today() == Tally { fresh: 77 }
+}
+
+// Each item of a file is a word, with any punctuation after it. A few words are very common.
+type Typist {
+  rng: random.Rng,
+  vocabulary: Int,
+  is_spaced: Bool,
+  files: List<List<Text>>,
+  desk: Desk,
+}
+
+fn Typist.new(seed: Int, vocabulary: Int) -> Typist {
+  var typist = Typist {
+    rng: random.new(seed),
+    vocabulary,
+    is_spaced: seed % 2 == 0,
+    files: [],
+    desk: Desk([]),
+  }
+
+  typist.files = List.filled_by(2, _ => typist.compose(1 + typist.rng.below(60)))
+  (first, second) = (typist.files[0].join(""), typist.files[1].join(""))
+  typist.desk = Desk([("0", first), ("1", second)])
+  typist
+}
+
+fn Typist.compose(edit self, size: Int) -> List<Text> {
+  List.filled_by(size, _ => {
+    code = @rng.below(if @rng.chance(0.3) { min(10, @vocabulary) } else { @vocabulary })
+    character = Char.of(u32(0x4e00 + code)) else panic("it's a Chinese character")
+    word: Text = if @is_spaced { "w{code} " } else { "{character}" }
+    word + if @rng.chance(0.8) { "" } else { ["，", "。\n"][@rng.below(2)] }
+  })
+}
+
+fn Typist.insert(edit self, file: Size, at: Size, typed: [Text]) {
+  for offset, word in typed { @files[file].insert(at + offset, word) }
+}
+
+fn Typist.save(edit self) {
+  (first, second) = (@files[0].join(""), @files[1].join(""))
+  @desk.now -= 50s
+  @desk.save([("0", first), ("1", second)])
+}
+
+fn Typist.total(self) -> Tally {
+  var total = Tally {}
+  for day in @desk.book.ledger.days { total = total.plus(day.tally) }
+  total
+}
+
+test "typing is all fresh, wherever it is and however often it's saved" (seed: u32) {
+  var typist = Typist(Int(seed), vocabulary: 3000), written = 0
+
+  // A stock phrase recurs, but never beside itself.
+  phrase = typist.compose(10 + typist.rng.below(4))
+  for _ in 0..3 {
+    (file, most) = (typist.rng.below(2), 1 + typist.rng.below(6))
+    var at = typist.rng.below(typist.files[file].size + 1), text = typist.compose(10)
+    for _ in 0..3 {
+      text.append(phrase + typist.compose(10 + typist.rng.below(10)))
+    }
+
+    while not text.is_empty() {
+      rest = text.split_off(min(1 + typist.rng.below(most), text.size))
+      typist.insert(file, at, text)
+      typist.save()
+      (at, written, text) = (at + text.size, written + text.size, rest)
+      expect typist.total() == Tally { fresh: written }
+    }
+  }
+}
+
+test "nothing is restored until something is deleted, however much the words recur" (seed: u32) {
+  var typist = Typist(Int(seed), vocabulary: [2, 6, 3000][Int(seed) % 3])
+  var file = 0, at = 0
+  for _ in 0..150 {
+    // The typist goes on, or back a little, or anywhere, and may copy some words from before.
+    if typist.rng.chance(0.1) { (file, at) = (typist.rng.below(2), typist.rng.below(500)) }
+    if typist.rng.chance(0.3) { at = max(at + typist.rng.below(13) - 6, 0) }
+    at %= typist.files[file].size + 1
+    size = 1 + typist.rng.below(if typist.rng.chance(0.8) { 3 } else { 25 })
+    typed = if typist.rng.chance(0.2) {
+      copy typist.files[file][max(at - typist.rng.below(25), 0)..].first_items(size)
+    } else {
+      typist.compose(size)
+    }
+
+    typist.insert(file, at, typed)
+    at += typed.size
+    if typist.rng.chance(0.02) { typist.desk.now += 25h }
+    if typist.rng.chance(0.7) { typist.save() }
+    expect typist.total().restored == 0
+  }
+}
+
+test "a typist who takes words back has no more restored than that" (seed: u32) {
+  var typist = Typist(Int(seed), vocabulary: 3000)
+  var at = typist.rng.below(typist.files[0].size + 1), deleted = 0
+  for _ in 0..200 {
+    if at > 0 and typist.rng.chance(0.05) {
+      _ = typist.files[0].remove(at - 1)
+      (at, deleted) = (at - 1, deleted + 1)
+    } else {
+      typist.insert(0, at, typist.compose(1))
+      at += 1
+    }
+
+    typist.save()
+    expect typist.total().restored <= deleted and typist.total().moved_in == 0
+  }
 }
