@@ -16,6 +16,7 @@ None.
 10. On each day that the schedule lists, readers get at least what I owe them on that day.
 11. The schedule never passes a place where nothing is published or finished.
 12. A watcher never writes into a manuscript's folder other than the one that it began with.
+13. If I only add whole words and have never deleted any, nothing is restored, wherever I type and however often it's saved.
 
 ## Other rules
 "Words" here includes Chinese characters.
@@ -32,6 +33,8 @@ None.
 - Text that's pasted elsewhere within an hour of being cut is moved, and its cut is withdrawn, even from the day before. Later, or back in the same place, it's restored, and the cut stands.
 - Whole lines of four words or more that only change places add nothing fresh, revised or cut, whatever else is written in that save.
 - Ten words in a row are recognized for ever. But amid new writing, fewer than 20 that only repeat the manuscript are a stock phrase, and are fresh.
+- A passage's earlier wording, from before words were added to it, is a copy unless some of those older words have since been deleted.
+- Two insertions that are close together in one save revise the words between them. But those were never deleted, so they can't be restored.
 - A shorter line is recognized for an hour after its cut, and after that if it's put back in its place or added by itself, whatever was deleted with it or written in its place.
 - A line whose paste is saved first is fresh until its cut is saved, and then follows README.md's rule. A sentence within a paragraph is moved that way too, if it was pasted by itself or is deleted by itself. Either may correct the day before.
 - Three words or fewer are recognized only by themselves, after their cut is saved, and then within the hour or in their old place. They do move along with a longer neighbor, or in a count that only moves words.

@@ -156,6 +156,16 @@ pub fn find(text: [Word], part: [Word]) -> Size? {
   none
 }
 
+// Returns whether a text could have come from another by only adding words.
+pub fn only_adds(before: [Word], after: [Word]) -> Bool {
+  var kept = 0
+  for word in after {
+    if before.get(kept) == word { kept += 1 }
+  }
+
+  kept == before.size
+}
+
 // Returns how many items both lists begin with, and how many of the rest they end with.
 pub fn common_ends<T: Equal>(first: [T], second: [T]) -> (Size, Size) {
   head = common_start(first, second)

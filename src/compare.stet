@@ -289,6 +289,8 @@ fn find_edits(
       }
     }
 
+    has_only_grown =
+      align.only_adds(chapters.get(name)?.words[..] else [], changes[at].prose?.words[..] else [])
     for hunk in hunks {
       if hunk.added.size() > 0 {
         excerpt = Excerpt(name, versions[at].after, hunk.added)
@@ -297,7 +299,14 @@ fn find_edits(
       }
 
       excerpt = Excerpt(name, versions[at].before, hunk.removed)
-      edits.cuttings.push(Cutting { excerpt, at: now, missing: hunk.removed.size() })
+      missing = hunk.removed.size()
+      edits.cuttings.push(Cutting {
+        excerpt,
+        at: now,
+        missing,
+        is_apparent: has_only_grown and missing > 0,
+      })
+
       edits.cut_starts.push(hunk.removed.start)
     }
   }

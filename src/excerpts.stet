@@ -107,7 +107,8 @@ pub data Cutting {
   missing: Size,
   found: List<Span> = [],
   replaced: Size = 0,
-  spare: Size = 0,  // How many were only moved out because their passage has a copy.
+  spare: Size = 0,            // How many were only moved out because their passage has a copy.
+  is_apparent: Bool = false,  // Its chapter only gained words, though these were compared as gone.
 }
 
 // The two halves of a move, the cut and the paste, are saved within an hour of each other.

@@ -258,6 +258,8 @@ test "nor does it where the changes are so close that they come back as one" {
   check_rollback(20 * each(10660, 29409, 49271) + each(0..20))
 }
 
+test "nor where a word was replaced close to an insertion" { check_rollback(141) }
+
 fn check_rollback(seed: Int) {
   var writer = Reviser(seed)
   var characters = writer.compose(120), versions = List<Text>()

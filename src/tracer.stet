@@ -13,9 +13,15 @@ import ./windows { Search, line_size, passage_size, resemble, sentence_size }
 import ./words { Prose, Word }
 import ./writings { Count, Counted, Piece, Shifts, Writing }
 
-// Where a word was found. A `link` is from that cutting by the matcher, a `junction` is a cutting
-// with an empty core, and a `copy_of` is numbered only to tell one source from another.
-type Origin = unknown | link(Size) | cutting(Size) | junction | copy_of(Size) | revision
+// Where a word was found. A `link` is from that cutting by the matcher, a `junction` is where some
+// words were added, and a `copy_of` is numbered only to tell one source from another.
+type Origin =
+  | unknown
+  | link(Size)
+  | cutting(Size)
+  | junction(is_deleted: Bool)
+  | copy_of(Size)
+  | revision
 
 pub type Tracer {
   pub readonly now: Moment,
@@ -127,7 +133,9 @@ fn Tracer.account_for(edit self, id: Size, most: Size, fate: Fate, span: Span? =
 // Text that comes back is a move if it's pasted somewhere else soon, and is otherwise restored.
 fn Tracer.is_move(self, id: Size, addition: Excerpt) -> Bool {
   cutting = @cutting(id)
-  id >= @earlier.size or (cutting.is_recent(@now) and not addition.is_in_place_of(cutting.excerpt))
+  id >= @earlier.size
+    or cutting.is_apparent
+    or (cutting.is_recent(@now) and not addition.is_in_place_of(cutting.excerpt))
 }
 
 fn Tracer.count_arrival(edit self, count: Size, is_move: Bool) {

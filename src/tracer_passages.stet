@@ -12,6 +12,10 @@ pub fn Tracer.find_passages(edit self, chapters: Map<Text, Prose>, hidden: Map<T
   }
 
   cut_ranks = List.filled_by(@additions.size, number => search.sources(number))
+  junctions = cut_ranks.flat_map(
+    ranks => ranks.filter_map(rank => rank.map(found => ids[found])).filter(id => @is_junction(id))
+  )
+  deletions = junctions.min().map(id => @deletions_since(id)) else Map()
 
   search.start_over()
   var source = 0
@@ -28,19 +32,14 @@ pub fn Tracer.find_passages(edit self, chapters: Map<Text, Prose>, hidden: Map<T
     if @untraced(number).is_empty() { continue }  // It was all linked, or a whole scrap.
     addition = @additions[number]
     core = addition.excerpt.core
-    var copies = search.sources(number).map(found => copy_origin(found))
-    forget_overruns(edit copies, addition.excerpt)
-
-    // A few new words may begin as the text after them does, and end as the text before them does.
-    if core.size() < passage_size and not search.has_seen_over(number, core) {
-      copies.fill(:unknown)
-    }
-
+    copies = copies_in(addition.excerpt, search, number)
     var origins = List.filled_by(ranks.size, at => {
-      if ranks[at] is some(rank) { @origin_in(ids[rank]) } else { copies[at] }
+      rank = ranks[at] else return copies[at]
+      @origin_in(ids[rank], addition.excerpt.words[at], deletions)
     })
 
     @forget_borders(edit origins, addition, copies)
+    forget_typing(edit origins, addition.excerpt, copies)
     forget_overruns(edit origins, addition.excerpt)
     forget_coincidences(edit origins, core, span => {
       addition.excerpt.whole_clauses(span).size() >= line_size
@@ -78,8 +77,84 @@ fn Tracer.sought_in(self, id: Size) -> List<[Word]> {
   })
 }
 
-fn Tracer.origin_in(self, id: Size) -> Origin {
-  if @cutting(id).excerpt.core.size() > 0 { :cutting(id) } else { :junction }
+fn Tracer.is_junction(self, id: Size) -> Bool {
+  cutting = @cutting(id)
+  cutting.excerpt.core.size() == 0 or (cutting.is_apparent and id < @earlier.size)
+}
+
+// The last cutting that took each word out of each chapter.
+type Deletions = Map<Text, Map<Word, Size>>
+
+// A junction has the text as it was before its save, so that save's deletions are among them.
+fn Tracer.deletions_since(self, junction: Size) -> Deletions {
+  var found: Deletions = Map(), first = junction
+  while first > 0 and @cutting(first - 1).at == @cutting(junction).at { first -= 1 }
+  for id in first..@missing.size {
+    cutting = @cutting(id)
+    if cutting.is_apparent { continue }
+    edit last = found.get_or_insert(cutting.excerpt.chapter, Map())
+    for word in cutting.excerpt.core_words() { last[word] = id }
+  }
+
+  found
+}
+
+fn Tracer.origin_in(self, id: Size, word: Word, deletions: Deletions) -> Origin {
+  if not @is_junction(id) { return :cutting(id) }
+  junction = @cutting(id)
+  last = deletions.get(junction.excerpt.chapter)?.get(word) else return :junction(false)
+  :junction(last > id or @cutting(last).at == junction.at)
+}
+
+fn Origin.was_deleted(self) -> Bool { self is :cutting(_) | :junction(true) }
+
+// Every save of some typing leaves a junction with the same text below it, so a word that's typed
+// again there completes an old window. A few words are only known by a junction if they were really
+// deleted, and either came with others from a cutting or leave both sides as they once were.
+fn forget_typing(edit origins: List<Origin>, excerpt: Excerpt, copies: [Origin]) {
+  (core, is_as_before) = (excerpt.core, not origins.has(:unknown))
+
+  // Nor does a cutting's window show that a word came back if it's only been doubled.
+  is_doubled = excerpt.lead().last_items(core.size()) == excerpt.core_words()
+    or excerpt.trail().first_items(core.size()) == excerpt.core_words()
+  for run in runs(Span { start: 0, end: origins.size }, at => origins[at] is not :unknown) {
+    if run.overlap(core) == 0 { continue }
+    added = Span { start: max(run.start, core.start), end: min(run.end, core.end) }
+    is_passage = added.size() >= passage_size
+    is_put_back = added.of(origins).any(origin => {
+      (origin is :cutting(_) and not is_doubled)
+        or (origin.was_deleted() and (is_passage or is_as_before))
+    })
+
+    if is_put_back { continue }
+    for at in run.start..run.end {
+      if not (is_passage and added.start <= at < added.end) { origins[at] = copies[at] }
+    }
+  }
+}
+
+// Returns where the manuscript has each word of an excerpt, which has this number in the search.
+fn copies_in(excerpt: Excerpt, search: Search, number: Size) -> List<Origin> {
+  var copies = search.sources(number).map(found => copy_origin(found))
+  forget_overruns(edit copies, excerpt)
+
+  // A few new words may begin as the text after them does, and end as the text before them does.
+  core = excerpt.core
+  if core.size() >= passage_size { return copies }
+  if not search.has_seen_over(number, core) { copies.fill(:unknown) }
+
+  // So the spot already had the windows at that end. They don't carry on a stock phrase.
+  head = align.common_start(excerpt.core_words(), excerpt.trail())
+  tail = align.common_end(excerpt.core_words(), excerpt.lead())
+  if head > 0 and not search.has_seen_at(number, core.start + head + 1 - passage_size) {
+    copies[..core.start].fill(:unknown)
+  }
+
+  if tail > 0 and not search.has_seen_at(number, core.end - tail - 1) {
+    copies[core.end..].fill(:unknown)
+  }
+
+  copies
 }
 
 fn copy_origin(source: Size?) -> Origin {
@@ -182,7 +257,8 @@ fn Tracer.count_passage(edit self, number: Size, span: Span, copies: [Origin]) {
   // The rest answers to no cut. It's a copy, or it's wording that a revision once replaced.
   copied = copies[span.start..span.end].count(origin => origin is :copy_of(_))
   has_move = shares.any((id, _) => @is_move(id, @additions[number].excerpt))
-  is_copy = has_move or 2 * copied >= span.size()
+  was_deleted = span.of(@origins[number]).any(origin => origin.was_deleted())
+  is_copy = has_move or 2 * copied >= span.size() or not was_deleted
   rest = runs(span, at => left == span.size() or @origins[number][at] is not :cutting(_))
   @count_arrival(left, is_copy)
   if rest.sum(run => run.size()) > left { return }

@@ -24,6 +24,19 @@ test "a paragraph that's saved after each character is all fresh" {
   expect desk.today() == Tally { fresh: 77 }
 }
 
+test "a word that's put back and then doubled is restored once" {
+  var desk = Desk([("1.md", "{b}慢\n{d}")])
+  for typed in ["", "慢", "慢慢"] { desk.save([("1.md", "{b}{typed}\n{d}")]) }
+  expect desk.today() == Tally { fresh: 1, cut: 1, restored: 1 }
+}
+
+test "a stock phrase is fresh, though two saves in a row end with the same word" {
+  (start, end) = ("雨停了，船夫把那条小船", "推向大船")
+  var desk = Desk([("1.md", b + d), ("2.md", a + start + end + c)])
+  for typed in ["后来{start}", "后来{start}{end}"] { desk.save([("1.md", "{b}{typed}\n{d}")]) }
+  expect desk.today() == Tally { fresh: 16 }
+}
+
 // Each item of a file is a word, with any punctuation after it. A few words are very common.
 type Typist {
   rng: random.Rng,
@@ -75,13 +88,12 @@ fn Typist.total(self) -> Tally {
 
 test "typing is all fresh, wherever it is and however often it's saved" (seed: u32) {
   var typist = Typist(Int(seed), vocabulary: 3000), written = 0
-
-  // A stock phrase recurs, but never beside itself.
-  phrase = typist.compose(10 + typist.rng.below(4))
-  for _ in 0..3 {
-    (file, most) = (typist.rng.below(2), 1 + typist.rng.below(6))
+  for file in 0..2 {
+    // A stock phrase recurs, but never beside another, since 20 repeated words are a copy.
+    phrase = typist.compose(10 + typist.rng.below(4))
+    most = 1 + typist.rng.below(6)
     var at = typist.rng.below(typist.files[file].size + 1), text = typist.compose(10)
-    for _ in 0..3 {
+    for _ in 0..4 {
       text.append(phrase + typist.compose(10 + typist.rng.below(10)))
     }
 
@@ -118,7 +130,7 @@ test "nothing is restored until something is deleted, however much the words rec
   }
 }
 
-test "a typist who takes words back has no more restored than that" (seed: u32) {
+test "a typist who takes words back has no more restored or moved than that" (seed: u32) {
   var typist = Typist(Int(seed), vocabulary: 3000)
   var at = typist.rng.below(typist.files[0].size + 1), deleted = 0
   for _ in 0..200 {
@@ -131,6 +143,6 @@ test "a typist who takes words back has no more restored than that" (seed: u32) 
     }
 
     typist.save()
-    expect typist.total().restored <= deleted and typist.total().moved_in == 0
+    expect typist.total().restored + typist.total().moved_in <= deleted
   }
 }

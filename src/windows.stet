@@ -114,12 +114,16 @@ pub fn Search.count_seen(self, text_number: Size) -> Size {
 
 // Returns whether one window that has all these words of a text was seen.
 pub fn Search.has_seen_over(self, text_number: Size, span: Span) -> Bool {
-  for start in max(span.end - @size, 0)..span.start + 1 {
-    slot = @texts[text_number].slots.get(start) else break
-    if @seen_in[slot] is not none { return true }
+  for start in span.end - @size..span.start + 1 {
+    if @has_seen_at(text_number, start) { return true }
   }
 
   false
+}
+
+// Returns whether a text has a window that starts here, and that was seen.
+pub fn Search.has_seen_at(self, text_number: Size, start: Int) -> Bool {
+  @texts[text_number].slots.get(start) is some(slot) and @seen_in[slot] is not none
 }
 
 pub fn Search.shares_window_with(self, text: [Word]) -> Bool {
