@@ -57,6 +57,7 @@ def check(step, states, *lines):
     assert seconds < 10, f"{step}: it took {seconds:.0f} s"
     for expected in lines:
         assert expected in printed, f"{step}: expected {expected!r} in\n{printed}"
+    return megabytes
 
 
 revision = ["Fresh     0 ", "Revised   12,918 in place of 12,918\n", "Cut       0\n", "= 1,097,747"]
@@ -67,3 +68,24 @@ check(
     "Fresh     2 ",
     "Revised   0 in place of 0\nCut       0\n",
 )
+
+
+# However it's done, twice the book takes about twice the memory. That's steadier than the time.
+def ways(chapters):
+    files, whole = numbered(chapters), renamed(chapters)
+    drafts = {f"drafts/{name}": text for name, text in files.items()}
+    return {
+        "into a new file": [files, {"all.txt": whole}],
+        "into the first chapter": [files, {"1.md": whole}],
+        "deleting drafts too": [files | drafts, {"all.txt": whole}],
+        "deleting the chapters afterward": [files, files | {"all.txt": whole}, {"all.txt": whole}],
+        "deleting them long afterward": [files | {"all.txt": whole}, {"all.txt": whole}],
+        "deleting them first": [files, {}, {"all.txt": whole}],
+    }
+
+
+halves = ways(BOOK[:150])
+for way, states in ways(BOOK).items():
+    half = count(*halves[way])[2]
+    megabytes = check(way, states)
+    assert megabytes < 2.5 * half, f"{way}: it took {half} MB, and then {megabytes}"
