@@ -58,7 +58,7 @@ None.
 - Rule 1 outranks rule 7. If another chapter has all of a version, or most of it and more than its own chapter has, the changes that stand there too are moved in.
 - For an hour, deleting either the version or the old file is deleting a copy, so it corrects no earlier paste.
 - Words that were deleted before a version was saved can be reworded in that count. After it, their place is in the old file, if that's kept.
-- If several chapters have most of a deleted file, the least loss holds. The one that has the most is compared amid the manuscript, and each of the others alone.
+- If several chapters have most of a deleted file, the least loss holds. The one that has the most is compared amid the manuscript, and each of the others alone. A chapter that has several deleted files, each under a quarter of its length, is compared with each only near that one's text.
 
 **Revision**
 - New words in the place of old ones are revision, up to the number replaced at that spot. The rest are fresh, and so is an insertion that replaces nothing. The deletion may be saved up to an hour earlier. Either may take several saves, and the chapter may be renamed in between.

@@ -169,12 +169,16 @@ fn least_losses(
   }
 
   if closest.is_empty() { return least }
+  parts = parts_near(names.map(name => before[name].words[..]), standing, after, overlaps)
   var manuscript: Chapters = Map(), revisions = List<Change>()
   for name, prose in after { manuscript[name] = prose }
-  for _, name in closest { _ = manuscript.swap_remove(name) }
+  for at, name in closest {
+    if not parts.has((at, copy name)) { _ = manuscript.swap_remove(name) }
+  }
+
   for at, name in closest {
     manuscript[names[at]] = before[names[at]]
-    revisions.push(Change { name: names[at], prose: after[name] })
+    revisions.push(Change { name: names[at], prose: parts.get((at, copy name)) else after[name] })
   }
 
   lost = losses(manuscript, revisions, now)
@@ -182,12 +186,35 @@ fn least_losses(
   for overlap in overlaps {
     (name, other) = (names[overlap.text], standing[overlap.other])
     if other == closest[overlap.text] or least[overlap.text] == 0 { continue }
-    alone =
-      losses(Map.of_pairs([(name, before[name])]), [Change { name, prose: after[other] }], now)
+    prose = parts.get((overlap.text, copy other)) else after[other]
+    alone = losses(Map.of_pairs([(name, before[name])]), [Change { name, prose }], now)
     least[overlap.text] = min(least[overlap.text], alone[name])
   }
 
   least
+}
+
+// A chapter that joins many files would be compared whole with each of them. Returns the part of
+// such a chapter that's near each file's text, by the file's position and the chapter's name.
+fn parts_near(
+  files: [[Word]],
+  names: [Text],
+  chapters: Map<Text, read Prose>,
+  overlaps: [windows.Overlap],
+) -> Map<(Size, Text), Prose> {
+  var parts = Map<(Size, Text), Prose>()
+  for other, group in overlaps.group_by(overlap => overlap.other) {
+    prose = chapters[names[other]]
+    short = group.map(overlap => overlap.text).filter(at => 4 * files[at].size < prose.size())
+    if short.size < 2 { continue }
+    for number, middle in windows.middles(prose.words, short.map(at => files[at])) {
+      reach = files[short[number]].size
+      part = prose.part(max(middle - reach, 0), min(middle + reach, prose.size()))
+      parts[(short[number], copy names[other])] = part
+    }
+  }
+
+  parts
 }
 
 // Returns how many words of each chapter these changes would replace or cut.

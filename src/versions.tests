@@ -347,6 +347,13 @@ test "wording that two backups had is cut once when both are deleted" {
   expect desk.today().cut == 4 + 36
 }
 
+test "deleting old chapters that one file has joined only cuts the wording that's gone" {
+  more = passage(1, 400)
+  var desk = Desk([("1.md", a + b), ("2.md", c + d), ("all.md", a2 + b2 + more + c2 + d)])
+  desk.save([("1.md", ""), ("2.md", "")])
+  expect desk.today() == Tally { cut: 4, moved_out: 151 }
+}
+
 fn Desk.cut(self) -> Int { @days().sum(day => day.cut) }
 
 test "work that's saved under a new name counts as it would under the old one" (seed: u32) {

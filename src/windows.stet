@@ -223,6 +223,16 @@ pub fn mostly_kept(texts: [[Word]], others: [[Word]]) -> List<Overlap> {
   found.sorted_by(overlap => (-overlap.size, overlap.text, overlap.other))
 }
 
+// Returns where the middle of each part is in a text, which has to have some of its runs of five.
+pub fn middles(text: [Word], parts: [[Word]]) -> List<Size> {
+  var places = Map<u64, Size>()
+  for at, hash in hashes(text, run_size) { _ = places.get_or_insert(hash, at) }
+  parts.map(part => {
+    found = hashes(part, run_size).filter_map(hash => places.get(hash)).sorted()
+    found[found.size / 2]
+  })
+}
+
 // Calls `visit` with the slot and the end of each window of a text that's looked for.
 inline fn Search.each_slot(self, text: [Word], visit: fn(Size, Size)) {
   var end = @size - 1

@@ -24,6 +24,14 @@ pub fn Prose.size(self) -> Size { @words.size }
 // Returns whether the gap before this position is a pause. The end of the text is one too.
 pub fn Prose.has_pause_at(self, at: Size) -> Bool { at == @words.size or @follows_pause[at] }
 
+// Returns some of its words as a text of their own.
+pub fn Prose.part(self, start: Size, end: Size) -> Prose {
+  starts = @line_starts[@line_starts.partition_point(at => at <= start)..]
+  var line_starts: List<Size> = if start == end or @line_starts.is_empty() { [] } else { [0] }
+  for at in starts[..starts.partition_point(at => at < end)] { line_starts.push(at - start) }
+  Prose { words: @words[start..end], follows_pause: @follows_pause[start..end], line_starts }
+}
+
 type Kind = ideograph | letter | digit | mark | space | invisible | punctuation
 
 fn kind_of(c: Char) -> Kind {

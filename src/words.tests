@@ -25,6 +25,13 @@ test "a line with no words in it isn't kept" {
   expect read("# 夜雨\n\n走吧。好。\r\n……\nIt's late.\n").line_starts == [0, 3]
 }
 
+test "a part of a text begins a line, and keeps the others that it has" {
+  expect read("天黑了。\n雨停了，走吧。\n好。").part(1, 7) == Prose {
+    ..read("黑了。\n雨停了，走"),
+    follows_pause: [false, false, true, false, false, true],
+  }
+}
+
 test "headings aren't counted" {
   heading = each(
     "# 夜雨",
