@@ -1,0 +1,53 @@
+import ./story { a, a2, b, b2, c, d, e }
+import ./words
+
+// Returns the part of the file that each chapter was found in.
+fn located(file: Str, chapters: [Str]) -> List<Text> {
+  texts = chapters.map(chapter => words.read(chapter).words)
+  locate(words.read(file).words, texts.map(text => text[..])).map(location => match location {
+    :found(extent) => "{extent.now.start}..{extent.now.end}"
+    :inside => "inside"
+    :unknown => "unknown"
+  })
+}
+
+test "chapters are found in any order, but for a change at their ends" {
+  expect located(b2 + d + a2, [a, b, c]) == ["78..119", "0..40", "unknown"]
+}
+
+test "a paragraph that went to another chapter is left there" {
+  expect located(a + c + d + b[..27] + e, [a + b[..27], c + d + e]) == ["0..41", "41..156"]
+}
+
+test "a draft is inside its chapter, and so is a scene that was pasted there" {
+  expect located(a + b + c, [a + b + c, a2 + b + c]) == ["0..121", "inside"]
+  expect located(a + d + b, [a + b, d]) == ["0..119", "inside"]
+}
+
+test "a chapter that's there twice can't be placed" { expect located(a + a, [a]) == ["unknown"] }
+
+fn starts_in(text: Str, before: [Str], gaps: (Size, Size) = (0, 0)) -> List<Size> {
+  (strips, prose) =
+    (before.map(strip => Strip { prose: words.read(strip), gaps }), words.read(text))
+  Seams(strips, prose).starts()
+}
+
+const s = "“我早就到这里了。”\n"
+const t = "雨又下起来了。\n"
+
+test "a seam stays between the same words, even if its line break has gone" {
+  expect starts_in(d + a2 + s + s + b, [a + s, s + b]) == [82]
+  expect starts_in(a.trim() + b, [a, b]) == [41]
+}
+
+test "a new line goes to the side that lost one, or else to the earlier" {
+  expect starts_in(a + t + b, [a, b]) == [47]
+  expect starts_in(a + t + b, [a + s, b]) == [47]
+  expect starts_in(a + t + b, [a, s + b]) == [41]
+  expect starts_in(a + t + b, [a, b], gaps: (7, 0)) == [41]
+  expect starts_in(a + t + t + b, [a + s, s + b]) == [47]
+}
+
+test "new words stay with the line that they begin" {
+  expect starts_in("{a}后来{b}", [a + s, b]) == [41]
+}
