@@ -7,6 +7,7 @@ import zone
 import ./compare { Change, Chapters, Outcome, deleted, has_same_words, is_all_moved }
 import ./copies
 import ./excerpts { Cutting, Finding }
+import ./joins
 import ./ledger { Day, Ledger, Tally, differ_only_in_moves, total_fresh }
 import ./plan { Plan }
 import ./versions
@@ -59,6 +60,30 @@ pub data Save { change: Change, modified: Moment? = none }
 // today. No two may have the same name.
 pub fn Book.count(edit self, take saves: List<Save>, local: zone.Zone, now: Moment) -> List<Entry> {
   // Saves that only move words leave every day's fresh, revised, restored and cut as they were.
+  claim if has_same_words(old @chapters, (old saves).map(save => save.change)) {
+    differ_only_in_moves(old @ledger.days, @ledger.days)
+  }
+
+  found = joins.find(@chapters, @cuttings, saves, now)
+  if found.is_empty() or compare.only_moves(@chapters, saves.map(save => save.change)) {
+    return @count_by_days(saves, local, now)
+  }
+
+  copied = joins.take_copies(found, @chapters, edit saves)
+  entries = @count_by_days(joins.taken_apart(found, @chapters, saves), local, now)
+  date = entries.last()?.date else @plan.date_of(now, local)
+  outcome = joins.outcome_of(found, @chapters, @writings, @cuttings.size, now)
+  entry = Entry { at: now, date, changes: joins.changes_of(found), outcome }
+  @apply(entry)
+  entries + [entry] + @count_by_days(copied, local, now)
+}
+
+fn Book.count_by_days(
+  edit self,
+  take saves: List<Save>,
+  local: zone.Zone,
+  now: Moment,
+) -> List<Entry> {
   claim if has_same_words(old @chapters, (old saves).map(save => save.change)) {
     differ_only_in_moves(old @ledger.days, @ledger.days)
   }

@@ -227,6 +227,11 @@ pub fn chapters_after(chapters: Chapters, changes: [Change]) -> Map<Text, read P
   texts
 }
 
+// Returns whether a change may have only added words to its chapter.
+pub fn only_adds(chapters: Chapters, change: Change) -> Bool {
+  align.only_adds(chapters.get(change.name)?.words[..] else [], change.prose?.words[..] else [])
+}
+
 pub fn only_moves(chapters: Chapters, changes: [Change]) -> Bool {
   claim result == has_same_words(chapters, changes)
 
@@ -289,8 +294,7 @@ fn find_edits(
       }
     }
 
-    has_only_grown =
-      align.only_adds(chapters.get(name)?.words[..] else [], changes[at].prose?.words[..] else [])
+    has_only_grown = only_adds(chapters, changes[at])
     for hunk in hunks {
       if hunk.added.size() > 0 {
         excerpt = Excerpt(name, versions[at].after, hunk.added)

@@ -1,8 +1,8 @@
 // Chapters that are joined into one file, in a count that has other work too.
 import random
-import ./desk { Desk }
+import ./desk { Desk, is_mostly_in, passage }
 import ./ledger { Tally }
-import ./story { a, b, d }
+import ./story { a, a2, b, b2, c, c2, d }
 
 const t = "“为什么？”\n"
 
@@ -17,11 +17,68 @@ test "short lines at a join aren't fresh, though something is written in the sam
   expect desk.days() == [Tally { fresh: 34 }]
 }
 
-// Each chapter is a list of lines. Short ones recur, and many others begin with the same name.
-type Novel { rng: random.Rng, chapters: List<List<Text>> = [], used: Int = 0 }
+test "a join moves the words that came from other files, and counts its edits once" {
+  var desk = Desk([("1.md", a), ("2.md", b + c)])
+  desk.save([("1.md", a2 + b2 + d), ("2.md", "")])
+  expect desk.today()
+    == Tally { fresh: 34, revised: 3, replaced: 3, cut: 36, moved_in: 43, moved_out: 43 }
+}
 
-fn Novel.new(seed: Int) -> Novel {
-  var novel = Novel { rng: random.new(seed) }
+test "a very short chapter is joined too, wherever it comes" {
+  texts: List<Str> = each([t, a, b], [a, t, b], [a, b, t], [a, t, t], [t, t, t])
+  var desk = Desk([("1.md", texts[0]), ("2.md", texts[1]), ("10.md", texts[2])])
+  joined = texts.map(text => text + passage(text.size, 5) + "\n").join("")
+  desk.save([("1.md", ""), ("2.md", ""), ("10.md", ""), ("all.txt", joined)])
+  expect desk.days() == [Tally { fresh: 15 }]
+}
+
+test "so is one that loses most of its words, or is rewritten between its neighbors" {
+  (before, after, work) = each(
+    (t + c + passage(1, 100), t + c2, Tally { revised: 1, replaced: 1, cut: 100 }),
+    ("雨停了。\n", "天亮啦。\n", Tally { revised: 3, replaced: 3 }),
+  )
+
+  var desk = Desk([("1.md", a), ("2.md", before), ("3.md", b)])
+  desk.save([("1.md", a + after + b), ("2.md", ""), ("3.md", "")])
+  expect desk.days() == [work]
+}
+
+test "a new chapter can take the name of one that's joined, and a draft can go too" {
+  var desk = Desk([("1.md", a + t), ("2.md", t + b), ("drafts/2.md", t + b2)])
+  desk.save([("1.md", a + t + t + b + c), ("2.md", d), ("drafts/2.md", "")])
+  expect desk.days() == [Tally { fresh: 70, cut: 1 }]
+  expect desk.book.chapters.keys().sorted() == ["1.md", "2.md"]
+}
+
+test "a line that's deleted at the start of a chapter can be reworded as that's joined" {
+  var desk = Desk([("1.md", a), ("2.md", "他点了点头。\n{b}")])
+  desk.save([("2.md", b)])
+  desk.save([("1.md", "{a}她没有回答。\n{b}"), ("2.md", "")])
+  expect desk.days() == [Tally { revised: 5, replaced: 5 }]
+}
+
+test "a paste is corrected by its cut, though its chapter is joined in between" {
+  line = "他点了点头。\n"
+  var desk = Desk([("1.md", a), ("2.md", b), ("3.md", c + line)])
+  desk.save([("2.md", b + line)])
+  desk.save([("1.md", a2 + b + line), ("2.md", "")])
+  desk.save([("3.md", c)])
+  expect desk.days() == [Tally { revised: 2, replaced: 2 }]
+}
+
+test "a copy of the joined file is all moved in" {
+  var desk = Desk([("1.md", a + t), ("2.md", t + b)])
+  (more, fresh) = each(("", 0), (d, 34))
+  joined = a + t + t + b + more
+  desk.save([("1.md", ""), ("2.md", ""), ("all.txt", joined), ("copy.txt", joined)])
+  expect desk.days() == [Tally { fresh }]
+}
+
+// Each chapter is a list of lines. Short ones may recur, and many others begin with the same name.
+type Novel { rng: random.Rng, has_refrains: Bool, chapters: List<List<Text>> = [], used: Int = 0 }
+
+fn Novel.new(seed: Int, has_refrains: Bool) -> Novel {
+  var novel = Novel { rng: random.new(seed), has_refrains }
   novel.chapters = List.filled_by(2 + novel.rng.below(5), _ => {
     List.filled_by(8 + novel.rng.below(8), _ => novel.line())
   })
@@ -30,9 +87,10 @@ fn Novel.new(seed: Int) -> Novel {
 }
 
 fn Novel.line(edit self) -> Text {
-  if @rng.chance(0.3) { return ["“好。”\n", "他点了点头。\n", t][@rng.below(3)] }
+  is_short = @rng.chance(0.3)
+  if is_short and @has_refrains { return ["“好。”\n", "他点了点头。\n", t][@rng.below(3)] }
   var text = if @rng.chance(0.3) { "林晚" } else { "" }
-  for _ in 0..10 + @rng.below(40) {
+  for _ in 0..if is_short { 1 + @rng.below(5) } else { 10 + @rng.below(40) } {
     @used += 1
     text.push_char(Char.of(u32(0x7200 + @used)) else panic("it's a Chinese character"))
   }
@@ -92,14 +150,41 @@ fn borrowed(files: [(Text, Text)]) -> List<(Str, Str)> {
 }
 
 test "a join gives the figures that the same work gives without it" (seed: u32) {
-  var novel = Novel(Int(seed))
+  (joined, in_place) = figures_of(Novel(Int(seed), has_refrains: false)) else return
+  expect joined == in_place
+}
+
+test "and so where a chapter's first lines are short, and all changed" {
+  (joined, in_place) = figures_of(Novel(140, has_refrains: false)) else return
+  expect joined == in_place
+}
+
+// A line that recurs at a seam may belong to either chapter, and one way can revise more.
+test "and no more fresh words where its short lines recur" (seed: u32) {
+  (joined, in_place) = figures_of(Novel(Int(seed), has_refrains: true)) else return
+  expect joined.fresh <= in_place.fresh
+}
+
+test "such lines are kept with their own chapters" {
+  novel = Novel(each(0, 22, 33, 61, 387, 460), has_refrains: true)
+  (joined, in_place) = figures_of(novel) else return
+  expect joined == in_place
+}
+
+// Returns the figures of some work, with each shape of join and without.
+fn figures_of(take novel: Novel) -> (Tally, Tally)? {
   before = novel.files()
   var control = Desk(borrowed(before))
   novel.work()
   after = novel.files()
   var desk = copy control
   control.save(borrowed(after))
-  saved = joined_as(each(Shape.all), after)
+
+  // A chapter that's renumbered and joins no other can only be followed if it keeps half.
+  shape = each(Shape.all)
+  is_kept = every at in 0..before.size { is_mostly_in(before[at].1, after[at].1) }
+  if shape is :in_pairs | :renumbered and not is_kept { return none }
+  saved = joined_as(shape, after)
   desk.save(borrowed(saved))
-  expect desk.days() == control.days()
+  (desk.days()[0], control.days()[0])
 }

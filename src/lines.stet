@@ -33,6 +33,26 @@ fn lines_of(prose: Prose) -> List<Line> {
   spans_of_lines(prose).map(span => Line { span, hash: windows.ordered_hash(span.of(prose.words)) })
 }
 
+// Returns how many words of each text are in short lines that its new version still has, and that
+// no other text had.
+pub fn short_lines_kept(texts: [(read Prose, read Prose)]) -> List<Size> {
+  old_lines = texts.map(((before, _)) => short_lines(before))
+  var holders = Map<[Word], Int>()
+  for lines in old_lines {
+    for line in lines { holders.increment(line) }
+  }
+
+  List.filled_by(texts.size, at => {
+    kept = old_lines[at].intersection(short_lines(texts[at].1))
+    kept.keys().filter(line => holders[line] == 1).sum(line => line.size)
+  })
+}
+
+fn short_lines(prose: Prose) -> Set<[Word]> {
+  spans = spans_of_lines(prose).filter(span => span.size() < passage_size)
+  Set.of(spans.map(span => span.of(prose.words)))
+}
+
 fn disguised(take prose: Prose, lines: [Line]) -> Prose {
   for line in lines {
     first = line.disguise else continue

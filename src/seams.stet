@@ -1,16 +1,16 @@
 // Finds where the chapters meet in a file that joins them, though they've been edited too.
 import ./align { Hunk, Span }
 import ./lines
-import ./windows { run_size, sentence_size }
+import ./windows { passage_size, run_size, sentence_size }
 import ./words { Prose, Word }
 
 // `was` spans the words of a chapter that are known to be in the span `now` of the file.
 pub data Extent { was: Span, now: Span }
 
-// A chapter is `inside` another if that has the same words, or was split to make room for it.
+// A chapter is `inside` others if they have the same words, or it's been pasted among theirs.
 pub type Location = found(Extent) | inside | unknown
 
-// A run of five words that the file has just once, by where it begins there and in a chapter.
+// A run of five words that the file and a chapter each have just once, by where it begins in each.
 data Hit { now: Size, was: Size }
 
 // Returns where each chapter is in the file. If several have the same words, the first gets them.
@@ -32,9 +32,10 @@ pub fn locate(file: [Word], chapters: [[Word]]) -> List<Location> {
       }
     }
 
+    hits.sort_by(hit => hit.now)
+    hits = hits.chunks_by(hit => hit.now).filter(same => same.size == 1).map(same => same[0])
     if hits.size <= taken { hits.clear() }
     for hit in hits { is_taken[hit.now] = true }
-    hits.sort_by(hit => hit.now)
     all_hits.push(hits)
     locations.push(if taken > repeated { :inside } else { :unknown })
   }
@@ -42,7 +43,13 @@ pub fn locate(file: [Word], chapters: [[Word]]) -> List<Location> {
   var taken_before: List<Size> = [0], extents = List<(Size, Extent)>(), end = 0
   for at, is_hit in is_taken { taken_before.push(taken_before[at] + Int(is_hit)) }
   for number, hits in all_hits {
-    if not hits.is_empty() { extents.push((number, densest(hits, taken_before))) }
+    if hits.is_empty() { continue }
+    best = densest(hits, taken_before)
+    if 2 * best.size > hits.size {
+      extents.push((number, extent_of(best)))
+    } else {
+      locations[number] = :inside
+    }
   }
 
   for (number, extent) in extents.sorted_by(((_, extent)) => extent.now.start) {
@@ -55,7 +62,9 @@ pub fn locate(file: [Word], chapters: [[Word]]) -> List<Location> {
 
 // Returns the stretch in which a chapter's hits most outnumber the others'. Any beyond it were
 // moved.
-fn densest(hits: [Hit], taken_before: [Size]) -> Extent {
+fn densest(hits: [Hit], taken_before: [Size]) -> [Hit] {
+  from hits
+
   var best = hits[..1], most = 1, first = 0, lead = 1
   for at in 1..hits.size {
     others = taken_before[hits[at].now] - taken_before[hits[at - 1].now]
@@ -65,7 +74,23 @@ fn densest(hits: [Hit], taken_before: [Size]) -> Extent {
     if lead > most { (best, most) = (hits[first..at + 1], lead) }
   }
 
-  Extent { was: spanning(best.map(hit => hit.was)), now: spanning(best.map(hit => hit.now)) }
+  // But if it's at both ends of the file, with more than a closing note, the others were pasted in.
+  all = taken_before[taken_before.size - 1]
+  is_around = taken_before[hits[0].now] == 0 and taken_before[hits[hits.size - 1].now] == all - 1
+  if is_around and 8 * (hits.size - best.size) > all - hits.size { hits } else { best }
+}
+
+// Short lines that recur can meet by chance at a seam, so it ends with a passage if there is one.
+fn extent_of(hits: [Hit]) -> Extent {
+  more = passage_size - run_size
+  passages = align.runs(Span { start: 0, end: max(hits.size - more, 0) }, at => {
+    hits[at + more].now == hits[at].now + more
+  })
+
+  sure = hits[
+    (passages.first()?.start else 0)..(passages.last().map(run => run.end + more) else hits.size)
+  ]
+  Extent { was: spanning(sure.map(hit => hit.was)), now: spanning(sure.map(hit => hit.now)) }
 }
 
 fn spanning(starts: [Size]) -> Span {
@@ -96,20 +121,23 @@ pub fn Seams.new(strips: [Strip], text: Prose) -> Seams {
   Seams { strips, spans, text, hunks: lines.hunks([lines.Versions { before, after: text }])[0] }
 }
 
+pub fn Seams.added(self) -> Size { @hunks.sum(hunk => hunk.added.size()) }
+
 // Returns how many of a strip's words are still there.
 pub fn Seams.kept(self, strip: Size) -> Size {
   @spans[strip].size() - @hunks.sum(hunk => hunk.removed.overlap(@spans[strip]))
 }
 
-// Returns where each strip but the first now begins.
-pub fn Seams.starts(self) -> List<Size> {
+// Returns where each strip but the first now begins. `breaks` has where the text's lines really
+// begin or end, since it may have been taken from the middle of one.
+pub fn Seams.starts(self, breaks: [Size]) -> List<Size> {
   var starts = List<Size>()
   for next in 1..@spans.size {
     (seam, earliest) = (@spans[next].start, starts.last() else 0)
     passed = @hunks.partition_point(hunk => hunk.removed.end < seam)
     if @hunks.get(passed) is some(hunk) and hunk.removed.start <= seam {
       added = Span { ..hunk.added, start: max(hunk.added.start, earliest) }
-      starts.push(@share_out(Hunk { ..hunk, added }, next))
+      starts.push(@share_out(Hunk { ..hunk, added }, next, breaks))
     } else {
       starts.push(
         seam + (@hunks.get(passed - 1).map(hunk => hunk.added.end - hunk.removed.end) else 0)
@@ -117,19 +145,51 @@ pub fn Seams.starts(self) -> List<Size> {
     }
   }
 
+  for at in 0..starts.size {
+    around = Span { start: starts.get(at - 1) else 0, end: starts.get(at + 1) else @text.size() }
+    starts[at] = @nudged(at + 1, starts[at], around, breaks)
+  }
+
   starts
+}
+
+// Where a line comes twice, the wrong one may have been taken for the old. So this tries a strip's
+// start an old line or two either way, and returns the one that leaves the fewest new words
+// `around` it.
+fn Seams.nudged(self, next: Size, start: Size, around: Span, breaks: [Size]) -> Size {
+  near = breaks[max(breaks.partition_point(at => at < start) - 2, 0)..].first_items(5)
+  choices = [start] + near.filter(at => {
+    passed = @text.words[min(at, start)..max(at, start)]
+    is_old =
+      @strips[next - 1..next + 1].any(strip => align.find(strip.prose.words, passed) is not none)
+    at != start and around.start <= at <= around.end and is_old
+  })
+
+  choices.min_by(at => {
+    new_words(@strips[next - 1].prose, @text.part(around.start, at))
+      + new_words(@strips[next].prose, @text.part(at, around.end))
+  }) else start
+}
+
+fn new_words(before: Prose, after: Prose) -> Size {
+  lines.hunks([lines.Versions { before, after }])[0].sum(hunk => {
+    hunk.added.size() - surely_revised(hunk.added.size(), hunk.removed.size())
+  })
+}
+
+fn surely_revised(added: Size, lost: Size) -> Size {
+  if lost <= sentence_size { min(added, lost) } else { 0 }
 }
 
 // Returns where to split the new words at the start of a strip. Nothing shows which side they were
 // written on, so each line goes where it can revise the most, or else to the earlier side.
-fn Seams.share_out(self, hunk: Hunk, next: Size) -> Size {
+fn Seams.share_out(self, hunk: Hunk, next: Size, breaks: [Size]) -> Size {
   left = hunk.removed.overlap(@spans[next - 1]) + @strips[next - 1].gaps.1
   right = hunk.removed.end - @spans[next].start + @strips[next].gaps.0
   added = hunk.added
-  breaks = (@text.line_starts + [@text.size()]).filter(at => added.start <= at <= added.end)
-  breaks.max_by(at => {
+  breaks.filter(at => added.start <= at <= added.end).max_by(at => {
     shares = [(at - added.start, left), (added.end - at, right)]
-    surely = shares.sum(((size, lost)) => if lost <= sentence_size { min(size, lost) } else { 0 })
+    surely = shares.sum(((size, lost)) => surely_revised(size, lost))
     (surely, shares.sum(((size, lost)) => min(size, lost)), at)
   }) else min(added.start + left, added.end)
 }

@@ -22,6 +22,7 @@ test "a paragraph that went to another chapter is left there" {
 test "a draft is inside its chapter, and so is a scene that was pasted there" {
   expect located(a + b + c, [a + b + c, a2 + b + c]) == ["0..121", "inside"]
   expect located(a + d + b, [a + b, d]) == ["0..119", "inside"]
+  expect located(a + c + d + b, [a + b, c + d]) == ["0..155", "inside"]
 }
 
 test "a chapter that's there twice can't be placed" { expect located(a + a, [a]) == ["unknown"] }
@@ -29,7 +30,7 @@ test "a chapter that's there twice can't be placed" { expect located(a + a, [a])
 fn starts_in(text: Str, before: [Str], gaps: (Size, Size) = (0, 0)) -> List<Size> {
   (strips, prose) =
     (before.map(strip => Strip { prose: words.read(strip), gaps }), words.read(text))
-  Seams(strips, prose).starts()
+  Seams(strips, prose).starts(prose.line_starts + [prose.size()])
 }
 
 const s = "“我早就到这里了。”\n"

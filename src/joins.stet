@@ -1,0 +1,188 @@
+// Files that join several chapters. Each is taken apart, so that its edits are counted in the
+// chapters that they were made to, and the parts are then put together as a move.
+import ./align { Span }
+import ./book { Save }
+import ./compare { Change, Chapters, Outcome }
+import ./copies
+import ./excerpts { Cutting }
+import ./ledger { Tally }
+import ./lines
+import ./recent { Recent }
+import ./seams { Seams, Strip }
+import ./shares { Share }
+import ./windows { passage_size, run_size }
+import ./words { Prose, Word }
+import ./writings { Piece, Place, Shifts, Writing }
+
+// `moved` is how many words came unchanged from other files. A file that's only renumbered beside a
+// join has one part.
+pub data Join { name: Text, prose: Prose, parts: List<Share>, moved: Size = 0 }
+
+// Returns nothing unless some file has several chapters.
+pub fn find(chapters: Chapters, cuttings: [Cutting], saves: [Save], now: Moment) -> List<Join> {
+  if saves.size < 2 { return [] }
+  changes = saves.map(save => save.change)
+  renames = compare.find_renames(chapters, changes)
+  copied = copies.find_new(chapters, cuttings, changes)
+
+  // A file that's only renamed or copied is no join, and nor is one that only lost words.
+  var files = Map<Text, read Prose>()
+  for at, change in changes {
+    prose = change.prose else continue
+    if renames.targets.has(at) or copied.has(change.name) { continue }
+    if not align.only_adds(prose.words, (chapters.get(change.name) else nothing).words) {
+      files[change.name] = prose
+    }
+  }
+
+  if files.is_empty() or changes.all(change => compare.only_adds(chapters, change)) { return [] }
+  free = vacated(chapters, changes)
+  if free.is_empty() { return [] }
+  renamed = Set.of(renames.sources.keys().map(at => changes[at].name))
+  found = shares.find(chapters, files, free, renamed, cuttings, now)
+  if found.all((_, parts) => parts.size < 2) { return [] }
+  with_names(found, chapters, changes)
+}
+
+const nothing = Prose {}
+
+// Returns the chapters whose files are gone, or now have some other text. That leaves out the
+// copies of one that's edited where it is, and of each other if they're long enough to tell.
+fn vacated(chapters: Chapters, changes: [Change]) -> Set<Text> {
+  var texts = List<(read Prose, read Prose)>(), found = List<read Change>(), staying = Set<[Word]>()
+  for change in changes {
+    texts.push((chapters.get(change.name) else nothing, change.prose else nothing))
+  }
+
+  for at, in_lines in lines.short_lines_kept(texts) {
+    (before, after) = texts[at]
+    shorter = min(before.size(), after.size())
+    is_other = 20 * in_lines < after.size()
+      and 2 * windows.shared_size(before.words, after.words, run_size) < shorter
+    if before.size() > 0 and (shorter == 0 or is_other) {
+      found.push(changes[at])
+    } else {
+      staying.add(before.words)
+    }
+  }
+
+  var seen = Set<[Word]>()
+  Set.of(found.sorted_by(change => change.prose is none).map(change => change.name).filter(name => {
+    text = chapters[name].words[..]
+    not staying.has(text) and (text.size < 2 * passage_size or seen.add(text))
+  }))
+}
+
+// A part is counted under its chapter's name. If another has that, it gets one that no file can
+// have.
+fn with_names(found: Map<Text, List<Share>>, chapters: Chapters, changes: [Change]) -> List<Join> {
+  var joins = Map<Text, Join>(), taken = Set<Text>()
+  for change in changes.sorted_by(change => (found.get(change.name)?.size else 0) < 2) {
+    (name, some(prose)) = (change.name, change.prose) else continue
+    var join = Join { name, prose, parts: found.get(name) else [] }
+    if join.parts.size < 2
+        and join.parts.all(part => part.chapter == name or taken.has(part.chapter)) {
+      continue
+    }
+
+    is_joined = join.parts.size > 1
+    for at, edit part in join.parts {
+      if not taken.add(part.chapter) {
+        part.chapter = "{name}/{at}"
+      } else if is_joined and part.chapter != name {
+        strips = [Strip { prose: chapters[part.chapter] }]
+        text = prose.part(part.span.start, part.span.end)
+        join.moved += Seams(strips, text).kept(0)
+      }
+    }
+
+    joins[name] = join
+  }
+
+  // So does any other file, while a part has its name.
+  for change in changes {
+    (name, some(prose)) = (change.name, change.prose) else continue
+    if not taken.has(name) or joins.has(name) { continue }
+    whole = Share { chapter: "{name}/0", span: Span { start: 0, end: prose.size() } }
+    joins[name] = Join { name, prose, parts: [whole] }
+  }
+
+  joins.values()
+}
+
+// Takes out the new files that are copies of a join, which can only be counted once it's whole.
+pub fn take_copies(joins: [Join], chapters: Chapters, edit saves: List<Save>) -> List<Save> {
+  texts = Set.of(joins.map(join => join.prose.words[..]))
+  names = Set.of(joins.map(join => join.name))
+  var taken = List<Save>()
+  for save in replace(edit saves, []) {
+    Change { name, prose } = save.change
+    is_copy = not chapters.has(name)
+      and not names.has(name)
+      and prose is some(text)
+      and texts.has(text.words)
+    if is_copy { taken.push(save) } else { saves.push(save) }
+  }
+
+  taken
+}
+
+// Returns the saves that would have made the same edits without the joins.
+pub fn taken_apart(joins: [Join], chapters: Chapters, take saves: List<Save>) -> List<Save> {
+  positions = Set.of(joins.map(join => join.name))
+  parts = Set.of(joins.flat_map(join => join.parts.map(part => part.chapter)))
+  var found = List<Save>()
+  for save in take saves {
+    name = copy save.change.name
+    at = positions.position(name) else {
+      if not parts.has(name) { found.push(save) }
+      continue
+    }
+
+    if chapters.has(name) and not parts.has(name) {
+      found.push(Save { change: Change { name, prose: none }, modified: save.modified })
+    }
+
+    for part in joins[at].parts {
+      prose = joins[at].prose.part(part.span.start, part.span.end)
+      if chapters.get(part.chapter) == prose { continue }
+      found.push(Save { change: Change { name: part.chapter, prose }, modified: save.modified })
+    }
+  }
+
+  found
+}
+
+// Returns the changes that put the parts together, once those have been counted.
+pub fn changes_of(joins: [Join]) -> List<Change> {
+  names = Set.of(joins.map(join => join.name))
+  parts = joins.flat_map(join => join.parts.map(part => part.chapter))
+  parts.filter(name => not names.has(name)).map(name => Change { name, prose: none })
+    + joins.map(join => Change { name: join.name, prose: join.prose })
+}
+
+// It's known where every word goes, so there's nothing to compare.
+pub fn outcome_of(
+  joins: [Join],
+  chapters: Chapters,
+  written: [Writing],
+  save: Size,
+  now: Moment,
+) -> Outcome {
+  var shifts: Shifts = Map()
+  for join in joins {
+    for part in join.parts {
+      place = Place { holder: :chapter(join.name), at: part.span.start }
+      shifts[:chapter(part.chapter)] = [Piece { span: part.span.shifted(-place.at), place }]
+    }
+  }
+
+  moved = joins.sum(join => join.moved)
+  recounts = Recent(written, chapters, shifts, Set(), save, now).recounts()
+  Outcome {
+    tally: Tally { moved_in: moved, moved_out: moved },
+    cuttings: [],
+    findings: [],
+    recounts,
+  }
+}
