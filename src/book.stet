@@ -6,7 +6,7 @@ import time
 import zone
 import ./compare { Change, Chapters, Outcome, deleted, has_same_words, is_all_moved }
 import ./copies
-import ./excerpts { Cutting, Finding }
+import ./excerpts { Cutting, Destinations, Finding }
 import ./joins
 import ./ledger { Day, Ledger, Tally, differ_only_in_moves, total_fresh }
 import ./plan { Plan }
@@ -29,13 +29,15 @@ pub type Book {
 pub Book is Bytes { is_saved = true }
 
 // One save, with what was made of it. `at` is when it was noticed, and `date` the day it counts
-// for. `versions` has the new files that its count took for versions of a chapter.
+// for. `versions` has the new files that its count took for versions of a chapter, and `joined`
+// the chapters that it makes parts of another file.
 pub data Entry {
   at: Moment,
   date: time.Date,
   changes: List<Change>,
   outcome: Outcome,
   versions: Set<Text> = Set(),
+  joined: Destinations = Map(),
 }
 
 // What's already written when counting begins belongs to no day.
@@ -65,24 +67,27 @@ pub fn Book.count(edit self, take saves: List<Save>, local: zone.Zone, now: Mome
   }
 
   found = joins.find(@chapters, @cuttings, saves, now)
+  joined = joins.destinations(found)
   if found.is_empty() or compare.only_moves(@chapters, saves.map(save => save.change)) {
-    return @count_by_days(saves, local, now)
+    return @count_by_days(saves, local, now, joined)
   }
 
   copied = joins.take_copies(found, @chapters, edit saves)
   entries = @count_by_days(joins.taken_apart(found, @chapters, saves), local, now)
   date = entries.last()?.date else @plan.date_of(now, local)
   outcome = joins.outcome_of(found, @chapters, @writings, @cuttings.size, now)
-  entry = Entry { at: now, date, changes: joins.changes_of(found), outcome }
+  entry = Entry { at: now, date, changes: joins.changes_of(found), outcome, joined }
   @apply(entry)
   entries + [entry] + @count_by_days(copied, local, now)
 }
 
+// Chapters can only be `joined` here if the saves just move words.
 fn Book.count_by_days(
   edit self,
   take saves: List<Save>,
   local: zone.Zone,
   now: Moment,
+  joined: Destinations = Map(),
 ) -> List<Entry> {
   claim if has_same_words(old @chapters, (old saves).map(save => save.change)) {
     differ_only_in_moves(old @ledger.days, @ledger.days)
@@ -128,7 +133,7 @@ fn Book.count_by_days(
   last = steps.max() else return []
   is_one_step = found.is_empty() and steps.all(step => step == last)
   if is_one_step or compare.only_moves(@chapters, all) {
-    return [@count_day(last.date, all, number, now)]
+    return [@count_day(last.date, all, number, now, joined: joined)]
   }
 
   var groups = Map<Step, List<Change>>(), entries = List<Entry>()
@@ -158,6 +163,7 @@ fn Book.count_day(
   number: Size,
   now: Moment,
   version_names: Set<Text> = Set(),
+  joined: Destinations = Map(),
 ) -> Entry {
   claim if has_same_words(old @chapters, old changes) {
     differ_only_in_moves(old @ledger.days, @ledger.days)
@@ -180,7 +186,7 @@ fn Book.count_day(
   }
 
   outcome = compare.compare(@chapters, @cuttings, @writings, changes, version_names, number, now)
-  entry = Entry { at: now, date, changes, outcome, versions: version_names }
+  entry = Entry { at: now, date, changes, outcome, versions: version_names, joined }
   @apply(entry)
   entry
 }
@@ -198,7 +204,7 @@ pub fn Book.apply(edit self, entry: Entry) {
       - fresh_lost(entry.outcome.recounts)
   claim keep_fresh(old @ledger.days, @ledger.days, entry.outcome.recounts, old @writings)
 
-  @follow_renames(entry.changes, entry.versions)
+  @follow_renames(entry.changes, entry.versions, entry.joined)
   for change in entry.changes {
     if change.prose is some(prose) {
       @chapters[change.name] = prose
@@ -227,7 +233,12 @@ pub fn Book.apply(edit self, entry: Entry) {
 }
 
 // The place where words were cut or written is still the same place under a new name.
-fn Book.follow_renames(edit self, changes: [Change], version_names: Set<Text>) {
+fn Book.follow_renames(
+  edit self,
+  changes: [Change],
+  version_names: Set<Text>,
+  joined: Destinations,
+) {
   var new_names = Map<Text, Text>()
   for source, target in compare.find_renames(@chapters, changes).sources {
     new_names[changes[source].name] = changes[target].name
@@ -238,9 +249,9 @@ fn Book.follow_renames(edit self, changes: [Change], version_names: Set<Text>) {
     if version_names.has(from) or version_names.has(to) { _ = new_names.get_or_insert(to, from) }
   }
 
-  if new_names.is_empty() { return }
-  for edit cutting in @cuttings { cutting.excerpt.rename(new_names) }
-  for edit writing in @writings { writing.excerpt.rename(new_names) }
+  if new_names.is_empty() and joined.is_empty() { return }
+  for edit cutting in @cuttings { cutting.excerpt.rename(new_names, joined) }
+  for edit writing in @writings { writing.excerpt.rename(new_names, joined) }
 }
 
 fn Book.recount(edit self, recounts: [Recount]) {

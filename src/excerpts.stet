@@ -36,8 +36,19 @@ pub fn Excerpt.new(chapter: Str, prose: Prose, span: Span) -> Excerpt {
   Excerpt { chapter, words: prose.words[start..end], core, pauses, breaks }
 }
 
-pub fn Excerpt.rename(edit self, new_names: Map<Text, Text>) {
-  if new_names.get(@chapter) is some(name) { @chapter = name }
+// The file that a chapter has become a part of, and whether it's the first or the last there.
+pub data Destination { file: Text, is_first: Bool, is_last: Bool }
+pub type Destinations = Map<Text, Destination>
+
+pub fn Excerpt.rename(edit self, new_names: Map<Text, Text>, joined: Destinations) {
+  if joined.get(@chapter) is some(to) {
+    // With no words on one side, it would be taken to be at that end of the whole file.
+    is_at_seam =
+      (@lead().is_empty() and not to.is_first) or (@trail().is_empty() and not to.is_last)
+    if not is_at_seam { @chapter = to.file }
+  } else if new_names.get(@chapter) is some(name) {
+    @chapter = name
+  }
 }
 
 pub fn Excerpt.lines(self) -> List<Span> { align.between(@breaks) }

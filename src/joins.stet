@@ -4,7 +4,7 @@ import ./align { Span }
 import ./book { Save }
 import ./compare { Change, Chapters, Outcome }
 import ./copies
-import ./excerpts { Cutting }
+import ./excerpts { Cutting, Destination, Destinations }
 import ./ledger { Tally }
 import ./lines
 import ./recent { Recent }
@@ -159,6 +159,23 @@ pub fn changes_of(joins: [Join]) -> List<Change> {
   parts = joins.flat_map(join => join.parts.map(part => part.chapter))
   parts.filter(name => not names.has(name)).map(name => Change { name, prose: none })
     + joins.map(join => Change { name: join.name, prose: join.prose })
+}
+
+// Returns where each part goes. A file that has only one is just renamed.
+pub fn destinations(joins: [Join]) -> Destinations {
+  var found: Destinations = Map()
+  for join in joins {
+    if join.parts.size < 2 { continue }
+    for at, part in join.parts {
+      found[part.chapter] = Destination {
+        file: join.name,
+        is_first: at == 0,
+        is_last: at == join.parts.size - 1,
+      }
+    }
+  }
+
+  found
 }
 
 // It's known where every word goes, so there's nothing to compare.

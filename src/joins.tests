@@ -57,6 +57,22 @@ test "a line that's deleted at the start of a chapter can be reworded as that's 
   expect desk.days() == [Tally { revised: 5, replaced: 5 }]
 }
 
+test "or after that, whatever else the join's count had" {
+  var desk = Desk([("1.md", a), ("2.md", "{b}他点了点头。\n{c}")])
+  (more, fresh) = each(("", 0), (d, 34))
+  if each(false, true) { desk.save([("2.md", b + c)]) }
+  desk.save([("1.md", ""), ("2.md", ""), ("all.txt", a + b + c + more)])
+  desk.save([("all.txt", "{a}{b}她没有回答。\n{c}{more}")])
+  expect desk.days() == [Tally { fresh, revised: 5, replaced: 5 }]
+}
+
+test "writing at the end of a joined file doesn't revise what an earlier chapter ended with" {
+  var desk = Desk([("1.md", "{a}他点了点头。\n"), ("2.md", b)])
+  desk.save([("1.md", ""), ("2.md", ""), ("all.txt", a + b)])
+  desk.save([("all.txt", a + b + d)])
+  expect desk.days() == [Tally { fresh: 34, cut: 5 }]
+}
+
 test "a paste is corrected by its cut, though its chapter is joined in between" {
   line = "他点了点头。\n"
   var desk = Desk([("1.md", a), ("2.md", b), ("3.md", c + line)])
