@@ -82,6 +82,13 @@ test "a paste is corrected by its cut, though its chapter is joined in between" 
   expect desk.days() == [Tally { revised: 2, replaced: 2 }]
 }
 
+test "joining files that begin with a byte order mark doesn't make a heading fresh" {
+  (first, second) = ("\u{feff}# 第一章 渡口\n{a}", "\u{feff}# 第二章 茶棚夜雨\n{b}")
+  var desk = Desk([("1.md", first), ("2.md", second)])
+  desk.save([("1.md", first + second), ("2.md", "")])
+  expect desk.days() == [Tally {}]
+}
+
 test "a copy of the joined file is all moved in" {
   var desk = Desk([("1.md", a + t), ("2.md", t + b)])
   (more, fresh) = each(("", 0), (d, 34))
