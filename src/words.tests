@@ -62,7 +62,8 @@ test "a pause is noted after punctuation and at the start of a line" {
 }
 
 test "two texts on separate lines have the words of both" (first: Text, second: Text) {
-  expect read("\n{first}\n{second}").words == read("\n{first}").words + read("\n{second}").words
+  next = each("", "\u{feff}") + each("", "# 夜雨\n", "第二章 夜雨\n") + second
+  expect read("{first}\n{next}").words == read(first).words + read(next).words
 }
 
 test "a chapter whose lines end with CR alone isn't all heading" {
