@@ -126,7 +126,8 @@ fn has_number_and_stop(text: Str) -> Bool {
 
 // Headings aren't counted, since splitting or renumbering chapters changes them.
 fn is_heading(text: Str) -> Bool {
-  line = unicode.trim(text)
+  // Where files have been joined, any line may begin with a byte order mark.
+  line = unicode.trim(text.trim_prefix("\u{feff}"))
   if line.starts_with("#") { return line.trim_chars("#").starts_with(" ") }
   if line.char_count() > longest_heading { return false }
   is_sentence = line.ends_with(".") or line.contains("。")
@@ -154,7 +155,7 @@ fn lines_of(text: Str) -> List<Str> {
 
 pub fn read(text: Str) -> Prose {
   var words = List<Word>(), follows_pause = List<Bool>(), line_starts = List<Size>()
-  for text_line in lines_of(text.trim_prefix("\u{feff}")) {
+  for text_line in lines_of(text) {
     if is_heading(text_line) { continue }
     line = text_line.char_list()
     start = words.size
