@@ -20,7 +20,6 @@ pub data Join { name: Text, prose: Prose, parts: List<Share>, moved: Size = 0 }
 
 // Returns nothing unless some file has several chapters.
 pub fn find(chapters: Chapters, cuttings: [Cutting], saves: [Save], now: Moment) -> List<Join> {
-  if saves.size < 2 { return [] }
   changes = saves.map(save => save.change)
   renames = compare.find_renames(chapters, changes)
   copied = copies.find_new(chapters, cuttings, changes)
@@ -35,13 +34,16 @@ pub fn find(chapters: Chapters, cuttings: [Cutting], saves: [Save], now: Moment)
     }
   }
 
-  if files.is_empty() or changes.all(change => compare.only_adds(chapters, change)) { return [] }
-  free = vacated(chapters, changes)
-  if free.is_empty() { return [] }
+  if files.is_empty() { return [] }
+  may_have_moved =
+    changes.size > 1 and not changes.all(change => compare.only_adds(chapters, change))
+  free = if may_have_moved { vacated(chapters, changes) } else { Set() }
+  kept = kept_beside(chapters, changes, files, free)
+  if free.is_empty() and kept.is_empty() { return [] }
   renamed = Set.of(renames.sources.keys().map(at => changes[at].name))
-  found = shares.find(chapters, files, free, renamed, cuttings, now)
+  found = shares.find(chapters, files, free, kept, renamed, cuttings, now)
   if found.all((_, parts) => parts.size < 2) { return [] }
-  with_names(found, chapters, changes)
+  with_names(found, chapters, changes, kept)
 }
 
 const nothing = Prose {}
@@ -73,10 +75,34 @@ fn vacated(chapters: Chapters, changes: [Change]) -> Set<Text> {
   }))
 }
 
+// Returns the unchanged chapters that a new file may join to others.
+fn kept_beside(
+  chapters: Chapters,
+  changes: [Change],
+  files: Map<Text, read Prose>,
+  free: Set<Text>,
+) -> Set<Text> {
+  new_files = files.keys().filter(name => not chapters.has(name))
+  if new_files.is_empty() { return Set() }
+  changed = Set.of(changes.map(change => change.name))
+  names = chapters.keys().filter(name => free.has(name) or not changed.has(name))
+  likely = windows.likely_kept(
+    names.map(name => chapters[name].words[..]),
+    new_files.map(name => files[name].words[..]),
+  )
+  several = likely.filter(numbers => numbers.size > 1)
+  Set.of(several.flat_map(numbers => numbers.map(number => names[number]))).difference(free)
+}
+
 // A part is counted under its chapter's name. If another has that, it gets one that no file can
 // have.
-fn with_names(found: Map<Text, List<Share>>, chapters: Chapters, changes: [Change]) -> List<Join> {
-  var joins = Map<Text, Join>(), taken = Set<Text>()
+fn with_names(
+  found: Map<Text, List<Share>>,
+  chapters: Chapters,
+  changes: [Change],
+  kept: Set<Text>,
+) -> List<Join> {
+  var joins = Map<Text, Join>(), taken = copy kept
   for change in changes.sorted_by(change => (found.get(change.name)?.size else 0) < 2) {
     (name, some(prose)) = (change.name, change.prose) else continue
     var join = Join { name, prose, parts: found.get(name) else [] }

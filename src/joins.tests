@@ -194,6 +194,22 @@ test "such lines are kept with their own chapters" {
   expect joined == in_place
 }
 
+test "it's the same if the old files are kept, and deleted afterward" (seed: u32) {
+  var novel = Novel(Int(seed), has_refrains: false)
+  before = novel.files()
+  var desk = Desk(borrowed(before)), control = Desk(borrowed(before))
+  novel.work()
+  after = novel.files()
+  if any at in 0..before.size { not is_mostly_in(before[at].1, after[at].1) } { return }
+
+  control.save(borrowed(after))
+  joined = after.map(file => file.1).join("")
+  desk.save([("all.txt", joined)])
+  expect desk.typed_by_day() == control.typed_by_day() and desk.today().cut == 0
+  desk.save(before.map(file => (file.0[..], "")))
+  expect desk.typed_by_day() == control.typed_by_day()
+}
+
 // Returns the figures of some work, with each shape of join and without.
 fn figures_of(take novel: Novel) -> (Tally, Tally)? {
   before = novel.files()

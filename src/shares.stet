@@ -11,18 +11,20 @@ import ./words { Prose }
 pub data Share { chapter: Text, span: Span }
 
 // A file may have its own chapter, and any of the `free` ones but those that were `renamed` whole.
-// Returns each file's shares in order, which have all of its words unless there are none.
+// A new file may have the `kept` ones too. Returns each file's shares in order, which have all of
+// its words unless there are none.
 pub fn find(
   chapters: Chapters,
   files: Map<Text, read Prose>,
   free: Set<Text>,
+  kept: Set<Text>,
   renamed: Set<Text>,
   cuttings: [Cutting],
   now: Moment,
 ) -> Map<Text, List<Share>> {
   var strays = free.difference(renamed), found = Map<Text, List<Found>>(), placed = Set<Text>()
   strays.extend(files.keys().filter(name => has_own(chapters, free, name)))
-  for name, sources in candidates(chapters, files, free) {
+  for name, sources in candidates(chapters, files, free, kept) {
     var here = List<Found>()
     texts = sources.map(source => chapters[source].words[..])
     for at, location in seams.locate(files[name].words, texts) {
@@ -61,8 +63,9 @@ fn candidates(
   chapters: Chapters,
   files: Map<Text, read Prose>,
   free: Set<Text>,
+  kept: Set<Text>,
 ) -> Map<Text, List<Text>> {
-  (names, sources) = (files.keys(), free.keys().sorted())
+  (names, sources) = (files.keys(), free.keys().sorted() + kept.keys().sorted())
   var found = Map<Text, List<Text>>()
   for name in names {
     found[name] = if has_own(chapters, free, name) { [name] } else { [] }
@@ -70,7 +73,8 @@ fn candidates(
 
   texts = sources.map(name => chapters[name].words[..])
   for overlap in windows.mostly_kept(texts, names.map(name => files[name].words[..])) {
-    found[names[overlap.other]].push(sources[overlap.text])
+    (name, source) = (names[overlap.other], sources[overlap.text])
+    if free.has(source) or not chapters.has(name) { found[name].push(source) }
   }
 
   found

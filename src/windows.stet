@@ -223,6 +223,33 @@ pub fn mostly_kept(texts: [[Word]], others: [[Word]]) -> List<Overlap> {
   found.sorted_by(overlap => (-overlap.size, overlap.text, overlap.other))
 }
 
+// Returns the numbers of the texts that each of the others may have over half of. It only tries a
+// few runs of five from each text, so it's quick however many there are.
+pub fn likely_kept(texts: [[Word]], others: [[Word]]) -> List<List<Size>> {
+  var holders = Map<[Word], List<Size>>()
+  for number, text in texts {
+    if text.size < run_size { continue }
+    for sample in 0..samples {
+      start = sample * (text.size - run_size) / (samples - 1)
+      holders.get_or_insert(text[start..start + run_size], []).push(number)
+    }
+  }
+
+  others.map(other => {
+    var seen = Set<[Word]>(), counts = Map<Size, Int>()
+    for start in 0..other.size - run_size + 1 {
+      run = other[start..start + run_size]
+      numbers = holders.get(run) else continue
+      if not seen.add(run) { continue }
+      for number in numbers { counts.increment(number) }
+    }
+
+    counts.keys().filter(number => 8 * counts[number] >= samples)
+  })
+}
+
+const samples = 32
+
 // Returns where the middle of each part is in a text, which has to have some of its runs of five.
 pub fn middles(text: [Word], parts: [[Word]]) -> List<Size> {
   var places = Map<u64, Size>()
