@@ -4,7 +4,7 @@ import ./align { Span }
 import ./book { Save }
 import ./compare { Change, Chapters, Outcome }
 import ./copies
-import ./excerpts { Cutting, Destination, Destinations }
+import ./excerpts { Cutting, Destination, Destinations, Excerpt }
 import ./ledger { Tally }
 import ./lines
 import ./recent { Recent }
@@ -14,9 +14,16 @@ import ./windows { passage_size, run_size }
 import ./words { Prose, Word }
 import ./writings { Piece, Place, Shifts, Writing }
 
-// `moved` is how many words came unchanged from other files. A file that's only renumbered beside a
+// `moved` is how many words came unchanged from the `old_files`, which are remembered whole as any
+// deleted file is. A file that's only renumbered beside a
 // join has one part.
-pub data Join { name: Text, prose: Prose, parts: List<Share>, moved: Size = 0 }
+pub data Join {
+  name: Text,
+  prose: Prose,
+  parts: List<Share>,
+  moved: Size = 0,
+  old_files: List<Excerpt> = [],
+}
 
 // Returns nothing unless some file has several chapters.
 pub fn find(chapters: Chapters, cuttings: [Cutting], saves: [Save], now: Moment) -> List<Join> {
@@ -116,7 +123,9 @@ fn with_names(
       if not taken.add(part.chapter) {
         part.chapter = "{name}/{at}"
       } else if is_joined and part.chapter != name {
-        strips = [Strip { prose: chapters[part.chapter] }]
+        before = chapters[part.chapter]
+        join.old_files.push(Excerpt(part.chapter, before, Span { start: 0, end: before.size() }))
+        strips = [Strip { prose: before }]
         text = prose.part(part.span.start, part.span.end)
         join.moved += Seams(strips, text).kept(0)
       }
@@ -224,7 +233,11 @@ pub fn outcome_of(
   recounts = Recent(written, chapters, shifts, Set(), save, now).recounts()
   Outcome {
     tally: Tally { moved_in: moved, moved_out: moved },
-    cuttings: [],
+    cuttings: joins.flat_map(join => join.old_files.map(excerpt => Cutting {
+      excerpt,
+      at: now,
+      missing: 0,
+    })),
     findings: [],
     recounts,
   }

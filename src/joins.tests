@@ -177,8 +177,8 @@ test "a join gives the figures that the same work gives without it" (seed: u32) 
   expect joined == in_place
 }
 
-test "and so where a chapter's first lines are short, and all changed" {
-  (joined, in_place) = figures_of(Novel(140, has_refrains: false)) else return
+test "and so where a chapter's first lines are short, and changed" {
+  (joined, in_place) = figures_of(Novel(each(140, 167, 256), has_refrains: false)) else return
   expect joined == in_place
 }
 
@@ -189,7 +189,7 @@ test "and no more fresh words where its short lines recur" (seed: u32) {
 }
 
 test "such lines are kept with their own chapters" {
-  novel = Novel(each(0, 22, 33, 61, 387, 460), has_refrains: true)
+  novel = Novel(each(0, 22, 33, 61, 387, 460, 1288), has_refrains: true)
   (joined, in_place) = figures_of(novel) else return
   expect joined == in_place
 }
@@ -208,6 +208,19 @@ test "it's the same if the old files are kept, and deleted afterward" (seed: u32
   expect desk.typed_by_day() == control.typed_by_day() and desk.today().cut == 0
   desk.save(before.map(file => (file.0[..], "")))
   expect desk.typed_by_day() == control.typed_by_day()
+}
+
+test "going back to the files from before a join types nothing" (seed: u32) {
+  var novel = Novel(Int(seed), has_refrains: false)
+  before = novel.files()
+  var desk = Desk(borrowed(before))
+  novel.work()
+  saved = joined_as(:new_file, novel.files())
+  desk.save(borrowed(saved))
+  typed = desk.typed_by_day()
+  desk.now += each(0h, 48h)
+  desk.save(borrowed(before) + [("all.txt", "")])
+  expect desk.typed_by_day() == typed
 }
 
 // Returns the figures of some work, with each shape of join and without.

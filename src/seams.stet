@@ -154,15 +154,17 @@ pub fn Seams.starts(self, breaks: [Size]) -> List<Size> {
 }
 
 // Where a line comes twice, the wrong one may have been taken for the old. So this tries a strip's
-// start an old line or two either way, and returns the one that leaves the fewest new words
+// start such a line or two either way, and returns the one that leaves the fewest new words
 // `around` it.
 fn Seams.nudged(self, next: Size, start: Size, around: Span, breaks: [Size]) -> Size {
   near = breaks[max(breaks.partition_point(at => at < start) - 2, 0)..].first_items(5)
   choices = [start] + near.filter(at => {
-    passed = @text.words[min(at, start)..max(at, start)]
-    is_old =
-      @strips[next - 1..next + 1].any(strip => align.find(strip.prose.words, passed) is not none)
-    at != start and around.start <= at <= around.end and is_old
+    (first, last) = (min(at, start), max(at, start))
+    passed = @text.words[first..last]
+    recurs = [@text.words[..first], @text.words[last..]].any(
+      rest => align.find(rest, passed) is not none
+    ) or @strips[next - 1..next + 1].all(strip => align.find(strip.prose.words, passed) is not none)
+    at != start and around.start <= at <= around.end and recurs
   })
 
   choices.min_by(at => {
