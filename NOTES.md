@@ -61,7 +61,7 @@ None.
 - If several chapters have most of a deleted file, the least loss holds. The one that has the most is compared amid the manuscript, and each of the others alone. A chapter that has several deleted files, each under a quarter of its length, is compared with each only near that one's text.
 
 **Joins**
-- A file joins chapters if it has two or more in a row: its own, any whose files are deleted, emptied or given other text in that count, and, if the file is new, any that are left as they were. Those that are kept count as versions do, a chapter at a time.
+- A file joins chapters if it has two or more in a row: its own, any whose files are deleted, emptied or given other text in that count, and, if the file is new or was empty, any that are left as they were. Those that are kept count as versions do, a chapter at a time.
 - A chapter is found by having over half of its words there, in runs of five. One that's shorter or more changed is looked for beside its neighbors by number, and needs half of its words or ten of them. Between both neighbors it needs none, so what's written there may revise it.
 - A scene that's pasted into the middle of a chapter is no join.
 - New lines where two chapters meet go to the one where they revise the most, or else to the earlier.

@@ -67,18 +67,26 @@ pub fn Book.count(edit self, take saves: List<Save>, local: zone.Zone, now: Mome
   }
 
   found = joins.find(@chapters, @cuttings, saves, now)
-  joined = joins.destinations(found)
   if found.is_empty() or compare.only_moves(@chapters, saves.map(save => save.change)) {
-    return @count_by_days(saves, local, now, joined)
+    return @count_by_days(saves, local, now, joins.destinations(found))
   }
 
   copied = joins.take_copies(found, @chapters, edit saves)
   entries = @count_by_days(joins.taken_apart(found, @chapters, saves), local, now)
   date = entries.last()?.date else @plan.date_of(now, local)
+  joined = @put_together(found, date, now)
+  entries + [joined] + @count_by_days(copied, local, now)
+}
+
+fn Book.put_together(edit self, found: [joins.Join], date: time.Date, now: Moment) -> Entry {
+  // Once a join's edits have been counted, it only adds to what's moved.
+  claim differ_only_in_moves(old @ledger.days, @ledger.days)
+
   outcome = joins.outcome_of(found, @chapters, @writings, @cuttings.size, now)
-  entry = Entry { at: now, date, changes: joins.changes_of(found), outcome, joined }
+  (changes, joined) = (joins.changes_of(found), joins.destinations(found))
+  entry = Entry { at: now, date, changes, outcome, joined }
   @apply(entry)
-  entries + [entry] + @count_by_days(copied, local, now)
+  entry
 }
 
 // Chapters can only be `joined` here if the saves just move words.

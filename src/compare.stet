@@ -147,7 +147,11 @@ fn trace_changes(
   recent.follow(tracer.arrivals())
   if only_moves(chapters, changes) {
     old_files = follow_kept(beside.kept, edits.shifts, tracer, edit recent)
-    var outcome = Outcome { ..all_moved(edits, earlier.size), recounts: recent.recounts() }
+    var outcome = Outcome {
+      ..all_moved(edits.added(), take edits.cuttings, earlier.size),
+      recounts: recent.recounts(),
+    }
+
     for file in take old_files { outcome.add_copy(file) }
     return outcome
   }
@@ -380,14 +384,14 @@ pub fn find_renames(chapters: Chapters, changes: [Change]) -> Renames {
   renames
 }
 
-fn all_moved(take edits: Edits, first_id: Size) -> Outcome {
+pub fn all_moved(added: Size, take cuttings: List<Cutting>, first_id: Size) -> Outcome {
   claim is_all_moved(result, first_id)
 
   var findings = List<Finding>()
-  for at, cutting in edits.cuttings {
+  for at, cutting in cuttings {
     findings.push(Finding { cutting: first_id + at, count: cutting.missing, fate: :moved })
   }
 
-  tally = Tally { moved_in: edits.added(), cut: edits.removed() }
-  Outcome { tally, cuttings: take edits.cuttings, findings }
+  tally = Tally { moved_in: added, cut: cuttings.sum(cutting => cutting.missing) }
+  Outcome { tally, cuttings, findings }
 }

@@ -2,10 +2,9 @@
 // chapters that they were made to, and the parts are then put together as a move.
 import ./align { Span }
 import ./book { Save }
-import ./compare { Change, Chapters, Outcome }
+import ./compare { Change, Chapters, Outcome, is_all_moved }
 import ./copies
 import ./excerpts { Cutting, Destination, Destinations, Excerpt }
-import ./ledger { Tally }
 import ./lines
 import ./recent { Recent }
 import ./seams { Seams, Strip }
@@ -14,19 +13,14 @@ import ./windows { passage_size, run_size }
 import ./words { Prose, Word }
 import ./writings { Piece, Place, Shifts, Writing }
 
-// `moved` is how many words came unchanged from the `old_files`, which are remembered whole as any
-// deleted file is. A file that's only renumbered beside a
-// join has one part.
-pub data Join {
-  name: Text,
-  prose: Prose,
-  parts: List<Share>,
-  moved: Size = 0,
-  old_files: List<Excerpt> = [],
-}
+// `old_files` has the chapters that came from other files, which are remembered whole as any
+// deleted file is. Each is missing the words that came unchanged. A file that's only renumbered
+// beside a join has one part.
+pub data Join { name: Text, prose: Prose, parts: List<Share>, old_files: List<Cutting> = [] }
 
 // Returns nothing unless some file has several chapters.
 pub fn find(chapters: Chapters, cuttings: [Cutting], saves: [Save], now: Moment) -> List<Join> {
+  if saves.all(save => save.change.prose is none) { return [] }
   changes = saves.map(save => save.change)
   renames = compare.find_renames(chapters, changes)
   copied = copies.find_new(chapters, cuttings, changes)
@@ -50,7 +44,7 @@ pub fn find(chapters: Chapters, cuttings: [Cutting], saves: [Save], now: Moment)
   renamed = Set.of(renames.sources.keys().map(at => changes[at].name))
   found = shares.find(chapters, files, free, kept, renamed, cuttings, now)
   if found.all((_, parts) => parts.size < 2) { return [] }
-  with_names(found, chapters, changes, kept)
+  with_names(found, chapters, changes, kept, now)
 }
 
 const nothing = Prose {}
@@ -89,7 +83,7 @@ fn kept_beside(
   files: Map<Text, read Prose>,
   free: Set<Text>,
 ) -> Set<Text> {
-  new_files = files.keys().filter(name => not chapters.has(name))
+  new_files = files.keys().filter(name => shares.is_new(chapters, name))
   if new_files.is_empty() { return Set() }
   changed = Set.of(changes.map(change => change.name))
   names = chapters.keys().filter(name => free.has(name) or not changed.has(name))
@@ -108,6 +102,7 @@ fn with_names(
   chapters: Chapters,
   changes: [Change],
   kept: Set<Text>,
+  now: Moment,
 ) -> List<Join> {
   var joins = Map<Text, Join>(), taken = copy kept
   for change in changes.sorted_by(change => (found.get(change.name)?.size else 0) < 2) {
@@ -123,11 +118,7 @@ fn with_names(
       if not taken.add(part.chapter) {
         part.chapter = "{name}/{at}"
       } else if is_joined and part.chapter != name {
-        before = chapters[part.chapter]
-        join.old_files.push(Excerpt(part.chapter, before, Span { start: 0, end: before.size() }))
-        strips = [Strip { prose: before }]
-        text = prose.part(part.span.start, part.span.end)
-        join.moved += Seams(strips, text).kept(0)
+        join.old_files.push(old_file(part, chapters[part.chapter], prose, now))
       }
     }
 
@@ -143,6 +134,12 @@ fn with_names(
   }
 
   joins.values()
+}
+
+fn old_file(part: Share, before: Prose, file: Prose, now: Moment) -> Cutting {
+  (strips, text) = ([Strip { prose: before }], file.part(part.span.start, part.span.end))
+  excerpt = Excerpt(part.chapter, before, Span { start: 0, end: before.size() })
+  Cutting { excerpt, at: now, missing: Seams(strips, text).kept(0) }
 }
 
 // Takes out the new files that are copies of a join, which can only be counted once it's whole.
@@ -213,14 +210,17 @@ pub fn destinations(joins: [Join]) -> Destinations {
   found
 }
 
-// It's known where every word goes, so there's nothing to compare.
+// It's known where every word goes, so there's nothing to compare. The cuttings are numbered from
+// `first`.
 pub fn outcome_of(
   joins: [Join],
   chapters: Chapters,
   written: [Writing],
-  save: Size,
+  first: Size,
   now: Moment,
 ) -> Outcome {
+  claim is_all_moved(result, first)
+
   var shifts: Shifts = Map()
   for join in joins {
     for part in join.parts {
@@ -229,16 +229,7 @@ pub fn outcome_of(
     }
   }
 
-  moved = joins.sum(join => join.moved)
-  recounts = Recent(written, chapters, shifts, Set(), save, now).recounts()
-  Outcome {
-    tally: Tally { moved_in: moved, moved_out: moved },
-    cuttings: joins.flat_map(join => join.old_files.map(excerpt => Cutting {
-      excerpt,
-      at: now,
-      missing: 0,
-    })),
-    findings: [],
-    recounts,
-  }
+  cuttings = joins.flat_map(join => copy join.old_files)
+  moved = compare.all_moved(cuttings.sum(cutting => cutting.missing), cuttings, first)
+  Outcome { ..moved, recounts: Recent(written, chapters, shifts, Set(), first, now).recounts() }
 }

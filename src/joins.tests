@@ -204,6 +204,7 @@ test "it's the same if the old files are kept, and deleted afterward" (seed: u32
 
   control.save(borrowed(after))
   joined = after.map(file => file.1).join("")
+  if each(false, true) { desk.save([("all.txt", "\n")]) }
   desk.save([("all.txt", joined)])
   expect desk.typed_by_day() == control.typed_by_day() and desk.today().cut == 0
   desk.save(before.map(file => (file.0[..], "")))

@@ -54,8 +54,11 @@ pub fn find(
 
 data Found { chapter: Text, extent: Extent }
 
+// An editor may have made it empty first.
+pub fn is_new(chapters: Chapters, name: Str) -> Bool { (chapters.get(name)?.size() else 0) == 0 }
+
 fn has_own(chapters: Chapters, free: Set<Text>, name: Str) -> Bool {
-  chapters.get(name) is some(prose) and prose.size() > 0 and not free.has(name)
+  not is_new(chapters, name) and not free.has(name)
 }
 
 // Returns the chapters that each file has over half of, with its own and then the largest first.
@@ -74,7 +77,7 @@ fn candidates(
   texts = sources.map(name => chapters[name].words[..])
   for overlap in windows.mostly_kept(texts, names.map(name => files[name].words[..])) {
     (name, source) = (names[overlap.other], sources[overlap.text])
-    if free.has(source) or not chapters.has(name) { found[name].push(source) }
+    if free.has(source) or is_new(chapters, name) { found[name].push(source) }
   }
 
   found

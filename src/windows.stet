@@ -226,23 +226,26 @@ pub fn mostly_kept(texts: [[Word]], others: [[Word]]) -> List<Overlap> {
 // Returns the numbers of the texts that each of the others may have over half of. It only tries a
 // few runs of five from each text, so it's quick however many there are.
 pub fn likely_kept(texts: [[Word]], others: [[Word]]) -> List<List<Size>> {
-  var holders = Map<[Word], List<Size>>()
+  var holders = Map<u64, List<Size>>()
   for number, text in texts {
     if text.size < run_size { continue }
     for sample in 0..samples {
       start = sample * (text.size - run_size) / (samples - 1)
-      holders.get_or_insert(text[start..start + run_size], []).push(number)
+      each_hash(
+        text[start..start + run_size],
+        run_size,
+        hash => holders.get_or_insert(hash, []).push(number),
+      )
     }
   }
 
   others.map(other => {
-    var seen = Set<[Word]>(), counts = Map<Size, Int>()
-    for start in 0..other.size - run_size + 1 {
-      run = other[start..start + run_size]
-      numbers = holders.get(run) else continue
-      if not seen.add(run) { continue }
-      for number in numbers { counts.increment(number) }
-    }
+    var seen = Set<u64>(), counts = Map<Size, Int>()
+    each_hash(other, run_size, hash => {
+      if holders.get(hash) is some(numbers) and seen.add(hash) {
+        for number in numbers { counts.increment(number) }
+      }
+    })
 
     counts.keys().filter(number => 8 * counts[number] >= samples)
   })

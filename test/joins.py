@@ -35,7 +35,7 @@ def numbered(chapters):
 # the processor's seconds and the megabytes that it took.
 def count(*states):
     shutil.rmtree("book", ignore_errors=True)
-    os.mkdir("book")
+    os.makedirs("book/drafts")
     before = {}
     for files in states:
         for name in before.keys() - files.keys():
