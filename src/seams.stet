@@ -125,7 +125,10 @@ pub fn Seams.added(self) -> Size { @hunks.sum(hunk => hunk.added.size()) }
 
 // Returns how many of a strip's words are still there.
 pub fn Seams.kept(self, strip: Size) -> Size {
-  @spans[strip].size() - @hunks.sum(hunk => hunk.removed.overlap(@spans[strip]))
+  span = @spans[strip]
+  begun = @hunks[..@hunks.partition_point(hunk => hunk.removed.start < span.end)]
+  touching = begun[begun.partition_point(hunk => hunk.removed.end <= span.start)..]
+  span.size() - touching.sum(hunk => hunk.removed.overlap(span))
 }
 
 // Returns where each strip but the first now begins. `breaks` has where the text's lines really
@@ -153,20 +156,20 @@ pub fn Seams.starts(self, breaks: [Size]) -> List<Size> {
   starts
 }
 
-// Where a line comes twice, the wrong one may have been taken for the old. So this tries a strip's
-// start such a line or two either way, and returns the one that leaves the fewest new words
-// `around` it.
+// Where a line comes twice, the wrong one may have been taken for the old. So this tries moving a
+// strip's start past such a line or two, and returns what leaves the fewest new words `around` it.
 fn Seams.nudged(self, next: Size, start: Size, around: Span, breaks: [Size]) -> Size {
   near = breaks[max(breaks.partition_point(at => at < start) - 2, 0)..].first_items(5)
   choices = [start] + near.filter(at => {
     (first, last) = (min(at, start), max(at, start))
+    if at == start or first < around.start or last > around.end { return false }
     passed = @text.words[first..last]
-    recurs = [@text.words[..first], @text.words[last..]].any(
+    [@text.words[around.start..first], @text.words[last..around.end]].any(
       rest => align.find(rest, passed) is not none
     ) or @strips[next - 1..next + 1].all(strip => align.find(strip.prose.words, passed) is not none)
-    at != start and around.start <= at <= around.end and recurs
   })
 
+  if choices.size == 1 { return start }
   choices.min_by(at => {
     new_words(@strips[next - 1].prose, @text.part(around.start, at))
       + new_words(@strips[next].prose, @text.part(at, around.end))
@@ -189,7 +192,8 @@ fn Seams.share_out(self, hunk: Hunk, next: Size, breaks: [Size]) -> Size {
   left = hunk.removed.overlap(@spans[next - 1]) + @strips[next - 1].gaps.1
   right = hunk.removed.end - @spans[next].start + @strips[next].gaps.0
   added = hunk.added
-  breaks.filter(at => added.start <= at <= added.end).max_by(at => {
+  begun = breaks[..breaks.partition_point(at => at <= added.end)]
+  begun[begun.partition_point(at => at < added.start)..].max_by(at => {
     shares = [(at - added.start, left), (added.end - at, right)]
     surely = shares.sum(((size, lost)) => surely_revised(size, lost))
     (surely, shares.sum(((size, lost)) => min(size, lost)), at)
