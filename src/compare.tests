@@ -407,6 +407,14 @@ test "and when chapters are often saved under new names" (seed: u32) {
   check_any_edits(seed, has_copies: true, has_versions: true)
 }
 
+test "and when chapters are often joined" (seed: u32) {
+  check_any_edits(seed, has_copies: true, has_versions: true, has_joins: true)
+}
+
+test "two chapters can be joined with the end of one amid the start of the other" {
+  check_any_edits(2588, has_copies: true, has_versions: true, has_joins: true)
+}
+
 test "a match that's only in the text around an addition is passed over" {
   check_any_edits(359, has_copies: false)
 }
@@ -415,7 +423,12 @@ test "a word that turns out to have been cut doesn't also come back as a replace
   check_any_edits(9971, has_copies: false)
 }
 
-fn check_any_edits(seed: Int, has_copies: Bool, has_versions: Bool = false) {
+fn check_any_edits(
+  seed: Int,
+  has_copies: Bool,
+  has_versions: Bool = false,
+  has_joins: Bool = false,
+) {
   var rng = random.new(seed)
   var desk = Desk([])
   var files = List.filled(if has_versions { 6 } else { 3 }, List<Char>())
@@ -442,6 +455,13 @@ fn check_any_edits(seed: Int, has_copies: Bool, has_versions: Bool = false) {
     if has_copies and rng.chance(0.1) { files[rng.below(files.size)] = files[number] }
     if has_copies and rng.chance(if has_versions { 0.3 } else { 0.1 }) {
       files[rng.below(files.size)].clear()
+    }
+
+    if has_joins and rng.chance(0.3) {
+      joined = rng.below(files.size - 1)
+      text = files[joined] + ['\n'] + files[joined + 1]
+      if rng.chance(0.7) { files[joined..joined + 2].fill([]) }
+      if text.size < 600 { files[rng.below(files.size)] = text }
     }
 
     if rng.chance(0.3) { continue }

@@ -40,21 +40,23 @@ pub fn locate(file: [Word], chapters: [[Word]]) -> List<Location> {
     locations.push(if taken > repeated { :inside } else { :unknown })
   }
 
-  var taken_before: List<Size> = [0], extents = List<(Size, Extent)>(), end = 0
+  var taken_before: List<Size> = [0], stretches = List<(Size, List<Hit>)>(), end = 0
   for at, is_hit in is_taken { taken_before.push(taken_before[at] + Int(is_hit)) }
   for number, hits in all_hits {
     if hits.is_empty() { continue }
     best = densest(hits, taken_before)
     if 2 * best.size > hits.size {
-      extents.push((number, extent_of(best)))
+      stretches.push((number, without_chance_ends(best)))
     } else {
       locations[number] = :inside
     }
   }
 
-  for (number, extent) in extents.sorted_by(((_, extent)) => extent.now.start) {
-    locations[number] = if extent.now.end <= end { :inside } else { :found(extent) }
-    end = max(end, extent.now.end)
+  // Where two are mingled, the later one begins after the other's last run.
+  for (number, hits) in stretches.sorted_by(((_, hits)) => hits[0].now) {
+    beyond = hits.filter(hit => hit.now + run_size > end)
+    locations[number] = if beyond.is_empty() { :inside } else { :found(extent_of(beyond)) }
+    end = max(end, hits[hits.size - 1].now + run_size)
   }
 
   locations
@@ -81,16 +83,18 @@ fn densest(hits: [Hit], taken_before: [Size]) -> [Hit] {
 }
 
 // Short lines that recur can meet by chance at a seam, so it ends with a passage if there is one.
-fn extent_of(hits: [Hit]) -> Extent {
+fn without_chance_ends(hits: [Hit]) -> List<Hit> {
   more = passage_size - run_size
   passages = align.runs(Span { start: 0, end: max(hits.size - more, 0) }, at => {
     hits[at + more].now == hits[at].now + more
   })
 
-  sure = hits[
-    (passages.first()?.start else 0)..(passages.last().map(run => run.end + more) else hits.size)
-  ]
-  Extent { was: spanning(sure.map(hit => hit.was)), now: spanning(sure.map(hit => hit.now)) }
+  (some(first), some(last)) = (passages.first(), passages.last()) else return hits
+  hits[first.start..last.end + more]
+}
+
+fn extent_of(hits: [Hit]) -> Extent {
+  Extent { was: spanning(hits.map(hit => hit.was)), now: spanning(hits.map(hit => hit.now)) }
 }
 
 fn spanning(starts: [Size]) -> Span {
