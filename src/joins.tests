@@ -189,7 +189,7 @@ test "and no more fresh words where its short lines recur" (seed: u32) {
 }
 
 test "such lines are kept with their own chapters" {
-  novel = Novel(each(0, 22, 33, 61, 387, 460, 1288), has_refrains: true)
+  novel = Novel(each(0, 22, 33, 61, 387, 460, 1288, 3926247109), has_refrains: true)
   (joined, in_place) = figures_of(novel) else return
   expect joined == in_place
 }

@@ -175,15 +175,18 @@ fn Seams.nudged(self, next: Size, start: Size, around: Span, breaks: [Size]) -> 
 
   if choices.size == 1 { return start }
   choices.min_by(at => {
-    new_words(@strips[next - 1].prose, @text.part(around.start, at))
-      + new_words(@strips[next].prose, @text.part(at, around.end))
+    spots = spots_of(@strips[next - 1].prose, @text.part(around.start, at))
+      + spots_of(@strips[next].prose, @text.part(at, around.end))
+
+    // On a tie, a line's deletion is kept apart from a rewording, which it could confuse.
+    (spots.sum(((added, lost)) => added - surely_revised(added, lost)), spots.sum(spot => spot.1))
   }) else start
 }
 
-fn new_words(before: Prose, after: Prose) -> Size {
-  lines.hunks([lines.Versions { before, after }])[0].sum(hunk => {
-    hunk.added.size() - surely_revised(hunk.added.size(), hunk.removed.size())
-  })
+// Returns how many words were added, and how many lost, at each spot that has new ones.
+fn spots_of(before: Prose, after: Prose) -> List<(Size, Size)> {
+  hunks = lines.hunks([lines.Versions { before, after }])[0]
+  hunks.map(hunk => (hunk.added.size(), hunk.removed.size())).filter(spot => spot.0 > 0)
 }
 
 fn surely_revised(added: Size, lost: Size) -> Size {
