@@ -52,9 +52,10 @@ fn Writer.save(edit self) {
 
   @desk.save(changed.map(file => (file.0[..], file.1[..])))
 
-  // A gap goes along with its file, if that's renamed.
+  // A gap goes along with its file, if that's renamed or joined to another.
   for edit gap in @gaps {
-    if not @saved[gap.file].is_empty() { gap.file = @files.find(@saved[gap.file]) else gap.file }
+    if @saved[gap.file].is_empty() { continue }
+    gap.file = @files.find(@saved[gap.file]) else joined_file_of(gap, @saved, @files) else gap.file
   }
 
   @saved = @files
@@ -65,6 +66,18 @@ fn Writer.save(edit self) {
   }
 
   expect @desk.book.ledger.length == @files.sum(lines => lines.sum(line => line.size))
+}
+
+// Returns the file that a gap's has just been joined to, unless the gap is at the seam.
+fn joined_file_of(gap: Gap, before: Files, after: Files) -> Size? {
+  if not after[gap.file].is_empty() { return none }
+  moved = before[gap.file][..]
+  for at, lines in after {
+    if lines == moved + before[at] and gap.neighbors.1 is not none { return at }
+    if lines == before[at] + moved and gap.neighbors.0 is not none { return at }
+  }
+
+  none
 }
 
 // Removes a few lines in a row from some file.
