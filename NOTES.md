@@ -17,6 +17,7 @@ None.
 11. The schedule never passes a place where nothing is published or finished.
 12. A watcher never writes into a manuscript's folder other than the one that it began with.
 13. If I only add whole words and have never deleted any, nothing is restored, wherever I type and however often it's saved.
+14. Joining chapters adds nothing to my fresh count, whatever else is in the same save.
 
 ## Other rules
 "Words" here includes Chinese characters.
@@ -24,7 +25,7 @@ None.
 **Counting**
 - Punctuation and chapter headings aren't counted, so a serial site's figure will be higher.
 - Kana and bopomofo count as Chinese characters do. Any other run of letters or digits is one word, as are `don't`, `well-known` and `3.14`, so Thai is undercounted.
-- A change of case, punctuation or line breaks alone counts as nothing. Any of Unicode's line breaks ends a line.
+- A change of case, punctuation or line breaks alone counts as nothing. Any of Unicode's line breaks ends a line, and any line may begin with a byte order mark.
 - A heading is a Markdown `# ` line, or a line of at most 60 characters that begins like `第十二章` or `Chapter ` and isn't a sentence with a full stop. Such a line is one whatever follows if `Chapter ` or `CHAPTER ` has digits or a Roman numeral after it, and then a full stop. Those may be full-width, and the numeral may be in small letters. If an earlier release counted its words, they're cut, once.
 - But a line that has a word straight after `第十二章`, and also has `，` or `,`, is prose. `、` is no comma. If an earlier release left it out, its words may be fresh, once.
 - Deleting what you wrote today is a cut, and doesn't lower the fresh count.
@@ -66,6 +67,7 @@ None.
 - A scene that's pasted into the middle of a chapter is no join.
 - New lines where two chapters meet go to the one where they revise the most, or else to the earlier.
 - The words that came unchanged from other files are moved in and out.
+- The place of words that were deleted earlier goes along with its chapter, so they can still be reworded or put back there. But a place where two chapters now meet can only be reworded in the join's own count.
 
 **Revision**
 - New words in the place of old ones are revision, up to the number replaced at that spot. The rest are fresh, and so is an insertion that replaces nothing. The deletion may be saved up to an hour earlier. Either may take several saves, and the chapter may be renamed in between.

@@ -95,8 +95,7 @@ fn kept_beside(
   Set.of(several.flat_map(numbers => numbers.map(number => names[number]))).difference(free)
 }
 
-// A part is counted under its chapter's name. If another has that, it gets one that no file can
-// have.
+// A part is counted under its chapter's name, or if that's taken, under one that no file can have.
 fn with_names(
   found: Map<Text, List<Share>>,
   chapters: Chapters,
@@ -210,8 +209,7 @@ pub fn destinations(joins: [Join]) -> Destinations {
   found
 }
 
-// It's known where every word goes, so there's nothing to compare. The cuttings are numbered from
-// `first`.
+// It's known where every word goes, so nothing is compared. The cuttings are numbered from `first`.
 pub fn outcome_of(
   joins: [Join],
   chapters: Chapters,

@@ -62,8 +62,7 @@ pub fn locate(file: [Word], chapters: [[Word]]) -> List<Location> {
   locations
 }
 
-// Returns the stretch in which a chapter's hits most outnumber the others'. Any beyond it were
-// moved.
+// Returns the stretch in which a chapter's hits most outnumber the others'. The rest were moved.
 fn densest(hits: [Hit], taken_before: [Size]) -> [Hit] {
   from hits
 
