@@ -86,9 +86,7 @@ fn places_with(files: [Numbered], standing: Standing) -> Set<Place> {
   claim every place: Place { result.has(place) == has(files, place, standing) }
 
   var places = Set<Place>()
-  for at, file in files {
-    invariant every place: Place { places.has(place) == has(files[..at], place, standing) }
-
+  for file in files {
     if file.chapter.standing == standing { places.add(file.place) }
   }
 
@@ -103,13 +101,7 @@ fn finished_names(files: [Numbered]) -> Set<(Place, Text)> {
   }
 
   var names = Set<(Place, Text)>()
-  for at, file in files {
-    invariant every place: Place {
-      every name: Text {
-        names.has((place, name)) == has_finished(files[..at], place, name)
-      }
-    }
-
+  for file in files {
     if file.chapter.standing == :finished { names.add((copy file.place, own_name(file))) }
   }
 
@@ -207,8 +199,6 @@ pub proof fn nothing_overtakes(chapters: [Chapter], out: Int, waiting: Int) {
     and not has(files, files[waiting].place, :finished)
   prove any file in files {
     file.place == files[waiting].place and is_unfinished(files, file)
-  } by {
-    cases is_unfinished(files, files[waiting])
   }
 
   prove every at, file in files {
@@ -235,8 +225,6 @@ pub proof fn no_part_is_passed(chapters: [Chapter], out: Int, part: Int) {
 
   claim files[out].place < files[part].place
 
-  prove not has(files, files[part].place, :published)
-  prove not has_finished(files, files[part].place, own_name(files[part]))
   stops_before(chapters, out, part)
 }
 

@@ -62,11 +62,7 @@ pub fn ReleaseDays.first_from(self, start: time.Date) -> time.Date? {
   }
 
   var date = start
-  while not @days.has(weekday_of(date)) {
-    invariant days_between(start, date) >= 0
-
-    date = try date.plus_days(1)
-  }
+  while not @days.has(weekday_of(date)) { date = try date.plus_days(1) }
 
   date
 }

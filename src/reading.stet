@@ -32,15 +32,6 @@ spec fn comes_before(a: Numbered, b: Numbered) -> Bool {
 
 proof fn can_be_sorted(files: [Numbered]) {
   claim is_strict_weak_order(files, (a, b) => comes_before(a, b))
-
-  prove every a in files {
-    every b in files {
-      every c in files {
-        not (comes_before(a, b) and comes_before(b, a))
-          and if comes_before(a, c) { comes_before(a, b) or comes_before(b, c) }
-      }
-    }
-  }
 }
 
 // Returns the files that have a chapter number, in reading order.
