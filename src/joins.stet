@@ -60,7 +60,10 @@ fn vacated(chapters: Chapters, changes: [Change]) -> Set<Text> {
   for at, in_lines in lines.short_lines_kept(texts) {
     (before, after) = texts[at]
     shorter = min(before.size(), after.size())
+
+    // Whole lines are quicker to look for than runs, and settle it for most edits.
     is_other = 20 * in_lines < after.size()
+      and 2 * lines.long_lines_kept(before, after) < shorter
       and 2 * windows.shared_size(before.words, after.words, run_size) < shorter
     if before.size() > 0 and (shorter == 0 or is_other) {
       found.push(changes[at])

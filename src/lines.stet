@@ -48,6 +48,13 @@ pub fn short_lines_kept(texts: [(read Prose, read Prose)]) -> List<Size> {
   })
 }
 
+// Returns how many words of a text are in longer lines that its new version still has.
+pub fn long_lines_kept(before: Prose, after: Prose) -> Size {
+  standing = Set.of(spans_of_lines(after).map(span => span.of(after.words)))
+  long = spans_of_lines(before).filter(span => span.size() >= passage_size)
+  long.filter(span => standing.has(span.of(before.words))).sum(span => span.size())
+}
+
 fn short_lines(prose: Prose) -> Set<[Word]> {
   spans = spans_of_lines(prose).filter(span => span.size() < passage_size)
   Set.of(spans.map(span => span.of(prose.words)))
