@@ -4,20 +4,15 @@
 None.
 
 ## Rules that must always hold
-1. Moving my text, or splitting or renaming my chapters, adds nothing to my fresh count, whichever half of a move is saved first, and whatever else is in the same save.
-2. Putting back text that I deleted adds nothing to my fresh count.
+1. Moving my text, or splitting, joining or renaming my chapters, adds nothing to my fresh count, whichever half of a move is saved first, and whatever else is in the same save.
+2. Putting back text that I deleted adds nothing to my fresh count. And if I only add whole words and have never deleted any, nothing is restored, wherever I type and however often it's saved.
 3. Each day's additions minus its removals are exactly the change in my manuscript's length.
 4. What I really wrote is counted once, however often I copy it and whichever copies I delete, and even if the watcher was off, was killed or lost power.
 5. The reserve never promises a day that my finished, unpublished chapters can't fill. It never counts a chapter that's mostly text which readers have had, or which it has already promised.
-6. The program never changes my manuscript.
+6. The program never changes my manuscript, and a watcher never writes into a manuscript's folder other than the one that it began with.
 7. Saving my revision under a new name gives the Fresh and Revised that saving it under the old name would.
-8. The schedule never releases a chapter twice, out of order, or past one that's unfinished or missing. README.md says when an unfinished part counts.
-9. Every day that the schedule lists is filled by whole finished chapters, so it never lists more days than the reserve has from the same day.
-10. On each day that the schedule lists, readers get at least what I owe them on that day.
-11. The schedule never passes a place where nothing is published or finished.
-12. A watcher never writes into a manuscript's folder other than the one that it began with.
-13. If I only add whole words and have never deleted any, nothing is restored, wherever I type and however often it's saved.
-14. Joining chapters adds nothing to my fresh count, whatever else is in the same save.
+8. The schedule never releases a chapter twice or out of order. It never passes one that's unfinished or missing, or any place where nothing is published or finished. README.md says when an unfinished part counts.
+9. On each day that the schedule lists, readers get at least what I owe them on that day, in whole finished chapters. So it never lists more days than the reserve has from the same day.
 
 ## Other rules
 "Words" here includes Chinese characters.
@@ -34,7 +29,7 @@ None.
 - Text that's pasted elsewhere within an hour of being cut is moved, and its cut is withdrawn, even from the day before. Later, or back in the same place, it's restored, and the cut stands.
 - Whole lines of four words or more that only change places add nothing fresh, revised or cut, whatever else is written in that save.
 - Ten words in a row are recognized for ever. But amid new writing, fewer than 20 that only repeat the manuscript are a stock phrase, and are fresh.
-- A passage's earlier wording, from before words were added to it, is a copy unless some of those older words have since been deleted.
+- A passage's earlier wording, from before words were added to it, is a copy unless some of those older words have since been deleted. A short line's earlier wording may be fresh.
 - Two insertions that are close together in one save revise the words between them. But those were never deleted, so they can't be restored.
 - A shorter line is recognized for an hour after its cut, and after that if it's put back in its place or added by itself, whatever was deleted with it or written in its place.
 - A line whose paste is saved first is fresh until its cut is saved, and then follows README.md's rule. A sentence within a paragraph is moved that way too, if it was pasted by itself or is deleted by itself. Either may correct the day before.
@@ -92,7 +87,7 @@ None.
 - Constant autosaves put off a count by a minute at most. The watcher also looks once a minute unprompted.
 - A save counts for the day of its file's time, so writing done while the watcher was off isn't put on today. A time that's yet to come is today. Deletions, renames and files whose time is before the last counted save go with the latest such save, or else with today. So does all of a count that only moves words.
 - A rename or a backup counts for no later day than the next words under its old name. A chapter that's deleted goes on the day of its version.
-- If the date steps back by one, the later day stays open.
+- If the date steps back by one, the later day stays open. If it steps back further, as when a wrong clock is put right, the day begins again at nothing, and the page lists both of its rows.
 - A chapter stays as it was last counted while it can't be read, isn't UTF-8, or is open for writing and was written in the last minute. Counting won't begin with such a chapter, which would later look fresh.
 - Symbolic links inside the manuscript aren't followed.
 - A damaged history is refused, and left as it is. One that's deleted while the watcher runs is written again, even if a count has since begun a new one.
