@@ -2,11 +2,12 @@
 // the helpers that main_faults.tests, main_schedule.tests and main_watch.tests use too.
 import file_details
 import time
+import unix
 import server/scenarios {
   CommandResult, move_clock, read_file, remove_file, run_command, write_file,
 }
 import ./desk { passage }
-import ./story { a }
+import ./story { a, b, c, d }
 
 pub const first = passage(1, 3000)
 pub const scene = passage(2, 1500)
@@ -205,5 +206,75 @@ test "a line of the story that begins like a heading is counted" with scenarios 
       printed = figures("count book")
       expect printed.starts_with("Fresh     14 ") and printed.contains(" removed = 55\n")
     }
+  })
+}
+
+test "a numbered volume, section or round is a heading, unless words run on from it"
+    with scenarios {
+  with_counted([("1.md", a)], () => {
+    headings = "{a}第二卷 风起\n第三节：渡口\n第四回、夜雨\n"
+    for (text, fresh, length) in [(headings[..], 0, 41), ("{headings}第三节课下课了\n", 7, 48)] {
+      write_file("book/1.md", text)
+      printed = figures("count book")
+      expect printed.starts_with("Fresh     {fresh} ") and printed.contains(" removed = {length}\n")
+    }
+  })
+}
+
+test "a link to a file or a folder adds nothing to the manuscript" with scenarios {
+  with_counted([("1.md", a), ("notes/x/2.md", b)], () => {
+    make_link("notes/x/2.md", "book/2.md")
+    make_link("notes/x", "book/more")
+    expect figures("count book").contains("Length    41 + 0 added - 0 removed = 41\n")
+  })
+}
+
+// This is the story's line c.
+const c_in_gb18030: [u8] = embed "samples/gb18030.txt"
+
+test "a chapter that isn't UTF-8 stays as it was, and is counted once it can be read"
+    with scenarios {
+  with_counted([("1.md", a), ("2.md", b)], () => {
+    write_file("book/2.md", c_in_gb18030)
+    write_file("book/3.md", d)
+    partial = run_command("count book")
+    expect partial.exit_code == 3
+    expect partial.stderr == "words-today: not counted yet: 2.md isn't UTF-8 text\n"
+    expect ["\nFresh     34 ", "\nCut       0\n", " = 119\n"].all(
+      part => partial.stdout.contains(part)
+    )
+    expect scheduled() == """
+      2027-02-01  41  1.md
+      2027-02-01  44  2.md
+      Runs out  2027-02-02, 36 short, waiting for chapter 4
+      """
+
+    write_file("book/2.md", b + c)
+    printed = figures("count book")
+    expect ["Fresh     70 ", "\nCut       0\n", " = 155\n"].all(part => printed.contains(part))
+  })
+}
+
+fn details_of(path: Path) -> unix.Metadata {
+  scenarios.main_host().edit_disk(disk => {
+    with Fs, Disk, FileInfo, FileControl = edit disk {
+      found = file_details.metadata(path, follow: false) catch _ { panic("it can be read") }
+      found else panic("it's there")
+    }
+  })
+}
+
+test "the program's folder is private, stays out of git, and is left alone by an idle count"
+    with scenarios {
+  with_counted([("1.md", a)], () => {
+    expect (details_of("book/.words-today").mode & 0o777) == 0o700
+    expect read_file("book/.words-today/.gitignore") == "*\n"
+
+    name = each("history", "today.html", ".gitignore")
+    before = details_of("book/.words-today/{name}")
+    move_clock(1m)
+    _ = figures("count book")
+    after = details_of("book/.words-today/{name}")
+    expect (after.inode, after.size, after.modified) == (before.inode, before.size, before.modified)
   })
 }

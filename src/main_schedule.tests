@@ -120,6 +120,33 @@ test "the schedule waits for an unfinished second part, but not for a draft of t
   })
 }
 
+test "a draft is passed only if a finished file has its very name" with scenarios {
+  draft = each("drafts/ch2.md", "drafts/ch2.txt", "drafts/Ch2.md")
+  with_counted([("ch1.md", a), ("ch2.md", b), (draft, e)], () => {
+    passed = """
+      2027-02-01  41  ch1.md
+      2027-02-01  44  ch2.md
+      Runs out  2027-02-02, 70 short, waiting for chapter 3
+      """
+    held = "Runs out  2027-02-01, 29 short, waiting for {draft}"
+    expect scheduled() == if draft == "drafts/ch2.md" { passed } else { held }
+  })
+}
+
+test "a file that joins chapters goes out in their place, and their kept files stop the schedule"
+    with scenarios {
+  with_counted([("1.md", a), ("2.md", b), ("3.md", c)], () => {
+    write_file("book/1-2.md", a + b + d)
+    printed = figures("count book")
+    expect printed.starts_with("Fresh     34 of 70\nRevised   0 in place of 0\nCut       0\n")
+    expect printed.contains("from 2 finished installments of 155 in all")
+    expect scheduled() == """
+      2027-02-01  119  1-2.md
+      Runs out  2027-02-02, 70 short, waiting for 2.md
+      """
+  })
+}
+
 test "published chapters, copies and old drafts are passed" with scenarios {
   files: List<(Str, Str)> = [
     ("published/1.md", a),
@@ -335,6 +362,18 @@ test "only a day with no amount follows --daily, and a new list replaces the amo
       2027-02-02  34  4.md
       2027-02-02  36  5.md
       Runs out  2027-02-03, 80 short, waiting for chapter 6
+      """
+  })
+}
+
+test "an amount that equals --daily is still the day's own when --daily changes" with scenarios {
+  with_counted(five_ready[..4], () => {
+    _ = figures("count book --release-days mon=70,tue")
+    expect scheduled_after("--daily 30") == """
+      2027-02-01  41  1.md
+      2027-02-01  44  2.md
+      2027-02-02  36  3.md
+      Runs out  2027-02-08, 36 short, waiting for chapter 5
       """
   })
 }
