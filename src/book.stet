@@ -4,12 +4,14 @@ part book_proofs
 import bytes { Bytes }
 import time
 import zone
-import ./compare { Change, Chapters, Outcome, deleted, has_same_words, is_all_moved }
+import ./batches { Change, Chapters, has_same_words }
+import ./compare { Outcome, deleted, is_all_moved }
 import ./copies
 import ./excerpts { Cutting, Destinations, Finding }
 import ./joins
 import ./ledger { Day, Ledger, Tally, differ_only_in_moves, total_fresh }
 import ./plan { Plan }
+import ./renames { Renames }
 import ./versions
 import ./words { Word }
 import ./writings { Recount, Writing, fresh_lost, taken_back }
@@ -67,7 +69,7 @@ pub fn Book.count(edit self, take saves: List<Save>, local: zone.Zone, now: Mome
   }
 
   found = joins.find(@chapters, @cuttings, saves, now)
-  if found.is_empty() or compare.only_moves(@chapters, saves.map(save => save.change)) {
+  if found.is_empty() or batches.only_moves(@chapters, saves.map(save => save.change)) {
     return @count_by_days(saves, local, now, joins.destinations(found))
   }
 
@@ -128,7 +130,7 @@ fn Book.count_by_days(
 
   found = versions.find(@chapters, @cuttings, all, dates)
   versions.date(found, @chapters, all, edit dates)
-  copies.date_renames(@chapters, all, edit dates)
+  renames.date(@chapters, all, edit dates)
   copies.postpone(@chapters, @cuttings, all, edit dates)
   number = @cuttings.size  // Every addition leaves a cutting, so the next count has more.
 
@@ -140,7 +142,7 @@ fn Book.count_by_days(
   // Taken a step at a time, the two halves of a move could look like writing and a cut.
   last = steps.max() else return []
   is_one_step = found.is_empty() and steps.all(step => step == last)
-  if is_one_step or compare.only_moves(@chapters, all) {
+  if is_one_step or batches.only_moves(@chapters, all) {
     return [@count_day(last.date, all, number, now, joined: joined)]
   }
 
@@ -248,7 +250,7 @@ fn Book.follow_renames(
   joined: Destinations,
 ) {
   var new_names = Map<Text, Text>()
-  for source, target in compare.find_renames(@chapters, changes).sources {
+  for source, target in Renames(@chapters, changes).sources {
     new_names[changes[source].name] = changes[target].name
   }
 

@@ -2,21 +2,18 @@
 part compare_versions
 
 import bytes { Bytes }
-import ./align { Hunk, Span }
-import ./copies { Twins }
-import ./excerpts { Addition, Cutting, Excerpt, Fate, Finding }
+import ./align { Span }
+import ./batches { Change, Chapters, chapters_after, has_same_words, only_moves }
+import ./copies
+import ./edits { Edits, find_deleted }
+import ./excerpts { Cutting, Excerpt, Fate, Finding }
 import ./ledger { Tally }
-import ./lines
 import ./recent { Recent, taken }
+import ./renames { Renames }
 import ./tracer { Tracer, unexplained }
 import ./windows
-import ./words { Prose, Word }
+import ./words { Prose, Word, nothing }
 import ./writings { Count, Piece, Place, Recount, Shifts, Writing, are_recent, taken_back }
-
-pub type Chapters = Map<Text, Prose>
-
-// A chapter's new version, or none if its file is gone.
-pub data Change { name: Text, prose: Prose? }
 
 // What a save did. `tally` counts all that it removed as cut, and `findings` then says which of
 // those words, or of those cut earlier, were really something else.
@@ -32,14 +29,6 @@ pub Outcome is Bytes { recounts as "retractions" }
 
 // How many words it removed, whatever became of them.
 pub spec fn deleted(outcome: Outcome) -> Int { outcome.cuttings.sum(cutting => cutting.missing) }
-
-// The changed chapters have the same words afterward, in whatever files and order.
-pub spec fn has_same_words(chapters: Chapters, changes: [Change]) -> Bool {
-  is_permutation(
-    changes.flat_map(change => chapters.get(change.name)?.words else []),
-    changes.flat_map(change => change.prose?.words else []),
-  )
-}
 
 // All that it added was moved in, all that it removed was moved out, and it corrects no earlier
 // figure. Its own cuttings are numbered from `first`.
@@ -134,11 +123,11 @@ fn trace_changes(
   claim taken_back(result.recounts, written, save) <= deleted(result)
   claim are_recent(result.recounts, written, now)
 
-  renames = find_renames(chapters, changes)
+  renames = Renames(chapters, changes)
   groups = copies.find_twins(chapters, changes, find_deleted(chapters, changes, renames), written)
   mere_copies = groups.filter(twins => not twins.may_have_moved)
   apart = Set.of(mere_copies.flat_map(twins => copy twins.spares))
-  var edits = find_edits(chapters, earlier.size, changes, renames, apart, now)
+  var edits = Edits(chapters, earlier.size, changes, renames, apart, now)
   for twins in groups { edits.delete_newest(twins, chapters) }
   var tracer = Tracer(earlier, edits.cuttings, edits.additions, now)
   var recent = Recent(written, chapters, edits.shifts, Set.of(edits.deleted.values()), save, now)
@@ -215,173 +204,6 @@ fn Outcome.add_recounts(edit self, recounts: [Recount], first: Size) {
     @writings[recount.writing - first].apply(recount)
     @tally = (@tally.minus(recount.was) else panic("it has the writing's words")).plus(recount.now)
   }
-}
-
-pub fn chapters_after(chapters: Chapters, changes: [Change]) -> Map<Text, read Prose> {
-  var texts = Map<Text, read Prose>()
-  for name, prose in chapters { texts[name] = prose }
-  for change in changes {
-    if change.prose is some(prose) {
-      texts[change.name] = prose
-    } else {
-      _ = texts.swap_remove(change.name)
-    }
-  }
-
-  texts
-}
-
-// Returns whether a change may have only added words to its chapter.
-pub fn only_adds(chapters: Chapters, change: Change) -> Bool {
-  align.only_adds(chapters.get(change.name)?.words[..] else [], change.prose?.words[..] else [])
-}
-
-pub fn only_moves(chapters: Chapters, changes: [Change]) -> Bool {
-  claim result == has_same_words(chapters, changes)
-
-  before = changes.flat_map(change => chapters.get(change.name)?.words else [])
-  after = changes.flat_map(change => change.prose?.words else [])
-  before.size == after.size and before.sorted() == after.sorted()
-}
-
-// `deleted` has the files that are gone and weren't just renamed, each with its cutting.
-type Edits {
-  additions: List<Addition> = [],
-  cuttings: List<Cutting> = [],
-  cut_starts: List<Size> = [],  // Where each cutting began in its chapter.
-  shifts: Shifts = Map(),
-  deleted: Map<Text, Size> = Map(),
-}
-
-fn Edits.added(self) -> Int { @additions.sum(addition => addition.excerpt.core.size()) }
-fn Edits.removed(self) -> Int { @cuttings.sum(cutting => cutting.missing) }
-
-const nothing = Prose {}
-
-// Returns the files that are gone, and weren't just renamed.
-fn find_deleted(chapters: Chapters, changes: [Change], renames: Renames) -> Set<Text> {
-  var names = Set<Text>()
-  for at, change in changes {
-    had_words = (chapters.get(change.name) else nothing).size() > 0
-    if change.prose is none and had_words and not renames.sources.has(at) { names.add(change.name) }
-  }
-
-  names
-}
-
-// `first_id` is the position that the first new cutting will have in the book. No line is taken to
-// have moved from the files that are `apart`.
-fn find_edits(
-  chapters: Chapters,
-  first_id: Size,
-  changes: [Change],
-  renames: Renames,
-  apart: Set<Text>,
-  now: Moment,
-) -> Edits {
-  var versions = List.filled_by(changes.size, at => {
-    change = changes[at]
-    before = if renames.sources.has(at) { nothing } else { chapters.get(change.name) else nothing }
-    after = if renames.targets.has(at) { nothing } else { change.prose else nothing }
-    lines.Versions { before, after, is_apart: apart.has(change.name) }
-  })
-
-  lines.guess_old_lines(edit versions)
-  var edits = Edits {}
-  for at, hunks in lines.hunks(versions) {
-    name = changes[at].name
-    if not renames.sources.has(at) {
-      size = versions[at].before.size()
-      edits.shifts[:chapter(name)] = shifts_of(name, size, hunks, first_id + edits.cuttings.size)
-      if changes[at].prose is none and size > 0 {
-        edits.deleted[name] = first_id + edits.cuttings.size
-      }
-    }
-
-    has_only_grown = only_adds(chapters, changes[at])
-    for hunk in hunks {
-      if hunk.added.size() > 0 {
-        excerpt = Excerpt(name, versions[at].after, hunk.added)
-        replaces = first_id + edits.cuttings.size
-        edits.additions.push(Addition { excerpt, start: hunk.added.start, replaces })
-      }
-
-      excerpt = Excerpt(name, versions[at].before, hunk.removed)
-      missing = hunk.removed.size()
-      edits.cuttings.push(Cutting {
-        excerpt,
-        at: now,
-        missing,
-        is_apparent: has_only_grown and missing > 0,
-      })
-
-      edits.cut_starts.push(hunk.removed.start)
-    }
-  }
-
-  for source, target in renames.sources {
-    size = changes[target].prose?.size() else panic("it has the source's words")
-    edits.shifts[:chapter(changes[source].name)] = shifts_of(changes[target].name, size, [], 0)
-  }
-
-  edits
-}
-
-// Whichever of two files with the same words is deleted, it's taken to be the copy, and the other
-// to be the original.
-fn Edits.delete_newest(edit self, twins: Twins, chapters: Chapters) {
-  shifts = (twins.kept + twins.spares).map(name => {
-    writings.shifted(shifts_of(name, chapters[name].size(), [], 0), @shifts)
-  })
-
-  for at, name in twins.oldest_first { @shifts[:chapter(name)] = shifts[at] }
-}
-
-// Returns the cuttings of the spare files.
-fn Edits.cuttings_of(self, groups: [Twins]) -> List<Size> {
-  groups.flat_map(twins => twins.spares.map(name => @deleted[name]))
-}
-
-// Returns where the `size` words of an old version went. The hunks' cuttings begin at `first_id`,
-// and the other words are in the chapter of this name.
-fn shifts_of(name: Str, size: Size, hunks: [Hunk], first_id: Size) -> List<Piece> {
-  var shifts = List<Piece>(), start = 0, place = Place { holder: :chapter(name), at: 0 }
-  for number, hunk in hunks {
-    shifts.push(Piece { span: Span { start, end: hunk.removed.start }, place })
-    at = excerpts.lead_size(hunk.removed)
-    shifts.push(Piece {
-      span: hunk.removed,
-      place: Place { holder: :cutting(first_id + number), at },
-    })
-
-    (start, place.at) = (hunk.removed.end, hunk.added.end)
-  }
-
-  shifts + [Piece { span: Span { start, end: size }, place }]
-}
-
-// The positions of the changes whose old version went whole to another name, each with the position
-// of that one, and of those whose new version came that way. A change can be both, as when chapters
-// are renumbered.
-pub data Renames { sources: Map<Int, Int> = Map(), targets: Set<Int> = Set() }
-
-pub fn find_renames(chapters: Chapters, changes: [Change]) -> Renames {
-  var old_versions = Map<List<Word>, List<Int>>(), renames = Renames {}
-  for at, change in changes {
-    if chapters.get(change.name) is some(prose) {
-      old_versions.get_or_insert(prose.words, []).push(at)
-    }
-  }
-
-  for at, change in changes {
-    prose = change.prose else continue
-    edit candidates = old_versions.get(prose.words) else continue
-    source = candidates.pop() else continue
-    renames.sources[source] = at
-    renames.targets.add(at)
-  }
-
-  renames
 }
 
 pub fn all_moved(added: Size, take cuttings: List<Cutting>, first_id: Size) -> Outcome {

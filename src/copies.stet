@@ -1,21 +1,22 @@
 // Files that have just the same words as another chapter.
 import time
-import ./compare { Change, Chapters }
+import ./batches { Change, Chapters }
 import ./excerpts { Cutting }
+import ./renames
 import ./windows { Search, run_size }
 import ./words { Prose, Word }
 import ./writings { Writing }
 
 // Returns the names of the new files that are copies, each with the name of its original.
 pub fn find_new(chapters: Chapters, cuttings: [Cutting], changes: [Change]) -> Map<Text, Text> {
-  after = compare.chapters_after(chapters, changes)
+  after = batches.chapters_after(chapters, changes)
   groups = same_as(after, Set.of(after.keys().filter(name => not chapters.has(name))))
   var found = Map<Text, Text>()
   if groups.is_empty() { return found }
 
   // If they're all new, the one under the name that was last in use may restore or revise
   // something.
-  renamed = find_renamed(chapters, changes)
+  renamed = renames.new_names(chapters, changes)
   var last_cut = Map<Str, Int>()
   for id, cutting in cuttings { last_cut[cutting.excerpt.chapter] = id }
   for names in groups {
@@ -50,19 +51,6 @@ pub fn changed_and_twins(after: Map<Text, read Prose>, changes: [Change]) -> Set
   var names = Set.of(changes.map(change => change.name).filter(name => after.has(name)))
   for twins in same_as(after, names) { names.extend(twins) }
   names
-}
-
-// `dates` has the day of each change. A file was renamed by the time that its old name had other
-// words, and so was each one that was renumbered to make room for it.
-pub fn date_renames(chapters: Chapters, changes: [Change], edit dates: List<time.Date>) {
-  renames = compare.find_renames(chapters, changes)
-  for first in renames.sources.keys().sorted_by(at => dates[at]) {
-    var at = first
-    while renames.sources.get(at) is some(next) and dates[next] > dates[at] {
-      dates[next] = dates[at]
-      at = next
-    }
-  }
 }
 
 // `dates` has the day of each change. A copy can't be counted before its chapter has those words.
@@ -117,17 +105,6 @@ pub fn find_backups(chapters: Chapters, cuttings: [Cutting], changes: [Change]) 
   backups
 }
 
-// Returns the files that have the words of one that was deleted, or renumbered. A new file only
-// gets those that no other has.
-fn find_renamed(chapters: Chapters, changes: [Change]) -> Set<Text> {
-  ordered = changes.sorted_by(change => not chapters.has(change.name))
-  renames = compare.find_renames(chapters, ordered)
-  Set.of(renames.sources.filter_map((source, target) => {
-    is_vacated = ordered[source].prose is none or renames.targets.has(source)
-    if is_vacated { some(ordered[target].name) } else { none }
-  }))
-}
-
 // Chapters that had the same words before a save, which deleted the `spares` among them. If it
 // deleted them all, one is among the `kept`, and is cut as usual. `oldest_first` has them all.
 // `may_have_moved` says whether the save's additions may have come from the spares. They'd
@@ -150,7 +127,7 @@ pub fn find_twins(
   if deleted.is_empty() { return found }
   changed = Set.of(changes.map(change => change.name))
   has_new_file = changed.any(name => not chapters.has(name))
-  for names in same_as(compare.chapters_after(chapters, []), deleted) {
+  for names in same_as(batches.chapters_after(chapters, []), deleted) {
     oldest_first =
       names.sorted_by(name => (arrival_of(name, chapters[name].size(), written), deleted.has(name)))
     var kept = oldest_first.filter(name => not deleted.has(name))

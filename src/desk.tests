@@ -2,8 +2,8 @@
 import random
 import time
 import zone
+import ./batches { Change }
 import ./book { Book, Save }
-import ./compare { Change }
 import ./ledger { Tally }
 import ./words { Prose }
 

@@ -1,16 +1,18 @@
 // Files that join several chapters. Each is taken apart, so that its edits are counted in the
 // chapters that they were made to, and the parts are then put together as a move.
 import ./align { Span }
+import ./batches { Change, Chapters }
 import ./book { Save }
-import ./compare { Change, Chapters, Outcome, is_all_moved }
+import ./compare { Outcome, is_all_moved }
 import ./copies
 import ./excerpts { Cutting, Destination, Destinations, Excerpt }
 import ./lines
 import ./recent { Recent }
+import ./renames { Renames }
 import ./seams { Seams, Strip }
 import ./shares { Share }
 import ./windows { passage_size, run_size }
-import ./words { Prose, Word }
+import ./words { Prose, Word, nothing }
 import ./writings { Piece, Place, Shifts, Writing }
 
 // `old_files` has the chapters that came from other files, which are remembered whole as any
@@ -22,7 +24,7 @@ pub data Join { name: Text, prose: Prose, parts: List<Share>, old_files: List<Cu
 pub fn find(chapters: Chapters, cuttings: [Cutting], saves: [Save], now: Moment) -> List<Join> {
   if saves.all(save => save.change.prose is none) { return [] }
   changes = saves.map(save => save.change)
-  renames = compare.find_renames(chapters, changes)
+  renames = Renames(chapters, changes)
   copied = copies.find_new(chapters, cuttings, changes)
 
   // A file that's only renamed or copied is no join, and nor is one that only lost words.
@@ -37,7 +39,7 @@ pub fn find(chapters: Chapters, cuttings: [Cutting], saves: [Save], now: Moment)
 
   if files.is_empty() { return [] }
   may_have_moved =
-    changes.size > 1 and not changes.all(change => compare.only_adds(chapters, change))
+    changes.size > 1 and not changes.all(change => batches.only_adds(chapters, change))
   free = if may_have_moved { vacated(chapters, changes) } else { Set() }
   kept = kept_beside(chapters, changes, files, free)
   if free.is_empty() and kept.is_empty() { return [] }
@@ -46,8 +48,6 @@ pub fn find(chapters: Chapters, cuttings: [Cutting], saves: [Save], now: Moment)
   if found.all((_, parts) => parts.size < 2) { return [] }
   with_names(found, chapters, changes, kept, now)
 }
-
-const nothing = Prose {}
 
 // Returns the chapters whose files are gone, or now have some other text. That leaves out the
 // copies of one that's edited where it is, and of each other if they're long enough to tell.

@@ -1,7 +1,7 @@
 // Reads the manuscript's folder, and finds the chapters that differ from the book's.
 import io
+import ./batches { Change, Chapters }
 import ./book { Save }
-import ./compare { Change, Chapters }
 import ./layout
 import ./words
 

@@ -2,7 +2,7 @@
 part recent_repeats, recent_kept
 
 import ./align { Span }
-import ./compare { Chapters }
+import ./batches { Chapters }
 import ./excerpts { Cutting }
 import ./ledger { Tally }
 import ./matcher { Link, Scene, Side, Spot }

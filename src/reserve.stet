@@ -1,6 +1,6 @@
 // How long the finished, unpublished chapters will last.
 import time
-import ./compare { Chapters }
+import ./batches { Chapters }
 import ./layout { Shelf }
 import ./plan { Plan, Weekday, WordCount, owed_in, release_days_in, weekday_of }
 import ./windows { passage_size }

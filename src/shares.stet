@@ -1,6 +1,6 @@
 // Works out which part of each saved file is which of the old chapters.
 import ./align { Span }
-import ./compare { Chapters }
+import ./batches { Chapters }
 import ./excerpts { Cutting }
 import ./numbers
 import ./seams { Extent, Seams, Strip }

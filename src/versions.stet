@@ -1,7 +1,7 @@
 // New files that have most of a chapter's words. Each is counted as if the chapter had been given
 // its name, and then been revised.
 import time
-import ./compare { Change, Chapters }
+import ./batches { Change, Chapters }
 import ./excerpts { Cutting }
 import ./windows
 import ./words { Word }
@@ -20,7 +20,7 @@ pub fn find(
   files = new_files(chapters, cuttings, changes, dates)
   if files.is_empty() { return found }
 
-  after = compare.chapters_after(chapters, changes)
+  after = batches.chapters_after(chapters, changes)
   names = chapters.keys().sorted().filter(name => {
     after.get(name) is none or after[name].words == chapters[name].words
   })
@@ -74,7 +74,7 @@ pub fn date(
 ) {
   if versions.is_empty() { return }
   kept = Set.of(versions.values()).difference(Set.of(changes.map(change => change.name)))
-  if compare.only_moves(chapters, changes + kept.map(name => Change { name, prose: none })) {
+  if batches.only_moves(chapters, changes + kept.map(name => Change { name, prose: none })) {
     return dates.fill(dates.max() else panic("a version is one of the changes"))
   }
 

@@ -19,6 +19,9 @@ pub data Prose {
   line_starts: List<Size> = [],
 } where words.size == follows_pause.size
 
+// What a chapter has before its file is made, and after that's deleted.
+pub const nothing = Prose {}
+
 pub fn Prose.size(self) -> Size { @words.size }
 
 // Returns whether the gap before this position is a pause. The end of the text is one too.
