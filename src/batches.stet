@@ -1,11 +1,55 @@
 // The changes that are looked at together, and what can be told from their words alone.
 import ./align
+import ./copies
+import ./excerpts { Cutting }
+import ./renames { Renames }
 import ./words { Prose }
 
 pub type Chapters = Map<Text, Prose>
 
 // A chapter's new version, or none if its file is gone.
 pub data Change { name: Text, prose: Prose? }
+
+// No two changes may have the same name. The other fields compare them with the chapters as those
+// were when it was made. `copies` has the new files that are copies, each with its original.
+pub data Batch {
+  changes: List<Change>,
+  only_moves: Bool,
+  renames: Renames,
+  copies: Map<Text, Text>,
+}
+
+pub fn Batch.new(chapters: Chapters, cuttings: [Cutting], take changes: List<Change>) -> Batch {
+  claim result.only_moves == has_same_words(chapters, old changes)
+
+  Batch {
+    only_moves: only_moves(chapters, changes),
+    renames: Renames(chapters, changes),
+    copies: copies.find_new(chapters, cuttings, changes),
+    changes,
+  }
+}
+
+// Returns the batch that there would be without these files. Any that had other words is deleted.
+pub fn Batch.without(
+  take self,
+  names: Set<Text>,
+  chapters: Chapters,
+  cuttings: [Cutting],
+) -> Batch {
+  is_same = @changes.all(change => {
+    if change.prose is none { chapters.has(change.name) } else { not names.has(change.name) }
+  })
+
+  if is_same { return self }
+  var changes = take @changes
+  for edit change in changes {
+    if names.has(change.name) { change.prose = none }
+  }
+
+  changes.retain(change => change.prose is not none or chapters.has(change.name))
+  Batch(chapters, cuttings, changes)
+}
 
 // The changed chapters have the same words afterward, in whatever files and order.
 pub spec fn has_same_words(chapters: Chapters, changes: [Change]) -> Bool {

@@ -4,7 +4,7 @@ part book_proofs
 import bytes { Bytes }
 import time
 import zone
-import ./batches { Change, Chapters, has_same_words }
+import ./batches { Batch, Change, Chapters, has_same_words }
 import ./compare { Outcome, deleted, is_all_moved }
 import ./copies
 import ./excerpts { Cutting, Destinations, Finding }
@@ -68,8 +68,9 @@ pub fn Book.count(edit self, take saves: List<Save>, local: zone.Zone, now: Mome
     differ_only_in_moves(old @ledger.days, @ledger.days)
   }
 
-  found = joins.find(@chapters, @cuttings, saves, now)
-  if found.is_empty() or batches.only_moves(@chapters, saves.map(save => save.change)) {
+  batch = Batch(@chapters, @cuttings, saves.map(save => save.change))
+  found = joins.find(@chapters, @cuttings, batch, now)
+  if found.is_empty() or batch.only_moves {
     return @count_by_days(saves, local, now, joins.destinations(found))
   }
 
@@ -128,35 +129,36 @@ fn Book.count_by_days(
   prove all == sorted.map(save => save.change)
   proof same_words_in_any_order(@chapters, old saves, sorted)
 
-  found = versions.find(@chapters, @cuttings, all, dates)
-  versions.date(found, @chapters, all, edit dates)
-  renames.date(@chapters, all, edit dates)
-  copies.postpone(@chapters, @cuttings, all, edit dates)
+  batch = Batch(@chapters, @cuttings, all)
+  found = versions.find(@chapters, @cuttings, batch.changes, dates)
+  versions.date(found, @chapters, batch.changes, edit dates)
+  batch.renames.bring_forward(edit dates)
+  copies.postpone(@chapters, batch, edit dates)
   number = @cuttings.size  // Every addition leaves a cutting, so the next count has more.
 
   var steps = dates.map(date => Step { date, is_after_backups: true })
-  for backup, revision in copies.find_backups(@chapters, @cuttings, all) {
+  for backup, revision in copies.find_backups(@chapters, batch) {
     steps[backup] = Step { date: min(dates[backup], dates[revision]), is_after_backups: false }
   }
 
   // Taken a step at a time, the two halves of a move could look like writing and a cut.
   last = steps.max() else return []
   is_one_step = found.is_empty() and steps.all(step => step == last)
-  if is_one_step or batches.only_moves(@chapters, all) {
-    return [@count_day(last.date, all, number, now, joined: joined)]
+  if is_one_step or batch.only_moves {
+    return [@count_day(last.date, batch, number, now, joined: joined)]
   }
 
   var groups = Map<Step, List<Change>>(), entries = List<Entry>()
-  for index, change in take all { groups.get_or_insert(steps[index], []).push(change) }
+  for index, change in take batch.changes { groups.get_or_insert(steps[index], []).push(change) }
   names = Set.of(found.keys())
   for step in groups.keys().sorted() {
     var changes = groups.swap_remove(step) else panic("it's one of the keys")
     renames = versions.take_renames(found, @chapters, edit changes)
     if not renames.is_empty() {
-      entries.push(@count_day(step.date, renames, number, now, names))
+      entries.push(@count_day(step.date, Batch(@chapters, @cuttings, renames), number, now, names))
     }
 
-    entries.push(@count_day(step.date, changes, number, now, names))
+    entries.push(@count_day(step.date, Batch(@chapters, @cuttings, changes), number, now, names))
   }
 
   entries
@@ -169,15 +171,13 @@ Step is Ordered
 fn Book.count_day(
   edit self,
   date: time.Date,
-  take changes: List<Change>,
+  take batch: Batch,
   number: Size,
   now: Moment,
   version_names: Set<Text> = Set(),
   joined: Destinations = Map(),
 ) -> Entry {
-  claim if has_same_words(old @chapters, old changes) {
-    differ_only_in_moves(old @ledger.days, @ledger.days)
-  }
+  claim if old batch.only_moves { differ_only_in_moves(old @ledger.days, @ledger.days) }
 
   // What's fresh goes up by what's written, and down only by the corrections.
   claim total_fresh(@ledger.days)
@@ -195,8 +195,16 @@ fn Book.count_day(
     }
   }
 
-  outcome = compare.compare(@chapters, @cuttings, @writings, changes, version_names, number, now)
-  entry = Entry { at: now, date, changes, outcome, versions: version_names, joined }
+  outcome = compare.compare(@chapters, @cuttings, @writings, batch, version_names, number, now)
+  entry = Entry {
+    at: now,
+    date,
+    changes: take batch.changes,
+    outcome,
+    versions: version_names,
+    joined,
+  }
+
   @apply(entry)
   entry
 }

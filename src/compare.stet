@@ -3,13 +3,12 @@ part compare_versions
 
 import bytes { Bytes }
 import ./align { Span }
-import ./batches { Change, Chapters, chapters_after, has_same_words, only_moves }
+import ./batches { Batch, Change, Chapters, chapters_after }
 import ./copies
-import ./edits { Edits, find_deleted }
+import ./edits { Edits }
 import ./excerpts { Cutting, Excerpt, Fate, Finding }
 import ./ledger { Tally }
 import ./recent { Recent, taken }
-import ./renames { Renames }
 import ./tracer { Tracer, unexplained }
 import ./windows
 import ./words { Prose, Word, nothing }
@@ -41,18 +40,18 @@ pub spec fn is_all_moved(outcome: Outcome, first: Int) -> Bool {
 }
 
 // `earlier` is all the cuttings so far, and `written` the recent additions. `save` numbers the
-// count, which may be made a day at a time. No two changes may have the same name. The chapters
-// that are `versions` have just been given their names.
+// count, which may be made a day at a time. The chapters that are
+// `versions` have just been given their names.
 pub fn compare(
   chapters: Chapters,
   earlier: [Cutting],
   written: [Writing],
-  changes: [Change],
+  batch: Batch,
   versions: Set<Text>,
   save: Size,
   now: Moment,
 ) -> Outcome {
-  claim if has_same_words(chapters, changes) { is_all_moved(result, earlier.size) }
+  claim if batch.only_moves { is_all_moved(result, earlier.size) }
 
   // It takes no more out of the earlier fresh counts than it deletes, and only from the last
   // hour's.
@@ -61,18 +60,19 @@ pub fn compare(
 
   // A copy of a file is left out, so that the rest is counted just as it would be without it.
   // Unless it's where some words were moved to, and the rest would look like writing or a cut.
-  if only_moves(chapters, changes) {
-    return trace_changes(chapters, earlier, written, changes, Beside {}, save, now)
+  if batch.only_moves {
+    return trace_changes(chapters, earlier, written, batch, Beside {}, save, now)
   }
 
-  var others = copy changes
+  changes = batch.changes
   beside = Beside {
-    kept: take_kept(edit others, chapters, versions),
+    kept: find_kept(chapters, changes, versions),
     sources: find_sources(chapters, changes, versions),
   }
 
-  originals = copies.find_new(chapters, earlier, others)
-  others.retain(change => not originals.has(change.name))
+  unkept = batch.without(Set.of(beside.kept.map(file => file.name)), chapters, earlier)
+  originals = copy unkept.copies
+  others = unkept.without(Set.of(originals.keys()), chapters, earlier)
   var outcome = trace_changes(chapters, earlier, written, others, beside, save, now)
   for change in changes {
     if originals.get(change.name) is some(original) and change.prose is some(prose) {
@@ -80,7 +80,7 @@ pub fn compare(
     }
   }
 
-  outcome.limit_cuts(chapters, others, chapters_after(chapters, changes), earlier.size, now)
+  outcome.limit_cuts(chapters, others.changes, chapters_after(chapters, changes), earlier.size, now)
   outcome
 }
 
@@ -114,27 +114,27 @@ fn trace_changes(
   chapters: Chapters,
   earlier: [Cutting],
   written: [Writing],
-  changes: [Change],
+  batch: Batch,
   beside: Beside,
   save: Size,
   now: Moment,
 ) -> Outcome {
-  claim if has_same_words(chapters, changes) { is_all_moved(result, earlier.size) }
+  claim if batch.only_moves { is_all_moved(result, earlier.size) }
   claim taken_back(result.recounts, written, save) <= deleted(result)
   claim are_recent(result.recounts, written, now)
 
-  renames = Renames(chapters, changes)
-  groups = copies.find_twins(chapters, changes, find_deleted(chapters, changes, renames), written)
+  changes = batch.changes
+  groups = copies.find_twins(chapters, batch, written)
   mere_copies = groups.filter(twins => not twins.may_have_moved)
   apart = Set.of(mere_copies.flat_map(twins => copy twins.spares))
-  var edits = Edits(chapters, earlier.size, changes, renames, apart, now)
+  var edits = Edits(chapters, earlier.size, batch, apart, now)
   for twins in groups { edits.delete_newest(twins, chapters) }
   var tracer = Tracer(earlier, edits.cuttings, edits.additions, now)
   var recent = Recent(written, chapters, edits.shifts, Set.of(edits.deleted.values()), save, now)
   tracer.move_out(edits.cuttings_of(mere_copies))
   tracer.find_moves()
   recent.follow(tracer.arrivals())
-  if only_moves(chapters, changes) {
+  if batch.only_moves {
     old_files = follow_kept(beside.kept, edits.shifts, tracer, edit recent)
     var outcome = Outcome {
       ..all_moved(edits.added(), take edits.cuttings, earlier.size),

@@ -26,9 +26,7 @@ fn find_sources(chapters: Chapters, changes: [Change], versions: Set<Text>) -> S
 // A file that has the words which some versions had before their changes.
 type Kept { name: Text, prose: Prose, versions: List<Text> }
 
-// Takes those files out of the changes, so that the rest is counted just as it would be without
-// them. Any that had other words is deleted instead.
-fn take_kept(edit changes: List<Change>, chapters: Chapters, versions: Set<Text>) -> List<Kept> {
+fn find_kept(chapters: Chapters, changes: [Change], versions: Set<Text>) -> List<Kept> {
   var by_old_words = Map<[Word], List<Text>>(), kept = List<Kept>()
   for change in changes {
     if versions.has(change.name) and chapters.get(change.name) is some(prose) {
@@ -36,15 +34,13 @@ fn take_kept(edit changes: List<Change>, chapters: Chapters, versions: Set<Text>
     }
   }
 
-  for edit change in changes {
+  for change in changes {
     prose = change.prose else continue
     names = by_old_words.get(prose.words) else continue
     if chapters.get(change.name)?.words == prose.words { continue }
     kept.push(Kept { name: change.name, prose, versions: names })
-    change.prose = none
   }
 
-  changes.retain(change => change.prose is not none or chapters.has(change.name))
   kept
 }
 
@@ -219,7 +215,8 @@ fn parts_near(
 
 // Returns how many words of each chapter these changes would replace or cut.
 fn losses(chapters: Chapters, changes: [Change], now: Moment) -> Map<Text, Size> {
-  Outcome { cuttings, findings, .. } = trace_changes(chapters, [], [], changes, Beside {}, 0, now)
+  Outcome { cuttings, findings, .. } =
+    trace_changes(chapters, [], [], Batch(chapters, [], changes), Beside {}, 0, now)
   var lost = Map<Text, Size>.of(changes, change => (change.name, 0))
   for cutting in cuttings { lost[cutting.excerpt.chapter] += cutting.missing }
   for finding in findings {

@@ -1,10 +1,10 @@
 // Files that have just the same words as another chapter.
 import time
-import ./batches { Change, Chapters }
+import ./batches { Batch, Change, Chapters }
 import ./excerpts { Cutting }
 import ./renames
 import ./windows { Search, run_size }
-import ./words { Prose, Word }
+import ./words { Prose, Word, nothing }
 import ./writings { Writing }
 
 // Returns the names of the new files that are copies, each with the name of its original.
@@ -54,20 +54,14 @@ pub fn changed_and_twins(after: Map<Text, read Prose>, changes: [Change]) -> Set
 }
 
 // `dates` has the day of each change. A copy can't be counted before its chapter has those words.
-pub fn postpone(
-  chapters: Chapters,
-  cuttings: [Cutting],
-  changes: [Change],
-  edit dates: List<time.Date>,
-) {
+pub fn postpone(chapters: Chapters, batch: Batch, edit dates: List<time.Date>) {
   var edited = Map<Text, time.Date>()
-  for at, change in changes {
+  for at, change in batch.changes {
     if chapters.has(change.name) { edited[change.name] = dates[at] }
   }
 
-  originals = find_new(chapters, cuttings, changes)
-  for at, change in changes {
-    if originals.get(change.name) is some(original) and edited.get(original) is some(date) {
+  for at, change in batch.changes {
+    if batch.copies.get(change.name) is some(original) and edited.get(original) is some(date) {
       dates[at] = max(dates[at], date)
     }
   }
@@ -75,20 +69,20 @@ pub fn postpone(
 
 // Returns the positions of the changes that keep a chapter as it was before this count revised it,
 // each with the position of that revision. Counted together, those would look like a rename.
-pub fn find_backups(chapters: Chapters, cuttings: [Cutting], changes: [Change]) -> Map<Int, Int> {
-  before = changes.map(change => chapters.get(change.name)?.words[..] else [])
-  after = changes.map(change => change.prose?.words[..] else [])
+pub fn find_backups(chapters: Chapters, batch: Batch) -> Map<Int, Int> {
+  before = batch.changes.map(change => chapters.get(change.name)?.words[..] else [])
+  after = batch.changes.map(change => change.prose?.words[..] else [])
   var edited = Map<[Word], Int>()
   for at, words in before {
     if words != after[at] and not words.is_empty() { edited[words] = at }
   }
 
-  // A copy of a chapter that still has those words is left out of the count anyway.
-  originals = find_new(chapters, cuttings, changes)
   var found = List<(Int, Int, Size)>(), in_any = Search(run_size)
   for at, words in after {
     revision = edited.get(words) else continue
-    if originals.has(changes[at].name) { continue }
+
+    // A copy of a chapter that still has those words is left out of the count anyway.
+    if batch.copies.has(batch.changes[at].name) { continue }
     kept = windows.shared_size(after[revision], words, run_size)
     if 3 * kept < min(words.size, after[revision].size) { continue }
     found.push((at, revision, kept))
@@ -116,16 +110,11 @@ pub data Twins {
   may_have_moved: Bool,
 }
 
-// `deleted` has the files that are gone, and weren't just renamed.
-pub fn find_twins(
-  chapters: Chapters,
-  changes: [Change],
-  deleted: Set<Text>,
-  written: [Writing],
-) -> List<Twins> {
+pub fn find_twins(chapters: Chapters, batch: Batch, written: [Writing]) -> List<Twins> {
   var found = List<Twins>()
+  deleted = find_deleted(chapters, batch)
   if deleted.is_empty() { return found }
-  changed = Set.of(changes.map(change => change.name))
+  changed = Set.of(batch.changes.map(change => change.name))
   has_new_file = changed.any(name => not chapters.has(name))
   for names in same_as(batches.chapters_after(chapters, []), deleted) {
     oldest_first =
@@ -138,6 +127,18 @@ pub fn find_twins(
   }
 
   found
+}
+
+// Returns the files that are gone, and weren't just renamed.
+fn find_deleted(chapters: Chapters, batch: Batch) -> Set<Text> {
+  var names = Set<Text>()
+  for at, change in batch.changes {
+    had_words = (chapters.get(change.name) else nothing).size() > 0
+    is_gone = change.prose is none and not batch.renames.sources.has(at)
+    if had_words and is_gone { names.add(change.name) }
+  }
+
+  names
 }
 
 // Returns the position of the recent writing that brought a whole chapter, or else -1.

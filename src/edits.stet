@@ -1,10 +1,9 @@
 // Finds the words that some changes added and removed, and where the others went.
 import ./align { Hunk, Span }
-import ./batches { Change, Chapters, only_adds }
+import ./batches { Batch, Chapters, only_adds }
 import ./copies { Twins }
 import ./excerpts { Addition, Cutting, Excerpt }
 import ./lines
-import ./renames { Renames }
 import ./words { nothing }
 import ./writings { Piece, Place, Shifts }
 
@@ -20,27 +19,16 @@ pub data Edits {
 pub fn Edits.added(self) -> Int { @additions.sum(addition => addition.excerpt.core.size()) }
 pub fn Edits.removed(self) -> Int { @cuttings.sum(cutting => cutting.missing) }
 
-// Returns the files that are gone, and weren't just renamed.
-pub fn find_deleted(chapters: Chapters, changes: [Change], renames: Renames) -> Set<Text> {
-  var names = Set<Text>()
-  for at, change in changes {
-    had_words = (chapters.get(change.name) else nothing).size() > 0
-    if change.prose is none and had_words and not renames.sources.has(at) { names.add(change.name) }
-  }
-
-  names
-}
-
 // `first_id` is the position that the first new cutting will have in the book. No line is taken to
 // have moved from the files that are `apart`.
 pub fn Edits.new(
   chapters: Chapters,
   first_id: Size,
-  changes: [Change],
-  renames: Renames,
+  batch: Batch,
   apart: Set<Text>,
   now: Moment,
 ) -> Edits {
+  Batch { changes, renames, .. } = batch
   var versions = List.filled_by(changes.size, at => {
     change = changes[at]
     before = if renames.sources.has(at) { nothing } else { chapters.get(change.name) else nothing }

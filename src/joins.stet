@@ -1,14 +1,12 @@
 // Files that join several chapters. Each is taken apart, so that its edits are counted in the
 // chapters that they were made to, and the parts are then put together as a move.
 import ./align { Span }
-import ./batches { Change, Chapters }
+import ./batches { Batch, Change, Chapters }
 import ./book { Save }
 import ./compare { Outcome, is_all_moved }
-import ./copies
 import ./excerpts { Cutting, Destination, Destinations, Excerpt }
 import ./lines
 import ./recent { Recent }
-import ./renames { Renames }
 import ./seams { Seams, Strip }
 import ./shares { Share }
 import ./windows { passage_size, run_size }
@@ -21,17 +19,14 @@ import ./writings { Piece, Place, Shifts, Writing }
 pub data Join { name: Text, prose: Prose, parts: List<Share>, old_files: List<Cutting> = [] }
 
 // Returns nothing unless some file has several chapters.
-pub fn find(chapters: Chapters, cuttings: [Cutting], saves: [Save], now: Moment) -> List<Join> {
-  if saves.all(save => save.change.prose is none) { return [] }
-  changes = saves.map(save => save.change)
-  renames = Renames(chapters, changes)
-  copied = copies.find_new(chapters, cuttings, changes)
+pub fn find(chapters: Chapters, cuttings: [Cutting], batch: Batch, now: Moment) -> List<Join> {
+  Batch { changes, renames, copies, .. } = batch
 
   // A file that's only renamed or copied is no join, and nor is one that only lost words.
   var files = Map<Text, read Prose>()
   for at, change in changes {
     prose = change.prose else continue
-    if renames.targets.has(at) or copied.has(change.name) { continue }
+    if renames.targets.has(at) or copies.has(change.name) { continue }
     if not align.only_adds(prose.words, (chapters.get(change.name) else nothing).words) {
       files[change.name] = prose
     }

@@ -9,7 +9,7 @@ import ./words { Word }
 pub data Renames { sources: Map<Int, Int> = Map(), targets: Set<Int> = Set() }
 
 pub fn Renames.new(chapters: Chapters, changes: [Change]) -> Renames {
-  var old_versions = Map<List<Word>, List<Int>>(), renames = Renames {}
+  var old_versions = Map<[Word], List<Int>>(), renames = Renames {}
   for at, change in changes {
     if chapters.get(change.name) is some(prose) {
       old_versions.get_or_insert(prose.words, []).push(at)
@@ -40,11 +40,10 @@ pub fn new_names(chapters: Chapters, changes: [Change]) -> Set<Text> {
 
 // `dates` has the day of each change. A file was renamed by the time that its old name had other
 // words, and so was each one that was renumbered to make room for it.
-pub fn date(chapters: Chapters, changes: [Change], edit dates: List<time.Date>) {
-  renames = Renames(chapters, changes)
-  for first in renames.sources.keys().sorted_by(at => dates[at]) {
+pub fn Renames.bring_forward(self, edit dates: List<time.Date>) {
+  for first in @sources.keys().sorted_by(at => dates[at]) {
     var at = first
-    while renames.sources.get(at) is some(next) and dates[next] > dates[at] {
+    while @sources.get(at) is some(next) and dates[next] > dates[at] {
       dates[next] = dates[at]
       at = next
     }
