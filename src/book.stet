@@ -6,14 +6,13 @@ import time
 import zone
 import ./batches { Batch, Change, Chapters, has_same_words }
 import ./compare { Outcome, deleted, is_all_moved }
-import ./copies
 import ./excerpts { Cutting, Destinations, Finding }
 import ./joins
 import ./ledger { Day, Ledger, Tally, differ_only_in_moves, total_fresh }
 import ./plan { Plan }
 import ./renames { Renames }
+import ./triage { Agenda, StepFiles }
 import ./versions
-import ./words { Word }
 import ./writings { Recount, Writing, fresh_lost, taken_back }
 
 // `counted_at` is when the last save was noticed.
@@ -61,24 +60,53 @@ pub data Save { change: Change, modified: Moment? = none }
 
 // Counts the saves that have been found, and returns the entries that it applied. Each counts for
 // the day that its file was written, so what was done while nobody was watching isn't all put on
-// today. No two may have the same name.
+// today. No two may have the same name. triage.stet decides what each file is.
 pub fn Book.count(edit self, take saves: List<Save>, local: zone.Zone, now: Moment) -> List<Entry> {
   // Saves that only move words leave every day's fresh, revised, restored and cut as they were.
   claim if has_same_words(old @chapters, (old saves).map(save => save.change)) {
     differ_only_in_moves(old @ledger.days, @ledger.days)
   }
 
-  batch = Batch(@chapters, @cuttings, saves.map(save => save.change))
-  found = joins.find(@chapters, @cuttings, batch, now)
-  if found.is_empty() or batch.only_moves {
-    return @count_by_days(saves, local, now, joins.destinations(found))
+  match triage.course_of(self, saves, now) {
+    :moves(joined) => @count_moves(saves, joined, local, now)
+    :joins(found) => @count_joins(saves, found, local, now)
+    :edits => @count_edits(saves, local, now)
   }
+}
 
+fn Book.count_moves(
+  edit self,
+  take saves: List<Save>,
+  joined: Destinations,
+  local: zone.Zone,
+  now: Moment,
+) -> List<Entry> {
+  proved require has_same_words(@chapters, saves.map(save => save.change))
+  claim differ_only_in_moves(old @ledger.days, @ledger.days)
+
+  agenda = Agenda(self, saves, local, now)
+  date = agenda.last_day() else return []
+  files = StepFiles(self, agenda.batch, Set())
+  outcome = compare.compare(self, agenda.batch.changes, files, @cuttings.size, now)
+  entry = Entry { at: now, date, changes: take agenda.batch.changes, outcome, joined }
+  @apply(entry)
+  [entry]
+}
+
+// A join's edits are counted in the chapters that they were made to, and a copy of it only once
+// it's whole.
+fn Book.count_joins(
+  edit self,
+  take saves: List<Save>,
+  found: [joins.Join],
+  local: zone.Zone,
+  now: Moment,
+) -> List<Entry> {
   copied = joins.take_copies(found, @chapters, edit saves)
-  entries = @count_by_days(joins.taken_apart(found, @chapters, saves), local, now)
+  entries = @count_edits(joins.taken_apart(found, @chapters, saves), local, now)
   date = entries.last()?.date else @plan.date_of(now, local)
   joined = @put_together(found, date, now)
-  entries + [joined] + @count_by_days(copied, local, now)
+  entries + [joined] + @count_edits(copied, local, now)
 }
 
 fn Book.put_together(edit self, found: [joins.Join], date: time.Date, now: Moment) -> Entry {
@@ -92,90 +120,42 @@ fn Book.put_together(edit self, found: [joins.Join], date: time.Date, now: Momen
   entry
 }
 
-// Chapters can only be `joined` here if the saves just move words.
-fn Book.count_by_days(
+fn Book.count_edits(
   edit self,
   take saves: List<Save>,
   local: zone.Zone,
   now: Moment,
-  joined: Destinations = Map(),
 ) -> List<Entry> {
   claim if has_same_words(old @chapters, (old saves).map(save => save.change)) {
     differ_only_in_moves(old @ledger.days, @ledger.days)
   }
 
-  // Where two pastes could answer to one cut, the first does. That mustn't go by the files' names.
-  saves.sort_by(save => {
-    change = save.change
-    (
-      change.prose is none,
-      change.prose?.words[..] else [],
-      @chapters.get(change.name)?.words[..] else [],
-    )
-  })
-
-  // A deletion has no time, and a renamed file keeps its old one. Those go with the latest save.
-  // A disk's clock may be ahead of this one.
-  times = saves.map(save => {
-    if save.modified is some(at) and @counted_at < at { some(min(at, now)) } else { none }
-  })
-
-  latest = times.filter_map(at => at).max() else now
-
-  var dates = times.map(at => @plan.date_of(at else latest, local))
-  var all = List<Change>()
-  spec sorted = saves
-  for save in take saves { all.push(take save.change) }
-  prove all == sorted.map(save => save.change)
-  proof same_words_in_any_order(@chapters, old saves, sorted)
-
-  batch = Batch(@chapters, @cuttings, all)
-  found = versions.find(@chapters, @cuttings, batch.changes, dates)
-  versions.date(found, @chapters, batch.changes, edit dates)
-  batch.renames.bring_forward(edit dates)
-  copies.postpone(@chapters, batch, edit dates)
   number = @cuttings.size  // Every addition leaves a cutting, so the next count has more.
-
-  var steps = dates.map(date => Step { date, is_after_backups: true })
-  for backup, revision in copies.find_backups(@chapters, batch) {
-    steps[backup] = Step { date: min(dates[backup], dates[revision]), is_after_backups: false }
+  agenda = Agenda(self, saves, local, now)
+  last_day = agenda.last_day() else return []
+  if agenda.is_one_step() {
+    return [@count_step(last_day, take agenda.batch, Set(), number, now)]
   }
 
-  // Taken a step at a time, the two halves of a move could look like writing and a cut.
-  last = steps.max() else return []
-  is_one_step = found.is_empty() and steps.all(step => step == last)
-  if is_one_step or batch.only_moves {
-    return [@count_day(last.date, batch, number, now, joined: joined)]
-  }
-
-  var groups = Map<Step, List<Change>>(), entries = List<Entry>()
-  for index, change in take batch.changes { groups.get_or_insert(steps[index], []).push(change) }
+  found = copy agenda.versions
   names = Set.of(found.keys())
-  for step in groups.keys().sorted() {
-    var changes = groups.swap_remove(step) else panic("it's one of the keys")
-    renames = versions.take_renames(found, @chapters, edit changes)
-    if not renames.is_empty() {
-      entries.push(@count_day(step.date, Batch(@chapters, @cuttings, renames), number, now, names))
+  var entries = List<Entry>()
+  for step in take agenda.steps() {
+    for changes in take versions.renamed_first(found, @chapters, take step.changes) {
+      entries.push(@count_step(step.date, Batch(@chapters, @cuttings, changes), names, number, now))
     }
-
-    entries.push(@count_day(step.date, Batch(@chapters, @cuttings, changes), number, now, names))
   }
 
   entries
 }
 
-// A count is made a day at a time, and a chapter was backed up before it was revised.
-data Step { date: time.Date, is_after_backups: Bool }
-Step is Ordered
-
-fn Book.count_day(
+fn Book.count_step(
   edit self,
   date: time.Date,
   take batch: Batch,
+  version_names: Set<Text>,
   number: Size,
   now: Moment,
-  version_names: Set<Text> = Set(),
-  joined: Destinations = Map(),
 ) -> Entry {
   claim if old batch.only_moves { differ_only_in_moves(old @ledger.days, @ledger.days) }
 
@@ -195,15 +175,8 @@ fn Book.count_day(
     }
   }
 
-  outcome = compare.compare(@chapters, @cuttings, @writings, batch, version_names, number, now)
-  entry = Entry {
-    at: now,
-    date,
-    changes: take batch.changes,
-    outcome,
-    versions: version_names,
-    joined,
-  }
+  outcome = compare.compare(self, batch.changes, StepFiles(self, batch, version_names), number, now)
+  entry = Entry { at: now, date, changes: take batch.changes, outcome, versions: version_names }
 
   @apply(entry)
   entry

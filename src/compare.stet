@@ -4,12 +4,15 @@ part compare_versions
 import bytes { Bytes }
 import ./align { Span }
 import ./batches { Batch, Change, Chapters, chapters_after }
+import ./book { Book }
 import ./copies
 import ./edits { Edits }
 import ./excerpts { Cutting, Excerpt, Fate, Finding }
 import ./ledger { Tally }
 import ./recent { Recent, taken }
 import ./tracer { Tracer, unexplained }
+import ./triage { StepFiles }
+import ./versions { Kept }
 import ./windows
 import ./words { Prose, Word, nothing }
 import ./writings { Count, Piece, Place, Recount, Shifts, Writing, are_recent, taken_back }
@@ -39,48 +42,33 @@ pub spec fn is_all_moved(outcome: Outcome, first: Int) -> Bool {
     and recounts.all(recount => recount.was == recount.now)
 }
 
-// `earlier` is all the cuttings so far, and `written` the recent additions. `save` numbers the
-// count, which may be made a day at a time. The chapters that are
-// `versions` have just been given their names.
+// Compares the `changes` of one step, whose `files` have been told apart. `save` numbers the count,
+// which may have several steps.
 pub fn compare(
-  chapters: Chapters,
-  earlier: [Cutting],
-  written: [Writing],
-  batch: Batch,
-  versions: Set<Text>,
+  current: Book,
+  changes: [Change],
+  files: StepFiles,
   save: Size,
   now: Moment,
 ) -> Outcome {
-  claim if batch.only_moves { is_all_moved(result, earlier.size) }
+  claim if files.compared.only_moves { is_all_moved(result, current.cuttings.size) }
 
   // It takes no more out of the earlier fresh counts than it deletes, and only from the last
   // hour's.
-  claim taken_back(result.recounts, written, save) <= deleted(result)
-  claim are_recent(result.recounts, written, now)
+  claim taken_back(result.recounts, current.writings, save) <= deleted(result)
+  claim are_recent(result.recounts, current.writings, now)
 
-  // A copy of a file is left out, so that the rest is counted just as it would be without it.
-  // Unless it's where some words were moved to, and the rest would look like writing or a cut.
-  if batch.only_moves {
-    return trace_changes(chapters, earlier, written, batch, Beside {}, save, now)
-  }
-
-  changes = batch.changes
-  beside = Beside {
-    kept: find_kept(chapters, changes, versions),
-    sources: find_sources(chapters, changes, versions),
-  }
-
-  unkept = batch.without(Set.of(beside.kept.map(file => file.name)), chapters, earlier)
-  originals = copy unkept.copies
-  others = unkept.without(Set.of(originals.keys()), chapters, earlier)
-  var outcome = trace_changes(chapters, earlier, written, others, beside, save, now)
+  (chapters, earlier) = (current.chapters, current.cuttings)
+  var outcome = trace_changes(chapters, earlier, current.writings, files, save, now)
   for change in changes {
-    if originals.get(change.name) is some(original) and change.prose is some(prose) {
+    if files.copies.get(change.name) is some(original) and change.prose is some(prose) {
       outcome.add_copy(copy_of(change.name, prose, [original], save, now))
     }
   }
 
-  outcome.limit_cuts(chapters, others.changes, chapters_after(chapters, changes), earlier.size, now)
+  if files.compared.only_moves { return outcome }
+  after = chapters_after(chapters, changes)
+  outcome.limit_cuts(chapters, files.compared.changes, after, earlier.size, now)
   outcome
 }
 
@@ -109,22 +97,22 @@ fn Outcome.add_copy(edit self, take file: Writing) {
   @writings.push(file)
 }
 
-// Like `compare`, but the only copies are the files that are kept `beside` a version.
+// Like `compare`, but leaves out the copies and doesn't limit the cuts. `earlier` is all the
+// cuttings so far, and `written` the recent additions.
 fn trace_changes(
   chapters: Chapters,
   earlier: [Cutting],
   written: [Writing],
-  batch: Batch,
-  beside: Beside,
+  files: StepFiles,
   save: Size,
   now: Moment,
 ) -> Outcome {
-  claim if batch.only_moves { is_all_moved(result, earlier.size) }
+  claim if files.compared.only_moves { is_all_moved(result, earlier.size) }
   claim taken_back(result.recounts, written, save) <= deleted(result)
   claim are_recent(result.recounts, written, now)
 
+  (batch, groups) = (files.compared, files.twins)
   changes = batch.changes
-  groups = copies.find_twins(chapters, batch, written)
   mere_copies = groups.filter(twins => not twins.may_have_moved)
   apart = Set.of(mere_copies.flat_map(twins => copy twins.spares))
   var edits = Edits(chapters, earlier.size, batch, apart, now)
@@ -135,7 +123,7 @@ fn trace_changes(
   tracer.find_moves()
   recent.follow(tracer.arrivals())
   if batch.only_moves {
-    old_files = follow_kept(beside.kept, edits.shifts, tracer, edit recent)
+    old_files = follow_kept(files.kept, edits.shifts, tracer, edit recent)
     var outcome = Outcome {
       ..all_moved(edits.added(), take edits.cuttings, earlier.size),
       recounts: recent.recounts(),
@@ -169,14 +157,10 @@ fn trace_changes(
 
   latest = tracer.writings(save)
   var all = recent.with_latest(latest)
-  all.count_once(
-    written.size,
-    after,
-    copies.changed_and_twins(after, changes).union(beside.sources),
-  )
+  all.count_once(written.size, after, copies.changed_and_twins(after, changes).union(files.sources))
   tracer.cut_after_all(all.pass_on_revisions())
-  old_files = follow_kept(beside.kept, edits.shifts, tracer, edit all)
-  move_out_kept(beside.kept, after, edit tracer)
+  old_files = follow_kept(files.kept, edits.shifts, tracer, edit all)
+  move_out_kept(files.kept, after, edit tracer)
   tracer.find_repeated_cuts(chapters, edits.cut_starts)
 
   tally = Tally { ..tracer.tally, fresh: tracer.fresh(), cut: edits.removed() }

@@ -1,49 +1,6 @@
 // Two versions of a chapter. Words aren't cut from one while the other has them.
 part of compare
 
-// What stands beside a save's versions.
-type Beside { kept: List<Kept> = [], sources: Set<Text> = Set() }
-
-// Returns the chapters that have all of a version, or most of it and more than its own chapter has.
-// It may have been pasted from one, and then its changes were counted when they were made there.
-fn find_sources(chapters: Chapters, changes: [Change], versions: Set<Text>) -> Set<Text> {
-  files = changes.filter(change => versions.has(change.name) and chapters.has(change.name))
-  names = chapters.keys()
-  texts = files.map(file => file.prose?.words[..] else [])
-  overlaps = windows.mostly_kept(texts, names.map(name => chapters[name].words[..]))
-  var own = List.filled(files.size, 0)
-  for overlap in overlaps {
-    if names[overlap.other] == files[overlap.text].name { own[overlap.text] = overlap.size }
-  }
-
-  sources = overlaps.filter(overlap => {
-    overlap.size > own[overlap.text] or overlap.size == texts[overlap.text].size
-  })
-
-  Set.of(sources.map(overlap => names[overlap.other]))
-}
-
-// A file that has the words which some versions had before their changes.
-type Kept { name: Text, prose: Prose, versions: List<Text> }
-
-fn find_kept(chapters: Chapters, changes: [Change], versions: Set<Text>) -> List<Kept> {
-  var by_old_words = Map<[Word], List<Text>>(), kept = List<Kept>()
-  for change in changes {
-    if versions.has(change.name) and chapters.get(change.name) is some(prose) {
-      by_old_words.get_or_insert(prose.words, []).push(change.name)
-    }
-  }
-
-  for change in changes {
-    prose = change.prose else continue
-    names = by_old_words.get(prose.words) else continue
-    if chapters.get(change.name)?.words == prose.words { continue }
-    kept.push(Kept { name: change.name, prose, versions: names })
-  }
-
-  kept
-}
-
 // Returns each kept file as a copy that was made in this count, with its twins where the changes
 // have left them. It has whatever was lately written in its versions, too.
 fn follow_kept(kept: [Kept], shifts: Shifts, tracer: Tracer, edit recent: Recent) -> List<Writing> {
@@ -215,8 +172,8 @@ fn parts_near(
 
 // Returns how many words of each chapter these changes would replace or cut.
 fn losses(chapters: Chapters, changes: [Change], now: Moment) -> Map<Text, Size> {
-  Outcome { cuttings, findings, .. } =
-    trace_changes(chapters, [], [], Batch(chapters, [], changes), Beside {}, 0, now)
+  files = StepFiles { compared: Batch(chapters, [], changes) }
+  Outcome { cuttings, findings, .. } = trace_changes(chapters, [], [], files, 0, now)
   var lost = Map<Text, Size>.of(changes, change => (change.name, 0))
   for cutting in cuttings { lost[cutting.excerpt.chapter] += cutting.missing }
   for finding in findings {

@@ -4,7 +4,7 @@ import time
 import ./batches { Change, Chapters }
 import ./excerpts { Cutting }
 import ./windows
-import ./words { Word }
+import ./words { Prose, Word }
 
 // The name of each version, with the name of its chapter.
 pub type Versions = Map<Text, Text>
@@ -90,13 +90,14 @@ pub fn date(
   }
 }
 
-// Returns the changes that give each chapter the names of its versions among `changes`, and leaves
-// those that are to be counted afterward. They put the old file back, if it's kept.
-pub fn take_renames(
+// Returns some changes as they're to be counted, one list after another. If there are versions
+// among them, each chapter is first given its versions' names. The rest follows, and puts the old
+// file back if it's kept.
+pub fn renamed_first(
   versions: Versions,
   chapters: Chapters,
-  edit changes: List<Change>,
-) -> List<Change> {
+  take changes: List<Change>,
+) -> List<List<Change>> {
   var renames = List<Change>(), old_names = Set<Text>()
   for change in changes {
     name = versions.get(change.name) else continue
@@ -104,10 +105,51 @@ pub fn take_renames(
     old_names.add(name)
   }
 
+  if renames.is_empty() { return [changes] }
+
   // The book takes that for a rename too, so what was cut from a kept file keeps its place there.
   changed = Set.of(changes.map(change => change.name))
   kept = old_names.difference(changed).map(name => Change { name, prose: chapters[name] })
   changes.retain(change => change.prose is not none or not old_names.has(change.name))
-  changes = kept + changes
-  renames + old_names.map(name => Change { name, prose: none })
+  [renames + old_names.map(name => Change { name, prose: none }), kept + changes]
+}
+
+// A file that has the words which some versions had before their changes.
+pub data Kept { name: Text, prose: Prose, versions: List<Text> }
+
+pub fn find_kept(chapters: Chapters, changes: [Change], versions: Set<Text>) -> List<Kept> {
+  var by_old_words = Map<[Word], List<Text>>(), kept = List<Kept>()
+  for change in changes {
+    if versions.has(change.name) and chapters.get(change.name) is some(prose) {
+      by_old_words.get_or_insert(prose.words, []).push(change.name)
+    }
+  }
+
+  for change in changes {
+    prose = change.prose else continue
+    names = by_old_words.get(prose.words) else continue
+    if chapters.get(change.name)?.words == prose.words { continue }
+    kept.push(Kept { name: change.name, prose, versions: names })
+  }
+
+  kept
+}
+
+// Returns the chapters that have all of a version, or most of it and more than its own chapter has.
+// It may have been pasted from one, and then its changes were counted when they were made there.
+pub fn find_sources(chapters: Chapters, changes: [Change], versions: Set<Text>) -> Set<Text> {
+  files = changes.filter(change => versions.has(change.name) and chapters.has(change.name))
+  names = chapters.keys()
+  texts = files.map(file => file.prose?.words[..] else [])
+  overlaps = windows.mostly_kept(texts, names.map(name => chapters[name].words[..]))
+  var own = List.filled(files.size, 0)
+  for overlap in overlaps {
+    if names[overlap.other] == files[overlap.text].name { own[overlap.text] = overlap.size }
+  }
+
+  sources = overlaps.filter(overlap => {
+    overlap.size > own[overlap.text] or overlap.size == texts[overlap.text].size
+  })
+
+  Set.of(sources.map(overlap => names[overlap.other]))
 }
