@@ -111,56 +111,37 @@ fn trace_changes(
   claim taken_back(result.recounts, written, save) <= deleted(result)
   claim are_recent(result.recounts, written, now)
 
-  (batch, groups) = (files.compared, files.twins)
-  changes = batch.changes
-  mere_copies = groups.filter(twins => not twins.may_have_moved)
-  apart = Set.of(mere_copies.flat_map(twins => copy twins.spares))
-  var edits = Edits(chapters, earlier.size, batch, apart, now)
-  for twins in groups { edits.delete_newest(twins, chapters) }
+  edits = Edits(chapters, earlier.size, files.compared, files.twins, now)
   var tracer = Tracer(earlier, edits.cuttings, edits.additions, now)
   var recent = Recent(written, chapters, edits.shifts, Set.of(edits.deleted.values()), save, now)
-  tracer.move_out(edits.cuttings_of(mere_copies))
-  tracer.find_moves()
+  tracer.trace_moves(edits.mere_copies)
   recent.follow(tracer.arrivals())
-  if batch.only_moves {
-    old_files = follow_kept(files.kept, edits.shifts, tracer, edit recent)
-    var outcome = Outcome {
-      ..all_moved(edits.added(), take edits.cuttings, earlier.size),
-      recounts: recent.recounts(),
-    }
 
+  // Then every word was moved. The tracing was only to follow the recent writings.
+  if files.compared.only_moves {
+    old_files = follow_kept(files.kept, edits.shifts, tracer, edit recent)
+    var outcome = all_moved(edits.added(), take edits.cuttings, earlier.size)
+    outcome.recounts = recent.recounts()
     for file in take old_files { outcome.add_copy(file) }
     return outcome
   }
 
-  tracer.find_short_twins(chapters)
-  tracer.find_whole_scraps()
-  tracer.find_old_lines()
-  tracer.find_passages(chapters, writings.places_added(written, save))
-  tracer.find_whole_scraps()  // Again, for those that were pasted beside a passage.
-  tracer.find_touch_ups()
-  spares = edits.cuttings_of(groups)
-  recent.discard(Set.of(spares))
-  prove tracer.now == now
-  prove unexplained(tracer) <= edits.cuttings.sum(cutting => cutting.missing)
-  prove taken(recent) <= 0
-  tracer.find_originals(edit recent)
-  tracer.move_out(spares)
-  after = chapters_after(chapters, changes)
-  tracer.find_survivors(after)
-  tracer.find_lines()
-  tracer.find_old_lines()
-  tracer.find_spares(after)
-  tracer.find_revisions()
-  tracer.find_twins(recent)
-  recent.discard(tracer.moved_out())
+  // tracer_stages.stet says why these come in this order.
+  after = chapters_after(chapters, files.compared.changes)
+  tracer.trace_added(chapters, writings.places_added(written, save))
+  prove unexplained(tracer) <= edits.cuttings.sum(cutting => cutting.missing) and taken(recent) <= 0
+  tracer.trace_removed(edits.extra_copies, after, edit recent)
+  tracer.trace_leftovers(after, edit recent)
 
   latest = tracer.writings(save)
   var all = recent.with_latest(latest)
-  all.count_once(written.size, after, copies.changed_and_twins(after, changes).union(files.sources))
-  tracer.cut_after_all(all.pass_on_revisions())
+  count_added_once(files, after, written.size, edit tracer, edit all)
+
+  // A kept file has to see which words were replaced, before the rest are moved out for its sake.
   old_files = follow_kept(files.kept, edits.shifts, tracer, edit all)
   move_out_kept(files.kept, after, edit tracer)
+
+  // What's still missing is really cut, and only once however many places it was in.
   tracer.find_repeated_cuts(chapters, edits.cut_starts)
 
   tally = Tally { ..tracer.tally, fresh: tracer.fresh(), cut: edits.removed() }
@@ -173,6 +154,24 @@ fn trace_changes(
   outcome.writings.retain(writing => writing.is_worth_following())
   for file in take old_files { outcome.add_copy(file) }
   outcome
+}
+
+// Each addition was traced as if it were the only one, so words that were added in several places
+// have been counted at each. The latest writings begin at `first`.
+fn count_added_once(
+  files: StepFiles,
+  after: Map<Text, read Prose>,
+  first: Size,
+  edit tracer: Tracer,
+  edit all: Recent,
+) {
+  claim taken(all) <= taken(old all)
+
+  others = copies.changed_and_twins(after, files.compared.changes).union(files.sources)
+  all.count_once(first, after, others)
+
+  // A word that has turned out to be a copy revises nothing.
+  tracer.cut_after_all(all.pass_on_revisions())
 }
 
 // The outcome's own writings are numbered from `first`.

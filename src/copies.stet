@@ -99,13 +99,13 @@ pub fn find_backups(chapters: Chapters, batch: Batch) -> Map<Int, Int> {
   backups
 }
 
-// Chapters that had the same words before a save, which deleted the `spares` among them. If it
+// Chapters that had the same words before a save, which deleted the `extras` among them. If it
 // deleted them all, one is among the `kept`, and is cut as usual. `oldest_first` has them all.
-// `may_have_moved` says whether the save's additions may have come from the spares. They'd
+// `may_have_moved` says whether the save's additions may have come from the extras. They'd
 // otherwise take the place of what a kept chapter lost.
 pub data Twins {
   kept: List<Text>,
-  spares: List<Text>,
+  extras: List<Text>,
   oldest_first: List<Text>,
   may_have_moved: Bool,
 }
@@ -120,10 +120,10 @@ pub fn find_twins(chapters: Chapters, batch: Batch, written: [Writing]) -> List<
     oldest_first =
       names.sorted_by(name => (arrival_of(name, chapters[name].size(), written), deleted.has(name)))
     var kept = oldest_first.filter(name => not deleted.has(name))
-    var spares = oldest_first.filter(name => deleted.has(name))
+    var extras = oldest_first.filter(name => deleted.has(name))
     may_have_moved = kept.any(name => has_new_file or not changed.has(name))
-    if kept.is_empty() { kept.push(spares.remove(0)) }
-    found.push(Twins { kept, spares, oldest_first, may_have_moved })
+    if kept.is_empty() { kept.push(extras.remove(0)) }
+    found.push(Twins { kept, extras, oldest_first, may_have_moved })
   }
 
   found

@@ -7,27 +7,39 @@ import ./lines
 import ./words { nothing }
 import ./writings { Piece, Place, Shifts }
 
-// `deleted` has the files that are gone and weren't just renamed, each with its cutting.
+// The cuttings are given by the positions that they'll have in the book.
 pub data Edits {
   additions: List<Addition> = [],
   cuttings: List<Cutting> = [],
   cut_starts: List<Size> = [],  // Where each cutting began in its chapter.
   shifts: Shifts = Map(),
-  deleted: Map<Text, Size> = Map(),
+  deleted: Map<Text, Size> = Map(),  // The files that are gone and weren't just renamed.
+  extra_copies: List<Size> = [],     // Those of them that were extra copies of a chapter.
+  mere_copies: List<Size> = [],      // And those of these that no addition can have come from.
 }
 
 pub fn Edits.added(self) -> Int { @additions.sum(addition => addition.excerpt.core.size()) }
 pub fn Edits.removed(self) -> Int { @cuttings.sum(cutting => cutting.missing) }
 
-// `first_id` is the position that the first new cutting will have in the book. No line is taken to
-// have moved from the files that are `apart`.
+// `first_id` is the position that the first new cutting will have in the book.
 pub fn Edits.new(
   chapters: Chapters,
   first_id: Size,
   batch: Batch,
-  apart: Set<Text>,
+  groups: [Twins],
   now: Moment,
 ) -> Edits {
+  mere_copies =
+    groups.filter(twins => not twins.may_have_moved).flat_map(twins => copy twins.extras)
+  var edits = find(chapters, first_id, batch, Set.of(mere_copies), now)
+  for twins in groups { edits.delete_newest(twins, chapters) }
+  edits.extra_copies = groups.flat_map(twins => twins.extras.map(name => edits.deleted[name]))
+  edits.mere_copies = mere_copies.map(name => edits.deleted[name])
+  edits
+}
+
+// No line is taken to have moved from the files that are `apart`.
+fn find(chapters: Chapters, first_id: Size, batch: Batch, apart: Set<Text>, now: Moment) -> Edits {
   Batch { changes, renames, .. } = batch
   var versions = List.filled_by(changes.size, at => {
     change = changes[at]
@@ -79,17 +91,12 @@ pub fn Edits.new(
 
 // Whichever of two files with the same words is deleted, it's taken to be the copy, and the other
 // to be the original.
-pub fn Edits.delete_newest(edit self, twins: Twins, chapters: Chapters) {
-  shifts = (twins.kept + twins.spares).map(name => {
+fn Edits.delete_newest(edit self, twins: Twins, chapters: Chapters) {
+  shifts = (twins.kept + twins.extras).map(name => {
     writings.shifted(shifts_of(name, chapters[name].size(), [], 0), @shifts)
   })
 
   for at, name in twins.oldest_first { @shifts[:chapter(name)] = shifts[at] }
-}
-
-// Returns the cuttings of the spare files.
-pub fn Edits.cuttings_of(self, groups: [Twins]) -> List<Size> {
-  groups.flat_map(twins => twins.spares.map(name => @deleted[name]))
 }
 
 // Returns where the `size` words of an old version went. The hunks' cuttings begin at `first_id`,

@@ -48,6 +48,27 @@ test "a refrain that was deleted long ago is restored quickly, however often it 
   expect desk.today() == Tally { fresh: 40, restored: 140_000 }
 }
 
+test "a short line that's put back beside an old passage, in a new place, is restored with it" {
+  var desk = Desk([("1.md", a + s + passage(4, 40) + "\n" + b), ("2.md", c)])
+  desk.save([("1.md", a + b), ("2.md", "")])
+  desk.now += 24h
+  desk.save([("3.md", c + s)])
+  expect desk.today() == Tally { restored: 47 }
+}
+
+test "short lines that are put back together are restored, though another chapter has them" {
+  rain = "雨又下起来了。\n"
+  var desk = Desk([
+    ("1.md", a + s + passage(4, 40) + "\n" + rain + b),
+    ("2.md", c + s + rain),
+    ("3.md", "好\n"),
+  ])
+  desk.save([("1.md", a + b)])
+  desk.now += 24h
+  desk.save([("3.md", "好\n" + s + rain)])
+  expect desk.today() == Tally { restored: 13 }
+}
+
 // Every character is used once, but for the name that many lines begin with.
 type Restorer { rng: random.Rng, desk: Desk, files: List<List<Text>>, used: Int = 0 }
 

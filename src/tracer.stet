@@ -1,5 +1,6 @@
 // Works out where a save's added words came from, and where its removed words went. Each step
 // explains some of them, and what's left at the end is fresh writing and cuts.
+part tracer_stages
 part tracer_moves, tracer_passages, tracer_lines, tracer_revisions, tracer_repeats, tracer_spares
 
 import ./align { Span, runs }
@@ -45,7 +46,7 @@ pub type Tracer {
   claim @earlier.size <= @missing.size
 
   // A deleted word is only accounted for once, unless that's taken back.
-  claim every method except [cut_after_all, find_originals] {
+  claim every method except [cut_after_all, find_originals, trace_removed] {
     unexplained(self) <= unexplained(old self)
   }
 
@@ -113,7 +114,7 @@ pub fn Tracer.fresh(self) -> Size {
 }
 
 // Returns this save's cuttings that have been moved out, at least in part.
-pub fn Tracer.moved_out(self) -> Set<Size> {
+fn Tracer.moved_out(self) -> Set<Size> {
   ids = @findings.filter(finding => finding.fate is :moved).map(finding => finding.cutting)
   Set.of(ids.filter(id => id >= @earlier.size))
 }

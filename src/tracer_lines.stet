@@ -8,7 +8,7 @@ fn Tracer.is_whole_scrap(self, id: Size) -> Bool {
 
 // Finds the short additions that are exactly what some cutting lost. A hunk that doesn't end at a
 // pause may have been rotated, and within the hour the words may be in any order.
-pub fn Tracer.find_whole_scraps(edit self) {
+fn Tracer.find_whole_scraps(edit self) {
   var scraps = Map<u64, List<Size>>()
   for id in 0..@missing.size {
     if @is_whole_scrap(id) {
@@ -41,7 +41,7 @@ fn is_rotation(first: [Word], second: [Word]) -> Bool {
 
 // A chapter that had a twin was moved out at once, so no cut is waiting for it to be pasted. Finds
 // those that are too short to be known as a copy.
-pub fn Tracer.find_short_twins(edit self, chapters: Map<Text, Prose>) {
+fn Tracer.find_short_twins(edit self, chapters: Map<Text, Prose>) {
   var texts = Set<[Word]>()
   for cutting in @earlier {
     text = cutting.excerpt.words
@@ -63,7 +63,7 @@ pub fn Tracer.find_short_twins(edit self, chapters: Map<Text, Prose>) {
 }
 
 // Finds the short lines that were cut lately, and pasted apart or in the midst of new writing.
-pub fn Tracer.find_lines(edit self) {
+fn Tracer.find_lines(edit self) {
   var ids = List<Size>()
   for id in 0..@missing.size {
     if @absent(id) >= line_size and @cutting(id).is_recent(@now) { ids.push(id) }
@@ -102,7 +102,7 @@ pub fn Tracer.find_lines(edit self) {
 
 // Finds the short lines that were cut long ago, whatever was cut with them. Writing may repeat one
 // by chance, so they have to be back in their place, or have nothing new beside them.
-pub fn Tracer.find_old_lines(edit self) {
+fn Tracer.find_old_lines(edit self) {
   var stretches = List<(Size, List<Span>)>(), wanted = Set<u64>()
   for number, addition in @additions {
     for span in @untraced(number) {

@@ -3,7 +3,7 @@ part of tracer
 
 // Finds the whole lines and the scenes that were cut in this save or lately, whatever they're
 // among.
-pub fn Tracer.find_moves(edit self) {
+fn Tracer.find_moves(edit self) {
   @matcher.link_lines()
   @matcher.link_short_lines(@earlier.size)
   @matcher.link_neighbors()
@@ -25,7 +25,7 @@ pub fn Tracer.find_moves(edit self) {
 }
 
 // Counts the changed words of those scenes, unless they've turned out to come from somewhere.
-pub fn Tracer.find_touch_ups(edit self) {
+fn Tracer.find_touch_ups(edit self) {
   for scene in copy @scenes {
     for spot in scene.spots {
       changed = positions(spot.now).filter(at => @origins[scene.arrival][at] is :unknown)
@@ -67,7 +67,7 @@ fn Tracer.set_aside(edit self, id: Size, span: Span, fate: Fate) -> Size {
 }
 
 // Finds the removed text that was lately added somewhere else, and counts that addition again.
-pub fn Tracer.find_originals(edit self, edit recent: Recent) {
+fn Tracer.find_originals(edit self, edit recent: Recent) {
   // Each word that it takes out of the fresh count accounts for one that this save deleted.
   claim taken(recent) <= taken(old recent) + unexplained(old self)
 
@@ -120,7 +120,7 @@ pub fn Tracer.cut_after_all(edit self, ids: [Size]) {
 }
 
 // What's left of these cuttings is known to be somewhere else.
-pub fn Tracer.move_out(edit self, ids: [Size]) {
+fn Tracer.move_out(edit self, ids: [Size]) {
   for id in ids { _ = @set_aside(id, @cutting(id).excerpt.core, :moved) }
 }
 

@@ -3,7 +3,7 @@ part of tracer
 
 // Finds the added passages that were ever cut, or that are already in the manuscript. That leaves
 // out the `hidden` words, which this count has added for an earlier day and may only be a copy.
-pub fn Tracer.find_passages(edit self, chapters: Map<Text, Prose>, hidden: Map<Text, List<Span>>) {
+fn Tracer.find_passages(edit self, chapters: Map<Text, Prose>, hidden: Map<Text, List<Span>>) {
   var search = Search(passage_size)
   for addition in @additions { search.add(addition.excerpt.words) }
   ids = @likeliest_cuttings()

@@ -10,7 +10,7 @@ fn Tracer.gone(self, id: Size) -> List<Span> {
 
 // Finds the removed lines whose twins still stand, though they're too short to have been found as
 // survivors.
-pub fn Tracer.find_twins(edit self, recent: Recent) {
+fn Tracer.find_twins(edit self, recent: Recent) {
   var standing = recent.still_kept()
   for id, spans in recent.still_standing() {
     standing.get_or_insert(id, [])

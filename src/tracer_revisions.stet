@@ -2,7 +2,7 @@
 part of tracer
 
 // Finds the new words that take the place of old ones. Any beyond the number replaced stay fresh.
-pub fn Tracer.find_revisions(edit self) {
+fn Tracer.find_revisions(edit self) {
   for number, addition in @additions {
     @revise_in_place(number, [addition.replaces] + @gaps.at(addition.excerpt))
   }

@@ -4,7 +4,7 @@ part of tracer
 
 // Finds this save's cuttings that stand in some chapter along with the words that were beside them.
 // `chapters` are as they are after the save.
-pub fn Tracer.find_spares(edit self, chapters: Map<Text, read Prose>) {
+fn Tracer.find_spares(edit self, chapters: Map<Text, read Prose>) {
   first = @earlier.size
   var search = Search(seam_size), owners = List<Size>()
   for at, cutting in @latest {
