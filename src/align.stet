@@ -99,18 +99,18 @@ fn Hunk.shifted(self, by: Int) -> Hunk {
 
 // Returns the hunks in order. All the words between them are the same in both versions.
 pub fn hunks(before: Prose, after: Prose) -> List<Hunk> {
-  versions = Versions { before, after }
+  pair = ProsePair { before, after }
   exact = exact_hunks(before.words, after.words)
-  slid(before, after, versions.without_chance_matches(exact))
+  slid(before, after, pair.without_chance_matches(exact))
 }
 
 // Has each hunk that only adds or only removes begin and end at pauses, if it can.
 pub fn slid(before: Prose, after: Prose, take found: List<Hunk>) -> List<Hunk> {
-  versions = Versions { before, after }
+  pair = ProsePair { before, after }
   for at in 0..found.size {
     earliest = if at == 0 { 0 } else { found[at - 1].added.end }
     latest = if at + 1 == found.size { after.size() } else { found[at + 1].added.start }
-    found[at] = versions.slid_to_pauses(found[at], earliest, latest)
+    found[at] = pair.slid_to_pauses(found[at], earliest, latest)
   }
 
   found
@@ -206,10 +206,10 @@ fn Texts.push_trimmed(self, edit list: List<Hunk>, hunk: Hunk) {
   if rest.size() > 0 { list.push(rest) }
 }
 
-type Versions { before: read Prose, after: read Prose }
+type ProsePair { before: read Prose, after: read Prose }
 
 // Unrelated passages share a 的 here and a "the" there. Joins the hunks that only those keep apart.
-fn Versions.without_chance_matches(self, exact: [Hunk]) -> List<Hunk> {
+fn ProsePair.without_chance_matches(self, exact: [Hunk]) -> List<Hunk> {
   texts = Texts { before: @before.words, after: @after.words }
   var joined = List<Hunk>()
   for next in exact {
@@ -229,7 +229,7 @@ fn Versions.without_chance_matches(self, exact: [Hunk]) -> List<Hunk> {
   joined.filter(hunk => hunk.size() > 0)
 }
 
-fn Versions.match_by_chance(self, first: Hunk, second: Hunk) -> Bool {
+fn ProsePair.match_by_chance(self, first: Hunk, second: Hunk) -> Bool {
   gap = second.added.start - first.added.end
   is_whole_clause = gap > 0
     and @before.has_pause_at(first.removed.end)
@@ -242,7 +242,7 @@ fn Versions.match_by_chance(self, first: Hunk, second: Hunk) -> Bool {
 // Deleting the first sentence of 他笑了。他走了。 looks just like deleting 笑了。他, which wouldn't
 // be recognized when the sentence is pasted. So slide such a hunk to where it begins and ends at a
 // pause. In the new version it has to stay between `earliest` and `latest`.
-fn Versions.slid_to_pauses(self, hunk: Hunk, earliest: Size, latest: Size) -> Hunk {
+fn ProsePair.slid_to_pauses(self, hunk: Hunk, earliest: Size, latest: Size) -> Hunk {
   room = (hunk.added.start - earliest, latest - hunk.added.end)
   if hunk.added.size() == 0 { return hunk.shifted(best_slide(@before, hunk.removed, room)) }
   if hunk.removed.size() == 0 { return hunk.shifted(best_slide(@after, hunk.added, room)) }

@@ -57,9 +57,12 @@ fn Outcome.settled(self, first: Size) -> List<Cutting> {
 }
 
 // Some words that seemed to be cut are in another version. Nobody moved them, so they're spare.
-fn Outcome.spare(edit self, cutting: Size, count: Size) {
+fn Outcome.count_as_spare(edit self, cutting: Size, count: Size) {
   for fate in [Fate.moved, Fate.spare] { @findings.push(Finding { cutting, count, fate }) }
 }
+
+// The cutting that a deleted file left, and how many of its words are cut.
+data FileCut { name: Text, cutting: Size, missing: Size }
 
 // If a chapter has most of a deleted file, no more is cut than revising the file into it would
 // lose.
@@ -78,22 +81,22 @@ fn Outcome.limit_cuts(
   }))
 
   if gone.is_empty() { return }
-  var names = List<Text>(), cuts = List<(Size, Size)>()
+  var cuts = List<FileCut>()
   for at, cutting in @settled(first) {
     if cutting.missing > 0 and gone.has(cutting.excerpt.chapter) {
-      names.push(cutting.excerpt.chapter)
-      cuts.push((first + at, cutting.missing))
+      name = cutting.excerpt.chapter
+      cuts.push(FileCut { name, cutting: first + at, missing: cutting.missing })
     }
   }
 
   // Wording that two of the files had is lost from just one, which needn't be the one it's cut
   // from.
-  least = least_losses(names, chapters, after, now)
-  var excess = least.map((at, lost) => cuts[at].1 - lost).sum()
+  least = least_losses(cuts.map(cut => cut.name), chapters, after, now)
+  var excess = least.map((at, lost) => cuts[at].missing - lost).sum()
   for at, lost in least {
-    count = min(cuts[at].1 - lost, excess)
+    count = min(cuts[at].missing - lost, excess)
     if count <= 0 { continue }
-    @spare(cuts[at].0, count)
+    @count_as_spare(cuts[at].cutting, count)
     excess -= count
   }
 }

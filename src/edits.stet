@@ -41,19 +41,19 @@ pub fn Edits.new(
 // No line is taken to have moved from the files that are `apart`.
 fn find(chapters: Chapters, first_id: Size, batch: Batch, apart: Set<Text>, now: Moment) -> Edits {
   Batch { changes, renames, .. } = batch
-  var versions = List.filled_by(changes.size, at => {
+  var texts = List.filled_by(changes.size, at => {
     change = changes[at]
     before = if renames.sources.has(at) { nothing } else { chapters.get(change.name) else nothing }
     after = if renames.targets.has(at) { nothing } else { change.prose else nothing }
-    lines.Versions { before, after, is_apart: apart.has(change.name) }
+    lines.BeforeAndAfter { before, after, is_apart: apart.has(change.name) }
   })
 
-  lines.guess_old_lines(edit versions)
+  lines.guess_old_lines(edit texts)
   var edits = Edits {}
-  for at, hunks in lines.hunks(versions) {
+  for at, hunks in lines.hunks(texts) {
     name = changes[at].name
     if not renames.sources.has(at) {
-      size = versions[at].before.size()
+      size = texts[at].before.size()
       edits.shifts[:chapter(name)] = shifts_of(name, size, hunks, first_id + edits.cuttings.size)
       if changes[at].prose is none and size > 0 {
         edits.deleted[name] = first_id + edits.cuttings.size
@@ -63,12 +63,12 @@ fn find(chapters: Chapters, first_id: Size, batch: Batch, apart: Set<Text>, now:
     has_only_grown = only_adds(chapters, changes[at])
     for hunk in hunks {
       if hunk.added.size() > 0 {
-        excerpt = Excerpt(name, versions[at].after, hunk.added)
+        excerpt = Excerpt(name, texts[at].after, hunk.added)
         replaces = first_id + edits.cuttings.size
         edits.additions.push(Addition { excerpt, start: hunk.added.start, replaces })
       }
 
-      excerpt = Excerpt(name, versions[at].before, hunk.removed)
+      excerpt = Excerpt(name, texts[at].before, hunk.removed)
       missing = hunk.removed.size()
       edits.cuttings.push(Cutting {
         excerpt,

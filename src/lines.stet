@@ -6,10 +6,10 @@ import ./windows { Search, passage_size }
 import ./words { Prose, Word }
 
 // A chapter before and after a save. If it `is_apart`, none of its lines went to another.
-pub data Versions { before: Prose, after: Prose, is_apart: Bool = false }
+pub data BeforeAndAfter { before: Prose, after: Prose, is_apart: Bool = false }
 
 // Returns each chapter's hunks. None of them splits a line that the save left as it was.
-pub fn hunks(chapters: [Versions]) -> List<List<Hunk>> {
+pub fn hunks(chapters: [BeforeAndAfter]) -> List<List<Hunk>> {
   var pairing = Pairing {
     before: chapters.map(chapter => lines_of(chapter.before)),
     after: chapters.map(chapter => lines_of(chapter.after)),
@@ -78,11 +78,16 @@ type Pairing {
   unused: Word = words.first_unreal,
 }
 
-// Each line is given by its chapter and its number there.
-fn Pairing.pair(edit self, was: (Size, Size), now: (Size, Size)) {
-  @before[was.0][was.1].disguise = @unused
-  @after[now.0][now.1].disguise = @unused
-  @unused += u32(@after[now.0][now.1].span.size())
+data LineId { chapter: Size, number: Size }
+
+fn Pairing.pair(edit self, was: LineId, now: LineId) {
+  @before[was.chapter][was.number].disguise = @unused
+  @after[now.chapter][now.number].disguise = @unused
+  @unused += u32(@after[now.chapter][now.number].span.size())
+}
+
+fn Pairing.pair_within(edit self, chapter: Size, old_number: Size, new_number: Size) {
+  @pair(LineId { chapter, number: old_number }, LineId { chapter, number: new_number })
 }
 
 // The ends are paired first, so that a line that comes twice can't split one paste in two.
@@ -90,18 +95,20 @@ fn Pairing.pair_in_order(edit self, chapter: Size) {
   was = @before[chapter].map(line => line.hash)
   now = @after[chapter].map(line => line.hash)
   (head, tail) = align.common_ends(was, now)
-  for at in 0..head { @pair((chapter, at), (chapter, at)) }
-  for at in 1..=tail { @pair((chapter, was.size - at), (chapter, now.size - at)) }
+  for at in 0..head { @pair_within(chapter, at, at) }
+  for at in 1..=tail { @pair_within(chapter, was.size - at, now.size - at) }
   for change in diff.items(was[head..was.size - tail], now[head..now.size - tail]) {
-    if change is :same(i, j) { @pair((chapter, head + i), (chapter, head + j)) }
+    if change is :same(i, j) { @pair_within(chapter, head + i, head + j) }
   }
 }
 
-fn Pairing.pair_moved(edit self, chapters: [Versions]) {
-  var arrived = Map<u64, List<(Size, Size)>>(), left = Set<u64>()
+fn Pairing.pair_moved(edit self, chapters: [BeforeAndAfter]) {
+  var arrived = Map<u64, List<LineId>>(), left = Set<u64>()
   for chapter, lines in reverse @after {
     for number, line in reverse lines {
-      if line.disguise is none { arrived.get_or_insert(line.hash, []).push((chapter, number)) }
+      if line.disguise is none {
+        arrived.get_or_insert(line.hash, []).push(LineId { chapter, number })
+      }
     }
   }
 
@@ -112,8 +119,8 @@ fn Pairing.pair_moved(edit self, chapters: [Versions]) {
     }
   }
 
-  for chapter, versions in chapters {
-    if versions.is_apart { continue }
+  for chapter, texts in chapters {
+    if texts.is_apart { continue }
     gone = List.filled_by(@before[chapter].size, number => number).filter(number => {
       @before[chapter][number].disguise is none and arrived.has(@before[chapter][number].hash)
     })
@@ -123,21 +130,21 @@ fn Pairing.pair_moved(edit self, chapters: [Versions]) {
     var search = Search(passage_size)
     for line in @after[chapter] {
       if line.disguise is none and not left.has(line.hash) {
-        search.add(line.span.of(versions.after.words))
+        search.add(line.span.of(texts.after.words))
       }
     }
 
     for number in gone {
       line = copy @before[chapter][number]
-      if search.shares_window_with(line.span.of(versions.before.words)) { continue }
-      if arrived[line.hash].pop() is some(place) { @pair((chapter, number), place) }
+      if search.shares_window_with(line.span.of(texts.before.words)) { continue }
+      if arrived[line.hash].pop() is some(now) { @pair(LineId { chapter, number }, now) }
     }
   }
 }
 
 // An older history didn't keep its chapters' lines. Takes them to be wherever the words between two
 // pauses are a line of one of the new versions.
-pub fn guess_old_lines(edit chapters: [Versions]) {
+pub fn guess_old_lines(edit chapters: [BeforeAndAfter]) {
   if not chapters.any(chapter => lacks_lines(chapter.before)) { return }
   var known = Map<List<Word>, Set<List<Word>>>()  // By their first clause.
   for chapter in chapters {

@@ -1,6 +1,6 @@
 // The chapters that can go out, up to the first that's unfinished, missing or only a copy.
 import ./numbers { Number }
-import ./reading { Numbered, Place }
+import ./reading { Numbered, ReadingPlace }
 import ./reserve { Chapter, Standing, reserved_length }
 
 // What has to be written before any more can go out.
@@ -8,7 +8,7 @@ pub type Awaited = chapter(Number) | file(Text)
 
 pub data Lineup { chapters: List<Chapter>, awaited: Awaited }
 
-spec fn has(files: [Numbered], place: Place, standing: Standing) -> Bool {
+spec fn has(files: [Numbered], place: ReadingPlace, standing: Standing) -> Bool {
   any file in files { file.place == place and file.chapter.standing == standing }
 }
 
@@ -20,7 +20,7 @@ pub spec fn follows_gap(files: [Numbered], at: Int) -> Bool {
     and files[at].place.chapter.value() > files[at - 1].place.chapter.value() + 1
 }
 
-spec fn has_finished(files: [Numbered], place: Place, name: Text) -> Bool {
+spec fn has_finished(files: [Numbered], place: ReadingPlace, name: Text) -> Bool {
   any file in files {
     file.place == place and file.chapter.standing == :finished and own_name(file) == name
   }
@@ -78,14 +78,14 @@ pub spec fn finished_in(files: [Numbered]) -> [Chapter] {
 }
 
 // Whether there's a chapter number between two places. A volume may begin at any number.
-fn has_gap(previous: Place, place: Place) -> Bool {
+fn has_gap(previous: ReadingPlace, place: ReadingPlace) -> Bool {
   previous.volume == place.volume and place.chapter.is_over(previous.chapter.next())
 }
 
-fn places_with(files: [Numbered], standing: Standing) -> Set<Place> {
-  claim every place: Place { result.has(place) == has(files, place, standing) }
+fn places_with(files: [Numbered], standing: Standing) -> Set<ReadingPlace> {
+  claim every place: ReadingPlace { result.has(place) == has(files, place, standing) }
 
-  var places = Set<Place>()
+  var places = Set<ReadingPlace>()
   for file in files {
     if file.chapter.standing == standing { places.add(file.place) }
   }
@@ -93,14 +93,14 @@ fn places_with(files: [Numbered], standing: Standing) -> Set<Place> {
   places
 }
 
-fn finished_names(files: [Numbered]) -> Set<(Place, Text)> {
-  claim every place: Place {
+fn finished_names(files: [Numbered]) -> Set<(ReadingPlace, Text)> {
+  claim every place: ReadingPlace {
     every name: Text {
       result.has((place, name)) == has_finished(files, place, name)
     }
   }
 
-  var names = Set<(Place, Text)>()
+  var names = Set<(ReadingPlace, Text)>()
   for file in files {
     if file.chapter.standing == :finished { names.add((copy file.place, own_name(file))) }
   }

@@ -29,7 +29,11 @@ pub fn Matcher.link_scenes(
   may_link: fn(Link) -> Bool,
   is_scene: fn(Scene) -> Bool,
 ) -> List<Scene> {
-  var draft = Draft { matcher: self, parts: @links.filter(may_link).map(link => Part.same(link)) }
+  var draft = Draft {
+    matcher: self,
+    parts: @links.filter(may_link).map(link => ScenePart.same(link)),
+  }
+
   draft.add_passages(may_link)
   draft.add_close(may_link, by_line: true)
   draft.add_close(may_link, by_line: false)
@@ -84,14 +88,14 @@ fn Matcher.add_scene(edit self, scene: Scene) {
 }
 
 // A stretch of a scene. The two spans of its `whole` needn't have the same words or size.
-type Part { whole: Link, links: List<Link>, spots: List<Spot> }
+type ScenePart { whole: Link, links: List<Link>, spots: List<Spot> }
 
-fn Part.same(link: Link) -> Part { Part { whole: link, links: [link], spots: [] } }
+fn ScenePart.same(link: Link) -> ScenePart { ScenePart { whole: link, links: [link], spots: [] } }
 
 // The parts so far, and a copy of the matcher in which their words aren't free.
-type Draft { matcher: Matcher, parts: List<Part> }
+type Draft { matcher: Matcher, parts: List<ScenePart> }
 
-fn Draft.add(edit self, take part: Part) {
+fn Draft.add(edit self, take part: ScenePart) {
   @matcher.add(part.whole)
   @parts.push(part)
 }
@@ -111,7 +115,7 @@ fn Draft.add_passages(edit self, may_link: fn(Link) -> Bool) {
       (head, tail) = if head < tail { (head, 0) } else { (0, tail) }
     }
 
-    @add(Part.same(link.inset(head, tail)))
+    @add(ScenePart.same(link.inset(head, tail)))
   }
 }
 
@@ -179,7 +183,7 @@ fn Draft.grow(edit self, extent: fn(Ray, Ray, Size) -> (Size, Size), is_rewritte
       spot = Spot { was: [whole.was], now: [whole.now] }
       @add(
         if is_rewritten {
-          Part { whole, links: [], spots: [spot] }
+          ScenePart { whole, links: [], spots: [spot] }
         } else {
           @matcher.touched_up(whole)
         }
@@ -275,7 +279,7 @@ fn unchanged(before: Excerpt, was: Span, after: Excerpt, now: Span) -> List<(Spa
 }
 
 // Changes that are this close together are one spot, so words that swap places aren't fresh.
-fn Matcher.touched_up(self, whole: Link) -> Part {
+fn Matcher.touched_up(self, whole: Link) -> ScenePart {
   (before, after) = (@cuttings[whole.cutting].excerpt, @arrivals[whole.arrival].excerpt)
   kept = unchanged(before, whole.was, after, whole.now)
   spot = Spot {
@@ -283,7 +287,7 @@ fn Matcher.touched_up(self, whole: Link) -> Part {
     now: whole.now.without(kept.map(pair => pair.1)),
   }
 
-  Part { whole, links: kept.map(((was, now)) => Link { ..whole, was, now }), spots: [spot] }
+  ScenePart { whole, links: kept.map(((was, now)) => Link { ..whole, was, now }), spots: [spot] }
 }
 
 // Joins the parts that came from one cutting and arrived side by side.

@@ -3,11 +3,11 @@ import ./numbers { Number }
 import ./reserve { Chapter, reserved_length }
 
 // `volume` has the numbers in a file's folders, and `chapter` is the first in its own name.
-pub data Place { volume: List<Number>, chapter: Number }
-pub Place is Ordered
+pub data ReadingPlace { volume: List<Number>, chapter: Number }
+pub ReadingPlace is Ordered
 
 // `later_numbers` are the rest of those in the file's own name.
-pub data Numbered { place: Place, later_numbers: List<Number>, chapter: Chapter }
+pub data Numbered { place: ReadingPlace, later_numbers: List<Number>, chapter: Chapter }
 
 // Returns a file's folders, and its own name.
 pub fn split(name: Str) -> (Str, Str) {
@@ -22,7 +22,7 @@ fn numbered_of(chapter: Chapter) -> Numbered? {
 
   (folders, own_name) = split(chapter.name)
   own = numbers.find_all(own_name)
-  place = Place { volume: numbers.find_all(folders), chapter: try own.first() }
+  place = ReadingPlace { volume: numbers.find_all(folders), chapter: try own.first() }
   Numbered { place, later_numbers: own[1..], chapter }
 }
 

@@ -243,7 +243,7 @@ pub fn Recent.is_by_chance(edit self, link: Link) -> Bool {
 pub type Role =
   | original
   | abandoned(Size)  // An original whose copy that cutting has discarded.
-  | spare            // It's no older than the writing's, which still stands.
+  | redundant        // It's no older than the writing's, which still stands.
   | last             // It's no older than the writing's, which has gone.
 
 // Splits a link into runs of one role. A link grows along the text from where it began, so it can
@@ -260,7 +260,7 @@ pub fn Recent.by_role(edit self, link: Link) -> List<(Link, Role)> {
   stands = link.now.covered_by(@standing[link.arrival])
   roles = List.filled_by(link.was.size(), at => {
     if is_recent[at] {
-      return if stands[at] { Role.spare } else { Role.last }
+      return if stands[at] { Role.redundant } else { Role.last }
     }
 
     if words[at] is some(:discarded(id)) { Role.abandoned(id) } else { Role.original }

@@ -17,7 +17,7 @@ pub fn Recent.with_latest(take self, latest: [Writing]) -> Recent {
 }
 
 // Some words of a writing that were counted alike, and where they are.
-type Run { number: Size, count: Count, stretch: Stretch }
+type CountedRun { number: Size, count: Count, stretch: Stretch }
 
 // Of the places that have the same words, the one with the lowest rank keeps its count.
 data Rank { tier: Int, day: Int, has_copy: Bool, kind: Int, order: Int }
@@ -42,12 +42,12 @@ fn Recent.rank(self, number: Size, counted: Counted, has_copy: Bool, is_latest: 
 }
 
 // Returns all that one count has added, in order of rank. The latest additions begin at `first`.
-fn Recent.runs(self, first: Size) -> List<Run> {
+fn Recent.runs(self, first: Size) -> List<CountedRun> {
   claim every run in result {
     run.number < @written.size and @written[run.number].save == @save
   }
 
-  var ranked = List<(Rank, Run)>()
+  var ranked = List<(Rank, CountedRun)>()
   for number, pieces in @pieces {
     if @written[number].save != @save { continue }
     has_copy = @written[number].copied() > 0
@@ -57,7 +57,9 @@ fn Recent.runs(self, first: Size) -> List<Run> {
       for piece in writings.within(pieces, count.span) {
         :chapter(chapter) = piece.place.holder else continue
         stretch = Stretch { chapter, span: piece.span_there(), is_sought }
-        ranked.push((rank, Run { number, count: Count { ..count, span: piece.span }, stretch }))
+        ranked.push(
+          (rank, CountedRun { number, count: Count { ..count, span: piece.span }, stretch })
+        )
       }
     }
   }
@@ -92,7 +94,7 @@ pub fn Recent.count_once(
 }
 
 // Some words of a run, counted from its start, are in another place too.
-fn Recent.add_twin(edit self, run: Run, part: Span, place: Place) {
+fn Recent.add_twin(edit self, run: CountedRun, part: Span, place: Place) {
   span = part.shifted(run.count.span.start)
   @twins[run.number].push(Piece { span, place })
 

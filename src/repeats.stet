@@ -8,10 +8,10 @@ import ./words { Prose }
 pub data Stretch { chapter: Text, span: Span, is_sought: Bool = true }
 
 // Some words of the stretch that has this number, counted from its start.
-pub data Part { stretch: Size, span: Span }
+pub data StretchPart { stretch: Size, span: Span }
 
 // `original` is none if the words repeat some that are in no stretch.
-pub data Repeat { part: Part, original: Part? }
+pub data Repeat { part: StretchPart, original: StretchPart? }
 
 // Returns the parts of the stretches that repeat an earlier one, or the same one's earlier words.
 // The rest of the chapters comes before them all if `rest_counts`, and otherwise after them.
@@ -52,9 +52,9 @@ pub fn find(
   found
 }
 
-fn Part.joined(self, next: Part) -> Part? {
+fn StretchPart.joined(self, next: StretchPart) -> StretchPart? {
   if (@stretch, @span.end) != (next.stretch, next.span.start) { return none }
-  Part { ..self, span: @span.joined(next.span) }
+  StretchPart { ..self, span: @span.joined(next.span) }
 }
 
 fn Repeat.joined(self, next: Repeat) -> Repeat? {
@@ -103,10 +103,10 @@ fn Scroll.stretches_in(self, span: Span) -> [(Span, Size)] {
   rest[..rest.partition_point(((other, _)) => other.start < span.end)]
 }
 
-fn Scroll.part_at(self, at: Size) -> Part? {
+fn Scroll.part_at(self, at: Size) -> StretchPart? {
   word = Span { start: at, end: at + 1 }
   (span, stretch) = try @stretches_in(word).first()
-  Part { stretch, span: word.shifted(-span.start) }
+  StretchPart { stretch, span: word.shifted(-span.start) }
 }
 
 fn Scroll.stretch_at(self, at: Size) -> Size? { @part_at(at)?.stretch }

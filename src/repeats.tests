@@ -19,8 +19,8 @@ fn repeats_of(
   find(chapters, given, rest_counts)
 }
 
-fn part(stretch: Size, start: Size, end: Size) -> Part {
-  Part { stretch, span: Span { start, end } }
+fn part(stretch: Size, start: Size, end: Size) -> StretchPart {
+  StretchPart { stretch, span: Span { start, end } }
 }
 
 test "the first stretch answers for the words, wherever it is" {

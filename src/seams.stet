@@ -101,9 +101,11 @@ fn spanning(starts: [Size]) -> Span {
   Span { start: first, end: last + run_size }
 }
 
-// A chapter, or one end of it. `gaps` has how many words were lately deleted at its start and at
-// its end, which new ones may yet reword.
-pub data Strip { prose: Prose, gaps: (Size, Size) = (0, 0) }
+// How many words were lately deleted at each end of a chapter. New ones may yet reword them.
+pub data LateCuts { at_start: Size = 0, at_end: Size = 0 }
+
+// A chapter, or one end of it.
+pub data Strip { prose: Prose, late_cuts: LateCuts = LateCuts {} }
 
 // Some strips end to end, compared with the text that they've become. `spans` has each one's place.
 pub type Seams { strips: [Strip], spans: List<Span>, text: read Prose, hunks: List<Hunk> }
@@ -121,7 +123,12 @@ pub fn Seams.new(strips: [Strip], text: Prose) -> Seams {
     spans.push(Span { start, end: before.size() })
   }
 
-  Seams { strips, spans, text, hunks: lines.hunks([lines.Versions { before, after: text }])[0] }
+  Seams {
+    strips,
+    spans,
+    text,
+    hunks: lines.hunks([lines.BeforeAndAfter { before, after: text }])[0],
+  }
 }
 
 pub fn Seams.added(self) -> Size { @hunks.sum(hunk => hunk.added.size()) }
@@ -177,15 +184,18 @@ fn Seams.nudged(self, next: Size, start: Size, around: Span, breaks: [Size]) -> 
     spots = spots_of(@strips[next - 1].prose, @text.part(around.start, at))
       + spots_of(@strips[next].prose, @text.part(at, around.end))
 
+    new_words = spots.sum(spot => {
+      spot.added.size() - surely_revised(spot.added.size(), spot.removed.size())
+    })
+
     // On a tie, a line's deletion is kept apart from a rewording, which it could confuse.
-    (spots.sum(((added, lost)) => added - surely_revised(added, lost)), spots.sum(spot => spot.1))
+    (new_words, spots.sum(spot => spot.removed.size()))
   }) else start
 }
 
-// Returns how many words were added, and how many lost, at each spot that has new ones.
-fn spots_of(before: Prose, after: Prose) -> List<(Size, Size)> {
-  hunks = lines.hunks([lines.Versions { before, after }])[0]
-  hunks.map(hunk => (hunk.added.size(), hunk.removed.size())).filter(spot => spot.0 > 0)
+// Returns the hunks that have new words.
+fn spots_of(before: Prose, after: Prose) -> List<Hunk> {
+  lines.hunks([lines.BeforeAndAfter { before, after }])[0].filter(hunk => hunk.added.size() > 0)
 }
 
 fn surely_revised(added: Size, lost: Size) -> Size {
@@ -195,8 +205,8 @@ fn surely_revised(added: Size, lost: Size) -> Size {
 // Returns where to split the new words at the start of a strip. Nothing shows which side they were
 // written on, so each line goes where it can revise the most, or else to the earlier side.
 fn Seams.share_out(self, hunk: Hunk, next: Size, breaks: [Size]) -> Size {
-  left = hunk.removed.overlap(@spans[next - 1]) + @strips[next - 1].gaps.1
-  right = hunk.removed.end - @spans[next].start + @strips[next].gaps.0
+  left = hunk.removed.overlap(@spans[next - 1]) + @strips[next - 1].late_cuts.at_end
+  right = hunk.removed.end - @spans[next].start + @strips[next].late_cuts.at_start
   added = hunk.added
   begun = breaks[..breaks.partition_point(at => at <= added.end)]
   begun[begun.partition_point(at => at < added.start)..].max_by(at => {

@@ -27,9 +27,9 @@ test "a draft is inside its chapter, and so is a scene that was pasted there" {
 
 test "a chapter that's there twice can't be placed" { expect located(a + a, [a]) == ["unknown"] }
 
-fn starts_in(text: Str, before: [Str], gaps: (Size, Size) = (0, 0)) -> List<Size> {
+fn starts_in(text: Str, before: [Str], late_cuts: LateCuts = LateCuts {}) -> List<Size> {
   (strips, prose) =
-    (before.map(strip => Strip { prose: words.read(strip), gaps }), words.read(text))
+    (before.map(strip => Strip { prose: words.read(strip), late_cuts }), words.read(text))
   Seams(strips, prose).starts(prose.line_starts + [prose.size()])
 }
 
@@ -45,7 +45,7 @@ test "a new line goes to the side that lost one, or else to the earlier" {
   expect starts_in(a + t + b, [a, b]) == [47]
   expect starts_in(a + t + b, [a + s, b]) == [47]
   expect starts_in(a + t + b, [a, s + b]) == [41]
-  expect starts_in(a + t + b, [a, b], gaps: (7, 0)) == [41]
+  expect starts_in(a + t + b, [a, b], LateCuts { at_start: 7 }) == [41]
   expect starts_in(a + t + t + b, [a + s, s + b]) == [47]
 }
 

@@ -3,7 +3,7 @@ import ./align { Span }
 import ./batches { Chapters }
 import ./excerpts { Cutting }
 import ./numbers
-import ./seams { Extent, Seams, Strip }
+import ./seams { Extent, LateCuts, Seams, Strip }
 import ./windows { Search, passage_size, run_size }
 import ./words { Prose }
 
@@ -38,7 +38,8 @@ pub fn find(
   }
 
   order = placed.union(strays).keys().sorted_by(name => (numbers.find_all(name), copy name))
-  var survey = Survey { chapters, free, strays, order: Set.of(order), gaps: gaps_of(cuttings, now) }
+  late_cuts = late_cuts_of(cuttings, now)
+  var survey = Survey { chapters, free, strays, order: Set.of(order), late_cuts }
   var shares = Map<Text, List<Share>>()
   for name, here in found {
     // With nothing else to go by, a file can only be matched with the strays if it's the only one.
@@ -83,17 +84,16 @@ fn candidates(
   found
 }
 
-// Returns how many words were lately deleted at the start and at the end of each chapter.
-fn gaps_of(cuttings: [Cutting], now: Moment) -> Map<Text, (Size, Size)> {
-  var gaps = Map<Text, (Size, Size)>()
+fn late_cuts_of(cuttings: [Cutting], now: Moment) -> Map<Text, LateCuts> {
+  var found = Map<Text, LateCuts>()
   for cutting in cuttings {
     if cutting.missing == 0 or not cutting.is_recent(now) { continue }
-    edit sizes = gaps.get_or_insert(cutting.excerpt.chapter, (0, 0))
-    if cutting.excerpt.lead().is_empty() { sizes.0 += cutting.missing }
-    if cutting.excerpt.trail().is_empty() { sizes.1 += cutting.missing }
+    edit cuts = found.get_or_insert(cutting.excerpt.chapter, LateCuts {})
+    if cutting.excerpt.lead().is_empty() { cuts.at_start += cutting.missing }
+    if cutting.excerpt.trail().is_empty() { cuts.at_end += cutting.missing }
   }
 
-  gaps
+  found
 }
 
 // `strays` are the chapters that weren't found, being very short, much changed or really deleted.
@@ -103,7 +103,7 @@ type Survey {
   free: read Set<Text>,
   strays: Set<Text>,
   order: Set<Text>,
-  gaps: Map<Text, (Size, Size)>,
+  late_cuts: Map<Text, LateCuts>,
 }
 
 // The part of a file between two chapters, or between one and an end. It takes in the last run
@@ -208,5 +208,8 @@ fn Survey.strips(self, border: Border, whole: [Text]) -> List<Strip> {
 }
 
 fn Survey.strip(self, name: Str, start: Size, end: Size) -> Strip {
-  Strip { prose: @chapters[name].part(start, end), gaps: @gaps.get(name) else (0, 0) }
+  Strip {
+    prose: @chapters[name].part(start, end),
+    late_cuts: @late_cuts.get(name) else LateCuts {},
+  }
 }

@@ -86,7 +86,7 @@ fn Tracer.find_originals_of(edit self, edit recent: Recent, has_new: Bool) {
       match role {
         :original => @move(edit recent, part)
         :abandoned(id) => @reword_copy(edit recent, part, id)
-        :spare => _ = @set_aside(part.cutting, part.was, :moved)
+        :redundant => _ = @set_aside(part.cutting, part.was, :moved)
         :last => {}
       }
     }

@@ -6,15 +6,15 @@ part of tracer
 // `chapters` are as they are after the save.
 fn Tracer.find_spares(edit self, chapters: Map<Text, read Prose>) {
   first = @earlier.size
-  var search = Search(seam_size), owners = List<Size>()
+  var search = Search(end_size), owners = List<Size>()
   for at, cutting in @latest {
     size = cutting.excerpt.core.size()
     if size < line_size and @missing[first + at] == size { continue }  // It won't be moved out.
 
     // If it went a few words at a time, only the first to go had its old neighbors.
     for id in [first + at] + @gaps.at(cutting.excerpt) {
-      for seam in seams_of(@cutting(id).excerpt) {
-        search.add(seam)
+      for end in around_ends(@cutting(id).excerpt) {
+        search.add(end)
         owners.push(first + at)
       }
     }
@@ -54,22 +54,22 @@ pub fn Tracer.spare_cuts_in(edit self, names: Set<Text>) {
   }
 }
 
-const seam_size = 2 * line_size
+const end_size = 2 * line_size
 
 // Returns the words on both sides of each end of the core.
-fn seams_of(excerpt: Excerpt) -> List<[Word]> {
-  var seams = List<[Word]>()
+fn around_ends(excerpt: Excerpt) -> List<[Word]> {
+  var ends = List<[Word]>()
   (words, core) = (excerpt.words[..], excerpt.core)
-  if words.size < seam_size { return seams }
+  if words.size < end_size { return ends }
   if core.start >= line_size {
-    seams.push(words[..min(core.start + line_size, words.size)].last_items(seam_size))
+    ends.push(words[..min(core.start + line_size, words.size)].last_items(end_size))
   }
 
   if core.end + line_size <= words.size {
-    seams.push(words[max(core.end - line_size, 0)..].first_items(seam_size))
+    ends.push(words[max(core.end - line_size, 0)..].first_items(end_size))
   }
 
-  seams
+  ends
 }
 
 fn Tracer.add_spares(edit self, id: Size, count: Size) {

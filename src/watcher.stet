@@ -16,15 +16,15 @@ const patrol = 1m
 
 // An editor's save can be several writes and renames, and "save all" several of those. So a look
 // waits until nothing has happened for `settle`, but constant autosaves can't put it off for ever.
-type Schedule { settle: Duration, due: MonotonicTime, latest: MonotonicTime? = none }
+type Timer { settle: Duration, due: MonotonicTime, latest: MonotonicTime? = none }
 
-fn Schedule.note_change(edit self, now: MonotonicTime) {
+fn Timer.note_change(edit self, now: MonotonicTime) {
   latest = @latest else now + @settle + patrol
   @due = min(now + @settle, latest)
   @latest = latest
 }
 
-fn Schedule.note_look(edit self, now: MonotonicTime) {
+fn Timer.note_look(edit self, now: MonotonicTime) {
   @due = now + patrol
   @latest = none
 }
@@ -46,20 +46,20 @@ pub fn run(top: Path, edit tracker: Counter, settle: Duration) {
 fn keep_counting(top: Path, edit tracker: Counter, settle: Duration) {
   // The watch begins before the first look, so that no save can fall between the two.
   var watch = file_watch.watch_tree_filtered(top, [], is_ignored)
-  var schedule = Schedule { settle, due: Clock.monotonic() + settle }
+  var timer = Timer { settle, due: Clock.monotonic() + settle }
   var printed = Printed {}
   while not tasks.is_canceled() {
-    wait = schedule.due - Clock.monotonic()
+    wait = timer.due - Clock.monotonic()
     if wait > 0s {
       changes = tasks.limit_waits(wait, () => watch.next_skipping(is_ignored)) else continue
       for change in changes { handle(edit tracker, change) }
-      schedule.note_change(Clock.monotonic())
+      timer.note_change(Clock.monotonic())
       continue
     }
 
     is_counted = tracker.try_count()
-    schedule.note_look(Clock.monotonic())
-    if is_counted { printed.update(tracker) } else { schedule.note_change(Clock.monotonic()) }
+    timer.note_look(Clock.monotonic())
+    if is_counted { printed.update(tracker) } else { timer.note_change(Clock.monotonic()) }
   }
 }
 

@@ -158,16 +158,20 @@ pub fn Search.repeats_in(edit self, text: [Word]) -> List<(Span, Span)> {
 pub fn Search.start_over(edit self) { @seen_in.fill(none) }
 
 // Some words of the text that has this number.
-pub data Run { text: Size, span: Span }
+pub data SharedRun { text: Size, span: Span }
 
 // Returns the runs of at least `size` words that the two sets of texts share. A window that the
 // smaller set has twice is only looked for in its first place.
-pub fn shared_runs(first: [[Word]], second: [[Word]], size: WindowSize) -> List<(Run, Run)> {
+pub fn shared_runs(
+  first: [[Word]],
+  second: [[Word]],
+  size: WindowSize,
+) -> List<(SharedRun, SharedRun)> {
   if first.sum(text => text.size) > second.sum(text => text.size) {
     return shared_runs(second, first, size).map(pair => (pair.1, pair.0))
   }
 
-  var places = Map<u64, (Size, Size)>(), found = List<(Run, Run)>()
+  var places = Map<u64, (Size, Size)>(), found = List<(SharedRun, SharedRun)>()
   for number, text in first {
     for at, hash in hashes(text, size) { _ = places.get_or_insert(hash, (number, at)) }
   }
@@ -181,7 +185,12 @@ pub fn shared_runs(first: [[Word]], second: [[Word]], size: WindowSize) -> List<
       before = align.common_end(first[other][..start], text[..at])
       covered = at + align.common_start(first[other][start..], text[at..])
       span = Span { start: at - before, end: covered }
-      found.push((Run { text: other, span: span.shifted(start - at) }, Run { text: number, span }))
+      found.push(
+        (
+          SharedRun { text: other, span: span.shifted(start - at) },
+          SharedRun { text: number, span },
+        )
+      )
     }
   }
 
