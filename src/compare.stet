@@ -27,6 +27,7 @@ pub data Outcome {
   recounts: List<Recount> = [],
 }
 
+// The first release called them retractions, and every history is saved with that name.
 pub Outcome is Bytes { recounts as "retractions" }
 
 // How many words it removed, whatever became of them.

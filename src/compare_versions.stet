@@ -150,6 +150,10 @@ fn least_losses(
   least
 }
 
+// The part that's near a file is twice the file's length. Unless the chapter is over this many
+// times as long as the file, the part would be half of it or more, and would save little.
+const part_ratio = 4
+
 // A chapter that joins many files would be compared whole with each of them. Returns the part of
 // such a chapter that's near each file's text, by the file's position and the chapter's name.
 fn parts_near(
@@ -161,7 +165,8 @@ fn parts_near(
   var parts = Map<(Size, Text), Prose>()
   for other, group in overlaps.group_by(overlap => overlap.other) {
     prose = chapters[names[other]]
-    short = group.map(overlap => overlap.text).filter(at => 4 * files[at].size < prose.size())
+    short =
+      group.map(overlap => overlap.text).filter(at => part_ratio * files[at].size < prose.size())
     if short.size < 2 { continue }
     for number, middle in windows.middles(prose.words, short.map(at => files[at])) {
       reach = files[short[number]].size

@@ -9,7 +9,7 @@ import ./lines
 import ./recent { Recent }
 import ./seams { Seams, Strip }
 import ./shares { Share }
-import ./windows { passage_size, run_size }
+import ./windows { copy_size, run_size }
 import ./words { Prose, Word, nothing }
 import ./writings { Piece, Place, Shifts, Writing }
 
@@ -44,6 +44,10 @@ pub fn find(chapters: Chapters, cuttings: [Cutting], batch: Batch, now: Moment) 
   with_names(found, chapters, changes, kept, now)
 }
 
+// A file still has its chapter if one word in this many is in short lines that only that chapter
+// had. Dialogue has few runs of five, and such lines are seldom there by chance, so a few will do.
+const own_lines_ratio = 20
+
 // Returns the chapters whose files are gone, or now have some other text. That leaves out the
 // copies of one that's edited where it is, and of each other if they're long enough to tell.
 fn vacated(chapters: Chapters, changes: [Change]) -> Set<Text> {
@@ -57,7 +61,7 @@ fn vacated(chapters: Chapters, changes: [Change]) -> Set<Text> {
     shorter = min(before.size(), after.size())
 
     // Whole lines are quicker to look for than runs, and settle it for most edits.
-    is_other = 20 * in_lines < after.size()
+    is_other = own_lines_ratio * in_lines < after.size()
       and 2 * lines.long_lines_kept(before, after) < shorter
       and 2 * windows.shared_size(before.words, after.words, run_size) < shorter
     if before.size() > 0 and (shorter == 0 or is_other) {
@@ -70,7 +74,7 @@ fn vacated(chapters: Chapters, changes: [Change]) -> Set<Text> {
   var seen = Set<[Word]>()
   Set.of(found.sorted_by(change => change.prose is none).map(change => change.name).filter(name => {
     text = chapters[name].words[..]
-    not staying.has(text) and (text.size < 2 * passage_size or seen.add(text))
+    not staying.has(text) and (text.size < copy_size or seen.add(text))
   }))
 }
 

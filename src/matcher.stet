@@ -4,7 +4,9 @@ part matcher_pastes, matcher_scenes
 
 import ./align { Span }
 import ./excerpts { Excerpt }
-import ./windows { WindowSize, line_size, passage_size, run_size, sentence_size }
+import ./windows {
+  WindowSize, fragile_limit, line_size, passage_size, run_size, scrap_limit, sentence_size,
+}
 import ./words { Word }
 
 // An excerpt, and which of its words can still be paired.

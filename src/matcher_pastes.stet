@@ -58,6 +58,6 @@ fn Matcher.has_whole_clauses(self, link: Link) -> Bool {
 
 fn scraps(sides: Map<Size, Side>) -> Spans {
   free_runs(sides).filter(((number, run)) => {
-    run == sides[number].excerpt.core and run.size() < 2 * passage_size
+    run == sides[number].excerpt.core and run.size() < scrap_limit
   })
 }

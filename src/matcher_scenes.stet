@@ -148,7 +148,7 @@ fn middling(sides: Map<Size, Side>, by_line: Bool) -> Spans {
   for (number, run) in free_runs(sides) {
     parts: List<Span> = if by_line { sides[number].excerpt.split_at_breaks(run) } else { [run] }
     for span in parts {
-      if passage_size <= span.size() < 4 * passage_size { spans.push((number, span)) }
+      if passage_size <= span.size() < fragile_limit { spans.push((number, span)) }
     }
   }
 

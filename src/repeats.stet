@@ -1,7 +1,7 @@
 // Finds the words that a save added, or removed, in several places at once. One place has to answer
 // for each of them, and the others only repeat it.
 import ./align { Span }
-import ./windows { Search, line_size, passage_size }
+import ./windows { Search, copy_size, line_size, passage_size }
 import ./words { Prose }
 
 // One that isn't sought only takes part where its words are the same as those of one that is.
@@ -128,7 +128,7 @@ fn Scroll.twins(self, given: [Stretch]) -> List<(Span, Span)> {
   pairs = search.repeats_in(text).map(((first, second)) => @widened(first, second))
   repeated = align.merged(pairs.flat_map(((first, second)) => [first, second]))
   pairs.filter(((first, second)) => {
-    if first.size() >= 2 * passage_size { return true }
+    if first.size() >= copy_size { return true }
     [first, second].all(span => not @stretches_in(span).is_empty())
       and [first, second].any(span => @is_copy(span, repeated))
   })
@@ -139,7 +139,7 @@ fn Scroll.is_copy(self, span: Span, repeated: [Span]) -> Bool {
   around = repeated[repeated.partition_point(other => other.end < span.end)]
   @stretches_in(span).any(((stretch, _)) => {
     size = stretch.overlap(around)
-    size >= 2 * passage_size or passage_size <= size == stretch.size()
+    size >= copy_size or passage_size <= size == stretch.size()
   })
 }
 
@@ -152,8 +152,8 @@ fn Scroll.breaks_at(self, at: Size) -> Bool {
 // Adds the same words on either side, as far as it takes to tell a copy from a stock phrase.
 fn Scroll.widened(self, first: Span, second: Span) -> (Span, Span) {
   (text, distance) = (@prose.words, second.start - first.start)
-  head = align.common_end(text[..first.start].last_items(2 * passage_size), text[..second.start])
-  tail = align.common_start(text[first.end..].first_items(2 * passage_size), text[second.end..])
+  head = align.common_end(text[..first.start].last_items(copy_size), text[..second.start])
+  tail = align.common_start(text[first.end..].first_items(copy_size), text[second.end..])
   var span = Span { start: first.start - head, end: first.end + tail }
 
   // The lines on either side may only begin with the same name, or end with the same word.

@@ -62,6 +62,10 @@ pub fn locate(file: [Word], chapters: [[Word]]) -> List<Location> {
   locations
 }
 
+// A chapter's closing note may stay at the end of its file when others are joined to it. What it
+// has beyond them is taken for such a note if they're at least this many times as long.
+const note_ratio = 8
+
 // Returns the stretch in which a chapter's hits most outnumber the others'. The rest were moved.
 fn densest(hits: [Hit], taken_before: [Size]) -> [Hit] {
   from hits
@@ -78,7 +82,8 @@ fn densest(hits: [Hit], taken_before: [Size]) -> [Hit] {
   // But if it's at both ends of the file, with more than a closing note, the others were pasted in.
   all = taken_before[taken_before.size - 1]
   is_around = taken_before[hits[0].now] == 0 and taken_before[hits[hits.size - 1].now] == all - 1
-  if is_around and 8 * (hits.size - best.size) > all - hits.size { hits } else { best }
+  is_note = note_ratio * (hits.size - best.size) <= all - hits.size
+  if is_around and not is_note { hits } else { best }
 }
 
 // Short lines that recur can meet by chance at a seam, so it ends with a passage if there is one.

@@ -4,7 +4,7 @@ import ./batches { Chapters }
 import ./excerpts { Cutting }
 import ./numbers
 import ./seams { Extent, LateCuts, Seams, Strip }
-import ./windows { Search, passage_size, run_size }
+import ./windows { Search, fragile_limit, passage_size, run_size }
 import ./words { Prose }
 
 // The words of a file that are a chapter's, as it is now.
@@ -155,11 +155,13 @@ fn Survey.strays_in(self, name: Str, border: Border) -> List<Text> {
 
   near.retain(stray => stray == name or @free.has(stray))
   if near.is_empty() { return near }
+
+  // Comparing is slow, so a long stray first has to share a window. A short one may have none left.
   var search = Search(passage_size)
   search.add(text.words)
   near.retain(stray => {
     words = @chapters[stray].words[..]
-    between.has(stray) or words.size < 4 * passage_size or search.shares_window_with(words)
+    between.has(stray) or words.size < fragile_limit or search.shares_window_with(words)
   })
 
   // One that's between its neighbors has to be there. Any other needs a passage or half of its

@@ -10,7 +10,9 @@ import ./ledger { Tally }
 import ./matcher { Link, Matcher, Scene, Side, Spot }
 import ./recent { Recent, all_stood_before, taken }
 import ./repeats { Stretch }
-import ./windows { Search, line_size, passage_size, resemble, sentence_size }
+import ./windows {
+  Search, copy_size, line_size, passage_size, resemble, scrap_limit, sentence_size,
+}
 import ./words { Prose, Word }
 import ./writings { Count, Counted, Piece, Shifts, Writing }
 

@@ -3,7 +3,7 @@ part of tracer
 
 // Returns whether a cutting is short, and none of it has been explained.
 fn Tracer.is_whole_scrap(self, id: Size) -> Bool {
-  0 < @absent(id) < 2 * passage_size and @absent(id) == @cutting(id).excerpt.core.size()
+  0 < @absent(id) < scrap_limit and @absent(id) == @cutting(id).excerpt.core.size()
 }
 
 // Finds the short additions that are exactly what some cutting lost. A hunk that doesn't end at a
@@ -93,7 +93,7 @@ fn Tracer.find_lines(edit self) {
       clauses = @additions[number].excerpt.whole_clauses(span)
       if span == stretch or span.size() >= @cutting(id).excerpt.core.size() {
         @bring_back_span(id, number, span)
-      } else if @absent(id) < 2 * passage_size and clauses.size() >= line_size {
+      } else if @absent(id) < scrap_limit and clauses.size() >= line_size {
         @bring_back_span(id, number, clauses)
       }
     }

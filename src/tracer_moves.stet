@@ -11,7 +11,7 @@ fn Tracer.find_moves(edit self) {
   @scenes = @matcher.link_scenes(
     link => link.cutting != additions[link.arrival].replaces,
     scene => {
-      scene.unchanged() >= 2 * passage_size or 2 * scene.unchanged() > scene.now.size()
+      scene.unchanged() >= copy_size or 2 * scene.unchanged() > scene.now.size()
     },
   )
 
@@ -166,7 +166,7 @@ fn Tracer.match_originals(self, recent: Recent, has_new: Bool) -> (List<Link>, L
     scene => {
       // A shorter one may be a stock phrase, unless there's little else in its addition and old
       // lines.
-      if scene.unchanged() >= 2 * passage_size { return true }
+      if scene.unchanged() >= copy_size { return true }
       old_lines = @cutting(scene.cutting).excerpt.lines_around(scene.was)
       matcher.is_close(scene.unchanged(), old_lines.size(), recent.size_of(scene.arrival))
     },

@@ -165,7 +165,7 @@ fn copy_origin(source: Size?) -> Origin {
 // words that were cut.
 fn Tracer.forget_borders(self, edit origins: List<Origin>, addition: Addition, copies: [Origin]) {
   excerpt = addition.excerpt
-  is_edit = excerpt.core.size() < 2 * passage_size or @cutting(addition.replaces).missing > 0
+  is_edit = excerpt.core.size() < scrap_limit or @cutting(addition.replaces).missing > 0
   var start = 0
   for size in origins.chunks_by(origin => origin).map(run => run.size) {
     span = Span { start, end: start + size }
@@ -197,7 +197,7 @@ fn forget_coincidences(edit origins: List<Origin>, core: Span, has_clause: fn(Sp
     has_cutting = origins[span.start..span.end].any(origin => origin is :cutting(_))
     is_whole_change = span == core and (core.size() >= passage_size or not is_copy)
     was_cut = has_cutting and (span.size() >= passage_size or has_clause(span))
-    if run.size() < 2 * passage_size and not is_whole_change and not was_cut {
+    if run.size() < copy_size and not is_whole_change and not was_cut {
       origins[run.start..run.end].fill(:unknown)
     }
   }

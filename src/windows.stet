@@ -13,6 +13,17 @@ pub const line_size = 4
 // Unrelated text seldom has this many of the same words in a row.
 pub const run_size = passage_size / 2
 
+// A long serial is full of stock phrases, which its writer types afresh each time. It takes this
+// many repeated words to be surely a copy.
+pub const copy_size = 2 * passage_size
+
+// Fewer words than this are a scrap. It may have no window clear of the text around it, so it's
+// also compared whole.
+pub const scrap_limit = 2 * passage_size
+
+// In fewer words than this, a few touch-ups can break every window.
+pub const fragile_limit = 4 * passage_size
+
 // A change of up to this many words, a sentence or so, is a rewording whatever it says.
 pub const sentence_size = 30
 
@@ -256,11 +267,16 @@ pub fn likely_kept(texts: [[Word]], others: [[Word]]) -> List<List<Size>> {
       }
     })
 
-    counts.keys().filter(number => 8 * counts[number] >= samples)
+    counts.keys().filter(number => counts[number] >= samples_needed)
   })
 }
 
 const samples = 32
+
+// Changes break far more runs than words, so a text that keeps half of its words may keep few of
+// its samples. Letting one through wrongly only costs time, so this asks for little more than
+// chance.
+const samples_needed = samples / 8
 
 // Returns where the middle of each part is in a text, which has to have some of its runs of five.
 pub fn middles(text: [Word], parts: [[Word]]) -> List<Size> {
