@@ -32,6 +32,12 @@ pub fn Span.overlap(self, other: Span) -> Size {
   max(min(@end, other.end) - max(@start, other.start), 0)
 }
 
+// Returns the part that's in both, which may be empty.
+pub fn Span.intersection(self, other: Span) -> Span {
+  start = max(@start, other.start)
+  Span { start, end: start + @overlap(other) }
+}
+
 // Returns whether each of its positions is in one of these spans.
 pub fn Span.covered_by(self, others: [Span]) -> List<Bool> {
   claim result.size == @size()

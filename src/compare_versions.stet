@@ -28,9 +28,8 @@ fn words_held_in(cuttings: Map<Size, List<Span>>, pieces: [Piece]) -> List<Span>
     :cutting(id) = piece.place.holder else continue
     there = piece.span_there()
     for span in cuttings.get(id) else [] {
-      if span.overlap(there) == 0 { continue }
-      part = Span { start: max(span.start, there.start), end: min(span.end, there.end) }
-      found.push(part.shifted(piece.span.start - there.start))
+      part = span.intersection(there)
+      if part.size() > 0 { found.push(part.shifted(piece.span.start - there.start)) }
     }
   }
 

@@ -80,7 +80,7 @@ pub fn Excerpt.prose_of(self, span: Span) -> Prose {
 pub fn Excerpt.lines_around(self, span: Span) -> Span {
   start = @breaks.get(@breaks.partition_point(at => at <= span.start) - 1) else 0
   end = @breaks.get(@breaks.partition_point(at => at < span.end)) else @words.size
-  Span { start: max(start, @core.start), end: min(end, @core.end) }
+  Span { start, end }.intersection(@core)
 }
 
 // Returns the part of a span that's made of whole clauses, which may be empty.

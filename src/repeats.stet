@@ -78,15 +78,10 @@ fn Leaders.leader_of(edit self, at: Size) -> Size {
 type Scroll { prose: Prose, stretches: List<(Span, Size)> }
 
 fn Scroll.new(chapters: Map<Text, read Prose>, stretches: [Stretch]) -> Scroll {
-  var text = List<words.Word>(), follows_pause = List<Bool>(), line_starts = List<Size>()
-  var starts = Map<Text, Size>()
+  var all = Prose {}, starts = Map<Text, Size>()
   for name, prose in chapters {
-    starts[name] = text.size
-    line_starts.append(prose.line_starts.map(at => text.size + at))
-    text.extend(prose.words)
-    follows_pause.extend(prose.follows_pause)
-    text.push(words.first_unreal + u32(starts.size))
-    follows_pause.push(true)
+    starts[name] = all.append(prose)
+    _ = all.append(Prose { words: [words.first_unreal + u32(starts.size)], follows_pause: [true] })
   }
 
   var placed = List<(Span, Size)>.filled_by(stretches.size, number => {
@@ -94,7 +89,7 @@ fn Scroll.new(chapters: Map<Text, read Prose>, stretches: [Stretch]) -> Scroll {
   })
 
   placed.sort_by(((span, _)) => span.start)
-  Scroll { prose: Prose { words: text, follows_pause, line_starts }, stretches: placed }
+  Scroll { prose: all, stretches: placed }
 }
 
 // Returns the stretches that have some of these words.

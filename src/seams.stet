@@ -118,13 +118,7 @@ pub type Seams { strips: [Strip], spans: List<Span>, text: read Prose, hunks: Li
 pub fn Seams.new(strips: [Strip], text: Prose) -> Seams {
   var before = Prose {}, spans = List<Span>()
   for strip in strips {
-    start = before.size()
-    before = Prose {
-      words: take before.words + strip.prose.words,
-      follows_pause: take before.follows_pause + strip.prose.follows_pause,
-      line_starts: take before.line_starts + strip.prose.line_starts.map(at => start + at),
-    }
-
+    start = before.append(strip.prose)
     spans.push(Span { start, end: before.size() })
   }
 

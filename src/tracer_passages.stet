@@ -118,8 +118,8 @@ fn forget_typing(edit origins: List<Origin>, excerpt: Excerpt, copies: [Origin])
   is_doubled = excerpt.lead().last_items(core.size()) == excerpt.core_words()
     or excerpt.trail().first_items(core.size()) == excerpt.core_words()
   for run in runs(Span { start: 0, end: origins.size }, at => origins[at] is not :unknown) {
-    if run.overlap(core) == 0 { continue }
-    added = Span { start: max(run.start, core.start), end: min(run.end, core.end) }
+    added = run.intersection(core)
+    if added.size() == 0 { continue }
     is_passage = added.size() >= passage_size
     is_put_back = added.of(origins).any(origin => {
       (origin is :cutting(_) and not is_doubled)
@@ -191,8 +191,8 @@ fn Tracer.forget_borders(self, edit origins: List<Origin>, addition: Addition, c
 // the same name.
 fn forget_coincidences(edit origins: List<Origin>, core: Span, has_clause: fn(Span) -> Bool) {
   for run in runs(Span { start: 0, end: origins.size }, at => origins[at] is not :unknown) {
-    if run.overlap(core) == 0 { continue }
-    span = Span { start: max(run.start, core.start), end: min(run.end, core.end) }
+    span = run.intersection(core)
+    if span.size() == 0 { continue }
     is_copy = origins[span.start..span.end].all(origin => origin is :copy_of(_))
     has_cutting = origins[span.start..span.end].any(origin => origin is :cutting(_))
     is_whole_change = span == core and (core.size() >= passage_size or not is_copy)

@@ -54,19 +54,9 @@ pub fn ordered_hash(text: [Word]) -> u64 {
   sum
 }
 
-// Looks for the windows of a few texts in many others. Only the few are indexed, so a save costs
-// one pass over the manuscript and nothing has to be kept up to date between saves.
-pub type Search {
-  size: WindowSize,
-  // Each distinct window has a slot, which holds the first source that it was seen in.
-  slots: Map<u64, Size>,
-  seen_in: List<Size?>,
-  // A bit for each window, which rules out most others far faster than `slots` can.
-  filter: List<u64>,
-  texts: List<Indexed>,
-}
-
-type Indexed { size: Size, slots: List<Size> }
+// A set of windows, each with a slot that's numbered from 0. `filter` has a bit for each, which
+// rules out most others far faster than `slots` can.
+type WindowSet { size: WindowSize, slots: Map<u64, Size>, filter: List<u64> }
 
 const filter_bits = 20
 
@@ -75,34 +65,53 @@ fn filter_bit(hash: u64) -> (Size, u64) {
   (Int(bit / 64), u64(1) << (bit % 64))
 }
 
-pub fn Search.new(size: WindowSize) -> Search {
-  filter = List.filled((1 << filter_bits) / 64, u64(0))
-  Search { size, slots: Map(), seen_in: [], filter, texts: [] }
+fn WindowSet.new(size: WindowSize) -> WindowSet {
+  WindowSet { size, slots: Map(), filter: List.filled((1 << filter_bits) / 64, u64(0)) }
 }
 
-// Adds a text to look for. The texts are numbered from 0.
-pub fn Search.add(edit self, text: [Word]) {
+// Adds a text's windows, and returns the slot of each.
+fn WindowSet.add(edit self, text: [Word]) -> List<Size> {
   var slots = List<Size>()
   for hash in hashes(text, @size) {
     (index, mask) = filter_bit(hash)
     @filter[index] |= mask
-    unused = @seen_in.size
-    slot = copy @slots.get_or_insert(hash, unused)
-    if slot == unused { @seen_in.push(none) }
-    slots.push(slot)
+    unused = @slots.size
+    slots.push(@slots.get_or_insert(hash, unused))
   }
 
-  @texts.push(Indexed { size: text.size, slots })
+  slots
+}
+
+// Calls `visit` with the slot and the end of each window of a text that's in the set.
+inline fn WindowSet.each_slot(self, text: [Word], visit: fn(Size, Size)) {
+  if @slots.is_empty() { return }
+  var end = @size - 1
+  each_hash(text, @size, hash => {
+    end += 1
+    (index, mask) = filter_bit(hash)
+    if (@filter[index] & mask) != 0 and @slots.get(hash) is some(slot) { visit(slot, end) }
+  })
+}
+
+// Looks for the windows of a few texts in many others. Only the few are indexed, so a save costs
+// one pass over the manuscript and nothing has to be kept up to date between saves. `seen_in` has
+// the first source that each slot's window was seen in.
+pub type Search { sought: WindowSet, seen_in: List<Size?> = [], texts: List<Indexed> = [] }
+
+type Indexed { size: Size, slots: List<Size> }
+
+pub fn Search.new(size: WindowSize) -> Search { Search { sought: WindowSet(size) } }
+
+// Adds a text to look for. The texts are numbered from 0.
+pub fn Search.add(edit self, text: [Word]) {
+  @texts.push(Indexed { size: text.size, slots: @sought.add(text) })
+  @seen_in.grow_to(@sought.slots.size, none)
 }
 
 // Look in the sources in order of preference, and number them upward.
 pub fn Search.look_in(edit self, text: [Word], source: Size) {
-  if @slots.is_empty() { return }
-  each_hash(text, @size, hash => {
-    (index, mask) = filter_bit(hash)
-    if (@filter[index] & mask) != 0 and @slots.get(hash) is some(slot) and @seen_in[slot] is none {
-      @seen_in[slot] = source
-    }
+  @sought.each_slot(text, (slot, _) => {
+    if @seen_in[slot] is none { @seen_in[slot] = source }
   })
 }
 
@@ -112,7 +121,7 @@ pub fn Search.sources(self, text_number: Size) -> List<Size?> {
   var sources = List<Size?>.filled(text.size, none)
   for start, slot in text.slots {
     source = @seen_in[slot] else continue
-    for edit best in sources[start..start + @size] { best = min(best else source, source) }
+    for edit best in sources[start..start + @sought.size] { best = min(best else source, source) }
   }
 
   sources
@@ -125,7 +134,7 @@ pub fn Search.count_seen(self, text_number: Size) -> Size {
 
 // Returns whether one window that has all these words of a text was seen.
 pub fn Search.has_seen_over(self, text_number: Size, span: Span) -> Bool {
-  for start in span.end - @size..span.start + 1 {
+  for start in span.end - @sought.size..span.start + 1 {
     if @has_seen_at(text_number, start) { return true }
   }
 
@@ -138,21 +147,17 @@ pub fn Search.has_seen_at(self, text_number: Size, start: Int) -> Bool {
 }
 
 pub fn Search.shares_window_with(self, text: [Word]) -> Bool {
-  not @slots.is_empty() and hashes(text, @size).any(hash => @slots.has(hash))
+  not @sought.slots.is_empty() and hashes(text, @sought.size).any(hash => @sought.slots.has(hash))
 }
 
 // Returns the pairs of places in a text that have the same windows, of those that are looked for.
 // Each is paired with where it last came, unless they overlap, as in a short line over and over.
 pub fn Search.repeats_in(edit self, text: [Word]) -> List<(Span, Span)> {
-  var pairs = List<(Span, Span)>(), end = @size - 1
-  each_hash(text, @size, hash => {
-    end += 1
-    (index, mask) = filter_bit(hash)
-    if (@filter[index] & mask) == 0 { return }
-    slot = @slots.get(hash) else return
+  var pairs = List<(Span, Span)>()
+  @sought.each_slot(text, (slot, end) => {
     distance = end - (replace(edit @seen_in[slot], end) else return)
-    if distance < @size { return }
-    var span = Span { start: end - @size, end }
+    if distance < @sought.size { return }
+    var span = Span { start: end - @sought.size, end }
     if pairs.last() is some((first, second))
         and (first.end + distance, second.end) == (end - 1, end - 1) {
       span.start = second.start
@@ -214,21 +219,21 @@ pub data Overlap { text: Size, other: Size, size: Size }
 // Returns the pairs in which one of the others has over half of a text's words. The largest come
 // first, and those of one size are in the order of the texts.
 pub fn mostly_kept(texts: [[Word]], others: [[Word]]) -> List<Overlap> {
-  var search = Search(run_size), found = List<Overlap>()
+  var sought = WindowSet(run_size), found = List<Overlap>()
   is_smaller = texts.sum(text => text.size) < others.sum(text => text.size)
-  for text in if is_smaller { texts } else { others } { search.add(text) }
-  if search.slots.is_empty() { return found }
+  for text in if is_smaller { texts } else { others } { _ = sought.add(text) }
+  if sought.slots.is_empty() { return found }
 
-  var holders = List.filled(search.slots.size, List<Size>())
+  var holders = List.filled(sought.slots.size, List<Size>())
   for other, text in others {
-    search.each_slot(text, (slot, _) => {
+    sought.each_slot(text, (slot, _) => {
       if holders[slot].last() != other { holders[slot].push(other) }
     })
   }
 
   for number, text in texts {
     var kept = Map<Size, (Size, Size)>()  // How many words each other has, and where the last ends.
-    search.each_slot(text, (slot, end) => {
+    sought.each_slot(text, (slot, end) => {
       for other in holders[slot] {
         edit so_far = kept.get_or_insert(other, (0, 0))
         so_far = (so_far.0 + min(end - so_far.1, run_size), end)
@@ -285,16 +290,6 @@ pub fn middles(text: [Word], parts: [[Word]]) -> List<Size> {
   parts.map(part => {
     found = hashes(part, run_size).filter_map(hash => places.get(hash)).sorted()
     found[found.size / 2]
-  })
-}
-
-// Calls `visit` with the slot and the end of each window of a text that's looked for.
-inline fn Search.each_slot(self, text: [Word], visit: fn(Size, Size)) {
-  var end = @size - 1
-  each_hash(text, @size, hash => {
-    end += 1
-    (index, mask) = filter_bit(hash)
-    if (@filter[index] & mask) != 0 and @slots.get(hash) is some(slot) { visit(slot, end) }
   })
 }
 

@@ -35,6 +35,17 @@ pub fn Prose.part(self, start: Size, end: Size) -> Prose {
   Prose { words: @words[start..end], follows_pause: @follows_pause[start..end], line_starts }
 }
 
+// Adds another text to its end, and returns where that now begins.
+pub fn Prose.append(edit self, next: Prose) -> Size {
+  start = @size()
+  var Prose { words, follows_pause, line_starts } = replace(edit self, Prose {})
+  words.extend(next.words)
+  follows_pause.extend(next.follows_pause)
+  line_starts.append(next.line_starts.map(at => start + at))
+  self = Prose { words, follows_pause, line_starts }
+  start
+}
+
 type Kind = ideograph | letter | digit | mark | space | invisible | punctuation
 
 fn kind_of(c: Char) -> Kind {

@@ -35,7 +35,7 @@ pub fn Piece.span_there(self) -> Span { @span.shifted(@place.at - @span.start) }
 pub fn within(pieces: [Piece], span: Span) -> List<Piece> {
   rest = pieces[pieces.partition_point(piece => piece.span.end <= span.start)..]
   rest[..rest.partition_point(piece => piece.span.start < span.end)].map(piece => {
-    part = Span { start: max(piece.span.start, span.start), end: min(piece.span.end, span.end) }
+    part = piece.span.intersection(span)
     Piece {
       span: part,
       place: Place { ..piece.place, at: piece.place.at + part.start - piece.span.start },
