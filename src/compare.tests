@@ -89,12 +89,14 @@ fn Writer.cut(edit self) -> List<Line> {
   scene = copy lines[start..end]
   lines.remove_range(start, end)
   neighbors = (lines.get(start - 1), lines.get(start))
-  @gaps.push(Gap { file, neighbors, lines: scene, at: @desk.now, left: size_of(scene) })
+  @gaps.push(Gap { file, neighbors, lines: scene, at: @desk.now, left: known_size(scene) })
   scene
 }
 
 fn lines_in(files: Files) -> List<Line> { files.flat_map(lines => copy lines) }
-fn size_of(lines: [Line]) -> Int { lines.sum(line => line.size) }
+
+// This goes by what the writer knows, and not by reading the lines as the program does.
+fn known_size(lines: [Line]) -> Int { lines.sum(line => line.size) }
 
 // Returns the file that it chose, and the position in it.
 fn Writer.paste(edit self, scene: [Line]) -> (Size, Size) {
@@ -107,13 +109,13 @@ fn Writer.paste(edit self, scene: [Line]) -> (Size, Size) {
 
 fn Writer.write(edit self, shortest: Int) {
   scene = List.filled_by(1 + @rng.below(3), _ => @compose(shortest))
-  @written += size_of(scene)
+  @written += known_size(scene)
   (file, at) = @paste(scene)
 
   // What's written where lines were deleted within the hour revises them, if they were 30 words or
   // fewer, or were much the same. They may have been deleted a few at a time.
   var neighbors = (@files[file].get(at - 1), @files[file].get(at + scene.size))
-  var removed = 0, unexplained = size_of(scene)
+  var removed = 0, unexplained = known_size(scene)
   for edit gap in reverse @gaps {
     is_here = gap.neighbors.0 == neighbors.0 or gap.neighbors.1 == neighbors.1
     if gap.file != file or not is_here or gap.lines.is_empty() or @desk.now - gap.at > 1h {
@@ -133,7 +135,7 @@ fn Writer.write(edit self, shortest: Int) {
 
 // Returns whether a third of the shorter text is three-word phrases from the other.
 fn are_alike(first: [Line], second: [Line]) -> Bool {
-  if size_of(first) > size_of(second) { return are_alike(second, first) }
+  if known_size(first) > known_size(second) { return are_alike(second, first) }
   shorter = first.flat_map(line => line.text.char_list()[..line.size])
   longer = second.map(line => line.text.first_chars(line.size)).join("")
   var shared = Set<Int>()
@@ -181,12 +183,6 @@ fn Writer.play(edit self, step: Step, shortest: Int) {
   @save()
 }
 
-fn Writer.total(self) -> Tally {
-  var total = Tally {}
-  for day in @desk.book.ledger.days { total = total.plus(day.tally) }
-  total
-}
-
 test "whatever is moved, deleted or restored, the fresh count is what was written" (seed: u32) {
   var writer = Writer(seed)
   var copied = Set<Line>()
@@ -197,7 +193,7 @@ test "whatever is moved, deleted or restored, the fresh count is what was writte
     writer.play(step, shortest: 10)
 
     // A line that's written just where another was deleted revises it.
-    total = writer.total()
+    total = writer.desk.total()
     expect total.fresh + total.revised == writer.written
 
     // What was written in the place of a deleted copy revises it, once the original is cut too.
@@ -225,7 +221,7 @@ test "writing is revision just where it takes the place of deleted lines" (seed:
     }
 
     writer.play(step, shortest: 10)
-    total = writer.total()
+    total = writer.desk.total()
     expect (total.fresh, total.revised) == (writer.written - writer.revised, writer.revised)
     expect total.replaced == writer.revised
 
@@ -241,13 +237,13 @@ test "writing is revision just where it takes the place of deleted lines" (seed:
 test "moving lines of any length is never fresh writing or a cut" (seed: u32) {
   var writer = Writer(seed)
   for _ in 0..12 { writer.play(:write, shortest: 1) }
-  before = writer.total()
+  before = writer.desk.total()
   moves: List<Step> = [:move_at_once, :move_later, :split, :swap_names]
   for _ in 0..40 {
     writer.play(moves[writer.rng.below(moves.size)], shortest: 1)
 
     // A line that's pasted back where it was is restored, and nothing else is cut.
-    total = writer.total()
+    total = writer.desk.total()
     expect total.fresh == before.fresh and total.cut == total.restored - before.restored
   }
 }

@@ -1,33 +1,19 @@
 // Writing that's copied before it's counted, and the deletion of its copies.
 import random
 import zone
-import ./desk { Desk, is_mostly_in, passage, save_of }
+import ./desk { Desk, is_mostly_in, passage, save_of, size_of }
 import ./ledger { Tally }
+import ./story { a, b, c, c2, d, early, tea }
 import ./words
-
-const a =
-  "天快黑的时候，林晚才走到渡口。船夫已经收了桨，蹲在岸边抽烟，说今晚风大，无论给多少钱都不过河。\n"
-
-const b = "她在茶棚里坐了一夜，听着雨点打在油布上，心里把那封信翻来覆去地想了许多遍，始终猜不透师父的意思。\n"
-
-const c = "第二天清早，对岸来了一条小船，船头站着个穿灰衣的少年，怀里抱着一柄没有鞘的长剑。\n"
-const c2 = c.replace("少年", "青年")
-const d = "城门口贴着新的告示，围观的人挤了三层，卖糖葫芦的老汉踮着脚也看不见半个字。\n"
-const s = "“我早就到这里了。”\n"
-const t = "船夫已经收了桨，蹲在树下喝茶。\n"
 
 // Files are found in the order of their names, which mustn't matter.
 fn Desk.save_in_each_order(edit self, files: [(Str, Str)]) {
   @save(if each(false, true) { files.reversed() } else { copy files })
 }
 
-fn Desk.days(self) -> List<Tally> { @book.ledger.days.map(day => day.tally) }
-
-// Leaves out the days that had nothing else, too.
-fn Desk.without_moves(self) -> List<Tally> {
-  @days()
-    .map(tally => Tally { ..tally, moved_in: 0, moved_out: 0 })
-    .filter(tally => tally != Tally {})
+// Leaves out what's moved, and the days that had nothing else.
+fn Desk.working_days(self) -> List<Tally> {
+  @days_without_moves().filter(tally => tally != Tally {})
 }
 
 test "new writing stays fresh when its chapter is copied and either file is deleted" {
@@ -121,7 +107,7 @@ test "a rewritten line that's copied by itself is still a revision" {
 
 test "a short new line is fresh once when it's copied with the old ones around it" {
   var desk = Desk([("1.md", a + b + c)])
-  desk.save_in_each_order([("1.md", a + s + b + c), ("2.md", a + s + b)])
+  desk.save_in_each_order([("1.md", a + early + b + c), ("2.md", a + early + b)])
   expect desk.today() == Tally { fresh: 7, moved_in: 92 }
 }
 
@@ -139,13 +125,13 @@ test "a copy that's pasted over other text revises nothing" {
 
 test "a line of ten words that's copied by itself is fresh once" {
   var desk = Desk([])
-  desk.save_in_each_order([("1.md", c + t + d), ("2.md", t)])
+  desk.save_in_each_order([("1.md", c + tea + d), ("2.md", tea)])
   expect desk.today() == Tally { fresh: 83, moved_in: 13 }
 }
 
 test "short lines and stock phrases are fresh each time that they're amid other writing" {
   var desk = Desk([])
-  (line, size) = each((s, 7), (t, 13))
+  (line, size) = each((early, 7), (tea, 13))
   desk.save_in_each_order([("1.md", a + line + b), ("2.md", c + line + d)])
   expect desk.today() == Tally { fresh: 155 + 2 * size }
 }
@@ -216,7 +202,7 @@ test "a copy counts for no earlier day than its chapter, whatever their files' t
 test "of several new files that are the same, the one that was saved first is the writing" {
   var desk = Desk([])
   start = desk.now
-  saves = [save_of("1.md", s, start + 24h), save_of("2.md", s, start + 1h)]
+  saves = [save_of("1.md", early, start + 24h), save_of("2.md", early, start + 1h)]
   _ = desk.book.count(saves, zone.Zone.new_utc(), start + 25h)
   expect desk.days() == [Tally { fresh: 7 }, Tally { moved_in: 7 }]
 }
@@ -234,20 +220,20 @@ test "renaming a chapter that has a copy still counts for nothing" {
 }
 
 test "a line that was typed again stays fresh when a file that has a copy is deleted" {
-  var desk = Desk([("1.md", s + b)])
-  desk.save([("1.md", s + b + s + d), ("2.md", s + b + s + d), ("3.md", a + s)])
+  var desk = Desk([("1.md", early + b)])
+  desk.save([("1.md", early + b + early + d), ("2.md", early + b + early + d), ("3.md", a + early)])
   desk.save([(each("1.md", "2.md"), "")])
   expect desk.today() == Tally { fresh: 89, moved_in: 92, moved_out: 92 }
 }
 
 test "a paste is corrected by its cut, though it's been copied and either file deleted" {
-  (pasted, revised, moved) = each((a + b + c2 + d, 1, 120), (s + d, 0, 7))
+  (pasted, revised, moved) = each((a + b + c2 + d, 1, 120), (early + d, 0, 7))
   opening = "{passage(9, 200)}\n"  // Without this, the paste would be a version of the chapter.
-  var desk = Desk([("1.md", opening + a + b + c + s)])
+  var desk = Desk([("1.md", opening + a + b + c + early)])
   desk.save_in_each_order([("2.md", pasted), ("3.md", pasted)])
   if each(none, some("2.md"), some("3.md")) is some(name) { desk.save([(name, "")]) }
-  desk.save([("1.md", opening + if revised == 1 { s } else { a + b + c })])
-  expect desk.without_moves() == [Tally { fresh: 34, revised, replaced: revised }]
+  desk.save([("1.md", opening + if revised == 1 { early } else { a + b + c })])
+  expect desk.working_days() == [Tally { fresh: 34, revised, replaced: revised }]
   expect desk.today().moved_in == 2 * moved + revised + 34
 }
 
@@ -265,7 +251,7 @@ test "a copy can be deleted in the save that revises its chapter" {
 }
 
 test "or along with its chapter, which is cut once" {
-  text = each(s, a)
+  text = each(early, a)
   var desk = Desk([("1.md", text), ("2.md", text)])
   desk.save([("1.md", ""), ("2.md", "")])
   expect desk.today() == Tally { cut: size_of([text]), moved_out: size_of([text]) }
@@ -280,10 +266,10 @@ test "a deleted chapter that's put back with a copy is restored" {
 
 test "a short new line is moved out of either place, and cut from the last" {
   var desk = Desk([("1.md", a + b)])
-  copied = each(a + s + b, a + s + d)
-  desk.save_in_each_order([("1.md", a + s + b), ("2.md", copied)])
+  copied = each(a + early + b, a + early + d)
+  desk.save_in_each_order([("1.md", a + early + b), ("2.md", copied)])
   before = desk.today()
-  var steps = [("1.md", a + b), ("2.md", copied.replace(s, ""))]
+  var steps = [("1.md", a + b), ("2.md", copied.replace(early, ""))]
   if each(false, true) { steps.reverse() }
   desk.save([(steps[0].0, steps[0].1)])
   expect desk.today() == Tally { ..before, moved_out: 7 }
@@ -293,14 +279,14 @@ test "a short new line is moved out of either place, and cut from the last" {
 
 test "a new line of ten words is moved out with the text around it, if its copy stands" {
   var desk = Desk([("1.md", b)])
-  desk.save_in_each_order([("1.md", b + t), ("2.md", t)])
+  desk.save_in_each_order([("1.md", b + tea), ("2.md", tea)])
   desk.save([("1.md", "")])
   expect desk.today() == Tally { fresh: 13, cut: 44, moved_in: 13, moved_out: 13 }
 }
 
 test "an old line that's pasted twice with new writing is corrected, whichever place is left" {
-  var desk = Desk([("1.md", a + s), ("2.md", b), ("3.md", c)])
-  desk.save_in_each_order([("2.md", b + s + d), ("3.md", c + s + d)])
+  var desk = Desk([("1.md", a + early), ("2.md", b), ("3.md", c)])
+  desk.save_in_each_order([("2.md", b + early + d), ("3.md", c + early + d)])
   desk.save([each(("2.md", b), ("3.md", c))])
   desk.save([("1.md", a)])
   expect desk.today() == Tally { fresh: 34, moved_in: 48, moved_out: 48 }
@@ -323,8 +309,8 @@ test "a revision that's made in two copies at once is counted once" {
 }
 
 test "a line that was moved out of a copy is cut along with its original" {
-  var desk = Desk([("1.md", a + s + b)])
-  desk.save([("2.md", a + s + b)])
+  var desk = Desk([("1.md", a + early + b)])
+  desk.save([("2.md", a + early + b)])
   desk.save([("2.md", a + b)])
   desk.save([("1.md", "")])
   expect desk.today() == Tally { cut: 7, moved_in: 92, moved_out: 92 }
@@ -332,7 +318,7 @@ test "a line that was moved out of a copy is cut along with its original" {
 
 test "a new line is fresh once, though each of its places is amid copied lines" {
   var desk = Desk([("1.md", a + b)])
-  desk.save_in_each_order([("2.md", a + t + b), ("3.md", a + t + b + d)])
+  desk.save_in_each_order([("2.md", a + tea + b), ("3.md", a + tea + b + d)])
   expect desk.today() == Tally { fresh: 47, moved_in: 183 }
 }
 
@@ -355,10 +341,10 @@ test "a line is cut from its last place, after its copy was taken for moved to a
 }
 
 test "a line that's moved to two places is counted the same, whichever is found first" {
-  var desk = Desk([("1.md", a + t), ("2.md", b)])
+  var desk = Desk([("1.md", a + tea), ("2.md", b)])
   var other = copy desk
-  desk.save([("1.md", a), ("2.md", b + t + d), ("3.md", t + c)])
-  other.save([("3.md", t + c), ("2.md", b + t + d), ("1.md", a)])
+  desk.save([("1.md", a), ("2.md", b + tea + d), ("3.md", tea + c)])
+  other.save([("3.md", tea + c), ("2.md", b + tea + d), ("1.md", a)])
   expect desk.book.cuttings == other.book.cuttings and desk.book.writings == other.book.writings
 }
 
@@ -372,11 +358,11 @@ test "a chapter that's revised, copied and added to the next day has each word c
   ]
   _ = desk.book.count(saves, zone.Zone.new_utc(), start + 25h)
   counted: List<Tally> = [Tally { fresh: 34 }, Tally { fresh: 44, revised: size, replaced: size }]
-  expect desk.without_moves() == counted
+  expect desk.working_days() == counted
 
   desk.now += 25h
   desk.save([("published/1.md", "")])
-  expect desk.without_moves() == counted
+  expect desk.working_days() == counted
 }
 
 test "a word that's revised isn't revised again when its chapter is copied over the old copy" {
@@ -390,13 +376,13 @@ test "a chapter's cut isn't lost when it's deleted with its copy, and a part is 
   var desk = Desk([("1.md", a + b + c)])
   desk.save([("2.md", a + b + c)])
   desk.save([("1.md", ""), ("2.md", ""), ("3.md", b + c2)])
-  expect desk.without_moves() == [Tally { revised: 1, replaced: 1, cut: 41 }]
+  expect desk.working_days() == [Tally { revised: 1, replaced: 1, cut: 41 }]
 }
 
 test "a copy can be renamed and touched up while its chapter is edited" {
   var desk = Desk([("1.md", a + c), ("published/1.md", a + c)])
   desk.save([("1.md", ""), ("2.md", a + c2), ("published/1.md", a + c + d)])
-  expect desk.without_moves() == [Tally { fresh: 34, revised: 1, replaced: 1 }]
+  expect desk.working_days() == [Tally { fresh: 34, revised: 1, replaced: 1 }]
 }
 
 test "a copy's revised words don't become fresh when their chapter is deleted" {
@@ -406,16 +392,16 @@ test "a copy's revised words don't become fresh when their chapter is deleted" {
   _ = desk.book.count(saves, zone.Zone.new_utc(), start + 25h)
   desk.now += 25h
   desk.save([("1.md", "")])
-  expect desk.without_moves() == [Tally { fresh: 32 }, Tally { revised: 2, replaced: 2, cut: 36 }]
+  expect desk.working_days() == [Tally { fresh: 32 }, Tally { revised: 2, replaced: 2, cut: 36 }]
 }
 
 test "writing stays fresh when a copy that later came to be in its place is deleted" {
-  var desk = Desk([("1.md", b + a + t + c)])
-  desk.save([("1.md", d + b + t + c + a + t + c)])
-  desk.save([("1.md", t + c + a + t + c)])
-  desk.save([("1.md", c + a + t + c)])
+  var desk = Desk([("1.md", b + a + tea + c)])
+  desk.save([("1.md", d + b + tea + c + a + tea + c)])
+  desk.save([("1.md", tea + c + a + tea + c)])
+  desk.save([("1.md", c + a + tea + c)])
   desk.save([("1.md", c + a)])
-  expect desk.without_moves() == [Tally { fresh: 34, cut: 91 }]
+  expect desk.working_days() == [Tally { fresh: 34, cut: 91 }]
 }
 
 test "a line is all cut, though another that begins with the same name was copied in before it" {
@@ -425,7 +411,7 @@ test "a line is all cut, though another that begins with the same name was copie
   desk.save([("2.md", a + first + first + second)])
   desk.save([("2.md", a + first + first)])
   desk.save([("1.md", "")])
-  expect desk.without_moves() == [Tally { cut: 27 + more }]
+  expect desk.working_days() == [Tally { cut: 27 + more }]
 }
 
 test "a line that's written twice is fresh once, though the line before ends as it does" {
@@ -455,14 +441,14 @@ test "deleting a copy doesn't change how the rest of the save is lined up" {
   desk.save([("1.md", first + d), ("2.md", first + a), ("3.md", "")])
   var control = Desk([("1.md", first), ("2.md", second)])
   control.save([("1.md", first + d), ("2.md", first + a)])
-  expect desk.without_moves() == control.without_moves()
+  expect desk.working_days() == control.working_days()
 }
 
 test "a word that's revised isn't taken for one that a copied line happens to have lost" {
   var desk = Desk([("1.md", "林晚{b}林晚{c}")])
   written = "林{b}苏晚{c}"
   desk.save([("1.md", written), ("2.md", written + d)])
-  expect desk.without_moves() == [Tally { fresh: 34, revised: 1, replaced: 1, cut: 1 }]
+  expect desk.working_days() == [Tally { fresh: 34, revised: 1, replaced: 1, cut: 1 }]
 }
 
 test "a line is all cut, though a copied scene has another with the same name in its place" {
@@ -471,7 +457,7 @@ test "a line is all cut, though a copied scene has another with the same name in
   var desk = Desk([("1.md", opening + a + first + b), ("2.md", second)])
   desk.save([("3.md", a + second + b)])
   desk.save([("1.md", "")])
-  expect desk.without_moves() == [Tally { cut: 27 + more }]
+  expect desk.working_days() == [Tally { cut: 27 + more }]
 }
 
 // Each draw is played twice. With `distinct` characters, two lines are only alike where the writer
@@ -500,18 +486,18 @@ fn Pen.write(edit self, text: Str) -> Text {
 }
 
 test "a new line in the place of a short one in a copied scene revises it, once the original goes" {
-  var desk = Desk([("1.md", a + t + b)])
+  var desk = Desk([("1.md", a + tea + b)])
   desk.save([("2.md", a + d + b)])
   desk.save([("1.md", "")])
-  expect desk.without_moves() == [Tally { fresh: 21, revised: 13, replaced: 13 }]
+  expect desk.working_days() == [Tally { fresh: 21, revised: 13, replaced: 13 }]
 }
 
 test "of two old names that get the same new words, the one that was emptied last has them" {
-  var desk = Desk([("1.md", a), ("2.md", s)])
+  var desk = Desk([("1.md", a), ("2.md", early)])
   desk.save([("1.md", "")])
   desk.save([("2.md", "")])
   desk.save_in_each_order([("1.md", "他走了。"), ("2.md", "他走了。")])
-  expect desk.without_moves() == [Tally { revised: 3, replaced: 3, cut: 45 }]
+  expect desk.working_days() == [Tally { revised: 3, replaced: 3, cut: 45 }]
 }
 
 // A writer who copies lines about, and knows which were written and which are gone. Each line is
@@ -524,8 +510,6 @@ fn compose(edit rng: random.Rng, edit pen: Pen) -> Text {
   name = if rng.chance(0.4) { "林晚" } else { "" }
   pen.write("{name}{passage(rng.below(1 << 40), 20 + rng.below(30))}\n")
 }
-
-fn size_of(lines: [Text]) -> Int { lines.sum(line => words.read(line).size()) }
 
 // Two of the files are already written.
 fn Copier.new(seed: Int, wording: Wording) -> Copier {
@@ -654,11 +638,7 @@ fn Copier.revise(edit self, file: Size, spots: Size) {
   @insert(file, [line])
 }
 
-fn Copier.total(self) -> Tally {
-  var total = Tally {}
-  for tally in @desk.without_moves() { total = total.plus(tally) }
-  total
-}
+fn Copier.work_done(self) -> Tally { Tally { ..@desk.total(), moved_in: 0, moved_out: 0 } }
 
 test "copying any lines of a revised chapter only adds to what's moved" (seed: u32) {
   wording = each(Wording.all)
@@ -687,18 +667,18 @@ fn check_partial_copies(seed: Int, wording: Wording, days: Int) {
   }
 
   writer.save(days)
-  expect writer.total() == control.total()
+  expect writer.work_done() == control.work_done()
 
   var abandoned = copy writer
   abandoned.files[0] = []
   abandoned.save()
-  (kept, counted) = (abandoned.total(), control.total())
+  (kept, counted) = (abandoned.work_done(), control.work_done())
   expect kept == Tally { ..counted, cut: kept.cut }
 
   for target in 1..file_count {
     writer.files[target] = control.files[target]
     writer.save()
-    expect writer.total() == control.total()
+    expect writer.work_done() == control.work_done()
   }
 }
 
@@ -758,13 +738,13 @@ test "whatever else is saved, a copy of a file only adds to what's moved" (seed:
     writer.files[3] = writer.files[original]
     if is_in_doubt(before, writer.files) { continue }
     writer.save()
-    expect writer.desk.without_moves() == control.desk.without_moves()
+    expect writer.desk.working_days() == control.desk.working_days()
 
     if writer.rng.chance(0.2) { writer.desk.now += 2h }
     deleted = if writer.rng.chance(0.5) { original } else { 3 }
     writer.files[deleted] = []
     writer.save()
-    expect writer.desk.without_moves() == control.desk.without_moves()
+    expect writer.desk.working_days() == control.desk.working_days()
   }
 }
 
@@ -786,7 +766,7 @@ test "a copy of a file can be deleted in a save that changes its chapter" (seed:
     writer.files = control.files
     control.save()
     writer.save()
-    expect writer.total() == control.total()
+    expect writer.work_done() == control.work_done()
   }
 }
 
@@ -799,6 +779,6 @@ test "the lines that a save doesn't paste are cut, however often it pastes the o
     }
 
     writer.save()
-    expect writer.total() == Tally { cut: all - size_of(writer.lines()) }
+    expect writer.work_done() == Tally { cut: all - size_of(writer.lines()) }
   }
 }

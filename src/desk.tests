@@ -41,11 +41,26 @@ pub fn save_of(name: Str, text: Str, modified: Moment) -> Save {
 
 pub fn Desk.today(self) -> Tally { @book.ledger.current_day(time.date(@now)).tally }
 
+pub fn Desk.days(self) -> List<Tally> { @book.ledger.days.map(day => day.tally) }
+
+// What's moved is whatever balances the day, so most tests leave it out.
+pub fn Desk.days_without_moves(self) -> List<Tally> {
+  @days().map(tally => Tally { ..tally, moved_in: 0, moved_out: 0 })
+}
+
+pub fn Desk.total(self) -> Tally {
+  var total = Tally {}
+  for tally in @days() { total = total.plus(tally) }
+  total
+}
+
 pub fn Desk.typed_by_day(self) -> List<(time.Date, Size, Size)> {
   @book.ledger.days
     .map(day => (day.date, day.tally.fresh, day.tally.revised))
     .filter(((_, fresh, revised)) => fresh + revised > 0)
 }
+
+pub fn size_of(lines: [Text]) -> Int { lines.sum(line => words.read(line).size()) }
 
 // Returns how many of a text's words are in runs of five that another has.
 pub fn kept_of(text: Str, other: Str) -> Int {

@@ -2,19 +2,12 @@
 import random
 import ./desk { Desk, is_mostly_in, passage }
 import ./ledger { Tally }
-import ./story { a, a2, b, b2, c, c2, d }
-
-const t = "“为什么？”\n"
-
-// Leaves out what's moved, which a join adds to.
-fn Desk.days(self) -> List<Tally> {
-  @book.ledger.days.map(day => Tally { ..day.tally, moved_in: 0, moved_out: 0 })
-}
+import ./story { a, a2, b, b2, c, c2, d, why }
 
 test "short lines at a join aren't fresh, though something is written in the same count" {
-  var desk = Desk([("1.md", a + t), ("2.md", t + b)])
-  desk.save([("1.md", ""), ("2.md", ""), ("all.txt", a + t + t + b + d)])
-  expect desk.days() == [Tally { fresh: 34 }]
+  var desk = Desk([("1.md", a + why), ("2.md", why + b)])
+  desk.save([("1.md", ""), ("2.md", ""), ("all.txt", a + why + why + b + d)])
+  expect desk.days_without_moves() == [Tally { fresh: 34 }]
 }
 
 test "a join moves the words that came from other files, and counts its edits once" {
@@ -25,28 +18,28 @@ test "a join moves the words that came from other files, and counts its edits on
 }
 
 test "a very short chapter is joined too, wherever it comes" {
-  texts: List<Str> = each([t, a, b], [a, t, b], [a, b, t], [a, t, t], [t, t, t])
+  texts: List<Str> = each([why, a, b], [a, why, b], [a, b, why], [a, why, why], [why, why, why])
   var desk = Desk([("1.md", texts[0]), ("2.md", texts[1]), ("10.md", texts[2])])
   joined = texts.map(text => text + passage(text.size, 5) + "\n").join("")
   desk.save([("1.md", ""), ("2.md", ""), ("10.md", ""), ("all.txt", joined)])
-  expect desk.days() == [Tally { fresh: 15 }]
+  expect desk.days_without_moves() == [Tally { fresh: 15 }]
 }
 
 test "so is one that loses most of its words, or is rewritten between its neighbors" {
   (before, after, work) = each(
-    (t + c + passage(1, 100), t + c2, Tally { revised: 1, replaced: 1, cut: 100 }),
+    (why + c + passage(1, 100), why + c2, Tally { revised: 1, replaced: 1, cut: 100 }),
     ("雨停了。\n", "天亮啦。\n", Tally { revised: 3, replaced: 3 }),
   )
 
   var desk = Desk([("1.md", a), ("2.md", before), ("3.md", b)])
   desk.save([("1.md", a + after + b), ("2.md", ""), ("3.md", "")])
-  expect desk.days() == [work]
+  expect desk.days_without_moves() == [work]
 }
 
 test "a new chapter can take the name of one that's joined, and a draft can go too" {
-  var desk = Desk([("1.md", a + t), ("2.md", t + b), ("drafts/2.md", t + b2)])
-  desk.save([("1.md", a + t + t + b + c), ("2.md", d), ("drafts/2.md", "")])
-  expect desk.days() == [Tally { fresh: 70, cut: 1 }]
+  var desk = Desk([("1.md", a + why), ("2.md", why + b), ("drafts/2.md", why + b2)])
+  desk.save([("1.md", a + why + why + b + c), ("2.md", d), ("drafts/2.md", "")])
+  expect desk.days_without_moves() == [Tally { fresh: 70, cut: 1 }]
   expect desk.book.chapters.keys().sorted() == ["1.md", "2.md"]
 }
 
@@ -54,7 +47,7 @@ test "a line that's deleted at the start of a chapter can be reworded as that's 
   var desk = Desk([("1.md", a), ("2.md", "他点了点头。\n{b}")])
   desk.save([("2.md", b)])
   desk.save([("1.md", "{a}她没有回答。\n{b}"), ("2.md", "")])
-  expect desk.days() == [Tally { revised: 5, replaced: 5 }]
+  expect desk.days_without_moves() == [Tally { revised: 5, replaced: 5 }]
 }
 
 test "or after that, whatever else the join's count had" {
@@ -63,14 +56,14 @@ test "or after that, whatever else the join's count had" {
   if each(false, true) { desk.save([("2.md", b + c)]) }
   desk.save([("1.md", ""), ("2.md", ""), ("all.txt", a + b + c + more)])
   desk.save([("all.txt", "{a}{b}她没有回答。\n{c}{more}")])
-  expect desk.days() == [Tally { fresh, revised: 5, replaced: 5 }]
+  expect desk.days_without_moves() == [Tally { fresh, revised: 5, replaced: 5 }]
 }
 
 test "writing at the end of a joined file doesn't revise what an earlier chapter ended with" {
   var desk = Desk([("1.md", "{a}他点了点头。\n"), ("2.md", b)])
   desk.save([("1.md", ""), ("2.md", ""), ("all.txt", a + b)])
   desk.save([("all.txt", a + b + d)])
-  expect desk.days() == [Tally { fresh: 34, cut: 5 }]
+  expect desk.days_without_moves() == [Tally { fresh: 34, cut: 5 }]
 }
 
 test "a paste is corrected by its cut, though its chapter is joined in between" {
@@ -79,22 +72,22 @@ test "a paste is corrected by its cut, though its chapter is joined in between" 
   desk.save([("2.md", b + line)])
   desk.save([("1.md", a2 + b + line), ("2.md", "")])
   desk.save([("3.md", c)])
-  expect desk.days() == [Tally { revised: 2, replaced: 2 }]
+  expect desk.days_without_moves() == [Tally { revised: 2, replaced: 2 }]
 }
 
 test "joining files that begin with a byte order mark doesn't make a heading fresh" {
   (first, second) = ("\u{feff}# 第一章 渡口\n{a}", "\u{feff}# 第二章 茶棚夜雨\n{b}")
   var desk = Desk([("1.md", first), ("2.md", second)])
   desk.save([("1.md", first + second), ("2.md", "")])
-  expect desk.days() == [Tally {}]
+  expect desk.days_without_moves() == [Tally {}]
 }
 
 test "a copy of the joined file is all moved in" {
-  var desk = Desk([("1.md", a + t), ("2.md", t + b)])
+  var desk = Desk([("1.md", a + why), ("2.md", why + b)])
   (more, fresh) = each(("", 0), (d, 34))
-  joined = a + t + t + b + more
+  joined = a + why + why + b + more
   desk.save([("1.md", ""), ("2.md", ""), ("all.txt", joined), ("copy.txt", joined)])
-  expect desk.days() == [Tally { fresh }]
+  expect desk.days_without_moves() == [Tally { fresh }]
 }
 
 // Each chapter is a list of lines. Short ones may recur, and many others begin with the same name.
@@ -111,7 +104,7 @@ fn Novel.new(seed: Int, has_refrains: Bool) -> Novel {
 
 fn Novel.line(edit self) -> Text {
   is_short = @rng.chance(0.3)
-  if is_short and @has_refrains { return ["“好。”\n", "他点了点头。\n", t][@rng.below(3)] }
+  if is_short and @has_refrains { return ["“好。”\n", "他点了点头。\n", why][@rng.below(3)] }
   var text = if @rng.chance(0.3) { "林晚" } else { "" }
   for _ in 0..if is_short { 1 + @rng.below(5) } else { 10 + @rng.below(40) } {
     @used += 1
@@ -239,5 +232,5 @@ fn figures_of(take novel: Novel) -> (Tally, Tally)? {
   if shape is :in_pairs | :renumbered and not is_kept { return none }
   saved = joined_as(shape, after)
   desk.save(borrowed(saved))
-  (desk.days()[0], control.days()[0])
+  (desk.days_without_moves()[0], control.days_without_moves()[0])
 }

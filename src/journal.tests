@@ -2,7 +2,7 @@ import system { FakeDisk }
 import zone
 import ./desk { Desk, passage, save_of }
 import ./ledger { Tally }
-import ./story
+import ./story { a, b, called, came, d, rain }
 
 with Fs, Disk, FileInfo, FileControl = FakeDisk.new()
 
@@ -88,18 +88,12 @@ test "a history from the first release opens" {
 
 test "and its lines can be reordered in the very next save" {
   var desk = desk_with_first_history()
-  b = "她在茶棚里坐了一夜，听着雨点打在油布上，心里把那封信翻来覆去地想了许多遍，始终猜不透师父的意思。"
-  desk.save([
-    ("1.md", "“你来了吗？”\n“为什么不叫我？”\n雨又下起来了。\n{b}"),
-    ("5.md", passage(1, 30)),
-  ])
+  desk.save([("1.md", came + called + rain + b), ("5.md", passage(1, 30))])
   expect desk.today() == Tally { fresh: 34, moved_in: 17, moved_out: 17 }
 }
 
 test "and a move that it has half of can be finished" {
   var desk = desk_with_first_history()
-  a =
-    "天快黑的时候，林晚才走到渡口。船夫已经收了桨，蹲在岸边抽烟，说今晚风大，无论给多少钱都不过河。"
   desk.save([("2.md", a)])
   expect desk.today() == Tally { cut: 36, moved_in: 11, moved_out: 11 }
 }
@@ -123,10 +117,7 @@ test "a history from the third release opens, and a rewording that it has begun 
   io.save("history", third_history)
   found = loaded()
   var desk = Desk { now: found.counted_at, book: found }
-  a =
-    "天快黑的时候，林晚才走到渡口。船夫已经收了桨，蹲在岸边抽烟，说今晚风大，无论给多少钱都不过河。"
-  b = "她在茶棚里坐了一夜，听着雨点打在油布上，心里把那封信翻来覆去地想了许多遍，始终猜不透师父的意思。"
-  desk.save([("1.md", "{a}\n老人靠着门框打盹。\n{b}")])
+  desk.save([("1.md", "{a}老人靠着门框打盹。\n{b}")])
   expect desk.today() == Tally { revised: 8, replaced: 8 }
 }
 
@@ -139,7 +130,7 @@ test "a history from the fourth release keeps its figures, and a heading in it i
   found = loaded()
   var desk = Desk { now: found.counted_at, book: found }
   expect desk.today() == Tally { fresh: 14, moved_in: 107 }
-  for _ in 0..2 { desk.save([("3.md", "Chapter 12. Night Rain.\n{story.d}")]) }
+  for _ in 0..2 { desk.save([("3.md", "Chapter 12. Night Rain.\n{d}")]) }
   expect desk.today() == Tally { fresh: 14, cut: 4, moved_in: 107 }
 }
 

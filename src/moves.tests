@@ -4,56 +4,43 @@ import zone
 import ./book { Save }
 import ./desk { Desk, passage, save_of }
 import ./ledger { Tally }
+import ./story { a, b, c, c2, called, came, d, early, rain, smoke }
 import ./words
 
-const a =
-  "天快黑的时候，林晚才走到渡口。船夫已经收了桨，蹲在岸边抽烟，说今晚风大，无论给多少钱都不过河。\n"
-
-const b = "她在茶棚里坐了一夜，听着雨点打在油布上，心里把那封信翻来覆去地想了许多遍，始终猜不透师父的意思。\n"
-
-const c = "第二天清早，对岸来了一条小船，船头站着个穿灰衣的少年，怀里抱着一柄没有鞘的长剑。\n"
-const c2 = c.replace("少年", "青年")
-const d = "城门口贴着新的告示，围观的人挤了三层，卖糖葫芦的老汉踮着脚也看不见半个字。\n"
-const p = "“为什么不叫我？”\n"
-const q = "“你来了吗？”\n"
-const r = "雨又下起来了。\n"
-const s = "“我早就到这里了。”\n"
-const t = "船夫已经收了桨，蹲在岸边抽烟。\n"
-
 test "short lines that are reordered beside new writing are only moved" {
-  var desk = Desk([("1", p + q + b + r)])
-  desk.save([("1", q + p + r + b), ("2", d)])
+  var desk = Desk([("1", called + came + b + rain)])
+  desk.save([("1", came + called + rain + b), ("2", d)])
   moved = desk.today().moved_in
   expect desk.today() == Tally { fresh: 34, moved_in: moved, moved_out: moved }
 }
 
 test "a line that was deleted with a scene is moved when it's pasted among new writing" {
-  var desk = Desk([("1", p + b)])
+  var desk = Desk([("1", called + b)])
   desk.save([("1", "")])
-  desk.save([("2", d + p + r)])
+  desk.save([("2", d + called + rain)])
   expect desk.today() == Tally { fresh: 40, cut: 44, moved_in: 6, moved_out: 6 }
 
   // It was only cut once.
-  desk.save([("3", passage(1, 30) + "\n" + p)])
+  desk.save([("3", passage(1, 30) + "\n" + called)])
   expect desk.today().fresh == 76
 }
 
 test "a line of three words that's moved among new writing is fresh" {
-  var desk = Desk([("1", "你来了。\n{p}{b}")])
-  desk.save([("1", b + p), ("2", "{d}你来了。")])
+  var desk = Desk([("1", "你来了。\n{called}{b}")])
+  desk.save([("1", b + called), ("2", "{d}你来了。")])
   expect desk.today() == Tally { fresh: 37, cut: 3, moved_in: 6, moved_out: 6 }
 }
 
 test "a paragraph that's copied and edited in one save has its changed words revised" {
-  var desk = Desk([("1", p + b)])
-  desk.save([("1", p + b.replace("许多", "无数")), ("2", b)])
+  var desk = Desk([("1", called + b)])
+  desk.save([("1", called + b.replace("许多", "无数")), ("2", b)])
   expect desk.today() == Tally { revised: 2, moved_in: 44, moved_out: 2 }
 }
 
 test "a very short line is moved along with its neighbor" {
-  var desk = Desk([("1", "{b}{p}走吧。")])
+  var desk = Desk([("1", "{b}{called}走吧。")])
   desk.save([("1", b)])
-  desk.save([("2", "{p}走吧。\n{d}")])
+  desk.save([("2", "{called}走吧。\n{d}")])
   expect desk.today() == Tally { fresh: 34, moved_in: 8, moved_out: 8 }
 }
 
@@ -65,100 +52,98 @@ test "a paste isn't split by a line that its new neighbor repeats" {
 }
 
 test "lines are restored whole, though the cut kept the name that the first one began with" {
-  var desk = Desk([("1", "{b}林晚{d}{p}")])
+  var desk = Desk([("1", "{b}林晚{d}{called}")])
   desk.save([("1", "{b}林晚{passage(1, 50)}")])
-  desk.save([("1", "{b}林晚{d}{p}林晚{passage(1, 50)}")])
+  desk.save([("1", "{b}林晚{d}{called}林晚{passage(1, 50)}")])
   expect desk.today().fresh == 50
 }
 
 test "lines are moved even if a line that their new neighbor repeats makes them look rotated" {
-  var desk = Desk([("1", "{b}林晚。\n{p}"), ("2", "{d}林晚。\n")])
+  var desk = Desk([("1", "{b}林晚。\n{called}"), ("2", "{d}林晚。\n")])
   desk.save([("1", b)])
-  desk.save([("2", "{d}林晚。\n{p}林晚。")])
+  desk.save([("2", "{d}林晚。\n{called}林晚。")])
   expect desk.today() == Tally { moved_in: 8, moved_out: 8 }
 }
 
 test "a line that's pasted in its own chapter and then deleted is moved" {
-  var desk = Desk([("1", a + s + b + c)])
-  desk.save([("1", a + s + b + c + s)])
-  desk.save([("1", a + b + c + s)])
+  var desk = Desk([("1", a + early + b + c)])
+  desk.save([("1", a + early + b + c + early)])
+  desk.save([("1", a + b + c + early)])
   expect desk.today() == Tally { moved_in: 7, moved_out: 7 }
 }
 
 test "so is one that's pasted there with new writing" {
-  var desk = Desk([("1", t + b + c)])
-  desk.save([("1", t + b + c + t + d)])
-  desk.save([("1", b + c + t + d)])
+  var desk = Desk([("1", smoke + b + c)])
+  desk.save([("1", smoke + b + c + smoke + d)])
+  desk.save([("1", b + c + smoke + d)])
   expect desk.today() == Tally { fresh: 34, moved_in: 13, moved_out: 13 }
 }
 
 test "so is one whose original is deleted with other text" {
-  var desk = Desk([("1", a + s + b), ("2", c)])
-  desk.save([("2", c + s)])
+  var desk = Desk([("1", a + early + b), ("2", c)])
+  desk.save([("2", c + early)])
   desk.save([("1", a)])
   expect desk.today() == Tally { cut: 44, moved_in: 7, moved_out: 7 }
 }
 
 test "a line stays fresh if it's the added one that goes" {
-  var desk = Desk([("1", a + s + b)])
-  desk.save([("1", a + s + b + s)])
-  desk.save([("1", a + s + b)])
+  var desk = Desk([("1", a + early + b)])
+  desk.save([("1", a + early + b + early)])
+  desk.save([("1", a + early + b)])
   expect desk.today() == Tally { fresh: 7, cut: 7 }
 }
 
-fn Desk.days(self) -> List<Tally> { @book.ledger.days.map(day => day.tally) }
-
 test "a paste before midnight is corrected by a cut after it" {
-  var desk = Desk([("1", a + s + b)])
+  var desk = Desk([("1", a + early + b)])
   desk.now += 11h + 58m
-  desk.save([("2", s + d)])
+  desk.save([("2", early + d)])
   desk.save([("1", a)])
   expect desk.days() == [Tally { fresh: 34, moved_in: 7 }, Tally { cut: 44, moved_out: 7 }]
 }
 
 test "a line that's deleted over an hour after it was added again is cut" {
-  var desk = Desk([("1", a + s + b)])
-  desk.save([("2", s)])
+  var desk = Desk([("1", a + early + b)])
+  desk.save([("2", early)])
   desk.now += 1h
   desk.save([("1", a + b)])
   expect desk.today() == Tally { fresh: 7, cut: 7 }
 }
 
 test "a line that's added twice is moved only as often as it stood before" {
-  var desk = Desk([("1", a + s + b), ("2", c)])
-  desk.save([("2", s + c)])
-  desk.save([("2", s + c + s)])
+  var desk = Desk([("1", a + early + b), ("2", c)])
+  desk.save([("2", early + c)])
+  desk.save([("2", early + c + early)])
   desk.save([("1", a + b)])
-  desk.save([("2", if each(false, true) { s + c } else { c + s })])
+  desk.save([("2", if each(false, true) { early + c } else { c + early })])
   expect desk.today() == Tally { fresh: 7, cut: 7, moved_in: 7, moved_out: 7 }
 }
 
 test "a pasted line that's moved again still stands" {
-  var desk = Desk([("1", a + s + b), ("2", c)])
-  desk.save([("2", c + s)])
+  var desk = Desk([("1", a + early + b), ("2", c)])
+  desk.save([("2", c + early)])
   desk.save([("2", c)])
-  desk.save([("3", s)])
+  desk.save([("3", early)])
   desk.save([("1", a + b)])
   expect desk.today() == Tally { moved_in: 14, moved_out: 14 }
 }
 
 test "a line that's pasted over another revises nothing" {
-  var desk = Desk([("1", a + s + b), ("2", c + r)])
-  desk.save([("2", c + s)])
+  var desk = Desk([("1", a + early + b), ("2", c + rain)])
+  desk.save([("2", c + early)])
   desk.save([("1", a + b)])
   expect desk.today().fresh + desk.today().revised == 0 and desk.today().cut == 6
 }
 
 test "if it comes with new writing, then that revises the other" {
-  var desk = Desk([("1", a + s + b), ("2", c + q)])
-  desk.save([("2", c + s + d)])
+  var desk = Desk([("1", a + early + b), ("2", c + came)])
+  desk.save([("2", c + early + d)])
   desk.save([("1", a + b)])
   expect desk.today() == Tally { fresh: 30, revised: 4, replaced: 4, moved_in: 7, moved_out: 7 }
 }
 
 test "new writing in the place of a line that was pasted elsewhere is all fresh" {
-  var desk = Desk([("1", a + s + b), ("2", c)])
-  desk.save([("2", c + s)])
+  var desk = Desk([("1", a + early + b), ("2", c)])
+  desk.save([("2", c + early)])
   desk.save([("1", a + d + b)])
   expect desk.today() == Tally { fresh: 34, moved_in: 7, moved_out: 7 }
 }
@@ -172,7 +157,7 @@ test "a sentence that's pasted by itself is moved when its paragraph is deleted"
 
 test "a stock phrase in a new paragraph stays fresh when an old one that has it is deleted" {
   var desk = Desk([("1", a + b)])
-  desk.save([("2", "{passage(1, 20)}{t.trim()}{d}")])
+  desk.save([("2", "{passage(1, 20)}{smoke.trim()}{d}")])
   desk.save([("1", b)])
   expect desk.today().fresh == 67
 }
@@ -202,12 +187,12 @@ test "a scene that's pasted and touched up is moved and revised, whichever is sa
 }
 
 test "so is a chapter that's renamed and touched up while nothing is counting" {
-  var desk = Desk([("1", a + b + c), ("3", p)])
+  var desk = Desk([("1", a + b + c), ("3", called)])
   start = desk.now
   saves = [
     save_of("1", "", start),
     save_of("2", a + b + c2, start + 1h),
-    save_of("3", p + d, start + 24h),
+    save_of("3", called + d, start + 24h),
   ]
   _ = desk.book.count(saves, zone.Zone.new_utc(), start + 25h)
   expect desk.days() == [Tally { revised: 1, replaced: 1 }, Tally { fresh: 34 }]
@@ -216,9 +201,9 @@ test "so is a chapter that's renamed and touched up while nothing is counting" {
 // Saves the paste and the cut in each order, with midnight between them, and returns both days'
 // sum.
 fn moved_as(original: Str, pasted: Str) -> Tally {
-  var desk = Desk([("1", d + original + r), ("2", q)])
+  var desk = Desk([("1", d + original + rain), ("2", came)])
   desk.now += 11h + 58m
-  var halves = [("2", q + pasted), ("1", d + r)]
+  var halves = [("2", came + pasted), ("1", d + rain)]
   if each(false, true) { halves.reverse() }
   for (name, text) in halves { desk.save([(name, text)]) }
   [first, second] = desk.days() else panic("it took two days")
@@ -226,7 +211,7 @@ fn moved_as(original: Str, pasted: Str) -> Tally {
 }
 
 test "a change is revision wherever in the scene it is" {
-  original = if each(false, true) { a + p + c } else { t }
+  original = if each(false, true) { a + called + c } else { smoke }
   var characters = original.char_list()
   at = each(0..characters.size)
   if words.read("{characters[at]}").size() == 0 { return }
@@ -243,7 +228,7 @@ test "words beyond the number replaced at a spot are fresh, and those short of i
 }
 
 test "a paragraph that's written into a moved scene is fresh, and one that's left out is cut" {
-  expect moved_as(a + b + t + c, a + s + b + c)
+  expect moved_as(a + b + smoke + c, a + early + b + c)
     == Tally { fresh: 7, cut: 13, moved_in: 121, moved_out: 121 }
 }
 
@@ -294,32 +279,32 @@ test "a whole clause of a copy can be deleted or reworded in a save of its own" 
 }
 
 test "a line can pass a short one that's edited in the same save" {
-  var desk = Desk([("1", a + s + q + b)])
-  desk.save([("1", a + q.replace("来", "走") + s + b)])
+  var desk = Desk([("1", a + early + came + b)])
+  desk.save([("1", a + came.replace("来", "走") + early + b)])
   moved = desk.today().moved_in
   expect desk.today() == Tally { revised: 1, replaced: 1, moved_in: moved, moved_out: moved }
 }
 
 test "the words between two changes that add to a short scene are still moved" {
-  expect moved_as(t, t.replace("已经", "早早地").replace("桨", "那支长桨"))
+  expect moved_as(smoke, smoke.replace("已经", "早早地").replace("桨", "那支长桨"))
     == Tally { fresh: 4, revised: 2, replaced: 2, moved_in: 11, moved_out: 11 }
 }
 
 test "a short new line stays fresh when a paragraph with the same stock phrase is deleted" {
   var desk = Desk([("1", a + b)])
-  desk.save([("2", "这时候，{t}")])
+  desk.save([("2", "这时候，{smoke}")])
   desk.save([("1", b)])
   expect desk.today().fresh == 16
 }
 
 test "a scene's short last line can grow as it's changed" {
-  expect moved_as(b + q.replace("你", "他"), "{b}他也跟着到了吗？\n")
+  expect moved_as(b + came.replace("你", "他"), "{b}他也跟着到了吗？\n")
     == Tally { fresh: 3, revised: 1, replaced: 1, moved_in: 47, moved_out: 47 }
 }
 
 test "a scene of short lines can have each of them changed" {
-  pasted = p.replace("叫", "等") + s.replace("早", "本") + "他走了吧？\n"
-  expect moved_as(p + s + "你走了吧？\n", pasted)
+  pasted = called.replace("叫", "等") + early.replace("早", "本") + "他走了吧？\n"
+  expect moved_as(called + early + "你走了吧？\n", pasted)
     == Tally { revised: 3, replaced: 3, moved_in: 14, moved_out: 14 }
 }
 
@@ -334,7 +319,7 @@ test "a count that only moves words adds nothing, though its files have differen
 }
 
 test "a short chapter that's cut and then pasted isn't fresh, though another file has the same" {
-  text = each("待续。\n", s)
+  text = each("待续。\n", early)
   var desk = Desk([("1", text), ("2", text), ("3", a)])
   desk.save([("1", "")])
   desk.save([("3", a + text)])
@@ -343,8 +328,8 @@ test "a short chapter that's cut and then pasted isn't fresh, though another fil
 }
 
 test "a line that's split off into a file isn't cut, though another file has just that line" {
-  var desk = Desk([("1", a + s), ("2", s)])
-  desk.save([("1", a), ("3", s)])
+  var desk = Desk([("1", a + early), ("2", early)])
+  desk.save([("1", a), ("3", early)])
   expect desk.today() == Tally { moved_in: 7, moved_out: 7 }
 }
 

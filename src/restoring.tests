@@ -1,38 +1,37 @@
 // Short lines that are deleted and put back, which are too short to be recognized as passages.
 import random
-import ./desk { Desk, passage }
+import ./desk { Desk, passage, size_of }
 import ./ledger { Tally }
-import ./words
+import ./story { early, rain }
 
 const a = "{passage(1, 40)}\n"
 const b = "{passage(2, 40)}\n"
 const c = "{passage(3, 40)}\n"
-const s = "“我早就到这里了。”\n"
 
 test "a line from a scene that was deleted long ago is restored, if it's added by itself" {
-  var desk = Desk([("1", a + s + b), ("2", c)])
+  var desk = Desk([("1", a + early + b), ("2", c)])
   desk.save([("1", "")])
   desk.now += 24h * 30
-  desk.save([("2", c + s)])
+  desk.save([("2", c + early)])
   expect desk.today() == Tally { restored: 7 }
 
   // It was only deleted once.
-  desk.save([("3", s + s)])
+  desk.save([("3", early + early)])
   expect desk.today() == Tally { fresh: 14, restored: 7 }
 }
 
 test "amid new writing it's only restored in its place" {
-  var desk = Desk([("1", s + a + b)])
+  var desk = Desk([("1", early + a + b)])
   desk.save([("1", b)])
   desk.now += 24h * 30
   is_in_place = each(false, true)
-  desk.save([("1", if is_in_place { s + c + b } else { b + s + c })])
+  desk.save([("1", if is_in_place { early + c + b } else { b + early + c })])
   expect desk.today()
     == if is_in_place { Tally { fresh: 40, restored: 7 } } else { Tally { fresh: 47 } }
 }
 
 test "a line after a restored one is all fresh, though it begins as its old neighbor did" {
-  var desk = Desk([("1", "{a}林晚{s}")])
+  var desk = Desk([("1", "{a}林晚{early}")])
   desk.save([("1", "")])
   desk.now += 24h * 30
   desk.save([("2", "{a}林晚{passage(4, 30)}")])
@@ -40,7 +39,7 @@ test "a line after a restored one is all fresh, though it begins as its old neig
 }
 
 test "a refrain that was deleted long ago is restored quickly, however often it comes" {
-  refrain = s.repeat(20_000)
+  refrain = early.repeat(20_000)
   var desk = Desk([("1", refrain + a), ("2", b)])
   desk.save([("1", "")])
   desk.now += 24h
@@ -49,23 +48,22 @@ test "a refrain that was deleted long ago is restored quickly, however often it 
 }
 
 test "a short line that's put back beside an old passage, in a new place, is restored with it" {
-  var desk = Desk([("1.md", a + s + passage(4, 40) + "\n" + b), ("2.md", c)])
+  var desk = Desk([("1.md", a + early + passage(4, 40) + "\n" + b), ("2.md", c)])
   desk.save([("1.md", a + b), ("2.md", "")])
   desk.now += 24h
-  desk.save([("3.md", c + s)])
+  desk.save([("3.md", c + early)])
   expect desk.today() == Tally { restored: 47 }
 }
 
 test "short lines that are put back together are restored, though another chapter has them" {
-  rain = "雨又下起来了。\n"
   var desk = Desk([
-    ("1.md", a + s + passage(4, 40) + "\n" + rain + b),
-    ("2.md", c + s + rain),
+    ("1.md", a + early + passage(4, 40) + "\n" + rain + b),
+    ("2.md", c + early + rain),
     ("3.md", "好\n"),
   ])
   desk.save([("1.md", a + b)])
   desk.now += 24h
-  desk.save([("3.md", "好\n" + s + rain)])
+  desk.save([("3.md", "好\n" + early + rain)])
   expect desk.today() == Tally { restored: 13 }
 }
 
@@ -102,14 +100,6 @@ fn Restorer.save(edit self) {
   @desk.save([("0", first), ("1", second)])
 }
 
-fn Restorer.total(self) -> Tally {
-  var total = Tally {}
-  for day in @desk.book.ledger.days { total = total.plus(day.tally) }
-  total
-}
-
-fn size_of(lines: [Text]) -> Int { lines.sum(line => words.read(line).size()) }
-
 // Whether NOTES.md has a deleted line of this size recognized when it's put back.
 table is_recognized(size: Int, is_soon: Bool, is_in_place: Bool, is_alone: Bool) -> Bool {
   10..=99 | _    | _    | _    => true
@@ -137,7 +127,7 @@ test "a short line that's put back isn't fresh, if it's soon, in its place or al
       if size < 4 and scene.size > 1 { continue }
       writer.files[file].remove_range(place, place + scene.size)
       writer.save()
-      before = writer.total()
+      before = writer.desk.total()
 
       wait = [0m, 59m, 60m, 24h * 400][writer.rng.below(4)]
       writer.desk.now += wait
@@ -153,7 +143,7 @@ test "a short line that's put back isn't fresh, if it's soon, in its place or al
       writer.save()
 
       (is_soon, is_in_place) = (wait < 1h, target == file)
-      after = writer.total()
+      after = writer.desk.total()
       typed = after.fresh + after.revised - before.fresh - before.revised
       if is_recognized(size, is_soon, is_in_place, written.is_empty()) {
         expect typed == size_of(written)
@@ -173,21 +163,21 @@ test "a short line that's put back isn't fresh, if it's soon, in its place or al
 }
 
 test "a short line that's pasted isn't fresh, though something was written where it was cut" {
-  var desk = Desk([("1", a + s + b), ("2", c)])
+  var desk = Desk([("1", a + early + b), ("2", c)])
   desk.save([("1", "{a}{passage(4, 20)}\n{b}")])
-  desk.save([("2", c + s)])
+  desk.save([("2", c + early)])
   expect desk.today() == Tally { fresh: 13, revised: 7, replaced: 7, moved_in: 7 }
 
   // It was only deleted once.
-  desk.save([("3", "{passage(5, 30)}\n{s}")])
+  desk.save([("3", "{passage(5, 30)}\n{early}")])
   expect desk.today().fresh == 50
 }
 
 test "nor is one that's put back by itself weeks after it was reworded" {
-  var desk = Desk([("1", a + s + b), ("2", c)])
+  var desk = Desk([("1", a + early + b), ("2", c)])
   desk.save([("1", "{a}{passage(4, 7)}\n{b}")])
   desk.now += 24h * 30
-  desk.save([("2", c + s)])
+  desk.save([("2", c + early)])
   expect desk.today() == Tally { restored: 7 }
 }
 
@@ -205,7 +195,7 @@ test "what's written in a line's place has no bearing on whether it's known agai
     wording = writer.compose(1 + writer.rng.below(40)).replace("林晚", "苏晴")
     writer.files[0].insert(place, wording)
     writer.save()
-    before = writer.total()
+    before = writer.desk.total()
 
     is_soon = writer.rng.chance(0.5)
     if not is_soon { writer.desk.now += 24h * 400 }
@@ -215,7 +205,7 @@ test "what's written in a line's place has no bearing on whether it's known agai
     for added in written + [line] { writer.files[1].insert(at, added) }
     writer.save()
 
-    after = writer.total()
+    after = writer.desk.total()
     expect (after.fresh, after.revised) == (before.fresh + size_of(written), before.revised)
     (moved, restored) = (after.moved_in - before.moved_in, after.restored - before.restored)
     expect (if is_soon { moved } else { restored }) == size_of([line])

@@ -1,4 +1,4 @@
-import ./story { a, a2, b, b2, c, d, e }
+import ./story { a, a2, b, b2, c, d, e, early, rain }
 import ./words
 
 // Returns the part of the file that each chapter was found in.
@@ -33,22 +33,19 @@ fn starts_in(text: Str, before: [Str], late_cuts: LateCuts = LateCuts {}) -> Lis
   Seams(strips, prose).starts(prose.line_starts + [prose.size()])
 }
 
-const s = "“我早就到这里了。”\n"
-const t = "雨又下起来了。\n"
-
 test "a seam stays between the same words, even if its line break has gone" {
-  expect starts_in(d + a2 + s + s + b, [a + s, s + b]) == [82]
+  expect starts_in(d + a2 + early + early + b, [a + early, early + b]) == [82]
   expect starts_in(a.trim() + b, [a, b]) == [41]
 }
 
 test "a new line goes to the side that lost one, or else to the earlier" {
-  expect starts_in(a + t + b, [a, b]) == [47]
-  expect starts_in(a + t + b, [a + s, b]) == [47]
-  expect starts_in(a + t + b, [a, s + b]) == [41]
-  expect starts_in(a + t + b, [a, b], LateCuts { at_start: 7 }) == [41]
-  expect starts_in(a + t + t + b, [a + s, s + b]) == [47]
+  expect starts_in(a + rain + b, [a, b]) == [47]
+  expect starts_in(a + rain + b, [a + early, b]) == [47]
+  expect starts_in(a + rain + b, [a, early + b]) == [41]
+  expect starts_in(a + rain + b, [a, b], LateCuts { at_start: 7 }) == [41]
+  expect starts_in(a + rain + rain + b, [a + early, early + b]) == [47]
 }
 
 test "new words stay with the line that they begin" {
-  expect starts_in("{a}后来{b}", [a + s, b]) == [41]
+  expect starts_in("{a}后来{b}", [a + early, b]) == [41]
 }

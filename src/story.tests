@@ -19,3 +19,12 @@ pub const e = "第三天黄昏，对岸漂来一只竹筏，筏头坐着个穿�
 pub const a2 = a.replace("抽烟", "喝酒")
 pub const b2 = b.replace("师父", "师兄")
 pub const c2 = c.replace("少年", "青年")
+
+// Short lines, each named for what it says.
+pub const why = "“为什么？”\n"                        // 3
+pub const came = "“你来了吗？”\n"                     // 4
+pub const called = "“为什么不叫我？”\n"               // 6
+pub const rain = "雨又下起来了。\n"                   // 6
+pub const early = "“我早就到这里了。”\n"              // 7
+pub const smoke = "船夫已经收了桨，蹲在岸边抽烟。\n"  // 13, and all in a.
+pub const tea = "船夫已经收了桨，蹲在树下喝茶。\n"    // 13, and it begins as `smoke` does.

@@ -80,12 +80,6 @@ fn Typist.save(edit self) {
   @desk.save([("0", first), ("1", second)])
 }
 
-fn Typist.total(self) -> Tally {
-  var total = Tally {}
-  for day in @desk.book.ledger.days { total = total.plus(day.tally) }
-  total
-}
-
 test "typing is all fresh, wherever it is and however often it's saved" (seed: u32) {
   var typist = Typist(Int(seed), vocabulary: 3000), written = 0
   for file in 0..2 {
@@ -102,7 +96,7 @@ test "typing is all fresh, wherever it is and however often it's saved" (seed: u
       typist.insert(file, at, text)
       typist.save()
       (at, written, text) = (at + text.size, written + text.size, rest)
-      expect typist.total() == Tally { fresh: written }
+      expect typist.desk.total() == Tally { fresh: written }
     }
   }
 }
@@ -126,7 +120,7 @@ test "nothing is restored until something is deleted, however much the words rec
     at += typed.size
     if typist.rng.chance(0.02) { typist.desk.now += 25h }
     if typist.rng.chance(0.7) { typist.save() }
-    expect typist.total().restored == 0
+    expect typist.desk.total().restored == 0
   }
 }
 
@@ -143,6 +137,6 @@ test "a typist who takes words back has no more restored or moved than that" (se
     }
 
     typist.save()
-    expect typist.total().restored + typist.total().moved_in <= deleted
+    expect typist.desk.total().restored + typist.desk.total().moved_in <= deleted
   }
 }

@@ -3,7 +3,7 @@ import random
 import zone
 import ./desk { Desk, is_mostly_in, kept_of, passage, save_of }
 import ./ledger { Tally }
-import ./story { a, a2, b, b2, c, c2, d, e }
+import ./story { a, a2, b, b2, c, c2, d, e, early }
 import ./words
 
 test "renaming a chapter as it's reworded counts as rewording it in place does" {
@@ -45,24 +45,22 @@ test "what a version leaves out isn't cut while the old file has it" {
   var desk = Desk([("1.md", a + b + c)])
   desk.save([("2.md", b + c + d)])
   desk.save([("1.md", a)])
-  expect desk.days() == [Tally { fresh: 34 }]
+  expect desk.days_without_moves() == [Tally { fresh: 34 }]
 }
 
-const s = "“我早就到这里了。”\n"
-
 test "it's cut when the old file goes, and the old wording isn't cut as well as replaced" {
-  var desk = Desk([("1.md", a + s + b + c)])
+  var desk = Desk([("1.md", a + early + b + c)])
   desk.save([("2.md", a2 + b + e)])
-  if each(false, true) { desk.save([("1.md", a + s + b)]) }
+  if each(false, true) { desk.save([("1.md", a + early + b)]) }
   desk.save([("1.md", "")])
-  expect desk.days() == [Tally { revised: 32, replaced: 32, cut: 7 }]
+  expect desk.days_without_moves() == [Tally { revised: 32, replaced: 32, cut: 7 }]
 }
 
 test "deleting the version and then the old file cuts all that either had" {
   var desk = Desk([("1.md", a + b + c)])
   desk.save([("2.md", a + b + c2 + d)])
   for name in ["2.md", "1.md"] { desk.save([(name, "")]) }
-  expect desk.days() == [Tally { fresh: 34, revised: 1, replaced: 1, cut: 35 + 121 }]
+  expect desk.days_without_moves() == [Tally { fresh: 34, revised: 1, replaced: 1, cut: 35 + 121 }]
 }
 
 test "a version is of the chapter with the most words kept, and then of the first by name" {
@@ -80,9 +78,9 @@ test "a file with just half of a chapter is no version of it" {
 }
 
 test "what two versions share is counted once, and what either has isn't cut" {
-  var desk = Desk([("1.md", a + s + b + c)])
+  var desk = Desk([("1.md", a + early + b + c)])
   deletion: List<(Str, Str)> = if each(false, true) { [("1.md", "")] } else { [] }
-  (second, third) = (a2 + b + c + d, a2 + s + b2 + c + d)
+  (second, third) = (a2 + b + c + d, a2 + early + b2 + c + d)
   desk.save(deletion + [("2.md", second), ("3.md", third)])
   expect (desk.today().fresh, desk.today().revised, desk.today().cut) == (34, 3, 0)
 }
@@ -100,52 +98,52 @@ test "the old file can be copied or renamed in the same count, even over an olde
 test "an older version that goes in the same count is compared with the one that's kept" {
   var desk = Desk([("v1.md", a + b + c), ("v2.md", a + b + c2 + d)])
   desk.save([("v1.md", ""), ("v3.md", b2 + c2 + d)])
-  expect desk.days() == [Tally { revised: 1, replaced: 1, cut: 1 }]
+  expect desk.days_without_moves() == [Tally { revised: 1, replaced: 1, cut: 1 }]
 }
 
 test "a line that's deleted can be reworded in a version, or put back in the old file" {
-  var desk = Desk([("1.md", a + s + b)])
+  var desk = Desk([("1.md", a + early + b)])
   desk.save([("1.md", a + b)])
   if each(false, true) {
     desk.save([("2.md", "{a}他刚刚才赶过来。\n{b}")])
-    expect desk.days() == [Tally { revised: 7, replaced: 7 }]
+    expect desk.days_without_moves() == [Tally { revised: 7, replaced: 7 }]
   } else {
     desk.save([("2.md", a + b + d)])
-    desk.save([("1.md", a + s + b)])
-    expect desk.days() == [Tally { fresh: 34, restored: 7, cut: 7 }]
+    desk.save([("1.md", a + early + b)])
+    expect desk.days_without_moves() == [Tally { fresh: 34, restored: 7, cut: 7 }]
   }
 }
 
 test "one that a version leaves out can be reworded there, or pasted elsewhere" {
-  var desk = Desk([("1.md", a + s + b), ("3.md", c)])
+  var desk = Desk([("1.md", a + early + b), ("3.md", c)])
   desk.save([("2.md", a + b)])
-  (name, text, revised) = each(("2.md", "{a}他刚刚才赶过来。\n{b}", 7), ("3.md", c + s, 0))
+  (name, text, revised) = each(("2.md", "{a}他刚刚才赶过来。\n{b}", 7), ("3.md", c + early, 0))
   desk.save([(name, text)])
-  expect desk.days() == [Tally { revised }]
+  expect desk.days_without_moves() == [Tally { revised }]
 }
 
 test "a paste is corrected by its cut, though a version is saved in between" {
-  var desk = Desk([("1.md", a + s + b), ("3.md", c)])
-  desk.save([("3.md", c + s)])
-  desk.save([("2.md", a + s + b2)])
+  var desk = Desk([("1.md", a + early + b), ("3.md", c)])
+  desk.save([("3.md", c + early)])
+  desk.save([("2.md", a + early + b2)])
   (name, text) = each(("1.md", a + b), ("2.md", a + b2))
   desk.save([(name, text)])
-  expect desk.days() == [Tally { revised: 1, replaced: 1 }]
+  expect desk.days_without_moves() == [Tally { revised: 1, replaced: 1 }]
 }
 
 test "or a version of the paste's chapter, whichever of the two is deleted" {
-  var desk = Desk([("1.md", a + s + b), ("3.md", c)])
-  desk.save([("3.md", c + s)])
-  desk.save([("4.md", c + s + d)])
+  var desk = Desk([("1.md", a + early + b), ("3.md", c)])
+  desk.save([("3.md", c + early)])
+  desk.save([("4.md", c + early + d)])
   desk.save([(each("3.md", "4.md"), "")])
   desk.save([("1.md", a + b)])
   expect desk.today().fresh == 34
 }
 
 test "earlier writing stays fresh whichever of the two is deleted, though it repeats a line" {
-  var desk = Desk([("1.md", s + a + b)])
-  desk.save([("1.md", s + a + b + d + s)])
-  desk.save([("2.md", s + a + b2 + d + s)])
+  var desk = Desk([("1.md", early + a + b)])
+  desk.save([("1.md", early + a + b + d + early)])
+  desk.save([("2.md", early + a + b2 + d + early)])
   desk.save([(each("1.md", "2.md"), "")])
   expect (desk.today().fresh, desk.today().revised) == (41, 1)
 }
@@ -159,10 +157,10 @@ test "a deleted chapter that's put back types nothing, though its backup stands"
 }
 
 test "a version doesn't revise a file that lately had its name" {
-  var desk = Desk([("1.md", a + b + c), ("2.md", s)])
+  var desk = Desk([("1.md", a + b + c), ("2.md", early)])
   desk.save([("2.md", "")])
   desk.save([("2.md", a + b + c + d)])
-  expect desk.days() == [Tally { fresh: 34, cut: 7 }]
+  expect desk.days_without_moves() == [Tally { fresh: 34, cut: 7 }]
 }
 
 test "a scene that's moved to a new file types nothing, though that's a version of its draft" {
@@ -274,18 +272,13 @@ fn Author.save_as(edit self, name: Str, keeps_old: Bool) -> Desk? {
   control
 }
 
-// Leaves out what's moved, which is whatever balances the day.
-fn Desk.days(self) -> List<Tally> {
-  @book.ledger.days.map(day => Tally { ..day.tally, moved_in: 0, moved_out: 0 })
-}
-
 test "a chapter's work is counted the same if it's renamed too, and so is the next" (seed: u32) {
   for round in 0..10 {
     var author = Author(Int(seed) * 10 + round)
     author.warm_up()
     (before, chapter) = (author.all_words(), words.read(author.text(0)).words)
     var control = author.save_as("3", keeps_old: false) else continue
-    expect author.desk.days() == control.days()
+    expect author.desk.days_without_moves() == control.days_without_moves()
 
     // A plain rename makes no version, and nor does a count that only moves words.
     if words.read(author.text(0)).words == chapter or author.all_words() == before { continue }
@@ -293,7 +286,7 @@ test "a chapter's work is counted the same if it's renamed too, and so is the ne
     (first, second) = (author.text(0), author.text(1))
     author.desk.save([("3", first), ("2", second)])
     control.save([("1", first), ("2", second)])
-    expect author.desk.days() == control.days()
+    expect author.desk.days_without_moves() == control.days_without_moves()
   }
 }
 
@@ -334,7 +327,7 @@ test "deleting a backup cuts what's gone, and no more than revising it would los
 }
 
 test "a short chapter that's deleted isn't fresh when it's pasted, though another has its line" {
-  line = "“我早就到这里了。”\n"
+  line = early
   var desk = Desk([("1.md", line), ("2.md", a + line), ("3.md", b)])
   desk.save([("1.md", "")])
   desk.save([("3.md", b + line)])
@@ -354,15 +347,13 @@ test "deleting old chapters that one file has joined only cuts the wording that'
   expect desk.today() == Tally { cut: 4, moved_out: 151 }
 }
 
-fn Desk.cut(self) -> Int { @days().sum(day => day.cut) }
-
 test "work that's saved under a new name counts as it would under the old one" (seed: u32) {
   for round in 0..10 {
     var author = Author(Int(seed) * 10 + round)
     author.warm_up()
     control = author.save_as("3", keeps_old: true) else continue
     expect author.desk.typed_by_day() == control.typed_by_day()
-      and author.desk.cut() <= control.cut()
+      and author.desk.total().cut <= control.total().cut
 
     // Nor does it matter if either file is deleted, or when.
     if author.rng.chance(0.3) { author.desk.now += 2h }
@@ -384,13 +375,13 @@ test "two hundred small changes count the same under a new name, and cut no more
   var desk = Desk([("1", before)]), control = Desk([("1", before)])
   desk.save([("2", after)])
   control.save([("1", after)])
-  expect desk.days() == [Tally { ..control.days()[0], cut: 0 }]
+  expect desk.days_without_moves() == [Tally { ..control.days_without_moves()[0], cut: 0 }]
 
   is_soon = each(true, false)
   if not is_soon { desk.now += 2h }
   desk.save([("1", "")])
   cut = control.today().cut + if is_soon { 0 } else { control.today().replaced }
-  expect desk.days() == [Tally { ..control.days()[0], cut }]
+  expect desk.days_without_moves() == [Tally { ..control.days_without_moves()[0], cut }]
 }
 
 test "moving or putting back a chapter's text types nothing, though it has an old version" (
