@@ -3,6 +3,7 @@
 import random
 import zone
 import ./desk { Desk, save_of }
+import ./pen { Pen, character_of, opening }
 
 type Line { text: Text, size: Int }
 type Files = List<List<Line>>
@@ -14,6 +15,7 @@ const file_count = 4
 
 type Writer {
   rng: random.Rng,
+  pen: Pen = Pen { wording: :natural },
   desk: Desk,
   files: Files,
   saved: Files,
@@ -22,7 +24,6 @@ type Writer {
   gaps: List<Gap> = [],
   written: Int = 0,
   revised: Int = 0,  // How much of that took the place of deleted lines.
-  first_character: Int = 0x4e00,
 }
 
 fn Writer.new(seed: Int) -> Writer {
@@ -30,16 +31,10 @@ fn Writer.new(seed: Int) -> Writer {
   Writer { rng: random.new(seed), desk: Desk([]), files, saved: files }
 }
 
-// As in a real book, some characters are very common, and many lines begin with the same name.
 fn Writer.compose(edit self, shortest: Int, spread: Int = 30) -> Line {
   size = shortest + @rng.below(spread)
-  var text = if @rng.chance(0.4) { "林晚" } else { "" }
-  while text.char_count() < size {
-    code = @first_character + @rng.below(if @rng.chance(0.3) { 10 } else { 3000 })
-    text.push_char(Char.of(u32(code)) else panic("it's a Chinese character"))
-  }
-
-  Line { text: "{text}。\n", size: text.char_count() }
+  text = @pen.line(edit @rng, opening(edit @rng, 0.4), size)
+  Line { text, size: text.trim_suffix("。\n").char_count() }
 }
 
 fn Writer.save(edit self) {
@@ -306,7 +301,7 @@ fn Writer.with_lines(seed: Int, shortest: Int, spread: Int) -> Writer {
   }
 
   // New lines share only the name with these, since one that resembles a cut line may revise it.
-  writer.first_character += 3000
+  writer.pen.first += 3000
   writer.save()
   writer.desk.now += 24h
   writer
@@ -400,7 +395,7 @@ fn babble(edit rng: random.Rng, vocabulary: Int) -> List<Char> {
       return if rng.chance(0.5) { '\n' } else { '，' }
     }
 
-    Char.of(u32(0x4e00 + rng.below(vocabulary))) else panic("it's a Chinese character")
+    character_of(0x4e00 + rng.below(vocabulary))
   })
 }
 

@@ -3,6 +3,7 @@ import random
 import zone
 import ./desk { Desk, is_mostly_in, passage, save_of, size_of }
 import ./ledger { Tally }
+import ./pen { Pen, Wording, character_of, opening }
 import ./story { a, b, c, c2, d, early, tea }
 import ./words
 
@@ -460,31 +461,6 @@ test "a line is all cut, though a copied scene has another with the same name in
   expect desk.working_days() == [Tally { cut: 27 + more }]
 }
 
-// Each draw is played twice. With `distinct` characters, two lines are only alike where the writer
-// made them so, and a failure can't be chance. That comes first, so a `natural` failure is one that
-// needs a name or a character to come up again.
-type Wording = distinct | natural
-
-type Pen { wording: Wording, used: Int = 0 }
-
-fn Pen.write(edit self, text: Str) -> Text {
-  if @wording is :natural { return text }
-  var written = ""
-  for character in text.chars {
-    is_word = character is not '。' | '\n'
-    written.push_char(
-      if is_word {
-        Char.of(u32(0x7000 + @used)) else panic("it's a Chinese character")
-      } else {
-        character
-      }
-    )
-    @used += 1
-  }
-
-  written
-}
-
 test "a new line in the place of a short one in a copied scene revises it, once the original goes" {
   var desk = Desk([("1.md", a + tea + b)])
   desk.save([("2.md", a + d + b)])
@@ -501,19 +477,20 @@ test "of two old names that get the same new words, the one that was emptied las
 }
 
 // A writer who copies lines about, and knows which were written and which are gone. Each line is
-// too long to be a stock phrase.
+// too long to be a stock phrase. A test plays each draw with distinct characters first, so a
+// failure with natural ones needs a name or a character to come up again.
 type Copier { rng: random.Rng, pen: Pen, desk: Desk, files: List<List<Text>> }
 
 const file_count = 4
 
 fn compose(edit rng: random.Rng, edit pen: Pen) -> Text {
-  name = if rng.chance(0.4) { "林晚" } else { "" }
-  pen.write("{name}{passage(rng.below(1 << 40), 20 + rng.below(30))}\n")
+  name = opening(edit rng, 0.4)
+  pen.rewrite("{name}{passage(rng.below(1 << 40), 20 + rng.below(30))}\n")
 }
 
 // Two of the files are already written.
 fn Copier.new(seed: Int, wording: Wording) -> Copier {
-  var rng = random.new(seed), pen = Pen { wording }
+  var rng = random.new(seed), pen = Pen { wording, first: 0x7000 }
   files = List.filled_by(file_count, at => {
     List.filled_by(if at < 2 { 1 + rng.below(4) } else { 0 }, _ => compose(edit rng, edit pen))
   })
@@ -626,8 +603,8 @@ fn Copier.revise(edit self, file: Size, spots: Size) {
       at = @rng.below(characters.size - 4)
       characters.remove_range(at, at + @rng.below(3))
       for _ in 0..@rng.below(4) {
-        character = Char.of(u32(0x6000 + @rng.below(3000))) else panic("it's a Chinese character")
-        characters.insert(at, @pen.write("{character}").char_list()[0])
+        character = character_of(0x6000 + @rng.below(3000))
+        characters.insert(at, @pen.rewrite("{character}").char_list()[0])
       }
     }
 

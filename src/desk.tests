@@ -5,13 +5,14 @@ import zone
 import ./batches { Change }
 import ./book { Book, Save }
 import ./ledger { Tally }
+import ./pen { character_of }
 import ./words { Prose }
 
 // Returns `size` Chinese characters in short sentences. Each seed gives an unrelated passage.
 pub fn passage(seed: Int, size: Int) -> Text {
   var rng = random.new(seed), text = ""
   for at in 1..=size {
-    text.push_char(Char.of(u32(0x4e00 + rng.below(3000))) else panic("it's a Chinese character"))
+    text.push_char(character_of(0x4e00 + rng.below(3000)))
     if at % 7 == 0 or at == size { text.add("。") }
   }
 

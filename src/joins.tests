@@ -2,6 +2,7 @@
 import random
 import ./desk { Desk, is_mostly_in, passage }
 import ./ledger { Tally }
+import ./pen { Pen, opening }
 import ./story { a, a2, b, b2, c, c2, d, why }
 
 test "short lines at a join aren't fresh, though something is written in the same count" {
@@ -91,7 +92,12 @@ test "a copy of the joined file is all moved in" {
 }
 
 // Each chapter is a list of lines. Short ones may recur, and many others begin with the same name.
-type Novel { rng: random.Rng, has_refrains: Bool, chapters: List<List<Text>> = [], used: Int = 0 }
+type Novel {
+  rng: random.Rng,
+  has_refrains: Bool,
+  chapters: List<List<Text>> = [],
+  pen: Pen = Pen { wording: :distinct, first: 0x7201 },
+}
 
 fn Novel.new(seed: Int, has_refrains: Bool) -> Novel {
   var novel = Novel { rng: random.new(seed), has_refrains }
@@ -105,13 +111,9 @@ fn Novel.new(seed: Int, has_refrains: Bool) -> Novel {
 fn Novel.line(edit self) -> Text {
   is_short = @rng.chance(0.3)
   if is_short and @has_refrains { return ["“好。”\n", "他点了点头。\n", why][@rng.below(3)] }
-  var text = if @rng.chance(0.3) { "林晚" } else { "" }
-  for _ in 0..if is_short { 1 + @rng.below(5) } else { 10 + @rng.below(40) } {
-    @used += 1
-    text.push_char(Char.of(u32(0x7200 + @used)) else panic("it's a Chinese character"))
-  }
-
-  "{text}。\n"
+  start = opening(edit @rng, 0.3)
+  more = if is_short { 1 + @rng.below(5) } else { 10 + @rng.below(40) }
+  @pen.line(edit @rng, start, start.char_count() + more)
 }
 
 fn Novel.files(self) -> List<(Text, Text)> {

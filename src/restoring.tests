@@ -2,6 +2,7 @@
 import random
 import ./desk { Desk, passage, size_of }
 import ./ledger { Tally }
+import ./pen { Pen, opening }
 import ./story { early, rain }
 
 const a = "{passage(1, 40)}\n"
@@ -68,16 +69,16 @@ test "short lines that are put back together are restored, though another chapte
 }
 
 // Every character is used once, but for the name that many lines begin with.
-type Restorer { rng: random.Rng, desk: Desk, files: List<List<Text>>, used: Int = 0 }
+type Restorer {
+  rng: random.Rng,
+  desk: Desk,
+  files: List<List<Text>>,
+  pen: Pen = Pen { wording: :distinct, first: 0x7000 },
+}
 
 fn Restorer.compose(edit self, size: Int) -> Text {
-  var text = if size > 2 and @rng.chance(0.4) { "林晚" } else { "" }
-  while text.char_count() < size {
-    text.push_char(Char.of(u32(0x7000 + @used)) else panic("it's a Chinese character"))
-    @used += 1
-  }
-
-  "{text}。\n"
+  start = if size > 2 { opening(edit @rng, 0.4) } else { "" }
+  @pen.line(edit @rng, start, size)
 }
 
 // Two files are mostly dialogue.

@@ -3,6 +3,7 @@ import random
 import zone
 import ./desk { Desk, passage, save_of }
 import ./ledger { Tally }
+import ./pen { Pen }
 import ./words
 
 const a = "{passage(1, 40)}\n"
@@ -28,16 +29,21 @@ test "and though the old wording is saved as it's deleted" {
 
 // A writer who rewords one spot of chapter 1, and whose editor saves every few words. Every
 // character is used once, so none is the same by chance.
-type Reviser { rng: random.Rng, desk: Desk, name: Text = "1", other: Text = "2", used: Int = 0 }
+type Reviser {
+  rng: random.Rng,
+  desk: Desk,
+  name: Text = "1",
+  other: Text = "2",
+  pen: Pen = Pen { wording: :distinct, first: 0x7001 },
+}
 
 fn Reviser.new(seed: Int) -> Reviser { Reviser { rng: random.new(seed), desk: Desk([]) } }
 
 fn Reviser.compose(edit self, size: Int) -> List<Text> {
-  List.filled_by(size, _ => {
-    @used += 1
-    character = Char.of(u32(0x7000 + @used)) else panic("it's a Chinese character")
-    "{character}{["", "", "", "", "", "", "，", "。\n"][@rng.below(8)]}"
-  })
+  List.filled_by(
+    size,
+    _ => @pen.word(edit @rng) + ["", "", "", "", "", "", "，", "。\n"][@rng.below(8)],
+  )
 }
 
 // The text on either side of the spot, which may be at an end of the chapter.

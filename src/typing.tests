@@ -2,6 +2,7 @@
 import random
 import ./desk { Desk }
 import ./ledger { Tally }
+import ./pen { Pen }
 import ./story { a, b, c, d }
 
 test "a word that's typed again above a paragraph is fresh, until it's really deleted" {
@@ -37,38 +38,19 @@ test "a stock phrase is fresh, though two saves in a row end with the same word"
   expect desk.today() == Tally { fresh: 16 }
 }
 
-// Each item of a file is a word, with any punctuation after it. A few words are very common.
-type Typist {
-  rng: random.Rng,
-  vocabulary: Int,
-  is_spaced: Bool,
-  files: List<List<Text>>,
-  desk: Desk,
-}
+// Each item of a file is a word, with any punctuation after it.
+type Typist { rng: random.Rng, pen: Pen, files: List<List<Text>>, desk: Desk }
 
 fn Typist.new(seed: Int, vocabulary: Int) -> Typist {
-  var typist = Typist {
-    rng: random.new(seed),
-    vocabulary,
-    is_spaced: seed % 2 == 0,
-    files: [],
-    desk: Desk([]),
-  }
-
+  pen = Pen { wording: :natural, vocabulary, is_spaced: seed % 2 == 0 }
+  var typist = Typist { rng: random.new(seed), pen, files: [], desk: Desk([]) }
   typist.files = List.filled_by(2, _ => typist.compose(1 + typist.rng.below(60)))
   (first, second) = (typist.files[0].join(""), typist.files[1].join(""))
   typist.desk = Desk([("0", first), ("1", second)])
   typist
 }
 
-fn Typist.compose(edit self, size: Int) -> List<Text> {
-  List.filled_by(size, _ => {
-    code = @rng.below(if @rng.chance(0.3) { min(10, @vocabulary) } else { @vocabulary })
-    character = Char.of(u32(0x4e00 + code)) else panic("it's a Chinese character")
-    word: Text = if @is_spaced { "w{code} " } else { "{character}" }
-    word + if @rng.chance(0.8) { "" } else { ["，", "。\n"][@rng.below(2)] }
-  })
-}
+fn Typist.compose(edit self, size: Int) -> List<Text> { @pen.words(edit @rng, size, unbroken: 0.8) }
 
 fn Typist.insert(edit self, file: Size, at: Size, typed: [Text]) {
   for offset, word in typed { @files[file].insert(at + offset, word) }

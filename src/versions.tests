@@ -3,6 +3,7 @@ import random
 import zone
 import ./desk { Desk, is_mostly_in, kept_of, passage, save_of }
 import ./ledger { Tally }
+import ./pen { Pen }
 import ./story { a, a2, b, b2, c, c2, d, e, early }
 import ./words
 
@@ -172,18 +173,23 @@ test "a scene that's moved to a new file types nothing, though that's a version 
 }
 
 // An author who does anything to the chapters "1" and "2". Each item of those is a word, with any
-// punctuation after it. Unless the words are `distinct`, a few of them are very common.
+// punctuation after it.
 type Author {
   rng: random.Rng,
-  is_distinct: Bool,
+  pen: Pen,
   desk: Desk,
   files: List<List<Text>> = [],
   deleted: List<Text> = [],
-  used: Int = 0,
 }
 
 fn Author.new(seed: Int) -> Author {
-  var author = Author { rng: random.new(seed), is_distinct: seed % 2 == 0, desk: Desk([]) }
+  pen = if seed % 2 == 0 {
+    Pen { wording: :distinct, first: 0x4e01 }
+  } else {
+    Pen { wording: :natural }
+  }
+
+  var author = Author { rng: random.new(seed), pen, desk: Desk([]) }
   author.files = List.filled_by(2, _ => author.compose(60 + author.rng.below(300)))
   (first, second) = (author.text(0), author.text(1))
   author.desk = Desk([("1", first), ("2", second)])
@@ -195,17 +201,7 @@ fn Author.text(self, file: Size) -> Text { @files[file].join("") }
 fn Author.all_words(self) -> List<words.Word> { words.read(@text(0) + @text(1)).words.sorted() }
 
 fn Author.compose(edit self, size: Int) -> List<Text> {
-  List.filled_by(size, _ => {
-    @used += 1
-    code = if @is_distinct {
-      @used
-    } else {
-      @rng.below(if @rng.chance(0.3) { 10 } else { 3000 })
-    }
-
-    character = Char.of(u32(0x4e00 + code)) else panic("it's a Chinese character")
-    "{character}{if @rng.chance(0.85) { "" } else { ["，", "。\n"][@rng.below(2)] }}"
-  })
+  @pen.words(edit @rng, size, unbroken: 0.85)
 }
 
 // Removes up to `most` words in a row, and returns where they were.
@@ -322,15 +318,14 @@ test "deleting a backup cuts what's gone, and no more than revising it would los
     expect desk.today() == Tally { cut, moved_out: words.read(backup).size() - cut }
     left = Set.of(desk.book.chapters.values().flat_map(prose => copy prose.words))
     gone = words.read(backup).words.count(word => not left.has(word))
-    expect (if author.is_distinct { min(gone, most) } else { 0 }) <= cut <= most
+    expect (if author.pen.wording is :distinct { min(gone, most) } else { 0 }) <= cut <= most
   }
 }
 
 test "a short chapter that's deleted isn't fresh when it's pasted, though another has its line" {
-  line = early
-  var desk = Desk([("1.md", line), ("2.md", a + line), ("3.md", b)])
+  var desk = Desk([("1.md", early), ("2.md", a + early), ("3.md", b)])
   desk.save([("1.md", "")])
-  desk.save([("3.md", b + line)])
+  desk.save([("3.md", b + early)])
   expect desk.today() == Tally { moved_in: 7, moved_out: 7 }
 }
 
