@@ -187,7 +187,7 @@ test "a paragraph that's rewritten is revision" {
   expect desk.today() == Tally { revised: 31, replaced: 31, fresh: 2, cut: 2 }
 }
 
-test "so is one in a chapter that's renamed in the same save" {
+test "a rewritten paragraph is revision, though its chapter is renamed in the same save" {
   var desk = Desk([("1", a + draft + b)])
   desk.save([("1", ""), ("2", a + rewrite + b)])
   expect desk.today() == Tally { revised: 31, replaced: 31, fresh: 2, cut: 2 }
@@ -280,7 +280,7 @@ test "a line of four words or more is a move even if its new chapter is saved fi
   expect desk.today() == Tally { moved_in: size, moved_out: size }
 }
 
-test "and even if it's pasted among new writing" {
+test "a line that's pasted among new writing before its cut is saved is still a move" {
   line = passage(4, each(4, 9, 15))
   var desk = Desk([("1", a + line)])
   desk.save([("2", b + line + c)])

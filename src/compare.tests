@@ -403,15 +403,19 @@ test "after any edits, the days balance and each recent word is where it's said 
   check_any_edits(seed, has_copies: false)
 }
 
-test "and so after files are copied and deleted too, and days pass uncounted" (seed: u32) {
+test "after copies, deletions and uncounted days, the days balance and recent words are followed" (
+  seed: u32,
+) {
   check_any_edits(seed, has_copies: true)
 }
 
-test "and when chapters are often saved under new names" (seed: u32) {
+test "when chapters often get new names, the days balance and recent words are followed" (
+  seed: u32,
+) {
   check_any_edits(seed, has_copies: true, has_versions: true)
 }
 
-test "and when chapters are often joined" (seed: u32) {
+test "when chapters are often joined, the days balance and recent words are followed" (seed: u32) {
   check_any_edits(seed, has_copies: true, has_versions: true, has_joins: true)
 }
 

@@ -24,7 +24,7 @@ test "new writing stays fresh when its chapter is copied and either file is dele
   expect desk.today() == Tally { fresh: 70, moved_in: 114, moved_out: 114 }
 }
 
-test "it stays on its own day if the deletion comes after midnight" {
+test "copied writing stays on its own day if a copy is deleted after midnight" {
   var desk = Desk([("drafts/2.md", b)])
   desk.now += 11h + 58m
   desk.save_in_each_order([("drafts/2.md", b + c + d), ("2.md", b + c + d)])
@@ -47,21 +47,21 @@ test "new writing stays fresh when only a part of its chapter is copied" {
   expect desk.today() == Tally { fresh: 114, moved_in: 85, moved_out: 85 }
 }
 
-test "and when it's copied within its chapter" {
+test "new writing stays fresh when it's copied within its chapter" {
   var desk = Desk([("1.md", a + b + c)])
   desk.save([("1.md", b + d + a + b + d + c)])
   desk.save([("1.md", each(b + d + a + c, a + b + d + c))])
   expect desk.today() == Tally { fresh: 34, moved_in: 78, moved_out: 78 }
 }
 
-test "and when the copy leaves out an old line beside it" {
+test "new writing stays fresh when its copy leaves out an old line beside it" {
   var desk = Desk([("1.md", b + c)])
   desk.save_in_each_order([("1.md", b + c + d), ("2.md", b + d)])
   desk.save([("1.md", "")])
   expect desk.today() == Tally { fresh: 34, cut: 36, moved_in: 78, moved_out: 78 }
 }
 
-test "and when it's written in a copy, and later added to the original" {
+test "new writing stays fresh when it's written in a copy, and later added to the original" {
   var desk = Desk([("1.md", a + b)])
   desk.save([("2.md", b + d)])
   desk.save([("1.md", a + b + d)])
@@ -176,7 +176,7 @@ test "an exact copy of a revised chapter is all moved in, and either file can be
   expect desk.today() == Tally { ..counted, moved_out: 111 }
 }
 
-test "so it is however short it is, and however much later one is deleted" {
+test "an exact copy is all moved in however short it is, and however much later one is deleted" {
   size = each(1, 3, 7, 12, 25)
   var desk = Desk([])
   desk.save([("1.md", passage(1, size)), ("2.md", passage(1, size))])
@@ -251,7 +251,7 @@ test "a copy can be deleted in the save that revises its chapter" {
   expect desk.today() == Tally { revised: 1, replaced: 1, moved_out: 77 }
 }
 
-test "or along with its chapter, which is cut once" {
+test "a chapter that's deleted along with its copy is cut once" {
   text = each(early, a)
   var desk = Desk([("1.md", text), ("2.md", text)])
   desk.save([("1.md", ""), ("2.md", "")])

@@ -26,7 +26,7 @@ test "a very short chapter is joined too, wherever it comes" {
   expect desk.days_without_moves() == [Tally { fresh: 15 }]
 }
 
-test "so is one that loses most of its words, or is rewritten between its neighbors" {
+test "a chapter is joined though it loses most of its words, or is rewritten between its neighbors" {
   (before, after, work) = each(
     (why + c + passage(1, 100), why + c2, Tally { revised: 1, replaced: 1, cut: 100 }),
     ("雨停了。\n", "天亮啦。\n", Tally { revised: 3, replaced: 3 }),
@@ -51,7 +51,7 @@ test "a line that's deleted at the start of a chapter can be reworded as that's 
   expect desk.days_without_moves() == [Tally { revised: 5, replaced: 5 }]
 }
 
-test "or after that, whatever else the join's count had" {
+test "a deleted line can be reworded after its chapter is joined, whatever else that count had" {
   var desk = Desk([("1.md", a), ("2.md", "{b}他点了点头。\n{c}")])
   (more, fresh) = each(("", 0), (d, 34))
   if each(false, true) { desk.save([("2.md", b + c)]) }
@@ -172,24 +172,26 @@ test "a join gives the figures that the same work gives without it" (seed: u32) 
   expect joined == in_place
 }
 
-test "and so where a chapter's first lines are short, and changed" {
+test "a join changes no figure where a chapter's first lines are short, and changed" {
   (joined, in_place) = figures_of(Novel(each(140, 167, 256), has_refrains: false)) else return
   expect joined == in_place
 }
 
 // A line that recurs at a seam may belong to either chapter, and one way can revise more.
-test "and no more fresh words where its short lines recur" (seed: u32) {
+test "a join gives no more fresh words than the same work without it, where short lines recur" (
+  seed: u32,
+) {
   (joined, in_place) = figures_of(Novel(Int(seed), has_refrains: true)) else return
   expect joined.fresh <= in_place.fresh
 }
 
-test "such lines are kept with their own chapters" {
+test "short lines that recur at a join are kept with their own chapters" {
   novel = Novel(each(0, 22, 33, 61, 387, 460, 1288, 3926247109), has_refrains: true)
   (joined, in_place) = figures_of(novel) else return
   expect joined == in_place
 }
 
-test "it's the same if the old files are kept, and deleted afterward" (seed: u32) {
+test "a join types the same if the old files are kept, and deleted afterward" (seed: u32) {
   var novel = Novel(Int(seed), has_refrains: false)
   before = novel.files()
   var desk = Desk(borrowed(before)), control = Desk(borrowed(before))

@@ -86,13 +86,13 @@ test "a history from the first release opens" {
   expect desk.book.ledger.length == 253
 }
 
-test "and its lines can be reordered in the very next save" {
+test "the lines in a history from the first release can be reordered in the very next save" {
   var desk = desk_with_first_history()
   desk.save([("1.md", came + called + rain + b), ("5.md", passage(1, 30))])
   expect desk.today() == Tally { fresh: 34, moved_in: 17, moved_out: 17 }
 }
 
-test "and a move that it has half of can be finished" {
+test "a move can be finished if a history from the first release has half of it" {
   var desk = desk_with_first_history()
   desk.save([("2.md", a)])
   expect desk.today() == Tally { cut: 36, moved_in: 11, moved_out: 11 }

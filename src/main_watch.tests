@@ -111,7 +111,7 @@ test "a watcher whose history is deleted keeps its figures, though a count begin
   })
 }
 
-test "whichever of its files are deleted, one run is left counting, with all that it knew"
+test "whichever of a watcher's files are deleted, one run is left counting, with all that it knew"
     with scenarios {
   with_book(() => {
     _watch = start_command("watch book")
@@ -186,7 +186,7 @@ test "a watcher ends once its path leads to another book, and leaves that alone"
   })
 }
 
-test "whenever its path changes, it neither writes to the other book nor counts that"
+test "whenever a watcher's path changes, it neither writes to the other book nor counts that"
     with scenarios {
   with_two_books(() => {
     (swap, operation) = (each(Swap.all), each(1..=100))

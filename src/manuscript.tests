@@ -39,7 +39,7 @@ test "a chapter in another encoding is held, and isn't a cut" {
   expect look_at(counted) == Look { held: [Held { name: "1.md", reason: :not_unicode }] }
 }
 
-test "so is a chapter or a folder that can't be read" {
+test "a chapter or a folder that can't be read is held, and isn't a cut" {
   name = each("1.md", "卷二")
   file_details.chmod("book/{name}", 0)
   look = look_at(counted)

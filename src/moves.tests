@@ -72,14 +72,14 @@ test "a line that's pasted in its own chapter and then deleted is moved" {
   expect desk.today() == Tally { moved_in: 7, moved_out: 7 }
 }
 
-test "so is one that's pasted there with new writing" {
+test "a line that's pasted in its own chapter with new writing, and then deleted, is moved" {
   var desk = Desk([("1", smoke + b + c)])
   desk.save([("1", smoke + b + c + smoke + d)])
   desk.save([("1", b + c + smoke + d)])
   expect desk.today() == Tally { fresh: 34, moved_in: 13, moved_out: 13 }
 }
 
-test "so is one whose original is deleted with other text" {
+test "a pasted line is moved when its original is deleted with other text" {
   var desk = Desk([("1", a + early + b), ("2", c)])
   desk.save([("2", c + early)])
   desk.save([("1", a)])
@@ -134,7 +134,7 @@ test "a line that's pasted over another revises nothing" {
   expect desk.today().fresh + desk.today().revised == 0 and desk.today().cut == 6
 }
 
-test "if it comes with new writing, then that revises the other" {
+test "new writing that comes with a pasted line revises the line that they replace" {
   var desk = Desk([("1", a + early + b), ("2", c + came)])
   desk.save([("2", c + early + d)])
   desk.save([("1", a + b)])
@@ -186,7 +186,7 @@ test "a scene that's pasted and touched up is moved and revised, whichever is sa
   expect desk.today() == Tally { revised: 1, replaced: 1, moved_in: moved, moved_out: moved }
 }
 
-test "so is a chapter that's renamed and touched up while nothing is counting" {
+test "a chapter that's renamed and touched up while nothing is counting has only its changes revised" {
   var desk = Desk([("1", a + b + c), ("3", called)])
   start = desk.now
   saves = [

@@ -21,7 +21,7 @@ test "a line from a scene that was deleted long ago is restored, if it's added b
   expect desk.today() == Tally { fresh: 14, restored: 7 }
 }
 
-test "amid new writing it's only restored in its place" {
+test "amid new writing, a line that was deleted long ago is only restored in its place" {
   var desk = Desk([("1", early + a + b)])
   desk.save([("1", b)])
   desk.now += 24h * 30
@@ -174,7 +174,7 @@ test "a short line that's pasted isn't fresh, though something was written where
   expect desk.today().fresh == 50
 }
 
-test "nor is one that's put back by itself weeks after it was reworded" {
+test "a short line that's put back by itself weeks after it was reworded is restored" {
   var desk = Desk([("1", a + early + b), ("2", c)])
   desk.save([("1", "{a}{passage(4, 7)}\n{b}")])
   desk.now += 24h * 30

@@ -18,7 +18,7 @@ test "new wording is all revision, though it's saved as it's typed" {
   expect desk.today() == Tally { revised: 8, replaced: 8 }
 }
 
-test "and though the old wording is saved as it's deleted" {
+test "new wording is all revision, though the old wording is saved as it's deleted" {
   var desk = Desk([("1", "{a}船夫蹲在树下喝茶。\n{b}")])
   for text in ["船夫蹲在树", "船夫", "", "老人靠着门框打盹。"] {
     desk.save([("1", "{a}{text}\n{b}")])
@@ -122,7 +122,7 @@ test "a chapter's revision isn't fresh because a copy of it is kept" {
   expect desk.today() == Tally { revised: 8, moved_in: 91, moved_out: 8 }
 }
 
-test "nor is a short line that's moved out of it" {
+test "a short line that's moved out of a chapter isn't fresh because a copy of that is kept" {
   line = "船夫蹲在树下喝茶。\n"
   var desk = Desk([("1", a + line + b)])
   desk.save([("drafts/1", a + line + b)])
@@ -260,11 +260,13 @@ test "putting back any earlier version types nothing, with or without a copy" (s
   for round in 0..20 { check_rollback(Int(seed) * 20 + round) }
 }
 
-test "nor does it where the changes are so close that they come back as one" {
+test "putting back a version types nothing where its changes are so close that they come back as one" {
   check_rollback(20 * each(10660, 29409, 49271) + each(0..20))
 }
 
-test "nor where a word was replaced close to an insertion" { check_rollback(141) }
+test "putting back a version types nothing where a word was replaced close to an insertion" {
+  check_rollback(141)
+}
 
 fn check_rollback(seed: Int) {
   var writer = Reviser(seed)

@@ -49,7 +49,7 @@ test "what a version leaves out isn't cut while the old file has it" {
   expect desk.days_without_moves() == [Tally { fresh: 34 }]
 }
 
-test "it's cut when the old file goes, and the old wording isn't cut as well as replaced" {
+test "what a version leaves out is cut when the old file goes, but what it replaced isn't" {
   var desk = Desk([("1.md", a + early + b + c)])
   desk.save([("2.md", a2 + b + e)])
   if each(false, true) { desk.save([("1.md", a + early + b)]) }
@@ -115,7 +115,7 @@ test "a line that's deleted can be reworded in a version, or put back in the old
   }
 }
 
-test "one that a version leaves out can be reworded there, or pasted elsewhere" {
+test "a line that a version leaves out can be reworded there, or pasted elsewhere" {
   var desk = Desk([("1.md", a + early + b), ("3.md", c)])
   desk.save([("2.md", a + b)])
   (name, text, revised) = each(("2.md", "{a}他刚刚才赶过来。\n{b}", 7), ("3.md", c + early, 0))
@@ -132,7 +132,7 @@ test "a paste is corrected by its cut, though a version is saved in between" {
   expect desk.days_without_moves() == [Tally { revised: 1, replaced: 1 }]
 }
 
-test "or a version of the paste's chapter, whichever of the two is deleted" {
+test "a paste is corrected by its cut, though its chapter gets a version and either is deleted" {
   var desk = Desk([("1.md", a + early + b), ("3.md", c)])
   desk.save([("3.md", c + early)])
   desk.save([("4.md", c + early + d)])
@@ -403,7 +403,7 @@ test "moving or putting back a chapter's text types nothing, though it has an ol
   }
 }
 
-test "nor does pasting any scene from a chapter, if it has been touched up since its draft" (
+test "pasting a scene from a chapter types nothing, though it has been touched up since its draft" (
   seed: u32,
 ) {
   var author = Author(2 * Int(seed))

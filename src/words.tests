@@ -14,7 +14,9 @@ test "spaced languages are counted by words" {
   expect count("cafe\u{301} soft\u{ad}ware 안녕 하세요 привет") == 5
 }
 
-test "the two can be mixed without spaces" { expect count("他买了3部iPhone手机") == 8 }
+test "Chinese and spaced words can be mixed without spaces" {
+  expect count("他买了3部iPhone手机") == 8
+}
 
 test "case, punctuation and line endings don't change the words" {
   expect read("\u{feff}It's late,\r\n走吧。").words == read("it’s LATE; 走吧！").words
@@ -100,7 +102,7 @@ test "every chapter number with a full stop begins a heading, whatever follows" 
   expect count(each("Chapter １２．", "Chapter 12。", "Chapter Ⅻ.", "Chapter IIII.")) == 0
 }
 
-test "but only a number does, and only on a line of up to 60 characters" {
+test "a heading with a full stop needs a chapter number, and at most 60 characters" {
   expect count(each("Chapter Twelve.", "Chapter CIVIL.", "Chapter did.", "Chapter Mix.")) == 2
   expect count(
     each("chapter 12.", "Chapter 12a.", "Chapter  12.", "Chapter . 12.", "Chapter 12…。")
