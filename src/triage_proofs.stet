@@ -20,9 +20,11 @@ proof fn joined_in_any_order(first: [Change], second: [Change], part: fn(Change)
   prove every word in first.flat_map(part) + second.flat_map(part) {
     first.flat_map(part).count_of(word) == second.flat_map(part).count_of(word)
   } by {
-    // Each count is a sum over the parts, and a sum doesn't depend on their order.
+    // Each count is a sum over the parts.
     count_by_parts(first, part, word)
     count_by_parts(second, part, word)
+
+    // And a sum doesn't depend on their order.
     permutation_sum(first, second, change => part(change).count_of(word))
   }
 }
