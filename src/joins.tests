@@ -142,6 +142,18 @@ fn Novel.work(edit self) {
   }
 }
 
+// A joined file can't show that new lines were put above a chapter's first line. They replace
+// nothing there, so the rule is that they end the chapter before. `before` has the chapters' old
+// lines.
+fn Novel.give_openings_to_earlier(edit self, before: [List<Text>]) {
+  for at in 1..@chapters.size {
+    first = before[at][0]
+    added = @chapters[at].find_where(line => line.replace("苏晴", "林晚") == first) else continue
+    rest = @chapters[at].split_off(added)
+    @chapters[at - 1].append(replace(edit @chapters[at], rest))
+  }
+}
+
 type Shape = new_file | backward | into_first | into_last | emptied | in_pairs | renumbered
 
 // Returns the files that a join of this shape saves or deletes.
@@ -192,14 +204,23 @@ test "short lines that recur at a join are kept with their own chapters" {
 }
 
 test "a join types the same if the old files are kept, and deleted afterward" (seed: u32) {
-  var novel = Novel(Int(seed), has_refrains: false)
-  before = novel.files()
+  check_kept_files(Int(seed))
+}
+
+test "a new line at a join can be one spot with a change at the end of the earlier chapter" {
+  check_kept_files(3616011)
+}
+
+fn check_kept_files(seed: Int) {
+  var novel = Novel(seed, has_refrains: false)
+  (before, old_lines) = (novel.files(), copy novel.chapters)
   var desk = Desk(borrowed(before)), control = Desk(borrowed(before))
   novel.work()
   after = novel.files()
   if any at in 0..before.size { not is_mostly_in(before[at].1, after[at].1) } { return }
 
-  control.save(borrowed(after))
+  novel.give_openings_to_earlier(old_lines)
+  control.save(borrowed(novel.files()))
   joined = after.map(file => file.1).join("")
   if each(false, true) { desk.save([("all.txt", "\n")]) }
   desk.save([("all.txt", joined)])
